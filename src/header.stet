@@ -1,0 +1,123 @@
+// The lines at the top of an Esri ASCII grid.
+import ./grid { CellSize, Side }
+
+// Where the grid is along one axis: the edge of its south-west cell, or else that cell's center.
+pub data Origin { position: F64 = 0.0, is_center: Bool = false }
+
+pub data Header {
+  width: Side,
+  rows: Side,
+  cell_size: CellSize,
+  west: Origin,
+  south: Origin,
+  no_data: Text,
+}
+
+pub table Field | label: Str               | expected: Str {
+  width         | "ncols"                  | "a whole number from 1 to 2147483647"
+  rows          | "nrows"                  | "a whole number from 1 to 2147483647"
+  cell_size     | "cellsize"               | "from 0.01 to 1000000 meters. If the grid is in degrees, reproject it"
+  west          | "xllcorner or xllcenter" | "a number"
+  south         | "yllcorner or yllcenter" | "a number"
+  no_data       | "NODATA_value"           | "a number"
+}
+
+pub type Problem = unknown_line(Int) | repeated(Field) | absent(Field) | invalid(Field) | too_large
+
+pub fn Problem.message(self) -> Text {
+  match self {
+    :unknown_line(number) => "line {number} isn't part of an Esri ASCII grid's header"
+    :repeated(field) => "the header gives {field.label} twice"
+    :absent(field) => "the header has no {field.label}"
+    :invalid(field) => "{field.label} has to be {field.expected}"
+    :too_large => "the grid has more than {grid.max_cells} cells"
+  }
+}
+
+table field_named(name: Str) -> Field? {
+  "ncols"                    => :width
+  "nrows"                    => :rows
+  "cellsize"                 => :cell_size
+  "xllcorner" or "xllcenter" => :west
+  "yllcorner" or "yllcenter" => :south
+  "nodata_value"             => :no_data
+  else                       => none
+}
+
+data Line { name: Text, value: Text }
+
+// The header ends at the first word that could be a height. Returns its lines, and what follows.
+fn split(file: [u8]) -> (Map<Field, Line>, [u8]) {
+  var lines = Map<Field, Line>(), rest = file.strip_prefix([0xef, 0xbb, 0xbf]) else file
+  var number = 0
+  while not rest.is_empty() {
+    number += 1
+    (line, after) = rest.cut('\n')
+    if line.words().first() is some(word) {
+      if not word[0].is_letter() or word.to_inf_or_nan() is not none { break }
+      name = word.utf8_lossy().lower_ascii()
+      field = field_named(name) else fail Problem.unknown_line(number)
+      [_, value] = line.words_n(3) else fail Problem.invalid(field)
+      if lines.has(field) { fail Problem.repeated(field) }
+      lines[field] = Line { name, value: value.utf8_lossy() }
+    }
+
+    rest = after else rest[rest.size..]
+  }
+
+  (lines, rest)
+}
+
+fn side(lines: Map<Field, Line>, field: Field) -> Side {
+  line = lines.get(field) else fail Problem.absent(field)
+  number = line.value.to_int() else fail Problem.invalid(field)
+  Side.of(number) else fail Problem.invalid(field)
+}
+
+fn cell_size(lines: Map<Field, Line>) -> CellSize {
+  line = lines.get(:cell_size) else fail Problem.absent(:cell_size)
+  meters = line.value.to_float() else fail Problem.invalid(:cell_size)
+  CellSize.of(meters) else fail Problem.invalid(:cell_size)
+}
+
+fn origin(lines: Map<Field, Line>, field: Field) -> Origin {
+  line = lines.get(field) else return Origin {}
+  position = line.value.to_float() else fail Problem.invalid(field)
+  Origin { position, is_center: line.name.ends_with("center") }
+}
+
+fn no_data(lines: Map<Field, Line>) -> Text {
+  line = lines.get(:no_data) else return "-9999"  // This is the format's default.
+  _ = line.value.to_float() else line.value.to_inf_or_nan() else fail Problem.invalid(:no_data)
+  line.value
+}
+
+// Returns the header, and the rest of the file.
+pub fn parse(file: [u8]) -> (Header, [u8]) {
+  (lines, body) = split(file)
+  header = Header {
+    width: side(lines, :width),
+    rows: side(lines, :rows),
+    cell_size: cell_size(lines),
+    west: origin(lines, :west),
+    south: origin(lines, :south),
+    no_data: no_data(lines),
+  }
+
+  if header.width * header.rows > grid.max_cells { fail Problem.too_large }
+  (header, body)
+}
+
+pub fn Header.text(self) -> Text {
+  "ncols {@width}\nnrows {@rows}\n{@west.line("x")}{@south.line("y")}"
+    + "cellsize {@cell_size}\nNODATA_value {@no_data}\n"
+}
+
+fn Origin.line(self, axis: Str) -> Text {
+  "{axis}ll{if @is_center { "center" } else { "corner" }} {@position.without_exponent()}\n"
+}
+
+// Returns the map coordinate of a cell's center, counting cells from the south-west one.
+pub fn Origin.center_of(self, cell: Int, size: CellSize) -> F64 {
+  @position + (F64(cell) + if @is_center { 0.0 } else { 0.5 }) * size
+}
