@@ -1,0 +1,112 @@
+// Reads the heights of an Esri ASCII grid, on all cores.
+import parallel
+import ./grid { Grid }
+import ./header { Header }
+import ./height
+
+pub type Problem =
+  | wrong_count(expected: Int, found: Int)
+  | bad_height(row: Int, column: Int, reason: height.Problem)
+
+pub fn Problem.message(self) -> Text {
+  match self {
+    :wrong_count(expected, found) =>
+      "the header promises {expected.with_noun("height", "heights")}, but the file has {found}"
+    :bad_height(row, column, :not_a_number) => "row {row}, column {column} isn't a number"
+    :bad_height(row, column, :out_of_range) =>
+      "row {row}, column {column} is over {height.max_meters} m from zero, and isn't NODATA_value"
+  }
+}
+
+// The number that stands for missing data. `exact` is none if no height could be that number.
+data Marker { exact: height.Exact?, float: F64? }
+
+fn Marker.new(text: Str) -> Marker {
+  exact: height.Exact? = height.parse(text) catch _ { none }
+  Marker { exact, float: text.to_float() }
+}
+
+// Programs print a huge marker, such as the lowest float, with more digits or fewer.
+fn Marker.is_near(self, word: [u8]) -> Bool {
+  marker = @float else return false
+  if word.to_float() is some(number) {
+    (number - marker).abs() <= marker.abs() * 1e-5
+  } else {
+    false
+  }
+}
+
+// Returns none for missing data.
+fn Marker.read(self, word: [u8]) -> height.Exact? {
+  exact = height.parse(word) catch reason {
+    if word.to_inf_or_nan() is some(number) and number.is_nan() { return none }
+    if @exact is none and @is_near(word) { return none }
+    fail reason
+  }
+
+  if @exact == exact { none } else { exact }
+}
+
+fn bad_height(cell: Int, width: grid.Side, reason: height.Problem) -> Problem {
+  :bad_height(cell / width + 1, cell % width + 1, reason)
+}
+
+// The datum is the first height that isn't missing.
+fn find_datum(body: [u8], marker: Marker, width: grid.Side) -> height.Exact? {
+  var cell = 0
+  for word in body.words() {
+    found = marker.read(word) catch reason { fail bad_height(cell, width, reason) }
+    if found is not none { return found }
+    cell += 1
+  }
+
+  none
+}
+
+// Cuts the text into pieces of about `size` bytes, but never inside a word.
+fn cut_into_pieces(text: [u8], size: Size) -> List<[u8]> {
+  require size > 0
+
+  var pieces = List<[u8]>(), start = 0
+  while start < text.size {
+    var end = min(start + size, text.size)
+    while end < text.size and not text[end].is_space() { end += 1 }
+    pieces.push(text[start..end])
+    start = end
+  }
+
+  pieces
+}
+
+// Returns the grid that `body` holds. How its heights are spread over lines doesn't matter.
+pub fn read(top: Header, body: [u8], piece_size: Size = 1 << 18) -> Grid {
+  require piece_size > 0
+
+  // Counting comes first, so that a header alone can't make us ask for memory.
+  pieces = cut_into_pieces(body, piece_size)
+  var bounds: List<Int> = [0], found = 0
+  for count in parallel.map(pieces, piece => piece.words().count()) {
+    found += count
+    bounds.push(found)
+  }
+
+  expected = top.width * top.rows
+  if found != expected { fail Problem.wrong_count(expected, found) }
+
+  marker = Marker(top.no_data)
+  datum = find_datum(body, marker, top.width) else 0  // With no heights, any datum will do.
+  var heights = List.filled(expected, i32(0))
+  parallel.parts(edit heights, bounds, (part, edit cells) => {
+    var at = 0
+    for word in pieces[part].words() {
+      exact = marker.read(word) catch reason {
+        fail bad_height(bounds[part] + at, top.width, reason)
+      }
+
+      cells[at] = if exact is some(known) { height.above(known, datum) } else { grid.missing }
+      at += 1
+    }
+  })
+
+  Grid { width: top.width, rows: top.rows, cell_size: top.cell_size, heights }
+}

@@ -1,0 +1,51 @@
+const gap = grid.missing
+
+fn heights_of(body: Str, marker: Str = "-9999", piece_size: Size = 5) -> List<i32> {
+  (top, _) = header.parse("ncols 2\nnrows 2\ncellsize 1\nNODATA_value {marker}\n")
+  read(top, body, piece_size).heights
+}
+
+test "heights are millimeters above the first known one, wherever the text is cut" {
+  expect heights_of(" -9999 100.5\r\n\t99 \n\n1.01e2", piece_size: each(1..30))
+    == [gap, 0, -1500, 500]
+}
+
+test "missing data may be spelled in several ways" {
+  expect heights_of("-9999.000 nan -NaN -9.999e3") == [gap, gap, gap, gap]
+  expect heights_of("0 -9999.001 0 0") == [0, -9_999_001, 0, 0]
+  expect heights_of("nan -9999 -9998 nan", marker: "nan") == [gap, 0, 1000, gap]
+  expect heights_of("-3.40282e+38 1 2 -3.4028234663852885981e+38", marker: "-3.402823466e+38")
+    == [gap, 0, 1000, gap]
+}
+
+test "a damaged grid is refused, with the first place that's wrong" {
+  expect heights_of("") fails Problem.wrong_count(4, 0)
+  expect heights_of("1 2 3") fails Problem.wrong_count(4, 3)
+  expect heights_of("1 2 3 4 5") fails Problem.wrong_count(4, 5)
+  expect heights_of("1 2 x y") fails Problem.bad_height(2, 1, :not_a_number)
+  expect heights_of("nan inf 3 4") fails Problem.bad_height(1, 2, :not_a_number)
+  expect heights_of("1 2 3 -3.4e38") fails Problem.bad_height(2, 2, :out_of_range)
+  expect heights_of("1 2 3 3.4e38", marker: "-3.4e38") fails Problem.bad_height(2, 2, :out_of_range)
+}
+
+test "a huge header over a small file asks for no memory" {
+  (top, body) = header.parse("ncols 46340\nnrows 46340\ncellsize 1\n1 2")
+  expect read(top, body) fails Problem.wrong_count(2_147_395_600, 2)
+}
+
+type Picometers = Int where -100_000_000_000_000_000 <= it <= 100_000_000_000_000_000
+
+test "a raised terrain reads the same" (heights: [Picometers?; 4], rise: Picometers) {
+  var before = "", after = ""
+  for cell in heights {
+    before.add(if cell is some(exact) { "{exact}e-12 " } else { "nan " })
+    after.add(if cell is some(exact) { "{exact + rise}e-12 " } else { "nan " })
+  }
+
+  expect heights_of(after, marker: "nan") == heights_of(before, marker: "nan")
+}
+
+test "raising by less than a millimeter doesn't change how heights round" {
+  expect heights_of("0.0001 0.0004 0.0006 -0.0005") == [0, 0, 1, -1]
+  expect heights_of("0.0004 0.0007 0.0009 -0.0002") == [0, 0, 1, -1]
+}
