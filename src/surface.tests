@@ -1,0 +1,86 @@
+import ./terrains
+
+data Cell { steepness: u16, facing: u16, shade: u8 }
+
+fn measure(terrain: grid.Grid, y: Int, sun: Sun) -> List<Cell> {
+  width = terrain.width
+  var steepness = List.filled(width, unknown_steepness), facing = List.filled(width, unknown_facing)
+  var shade = List.filled(width, unknown_shade)
+  measure_row(
+    terrain.heights[(y - 1) * width..(y + 2) * width],
+    clearance.measure(terrain.heights, width).chunk(y, width),
+    terrain.cell_size,
+    sun,
+    edit steepness,
+    edit facing,
+    edit shade,
+  )
+
+  List.filled_by(width, x => Cell { steepness: steepness[x], facing: facing[x], shade: shade[x] })
+}
+
+// Measures a plane that rises so many millimeters in a meter.
+fn plane(east: Int, north: Int, sun: Sun = Sun(315.0, 45.0)) -> Cell {
+  measure(terrains.of(3, 3, 1.0, (x, y) => east * x - north * y), 1, sun)[1]
+}
+
+test "a plane's steepness" {
+  expect plane(0, 0).steepness == 0
+  expect plane(1, 0).steepness == 6
+  expect plane(100, 0).steepness == 571
+  expect plane(600, -800).steepness == 4500
+  expect plane(0, 1732).steepness == 6000
+  expect plane(250_000_000, 0).steepness == 9000
+}
+
+test "ground faces the way that water would run" {
+  ways = [(0, -5), (-5, -5), (-5, 0), (-5, 5), (0, 5), (5, 5), (5, 0), (5, -5)]
+  expect ways.map(((east, north)) => plane(east, north).facing)
+    == [0, 45, 90, 135, 180, 225, 270, 315]
+  expect plane(1, -1000).facing == 0
+  expect plane(0, 0).facing == level
+}
+
+test "ground is brightest when it faces the sun" {
+  expect plane(-1000, 0, Sun(90.0, 45.0)).shade == 255
+  expect plane(0, 1000, Sun(180.0, 45.0)).shade == 255
+  expect plane(2000, 0, Sun(90.0, 45.0)).shade == 1
+  expect plane(0, 0, Sun(each(0.0, 200.0), 30.0)).shade == 128
+}
+
+// Rounding accounts for half a unit, and 32-bit floats for the rest.
+fn is_rounded(found: Int, exact: F64) -> Bool { (F64(found) - exact).abs() <= 0.503 }
+
+test "it agrees with the textbook formulas" (recipe: terrains.Recipe, around: u8, up: u8) {
+  terrain = recipe.grid()
+  (azimuth, altitude) = (F64(around) / 255.0 * 360.0, F64(up) / 255.0 * 90.0)
+  for y in 1..terrain.rows - 1 {
+    for x, cell in measure(terrain, y, Sun(azimuth, altitude)) {
+      if terrains.square_sum(terrain, x, y, 1) is none {
+        expect cell
+          == Cell { steepness: unknown_steepness, facing: unknown_facing, shade: unknown_shade }
+        continue
+      }
+
+      [a, b, c, d, _, f, g, h, i] = List.filled_by(9, k => {
+        F64(terrain.heights[(y + k / 3 - 1) * terrain.width + x + k % 3 - 1])
+      }) else panic("there are nine")
+
+      east = ((c + 2.0 * f + i) - (a + 2.0 * d + g)) / (8000.0 * terrain.cell_size)
+      north = ((a + 2.0 * b + c) - (g + 2.0 * h + i)) / (8000.0 * terrain.cell_size)
+      (slope, aspect) = (east.hypot(north).atan(), (-east).atan2(-north))
+      zenith = (90.0 - altitude).to_radians()
+      light = zenith.cos() * slope.cos()
+        + zenith.sin() * slope.sin() * (azimuth.to_radians() - aspect).cos()
+
+      expect is_rounded(cell.steepness, 100.0 * slope.to_degrees())
+      expect is_rounded(cell.shade, 1.0 + 254.0 * light.max_ignoring_nan(0.0))
+      if slope == 0.0 {
+        expect cell.facing == level
+      } else {
+        expect cell.facing < 360
+        expect [0, 360].any(turn => is_rounded(Int(cell.facing) - turn, aspect.to_degrees()))
+      }
+    }
+  }
+}
