@@ -117,7 +117,7 @@ fn Origin.line(self, axis: Str) -> Text {
   "{axis}ll{if @is_center { "center" } else { "corner" }} {@position.without_exponent()}\n"
 }
 
-// Returns the map coordinate of a cell's center, counting cells from the south-west one.
-pub fn Origin.center_of(self, cell: Int, size: CellSize) -> F64 {
-  @position + (F64(cell) + if @is_center { 0.0 } else { 0.5 }) * size
+// Returns the map coordinate that's so many cells in from the grid's west or south edge.
+pub fn Origin.after(self, cells: Int, size: CellSize) -> F64 {
+  @position + (F64(cells) - if @is_center { 0.5 } else { 0.0 }) * size
 }

@@ -5,8 +5,8 @@ test "a header reads back as it was written" {
   (header, body) = parse(file)
   expect header.text() == full
   expect body == "1 2 3".bytes
-  expect header.west.center_of(2, header.cell_size) == 500_006.75
-  expect header.south.center_of(2, header.cell_size) == -15.0
+  expect header.west.after(2, header.cell_size) == 500_005.5
+  expect header.south.after(2, header.cell_size) == -16.25
 }
 
 test "case, order, spacing and a byte-order mark don't matter, and three lines are optional" {

@@ -1,0 +1,106 @@
+// These tests run the real main on a simulated machine.
+import server/scenarios { CommandResult, read_file, run_command }
+
+// A plain with a gap in it, a bank of 45 degrees, and a terrace.
+const terrace = """
+  ncols 10
+  nrows 5
+  xllcorner 1000
+  yllcorner 2000
+  cellsize 10
+  NODATA_value -9999
+  -9999 0 0 0 0 10 20 20 20 20
+  0 0 0 0 0 10 20 20 20 20
+  0 0 0 0 0 10 20 20 20 20
+  0 0 0 0 0 10 20 20 20 20
+  0 0 0 0 0 10 20 20 20 20
+  """
+
+fn with_tool(scene: fn()) {
+  scenarios.run(main, autostart: false, files: [("in", terrace)], scene)
+}
+
+fn saved(name: Str) -> Text { read_file(name) else panic("{name} wasn't written") }
+
+// Returns the patches that a run lists, without the table's header.
+fn listed(arguments: Str, input: Str = "") -> List<Text> {
+  expect run_command("{arguments} -o maps", input: input).exit_code == 0
+  saved("maps/patches.csv").lines()[1..].map(line => "{line}")
+}
+
+test "it prints the counts and lists the patches" with scenarios {
+  summary = """
+    10 x 5 cells of 10 m
+
+    landform  cells   share
+    ridge         4    8.0%
+    valley        4    8.0%
+    slope         3    6.0%
+    flat         12   24.0%
+    unknown      27   54.0%
+    total        50  100.0%
+
+    2 patches from 0.00 to 10.00 degrees
+    patch  cells  area m2  mean   max  row  column
+    1          8      800  0.00  0.00    2       3
+    2          6      600  0.00  0.00    2       8
+
+    """
+  with_tool(() => {
+    expect run_command("in -o maps") == CommandResult { stdout: summary }
+    expect saved("maps/patches.csv") == """
+      patch,cells,area,mean_steepness,max_steepness,row,column,west,south,east,north
+      1,8,800,0.00,0.00,2,3,1010,2010,1040,2040
+      2,6,600,0.00,0.00,2,8,1070,2010,1090,2040
+
+      """
+  })
+}
+
+test "both slope limits and the least area are allowed themselves" with scenarios {
+  with_tool(() => {
+    expect listed("in --min-slope 45 --max-slope 45")
+      == ["1,3,300,45.00,45.00,2,6,1050,2010,1060,2040"]
+    expect listed("in --min-slope 26.58 --max-slope 44.99").is_empty()
+    expect listed("in --max-slope 90") == ["1,23,2300,12.80,45.00,2,3,1010,2010,1090,2040"]
+    expect listed("in --min-area 600").size == 2
+    expect listed("in --min-area 600.01").size == 1
+    expect listed("in --min-area 1e300").is_empty()
+    expect listed("- --min-area 0.49", "ncols 3\nnrows 3\ncellsize 0.7\n1 1 1 1 1 1 1 1 1")
+      == ["1,1,0.49,0.00,0.00,2,2,0.7,0.7,1.4,1.4"]
+  })
+}
+
+fn refusal(exit_code: u8, message: Str) -> CommandResult {
+  CommandResult { exit_code, stderr: "landform: {message}\n" }
+}
+
+test "each kind of trouble has its exit code" with scenarios {
+  with_tool(() => {
+    expect run_command("- -o maps", input: terrace + " 20")
+      == refusal(1, "the header promises 50 heights, but the file has 51")
+    expect run_command("- -o maps", input: "") == refusal(1, "the header has no ncols")
+    expect run_command("absent -o maps") == refusal(2, "\"absent\": no such file or folder")
+    expect read_file("maps/patches.csv") is none
+    expect run_command("in -o in").exit_code == 3
+  })
+}
+
+test "an option that's out of range is refused" with scenarios {
+  wrong = each(
+    "--sun-azimuth 361",
+    "--sun-altitude -1",
+    "--small-radius 0",
+    "--small-radius 16",
+    "--prominence 101",
+    "--flat-below 91",
+    "--min-slope 11",
+    "--max-slope 5.001",
+    "--min-area -1",
+  )
+  with_tool(() => {
+    result = run_command("in -o maps {wrong}")
+    expect result.exit_code == 2
+    expect result.stderr.contains(wrong.cut(' ').0)
+  })
+}

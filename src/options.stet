@@ -1,0 +1,61 @@
+// The command line.
+import cli
+import ./grid { CellSize }
+import ./patches { Limits }
+import ./surface { Altitude, Azimuth }
+import ./surroundings { Prominence, Radius, Rules }
+
+type Hundredths = Decimal(2)
+type Degrees = Hundredths where 0 <= it <= 90, "has to be from 0 to 90 degrees"
+type Area = F64 where it >= 0.0, "can't be negative"
+
+// Maps the shade, steepness, facing and landform of an Esri ASCII elevation grid, and lists the
+// patches of ground that are within your slope limits.
+pub data Options {
+  grid: cli.FileOrDash,           // the heights, in meters, or - for standard input
+  out: cli.File,                  // the folder to write to
+  sun_azimuth: Azimuth = 315.0,   // the sun's bearing, clockwise from north
+  sun_altitude: Altitude = 45.0,  // the sun's angle above the horizon
+  small_radius: Radius = 3,       // how far the small average reaches
+  large_radius: Radius = 15,      // how far the large average reaches
+  prominence: Prominence = 5.0,   // how far a ridge or valley is from an average, for its radius
+  flat_below: Degrees = 5,        // the steepness at which flat becomes slope
+  min_slope: Degrees = 0,         // the least steepness in a patch
+  max_slope: Degrees = 10,        // the most steepness in a patch
+  min_area: Area = 0.0,           // the smallest patch to list, in square meters
+}
+  where small_radius <= large_radius, "--small-radius is above --large-radius",
+    min_slope <= max_slope, "--min-slope is above --max-slope"
+
+pub Options is cli.Cli {
+  grid as "GRID",
+  out as "-o --out FOLDER",
+  sun_azimuth as "--sun-azimuth DEGREES",
+  sun_altitude as "--sun-altitude DEGREES",
+  small_radius as "--small-radius CELLS",
+  large_radius as "--large-radius CELLS",
+  prominence as "--prominence PERCENT",
+  flat_below as "--flat-below DEGREES",
+  min_slope as "--min-slope DEGREES",
+  max_slope as "--max-slope DEGREES",
+  min_area as "--min-area AREA"
+}
+
+pub fn Options.rules(self) -> Rules {
+  Rules {
+    small: @small_radius,
+    large: @large_radius,
+    prominence: @prominence,
+    flat_below: u16(@flat_below.units),
+  }
+}
+
+pub fn Options.limits(self) -> Limits {
+  Limits { low: u16(@min_slope.units), high: u16(@max_slope.units) }
+}
+
+// The allowance keeps a patch of exactly the area asked for, whichever way the floats rounded. No
+// patch has more cells than the upper limit.
+pub fn Options.min_cells(self, size: CellSize) -> Size {
+  (@min_area / (size * size) * (1.0 - 1e-14)).ceil().to_int_clamped(0, grid.max_cells + 1)
+}

@@ -1,0 +1,101 @@
+// The summary for the terminal, and the table of patches.
+import io
+import parallel
+import ./grid { CellSize }
+import ./header { Header }
+import ./landform { Counts, Landform }
+import ./patches { Patch }
+
+const patches_shown = 10
+
+const csv_header =
+  "patch,cells,area,mean_steepness,max_steepness,row,column,west,south,east,north\n"
+
+pub fn degrees(hundredths: Int) -> Text { "{hundredths / 100}.{(hundredths % 100).zero_pad(2)}" }
+
+fn mean_steepness(patch: Patch) -> Int { (patch.total_steepness + patch.cells / 2) / patch.cells }
+
+// Four places are enough for the area of the smallest cell.
+fn number(value: F64) -> Text { value.round_to(4).without_exponent() }
+
+fn area(patch: Patch, size: CellSize) -> Text { number(F64(patch.cells) * size * size) }
+
+// Lines up each column on the right, except the first.
+fn columns(rows: [List<Text>]) -> Text {
+  var text = ""
+  for row in rows {
+    for at, cell in row {
+      width = rows.map(other => other[at].size).max() else cell.size
+      text.add(if at == 0 { cell.pad_end(width) } else { cell.pad_start(width + 2) })
+    }
+
+    text.add("\n")
+  }
+
+  text
+}
+
+fn count_table(counts: Counts, cells: Int) -> Text {
+  var rows: List<List<Text>> = [["landform", "cells", "share"]]
+  for name in [Landform.ridge, :valley, :slope, :flat, :unknown] {
+    percent = 100.0 * F64(counts.of(name)) / F64(cells)
+    rows.push([name.name, "{counts.of(name)}", "{percent.to_fixed(1)}%"])
+  }
+
+  rows.push(["total", "{cells}", "100.0%"])
+  columns(rows)
+}
+
+fn patch_table(list: [Patch], size: CellSize) -> Text {
+  var rows: List<List<Text>> = [["patch", "cells", "area m2", "mean", "max", "row", "column"]]
+  for at, patch in list {
+    rows.push([
+      "{at + 1}",
+      "{patch.cells}",
+      area(patch, size),
+      degrees(mean_steepness(patch)),
+      degrees(patch.steepest),
+      "{patch.north + 1}",
+      "{patch.first_x + 1}",
+    ])
+  }
+
+  columns(rows)
+}
+
+pub fn summary(top: Header, counts: Counts, limits: patches.Limits, list: [Patch]) -> Text {
+  var text = "{top.width} x {top.rows} cells of {top.cell_size} m\n\n"
+  text.add(count_table(counts, top.width * top.rows))
+  text.add("\n{list.size.with_noun("patch", "patches")} ")
+  text.add("from {degrees(limits.low)} to {degrees(limits.high)} degrees\n")
+  if not list.is_empty() {
+    text.add(patch_table(list.first_items(patches_shown), top.cell_size))
+  }
+
+  if list.size > patches_shown {
+    text.add("and {list.size - patches_shown} more in patches.csv\n")
+  }
+
+  text
+}
+
+fn csv_line(top: Header, place: Int, patch: Patch) -> Text {
+  size = top.cell_size
+  west = number(top.west.after(patch.west, size))
+  east = number(top.west.after(patch.east + 1, size))
+  south = number(top.south.after(top.rows - patch.south - 1, size))
+  north = number(top.south.after(top.rows - patch.north, size))
+  "{place + 1},{patch.cells},{area(patch, size)},{degrees(mean_steepness(patch))},"
+    + "{degrees(patch.steepest)},{patch.north + 1},{patch.first_x + 1},"
+    + "{west},{south},{east},{north}\n"
+}
+
+pub fn write_csv(top: Header, list: [Patch], add: fn([u8]) fails io.Error) {
+  add(csv_header)
+  for first in 0..list.size by 1 << 14 {
+    count = min(1 << 14, list.size - first)
+    for line in parallel.filled_by(count, at => csv_line(top, first + at, list[first + at])) {
+      add(line)
+    }
+  }
+}
