@@ -5,12 +5,13 @@ import system
 import ./grid { Grid }
 import ./header { Header }
 import ./landform
+import ./maps
 import ./options { Options }
-import ./patches
+import ./patches { Patches }
 import ./reader
 import ./report
 import ./surface { Sun }
-import ./survey
+import ./survey { Survey }
 
 table Trouble | exit_code: u8 {
   damaged     | 1
@@ -36,24 +37,49 @@ fn load(path: Path?) -> (Header, Grid) {
   (top, terrain)
 }
 
+const table_name = "patches.csv"
+
+fn map_name(kind: maps.Kind) -> Text { "{kind.name}.asc" }
+
+fn refuse_to_overwrite(input: Path, folder: Path) {
+  for name in maps.Kind.all.map(kind => map_name(kind)) + [table_name] {
+    is_input = io.is_same_file(input, "{folder}/{name}") catch e {
+      fail Failure { trouble: :unusable, message: "{e}" }
+    }
+
+    if is_input {
+      fail Failure { trouble: :unusable, message: "{name} would replace the grid" }
+    }
+  }
+}
+
+// Everything here can be made again, so it isn't worth waiting for the disk.
+fn save(folder: Path, top: Header, found: Survey, suitable: Patches) {
+  io.make_folders(folder, durable: false)
+  for kind in maps.Kind.all {
+    io.save_with("{folder}/{map_name(kind)}", durable: false, add => {
+      maps.write_grid(kind, top, found, suitable, add)
+    })
+  }
+
+  io.save_with("{folder}/{table_name}", durable: false, add => {
+    report.write_csv(top, suitable.list, add)
+  })
+}
+
 fn run(asked: Options) {
+  folder = asked.out.path()
+  if asked.grid.path() is some(input) { refuse_to_overwrite(input, folder) }
+
   (top, terrain) = load(asked.grid.path())
   found = survey.run(terrain, Sun(asked.sun_azimuth, asked.sun_altitude), asked.rules())
-  suitable =
-    patches.find(found.steepness, top.width, asked.limits(), asked.min_cells(top.cell_size))
-  summary = report.summary(top, landform.count(found.landforms), asked.limits(), suitable.list)
-
-  // Everything here can be made again, so it isn't worth waiting for the disk.
-  folder = asked.out.path()
-  {
-    io.make_folders(folder, durable: false)
-    io.save_with("{folder}/patches.csv", durable: false, add => {
-      report.write_csv(top, suitable.list, add)
-    })
-  } catch e {
+  limits = asked.limits()
+  suitable = patches.find(found.steepness, top.width, limits, asked.min_cells(top.cell_size))
+  save(folder, top, found, suitable) catch e {
     fail Failure { trouble: :not_written, message: "the output is incomplete: {e}" }
   }
 
+  summary = report.summary(top, landform.count(found.landforms), limits, suitable.list)
   Console.print(summary.trim_end())
 }
 

@@ -1,5 +1,6 @@
 // These tests run the real main on a simulated machine.
-import server/scenarios { CommandResult, read_file, run_command }
+import server/scenarios { CommandResult, read_file, run_command, write_file }
+import ./terrains
 
 // A plain with a gap in it, a bank of 45 degrees, and a terrace.
 const terrace = """
@@ -102,5 +103,61 @@ test "an option that's out of range is refused" with scenarios {
     result = run_command("in -o maps {wrong}")
     expect result.exit_code == 2
     expect result.stderr.contains(wrong.cut(' ').0)
+  })
+}
+
+test "it writes each map as a grid in the same place" with scenarios {
+  (kind, middle_row) = each(
+    (maps.Kind.shade, "-9999 181 181 181 218 218 218 181 181 -9999"),
+    (:steepness, "-9999 0.00 0.00 0.00 26.57 45.00 26.57 0.00 0.00 -9999"),
+    (:facing, "-9999 -1 -1 -1 270 270 270 -1 -1 -9999"),
+    (:landform, "-9999 4 4 2 2 3 1 1 4 -9999"),
+    (:patches, "-9999 1 1 1 0 0 0 2 2 -9999"),
+  )
+  with_tool(() => {
+    expect run_command("in -o maps").exit_code == 0
+    lines = saved("maps/{kind.name}.asc").lines().map(line => "{line}")
+    expect lines.size == 11
+    expect terrace.starts_with(lines[..6].join("\n"))
+    expect lines[6].words().all(word => word == "-9999")
+    expect lines[7].starts_with("-9999 -9999 ")
+    expect lines[8] == middle_row
+  })
+}
+
+test "a map never replaces the grid" with scenarios {
+  with_tool(() => {
+    write_file("shade.asc", terrace)
+    expect run_command("shade.asc -o .") == refusal(2, "shade.asc would replace the grid")
+    expect saved("shade.asc") == terrace
+  })
+}
+
+// Heights are in tenths of a millimeter here, so that they have to be rounded.
+fn grid_file(terrain: Grid, rise: Int) -> Text {
+  var text = "ncols {terrain.width}\nnrows {terrain.rows}\ncellsize 1\nNODATA_value nan\n"
+  for cell in terrain.heights {
+    if cell == grid.missing {
+      text.add("nan ")
+    } else {
+      microns = 100 * Int(cell) + rise
+      sign = if microns < 0 { "-" } else { "" }
+      text.add("{sign}{microns.abs() / 1_000_000}.{(microns.abs() % 1_000_000).zero_pad(6)} ")
+    }
+  }
+
+  text
+}
+
+test "raising the terrain changes no byte of the output" (recipe: terrains.Recipe, microns: i32)
+    with scenarios {
+  terrain = recipe.grid()
+  with_tool(() => {
+    low = run_command("- -o low", input: grid_file(terrain, 0))
+    expect low.exit_code == 0
+    expect run_command("- -o high", input: grid_file(terrain, microns)) == low
+    for name in maps.Kind.all.map(kind => map_name(kind)) + [table_name] {
+      expect saved("high/{name}") == saved("low/{name}")
+    }
   })
 }

@@ -64,7 +64,12 @@ test "it agrees with a flood fill" (width: terrains.Width, rows: terrains.Rows, 
   var rng = random.new(u64(seed))
   (percent, min_cells) = (30 + rng.below(71), rng.below(4))
   steepness = List.filled_by(width * rows, _ => {
-    choices: [u16; 3] = if rng.below(100) < percent { [100, 333, 500] } else { [99, 501, 0xffff] }
+    choices: [u16; 3] = if rng.below(100) < percent {
+      [100, 333, 500]
+    } else {
+      [99, 501, surface.unknown_steepness]
+    }
+
     choices[rng.below(3)]
   })
 

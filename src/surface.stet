@@ -4,7 +4,7 @@ import ./clearance
 import ./grid { CellSize }
 
 // Steepness is in hundredths of a degree, up to 9000.
-pub const unknown_steepness: u16 = 0xffff
+pub const unknown_steepness: u16 = 9001
 
 // Facing is the way downhill, in whole degrees clockwise from north, up to 359.
 pub const level: u16 = 360
