@@ -6,8 +6,9 @@ import ./grid { Grid }
 import ./header { Header }
 import ./landform
 import ./maps
-import ./options { Options }
+import ./options { Format, Options }
 import ./patches { Patches }
+import ./pictures
 import ./reader
 import ./report
 import ./surface { Sun }
@@ -39,10 +40,14 @@ fn load(path: Path?) -> (Header, Grid) {
 
 const table_name = "patches.csv"
 
-fn map_name(kind: maps.Kind) -> Text { "{kind.name}.asc" }
+fn map_name(kind: maps.Kind, format: Format) -> Text { "{kind.name}.{format.name}" }
 
-fn refuse_to_overwrite(input: Path, folder: Path) {
-  for name in maps.Kind.all.map(kind => map_name(kind)) + [table_name] {
+fn output_names(format: Format) -> List<Text> {
+  maps.Kind.all.map(kind => map_name(kind, format)) + [table_name]
+}
+
+fn refuse_to_overwrite(input: Path, folder: Path, format: Format) {
+  for name in output_names(format) {
     is_input = io.is_same_file(input, "{folder}/{name}") catch e {
       fail Failure { trouble: :unusable, message: "{e}" }
     }
@@ -54,11 +59,14 @@ fn refuse_to_overwrite(input: Path, folder: Path) {
 }
 
 // Everything here can be made again, so it isn't worth waiting for the disk.
-fn save(folder: Path, top: Header, found: Survey, suitable: Patches) {
+fn save(folder: Path, format: Format, top: Header, found: Survey, suitable: Patches) {
   io.make_folders(folder, durable: false)
   for kind in maps.Kind.all {
-    io.save_with("{folder}/{map_name(kind)}", durable: false, add => {
-      maps.write_grid(kind, top, found, suitable, add)
+    io.save_with("{folder}/{map_name(kind, format)}", durable: false, add => {
+      match format {
+        :png => pictures.write(kind, found, suitable, add)
+        :asc => maps.write_grid(kind, top, found, suitable, add)
+      }
     })
   }
 
@@ -69,13 +77,13 @@ fn save(folder: Path, top: Header, found: Survey, suitable: Patches) {
 
 fn run(asked: Options) {
   folder = asked.out.path()
-  if asked.grid.path() is some(input) { refuse_to_overwrite(input, folder) }
+  if asked.grid.path() is some(input) { refuse_to_overwrite(input, folder, asked.format) }
 
   (top, terrain) = load(asked.grid.path())
   found = survey.run(terrain, Sun(asked.sun_azimuth, asked.sun_altitude), asked.rules())
   limits = asked.limits()
   suitable = patches.find(found.steepness, top.width, limits, asked.min_cells(top.cell_size))
-  save(folder, top, found, suitable) catch e {
+  save(folder, asked.format, top, found, suitable) catch e {
     fail Failure { trouble: :not_written, message: "the output is incomplete: {e}" }
   }
 

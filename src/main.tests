@@ -1,5 +1,5 @@
 // These tests run the real main on a simulated machine.
-import server/scenarios { CommandResult, read_file, run_command, write_file }
+import server/scenarios { CommandResult, read_file, read_file_bytes, run_command, write_file }
 import ./terrains
 
 // A plain with a gap in it, a bank of 45 degrees, and a terrace.
@@ -115,7 +115,7 @@ test "it writes each map as a grid in the same place" with scenarios {
     (:patches, "-9999 1 1 1 0 0 0 2 2 -9999"),
   )
   with_tool(() => {
-    expect run_command("in -o maps").exit_code == 0
+    expect run_command("in -o maps --format asc").exit_code == 0
     lines = saved("maps/{kind.name}.asc").lines().map(line => "{line}")
     expect lines.size == 11
     expect terrace.starts_with(lines[..6].join("\n"))
@@ -128,7 +128,8 @@ test "it writes each map as a grid in the same place" with scenarios {
 test "a map never replaces the grid" with scenarios {
   with_tool(() => {
     write_file("shade.asc", terrace)
-    expect run_command("shade.asc -o .") == refusal(2, "shade.asc would replace the grid")
+    expect run_command("shade.asc -o . --format asc")
+      == refusal(2, "shade.asc would replace the grid")
     expect saved("shade.asc") == terrace
   })
 }
@@ -149,15 +150,20 @@ fn grid_file(terrain: Grid, rise: Int) -> Text {
   text
 }
 
-test "raising the terrain changes no byte of the output" (recipe: terrains.Recipe, microns: i32)
-    with scenarios {
+test "raising the terrain changes no byte of the output" (
+  recipe: terrains.Recipe,
+  microns: i32,
+  format: Format,
+) with scenarios {
   terrain = recipe.grid()
   with_tool(() => {
-    low = run_command("- -o low", input: grid_file(terrain, 0))
+    low = run_command("- -o low --format {format.name}", input: grid_file(terrain, 0))
     expect low.exit_code == 0
-    expect run_command("- -o high", input: grid_file(terrain, microns)) == low
-    for name in maps.Kind.all.map(kind => map_name(kind)) + [table_name] {
-      expect saved("high/{name}") == saved("low/{name}")
+    expect run_command("- -o high --format {format.name}", input: grid_file(terrain, microns))
+      == low
+    for name in output_names(format) {
+      expect read_file_bytes("low/{name}") is not none
+      expect read_file_bytes("high/{name}") == read_file_bytes("low/{name}")
     }
   })
 }

@@ -9,11 +9,14 @@ type Hundredths = Decimal(2)
 type Degrees = Hundredths where 0 <= it <= 90, "has to be from 0 to 90 degrees"
 type Area = F64 where it >= 0.0, "can't be negative"
 
+pub type Format = png | asc
+
 // Maps the shade, steepness, facing and landform of an Esri ASCII elevation grid, and lists the
 // patches of ground that are within your slope limits.
 pub data Options {
   grid: cli.FileOrDash,           // the heights, in meters, or - for standard input
   out: cli.File,                  // the folder to write to
+  format: Format = :png,          // pictures, or grids of numbers
   sun_azimuth: Azimuth = 315.0,   // the sun's bearing, clockwise from north
   sun_altitude: Altitude = 45.0,  // the sun's angle above the horizon
   small_radius: Radius = 3,       // how far the small average reaches
@@ -30,6 +33,7 @@ pub data Options {
 pub Options is cli.Cli {
   grid as "GRID",
   out as "-o --out FOLDER",
+  format as "--format",
   sun_azimuth as "--sun-azimuth DEGREES",
   sun_altitude as "--sun-altitude DEGREES",
   small_radius as "--small-radius CELLS",

@@ -1,0 +1,136 @@
+// The five maps as pictures, with a pixel for each cell. An unknown cell is transparent.
+import io
+import ./landform { Landform }
+import ./maps { Kind }
+import ./patches { Patches }
+import ./png { Color }
+import ./surface
+import ./survey { Survey }
+
+// Every palette starts with the color of unknown cells, for a viewer that can't show transparency.
+const unknown_color = Color { red: 255, green: 0, blue: 255 }
+const black = rgb(0x000000)
+
+fn rgb(code: u32) -> Color {
+  Color { red: u8.wrap(code >> 16), green: u8.wrap(code >> 8), blue: u8.wrap(code) }
+}
+
+// Returns the color that's `step` of `steps` along the way from one to the other.
+fn blend(from: Color, to: Color, step: Int, steps: Int) -> Color {
+  Color {
+    red: u8((Int(from.red) * (steps - step) + Int(to.red) * step) / steps),
+    green: u8((Int(from.green) * (steps - step) + Int(to.green) * step) / steps),
+    blue: u8((Int(from.blue) * (steps - step) + Int(to.blue) * step) / steps),
+  }
+}
+
+// Returns a color for each position up to the last stop's.
+fn ramp(stops: [(Int, u32)]) -> List<Color> {
+  var colors: List<Color> = [rgb(stops[0].1)]
+  for at in 1..stops.size {
+    ((start, from), (end, to)) = (stops[at - 1], stops[at])
+    for step in 1..=end - start { colors.push(blend(rgb(from), rgb(to), step, end - start)) }
+  }
+
+  colors
+}
+
+// Returns each color in `levels` shades, so that the relief shows through it.
+fn shaded(codes: [u32], levels: Int) -> List<Color> {
+  codes.flat_map(code => {
+    shadow = blend(black, rgb(code), 2, 5)
+    List.filled_by(levels, level => blend(shadow, rgb(code), level, levels - 1))
+  })
+}
+
+const shade_levels = 32
+const per_level = 256 / shade_levels
+
+fn palette(kind: Kind) -> List<Color> {
+  known = match kind {
+    :shade => ramp([(0, 0x010101), (254, 0xffffff)])
+    // A position is half a degree.
+    :steepness => ramp([
+      (0, 0xffffe5),
+      (20, 0xfed976),
+      (40, 0xfd8d3c),
+      (60, 0xe31a1c),
+      (90, 0x67005f),
+      (180, 0),
+    ])
+    // A position is two degrees, and the last is for level ground.
+    :facing => ramp([
+      (0, 0x3b5bc4),
+      (45, 0x4fb477),
+      (90, 0xf7e06e),
+      (135, 0xd9577a),
+      (180, 0x3b5bc4),
+    ])[..180] + [rgb(0xb0b0b0)]
+    // Ridge, valley, slope and flat
+    :landform => shaded([0xf0703c, 0x4696f0, 0xfaebbe, 0x96dc82], shade_levels)
+    :patches => shaded([0xffffff, 0x3cdc5a], shade_levels)
+  }
+
+  [unknown_color] + known
+}
+
+inline fn in_relief(color: u8, shade: u8) -> u8 { 1 + color * shade_levels + shade / per_level }
+
+simd fn paint_steepness(cells: [u16], edit pixels: [u8]) {
+  require pixels.size == cells.size
+
+  for x, cell in cells {
+    pixels[x] = if cell < surface.unknown_steepness { u8(1 + cell / 50) } else { 0 }
+  }
+}
+
+simd fn paint_facing(cells: [u16], edit pixels: [u8]) {
+  require pixels.size == cells.size
+
+  for x, cell in cells {
+    pixels[x] = if cell <= surface.level { u8(1 + cell / 2) } else { 0 }
+  }
+}
+
+simd fn paint_landforms(cells: [Landform], shade: [u8], edit pixels: [u8]) {
+  require pixels.size == cells.size, shade.size == cells.size
+
+  for x, cell in cells {
+    code = u8(Int(cell))
+    pixels[x] = if code == 0 { 0 } else { in_relief(code - 1, shade[x]) }
+  }
+}
+
+simd fn paint_patches(suitable: Patches, y: Int, shade: [u8], edit pixels: [u8]) {
+  require pixels.size == shade.size
+
+  for x, cell in shade {
+    pixels[x] = if cell == surface.unknown_shade { 0 } else { in_relief(0, cell) }
+  }
+
+  suitable.each_run(y, (start, end, _) => {
+    for x in start..end { pixels[x] = in_relief(1, shade[x]) }
+  })
+}
+
+fn paint(kind: Kind, found: Survey, suitable: Patches, y: Int, edit pixels: [u8]) {
+  width = found.width
+  shade = found.shade.chunk(y, width)
+  match kind {
+    :shade => pixels.copy_from(shade)
+    :steepness => paint_steepness(found.steepness.chunk(y, width), edit pixels)
+    :facing => paint_facing(found.facing.chunk(y, width), edit pixels)
+    :landform => paint_landforms(found.landforms.chunk(y, width), shade, edit pixels)
+    :patches => paint_patches(suitable, y, shade, edit pixels)
+  }
+}
+
+pub fn write(kind: Kind, found: Survey, suitable: Patches, add: fn([u8]) fails io.Error) {
+  png.write(
+    found.width,
+    found.rows,
+    palette(kind),
+    (y, edit pixels) => paint(kind, found, suitable, y, edit pixels),
+    add,
+  )
+}

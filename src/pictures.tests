@@ -1,0 +1,33 @@
+import ./grid
+import ./surroundings { Rules }
+import ./terrains
+
+fn colors_of(kind: Kind, terrain: grid.Grid) -> List<Color> {
+  rules = Rules { small: 1, large: 2, prominence: 5.0, flat_below: 500 }
+  found = survey.run(terrain, surface.Sun(270.0, 45.0), rules)
+  suitable = patches.find(found.steepness, found.width, patches.Limits { low: 0, high: 1000 }, 0)
+  var pixels = List.filled(terrain.heights.size, u8(0))
+  for y in 0..found.rows {
+    paint(kind, found, suitable, y, edit pixels.chunk(y, found.width))
+  }
+
+  colors = palette(kind)
+  pixels.map(pixel => colors[pixel])
+}
+
+test "just the unknown cells are transparent" (recipe: terrains.Recipe, kind: Kind) {
+  terrain = recipe.grid()
+  for cell, color in colors_of(kind, terrain) {
+    expect (color == unknown_color)
+      == (terrains.square_sum(terrain, cell % terrain.width, cell / terrain.width, 1) is none)
+  }
+}
+
+test "the colors of a sunlit bank that faces west, and of a plain" {
+  bank = terrains.of(3, 3, 1.0, (x, _) => 1000 * x)
+  expect Kind.all.map(kind => colors_of(kind, bank)[4])
+    == [rgb(0xffffff), rgb(0x67005f), rgb(0xd9577a), rgb(0xfaebbe), rgb(0xffffff)]
+  plain = terrains.of(3, 3, 1.0, (_, _) => 0)
+  expect Kind.all.map(kind => colors_of(kind, plain)[4])
+    == [rgb(0xb5b5b5), rgb(0xffffe5), rgb(0xb0b0b0), rgb(0x7bb56b), rgb(0x31b54a)]
+}
