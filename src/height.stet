@@ -71,3 +71,63 @@ pub fn parse(word: [u8]) -> Exact {
   if is_huge { fail Problem.out_of_range }
   Exact.of(if is_negative { -size - Int(is_cut) } else { size }) else fail Problem.out_of_range
 }
+
+const zeros: u64 = 0x3030_3030_3030_3030
+const quick_bytes = 40
+
+// Loads eight bytes, with each digit turned into its value. Returns how many of the first are
+// digits.
+inline fn load_digits(text: [u8], at: Size) -> (u64, Int) {
+  require at + 8 <= text.size
+
+  values = text.load_le64(at) ^ zeros
+  others = ((values +% 0x7676_7676_7676_7676) | values) & 0x8080_8080_8080_8080
+  (values, others.trailing_zeros() >> 3)
+}
+
+// Clears all but the first `count` bytes.
+inline fn keep(values: u64, count: Int) -> u64 {
+  require 0 <= count <= 8
+
+  values & ~(u64.max_value() <<% (4 * count) <<% (4 * count))
+}
+
+// Returns the number that eight digits make, by joining neighbors three times.
+inline fn join_digits(values: u64) -> Int {
+  pairs = (values *% 10 +% (values >> 8)) & 0x00ff_00ff_00ff_00ff
+  fours = (pairs *% 100 +% (pairs >> 16)) & 0x0000_ffff_0000_ffff
+  Int((fours *% 10_000 +% (fours >> 32)) & 0xffff_ffff)
+}
+
+// Reads the word at the start of `rest` as `parse` would, but eight digits at a time. Returns none
+// if it's unusual or wrong, or near the end of the text.
+pub inline fn parse_quickly(rest: [u8]) -> Exact? {
+  if rest.size < quick_bytes { return none }
+  text = rest[..quick_bytes]
+  sign = Int(text[0] == '-')
+  (whole, whole_count) = load_digits(text, sign)
+  if whole_count == 0 or whole_count > 6 { return none }
+
+  var size = join_digits(whole <<% (64 - 8 * whole_count)) * per_meter
+  var end = sign + whole_count, is_cut = false
+  if text[end] == '.' {
+    (first, first_count) = load_digits(text, end + 1)
+    size += join_digits(keep(first, first_count)) * 10_000
+    end += 1 + first_count
+    if first_count == 8 {
+      (second, second_count) = load_digits(text, end)
+      digits = keep(second, second_count)
+      size += join_digits(digits <<% 32)
+      is_cut = digits >> 32 != 0
+      end += second_count
+
+      // If the digits have ended, this finds no more.
+      (third, third_count) = load_digits(text, end)
+      is_cut |= keep(third, third_count) != 0
+      end += third_count
+    }
+  }
+
+  if not text[end].is_space() { return none }
+  Exact.of(if sign == 1 { -size - Int(is_cut) } else { size })
+}

@@ -3,6 +3,7 @@ import parallel
 import ./grid { Grid }
 import ./header { Header }
 import ./height
+import ./words
 
 pub type Problem =
   | wrong_count(expected: Int, found: Int)
@@ -36,6 +37,10 @@ fn Marker.is_near(self, word: [u8]) -> Bool {
   }
 }
 
+inline fn Marker.unless_marked(self, exact: height.Exact) -> height.Exact? {
+  if @exact == exact { none } else { exact }
+}
+
 // Returns none for missing data.
 fn Marker.read(self, word: [u8]) -> height.Exact? {
   exact = height.parse(word) catch reason {
@@ -44,7 +49,7 @@ fn Marker.read(self, word: [u8]) -> height.Exact? {
     fail reason
   }
 
-  if @exact == exact { none } else { exact }
+  @unless_marked(exact)
 }
 
 fn bad_height(cell: Int, width: grid.Side, reason: height.Problem) -> Problem {
@@ -78,6 +83,30 @@ fn cut_into_pieces(text: [u8], size: Size) -> List<[u8]> {
   pieces
 }
 
+// `cells` has room for just the words of `piece`, and starts at the grid's cell number `first`.
+simd fn read_piece(
+  piece: [u8],
+  marker: Marker,
+  datum: height.Exact,
+  first: Int,
+  width: grid.Side,
+  edit cells: [i32],
+) {
+  var at = 0
+  words.each_start(piece, start => {
+    exact = if height.parse_quickly(piece[start..]) is some(quick) {
+      marker.unless_marked(quick)
+    } else {
+      marker.read(words.first(piece[start..])) catch reason {
+        fail bad_height(first + at, width, reason)
+      }
+    }
+
+    cells[at] = if exact is some(known) { height.above(known, datum) } else { grid.missing }
+    at += 1
+  })
+}
+
 // Returns the grid that `body` holds. How its heights are spread over lines doesn't matter.
 pub fn read(top: Header, body: [u8], piece_size: Size = 1 << 18) -> Grid {
   require piece_size > 0
@@ -85,7 +114,7 @@ pub fn read(top: Header, body: [u8], piece_size: Size = 1 << 18) -> Grid {
   // Counting comes first, so that a header alone can't make us ask for memory.
   pieces = cut_into_pieces(body, piece_size)
   var bounds: List<Int> = [0], found = 0
-  for count in parallel.map(pieces, piece => piece.words().count()) {
+  for count in parallel.map(pieces, piece => words.count(piece)) {
     found += count
     bounds.push(found)
   }
@@ -97,15 +126,7 @@ pub fn read(top: Header, body: [u8], piece_size: Size = 1 << 18) -> Grid {
   datum = find_datum(body, marker, top.width) else 0  // With no heights, any datum will do.
   var heights = List.filled(expected, i32(0))
   parallel.parts(edit heights, bounds, (part, edit cells) => {
-    var at = 0
-    for word in pieces[part].words() {
-      exact = marker.read(word) catch reason {
-        fail bad_height(bounds[part] + at, top.width, reason)
-      }
-
-      cells[at] = if exact is some(known) { height.above(known, datum) } else { grid.missing }
-      at += 1
-    }
+    read_piece(pieces[part], marker, datum, bounds[part], top.width, edit cells)
   })
 
   Grid { width: top.width, rows: top.rows, cell_size: top.cell_size, heights }

@@ -49,3 +49,18 @@ test "raising by less than a millimeter doesn't change how heights round" {
   expect heights_of("0.0001 0.0004 0.0006 -0.0005") == [0, 0, 1, -1]
   expect heights_of("0.0004 0.0007 0.0009 -0.0002") == [0, 0, 1, -1]
 }
+
+test "text that's long enough to be read quickly gives the same answers" {
+  spaces = " ".repeat(100)
+  expect heights_of("-9999.0 -1.5 1e1 nan" + spaces, piece_size: 999) == [gap, 0, 11_500, gap]
+  expect heights_of("1 2 3,5 4" + spaces, piece_size: 999) fails Problem.bad_height(
+    2,
+    1,
+    :not_a_number,
+  )
+  expect heights_of("1 2 3 999999" + spaces, piece_size: 999) fails Problem.bad_height(
+    2,
+    2,
+    :out_of_range,
+  )
+}
