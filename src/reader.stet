@@ -3,6 +3,7 @@ import parallel
 import ./grid { Grid }
 import ./header { Header }
 import ./height
+import ./marker { Marker }
 import ./words
 
 pub type Problem =
@@ -19,48 +20,15 @@ pub fn Problem.message(self) -> Text {
   }
 }
 
-// The number that stands for missing data. `exact` is none if no height could be that number.
-data Marker { exact: height.Exact?, float: F64? }
-
-fn Marker.new(text: Str) -> Marker {
-  exact: height.Exact? = height.parse(text) catch _ { none }
-  Marker { exact, float: text.to_float() }
-}
-
-// Programs print a huge marker, such as the lowest float, with more digits or fewer.
-fn Marker.is_near(self, word: [u8]) -> Bool {
-  marker = @float else return false
-  if word.to_float() is some(number) {
-    (number - marker).abs() <= marker.abs() * 1e-5
-  } else {
-    false
-  }
-}
-
-inline fn Marker.unless_marked(self, exact: height.Exact) -> height.Exact? {
-  if @exact == exact { none } else { exact }
-}
-
-// Returns none for missing data.
-fn Marker.read(self, word: [u8]) -> height.Exact? {
-  exact = height.parse(word) catch reason {
-    if word.to_inf_or_nan() is some(number) and number.is_nan() { return none }
-    if @exact is none and @is_near(word) { return none }
-    fail reason
-  }
-
-  @unless_marked(exact)
-}
-
 fn bad_height(cell: Int, width: grid.Side, reason: height.Problem) -> Problem {
   :bad_height(cell / width + 1, cell % width + 1, reason)
 }
 
 // The datum is the first height that isn't missing.
-fn find_datum(body: [u8], marker: Marker, width: grid.Side) -> height.Exact? {
+fn find_datum(body: [u8], no_data: Marker, width: grid.Side) -> height.Exact? {
   var cell = 0
   for word in body.words() {
-    found = marker.read(word) catch reason { fail bad_height(cell, width, reason) }
+    found = no_data.read(word) catch reason { fail bad_height(cell, width, reason) }
     if found is not none { return found }
     cell += 1
   }
@@ -86,7 +54,7 @@ fn cut_into_pieces(text: [u8], size: Size) -> List<[u8]> {
 // `cells` has room for just the words of `piece`, and starts at the grid's cell number `first`.
 simd fn read_piece(
   piece: [u8],
-  marker: Marker,
+  no_data: Marker,
   datum: height.Exact,
   first: Int,
   width: grid.Side,
@@ -94,12 +62,11 @@ simd fn read_piece(
 ) {
   var at = 0
   words.each_start(piece, start => {
-    exact = if height.parse_quickly(piece[start..]) is some(quick) {
-      marker.unless_marked(quick)
+    rest = piece[start..]
+    exact = if height.parse_quickly(rest) is some(quick) {
+      no_data.unless_marked(quick, rest)
     } else {
-      marker.read(words.first(piece[start..])) catch reason {
-        fail bad_height(first + at, width, reason)
-      }
+      no_data.read(words.first(rest)) catch reason { fail bad_height(first + at, width, reason) }
     }
 
     cells[at] = if exact is some(known) { height.above(known, datum) } else { grid.missing }
@@ -122,11 +89,13 @@ pub fn read(top: Header, body: [u8], piece_size: Size = 1 << 18) -> Grid {
   expected = top.width * top.rows
   if found != expected { fail Problem.wrong_count(expected, found) }
 
-  marker = Marker(top.no_data)
-  datum = find_datum(body, marker, top.width) else 0  // With no heights, any datum will do.
+  no_data = Marker(top.no_data)
+  datum = find_datum(body, no_data, top.width) else 0  // With no heights, any datum will do.
   var heights = List.filled(expected, i32(0))
+
+  // allow(slow-guard): checking the bounds takes one step for each piece.
   parallel.parts(edit heights, bounds, (part, edit cells) => {
-    read_piece(pieces[part], marker, datum, bounds[part], top.width, edit cells)
+    read_piece(pieces[part], no_data, datum, bounds[part], top.width, edit cells)
   })
 
   Grid { width: top.width, rows: top.rows, cell_size: top.cell_size, heights }

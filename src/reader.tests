@@ -13,9 +13,21 @@ test "heights are millimeters above the first known one, wherever the text is cu
 test "missing data may be spelled in several ways" {
   expect heights_of("-9999.000 nan -NaN -9.999e3") == [gap, gap, gap, gap]
   expect heights_of("0 -9999.001 0 0") == [0, -9_999_001, 0, 0]
+  expect heights_of("-inf 1 2 -Infinity", marker: "-inf") == [gap, 0, 1000, gap]
   expect heights_of("nan -9999 -9998 nan", marker: "nan") == [gap, 0, 1000, gap]
   expect heights_of("-3.40282e+38 1 2 -3.4028234663852885981e+38", marker: "-3.402823466e+38")
     == [gap, 0, 1000, gap]
+}
+
+test "a marker is known after it's been through a 32-bit float" {
+  expect heights_of("-9999.900390625 1 -9999.9 -9999.901", marker: "-9999.9")
+    == [gap, 0, gap, -10_000_901]
+}
+
+test "a marker that's nearly zero doesn't hide sea level" {
+  spaces = " ".repeat(each(0, 100))
+  expect heights_of("0 1.175494351e-38 0.0 1" + spaces, "1.17549e-38", 999) == [0, gap, 0, 1000]
+  expect heights_of("0 1e-15 0.0 1" + spaces, "0", 999) == [gap, 0, gap, 1000]
 }
 
 test "a damaged grid is refused, with the first place that's wrong" {
@@ -63,4 +75,14 @@ test "text that's long enough to be read quickly gives the same answers" {
     2,
     :out_of_range,
   )
+}
+
+test "a damaged file is read or refused, and never panics" (position: u8, new_byte: u8?) {
+  var file = copy "ncols 9\nnrows 2\nxllcenter -5\ncellsize 2.5\nNODATA_value -3.4e38\n".bytes
+  file.extend("1 -2.5 3e1 nan -3.4e38 6.123456789012345 7 8 9\n".repeat(2))
+  at = Int(position) % file.size
+  if new_byte is some(byte) { file[at] = byte } else { file.truncate(at) }
+  (top, body) = header.parse(file) catch _ { return }
+  terrain = read(top, body) catch _ { return }
+  expect terrain.heights.size == body.words().count()
 }
