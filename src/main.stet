@@ -22,11 +22,7 @@ table Trouble | exit_code: u8 {
 
 type Failure { trouble: Trouble, message: Text }
 
-fn load(path: Path?) -> (Header, Grid) {
-  file = io.reader_or_stdin(path).read_all() catch e {
-    fail Failure { trouble: :unusable, message: "{e}" }
-  }
-
+fn parse(file: [u8]) -> (Header, Grid) {
   (top, body) = header.parse(file) catch e {
     fail Failure { trouble: :damaged, message: e.message() }
   }
@@ -46,16 +42,33 @@ fn output_names(format: Format) -> List<Text> {
   maps.Kind.all.map(kind => map_name(kind, format)) + [table_name]
 }
 
-fn refuse_to_overwrite(input: Path, folder: Path, format: Format) {
+fn refuse_to_overwrite(input: system.Stat, folder: Path, format: Format) {
   for name in output_names(format) {
-    is_input = io.is_same_file(input, "{folder}/{name}") catch e {
-      fail Failure { trouble: :unusable, message: "{e}" }
-    }
-
-    if is_input {
+    if io.stat("{folder}/{name}") is some(output) and output.is_same_file(input) {
       fail Failure { trouble: :unusable, message: "{name} would replace the grid" }
     }
   }
+}
+
+// Reads the named file or else standard input, unless it's one of the files to be written.
+fn read_input(path: Path?, folder: Path, format: Format) -> List<u8> {
+  if path is some(named) {
+    if io.stat(named) is some(input) { refuse_to_overwrite(input, folder, format) }
+    return io.reader(named).read_all()
+  }
+
+  redirected = io.open_stdin() else return io.read_stdin()
+  refuse_to_overwrite(redirected.stat(), folder, format)
+  redirected.read_all()
+}
+
+// The file's text is the largest thing in memory, and is freed when this returns.
+fn load(path: Path?, folder: Path, format: Format) -> (Header, Grid) {
+  file = read_input(path, folder, format) catch io.Error(e) {
+    fail Failure { trouble: :unusable, message: "{e}" }
+  }
+
+  parse(file)
 }
 
 // Everything here can be made again, so it isn't worth waiting for the disk.
@@ -77,9 +90,7 @@ fn save(folder: Path, format: Format, top: Header, found: Survey, suitable: Patc
 
 fn run(asked: Options) {
   folder = asked.out.path()
-  if asked.grid.path() is some(input) { refuse_to_overwrite(input, folder, asked.format) }
-
-  (top, terrain) = load(asked.grid.path())
+  (top, terrain) = load(asked.grid.path(), folder, asked.format)
   found = survey.run(terrain, Sun(asked.sun_azimuth, asked.sun_altitude), asked.rules())
   limits = asked.limits()
   suitable = patches.find(found.steepness, top.width, limits, asked.min_cells(top.cell_size))
