@@ -1,0 +1,125 @@
+#!/usr/bin/env python3
+"""Checks the built program, with its real vector code and threads, against plain formulas."""
+import math
+import os
+import random
+import struct
+import subprocess
+import zlib
+
+KINDS = ["shade", "steepness", "facing", "landform", "patches"]
+UNKNOWN = -9999
+
+
+def run(grid, options):
+    command = [os.environ["PROGRAM"], grid, "-o", "maps", *options.split()]
+    return subprocess.run(command, check=True, capture_output=True, text=True).stdout
+
+
+def counts_in(summary):
+    return {line.split()[0]: int(line.split()[1]) for line in summary.splitlines()[3:9]}
+
+
+def read_grid(kind):
+    lines = open(f"maps/{kind}.asc").read().splitlines()[6:]
+    return [[float(word) for word in line.split()] for line in lines]
+
+
+def read_picture(kind):
+    file, at, stream = open(f"maps/{kind}.png", "rb").read(), 8, []
+    while at < len(file):
+        (size,) = struct.unpack_from(">I", file, at)
+        chunk = file[at + 4 : at + 8 + size]
+        assert struct.unpack_from(">I", file, at + 8 + size) == (zlib.crc32(chunk),)
+        if chunk.startswith(b"IDAT"):
+            stream.append(chunk[4:])
+        at += 12 + size
+    width, rows = struct.unpack_from(">II", file, 16)
+    pixels = zlib.decompress(b"".join(stream))
+    assert len(pixels) == rows * (width + 1)
+    return [pixels[y * (width + 1) + 1 : (y + 1) * (width + 1)] for y in range(rows)]
+
+
+def check_hills():
+    width, rows, rng = 131, 150, random.Random(1)
+    millimeters = {
+        (x, y): round(9000 * math.sin(x / 9) * math.cos(y / 13)) + rng.randrange(300)
+        for y in range(rows)
+        for x in range(width)
+        if rng.randrange(400) > 0
+    }
+    with open("hills", "w") as file:
+        print(f"ncols {width}\nnrows {rows}\ncellsize 4", file=file)
+        for y in range(rows):
+            row = (millimeters.get((x, y), UNKNOWN * 1000) / 1000 for x in range(width))
+            print(*row, file=file)
+
+    def square(x, y, radius):
+        span = range(-radius, radius + 1)
+        cells = [millimeters.get((x + dx, y + dy)) for dy in span for dx in span]
+        return None if None in cells else cells
+
+    def landform_at(x, y, steepness):
+        for radius in 2, 6:
+            while not (cells := square(x, y, radius)):
+                radius -= 1
+            excess = millimeters[x, y] * len(cells) - sum(cells)
+            if abs(excess) > 4000 * radius * 3 // 100 * len(cells):
+                return 1 if excess > 0 else 2
+        return 4 if steepness < 7 else 3
+
+    options = "--sun-azimuth 120 --sun-altitude 10 --small-radius 2 --large-radius 6"
+    options += " --prominence 3 --flat-below 7 --min-slope 2 --max-slope 8"
+    counts = counts_in(run("hills", options + " --format asc"))
+    assert counts == counts_in(run("hills", options))
+    grids, pictures = [read_grid(kind) for kind in KINDS], [read_picture(kind) for kind in KINDS]
+
+    for y in range(rows):
+        for x in range(width):
+            shade, steepness, facing, landform, patch = values = [grid[y][x] for grid in grids]
+            pixels = [picture[y][x] for picture in pictures]
+            if not (cells := square(x, y, 1)):
+                assert values == [UNKNOWN] * 5 and pixels == [0] * 5, (x, y)
+                continue
+
+            a, b, c, d, _, f, g, h, i = cells
+            east = (c + 2 * f + i - a - 2 * d - g) / 32000
+            north = (a + 2 * b + c - g - 2 * h - i) / 32000
+            slope, aspect = math.atan(math.hypot(east, north)), math.atan2(-east, -north)
+            zenith, turn = math.radians(80), math.radians(120) - aspect
+            light = math.cos(zenith) * math.cos(slope)
+            light += math.sin(zenith) * math.sin(slope) * math.cos(turn)
+            assert abs(steepness - math.degrees(slope)) <= 0.00503, (x, y)
+            assert abs((facing - math.degrees(aspect) + 180) % 360 - 180) <= 0.503, (x, y)
+            assert abs(shade - 1 - 254 * max(light, 0)) <= 0.503, (x, y)
+            assert landform == landform_at(x, y, steepness), (x, y)
+            assert (patch > 0) == (2 <= steepness <= 8), (x, y)
+            assert pixels[:3] == [shade, 1 + steepness // 0.5, 1 + facing // 2], (x, y)
+            assert [(pixel - 1) // 32 for pixel in pixels[3:]] == [landform - 1, patch > 0], (x, y)
+
+    names = {"ridge": 1, "valley": 2, "slope": 3, "flat": 4, "unknown": UNKNOWN}
+    on_map = {name: sum(row.count(code) for row in grids[3]) for name, code in names.items()}
+    assert counts == {**on_map, "total": width * rows} and min(on_map.values()) > 0
+
+
+def check_large_hillside():
+    """25 million cells of one even slope, which a column of missing data cuts in two."""
+    side = 5000
+    row = " ".join(str(UNKNOWN if x == 2000 else 200000 + x / 8) for x in range(side)) + "\n"
+    with open("hillside", "w") as file:
+        file.write(f"ncols {side}\nnrows {side}\ncellsize 1\n" + row * side)
+
+    known = (side - 2) * (side - 5)
+    assert counts_in(run("hillside", "--large-radius 300")) == {
+        "ridge": 0, "valley": 0, "slope": known, "flat": 0,
+        "unknown": side * side - known, "total": side * side,
+    }
+    assert open("maps/patches.csv").read().splitlines()[1:] == [
+        "1,14979006,14979006,7.13,7.13,2,2003,2002,1,4999,4999",
+        "2,9986004,9986004,7.13,7.13,2,2,1,1,1999,4999",
+    ]
+    assert sum(row.count(0) for row in read_picture("landform")) == side * side - known
+
+
+check_hills()
+check_large_hillside()
