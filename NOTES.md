@@ -11,6 +11,9 @@ SPEC.md is a brief, so these were decided here.
   mountain top is a valley.
 - **Do cells that only touch at a corner make one patch?** No, since nobody can build or walk
   through a point.
+- **Should a patch leave out ridges and valleys?** Taken as no: the brief only gives slope limits. A
+  sharp crest has equal ground on both sides and so measures as level, which can make a patch one
+  cell wide. That suits a trail, but for a plot, check the landform map too.
 
 ## Rules that must always hold
 1. Raising the whole terrain by a constant changes no result.
@@ -21,3 +24,21 @@ SPEC.md is a brief, so these were decided here.
 5. The landform counts, including unknowns, add up to the number of cells.
 6. An even hillside is never called a ridge or a valley, even next to a gap or the border.
 7. A damaged grid is refused, and my grid is never overwritten.
+
+## Other rules
+- Heights are read to 12 decimal places, rounding down, so rule 1 is exact for a constant of up to
+  12 places. They're then rounded to millimeters above the first known height.
+- A height that's raised onto NODATA_value becomes missing data, so give such a grid another marker.
+- NODATA_value also matches as a 32-bit float would hold it. One that's huge or nearly zero matches
+  to five significant digits.
+- The header's lines may be in any order and case, and the origin is 0, 0 if it isn't given. An
+  unknown or repeated line is refused, including `dx` and `dy`.
+- Line breaks among the heights don't matter, but their number has to be exactly the header's.
+- Slope limits have at most two decimal places, and are compared with the steepness as it's written
+  in the map, so the map and the patches always agree.
+- The height that makes a ridge or a valley is rounded to a millimeter, and is never less than one.
+- Shade depends only on how a cell is tilted. Hills cast no shadows.
+- Patches of equal size are listed in the order of their first cells. One under `--min-area` is left
+  out of the maps too.
+- Nothing is written unless the whole grid is valid. Each file replaces its namesake whole, but a
+  run that exits with 3 may have replaced only some. Other files in the folder are left alone.
