@@ -23,8 +23,11 @@ simd fn runs_in(row: [u16], limits: Limits) -> List<Run> {
   claim every run in result {
     run.start < run.end <= row.size and every x in run.start..run.end { limits.allow(row[x]) }
   }
+
   claim every x, cell in row {
-    if limits.allow(cell) { any run in result { run.start <= x < run.end } }
+    if limits.allow(cell) {
+      any run in result { run.start <= x < run.end }
+    }
   }
 
   var runs = List<Run>(), x = 0

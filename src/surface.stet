@@ -25,8 +25,8 @@ pub fn Sun.new(azimuth: Azimuth, altitude: Altitude) -> Sun {
 }
 
 // Returns how much higher one side of a cell is than the other, counting the middles twice. Each
-// `difference` is of two opposite neighbors. Only a lane that holds `grid.missing` can wrap, and
-// its answer is dropped.
+// argument is the difference of two opposite neighbors. Only a lane that holds `grid.missing` can
+// wrap, and its answer is dropped.
 inline fn weighted(first: i32, middle: i32, last: i32) -> i32 { first +% middle +% middle +% last }
 
 // Returns the angle of the point (run, rise), from 0 to 90 degrees, where neither is negative.
