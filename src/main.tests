@@ -135,7 +135,7 @@ test "a map never replaces the grid" with scenarios {
 }
 
 // Heights are in tenths of a millimeter here, so that they have to be rounded.
-fn grid_file(terrain: Grid, rise: Int) -> Text {
+fn grid_file(terrain: terrains.Terrain, rise: Int) -> Text {
   var text = "ncols {terrain.width}\nnrows {terrain.rows}\ncellsize 1\nNODATA_value nan\n"
   for cell in terrain.heights {
     if cell == grid.missing {

@@ -4,6 +4,7 @@ import ./grid { Grid }
 import ./header { Header }
 import ./height
 import ./marker { Marker }
+import ./packed { Packed }
 import ./words
 
 pub type Problem =
@@ -91,12 +92,11 @@ pub fn read(top: Header, body: [u8], piece_size: Size = 1 << 18) -> Grid {
 
   no_data = Marker(top.no_data)
   datum = find_datum(body, no_data, top.width) else 0  // With no heights, any datum will do.
-  var heights = List.filled(expected, i32(0))
-
-  // allow(slow-guard): checking the bounds takes one step for each piece.
-  parallel.parts(edit heights, bounds, (part, edit cells) => {
+  stretches = parallel.filled_by(pieces.size, part => {
+    var cells = List.filled(bounds[part + 1] - bounds[part], i32(0))
     read_piece(pieces[part], no_data, datum, bounds[part], top.width, edit cells)
+    Packed(cells)
   })
 
-  Grid { width: top.width, rows: top.rows, cell_size: top.cell_size, heights }
+  Grid(top.width, top.rows, top.cell_size, stretches)
 }

@@ -1,8 +1,14 @@
 const gap = grid.missing
 
+fn cells_of(terrain: Grid) -> List<i32> {
+  var cells = List.filled(terrain.width * terrain.rows, i32(0))
+  terrain.unpack(0, 0, edit cells)
+  cells
+}
+
 fn heights_of(body: Str, marker: Str = "-9999", piece_size: Size = 5) -> List<i32> {
   (top, _) = header.parse("ncols 2\nnrows 2\ncellsize 1\nNODATA_value {marker}\n")
-  read(top, body, piece_size).heights
+  cells_of(read(top, body, piece_size))
 }
 
 test "heights are millimeters above the first known one, wherever the text is cut" {
@@ -84,5 +90,5 @@ test "a damaged file is read or refused, and never panics" (position: u8, new_by
   if new_byte is some(byte) { file[at] = byte } else { file.truncate(at) }
   (top, body) = header.parse(file) catch _ { return }
   terrain = read(top, body) catch _ { return }
-  expect terrain.heights.size == body.words().count()
+  expect cells_of(terrain).size == body.words().count()
 }

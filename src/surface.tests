@@ -2,7 +2,7 @@ import ./terrains
 
 data Cell { steepness: u16, facing: u16, shade: u8 }
 
-fn measure(terrain: grid.Grid, y: Int, sun: Sun) -> List<Cell> {
+fn measure(terrain: terrains.Terrain, y: Int, sun: Sun) -> List<Cell> {
   width = terrain.width
   var steepness = List.filled(width, unknown_steepness), facing = List.filled(width, unknown_facing)
   var shade = List.filled(width, unknown_shade)

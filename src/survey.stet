@@ -18,7 +18,7 @@ pub data Survey {
 
 // The answer is the same for any `min_band_rows`.
 pub fn run(terrain: Grid, sun: Sun, rules: Rules, min_band_rows: Side = 64) -> Survey {
-  (width, rows, cells) = (terrain.width, terrain.rows, terrain.heights.size)
+  (width, rows, cells) = (terrain.width, terrain.rows, terrain.width * terrain.rows)
   var steepness = List.filled(cells, surface.unknown_steepness)
   var facing = List.filled(cells, surface.unknown_facing)
   var shade = List.filled(cells, surface.unknown_shade)
@@ -37,14 +37,16 @@ pub fn run(terrain: Grid, sun: Sun, rules: Rules, min_band_rows: Side = 64) -> S
     // With the rows that its squares reach, a band can be treated as a grid of its own.
     (first, end) = (band * band_rows, min((band + 1) * band_rows, rows))
     top = max(first - reach, 0)
-    heights = terrain.heights[top * width..min(end + reach, rows) * width]
+    var heights = List.filled((min(end + reach, rows) - top) * width, i32(0))
+    terrain.unpack(0, top, edit heights)
     clearances = clearance.measure(heights, width)
     sums = Sums(heights, width)
 
     for grid_y in max(first, 1)..min(end, rows - 1) {
+      if reach == 0 { break }
       (y, band_y) = (grid_y - top, grid_y - first)
       surface.measure_row(
-        terrain.heights[(grid_y - 1) * width..(grid_y + 2) * width],
+        heights[(y - 1) * width..(y + 2) * width],
         clearances.chunk(y, width),
         terrain.cell_size,
         sun,

@@ -3,8 +3,8 @@ import ./terrains
 const sun = Sun(315.0, 45.0)
 const usual = Rules { small: 1, large: 3, prominence: 5.0, flat_below: 500 }
 
-fn drawn(terrain: Grid, rules: Rules = usual) -> List<Text> {
-  run(terrain, sun, rules).landforms
+fn drawn(terrain: terrains.Terrain, rules: Rules = usual) -> List<Text> {
+  run(terrain.packed(), sun, rules).landforms
     .chunks(terrain.width)
     .map(row => { row.map(cell => "{Char("?^v/.".bytes[Int(cell)])}").join("") })
 }
@@ -28,7 +28,13 @@ type Small = Int where 1 <= it <= 5
 type Percent = u8 where it <= 100
 
 // Works from the words of README.md, a square at a time.
-fn plain_landform(terrain: Grid, x: Int, y: Int, rules: Rules, steepness: u16) -> Landform {
+fn plain_landform(
+  terrain: terrains.Terrain,
+  x: Int,
+  y: Int,
+  rules: Rules,
+  steepness: u16,
+) -> Landform {
   if terrains.square_sum(terrain, x, y, 1) is none { return :unknown }
   own = terrains.height_at(terrain, x, y) else panic("it's known")
   for wanted in [rules.small, rules.large] {
@@ -54,8 +60,8 @@ test "landforms agree with plain averages, however the rows are banded" (
 ) {
   terrain = recipe.grid()
   rules = Rules { small, large: small + extra - 1, prominence: F64(percent), flat_below }
-  found = run(terrain, sun, rules, min_band_rows: 1)
-  expect found == run(terrain, sun, rules)
+  found = run(terrain.packed(), sun, rules, min_band_rows: 1)
+  expect found == run(terrain.packed(), sun, rules)
   for cell, name in found.landforms {
     (x, y) = (cell % terrain.width, cell / terrain.width)
     expect name == plain_landform(terrain, x, y, rules, found.steepness[cell])
@@ -76,7 +82,7 @@ test "an even hillside has no ridge or valley, even by gaps and with no prominen
     (Int(east) * x + Int(south) * y).floor_div(7)  // Its heights have been rounded.
   })
 
-  found = run(hillside, sun, Rules { ..usual, prominence: 0.0 })
+  found = run(hillside.packed(), sun, Rules { ..usual, prominence: 0.0 })
   expect found.landforms.all(name => name is not :ridge | :valley)
 }
 

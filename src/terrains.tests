@@ -1,18 +1,26 @@
 // Terrains for the tests of several modules.
 import random
 import ./grid { Grid }
+import ./packed { Packed }
+
+// A grid with its heights in a plain list.
+pub data Terrain { width: grid.Side, rows: grid.Side, cell_size: grid.CellSize, heights: List<i32> }
+
+pub fn Terrain.packed(self) -> Grid {
+  Grid(@width, @rows, @cell_size, @heights.chunks(150).map(stretch => Packed(stretch)))
+}
 
 pub fn of(
   width: grid.Side,
   rows: grid.Side,
   cell_size: grid.CellSize,
   height_at: fn(Int, Int) -> Int?,
-) -> Grid {
+) -> Terrain {
   heights = List.filled_by(width * rows, cell => {
     if height_at(cell % width, cell / width) is some(known) { i32(known) } else { grid.missing }
   })
 
-  Grid { width, rows, cell_size, heights }
+  Terrain { width, rows, cell_size, heights }
 }
 
 // How far heights stray, in millimeters. `extreme` puts each at one end of the range.
@@ -34,7 +42,7 @@ pub type Width = Int where 1 <= it <= 45
 pub type Rows = Int where 1 <= it <= 16
 pub data Recipe { width: Width, rows: Rows, roughness: Roughness, gaps: Gaps, seed: u16 }
 
-pub fn Recipe.grid(self) -> Grid {
+pub fn Recipe.grid(self) -> Terrain {
   var rng = random.new(u64(@seed))
   of(@width, @rows, 10.0, (_, _) => {
     if rng.below(100) < @gaps.percent { return none }
@@ -44,14 +52,14 @@ pub fn Recipe.grid(self) -> Grid {
 }
 
 // Returns none for missing data, and beyond the border.
-pub fn height_at(terrain: Grid, x: Int, y: Int) -> Int? {
+pub fn height_at(terrain: Terrain, x: Int, y: Int) -> Int? {
   if not (0 <= x < terrain.width and 0 <= y < terrain.rows) { return none }
   cell = terrain.heights[y * terrain.width + x]
   if cell == grid.missing { none } else { Int(cell) }
 }
 
 // Returns the sum of the square around a cell, or none if any of it is missing.
-pub fn square_sum(terrain: Grid, x: Int, y: Int, radius: Int) -> Int? {
+pub fn square_sum(terrain: Terrain, x: Int, y: Int, radius: Int) -> Int? {
   var sum = 0
   for row in y - radius..=y + radius {
     for column in x - radius..=x + radius { sum += try height_at(terrain, column, row) }
