@@ -11,6 +11,7 @@ import ./patches { Patches }
 import ./pictures
 import ./reader
 import ./report
+import ./source { Source }
 import ./surface { Sun }
 import ./survey { Survey }
 
@@ -22,12 +23,12 @@ table Trouble | exit_code: u8 {
 
 type Failure { trouble: Trouble, message: Text }
 
-fn parse(file: [u8]) -> (Header, Grid) {
-  (top, body) = header.parse(file) catch e {
+fn parse(text: Source) -> (Header, Grid) {
+  (top, start) = reader.read_header(text) catch header.Problem(e) {
     fail Failure { trouble: :damaged, message: e.message() }
   }
 
-  terrain = reader.read(top, body) catch e {
+  terrain = reader.read(top, text, start) catch reader.Problem(e) {
     fail Failure { trouble: :damaged, message: e.message() }
   }
 
@@ -50,25 +51,29 @@ fn refuse_to_overwrite(input: system.Stat, folder: Path, format: Format) {
   }
 }
 
-// Reads the named file or else standard input, unless it's one of the files to be written.
-fn read_input(path: Path?, folder: Path, format: Format) -> List<u8> {
-  if path is some(named) {
-    if io.stat(named) is some(input) { refuse_to_overwrite(input, folder, format) }
-    return io.reader(named).read_all()
+// A file that changes while its pieces are read is read again, in one go.
+fn parse_file(file: io.File) -> (Header, Grid) {
+  file.fail_if_changed(
+    () => parse(:on_disk(file, file.size()))
+  ) catch io.Error { reason: :changed, .. } {
+    parse(:in_memory(file.read_all()))
   }
-
-  redirected = io.open_stdin() else return io.read_stdin()
-  refuse_to_overwrite(redirected.stat(), folder, format)
-  redirected.read_all()
 }
 
-// The file's text is the largest thing in memory, and is freed when this returns.
+// Reads the named file or else standard input, unless it's one of the files to be written.
 fn load(path: Path?, folder: Path, format: Format) -> (Header, Grid) {
-  file = read_input(path, folder, format) catch io.Error(e) {
-    fail Failure { trouble: :unusable, message: "{e}" }
+  if path is some(named) {
+    if io.stat(named) is some(input) {
+      refuse_to_overwrite(input, folder, format)
+      if input.kind is :file and input.size > 0 { return parse_file(io.open(named)) }
+    }
+
+    return parse(:in_memory(io.reader(named).read_all()))
   }
 
-  parse(file)
+  redirected = io.open_stdin() else return parse(:in_memory(io.read_stdin()))
+  refuse_to_overwrite(redirected.stat(), folder, format)
+  parse_file(redirected)
 }
 
 // Everything here can be made again, so it isn't worth waiting for the disk.
@@ -90,7 +95,10 @@ fn save(folder: Path, format: Format, top: Header, found: Survey, suitable: Patc
 
 fn run(asked: Options) {
   folder = asked.out.path()
-  (top, terrain) = load(asked.grid.path(), folder, asked.format)
+  (top, terrain) = load(asked.grid.path(), folder, asked.format) catch io.Error(e) {
+    fail Failure { trouble: :unusable, message: "{e}" }
+  }
+
   found = survey.run(terrain, Sun(asked.sun_azimuth, asked.sun_altitude), asked.rules())
   limits = asked.limits()
   suitable = patches.find(found.steepness, top.width, limits, asked.min_cells(top.cell_size))

@@ -1,10 +1,11 @@
 // Reads the heights of an Esri ASCII grid, on all cores.
-import parallel
+import cores
 import ./grid { Grid }
 import ./header { Header }
 import ./height
 import ./marker { Marker }
 import ./packed { Packed }
+import ./source { Source }
 import ./words
 
 pub type Problem =
@@ -25,78 +26,121 @@ fn bad_height(cell: Int, width: grid.Side, reason: height.Problem) -> Problem {
   :bad_height(cell / width + 1, cell % width + 1, reason)
 }
 
-// The datum is the first height that isn't missing.
-fn find_datum(body: [u8], no_data: Marker, width: grid.Side) -> height.Exact? {
-  var cell = 0
-  for word in body.words() {
-    found = no_data.read(word) catch reason { fail bad_height(cell, width, reason) }
-    if found is not none { return found }
-    cell += 1
-  }
+// Returns the header, and where the heights start. It reads more until it has seen the first of
+// them, so a header is only refused on the whole text.
+pub fn read_header(text: Source, first_size: Size = 4096) -> (Header, Size) {
+  require first_size > 0
 
-  none
+  var size = first_size, buffer = List<u8>()
+  loop {
+    count = text.read_words(0, text.size(), size, edit buffer)
+    is_all = count == text.size()
+    size = 2 * max(size, count)
+    (top, body) = header.parse(buffer[..count]) catch problem {
+      if is_all { fail problem }
+      continue
+    }
+
+    if is_all or not body.is_empty() { return (top, count - body.size) }
+  }
 }
 
-// Cuts the text into pieces of about `size` bytes, but never inside a word.
-fn cut_into_pieces(text: [u8], size: Size) -> List<[u8]> {
-  require size > 0
+// A word that isn't a height, and how many come before it.
+data BadWord { number: Size, reason: height.Problem }
 
-  var pieces = List<[u8]>(), start = 0
-  while start < text.size {
-    var end = min(start + size, text.size)
-    while end < text.size and not text[end].is_space() { end += 1 }
-    pieces.push(text[start..end])
-    start = end
-  }
-
-  pieces
-}
-
-// `cells` has room for just the words of `piece`, and starts at the grid's cell number `first`.
+// Reads the words of `piece` into the start of `cells`, and returns how many there are.
 simd fn read_piece(
   piece: [u8],
   no_data: Marker,
   datum: height.Exact,
-  first: Int,
-  width: grid.Side,
-  edit cells: [i32],
-) {
-  var at = 0
+  edit cells: List<i32>,
+) -> Size {
+  cells.grow_to(piece.size.ceil_div(2), 0)
+  var count = 0
   words.each_start(piece, start => {
     rest = piece[start..]
     exact = if height.parse_quickly(rest) is some(quick) {
       no_data.unless_marked(quick, rest)
     } else {
-      no_data.read(words.first(rest)) catch reason { fail bad_height(first + at, width, reason) }
+      no_data.read(words.first(rest)) catch reason { fail BadWord { number: count, reason } }
     }
 
-    cells[at] = if exact is some(known) { height.above(known, datum) } else { grid.missing }
-    at += 1
+    cells[count] = if exact is some(known) { height.above(known, datum) } else { grid.missing }
+    count += 1
   })
+
+  count
 }
 
-// Returns the grid that `body` holds. How its heights are spread over lines doesn't matter.
-pub fn read(top: Header, body: [u8], piece_size: Size = 1 << 18) -> Grid {
-  require piece_size > 0
+// The datum is the first height that isn't missing. Returns none if there's no such height, or if a
+// bad word is near enough to be seen, since any datum will do then.
+fn find_datum(text: Source, from: Size, no_data: Marker, piece_size: Size) -> height.Exact? {
+  var at = from, buffer = List<u8>(), cells = List<i32>()
+  while at < text.size() {
+    size = text.read_words(at, text.size(), piece_size, edit buffer)
+    piece = buffer[..size]
+    count = read_piece(piece, no_data, 0, edit cells) catch _ { return none }
+    if cells[..count].find_where(cell => cell != grid.missing) is some(number) {
+      word = piece.words().get(number) else panic("it was counted")
+      return no_data.read(word) catch _ { panic("it was read") }
+    }
 
-  // Counting comes first, so that a header alone can't make us ask for memory.
-  pieces = cut_into_pieces(body, piece_size)
-  var bounds: List<Int> = [0], found = 0
-  for count in parallel.map(pieces, piece => words.count(piece)) {
-    found += count
-    bounds.push(found)
+    at += size
   }
 
-  expected = top.width * top.rows
-  if found != expected { fail Problem.wrong_count(expected, found) }
+  none
+}
+
+// What a part of the text holds. After a bad word, the rest are only counted.
+data Part { stretches: List<Packed> = [], count: Size = 0, bad: BadWord? = none }
+
+fn read_part(
+  text: Source,
+  from: Size,
+  to: Size,
+  no_data: Marker,
+  datum: height.Exact,
+  piece_size: Size,
+) -> Part {
+  var part = Part {}, at = from, buffer = List<u8>(), cells = List<i32>()
+  while at < to {
+    size = text.read_words(at, to, piece_size, edit buffer)
+    at += size
+    count = read_piece(buffer[..size], no_data, datum, edit cells) catch bad {
+      part.bad = part.bad else BadWord { ..bad, number: part.count + bad.number }
+      part.count += words.count(buffer[..size])
+      continue
+    }
+
+    part.stretches.push(Packed(cells[..count]))
+    part.count += count
+  }
+
+  part
+}
+
+// A piece is small enough to stay in a core's cache, and a core takes this many at a time.
+const pieces_per_part = 16
+
+// Returns the grid whose heights start at `from`. How they're spread over lines doesn't matter.
+pub fn read(top: Header, text: Source, from: Size, piece_size: Size = 1 << 17) -> Grid {
+  require piece_size > 0
 
   no_data = Marker(top.no_data)
-  datum = find_datum(body, no_data, top.width) else 0  // With no heights, any datum will do.
-  stretches = parallel.filled_by(pieces.size, part => {
-    var cells = List.filled(bounds[part + 1] - bounds[part], i32(0))
-    read_piece(pieces[part], no_data, datum, bounds[part], top.width, edit cells)
-    Packed(cells)
+  datum = find_datum(text, from, no_data, piece_size) else 0
+  parts = cores.map(text.cut(from, pieces_per_part * piece_size), ((start, end)) => {
+    read_part(text, start, end, no_data, datum, piece_size)
   })
+
+  (expected, found) = (top.width * top.rows, parts.sum(part => part.count))
+  if found != expected { fail Problem.wrong_count(expected, found) }
+
+  var stretches = List<Packed>(), before = 0
+  for part in take parts {
+    if part.bad is some(bad) { fail bad_height(before + bad.number, top.width, bad.reason) }
+    before += part.count
+    stretches.append(take part.stretches)
+  }
 
   Grid(top.width, top.rows, top.cell_size, stretches)
 }

@@ -8,7 +8,7 @@ fn cells_of(terrain: Grid) -> List<i32> {
 
 fn heights_of(body: Str, marker: Str = "-9999", piece_size: Size = 5) -> List<i32> {
   (top, _) = header.parse("ncols 2\nnrows 2\ncellsize 1\nNODATA_value {marker}\n")
-  cells_of(read(top, body, piece_size))
+  cells_of(read(top, :in_memory(body), 0, piece_size))
 }
 
 test "heights are millimeters above the first known one, wherever the text is cut" {
@@ -48,7 +48,7 @@ test "a damaged grid is refused, with the first place that's wrong" {
 
 test "a huge header over a small file asks for no memory" {
   (top, body) = header.parse("ncols 46340\nnrows 46340\ncellsize 1\n1 2")
-  expect read(top, body) fails Problem.wrong_count(2_147_395_600, 2)
+  expect read(top, :in_memory(body), 0) fails Problem.wrong_count(2_147_395_600, 2)
 }
 
 type Picometers = Int where -100_000_000_000_000_000 <= it <= 100_000_000_000_000_000
@@ -89,6 +89,28 @@ test "a damaged file is read or refused, and never panics" (position: u8, new_by
   at = Int(position) % file.size
   if new_byte is some(byte) { file[at] = byte } else { file.truncate(at) }
   (top, body) = header.parse(file) catch _ { return }
-  terrain = read(top, body) catch _ { return }
+  terrain = read(top, :in_memory(body), 0) catch _ { return }
   expect cells_of(terrain).size == body.words().count()
+}
+
+test "the first bad word is named, and a wrong count comes before it, in any part of the text" {
+  spaces = " ".repeat(40)
+  expect heights_of(
+    "1{spaces}2{spaces}x{spaces}y",
+    piece_size: each(1..9),
+  ) fails Problem.bad_height(2, 1, :not_a_number)
+  expect heights_of("x{spaces}2 y{spaces}4 5", piece_size: 1) fails Problem.wrong_count(4, 5)
+}
+
+test "a word may be longer than a piece" {
+  zeros = "0".repeat(100)
+  expect heights_of("{zeros}1 2.{zeros} 3 {zeros}", piece_size: 2) == [0, 1000, 2000, -1000]
+}
+
+test "a header reads the same, however little is read at first" {
+  top = "ncols 12\nnrows 34\n\ncellsize 56\nNODATA_value nan\n"
+  first_size = each(1..60)
+  (found, start) = read_header(:in_memory("{top} nan 1"), first_size)
+  expect found == header.parse(top).0 and start == top.size
+  expect read_header(:in_memory("{top}nanx 1"), first_size) fails header.Problem.unknown_line(6)
 }
