@@ -6,7 +6,7 @@
 pub const max_meters = 250_000  // Any higher, and a gradient wouldn't fit a 32-bit lane.
 const places = 12
 const per_meter = 1_000_000_000_000
-const per_millimeter = per_meter / 1000
+pub const per_millimeter = per_meter / 1000
 const max_exact = max_meters * per_meter
 pub const max_millimeters = 2 * max_meters * 1000
 

@@ -37,3 +37,10 @@ pub fn Marker.read(self, word: [u8]) -> Exact? {
 
   @unless_marked(exact, word)
 }
+
+// Returns the least and the greatest whole millimeters that are missing data. There may be none.
+pub fn Marker.in_millimeters(self) -> (i32, i32) {
+  low = -(-@low).floor_div(height.per_millimeter)
+  high = @high.floor_div(height.per_millimeter)
+  if low == 0 and not @is_near("0") { (1, 0) } else { (i32(low), i32(high)) }
+}

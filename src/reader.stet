@@ -5,6 +5,7 @@ import ./header { Header }
 import ./height
 import ./marker { Marker }
 import ./packed { Packed }
+import ./pattern { Pattern, Scale }
 import ./source { Source }
 import ./words
 
@@ -48,6 +49,42 @@ pub fn read_header(text: Source, first_size: Size = 4096) -> (Header, Size) {
 // A word that isn't a height, and how many come before it.
 data BadWord { number: Size, reason: height.Problem }
 
+// Reads the words from `from` up to `to` one at a time, into `cells` from `count` on.
+simd fn read_singly(
+  piece: [u8],
+  from: Size,
+  to: Size,
+  no_data: Marker,
+  datum: height.Exact,
+  edit cells: [i32],
+  edit count: Size,
+) {
+  var last_marker = piece[..0]  // A marker such as -3.4e38 is slow to read, and comes in runs.
+  words.each_start(piece[from..to], start => {
+    rest = piece[from + start..]
+    exact = if height.parse_quickly(rest) is some(quick) {
+      no_data.unless_marked(quick, rest)
+    } else if words.first(rest) == last_marker {
+      none
+    } else {
+      word = words.first(rest)
+      found = no_data.read(word) catch reason { fail BadWord { number: count, reason } }
+      if found is none { last_marker = word }
+      found
+    }
+
+    cells[count] = if exact is some(known) { height.above(known, datum) } else { grid.missing }
+    count += 1
+  })
+}
+
+// A pattern has missed if it fits fewer words in a row than this.
+const short_run = 4
+
+// After so many misses in a row, the text is irregular, and this many bytes are read singly.
+const most_misses = 4
+const irregular_bytes = 2048
+
 // Reads the words of `piece` into the start of `cells`, and returns how many there are.
 simd fn read_piece(
   piece: [u8],
@@ -55,19 +92,28 @@ simd fn read_piece(
   datum: height.Exact,
   edit cells: List<i32>,
 ) -> Size {
-  cells.grow_to(piece.size.ceil_div(2), 0)
-  var count = 0
-  words.each_start(piece, start => {
-    rest = piece[start..]
-    exact = if height.parse_quickly(rest) is some(quick) {
-      no_data.unless_marked(quick, rest)
-    } else {
-      no_data.read(words.first(rest)) catch reason { fail BadWord { number: count, reason } }
+  cells.grow_to(piece.size.ceil_div(2) + pattern.cells_at_once, 0)
+  scale = Scale(datum, no_data)
+  var at: Size = 0, count: Size = 0, usual: Pattern? = none, misses = 1
+  while piece[at..].find_where(byte => not byte.is_space()) is some(spaces) {
+    at += spaces
+    if misses > 0 { usual = Pattern.of(piece[at..]) }
+    var run = 0
+    if usual is some(alike) {
+      run = alike.read(piece[at..], scale, edit cells[count..])
+      at += run * alike.period
+      count += run
     }
 
-    cells[count] = if exact is some(known) { height.above(known, datum) } else { grid.missing }
-    count += 1
-  })
+    // One odd word, such as a missing cell, doesn't change the pattern.
+    misses = if run < short_run { misses + 1 } else { 0 }
+    if run == 0 or misses == 0 or misses >= most_misses {
+      near = min(at + if misses >= most_misses { irregular_bytes } else { 0 }, piece.size)
+      end = near + words.first(piece[near..]).size
+      read_singly(piece, at, end, no_data, datum, edit cells, edit count)
+      at = end
+    }
+  }
 
   count
 }

@@ -1,3 +1,5 @@
+import random
+
 const gap = grid.missing
 
 fn cells_of(terrain: Grid) -> List<i32> {
@@ -113,4 +115,62 @@ test "a header reads the same, however little is read at first" {
   (found, start) = read_header(:in_memory("{top} nan 1"), first_size)
   expect found == header.parse(top).0 and start == top.size
   expect read_header(:in_memory("{top}nanx 1"), first_size) fails header.Problem.unknown_line(6)
+}
+
+// Reads a word at a time, with nothing quick. Returns the first bad word's number, if there is one.
+fn plain_cells(body: [u8], no_data: Marker) -> (List<i32>, Int?) {
+  var cells = List<i32>(), datum: height.Exact? = none
+  for word in body.words() {
+    found = no_data.read(word) catch _ { return ([], cells.size) }
+    datum = datum else found
+    cells.push(if found is some(known) { height.above(known, datum else 0) } else { gap })
+  }
+
+  (cells, none)
+}
+
+// Runs of words that are printed alike, with markers and odd words between them.
+fn any_body(edit rng: random.Rng, marker: Str) -> List<u8> {
+  var text = ""
+  for _ in 0..1 + rng.below(12) {
+    (sign, whole, places) = (["", "-"][rng.below(2)], 1 + rng.below(5), rng.below(5))
+    space = [" ", " ", "\n", "\r\n", "    ", " ".repeat(20)][rng.below(6)]
+    variety = [1, 10, 10][rng.below(3)]
+    for _ in 0..[1, 3, 40][rng.below(3)] {
+      text.add("{sign}{rng.below(variety.pow(whole)).zero_pad(whole)}")
+      if places > 0 {
+        text.add(".{rng.below(variety.pow(places)).zero_pad(places)}")
+      }
+
+      text.add(space)
+    }
+
+    odd = [marker, marker, "-9999.900", "nan", "1e2", "+.5"][rng.below(6)]
+    text.add("{odd} ".repeat([0, 1, 30][rng.below(3)]))
+  }
+
+  var body = text.into_bytes()
+  if rng.below(4) == 0 { body[rng.below(body.size)] = u8(rng.below(256)) }
+  body
+}
+
+test "it agrees with reading a word at a time" (seed: u32) {
+  var rng = random.new(u64(seed))
+  marker = ["-9999", "-9999.9", "0", "5", "-3.4e38", "1e-38", "nan"][rng.below(7)]
+  body = any_body(edit rng, marker)
+  count = body.words().count()
+  if count == 0 { return }
+  (top, _) = header.parse("ncols {count}\nnrows 1\ncellsize 1\nNODATA_value {marker}\n")
+  piece_size = [20, 300, 10_000][rng.below(3)]
+  match plain_cells(body, Marker(marker)) {
+    (cells, none) => expect cells_of(read(top, :in_memory(body), 0, piece_size)) == cells
+    (_, some(bad)) => {
+      _ = read(top, :in_memory(body), 0, piece_size) catch Problem(problem) {
+        expect problem is :bad_height(1, column, _) and column == bad + 1
+        return
+      }
+
+      panic("the bad word wasn't refused")
+    }
+  }
 }
