@@ -1,53 +1,114 @@
-// How far each cell is from missing data, in steps that may be diagonal. Everything beyond the
-// border counts as missing, so the square of radius `clearance - 1` around a cell is complete.
-import ./grid { Side }
+// How far each cell of a rectangle is from missing data, in steps that may be diagonal. Everything
+// beyond the border counts as missing, so the square of radius `clearance - 1` around a cell is
+// complete. A missing cell has a clearance of 0, and a cell beside one has 1.
+import masks
 
-// A grid's shorter side is under 50,000 cells, so a longer way along a row never is the shortest.
-const far = 50_000
+const lanes = 32
 
-// A missing cell has a clearance of 0, and a cell beside one has 1.
-pub fn is_known(clearance: u16) -> Bool { clearance >= 2 }
+// Rows are handled in groups of this many cells. Those past the border have to be given as missing.
+pub const group = 64
 
-simd fn measure_along_row(heights: [i32], edit out: [u16]) {
-  require out.size == heights.size, heights.size <= grid.max_cells
+// The rows are `stride` apart, with zeros all around them. A grid's shorter side is under 50,000
+// cells, so no clearance comes near the end of a u16.
+pub type Clearances { width: Size, stride: Size, cells: List<u16> }
 
-  var start = 0
-  while start < heights.size {
-    size = heights[start..].find(grid.missing) else heights.size - start
-    edit run = out[start..start + size]
-    for at in 0..size { run[at] = u16(min(min(i32(at + 1), i32(size - at)), far)) }
-    start += size + 1
+pub fn Clearances.new() -> Clearances { Clearances { width: 0, stride: 0, cells: [] } }
+
+// Starts on a rectangle. Give it its rows by `add_row` from the top, and then call `finish`.
+pub fn Clearances.start(edit self, width: Size, rows: Size) {
+  require width % group == 0
+
+  (@width, @stride) = (width, width + lanes)
+  @cells.grow_to((rows + 2) * @stride + lanes, 0)
+  @cells[..@stride + lanes].fill(0)
+  @cells[(rows + 1) * @stride + lanes..][..@stride].fill(0)
+}
+
+inline fn Clearances.row_start(self, y: Int) -> Int { (y + 1) * @stride + lanes }
+
+pub inline fn Clearances.row(self, y: Int) -> [u16] { @cells[@row_start(y)..][..@width] }
+
+// No cell is more than one step farther than a cell that touches it. `next` is a neighboring row,
+// from one cell before the lanes.
+inline fn steps_from(next: [u16]) -> [u16; lanes] {
+  require next.size == lanes + 2
+
+  var steps = [u16(0); lanes]
+  for k in 0..lanes { steps[k] = min(min(next[k], next[k + 1]), next[k + 2]) +% 1 }
+  steps
+}
+
+// These lower the cells on one side of a gap to their distance from it. Neighbors differ by at most
+// one, so once a cell is low enough, so are those beyond it. The zeros around the row end the
+// loops.
+inline fn lower_after(edit cells: [u16], gap: Int) {
+  var distance: u16 = 1
+  loop {
+    edit near = cells[gap + distance..][..lanes]
+    is_done = near[lanes - 1] < distance + lanes
+    for k in 0..lanes { near[k] = min(near[k], distance +% u16(k)) }
+    if is_done { return }
+    distance += lanes
   }
 }
 
-// No cell is more than one step farther than a cell that touches it in the next row.
-simd fn step_from(next: [u16], edit row: [u16]) {
-  require next.size == row.size
-
-  for x in 1..row.size - 1 {
-    row[x] = min(row[x], min(min(next[x - 1], next[x]), next[x + 1]).saturating_add(1))
+inline fn lower_before(edit cells: [u16], gap: Int) {
+  var distance: u16 = lanes
+  loop {
+    edit near = cells[gap - distance..][..lanes]
+    is_done = near[0] <= distance
+    for k in 0..lanes { near[k] = min(near[k], distance -% u16(k)) }
+    if is_done { return }
+    distance += lanes
   }
 }
 
-pub fn measure(heights: [i32], width: Side) -> List<u16> {
-  require heights.size % width == 0, heights.size <= grid.max_cells
+// `gaps_in` returns a bit for each missing cell of the group that starts at a column.
+pub inline fn Clearances.add_row(edit self, y: Int, gaps_in: fn(Int) -> u64) {
+  (width, stride, start) = (@width, @stride, @row_start(y))
+  @cells.edit_split(start - 1, (edit earlier, edit later) => {
+    above = earlier[start - 1 - stride..][..width + 2]
+    edit row = later[1..][..stride]
+    for x in 0..width by lanes {
+      steps = steps_from(above[x..][..lanes + 2])
+      edit out = row[x..][..lanes]
+      for k in 0..lanes { out[k] = steps[k] }
+    }
 
-  rows = heights.size / width
-  var out = List.filled(heights.size, u16(0))
-  for y in 0..rows {
-    at = y * width
-    measure_along_row(heights[at..at + width], edit out[at..at + width])
-    if y == 0 or y == rows - 1 {
-      for edit cell in out[at..at + width] { cell = min(cell, 1) }
-    } else {
-      step_from(out[at - width..at], edit out[at..at + width])
+    for k in 0..lanes { row[width + k] = 0 }
+  })
+
+  edit padded = @cells[start - lanes..][..stride + lanes]
+  for x in 0..width by group {
+    gaps = gaps_in(x)
+    if gaps == 0 { continue }
+    edit cells = padded[lanes + x..][..group]
+    for k in 0..group {
+      cells[k] = if (gaps >> k) & 1 == 1 { 0 } else { cells[k] }
+    }
+
+    var firsts = gaps & ~(gaps <<% 1), lasts = gaps & ~(gaps >> 1)
+    while firsts != 0 {
+      lower_before(edit padded, lanes + x + masks.first_set_bit(firsts))
+      lower_after(edit padded, lanes + x + masks.first_set_bit(lasts))
+      (firsts, lasts) = (masks.clear_first_set_bit(firsts), masks.clear_first_set_bit(lasts))
     }
   }
+}
 
-  for y in reverse 1..rows {
-    at = y * width
-    step_from(out[at..at + width], edit out[at - width..at])
+// Takes in the gaps below each row. The rows above `top` are left unfinished.
+pub simd fn Clearances.finish(edit self, top: Int, rows: Size) {
+  width = @width
+  for y in reverse top..rows {
+    start = @row_start(y)
+    @cells.edit_split(start + width, (edit earlier, edit later) => {
+      below = later[lanes - 1..][..width + 2]
+      edit row = earlier[start..][..width]
+      for x in 0..width by lanes {
+        steps = steps_from(below[x..][..lanes + 2])
+        edit out = row[x..][..lanes]
+        for k in 0..lanes { out[k] = min(out[k], steps[k]) }
+      }
+    })
   }
-
-  out
 }

@@ -55,3 +55,11 @@ pub fn Grid.unpack(self, x: Size, y: Size, edit out: [i32]) {
     at += 1
   }
 }
+
+// Says that `count` cells from column `x` of row `y` will soon be unpacked.
+pub fn Grid.prefetch(self, x: Size, y: Size, count: Size) {
+  first = y * @width + x
+  var at = Int(@pages[first / page_size])
+  while @firsts[at + 1] <= first { at += 1 }
+  @stretches[at].prefetch(first - @firsts[at], count)
+}

@@ -1,32 +1,42 @@
 // The rule that names a cell, and the count of each name.
-import ./clearance
+import masks
 
 // A case's position is its number in the maps.
 pub type Landform = unknown | ridge | valley | slope | flat
 
-// How a cell compares with the average of a square around it. `excess` is its height less that
-// average, and `margin` is how large that has to be to matter. Both are multiplied by the number of
-// cells in the square, which keeps them exact.
-pub data Standing { excess: Int, margin: Int }
+// A bit for each of 64 cells in a row that's far enough above the average of a square around it,
+// and one for each that's as far below.
+pub data Standing { above: u64, below: u64 }
 
-inline fn Standing.is_above(self) -> Bool { @excess > @margin }
-inline fn Standing.is_below(self) -> Bool { @excess < -@margin }
+// What their surroundings say about 64 cells. A ridge is raised, a valley is sunken, and an unknown
+// cell is both.
+pub data Relief { raised: u64, sunken: u64 }
 
-pub inline fn name(room: u16, small: Standing, large: Standing, is_gentle: Bool) -> Landform {
-  claim (result == :unknown) == (room < 2)
-  claim if result == :ridge { small.excess > small.margin or large.excess > large.margin }
-  claim if result == :valley { small.excess < -small.margin or large.excess < -large.margin }
+// `known` has the cells that aren't beside missing data.
+pub inline fn Relief.of(known: u64, small: Standing, large: Standing) -> Relief {
+  claim result.known() == known
+  claim result.raised & known & ~(small.above | large.above) == 0
+  claim result.sunken & known & ~(small.below | large.below) == 0
+
+  ridges = small.above | (~small.below & large.above)
+  valleys = ~ridges & (small.below | large.below)
+  Relief { raised: ridges | ~known, sunken: valleys | ~known }
+}
+
+pub inline fn Relief.known(self) -> u64 { ~(@raised & @sunken) }
+
+pub inline fn has(cells: u64, cell: masks.Lane64) -> Bool { (cells >> cell) & 1 == 1 }
+
+pub inline fn Relief.name(self, cell: masks.Lane64, is_gentle: Bool) -> Landform {
+  claim (result == :unknown) == not has(@known(), cell)
+  claim if result == :ridge { has(@raised & @known(), cell) }
+  claim if result == :valley { has(@sunken & @known(), cell) }
   claim if result == :flat { is_gentle }
 
-  if not clearance.is_known(room) {
-    :unknown
-  } else if small.is_above() {
-    :ridge
-  } else if small.is_below() {
-    :valley
-  } else if large.is_above() {
-    :ridge
-  } else if large.is_below() {
+  (is_raised, is_sunken) = (has(@raised, cell), has(@sunken, cell))
+  if is_raised {
+    if is_sunken { :unknown } else { :ridge }
+  } else if is_sunken {
     :valley
   } else if is_gentle {
     :flat

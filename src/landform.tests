@@ -1,4 +1,10 @@
-fn by(excess: Int) -> Standing { Standing { excess, margin: 10 } }
+fn by(excess: Int) -> Standing {
+  Standing { above: u64(Int(excess > 10)), below: u64(Int(excess < -10)) }
+}
+
+fn name(room: Int, small: Standing, large: Standing, is_gentle: Bool) -> Landform {
+  Relief.of(u64(Int(room >= 2)), small, large).name(0, is_gentle)
+}
 
 test "the small square decides first, then the large one, and then steepness" {
   expect name(2, by(11), by(each(-11, 0, 11)), each(true, false)) == :ridge

@@ -173,6 +173,20 @@ inline fn Packed.unpack_block(self, number: Int, edit out: [i32]) {
   }
 }
 
+// Asks for the blocks of `count` cells from `first` on to be brought into the cache.
+pub fn Packed.prefetch(self, first: Size, count: Size) {
+  (start, end) = (first / block_size, min((first + count) / block_size + 1, @blocks.size))
+  for block in @blocks[min(start, end)..end] {
+    match block.form {
+      :absent => {}
+      :stepped => @steps.prefetch(block.at)
+      :plain => @plain.prefetch(block.at)
+    }
+  }
+
+  @blocks.prefetch(2 * end - start)
+}
+
 // Fills `out` with the heights from number `first` on.
 pub simd fn Packed.unpack(self, first: Size, edit out: [i32]) {
   require first + out.size <= @size

@@ -1,6 +1,5 @@
 // Steepness, facing and shade, from each cell's eight neighbors (Horn's method).
 import math { pi }
-import ./clearance
 import ./grid { CellSize }
 
 // Steepness is in hundredths of a degree, up to 9000.
@@ -62,18 +61,18 @@ inline fn downhill_bearing(east: F32, north: F32) -> u16 {
 // The first and last cells have no neighbors on one side, and are left alone.
 pub simd fn measure_row(
   heights: [i32],
-  clearances: [u16],
+  known: [Bool],
   cell_size: CellSize,
   sun: Sun,
   edit steepness: [u16],
   edit facing: [u16],
   edit shade: [u8],
 ) {
-  require heights.size == 3 * clearances.size
-  require steepness.size == clearances.size, facing.size == clearances.size
-  require shade.size == clearances.size
+  require heights.size == 3 * known.size
+  require steepness.size == known.size, facing.size == known.size
+  require shade.size == known.size
 
-  width = clearances.size
+  width = known.size
   (above, row, below) = (heights[..width], heights[width..2 * width], heights[2 * width..])
   per_run = F32(1.0 / (8.0 * 1000.0 * cell_size))  // The weights add up to 4, over 2 cells.
   for x in 1..width - 1 {
@@ -90,7 +89,7 @@ pub simd fn measure_row(
     bearing = if (to_east | to_north) == 0 { level } else { downhill_bearing(east, north) }
     gray = u8.wrap(nearest(if light > 0.0 { 1.0 + 254.0 * light } else { 1.0 }))
 
-    is_known = clearance.is_known(clearances[x])
+    is_known = known[x]
     steepness[x] = if is_known { hundredths } else { unknown_steepness }
     facing[x] = if is_known { bearing } else { unknown_facing }
     shade[x] = if is_known { gray } else { unknown_shade }

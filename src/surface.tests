@@ -8,7 +8,7 @@ fn measure(terrain: terrains.Terrain, y: Int, sun: Sun) -> List<Cell> {
   var shade = List.filled(width, unknown_shade)
   measure_row(
     terrain.heights[(y - 1) * width..(y + 2) * width],
-    clearance.measure(terrain.heights, width).chunk(y, width),
+    List.filled_by(width, x => terrains.square_sum(terrain, x, y, 1) is not none),
     terrain.cell_size,
     sun,
     edit steepness,

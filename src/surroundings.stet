@@ -1,8 +1,10 @@
 // Compares each cell with the averages of a small and a large square around it. A table of running
 // sums makes a square of any size cost four reads.
-import ./grid { CellSize, Side }
+import masks
+import ./clearance { group }
+import ./grid { CellSize }
 import ./height
-import ./landform { Landform, Standing }
+import ./landform { Relief, Standing }
 
 // In cells. The square reaches this far on each side.
 pub type Radius = Int where it >= 1, "has to be at least 1"
@@ -14,114 +16,191 @@ pub type Prominence = F64 where 0.0 <= it <= 100.0, "has to be from 0 to 100 per
 pub data Rules { small: Radius, large: Radius, prominence: Prominence, flat_below: u16 }
   where small <= large
 
-// Entry (x, y) is the sum of the heights that are north and west of that corner.
-pub type Sums { stride: Size, entries: List<Int> }
+const lanes = 8
+const middle = lanes / 2
 
-// Missing cells are added like any other. No square that's asked for holds one, so they cancel.
-pub simd fn Sums.new(heights: [i32], width: Side) -> Sums {
-  require heights.size % width == 0, heights.size <= grid.max_cells
+// The entry for a cell is the sum of the heights from the rectangle's north-west corner to that
+// cell. There are zeros above the first row and before each row. Missing cells are added like any
+// other. No square that's asked for holds one, so they cancel.
+//
+// Nothing here can wrap, since 2^31 heights of 32 bits add up to less than 2^63.
+pub type Sums { rows: Size, stride: u32, entries: List<Int> }
 
-  (stride, rows) = (width + 1, heights.size / width)
-  var entries = List.filled(stride * (rows + 1), 0)
-  for y in 0..rows {
-    at = (y + 1) * stride + 1
-    add_row(heights.chunk(y, width), entries[at - stride..at][..width], edit entries[at..][..width])
-  }
+pub fn Sums.new() -> Sums { Sums { rows: 0, stride: 0, entries: [] } }
 
-  Sums { stride, entries }
+// Starts on a rectangle. Give it its rows by `add_row`, from the top.
+pub fn Sums.start(edit self, width: Size, rows: Size) {
+  (@rows, @stride) = (rows, u32(lanes + width))
+  @entries.grow_to((rows + 1) * @stride + lanes, 0)
+  @entries[..@stride].fill(0)
 }
 
-// This and `standing` can't wrap, since 2^31 heights of 32 bits add up to less than 2^63.
-inline fn add_row(heights: [i32], above: [Int], edit out: [Int]) {
-  require above.size == heights.size, out.size == heights.size
-
-  var along = 0
-  for x, cell in heights {
-    along = along +% Int(cell)
-    out[x] = above[x] +% along
+// Adds to each lane the one that's `distance` before it.
+inline fn add_earlier(row: [Int; lanes], distance: Int) -> [Int; lanes] {
+  var sums = row
+  for k in 0..lanes {
+    sums[k] = row[k] +% if k >= distance { row[k - distance] } else { 0 }
   }
+
+  sums
 }
 
-// A square of one radius, with its number of cells and its `Standing.margin`.
-pub data Square { radius: Size, cells: i32, margin: Int }
+pub inline fn Sums.add_row(edit self, y: Int, heights: [i32]) {
+  require heights.size == @stride - lanes
 
-// Returns a square for each radius from 0 to `largest`.
-pub fn squares(largest: Size, prominence: Prominence, cell_size: CellSize) -> List<Square> {
-  List.filled_by(largest + 1, radius => {
-    cells = (2 * radius + 1) * (2 * radius + 1)
-
-    // Under a millimeter may be only rounding, and no heights differ by more than the upper limit.
-    millimeters = (prominence * 10.0 * cell_size * F64(radius)).round()
-      .to_int_clamped(1, height.max_millimeters + 1)
-    Square { radius, cells: i32(cells), margin: millimeters * cells }
+  stride = Int(@stride)
+  @entries[y * stride..].edit_split(stride, (edit earlier, edit later) => {
+    for k in 0..lanes { later[k] = 0 }
+    above = earlier[lanes..][..heights.size]
+    edit row = later[lanes..][..heights.size]
+    var before = [0; lanes], x: Size = 0
+    while x + lanes <= heights.size {
+      var cells = [0; lanes]
+      for k in 0..lanes { cells[k] = Int(heights[x + k]) }
+      along = add_earlier(add_earlier(add_earlier(cells, 1), 2), 4)
+      for k in 0..lanes { row[x + k] = above[x + k] +% before[k] +% along[k] }
+      for k in 0..lanes { before[k] = before[k] +% along[lanes - 1] }
+      x += lanes
+    }
   })
 }
 
-// The sums at the four corners of each square in a run of cells along a row.
-data Corners { north_west: [Int], north_east: [Int], south_west: [Int], south_east: [Int] }
+const batch = 16
 
-inline fn Sums.corners(self, x: Int, y: Int, count: Size, square: Square) -> Corners {
-  side = 2 * square.radius + 1
-  north = (y - square.radius) * @stride + x - square.radius
-  south = north + side * @stride
-  Corners {
-    north_west: @entries[north..][..count],
-    north_east: @entries[north + side..][..count],
-    south_west: @entries[south..][..count],
-    south_east: @entries[south + side..][..count],
+// Returns the entry that's just north-west of the square around the entry `center`. The square is
+// inside the rectangle, so this doesn't wrap, and a wrong entry would be caught when it's read.
+inline fn Sums.corner(self, center: u32, radius: u16) -> u32 {
+  center -% (u32(radius) + 1) *% (@stride +% 1)
+}
+
+// Returns the sums of a batch of squares, given the first one's corner, that have the same radius.
+inline fn Sums.of_equal_squares<count>(self, corner: u32, radius: u16) -> [Int; count] {
+  side = 2 * Int(radius) + 1
+  drop = side * Int(@stride)
+  span = @entries[corner..Int(corner) + drop + side + count]
+  var sums = [0; count]
+  for k in 0..count {
+    sums[k] = (span[drop + side + k] -% span[drop + k]) -% (span[side + k] -% span[k])
+  }
+
+  sums
+}
+
+inline fn Sums.of_square(self, corner: u32, side: u16) -> Int {
+  (north, south) = (Int(corner), Int(corner) + Int(side) * Int(@stride))
+  (@entries[south + side] -% @entries[south]) -% (@entries[north + side] -% @entries[north])
+}
+
+// The rules, fitted to one grid. `large` is the largest radius that's asked for and fits in it, and
+// `rise` is the millimeters that make a ridge or a valley, for each cell of a radius.
+pub data Squares { small: u16, large: u16, rise: F64 }
+
+pub fn Squares.new(rules: Rules, shorter_side: grid.Side, cell_size: CellSize) -> Squares {
+  large = min(rules.large, (shorter_side - 1) / 2)
+  Squares {
+    small: u16(min(rules.small, large)),
+    large: u16(large),
+    rise: rules.prominence * 10.0 * cell_size,
   }
 }
 
-inline fn Corners.standing(self, at: Int, cell: i32, square: Square) -> Standing {
-  sum = (@south_east[at] -% @south_west[at]) -% (@north_east[at] -% @north_west[at])
-  Standing { excess: Int(cell) * Int(square.cells) -% sum, margin: square.margin }
+inline fn cells_within(radius: u16) -> i32 {
+  side = 2 * i32(radius) + 1
+  side *% side  // A square that fits in a grid has under 2^31 cells.
 }
 
-// One row of the grid. `y` is its number among the rows that were summed.
-pub data Row { y: Size, heights: [i32], clearances: [u16], steepness: [u16] }
+// Returns how far from a square's average a cell has to be, in millimeters. Under one may be only
+// rounding, and no heights differ by more than the upper limit.
+inline fn Squares.margin(self, radius: u16) -> i32 {
+  millimeters = @rise * F64(radius)
+  i32((millimeters + 0.5).to_int_clamped(1, height.max_millimeters + 1))
+}
 
-// Names the cells from `x` on, all by the same two squares.
-inline fn name_run(
-  sums: Sums,
-  row: Row,
+// Compares a batch of cells with squares whose sums and radii are given. Both sides are multiplied
+// by the number of cells in the square, which keeps them exact.
+inline fn Squares.compare(
+  self,
+  heights: [i32],
+  sums: [Int; batch],
+  radius: fn(Int) -> u16,
+) -> (u16, u16) {
+  require heights.size == batch
+
+  var excess = [0; batch], margin = [0; batch]
+  for k in 0..batch {
+    excess[k] = Int(heights[k]) * Int(cells_within(radius(k))) -% sums[k]
+  }
+
+  for k in 0..batch {
+    margin[k] = Int(@margin(radius(k))) * Int(cells_within(radius(k)))
+  }
+
+  (
+    masks.bitmask_x16(k => excess[k] > margin[k]),
+    masks.bitmask_x16(k => excess[k] < 0 -% margin[k]),
+  )
+}
+
+// Fills `out` for the groups of cells from (`x`, `y`) on. A square shrinks until it's complete, so
+// near missing data each cell has its own, which has to be looked up singly.
+pub simd fn Sums.judge_row(
+  self,
   x: Int,
-  small: Square,
-  large: Square,
-  flat_below: u16,
-  edit out: [Landform],
+  y: Int,
+  heights: [i32],
+  clearances: [u16],
+  squares: Squares,
+  edit out: [Relief],
 ) {
-  count = out.size
-  (near, wide) = (sums.corners(x, row.y, count, small), sums.corners(x, row.y, count, large))
-  (heights, clearances) = (row.heights[x..][..count], row.clearances[x..][..count])
-  steepness = row.steepness[x..][..count]
-  for at in 0..count {
-    out[at] = landform.name(
-      clearances[at],
-      near.standing(at, heights[at], small),
-      wide.standing(at, heights[at], large),
-      steepness[at] < flat_below,
-    )
-  }
-}
+  require heights.size == group * out.size, clearances.size == heights.size
 
-// Names a row's cells. `sizes` has every square that may fit, up to the large one. A square shrinks
-// until it's complete, so the row is split into runs of cells that have room for the same squares.
-pub simd fn name_row(sums: Sums, row: Row, sizes: [Square], rules: Rules, edit out: [Landform]) {
-  require out.size == row.clearances.size
+  has_small = squares.small < y < @rows - 1 - squares.small
+  var radii = [u16(0); group], sides = [u16(0); group], corners = [u32(0); group], sums = [0; group]
+  for at in 0..out.size {
+    (cells, room) = (heights.chunk(at, group), clearances.chunk(at, group))
+    known = masks.bitmask_x64(k => room[k] >= 2)
+    var small = Standing { above: 0, below: 0 }, large = Standing { above: 0, below: 0 }
+    if known != 0 {
+      center = u32((y + 1) * @stride + lanes + x + group * at)
+      for k in 0..group { radii[k] = min(room[k].saturating_sub(1), squares.large) }
+      for k in 0..group { sides[k] = radii[k] +% radii[k] +% 1 }
+      for k in 0..group { corners[k] = @corner(center +% u32(k), radii[k]) }
 
-  full = u16(sizes.size)  // This much clearance has room for the largest.
-  var x = 0
-  while x < out.size {
-    room = min(row.clearances[x], full)
-    count = row.clearances[x..].find_where(other => min(other, full) != room) else out.size - x
-    if room == 0 {
-      out[x..x + count].fill(:unknown)
-    } else {
-      radius = Int(room) - 1
-      (small, large) = (sizes[min(radius, rules.small)], sizes[radius])
-      name_run(sums, row, x, small, large, rules.flat_below, edit out[x..x + count])
+      // Each vector of cells is given the radius of its middle one, and those that differ are
+      // mended.
+      for first in 0..group by lanes {
+        same = @of_equal_squares<lanes>(corners[first + middle] -% middle, radii[first + middle])
+        for k in 0..lanes { sums[first + k] = same[k] }
+      }
+
+      var others = masks.bitmask_x64(k => radii[k] != radii[k - k % lanes + middle]) & known
+      while others != 0 {
+        k = others.trailing_zeros()
+        sums[k] = @of_square(corners[k], sides[k])
+        others &= others - 1
+      }
+
+      for first in 0..group by batch {
+        var these = [0; batch]
+        for k in 0..batch { these[k] = sums[first + k] }
+        (above, below) = squares.compare(cells[first..][..batch], these, k => radii[first + k])
+        large.above |= u64(above) << first
+        large.below |= u64(below) << first
+      }
+
+      // Where the large square has shrunk as far, the two are the same.
+      roomy = masks.bitmask_x64(k => radii[k] > squares.small)
+      if has_small and roomy != 0 {
+        for first in 0..group by batch {
+          these =
+            @of_equal_squares<batch>(@corner(center + u32(first), squares.small), squares.small)
+          (above, below) = squares.compare(cells[first..][..batch], these, _ => squares.small)
+          small.above |= u64(above) << first & roomy
+          small.below |= u64(below) << first & roomy
+        }
+      }
     }
 
-    x += count
+    out[at] = Relief.of(known, small, large)
   }
 }

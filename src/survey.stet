@@ -1,10 +1,10 @@
 // Makes all the maps of a grid, in bands of rows that run on separate cores.
 import parallel
-import ./clearance
 import ./grid { Grid, Side }
 import ./landform { Landform }
+import ./relief
 import ./surface { Sun }
-import ./surroundings { Row, Rules, Sums }
+import ./surroundings { Rules, Squares }
 
 // Each list has an item for each cell. The units are in surface.stet.
 pub data Survey {
@@ -16,17 +16,15 @@ pub data Survey {
   landforms: List<Landform>,
 }
 
-// The answer is the same for any `min_band_rows`.
-pub fn run(terrain: Grid, sun: Sun, rules: Rules, min_band_rows: Side = 64) -> Survey {
+// The answer is the same for any `band_rows`.
+pub fn run(terrain: Grid, sun: Sun, rules: Rules, band_rows: Side = 256) -> Survey {
   (width, rows, cells) = (terrain.width, terrain.rows, terrain.width * terrain.rows)
   var steepness = List.filled(cells, surface.unknown_steepness)
   var facing = List.filled(cells, surface.unknown_facing)
   var shade = List.filled(cells, surface.unknown_shade)
   var landforms = List.filled(cells, Landform.unknown)
 
-  reach = min(rules.large, (min(width, rows) - 1) / 2)  // No larger square fits in the grid.
-  sizes = surroundings.squares(reach, rules.prominence, terrain.cell_size)
-  band_rows = max(min_band_rows, 4 * reach)
+  reliefs = relief.find(terrain, Squares(rules, min(width, rows), terrain.cell_size), band_rows)
   band_cells = band_rows * width
   parallel.each_index(rows.ceil_div(band_rows), band => {
     edit band_steepness = steepness.chunk_up_to(band, band_cells)
@@ -34,20 +32,13 @@ pub fn run(terrain: Grid, sun: Sun, rules: Rules, min_band_rows: Side = 64) -> S
     edit band_shade = shade.chunk_up_to(band, band_cells)
     edit band_landforms = landforms.chunk_up_to(band, band_cells)
 
-    // With the rows that its squares reach, a band can be treated as a grid of its own.
-    (first, end) = (band * band_rows, min((band + 1) * band_rows, rows))
-    top = max(first - reach, 0)
-    var heights = List.filled((min(end + reach, rows) - top) * width, i32(0))
-    terrain.unpack(0, top, edit heights)
-    clearances = clearance.measure(heights, width)
-    sums = Sums(heights, width)
-
-    for grid_y in max(first, 1)..min(end, rows - 1) {
-      if reach == 0 { break }
-      (y, band_y) = (grid_y - top, grid_y - first)
+    var heights = List.filled(3 * width, i32(0))
+    for y in max(band * band_rows, 1)..min((band + 1) * band_rows, rows - 1) {
+      (groups, band_y) = (reliefs.chunk(y, width.ceil_div(64)), y - band * band_rows)
+      terrain.unpack(0, y - 1, edit heights)
       surface.measure_row(
-        heights[(y - 1) * width..(y + 2) * width],
-        clearances.chunk(y, width),
+        heights,
+        List.filled_by(width, x => (groups[x / 64].known() >> (x % 64)) & 1 == 1),
         terrain.cell_size,
         sun,
         edit band_steepness.chunk(band_y, width),
@@ -55,14 +46,9 @@ pub fn run(terrain: Grid, sun: Sun, rules: Rules, min_band_rows: Side = 64) -> S
         edit band_shade.chunk(band_y, width),
       )
 
-      row = Row {
-        y,
-        heights: heights.chunk(y, width),
-        clearances: clearances.chunk(y, width),
-        steepness: band_steepness.chunk(band_y, width),
+      for x, edit name in band_landforms.chunk(band_y, width) {
+        name = groups[x / 64].name(x % 64, band_steepness[band_y * width + x] < rules.flat_below)
       }
-
-      surroundings.name_row(sums, row, sizes, rules, edit band_landforms.chunk(band_y, width))
     }
   })
 

@@ -60,7 +60,7 @@ test "landforms agree with plain averages, however the rows are banded" (
 ) {
   terrain = recipe.grid()
   rules = Rules { small, large: small + extra - 1, prominence: F64(percent), flat_below }
-  found = run(terrain.packed(), sun, rules, min_band_rows: 1)
+  found = run(terrain.packed(), sun, rules, band_rows: 1)
   expect found == run(terrain.packed(), sun, rules)
   for cell, name in found.landforms {
     (x, y) = (cell % terrain.width, cell / terrain.width)
