@@ -41,25 +41,37 @@ pub fn Grid.new(
   Grid { width, rows, cell_size, stretches, firsts, pages }
 }
 
-// Fills `out` from row `y`, starting at column `x`. A cell is a `height.Millimeters` or `missing`.
-pub fn Grid.unpack(self, x: Size, y: Size, edit out: [i32]) {
-  first = y * @width + x
+// Calls `visit` for each stretch that holds some of the `count` cells from number `first` on. It's
+// given the stretch, the first such cell's place in it and among those cells, and how many there
+// are.
+inline fn Grid.each_stretch(self, first: Size, count: Size, visit: fn(Packed, Size, Size, Size)) {
   var at = Int(@pages[first / page_size]), done = 0
-  while done < out.size {
-    count = min(@firsts[at + 1] - first, out.size) - done
-    if count > 0 {
-      @stretches[at].unpack(first + done - @firsts[at], edit out[done..][..count])
-      done += count
+  while done < count {
+    size = min(@firsts[at + 1] - first, count) - done
+    if size > 0 {
+      visit(@stretches[at], first + done - @firsts[at], done, size)
+      done += size
     }
 
     at += 1
   }
 }
 
+// Fills `out` from row `y`, starting at column `x`. A cell is a `height.Millimeters` or `missing`.
+pub fn Grid.unpack(self, x: Size, y: Size, edit out: [i32]) {
+  @each_stretch(y * @width + x, out.size, (stretch, from, done, size) => {
+    stretch.unpack(from, edit out[done..][..size])
+  })
+}
+
 // Says that `count` cells from column `x` of row `y` will soon be unpacked.
 pub fn Grid.prefetch(self, x: Size, y: Size, count: Size) {
-  first = y * @width + x
-  var at = Int(@pages[first / page_size])
-  while @firsts[at + 1] <= first { at += 1 }
-  @stretches[at].prefetch(first - @firsts[at], count)
+  @each_stretch(y * @width + x, count, (stretch, from, _, size) => stretch.prefetch(from, size))
+}
+
+// Calls `visit` with the columns of some of a row's missing cells, without unpacking it.
+pub inline fn Grid.sample_gaps(self, y: Size, visit: fn(Int)) {
+  @each_stretch(y * @width, @width, (stretch, from, done, size) => {
+    stretch.sample_gaps(from, from + size, cell => visit(cell - from + done))
+  })
 }

@@ -14,7 +14,8 @@ type Steps = [i8; block_size]
 type Form = absent | stepped | plain
 
 // `at` is its place in `Packed.steps` or `Packed.plain`. `unit` is a step's size in millimeters.
-data Block { form: Form, has_gaps: Bool, unit: i16 = 0, first: i32 = 0, at: u32 = 0 }
+// `first_gap` is the place of its first missing cell, or else `block_size`.
+data Block { form: Form, first_gap: u8, unit: i16 = 0, first: i32 = 0, at: u32 = 0 }
 
 pub type Packed {
   pub readonly size: Size,
@@ -73,11 +74,11 @@ inline fn Packed.add_block(edit self, heights: [i32], edit bridged: Heights) {
 
   gaps = masks.bitmask_x64(k => heights[k] == missing)
   if gaps == u64.max_value() {
-    @blocks.push(Block { form: :absent, has_gaps: true })
+    @blocks.push(Block { form: :absent, first_gap: 0 })
     return
   }
 
-  has_gaps = gaps != 0
+  (has_gaps, first_gap) = (gaps != 0, u8(gaps.trailing_zeros()))
   if has_gaps {
     for k in 0..block_size { bridged[k] = heights[k] }
     bridge(edit bridged, gaps)
@@ -90,12 +91,12 @@ inline fn Packed.add_block(edit self, heights: [i32], edit bridged: Heights) {
       steps[k] = if (gaps >> k) & 1 == 1 { gap } else { steps[k] }
     }
 
-    @blocks.push(Block { form: :stepped, has_gaps, unit, first: known[0], at: u32(@steps.size) })
+    @blocks.push(Block { form: :stepped, first_gap, unit, first: known[0], at: u32(@steps.size) })
     @steps.push(steps)
   } else {
     var plain = [i32(0); block_size]
     for k in 0..block_size { plain[k] = heights[k] }
-    @blocks.push(Block { form: :plain, has_gaps, at: u32(@plain.size) })
+    @blocks.push(Block { form: :plain, first_gap, at: u32(@plain.size) })
     @plain.push(plain)
   }
 }
@@ -164,7 +165,7 @@ inline fn Packed.unpack_block(self, number: Int, edit out: [i32]) {
   block = @blocks[number]
   match block.form {
     :absent => for k in 0..block_size { out[k] = missing }
-    :stepped if block.has_gaps => climb_over_gaps(block, @steps[block.at], edit out)
+    :stepped if block.first_gap < block_size => climb_over_gaps(block, @steps[block.at], edit out)
     :stepped => climb(block, @steps[block.at], edit out)
     :plain => {
       plain = @plain[block.at]
@@ -203,5 +204,18 @@ pub simd fn Packed.unpack(self, first: Size, edit out: [i32]) {
     }
 
     done += count
+  }
+}
+
+// Calls `visit` with the numbers of some missing cells from `from` up to `to`: the first in each
+// block, and a few more where that's all missing.
+pub inline fn Packed.sample_gaps(self, from: Size, to: Size, visit: fn(Int)) {
+  for number in from / block_size..to.ceil_div(block_size) {
+    block = @blocks[number]
+    if block.first_gap == block_size { continue }
+    first = number * block_size + block.first_gap
+    for more in 0..(if block.form is :absent { block_size } else { 1 }) by block_size / 4 {
+      if from <= first + more < to { visit(first + more) }
+    }
   }
 }

@@ -5,9 +5,7 @@ import ./clearance { Clearances, group }
 import ./grid { Grid, Side }
 import ./landform { Relief }
 import ./surroundings { Squares, Sums }
-
-// From `west` up to `east`, and from `north` up to `south`.
-data Area { west: Size, east: Size, north: Size, south: Size }
+import ./tiles { Area, Tiling }
 
 // A tile's rows are too far apart for the processor to see them coming.
 const rows_ahead = 3
@@ -64,23 +62,15 @@ simd fn Window.judge(
 // Returns a `Relief` for each group of cells in each row. The answer is the same for any
 // `min_side`.
 pub fn find(terrain: Grid, squares: Squares, min_side: Side = 256) -> List<Relief> {
-  (width, rows, radius) = (terrain.width, terrain.rows, Int(squares.large))
-  side = max(min_side, 3 * radius)
-  (tile_width, groups) = (side.round_up(group), width.ceil_div(group))
-  var found = List.filled(rows * groups, Relief { raised: 0, sunken: 0 })
-  found.parallel_chunks(side * groups, (first, edit band) => {
+  tiling = Tiling(terrain, squares.large, min_side)
+  groups = terrain.width.ceil_div(group)
+  var found = List.filled(terrain.rows * groups, Relief { raised: 0, sunken: 0 })
+  found.parallel_chunks(tiling.rows * groups, (first, edit band) => {
     var window = Window { heights: [], clearances: Clearances(), sums: Sums() }
     (north, south) = (first / groups, (first + band.size) / groups)
-    for west in 0..width by tile_width {
-      tile = Area { west, east: min(west + tile_width, width), north, south }
-      reach = Area {
-        west: max(west - radius, 0),
-        east: min(tile.east + radius, width),
-        north: max(north - radius, 0),
-        south: min(south + radius, rows),
-      }
-
-      window.judge(terrain, tile, reach, squares, edit band)
+    for west in 0..terrain.width by tiling.width {
+      tile = Area { west, east: min(west + tiling.width, terrain.width), north, south }
+      window.judge(terrain, tile, tiling.reach(tile), squares, edit band)
     }
   })
 

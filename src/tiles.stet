@@ -1,0 +1,93 @@
+// Cuts a grid into tiles, and finds how much ground around each its squares can reach. Gaps keep
+// squares small, so that's often far less than the radius that was asked for.
+import masks
+import ./clearance { Clearances, group }
+import ./grid { Grid, Side }
+
+// From `west` up to `east`, and from `north` up to `south`.
+pub data Area { west: Size, east: Size, north: Size, south: Size }
+
+// A coarse map has a cell for each plot of this many cells each way.
+const plot = 16
+
+// `plots` has each plot's clearance from those that are known to hold a gap.
+type CoarseMap { columns: Size, rows: Size, plots: Clearances }
+
+simd fn CoarseMap.new(terrain: Grid) -> CoarseMap {
+  (columns, rows) = (terrain.width.ceil_div(plot), terrain.rows.ceil_div(plot))
+  stride = columns.round_up(group)
+  var has_gap = List.filled(stride * rows, true)
+  has_gap.parallel_chunks(stride, (first, edit row) => {
+    row[..columns].fill(false)
+    north = first / stride * plot
+    for y in north..min(north + plot, terrain.rows) {
+      terrain.sample_gaps(y, x => { row[x / plot] = true })
+    }
+  })
+
+  var plots = Clearances()
+  plots.start(stride, rows)
+  for y in 0..rows {
+    plots.add_row(y, x => {
+      cells = has_gap[y * stride + x..][..group]
+      masks.bitmask_x64(k => cells[k])
+    })
+  }
+
+  plots.finish(0, rows)
+  CoarseMap { columns, rows, plots }
+}
+
+// Returns a radius that no complete square around a cell of `area` exceeds. A gap that's n plots
+// away is at most `plot * n + plot - 1` steps away, and a square stops one short of it.
+fn CoarseMap.largest_radius(self, area: Area) -> Size {
+  var most: u16 = 0
+  for y in area.north / plot..area.south.ceil_div(plot) {
+    for steps in @plots.row(y)[area.west / plot..area.east.ceil_div(plot)] {
+      most = max(most, steps)
+    }
+  }
+
+  plot * most + plot - 2
+}
+
+// The tiles are `width` by `rows`, apart from the last. `whole` is the grid, and `radius` is the
+// most that any square reaches.
+pub type Tiling {
+  pub readonly width: Side,
+  pub readonly rows: Side,
+  whole: Area,
+  radius: Size,
+  coarse: CoarseMap?,
+}
+
+// Bands of tiles are shared among the cores, which goes evenly if their number divides by this.
+const band_multiple = 4
+
+// A tile is at least `min_side` each way, and large enough that the ground around it isn't most of
+// the work. A radius that's within a plot or two isn't worth a coarse map.
+pub fn Tiling.new(terrain: Grid, asked: Size, min_side: Side) -> Tiling {
+  whole = Area { west: 0, east: terrain.width, north: 0, south: terrain.rows }
+  coarse = if asked > 2 * plot { CoarseMap(terrain) } else { none }
+  radius = if coarse is some(map) { min(map.largest_radius(whole), asked) } else { asked }
+  side = max(min_side, 3 * radius)
+  bands = terrain.rows.ceil_div(side)
+  rows =
+    terrain.rows.ceil_div(if bands > band_multiple { bands.round_up(band_multiple) } else { bands })
+  Tiling { width: side.round_up(group), rows, whole, radius, coarse }
+}
+
+fn Tiling.largest_radius(self, area: Area) -> Size {
+  if @coarse is some(map) { min(map.largest_radius(area), @radius) } else { @radius }
+}
+
+// Returns an area that holds every square of a tile. A cell's square is at most one larger than its
+// neighbor's, so on each side it's a cell at the edge whose square reaches furthest.
+pub fn Tiling.reach(self, tile: Area) -> Area {
+  Area {
+    west: max(tile.west - @largest_radius(Area { ..tile, east: tile.west + 1 }), 0),
+    east: min(tile.east + @largest_radius(Area { ..tile, west: tile.east - 1 }), @whole.east),
+    north: max(tile.north - @largest_radius(Area { ..tile, south: tile.north + 1 }), 0),
+    south: min(tile.south + @largest_radius(Area { ..tile, north: tile.south - 1 }), @whole.south),
+  }
+}
