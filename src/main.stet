@@ -89,7 +89,7 @@ fn save(folder: Path, format: Format, top: Header, found: Survey, suitable: Patc
   }
 
   io.save_with("{folder}/{table_name}", durable: false, add => {
-    report.write_csv(top, suitable.list, add)
+    report.write_csv(top, suitable, add)
   })
 }
 
@@ -106,7 +106,7 @@ fn run(asked: Options) {
     fail Failure { trouble: :not_written, message: "the output is incomplete: {e}" }
   }
 
-  summary = report.summary(top, landform.count(found.landforms), limits, suitable.list)
+  summary = report.summary(top, landform.count(found.landforms), limits, suitable)
   Console.print(summary.trim_end())
 }
 

@@ -1,7 +1,7 @@
 // The command line.
 import cli
 import ./grid { CellSize }
-import ./patches { Limits }
+import ./runs { Limits }
 import ./surface { Altitude, Azimuth }
 import ./surroundings { Prominence, Radius, Rules }
 

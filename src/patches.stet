@@ -1,76 +1,14 @@
-// Finds the connected patches of suitable ground. It works on runs of cells along a row, and joins
-// runs that share an edge.
-import graph
+// Finds the connected patches of suitable ground. Each band of rows is traced by itself, by joining
+// runs that share an edge. The bands' pieces of patches are then joined in the same way.
 import parallel
-import ./grid { Side }
+import ./grid
+import ./runs { Limits }
 import ./surface
-
-// In hundredths of a degree, as a steepness is. Both ends are allowed.
-pub data Limits { low: u16, high: u16 } where low <= high <= 9000
-
-pub inline fn Limits.allow(self, steepness: u16) -> Bool {
-  claim result == (@low <= steepness <= @high)
-  claim if result { steepness != surface.unknown_steepness }
-
-  (@low <= steepness) & (steepness <= @high)
-}
-
-// The cells from `start` up to `end`, with the sum and the maximum of their steepness.
-data Run { start: u32, end: u32, total: Int, steepest: u16 }
-
-simd fn runs_in(row: [u16], limits: Limits) -> List<Run> {
-  require row.size <= grid.max_cells
-  claim every run in result {
-    run.start < run.end <= row.size and every x in run.start..run.end { limits.allow(row[x]) }
-  }
-
-  claim every x, cell in row {
-    if limits.allow(cell) {
-      any run in result { run.start <= x < run.end }
-    }
-  }
-
-  var runs = List<Run>(), x = 0
-  while row[x..].find_where(cell => limits.allow(cell)) is some(skipped) {
-    start = x + skipped
-    x = start + (row[start..].find_where(cell => not limits.allow(cell)) else row.size - start)
-    var total = 0, steepest: u16 = 0
-    for cell in row[start..x] {
-      total += cell
-      steepest = max(steepest, cell)
-    }
-
-    runs.push(Run { start: u32(start), end: u32(x), total, steepest })
-  }
-
-  runs
-}
-
-// Numbers the runs in reading order, and returns for each the first run of its patch.
-fn connect(rows: [List<Run>]) -> List<Size> {
-  var sets = graph.UnionFind.new(), first_above = 0
-  for y in 1..rows.size {
-    (above, below) = (rows[y - 1], rows[y])
-    first_below = first_above + above.size
-    var i = 0, j = 0
-    while i < above.size and j < below.size {
-      if above[i].start < below[j].end and below[j].start < above[i].end {
-        _ = sets.union(first_above + i, first_below + j)
-      }
-
-      if above[i].end < below[j].end { i += 1 } else { j += 1 }
-    }
-
-    first_above = first_below
-  }
-
-  sets.labels(rows.sum(runs => runs.size))
-}
 
 // The four sides are the outermost rows and columns that it has, counted from 0. Its first cell in
 // reading order is at `first_x` in the row `north`.
 pub data Patch {
-  cells: Size,
+  cells: u32,
   total_steepness: Int,
   steepest: u16,
   first_x: u32,
@@ -80,76 +18,214 @@ pub data Patch {
   south: u32,
 }
 
-fn Patch.new(run: Run, y: u32) -> Patch {
-  Patch {
-    cells: run.end - run.start,
-    total_steepness: run.total,
-    steepest: run.steepest,
-    first_x: run.start,
-    west: run.start,
-    east: run.end - 1,
-    north: y,
-    south: y,
+// Takes in a part that starts later in reading order.
+inline fn Patch.add(edit self, later: Patch) {
+  @cells += later.cells
+  @total_steepness += later.total_steepness
+  @steepest = max(@steepest, later.steepest)
+  @west = min(@west, later.west)
+  @east = max(@east, later.east)
+  @south = max(@south, later.south)
+}
+
+// The cells from `start` up to `end`, and the number of the piece that they're in.
+data Run { start: u32, end: u32, piece: u32 }
+
+// Pieces are numbered in the order of their first cells. Each points to an earlier one that it's
+// joined to, or else to itself.
+type Joins { earlier: List<u32> }
+
+inline fn Joins.first_of(edit self, piece: u32) -> u32 {
+  var at = piece
+  while @earlier[at] != at {
+    @earlier[at] = @earlier[@earlier[at]]
+    at = @earlier[at]
   }
+
+  at
 }
 
-fn Patch.add(edit self, run: Run, y: u32) {
-  @cells += run.end - run.start
-  @total_steepness += run.total
-  @steepest = max(@steepest, run.steepest)
-  @west = min(@west, run.start)
-  @east = max(@east, run.end - 1)
-  @south = y
+// Returns the first piece that's joined to the two.
+inline fn Joins.join(edit self, one: u32, other: u32) -> u32 {
+  (a, b) = (@first_of(one), @first_of(other))
+  @earlier[max(a, b)] = min(a, b)
+  min(a, b)
 }
 
-// `list` has the largest first, and equal ones in reading order. A patch's number is its place
-// there, from 1. `numbers` has that for each run, or 0 if its patch was too small.
-pub type Patches { pub readonly list: List<Patch>, runs: List<List<Run>>, numbers: List<List<u32>> }
-
-pub fn find(steepness: [u16], width: Side, limits: Limits, min_cells: Size) -> Patches {
-  require steepness.size % width == 0, steepness.size <= grid.max_cells
-
-  runs = parallel.filled_by(steepness.size / width, y => runs_in(steepness.chunk(y, width), limits))
-
-  // Each run's entry changes from the first run of its patch to that patch's place in `found`.
-  var owners = connect(runs), found = List<Patch>(), at = 0
-  for y, row in runs {
-    for run in row {
-      if owners[at] == at {
-        owners[at] = found.size
-        found.push(Patch(run, u32(y)))
-      } else {
-        owners[at] = owners[owners[at]]
-        found[owners[at]].add(run, u32(y))
-      }
-
-      at += 1
+// Merges the pieces that are joined, keeping their order. Returns each piece's new number.
+fn Joins.merge(take self, edit pieces: List<Patch>) -> List<u32> {
+  var numbers = take @earlier, count: u32 = 0
+  for at in 0..numbers.size {
+    piece = copy pieces[at]
+    if numbers[at] == at {
+      (numbers[at], pieces[count]) = (count, piece)
+      count += 1
+    } else {
+      numbers[at] = numbers[numbers[at]]
+      pieces[numbers[at]].add(piece)
     }
   }
 
-  var ranked = List<Size>()
-  for place, patch in found {
-    if patch.cells >= min_cells { ranked.push(place) }
-  }
-
-  ranked.sort_by_int(place => -found[place].cells)
-  var number_of = List.filled(found.size, u32(0))
-  for rank, place in ranked { number_of[place] = u32(rank + 1) }
-
-  var numbers = List<List<u32>>(), first = 0
-  for row in runs {
-    numbers.push(owners[first..first + row.size].map(place => number_of[place]))
-    first += row.size
-  }
-
-  Patches { list: ranked.map(place => found[place]), runs, numbers }
+  pieces.truncate(count)
+  numbers
 }
 
+// Row `n` of a band has the runs from `starts[n]` up to `starts[n + 1]`.
+pub type Band { pieces: List<Patch>, runs: List<Run>, starts: List<u32> }
+
+fn Band.rows(self) -> Size { @starts.size - 1 }
+fn Band.row(self, n: Int) -> [Run] { @runs[@starts[n]..@starts[n + 1]] }
+
+// Traces bands, one after another. `edges` is scratch space.
+pub type Tracer { limits: Limits, band: Band, joins: Joins, edges: List<u32> }
+
+pub fn Tracer.new(limits: Limits) -> Tracer {
+  Tracer {
+    limits,
+    band: Band { pieces: [], runs: [], starts: [0] },
+    joins: Joins { earlier: [] },
+    edges: [],
+  }
+}
+
+// `steepness` is whole groups of cells, and ends with a group that's unknown.
+pub simd fn Tracer.add_row(edit self, y: u32, steepness: [u16]) {
+  edit pieces = @band.pieces
+  edit found = @band.runs
+  edit joins = @joins
+  above_end = found.size
+  var above = Int(@band.starts[max(@band.starts.size - 2, 0)])
+  runs.each_run(steepness, @limits, edit @edges, (start, end) => {
+    (total_steepness, steepest) = runs.measure(steepness, start, end)
+    part = Patch {
+      cells: end - start,
+      total_steepness,
+      steepest,
+      first_x: start,
+      west: start,
+      east: end - 1,
+      north: y,
+      south: y,
+    }
+
+    while above < above_end and found[above].end <= start { above += 1 }
+    if above < above_end and found[above].start < end {
+      var piece = found[above].piece
+      while above + 1 < above_end and found[above + 1].start < end {
+        above += 1
+        piece = joins.join(piece, found[above].piece)
+      }
+
+      pieces[piece].add(part)
+      found.push(Run { start, end, piece })
+    } else {
+      piece = u32(pieces.size)
+      pieces.push(part)
+      joins.earlier.push(piece)
+      found.push(Run { start, end, piece })
+    }
+  })
+
+  @band.starts.push(u32(found.size))
+}
+
+// Returns the rows that were added since the last call. Unless it's `for_map`, only the first and
+// the last row keep their runs.
+pub fn Tracer.finish(edit self, for_map: Bool) -> Band {
+  numbers = replace(edit @joins, Joins { earlier: [] }).merge(edit @band.pieces)
+  var band = Band { pieces: copy @band.pieces, runs: [], starts: [0] }
+  if for_map { band.runs.reserve_exact(@band.runs.size) }
+  for n in 0..@band.rows() {
+    if for_map or n == 0 or n == @band.rows() - 1 {
+      for run in @band.row(n) { band.runs.push(Run { ..run, piece: numbers[run.piece] }) }
+    }
+
+    band.starts.push(u32(band.runs.size))
+  }
+
+  @band.pieces.clear()
+  @band.runs.clear()
+  @band.starts.truncate(1)
+  band
+}
+
+// `ranked` has places in `found`, with the largest first and equal ones in reading order. A patch's
+// number is its place there, from 1. `numbers` has that for each band's pieces, which start at its
+// entry in `firsts`, or 0 if the patch was too small.
+pub type Patches {
+  found: List<Patch>,
+  ranked: List<u32>,
+  bands: List<Band>,
+  firsts: List<u32>,
+  numbers: List<u32>,
+}
+
+pub fn Patches.new(take bands: List<Band>, min_cells: Size) -> Patches {
+  var found = List<Patch>(), firsts = List<u32>()
+  found.reserve_exact(bands.sum(band => band.pieces.size))
+  for edit band in bands {
+    firsts.push(u32(found.size))
+    found.append(band.pieces.take())
+  }
+
+  var joins = Joins { earlier: List.filled_by(found.size, piece => u32(piece)) }
+  for at in 1..bands.size {
+    (above, below) = (bands[at - 1].row(bands[at - 1].rows() - 1), bands[at].row(0))
+    var i = 0, j = 0
+    while i < above.size and j < below.size {
+      if above[i].start < below[j].end and below[j].start < above[i].end {
+        _ = joins.join(firsts[at - 1] + above[i].piece, firsts[at] + below[j].piece)
+      }
+
+      if above[i].end < below[j].end { i += 1 } else { j += 1 }
+    }
+  }
+
+  var numbers = joins.merge(edit found), ranked = List<u32>()
+  for place, patch in found {
+    if patch.cells >= min_cells { ranked.push(u32(place)) }
+  }
+
+  ranked.sort_by_int(place => -Int(found[place].cells))
+  var number_of = List.filled(found.size, u32(0))
+  for rank, place in ranked { number_of[place] = u32(rank + 1) }
+  for edit number in numbers { number = number_of[number] }
+  Patches { found, ranked, bands, firsts, numbers }
+}
+
+pub fn Patches.size(self) -> Size { @ranked.size }
+
+// The largest patch has rank 0.
+pub fn Patches.at(self, rank: Int) -> Patch { @found[@ranked[rank]] }
+
 // Calls `visit` with the start, the end and the patch's number, for each run of a row that's in
-// one.
+// one. Every band but the last has to be as tall as the first, and to have been finished for a map.
 pub inline fn Patches.each_run(self, y: Int, visit: fn(Int, Int, u32)) {
-  for at, run in @runs[y] {
-    number = @numbers[y][at]
+  (at, n) = (y / @bands[0].rows(), y % @bands[0].rows())
+  for run in @bands[at].row(n) {
+    number = @numbers[@firsts[at] + run.piece]
     if number != 0 { visit(run.start, run.end, number) }
   }
+}
+
+pub fn find(
+  steepness: [u16],
+  width: grid.Side,
+  limits: Limits,
+  min_cells: Size,
+  band_rows: grid.Side = 64,
+) -> Patches {
+  rows = steepness.size / width
+  bands = parallel.filled_by(rows.ceil_div(band_rows), band => {
+    var tracer = Tracer(limits)
+    var row = List.filled(width.round_up(64) + 64, surface.unknown_steepness)
+    for y in band * band_rows..min((band + 1) * band_rows, rows) {
+      row[..width].copy_from(steepness.chunk(y, width))
+      tracer.add_row(u32(y), row)
+    }
+
+    tracer.finish(for_map: true)
+  })
+
+  Patches(bands, min_cells)
 }

@@ -3,9 +3,10 @@ import ./terrains
 
 const limits = Limits { low: 100, high: 500 }
 
-fn numbers_of(found: Patches, width: Side) -> List<u32> {
-  var cells = List.filled(found.runs.size * width, u32(0))
-  for y in 0..found.runs.size {
+fn numbers_of(found: Patches, width: grid.Side) -> List<u32> {
+  rows = found.bands.sum(band => band.rows())
+  var cells = List.filled(rows * width, u32(0))
+  for y in 0..rows {
     found.each_run(y, (start, end, number) => cells.chunk(y, width)[start..end].fill(number))
   }
 
@@ -40,7 +41,7 @@ test "small patches are left out" {
 }
 
 // Floods from each suitable cell in turn, and returns the cells of each patch.
-fn plain_patches(steepness: [u16], width: Side) -> List<List<Int>> {
+fn plain_patches(steepness: [u16], width: grid.Side) -> List<List<Int>> {
   var seen = List.filled(steepness.size, false), all = List<List<Int>>()
   for start in 0..steepness.size {
     var members = List<Int>(), waiting: List<Int> = [start]
@@ -73,16 +74,16 @@ test "it agrees with a flood fill" (width: terrains.Width, rows: terrains.Rows, 
     choices[rng.below(3)]
   })
 
-  found = find(steepness, width, limits, min_cells)
+  found = find(steepness, width, limits, min_cells, band_rows: 1 + rng.below(rows))
   expected = plain_patches(steepness, width).filter(members => members.size >= min_cells)
-  expect found.list.size == expected.size
+  expect found.size() == expected.size
 
   var numbers = List.filled(steepness.size, u32(0))
   for place, members in expected {
     for cell in members { numbers[cell] = u32(place + 1) }
     columns = members.map(cell => u32(cell % width)).sorted()
-    expect found.list[place] == Patch {
-      cells: members.size,
+    expect found.at(place) == Patch {
+      cells: u32(members.size),
       total_steepness: members.sum(cell => Int(steepness[cell])),
       steepest: members.map(cell => steepness[cell]).sorted()[members.size - 1],
       first_x: u32(members[0] % width),

@@ -4,7 +4,8 @@ import parallel
 import ./grid { CellSize }
 import ./header { Header }
 import ./landform { Counts, Landform }
-import ./patches { Patch }
+import ./patches { Patch, Patches }
+import ./runs { Limits }
 
 const patches_shown = 10
 
@@ -63,17 +64,18 @@ fn patch_table(list: [Patch], size: CellSize) -> Text {
   columns(rows)
 }
 
-pub fn summary(top: Header, counts: Counts, limits: patches.Limits, list: [Patch]) -> Text {
+pub fn summary(top: Header, counts: Counts, limits: Limits, suitable: Patches) -> Text {
   var text = "{top.width} x {top.rows} cells of {top.cell_size} m\n\n"
   text.add(count_table(counts, top.width * top.rows))
-  text.add("\n{list.size.with_noun("patch", "patches")} ")
+  text.add("\n{suitable.size().with_noun("patch", "patches")} ")
   text.add("from {degrees(limits.low)} to {degrees(limits.high)} degrees\n")
-  if not list.is_empty() {
-    text.add(patch_table(list.first_items(patches_shown), top.cell_size))
+  if suitable.size() > 0 {
+    largest = List.filled_by(min(suitable.size(), patches_shown), rank => suitable.at(rank))
+    text.add(patch_table(largest, top.cell_size))
   }
 
-  if list.size > patches_shown {
-    text.add("and {list.size - patches_shown} more in patches.csv\n")
+  if suitable.size() > patches_shown {
+    text.add("and {suitable.size() - patches_shown} more in patches.csv\n")
   }
 
   text
@@ -90,11 +92,14 @@ fn csv_line(top: Header, place: Int, patch: Patch) -> Text {
     + "{west},{south},{east},{north}\n"
 }
 
-pub fn write_csv(top: Header, list: [Patch], add: fn([u8]) fails io.Error) {
+pub fn write_csv(top: Header, suitable: Patches, add: fn([u8]) fails io.Error) {
   add(csv_header)
-  for first in 0..list.size by 1 << 14 {
-    count = min(1 << 14, list.size - first)
-    for line in parallel.filled_by(count, at => csv_line(top, first + at, list[first + at])) {
+  for first in 0..suitable.size() by 1 << 14 {
+    count = min(1 << 14, suitable.size() - first)
+    for line in parallel.filled_by(
+      count,
+      at => csv_line(top, first + at, suitable.at(first + at)),
+    ) {
       add(line)
     }
   }
