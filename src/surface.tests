@@ -4,19 +4,26 @@ data Cell { steepness: u16, facing: u16, shade: u8 }
 
 fn measure(terrain: terrains.Terrain, y: Int, sun: Sun) -> List<Cell> {
   width = terrain.width
-  var steepness = List.filled(width, unknown_steepness), facing = List.filled(width, unknown_facing)
-  var shade = List.filled(width, unknown_shade)
-  measure_row(
-    terrain.heights[(y - 1) * width..(y + 2) * width],
-    List.filled_by(width, x => terrains.square_sum(terrain, x, y, 1) is not none),
-    terrain.cell_size,
-    sun,
-    edit steepness,
-    edit facing,
-    edit shade,
-  )
+  groups = width.ceil_div(group)
+  [above, row, below] = List.filled_by(3, n => {
+    List.filled_by(
+      groups * group + 2,
+      x => i32(terrains.height_at(terrain, x - 1, y + n - 1) else Int(grid.missing)),
+    )
+  }) else panic("there are three")
 
-  List.filled_by(width, x => Cell { steepness: steepness[x], facing: facing[x], shade: shade[x] })
+  reliefs = List.filled_by(groups, at => {
+    unknown = masks.bitmask_x64(k => terrains.square_sum(terrain, at * group + k, y, 1) is none)
+    Relief { raised: unknown, sunken: unknown }
+  })
+
+  var found = Row(groups)
+  found.measure(above, row, below, reliefs, terrain.cell_size, sun)
+  List.filled_by(width, x => Cell {
+    steepness: found.steepness[x],
+    facing: found.facing[x],
+    shade: found.shade[x],
+  })
 }
 
 // Measures a plane that rises so many millimeters in a meter.
@@ -80,6 +87,39 @@ test "it agrees with the textbook formulas" (recipe: terrains.Recipe, around: u8
       } else {
         expect cell.facing < 360
         expect [0, 360].any(turn => is_rounded(Int(cell.facing) - turn, aspect.to_degrees()))
+      }
+    }
+  }
+}
+
+// The same float arithmetic, a cell at a time and with no shortcuts.
+fn plain_cell(terrain: terrains.Terrain, x: Int, y: Int, sun: Sun) -> Cell {
+  [a, b, c, d, _, f, g, h, i] = List.filled_by(9, k => {
+    Int(terrain.heights[(y + k / 3 - 1) * terrain.width + x + k % 3 - 1])
+  }) else panic("there are nine")
+
+  (to_east, to_north) = ((c + 2 * f + i) - (a + 2 * d + g), (a + 2 * b + c) - (g + 2 * h + i))
+  per_run = F32(1.0 / (8000.0 * terrain.cell_size))
+  (east, north) = (F32(to_east) * per_run, F32(to_north) * per_run)
+  squared = east * east + north * north
+  light = (sun.up - east * sun.east - north * sun.north) / (squared + 1.0).sqrt()
+  Cell {
+    steepness: nearest(100.0 * degrees(squared.sqrt(), 1.0)),
+    facing: if to_east == 0 and to_north == 0 {
+      level
+    } else {
+      downhill_bearing(east, north) % 360
+    },
+    shade: u8(nearest(if light > 0.0 { 1.0 + 254.0 * light } else { 1.0 })),
+  }
+}
+
+test "it agrees exactly with one cell at a time" (recipe: terrains.Recipe, around: u8) {
+  (terrain, sun) = (recipe.grid(), Sun(F64(around), 30.0))
+  for y in 1..terrain.rows - 1 {
+    for x, cell in measure(terrain, y, sun) {
+      if terrains.square_sum(terrain, x, y, 1) is not none {
+        expect cell == plain_cell(terrain, x, y, sun)
       }
     }
   }

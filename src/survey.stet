@@ -32,20 +32,26 @@ pub fn run(terrain: Grid, sun: Sun, rules: Rules, band_rows: Side = 256) -> Surv
     edit band_shade = shade.chunk_up_to(band, band_cells)
     edit band_landforms = landforms.chunk_up_to(band, band_cells)
 
-    var heights = List.filled(3 * width, i32(0))
+    count = width.ceil_div(64)
+    var heights = List.filled(3 * (64 * count + 2), i32(0)), row = surface.Row(count)
     for y in max(band * band_rows, 1)..min((band + 1) * band_rows, rows - 1) {
-      (groups, band_y) = (reliefs.chunk(y, width.ceil_div(64)), y - band * band_rows)
-      terrain.unpack(0, y - 1, edit heights)
-      surface.measure_row(
-        heights,
-        List.filled_by(width, x => (groups[x / 64].known() >> (x % 64)) & 1 == 1),
+      (groups, band_y) = (reliefs.chunk(y, count), y - band * band_rows)
+      size = 64 * count + 2
+      for n in 0..3 {
+        terrain.unpack(0, y + n - 1, edit heights.chunk(n, size)[1..][..width])
+      }
+
+      row.measure(
+        heights.chunk(0, size),
+        heights.chunk(1, size),
+        heights.chunk(2, size),
+        groups,
         terrain.cell_size,
         sun,
-        edit band_steepness.chunk(band_y, width),
-        edit band_facing.chunk(band_y, width),
-        edit band_shade.chunk(band_y, width),
       )
-
+      band_steepness.chunk(band_y, width).copy_from(row.steepness[..width])
+      band_facing.chunk(band_y, width).copy_from(row.facing[..width])
+      band_shade.chunk(band_y, width).copy_from(row.shade[..width])
       for x, edit name in band_landforms.chunk(band_y, width) {
         name = groups[x / 64].name(x % 64, band_steepness[band_y * width + x] < rules.flat_below)
       }
