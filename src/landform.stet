@@ -45,7 +45,37 @@ pub inline fn Relief.name(self, cell: masks.Lane64, is_gentle: Bool) -> Landform
   }
 }
 
-pub data Counts { unknown: Size, ridge: Size, valley: Size, slope: Size, flat: Size }
+// Returns each cell's number in the maps.
+pub inline fn Relief.codes(self, gentle: u64) -> [u8; 64] {
+  claim every k in 0..64 { result[k] == Int(@name(k, has(gentle, k))) }
+
+  var codes = [u8(0); 64]
+  for k in 0..64 {
+    codes[k] = if has(gentle, k) { 4 } else { 3 }
+  }
+
+  for k in 0..64 {
+    codes[k] = if has(@sunken, k) { 2 } else { codes[k] }
+  }
+
+  for k in 0..64 {
+    codes[k] = if has(@raised, k) { 1 } else { codes[k] }
+  }
+
+  for k in 0..64 {
+    codes[k] = if has(@raised & @sunken, k) { 0 } else { codes[k] }
+  }
+
+  codes
+}
+
+pub data Counts {
+  unknown: Size = 0,
+  ridge: Size = 0,
+  valley: Size = 0,
+  slope: Size = 0,
+  flat: Size = 0,
+}
 
 pub fn Counts.of(self, landform: Landform) -> Size {
   match landform {
@@ -57,18 +87,41 @@ pub fn Counts.of(self, landform: Landform) -> Size {
   }
 }
 
-pub simd fn count(cells: [Landform]) -> Counts {
-  claim result.unknown + result.ridge + result.valley + result.slope + result.flat == cells.size
-  claim every landform: Landform { result.of(landform) == cells.count(cell => cell == landform) }
+pub fn Counts.total(self) -> Int { @unknown + @ridge + @valley + @slope + @flat }
 
-  var unknown = 0, ridge = 0, valley = 0, slope = 0, flat = 0
-  for cell in cells {
-    unknown += Int(cell == :unknown)
-    ridge += Int(cell == :ridge)
-    valley += Int(cell == :valley)
-    slope += Int(cell == :slope)
-    flat += Int(cell == :flat)
+pub fn Counts.add(edit self, more: Counts) {
+  claim every landform: Landform { @of(landform) == old @of(landform) + more.of(landform) }
+
+  @unknown += more.unknown
+  @ridge += more.ridge
+  @valley += more.valley
+  @slope += more.slope
+  @flat += more.flat
+}
+
+// Counts the names of the cells that have a bit in `cells`.
+pub inline fn Relief.count(self, gentle: u64, cells: u64) -> Counts {
+  claim result.total() == cells.count_ones()
+
+  even = cells & ~@raised & ~@sunken
+  Counts {
+    unknown: (cells & @raised & @sunken).count_ones(),
+    ridge: (cells & @raised & ~@sunken).count_ones(),
+    valley: (cells & ~@raised & @sunken).count_ones(),
+    slope: (even & ~gentle).count_ones(),
+    flat: (even & gentle).count_ones(),
+  }
+}
+
+// Counts the names in a row of `width` cells.
+pub simd fn count_row(reliefs: [Relief], gentle: [u64], width: Size) -> Counts {
+  require reliefs.size == width.ceil_div(64), gentle.size == reliefs.size
+  claim result.total() == width
+
+  var counts = Counts {}
+  for at, relief in reliefs {
+    counts.add(relief.count(gentle[at], u64.max_value() >> max(64 * (at + 1) - width, 0)))
   }
 
-  Counts { unknown, ridge, valley, slope, flat }
+  counts
 }

@@ -17,6 +17,21 @@ test "the small square decides first, then the large one, and then steepness" {
 }
 
 test "each landform is counted" {
-  expect count([:flat, :ridge, :flat, :unknown, :slope, :flat, :ridge])
+  // From the lowest bit: flat, ridge, flat, unknown, slope, flat and ridge.
+  expect count_row([Relief { raised: 0b1001010, sunken: 0b0001000 }], [0b1101111], 7)
     == Counts { unknown: 1, ridge: 2, valley: 0, slope: 1, flat: 3 }
+}
+
+test "the counts are those of the names" (
+  relief: Relief,
+  gentle: u64,
+  cells: u64,
+  landform: Landform,
+) {
+  var count = 0
+  for k in 0..64 {
+    count += Int(has(cells, k) and relief.name(k, has(gentle, k)) == landform)
+  }
+
+  expect relief.count(gentle, cells).of(landform) == count
 }

@@ -4,11 +4,8 @@ import io
 import system
 import ./grid { Grid }
 import ./header { Header }
-import ./landform
-import ./maps
 import ./options { Format, Options }
-import ./patches { Patches }
-import ./pictures
+import ./output
 import ./reader
 import ./report
 import ./source { Source }
@@ -35,17 +32,9 @@ fn parse(text: Source) -> (Header, Grid) {
   (top, terrain)
 }
 
-const table_name = "patches.csv"
-
-fn map_name(kind: maps.Kind, format: Format) -> Text { "{kind.name}.{format.name}" }
-
-fn output_names(format: Format) -> List<Text> {
-  maps.Kind.all.map(kind => map_name(kind, format)) + [table_name]
-}
-
 fn refuse_to_overwrite(input: system.Stat, folder: Path, format: Format) {
-  for name in output_names(format) {
-    if io.stat("{folder}/{name}") is some(output) and output.is_same_file(input) {
+  for name in output.names(format) {
+    if io.stat("{folder}/{name}") is some(namesake) and namesake.is_same_file(input) {
       fail Failure { trouble: :unusable, message: "{name} would replace the grid" }
     }
   }
@@ -76,37 +65,26 @@ fn load(path: Path?, folder: Path, format: Format) -> (Header, Grid) {
   parse_file(redirected)
 }
 
-// Everything here can be made again, so it isn't worth waiting for the disk.
-fn save(folder: Path, format: Format, top: Header, found: Survey, suitable: Patches) {
-  io.make_folders(folder, durable: false)
-  for kind in maps.Kind.all {
-    io.save_with("{folder}/{map_name(kind, format)}", durable: false, add => {
-      match format {
-        :png => pictures.write(kind, found, suitable, add)
-        :asc => maps.write_grid(kind, top, found, suitable, add)
-      }
-    })
-  }
-
-  io.save_with("{folder}/{table_name}", durable: false, add => {
-    report.write_csv(top, suitable, add)
-  })
-}
-
 fn run(asked: Options) {
   folder = asked.out.path()
   (top, terrain) = load(asked.grid.path(), folder, asked.format) catch io.Error(e) {
     fail Failure { trouble: :unusable, message: "{e}" }
   }
 
-  found = survey.run(terrain, Sun(asked.sun_azimuth, asked.sun_altitude), asked.rules())
+  found = Survey(terrain, Sun(asked.sun_azimuth, asked.sun_altitude), asked.rules())
   limits = asked.limits()
-  suitable = patches.find(found.steepness, top.width, limits, asked.min_cells(top.cell_size))
-  save(folder, asked.format, top, found, suitable) catch e {
+  results = output.save(
+    folder,
+    asked.format,
+    top,
+    found,
+    limits,
+    asked.min_cells(top.cell_size),
+  ) catch e {
     fail Failure { trouble: :not_written, message: "the output is incomplete: {e}" }
   }
 
-  summary = report.summary(top, landform.count(found.landforms), limits, suitable)
+  summary = report.summary(top, results.counts, limits, results.suitable)
   Console.print(summary.trim_end())
 }
 

@@ -1,5 +1,6 @@
 // These tests run the real main on a simulated machine.
 import server/scenarios { CommandResult, read_file, read_file_bytes, run_command, write_file }
+import ./maps
 import ./terrains
 
 // A plain with a gap in it, a bank of 45 degrees, and a terrace.
@@ -161,7 +162,7 @@ test "raising the terrain changes no byte of the output" (
     expect low.exit_code == 0
     expect run_command("- -o high --format {format.name}", input: grid_file(terrain, microns))
       == low
-    for name in output_names(format) {
+    for name in output.names(format) {
       expect read_file_bytes("low/{name}") is not none
       expect read_file_bytes("high/{name}") == read_file_bytes("low/{name}")
     }

@@ -1,17 +1,16 @@
 // The five maps, and their form as Esri ASCII grids.
-import io
-import parallel
+import ./clearance { group }
 import ./header { Header }
-import ./landform { Landform }
+import ./landform { Landform, Relief }
 import ./patches { Patches }
 import ./report
 import ./surface
-import ./survey { Survey }
 
 pub type Kind = shade | steepness | facing | landform | patches
 
 const no_data = "-9999"
-const cells_at_once = 1 << 20
+
+pub fn head(top: Header) -> Text { Header { ..top, no_data }.text() }
 
 // A value's text and a space, packed so that one store writes them. The top byte is their size.
 fn packed(text: Str) -> u64 {
@@ -37,65 +36,84 @@ const landform_words: List<u64> = Landform.all.map(name => {
   packed(if name is :unknown { no_data } else { "{Int(name)}" })
 })
 
-inline fn add_words<T>(edit line: List<u8>, cells: [T], word_of: fn(T) -> u64) {
-  var at = line.size
-  line.grow_by(8 * cells.size, 0)
-  for cell in cells {
-    word = word_of(cell)
-    line.store_le64(at, word)
+// Lines of a grid. Only the first `size` of `bytes` count, so that words can be stored past the
+// end.
+pub type Lines { bytes: List<u8> = [], pub readonly size: Size = 0 }
+
+pub fn Lines.new() -> Lines { Lines {} }
+pub fn Lines.text(self) -> [u8] { @bytes[..@size] }
+pub fn Lines.clear(edit self) { @size = 0 }
+
+inline fn Lines.add_words(edit self, count: Size, word_of: fn(Int) -> u64) {
+  @bytes.grow_to(@size + 6 * count + 2, 0)
+  var at = @size
+  for x in 0..count {
+    word = word_of(x)
+    @bytes.store_le64(at, word)
     at += Int(word >> 56)
   }
 
-  line.truncate(at)
+  @size = at
 }
 
-fn add_patch_numbers(edit line: List<u8>, landforms: [Landform], suitable: Patches, y: Int) {
+fn Lines.end_line(edit self) { @bytes[@size - 1] = '\n' }
+
+pub fn Lines.add_shade(edit self, cells: [u8]) {
+  @add_words(cells.size, x => shade_words[cells[x]])
+  @end_line()
+}
+
+pub fn Lines.add_steepness(edit self, cells: [u16]) {
+  @add_words(cells.size, x => steepness_words[cells[x]])
+  @end_line()
+}
+
+pub fn Lines.add_facing(edit self, cells: [u16]) {
+  @add_words(cells.size, x => facing_words[cells[x]])
+  @end_line()
+}
+
+pub fn Lines.add_landforms(edit self, reliefs: [Relief], gentle: [u64], width: Size) {
+  @add_words(width, x => {
+    landform_words[
+      Int(reliefs[x / group].name(x % group, landform.has(gentle[x / group], x % group)))
+    ]
+  })
+
+  @end_line()
+}
+
+fn Lines.add_unsuitable(edit self, reliefs: [Relief], from: Size, to: Size) {
+  (unknown, known) = (packed(no_data), packed("0"))
+  @add_words(to - from, at => {
+    if landform.has(reliefs[(from + at) / group].known(), (from + at) % group) {
+      known
+    } else {
+      unknown
+    }
+  })
+}
+
+pub fn Lines.add_patch_numbers(
+  edit self,
+  reliefs: [Relief],
+  suitable: Patches,
+  y: Int,
+  width: Size,
+) {
   var x = 0
   suitable.each_run(y, (start, end, number) => {
-    add_unsuitable(edit line, landforms[x..start])
+    @add_unsuitable(reliefs, x, start)
     word = "{number} "
-    for _ in start..end { line.extend(word) }
+    @bytes.grow_to(@size + word.size * (end - start), 0)
+    for _ in start..end {
+      @bytes[@size..][..word.size].copy_from(word)
+      @size += word.size
+    }
+
     x = end
   })
 
-  add_unsuitable(edit line, landforms[x..])
-}
-
-fn add_unsuitable(edit line: List<u8>, landforms: [Landform]) {
-  (unknown, known) = (packed(no_data), packed("0"))
-  add_words(edit line, landforms, name => if name is :unknown { unknown } else { known })
-}
-
-fn line_of(kind: Kind, found: Survey, suitable: Patches, y: Int) -> List<u8> {
-  width = found.width
-  var line = List<u8>()
-  match kind {
-    :shade => add_words(edit line, found.shade.chunk(y, width), cell => shade_words[cell])
-    :steepness =>
-      add_words(edit line, found.steepness.chunk(y, width), cell => steepness_words[cell])
-    :facing => add_words(edit line, found.facing.chunk(y, width), cell => facing_words[cell])
-    :landform =>
-      add_words(edit line, found.landforms.chunk(y, width), cell => landform_words[Int(cell)])
-    :patches => add_patch_numbers(edit line, found.landforms.chunk(y, width), suitable, y)
-  }
-
-  line[line.size - 1] = '\n'
-  line
-}
-
-pub fn write_grid(
-  kind: Kind,
-  top: Header,
-  found: Survey,
-  suitable: Patches,
-  add: fn([u8]) fails io.Error,
-) {
-  add(Header { ..top, no_data }.text())
-  rows_at_once = cells_at_once.ceil_div(found.width)
-  for first in 0..found.rows by rows_at_once {
-    count = min(rows_at_once, found.rows - first)
-    for line in parallel.filled_by(count, y => line_of(kind, found, suitable, first + y)) {
-      add(line)
-    }
-  }
+  @add_unsuitable(reliefs, x, width)
+  @end_line()
 }

@@ -1,9 +1,6 @@
 // Finds the connected patches of suitable ground. Each band of rows is traced by itself, by joining
 // runs that share an edge. The bands' pieces of patches are then joined in the same way.
-import parallel
-import ./grid
 import ./runs { Limits }
-import ./surface
 
 // The four sides are the outermost rows and columns that it has, counted from 0. Its first cell in
 // reading order is at `first_x` in the row `north`.
@@ -206,26 +203,4 @@ pub inline fn Patches.each_run(self, y: Int, visit: fn(Int, Int, u32)) {
     number = @numbers[@firsts[at] + run.piece]
     if number != 0 { visit(run.start, run.end, number) }
   }
-}
-
-pub fn find(
-  steepness: [u16],
-  width: grid.Side,
-  limits: Limits,
-  min_cells: Size,
-  band_rows: grid.Side = 64,
-) -> Patches {
-  rows = steepness.size / width
-  bands = parallel.filled_by(rows.ceil_div(band_rows), band => {
-    var tracer = Tracer(limits)
-    var row = List.filled(width.round_up(64) + 64, surface.unknown_steepness)
-    for y in band * band_rows..min((band + 1) * band_rows, rows) {
-      row[..width].copy_from(steepness.chunk(y, width))
-      tracer.add_row(u32(y), row)
-    }
-
-    tracer.finish(for_map: true)
-  })
-
-  Patches(bands, min_cells)
 }

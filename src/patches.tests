@@ -1,5 +1,21 @@
 import random
+import ./grid
+import ./surface
 import ./terrains
+
+fn find(steepness: [u16], width: grid.Side, min_cells: Size, band_rows: grid.Side = 2) -> Patches {
+  var tracer = Tracer(limits), row = List.filled(width.round_up(64) + 64, surface.unknown_steepness)
+  var bands = List<Band>()
+  for y in 0..steepness.size / width {
+    row[..width].copy_from(steepness.chunk(y, width))
+    tracer.add_row(u32(y), row)
+    if (y + 1) % band_rows == 0 or y + 1 == steepness.size / width {
+      bands.push(tracer.finish(for_map: true))
+    }
+  }
+
+  Patches(bands, min_cells)
+}
 
 const limits = Limits { low: 100, high: 500 }
 
@@ -22,7 +38,7 @@ fn numbered(picture: [Str], min_cells: Size = 0) -> List<Text> {
     else => 900
   })
 
-  numbers_of(find(steepness, width, limits, min_cells), width)
+  numbers_of(find(steepness, width, min_cells), width)
     .chunks(width)
     .map(row => row.map(number => "{number}").join(""))
 }
@@ -74,7 +90,7 @@ test "it agrees with a flood fill" (width: terrains.Width, rows: terrains.Rows, 
     choices[rng.below(3)]
   })
 
-  found = find(steepness, width, limits, min_cells, band_rows: 1 + rng.below(rows))
+  found = find(steepness, width, min_cells, band_rows: 1 + rng.below(rows))
   expected = plain_patches(steepness, width).filter(members => members.size >= min_cells)
   expect found.size() == expected.size
 

@@ -1,11 +1,13 @@
 // The five maps as pictures, with a pixel for each cell. An unknown cell is transparent.
-import io
-import ./landform { Landform }
+import masks
+import ./clearance { group }
+import ./landform { Relief }
 import ./maps { Kind }
 import ./patches { Patches }
 import ./png { Color }
+import ./runs { Limits }
 import ./surface
-import ./survey { Survey }
+import ./survey { Row }
 
 // Every palette starts with the color of unknown cells, for a viewer that can't show transparency.
 const unknown_color = Color { red: 255, green: 0, blue: 255 }
@@ -46,7 +48,7 @@ fn shaded(codes: [u32], levels: Int) -> List<Color> {
 const shade_levels = 32
 const per_level = 256 / shade_levels
 
-fn palette(kind: Kind) -> List<Color> {
+pub fn palette(kind: Kind) -> List<Color> {
   known = match kind {
     :shade => ramp([(0, 0x010101), (254, 0xffffff)])
     // A position is half a degree.
@@ -76,61 +78,69 @@ fn palette(kind: Kind) -> List<Color> {
 
 inline fn in_relief(color: u8, shade: u8) -> u8 { 1 + color * shade_levels + shade / per_level }
 
-simd fn paint_steepness(cells: [u16], edit pixels: [u8]) {
-  require pixels.size == cells.size
+// Which cells the map of patches shows. Until they've been joined, that's only known if no patch is
+// too small.
+pub type Shown = within(Limits) | listed(read Patches)
 
-  for x, cell in cells {
-    pixels[x] = if cell < surface.unknown_steepness { u8(1 + cell / 50) } else { 0 }
+// Fills whole groups of `pixels` with positions in the palette, for row `y`.
+pub simd fn paint(
+  kind: Kind,
+  y: Int,
+  row: Row,
+  reliefs: [Relief],
+  shown: Shown,
+  edit pixels: [u8],
+) {
+  require pixels.size == group * reliefs.size
+
+  for at, relief in reliefs {
+    (shade, steepness) =
+      (row.surface.shade.chunk(at, group), row.surface.steepness.chunk(at, group))
+    edit out = pixels.chunk(at, group)
+    match kind {
+      :shade => for k in 0..group { out[k] = shade[k] }
+      :steepness => for k in 0..group {
+        out[k] = if steepness[k] < surface.unknown_steepness {
+          u8(1 + steepness[k] / 50)
+        } else {
+          0
+        }
+      }
+      :facing => {
+        facing = row.surface.facing.chunk(at, group)
+        for k in 0..group {
+          out[k] = if facing[k] <= surface.level { u8(1 + facing[k] / 2) } else { 0 }
+        }
+      }
+      :landform => {
+        codes = relief.codes(row.gentle[at])
+        for k in 0..group {
+          out[k] = if codes[k] == 0 { 0 } else { in_relief((codes[k] -% 1) & 3, shade[k]) }
+        }
+      }
+      :patches => {
+        suitable = if shown is :within(limits) {
+          masks.bitmask_x64(k => limits.allow(steepness[k]))
+        } else {
+          0
+        }
+
+        for k in 0..group {
+          pixel = if landform.has(suitable, k) {
+            in_relief(1, shade[k])
+          } else {
+            in_relief(0, shade[k])
+          }
+
+          out[k] = if shade[k] == surface.unknown_shade { 0 } else { pixel }
+        }
+      }
+    }
   }
-}
 
-simd fn paint_facing(cells: [u16], edit pixels: [u8]) {
-  require pixels.size == cells.size
-
-  for x, cell in cells {
-    pixels[x] = if cell <= surface.level { u8(1 + cell / 2) } else { 0 }
+  if kind is :patches and shown is :listed(suitable) {
+    suitable.each_run(y, (start, end, _) => {
+      for x in start..end { pixels[x] = in_relief(1, row.surface.shade[x]) }
+    })
   }
-}
-
-simd fn paint_landforms(cells: [Landform], shade: [u8], edit pixels: [u8]) {
-  require pixels.size == cells.size, shade.size == cells.size
-
-  for x, cell in cells {
-    code = u8(Int(cell))
-    pixels[x] = if code == 0 { 0 } else { in_relief(code - 1, shade[x]) }
-  }
-}
-
-simd fn paint_patches(suitable: Patches, y: Int, shade: [u8], edit pixels: [u8]) {
-  require pixels.size == shade.size
-
-  for x, cell in shade {
-    pixels[x] = if cell == surface.unknown_shade { 0 } else { in_relief(0, cell) }
-  }
-
-  suitable.each_run(y, (start, end, _) => {
-    for x in start..end { pixels[x] = in_relief(1, shade[x]) }
-  })
-}
-
-fn paint(kind: Kind, found: Survey, suitable: Patches, y: Int, edit pixels: [u8]) {
-  width = found.width
-  shade = found.shade.chunk(y, width)
-  match kind {
-    :shade => pixels.copy_from(shade)
-    :steepness => paint_steepness(found.steepness.chunk(y, width), edit pixels)
-    :facing => paint_facing(found.facing.chunk(y, width), edit pixels)
-    :landform => paint_landforms(found.landforms.chunk(y, width), shade, edit pixels)
-    :patches => paint_patches(suitable, y, shade, edit pixels)
-  }
-}
-
-pub fn write(kind: Kind, found: Survey, suitable: Patches, add: fn([u8]) fails io.Error) {
-  png.write(
-    found.width,
-    found.rows,
-    palette(kind),
-    (y, edit pixels) => paint(kind, found, suitable, y, edit pixels),
-    add,
-  )
 }

@@ -1,14 +1,14 @@
-import ./runs
 import ./surroundings { Rules }
 import ./terrains
 
 fn colors_of(kind: Kind, terrain: terrains.Terrain) -> List<Color> {
   rules = Rules { small: 1, large: 2, prominence: 5.0, flat_below: 500 }
-  found = survey.run(terrain.packed(), surface.Sun(270.0, 45.0), rules)
-  suitable = patches.find(found.steepness, found.width, runs.Limits { low: 0, high: 1000 }, 0)
-  var pixels = List.filled(terrain.heights.size, u8(0))
-  for y in 0..found.rows {
-    paint(kind, found, suitable, y, edit pixels.chunk(y, found.width))
+  found = survey.Survey(terrain.packed(), surface.Sun(270.0, 45.0), rules)
+  var pixels = List<u8>(), row = Row(found), line = List.filled(group * found.groups(), u8(0))
+  for y in 0..terrain.rows {
+    row.move_to(found, y)
+    paint(kind, y, row, found.relief_of(y), :within(Limits { low: 0, high: 1000 }), edit line)
+    pixels.extend(line[..terrain.width])
   }
 
   colors = palette(kind)

@@ -10,7 +10,7 @@ fn plain_adler(bytes: [u8]) -> u32 {
 
 fn adler_of(bytes: [u8]) -> u32 {
   var adler = Adler {}
-  adler.add(bytes)
+  for block in bytes.chunks(max_block) { adler.join(Adler.of(block)) }
   adler.checksum()
 }
 
@@ -20,7 +20,7 @@ test "Adler-32 agrees with its definition" (bytes: List<u8>) {
 
 test "Adler-32 doesn't overflow" {
   expect adler_of("Wikipedia") == 0x11e6_0398
-  bright = List.filled(20_000, u8(255))
+  bright = List.filled(140_000, u8(255))
   expect adler_of(bright) == plain_adler(bright)
 }
 
@@ -50,19 +50,21 @@ fn stored_rows(file: [u8]) -> List<u8> {
 }
 
 test "pixels read back, across batches and blocks" {
-  (width, rows, pixels_at_once) = each((1, 1, 9), (3, 5, 6), (70_000, 2, 1))
-  var file = List<u8>()
-  write(
-    width,
-    rows,
-    [Color { red: 1, green: 2, blue: 3 }; 256],
-    (y, edit row) => {
-      for x in 0..row.size { row[x] = u8.wrap(7 * y + x) }
-    },
-    bytes => file.extend(bytes),
-    pixels_at_once,
-  )
+  (width, rows, band_rows) = each((1, 1, 9), (3, 5, 2), (70_000, 2, 1), (65_534, 4, 4))
+  layout = Layout(width, rows, band_rows, [Color { red: 1, green: 2, blue: 3 }; 256])
+  var file = copy layout.head, encoder = Encoder(), checksums = List<Adler>()
+  file.grow_to(layout.tail_place(), 0)
+  for band in reverse 0..rows.ceil_div(band_rows) {
+    encoder.start(layout, band * band_rows)
+    for y in band * band_rows..min((band + 1) * band_rows, rows) {
+      line = List.filled_by(width + 1, x => if x == 0 { 0 } else { u8.wrap(7 * y + x - 1) })
+      encoder.add(line, (at, bytes) => file[at..][..bytes.size].copy_from(bytes))
+    }
 
+    checksums.insert(0, encoder.adler)
+  }
+
+  file.extend(tail(checksums))
   expect file.be32(16) == u32(width) and file.be32(20) == u32(rows)
   expect stored_rows(file) == List.filled_by(rows * (width + 1), at => {
     (x, y) = (at % (width + 1), at / (width + 1))

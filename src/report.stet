@@ -1,6 +1,4 @@
 // The summary for the terminal, and the table of patches.
-import io
-import parallel
 import ./grid { CellSize }
 import ./header { Header }
 import ./landform { Counts, Landform }
@@ -9,7 +7,7 @@ import ./runs { Limits }
 
 const patches_shown = 10
 
-const csv_header =
+pub const csv_header =
   "patch,cells,area,mean_steepness,max_steepness,row,column,west,south,east,north\n"
 
 pub fn degrees(hundredths: Int) -> Text { "{hundredths / 100}.{(hundredths % 100).zero_pad(2)}" }
@@ -92,15 +90,7 @@ fn csv_line(top: Header, place: Int, patch: Patch) -> Text {
     + "{west},{south},{east},{north}\n"
 }
 
-pub fn write_csv(top: Header, suitable: Patches, add: fn([u8]) fails io.Error) {
-  add(csv_header)
-  for first in 0..suitable.size() by 1 << 14 {
-    count = min(1 << 14, suitable.size() - first)
-    for line in parallel.filled_by(
-      count,
-      at => csv_line(top, first + at, suitable.at(first + at)),
-    ) {
-      add(line)
-    }
-  }
+// Adds the table's lines for the ranks from `first` up to `end`.
+pub fn add_csv(edit out: List<u8>, top: Header, suitable: Patches, first: Size, end: Size) {
+  for rank in first..end { out.extend(csv_line(top, rank, suitable.at(rank))) }
 }

@@ -1,62 +1,63 @@
-// Makes all the maps of a grid, in bands of rows that run on separate cores.
-import parallel
+// A grid's maps. Only the relief is kept. The rest is worked out a row at a time, as it's written.
+import masks
+import ./clearance { group }
 import ./grid { Grid, Side }
-import ./landform { Landform }
+import ./landform { Relief }
 import ./relief
 import ./surface { Sun }
 import ./surroundings { Rules, Squares }
 
-// Each list has an item for each cell. The units are in surface.stet.
-pub data Survey {
-  width: Side,
-  rows: Side,
-  steepness: List<u16>,
-  facing: List<u16>,
-  shade: List<u8>,
-  landforms: List<Landform>,
+pub type Survey { pub readonly terrain: Grid, reliefs: List<Relief>, sun: Sun, flat_below: u16 }
+
+// The answer is the same for any `tile_side`.
+pub fn Survey.new(take terrain: Grid, sun: Sun, rules: Rules, tile_side: Side = 256) -> Survey {
+  squares = Squares(rules, min(terrain.width, terrain.rows), terrain.cell_size)
+  reliefs = relief.find(terrain, squares, tile_side)
+  Survey { terrain, reliefs, sun, flat_below: rules.flat_below }
 }
 
-// The answer is the same for any `band_rows`.
-pub fn run(terrain: Grid, sun: Sun, rules: Rules, band_rows: Side = 256) -> Survey {
-  (width, rows, cells) = (terrain.width, terrain.rows, terrain.width * terrain.rows)
-  var steepness = List.filled(cells, surface.unknown_steepness)
-  var facing = List.filled(cells, surface.unknown_facing)
-  var shade = List.filled(cells, surface.unknown_shade)
-  var landforms = List.filled(cells, Landform.unknown)
+pub fn Survey.groups(self) -> Size { @terrain.width.ceil_div(group) }
+pub fn Survey.relief_of(self, y: Int) -> [Relief] { @reliefs.chunk(y, @groups()) }
 
-  reliefs = relief.find(terrain, Squares(rules, min(width, rows), terrain.cell_size), band_rows)
-  band_cells = band_rows * width
-  parallel.each_index(rows.ceil_div(band_rows), band => {
-    edit band_steepness = steepness.chunk_up_to(band, band_cells)
-    edit band_facing = facing.chunk_up_to(band, band_cells)
-    edit band_shade = shade.chunk_up_to(band, band_cells)
-    edit band_landforms = landforms.chunk_up_to(band, band_cells)
+// One row of the maps, in whole groups of cells. `gentle` has a bit for each cell that's level
+// enough to be flat. `heights` has the last three rows that were unpacked, each in its turn.
+pub type Row {
+  pub readonly surface: surface.Row,
+  pub readonly gentle: List<u64>,
+  heights: List<i32>,
+  y: Int?,
+}
 
-    count = width.ceil_div(64)
-    var heights = List.filled(3 * (64 * count + 2), i32(0)), row = surface.Row(count)
-    for y in max(band * band_rows, 1)..min((band + 1) * band_rows, rows - 1) {
-      (groups, band_y) = (reliefs.chunk(y, count), y - band * band_rows)
-      size = 64 * count + 2
-      for n in 0..3 {
-        terrain.unpack(0, y + n - 1, edit heights.chunk(n, size)[1..][..width])
-      }
+pub fn Row.new(found: Survey) -> Row {
+  groups = found.groups()
+  Row {
+    surface: surface.Row(groups),
+    gentle: List.filled(groups, u64(0)),
+    heights: List.filled(3 * (groups * group + 2), i32(0)),
+    y: none,
+  }
+}
 
-      row.measure(
-        heights.chunk(0, size),
-        heights.chunk(1, size),
-        heights.chunk(2, size),
-        groups,
-        terrain.cell_size,
-        sun,
-      )
-      band_steepness.chunk(band_y, width).copy_from(row.steepness[..width])
-      band_facing.chunk(band_y, width).copy_from(row.facing[..width])
-      band_shade.chunk(band_y, width).copy_from(row.shade[..width])
-      for x, edit name in band_landforms.chunk(band_y, width) {
-        name = groups[x / 64].name(x % 64, band_steepness[band_y * width + x] < rules.flat_below)
-      }
-    }
-  })
+// Turns this into row `y`, which is quickest if that's the next one.
+pub simd fn Row.move_to(edit self, found: Survey, y: Size) {
+  (terrain, size) = (found.terrain, @heights.size / 3)
+  for n in (if @y == y - 1 { y + 1 } else { max(y - 1, 0) })..min(y + 2, terrain.rows) {
+    terrain.unpack(0, n, edit @heights.chunk(n % 3, size)[1..][..terrain.width])
+  }
 
-  Survey { width, rows, steepness, facing, shade, landforms }
+  // The first and last rows are unknown, so it doesn't matter what's beyond them.
+  @y = y
+  @surface.measure(
+    @heights.chunk((y + 2) % 3, size),
+    @heights.chunk(y % 3, size),
+    @heights.chunk((y + 1) % 3, size),
+    found.relief_of(y),
+    terrain.cell_size,
+    found.sun,
+  )
+
+  for at, edit gentle in @gentle {
+    steepness = @surface.steepness.chunk(at, group)
+    gentle = masks.bitmask_x64(k => steepness[k] < found.flat_below)
+  }
 }

@@ -1,10 +1,38 @@
+import ./landform { Landform }
 import ./terrains
 
 const sun = Sun(315.0, 45.0)
 const usual = Rules { small: 1, large: 3, prominence: 5.0, flat_below: 500 }
 
+// Each list has an item for each cell.
+data Maps {
+  steepness: List<u16> = [],
+  facing: List<u16> = [],
+  shade: List<u8> = [],
+  landforms: List<Landform> = [],
+}
+
+// Unless it's `in_order`, each row is worked out with no help from the one before.
+fn run(terrain: Grid, rules: Rules, tile_side: Side = 256, in_order: Bool = true) -> Maps {
+  (found, width) = (Survey(terrain, sun, rules, tile_side), terrain.width)
+  var maps = Maps {}, row = Row(found)
+  for y in 0..terrain.rows {
+    if not in_order { row.move_to(found, terrain.rows - 1) }
+    row.move_to(found, y)
+    maps.steepness.extend(row.surface.steepness[..width])
+    maps.facing.extend(row.surface.facing[..width])
+    maps.shade.extend(row.surface.shade[..width])
+    for x in 0..width {
+      is_gentle = landform.has(row.gentle[x / group], x % group)
+      maps.landforms.push(found.relief_of(y)[x / group].name(x % group, is_gentle))
+    }
+  }
+
+  maps
+}
+
 fn drawn(terrain: terrains.Terrain, rules: Rules = usual) -> List<Text> {
-  run(terrain.packed(), sun, rules).landforms
+  run(terrain.packed(), rules).landforms
     .chunks(terrain.width)
     .map(row => { row.map(cell => "{Char("?^v/.".bytes[Int(cell)])}").join("") })
 }
@@ -60,8 +88,8 @@ test "landforms agree with plain averages, however the rows are banded" (
 ) {
   terrain = recipe.grid()
   rules = Rules { small, large: small + extra - 1, prominence: F64(percent), flat_below }
-  found = run(terrain.packed(), sun, rules, band_rows: 1)
-  expect found == run(terrain.packed(), sun, rules)
+  found = run(terrain.packed(), rules, tile_side: 1, in_order: false)
+  expect found == run(terrain.packed(), rules)
   for cell, name in found.landforms {
     (x, y) = (cell % terrain.width, cell / terrain.width)
     expect name == plain_landform(terrain, x, y, rules, found.steepness[cell])
@@ -82,7 +110,7 @@ test "an even hillside has no ridge or valley, even by gaps and with no prominen
     (Int(east) * x + Int(south) * y).floor_div(7)  // Its heights have been rounded.
   })
 
-  found = run(hillside.packed(), sun, Rules { ..usual, prominence: 0.0 })
+  found = run(hillside.packed(), Rules { ..usual, prominence: 0.0 })
   expect found.landforms.all(name => name is not :ridge | :valley)
 }
 

@@ -1,0 +1,75 @@
+import system { FakeDisk }
+import ./surface { Sun }
+import ./surroundings { Rules }
+import ./terrains
+
+with Fs, Disk, FileInfo, FileControl = FakeDisk.new()
+
+const limits = Limits { low: 0, high: 250 }
+
+fn survey_of(terrain: terrains.Terrain) -> (Header, Survey) {
+  (top, _) = header.parse("ncols {terrain.width}\nnrows {terrain.rows}\ncellsize 10\n")
+  rules = Rules { small: 1, large: 3, prominence: 5.0, flat_below: 200 }
+  (top, Survey(terrain.packed(), Sun(315.0, 20.0), rules))
+}
+
+// Returns a map's word for each cell of a row, one at a time.
+fn plain_words(kind: Kind, found: Survey, suitable: Patches, y: Int) -> List<Text> {
+  var row = Row(found), numbers = List.filled(found.terrain.width, u32(0))
+  row.move_to(found, y)
+  suitable.each_run(y, (start, end, number) => numbers[start..end].fill(number))
+  List.filled_by(found.terrain.width, x => {
+    name =
+      found.relief_of(y)[x / group].name(x % group, landform.has(row.gentle[x / group], x % group))
+    if name is :unknown { return "-9999" }
+    match kind {
+      :shade => "{row.surface.shade[x]}"
+      :steepness => (F64(row.surface.steepness[x]) / 100.0).to_fixed(2)
+      :facing => if row.surface.facing[x] == surface.level {
+        "-1"
+      } else {
+        "{row.surface.facing[x]}"
+      }
+      :landform => "{Int(name)}"
+      :patches => "{numbers[x]}"
+    }
+  })
+}
+
+test "the grids have each cell's word, however the rows are banded" (
+  recipe: terrains.Recipe,
+  band_cells: u8,
+  min_cells: u8,
+) {
+  (top, found) = survey_of(recipe.grid())
+  whole = save("whole", :asc, top, found, limits, min_cells % 4)
+  banded = save("banded", :asc, top, found, limits, min_cells % 4, 1 + Int(band_cells))
+  expect banded.counts == whole.counts
+  expect io.read("banded/patches.csv") == io.read("whole/patches.csv")
+  for kind in Kind.all {
+    var expected = maps.head(top)
+    for y in 0..top.rows {
+      expected.add("{plain_words(kind, found, whole.suitable, y).join(" ")}\n")
+    }
+
+    expect io.read_text("whole/{kind.name}.asc") == expected
+    expect io.read_text("banded/{kind.name}.asc") == expected
+  }
+}
+
+test "the picture of patches shows just those that are large enough" (
+  recipe: terrains.Recipe,
+  min_cells: u8,
+) {
+  (top, found) = survey_of(recipe.grid())
+  _ = save("maps", :png, top, found, limits, min_cells % 4)
+  suitable = save("maps", :asc, top, found, limits, min_cells % 4).suitable
+  file = io.read("maps/patches.png")
+  first = (file.find_bytes("IDAT") else panic("it's a PNG")) + 23  // So few pixels are one block.
+  for y in 0..top.rows {
+    for x, word in plain_words(:patches, found, suitable, y) {
+      pixel = file[first + y * (top.width + 1) + 1 + x]
+      expect (pixel == 0) == (word == "-9999") and (pixel > 32) == (word != "-9999" and word != "0")
+    }
+  }
+}
