@@ -182,9 +182,9 @@ fn save_grids(
         for edit text in texts { text.clear() }
         for y in bands.first(band)..bands.end(band) {
           walk.move_to(found, y)
-          texts[Int(Kind.shade)].add_shade(walk.row.surface.shade[..width])
-          texts[Int(Kind.steepness)].add_steepness(walk.row.surface.steepness[..width])
-          texts[Int(Kind.facing)].add_facing(walk.row.surface.facing[..width])
+          texts[Int(Kind.shade)].add_shade(walk.row.surface, width)
+          texts[Int(Kind.steepness)].add_steepness(walk.row.surface, width)
+          texts[Int(Kind.facing)].add_facing(walk.row.surface, width)
           gentle.extend(walk.row.gentle)
         }
 
@@ -204,8 +204,9 @@ fn save_grids(
   _ = with Turns = Order() {
     turns.map_bands(
       bands.count(),
-      () => late.map(_ => Lines()),
-      (edit texts, band) => {
+      () => (late.map(_ => Lines()), maps.PatchWords()),
+      (edit scratch, band) => {
+        edit texts = scratch.0
         for edit text in texts { text.clear() }
         for y in bands.first(band)..bands.end(band) {
           texts[0].add_landforms(
@@ -213,7 +214,7 @@ fn save_grids(
             gentle[band].chunk(y - bands.first(band), found.groups()),
             width,
           )
-          texts[1].add_patch_numbers(found.relief_of(y), results.suitable, y, width)
+          texts[1].add_patch_numbers(found.relief_of(y), results.suitable, y, width, edit scratch.1)
         }
 
         drafts.write_in_turn(late, head, band, texts.map(text => text.text()))

@@ -38,7 +38,7 @@ pub table Gaps | percent: Int {
 }
 
 // The sizes cover grids with no inside, and rows that fill several vectors and leave a remainder.
-pub type Width = Int where 1 <= it <= 45
+pub type Width = Int where 1 <= it <= 140
 pub type Rows = Int where 1 <= it <= 16
 pub data Recipe { width: Width, rows: Rows, roughness: Roughness, gaps: Gaps, seed: u16 }
 
