@@ -96,9 +96,11 @@ pub inline fn Clearances.add_row(edit self, y: Int, gaps_in: fn(Int) -> u64) {
   }
 }
 
-// Takes in the gaps below each row. The rows above `top` are left unfinished.
-pub simd fn Clearances.finish(edit self, top: Int, rows: Size) {
+// Takes in the gaps below each row, and returns the greatest clearance. The rows above `top` are
+// left unfinished.
+pub simd fn Clearances.finish(edit self, top: Int, rows: Size) -> u16 {
   width = @width
+  var greatest = [u16(0); lanes]
   for y in reverse top..rows {
     start = @row_start(y)
     @cells.edit_split(start + width, (edit earlier, edit later) => {
@@ -108,7 +110,10 @@ pub simd fn Clearances.finish(edit self, top: Int, rows: Size) {
         steps = steps_from(below[x..][..lanes + 2])
         edit out = row[x..][..lanes]
         for k in 0..lanes { out[k] = min(out[k], steps[k]) }
+        for k in 0..lanes { greatest[k] = max(greatest[k], out[k]) }
       }
     })
   }
+
+  greatest.max() else 0
 }

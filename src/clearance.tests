@@ -9,7 +9,7 @@ fn measure(width: Size, rows: Size, is_missing: fn(Int, Int) -> Bool) -> Clearan
     found.add_row(y, x => masks.bitmask_x64(k => x + k >= width or is_missing(x + k, y)))
   }
 
-  found.finish(0, rows)
+  _ = found.finish(0, rows)
   found
 }
 

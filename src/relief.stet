@@ -4,57 +4,96 @@ import masks
 import ./clearance { Clearances, group }
 import ./grid { Grid, Side }
 import ./landform { Relief }
-import ./surroundings { Squares, Sums }
+import ./sums { Sums, Total }
+import ./surroundings { Squares }
 import ./tiles { Area, Tiling }
 
 // A tile's rows are too far apart for the processor to see them coming.
 const rows_ahead = 3
 
-// A core's scratch space for a tile, and for the ground around it that its squares reach.
-type Window { heights: List<i32>, clearances: Clearances, sums: Sums }
+// A tile, in the window of ground that its squares reach. The window is `width` by `rows`, and the
+// tile is `groups` by `tile_rows`, from (`left`, `top`) in it.
+data Frame { width: Size, rows: Size, left: Size, top: Size, groups: Size, tile_rows: Size }
 
-// `out` has the tile's rows in full, from the grid's west edge.
-simd fn Window.judge(
+fn Frame.new(tile: Area, reach: Area) -> Frame {
+  (left, groups) = (tile.west - reach.west, (tile.east - tile.west).ceil_div(group))
+  Frame {
+    width: max(reach.east - reach.west, left + groups * group).round_up(group),
+    rows: reach.south - reach.north,
+    left,
+    top: tile.north - reach.north,
+    groups,
+    tile_rows: tile.south - tile.north,
+  }
+}
+
+type Window { heights: List<i32>, clearances: Clearances }
+
+// Unpacks the ground, and returns the squares fitted to it.
+simd fn Window.load(
   edit self,
   terrain: Grid,
-  tile: Area,
   reach: Area,
+  frame: Frame,
   squares: Squares,
-  edit out: [Relief],
-) {
-  (known, rows) = (reach.east - reach.west, reach.south - reach.north)
-  (left, top) = (tile.west - reach.west, tile.north - reach.north)
-  (groups, tile_rows) = ((tile.east - tile.west).ceil_div(group), tile.south - tile.north)
-  width = max(known, left + groups * group).round_up(group)
+) -> Squares {
+  inside = reach.east - reach.west
+  @heights.grow_to(frame.rows * frame.width, 0)
+  @clearances.start(frame.width, frame.rows)
 
-  // Only the tile's own heights are needed again, so the other rows share one place after them.
-  @heights.grow_to((tile_rows + 1) * width, 0)
-  @clearances.start(width, rows)
-  @sums.start(width, rows)
-  for y in 0..rows {
-    edit row = @heights.chunk(if top <= y < top + tile_rows { y - top } else { tile_rows }, width)
-    if y + rows_ahead < rows {
-      terrain.prefetch(reach.west, reach.north + y + rows_ahead, known)
+  // `missing` is the least i32, so taking 1 from every cell keeps it out of the lowest.
+  var highest = [grid.missing; 16], lowest = [i32.max_value(); 16]
+  for y in 0..frame.rows {
+    if y + rows_ahead < frame.rows {
+      terrain.prefetch(reach.west, reach.north + y + rows_ahead, inside)
     }
 
-    terrain.unpack(reach.west, reach.north + y, edit row[..known])
-    row[known..].fill(grid.missing)
-    @sums.add_row(y, row)
+    edit row = @heights.chunk(y, frame.width)
+    terrain.unpack(reach.west, reach.north + y, edit row[..inside])
+    row[inside..].fill(grid.missing)
     @clearances.add_row(y, x => {
       cells = row[x..][..group]
+      for first in 0..group by 16 {
+        for k in 0..16 { highest[k] = max(highest[k], cells[first + k]) }
+        for k in 0..16 { lowest[k] = min(lowest[k], cells[first + k] -% 1) }
+      }
+
       masks.bitmask_x64(k => cells[k] == grid.missing)
     })
   }
 
-  @clearances.finish(top, rows)
-  for y in reverse 0..tile_rows {
-    @sums.judge_row(
-      left,
-      top + y,
-      @heights.chunk(y, width)[left..][..groups * group],
-      @clearances.row(top + y)[left..][..groups * group],
+  room = @clearances.finish(frame.top, frame.rows)
+  spread = if room == 0 { 1 } else { (highest.max() else 0) - (lowest.min() else 0) }
+  squares.within(room.saturating_sub(1), spread)
+}
+
+// The tile's rows are `stride` apart in `out`. Each is judged as soon as the sums reach far enough
+// below it, while they're still near at hand.
+simd fn Window.judge<T: Total>(
+  self,
+  frame: Frame,
+  squares: Squares,
+  edit totals: Sums<T>,
+  stride: Size,
+  edit out: [Relief],
+) {
+  totals.start(frame.width, frame.rows)
+  var summed = 0, scratch = List<surroundings.Large<T>>()
+  for y in frame.top..frame.top + frame.tile_rows {
+    while summed < min(y + squares.large + 1, frame.rows) {
+      totals.add_row(summed, @heights.chunk(summed, frame.width))
+      summed += 1
+    }
+
+    surroundings.judge_row(
+      totals,
+      frame.left,
+      y,
+      @heights.chunk(y, frame.width)[frame.left..][..frame.groups * group],
+      @clearances.row(y)[frame.left..][..frame.groups * group],
       squares,
-      edit out.chunk(y, terrain.width.ceil_div(group))[tile.west / group..][..groups],
+      edit scratch,
+      edit out[(y - frame.top) * stride..][..frame.groups],
     )
   }
 }
@@ -66,11 +105,19 @@ pub fn find(terrain: Grid, squares: Squares, min_side: Side = 256) -> List<Relie
   groups = terrain.width.ceil_div(group)
   var found = List.filled(terrain.rows * groups, Relief { raised: 0, sunken: 0 })
   found.parallel_chunks(tiling.rows * groups, (first, edit band) => {
-    var window = Window { heights: [], clearances: Clearances(), sums: Sums() }
+    var window = Window { heights: [], clearances: Clearances() }
+    var narrow = Sums<i32>(), wide = Sums<Int>()
     (north, south) = (first / groups, (first + band.size) / groups)
     for west in 0..terrain.width by tiling.width {
       tile = Area { west, east: min(west + tiling.width, terrain.width), north, south }
-      window.judge(terrain, tile, tiling.reach(tile), squares, edit band)
+      reach = tiling.reach(tile)
+      frame = Frame(tile, reach)
+      fitted = window.load(terrain, reach, frame, squares)
+      if fitted.are_narrow() {
+        window.judge(frame, fitted, edit narrow, groups, edit band[west / group..])
+      } else {
+        window.judge(frame, fitted, edit wide, groups, edit band[west / group..])
+      }
     }
   })
 

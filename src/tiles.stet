@@ -34,7 +34,7 @@ simd fn CoarseMap.new(terrain: Grid) -> CoarseMap {
     })
   }
 
-  plots.finish(0, rows)
+  _ = plots.finish(0, rows)
   CoarseMap { columns, rows, plots }
 }
 
