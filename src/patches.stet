@@ -5,8 +5,8 @@ import ./runs { Limits }
 // The four sides are the outermost rows and columns that it has, counted from 0. Its first cell in
 // reading order is at `first_x` in the row `north`.
 pub data Patch {
-  cells: u32,
   total_steepness: Int,
+  cells: u32,
   steepest: u16,
   first_x: u32,
   west: u32,
@@ -146,54 +146,95 @@ pub fn Tracer.finish(edit self, for_map: Bool) -> Band {
   band
 }
 
-// `ranked` has places in `found`, with the largest first and equal ones in reading order. A patch's
-// number is its place there, from 1. `numbers` has that for each band's pieces, which start at its
-// entry in `firsts`, or 0 if the patch was too small.
-pub type Patches {
-  found: List<Patch>,
-  ranked: List<u32>,
-  bands: List<Band>,
-  firsts: List<u32>,
-  numbers: List<u32>,
-}
+// One of a band's pieces
+data Place { band: u32, piece: u32 }
 
-pub fn Patches.new(take bands: List<Band>, min_cells: Size) -> Patches {
-  var found = List<Patch>(), firsts = List<u32>()
-  found.reserve_exact(bands.sum(band => band.pieces.size))
-  for edit band in bands {
-    firsts.push(u32(found.size))
-    found.append(band.pieces.take())
-  }
+// A patch is kept in its first piece, and its other pieces are left with no cells. `ranked` has the
+// largest first, and equal ones in reading order. A patch's number is its place there, from 1.
+// `numbers` has that for each band's pieces, which start at its entry in `firsts`, or 0 if the
+// patch was too small.
+pub type Patches { bands: List<Band>, ranked: List<Place>, firsts: List<u32>, numbers: List<u32> }
 
-  var joins = Joins { earlier: List.filled_by(found.size, piece => u32(piece)) }
+// Joins the pieces that touch across the edges between bands.
+fn join_bands(bands: [Band], firsts: [u32]) -> Joins {
+  var joins = Joins { earlier: List.filled_by(firsts[bands.size], piece => u32(piece)) }
   for at in 1..bands.size {
     (above, below) = (bands[at - 1].row(bands[at - 1].rows() - 1), bands[at].row(0))
     var i = 0, j = 0
     while i < above.size and j < below.size {
-      if above[i].start < below[j].end and below[j].start < above[i].end {
-        _ = joins.join(firsts[at - 1] + above[i].piece, firsts[at] + below[j].piece)
+      (upper, lower) = (above[i], below[j])
+      if (upper.start < lower.end) & (lower.start < upper.end) {
+        _ = joins.join(firsts[at - 1] + upper.piece, firsts[at] + lower.piece)
       }
 
-      if above[i].end < below[j].end { i += 1 } else { j += 1 }
+      i += Int(upper.end < lower.end)
+      j += Int(upper.end >= lower.end)
     }
   }
 
-  var numbers = joins.merge(edit found), ranked = List<u32>()
-  for place, patch in found {
-    if patch.cells >= min_cells { ranked.push(u32(place)) }
+  joins
+}
+
+// Nearly all patches are smaller than this, and are ranked by counting those of each size.
+const counted_sizes = 4096
+
+fn largest_first(bands: [Band], min_cells: Size) -> List<Place> {
+  least = max(min_cells, 1)
+  var places = List.filled(counted_sizes + 1, 0), count = 0
+  for band in bands {
+    for patch in band.pieces {
+      places[min(patch.cells, counted_sizes)] += Int(patch.cells >= least)
+    }
   }
 
-  ranked.sort_by_int(place => -Int(found[place].cells))
-  var number_of = List.filled(found.size, u32(0))
-  for rank, place in ranked { number_of[place] = u32(rank + 1) }
-  for edit number in numbers { number = number_of[number] }
-  Patches { found, ranked, bands, firsts, numbers }
+  large = places[counted_sizes]
+  for size in reverse 0..places.size { (places[size], count) = (count, count + places[size]) }
+  var ranked = List.filled(count, Place { band: 0, piece: 0 })
+  for at, band in bands {
+    for piece, patch in band.pieces {
+      if patch.cells < least { continue }
+      edit place = places[min(patch.cells, counted_sizes)]
+      ranked[place] = Place { band: u32(at), piece: u32(piece) }
+      place += 1
+    }
+  }
+
+  ranked[..large].sort_by_int(place => -Int(bands[place.band].pieces[place.piece].cells))
+  ranked
+}
+
+pub fn Patches.new(take bands: List<Band>, min_cells: Size) -> Patches {
+  var firsts: List<u32> = [0], band_of = List<u32>(), all = take bands
+  for at, band in all {
+    band_of.grow_by(band.pieces.size, u32(at))
+    firsts.push(u32(band_of.size))
+  }
+
+  var owners = join_bands(all, firsts).earlier
+  for at in 0..owners.size {
+    if owners[at] == at { continue }
+    owners[at] = owners[owners[at]]
+    edit piece = all[band_of[at]].pieces[at - firsts[band_of[at]]]
+    part = replace(edit piece, Patch { ..piece, cells: 0 })
+    home = band_of[owners[at]]
+    all[home].pieces[owners[at] - firsts[home]].add(part)
+  }
+
+  ranked = largest_first(all, min_cells)
+  var numbers = take band_of
+  numbers.fill(0)
+  for at, place in ranked { numbers[firsts[place.band] + place.piece] = u32(at + 1) }
+  for at, owner in owners { numbers[at] = numbers[owner] }
+  Patches { bands: all, ranked, firsts, numbers }
 }
 
 pub fn Patches.size(self) -> Size { @ranked.size }
 
 // The largest patch has rank 0.
-pub fn Patches.at(self, rank: Int) -> Patch { @found[@ranked[rank]] }
+pub fn Patches.at(self, rank: Int) -> Patch {
+  place = @ranked[rank]
+  @bands[place.band].pieces[place.piece]
+}
 
 // Calls `visit` with the start, the end and the patch's number, for each run of a row that's in
 // one. Every band but the last has to be as tall as the first, and to have been finished for a map.

@@ -112,3 +112,13 @@ test "it agrees with a flood fill" (width: terrains.Width, rows: terrains.Rows, 
 
   expect numbers_of(found, width) == numbers
 }
+
+test "patches too large to count by size are ranked too" {
+  sizes = [5000, 3, 4096, 4095, 5001, 5000]
+  row = sizes.flat_map(size => List.filled(size, u16(300)) + [u16(900)])
+  found = find(row, row.size, 4)
+  expect List.filled_by(
+    found.size(),
+    rank => (Int(found.at(rank).cells), Int(found.at(rank).first_x)),
+  ) == [(5001, 13_198), (5000, 0), (5000, 18_200), (4096, 5005), (4095, 9102)]
+}
