@@ -1,9 +1,8 @@
 // Output files that any core can write to, and that replace their namesakes whole.
-import cores
 import file_changes { PendingFile, SaveOptions }
 import io
 import system { Disk }
-import ./turns
+import ./turns { Turns }
 
 pub type Draft { pending: read PendingFile, name: Text }
 
@@ -34,20 +33,48 @@ pub fn Draft.make_room(self, at: Size, size: Size) {
   if size > 0 { _ = Disk.reserve(@pending.file, at, size) }
 }
 
-// Writes a band's text for each of the drafts, after `head` and the text of all the earlier bands.
-pub fn write_in_turn(drafts: [Draft], head: Str, band: Size, texts: [[u8]]) {
+// The size of a text isn't known until it ends, so room is made for it in steps of this much.
+const step = 16 << 20
+
+// Writes the text of one of `count` bands for each of the drafts, after `head` and the text of all
+// the earlier bands. Call `trim` after the last.
+pub fn write_in_turn(drafts: [Draft], head: Str, band: Size, count: Size, texts: [[u8]]) {
   sizes: List<Size> = texts.map(text => text.size)
+  ahead = sizes.map(size => size + min(2 * step, 4 * size * (count - band - 1)))
+  if band == 0 {
+    for at, draft in drafts {
+      draft.make_room(0, head.size + ahead[at])
+      draft.write_at(0, head)
+    }
+  }
+
   places = turns.places(band, sizes) else fail io.Error { path: drafts[0].name, reason: :canceled }
   for at, draft in drafts {
-    start = if band == 0 { 0 } else { head.size + places[at] }
-    draft.make_room(start, head.size + places[at] + sizes[at] - start)
-    if band == 0 { draft.write_at(0, head) }
-    draft.write_at(head.size + places[at], texts[at])
+    start = head.size + places[at]
+    if start / step != (start + sizes[at]) / step { draft.make_room(start, ahead[at]) }
+    draft.write_at(start, texts[at])
   }
 }
 
-// Everything here can be made again, so it isn't worth waiting for the disk. Dropping a large old
-// file takes a while, so each has a core.
-pub fn publish(drafts: [Draft]) {
-  _ = cores.map(drafts, draft => draft.pending.commit_unsynced())
+// Gives back the room that the bands didn't need.
+pub fn trim(drafts: [Draft], head: Str) {
+  for at, size in Turns.totals() {
+    if Disk.resize(drafts[at].pending.file, head.size + size) is :failed(reason) {
+      fail io.Error { path: drafts[at].name, reason }
+    }
+  }
+}
+
+// Everything here can be made again, so it isn't worth waiting for the disk.
+pub fn Draft.publish(self) { @pending.commit_unsynced() }
+
+// Dropping a large old file takes a while. This publishes the drafts that don't have to, and
+// returns the others.
+pub fn publish_quick_ones(drafts: [Draft]) -> List<Draft> {
+  var slow = List<Draft>()
+  for draft in drafts {
+    if (draft.pending.replaces?.size else 0) < 1 << 20 { draft.publish() } else { slow.push(draft) }
+  }
+
+  slow
 }

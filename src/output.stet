@@ -125,14 +125,13 @@ fn draw(
   tallies
 }
 
-fn save_pictures(
+fn draw_pictures(
   found: Survey,
   files: [Draft],
   limits: Limits,
   min_cells: Size,
-  band_cells: Side,
+  bands: Bands,
 ) -> Results {
-  bands = Bands(found, band_cells)
   if min_cells <= 1 {
     return Results(
       draw(found, bands, Kind.all, files, limits, :within(limits), for_map: false),
@@ -158,22 +157,19 @@ fn save_pictures(
   results
 }
 
-// Only one core at a time can write to a file, so the map of patches, which has to come last, would
-// leave the others idle. The landforms are held back to keep them company.
-fn save_grids(
+// Writes the grids of shade, steepness and facing, and returns each band's tally and gentle cells.
+fn write_surface(
   found: Survey,
-  top: Header,
+  bands: Bands,
+  head: Str,
   files: [Draft],
   limits: Limits,
-  min_cells: Size,
-  band_cells: Side,
-) -> Results {
-  (bands, width, head) = (Bands(found, band_cells), top.width, maps.head(top))
-  (early, late) = (files[..Int(Kind.landform)], files[Int(Kind.landform)..=Int(Kind.patches)])
-  written = with Turns = Order() {
-    turns.map_bands(
+) -> List<(Tally, List<u64>)> {
+  width = found.terrain.width
+  with Turns = Order() {
+    written = turns.map_bands(
       bands.count(),
-      () => (Walk(found, limits), early.map(_ => Lines())),
+      () => (Walk(found, limits), files.map(_ => Lines())),
       (edit scratch, band) => {
         edit walk = scratch.0
         edit texts = scratch.1
@@ -188,38 +184,63 @@ fn save_grids(
           gentle.extend(walk.row.gentle)
         }
 
-        drafts.write_in_turn(early, head, band, texts.map(text => text.text()))
+        drafts.write_in_turn(files, head, band, bands.count(), texts.map(text => text.text()))
         (walk.finish(for_map: true), gentle)
       },
     )
-  }
 
+    drafts.trim(files, head)
+    written
+  }
+}
+
+// Only one core at a time can write to a file, so the map of patches, which has to come last, would
+// leave the others idle. The landforms are held back to keep them company. The other grids are
+// published meanwhile, and these two are left to the caller.
+fn save_grids(
+  found: Survey,
+  top: Header,
+  early: [Draft],
+  late: [Draft],
+  limits: Limits,
+  min_cells: Size,
+  bands: Bands,
+) -> Results {
+  head = maps.head(top)
   var tallies = List<Tally>(), gentle = List<List<u64>>()
-  for (tally, cells) in take written {
+  for (tally, cells) in take write_surface(found, bands, head, early, limits) {
     tallies.push(tally)
     gentle.push(cells)
   }
 
   results = Results(tallies, min_cells)
-  _ = with Turns = Order() {
-    turns.map_bands(
+  slow = drafts.publish_quick_ones(early)
+  with Turns = Order() {
+    turns.each_band(
       bands.count(),
-      () => (late.map(_ => Lines()), maps.PatchWords()),
+      slow.size,
+      at => slow[at].publish(),
+      () => (Lines(), Lines(), maps.PatchWords()),
       (edit scratch, band) => {
-        edit texts = scratch.0
-        for edit text in texts { text.clear() }
+        edit landforms = scratch.0
+        edit numbers = scratch.1
+        landforms.clear()
+        numbers.clear()
         for y in bands.first(band)..bands.end(band) {
-          texts[0].add_landforms(
-            found.relief_of(y),
-            gentle[band].chunk(y - bands.first(band), found.groups()),
-            width,
+          reliefs = found.relief_of(y)
+          landforms.add_landforms(
+            reliefs,
+            gentle[band].chunk(y - bands.first(band), reliefs.size),
+            top.width,
           )
-          texts[1].add_patch_numbers(found.relief_of(y), results.suitable, y, width, edit scratch.1)
+          numbers.add_patch_numbers(reliefs, results.suitable, y, top.width, edit scratch.2)
         }
 
-        drafts.write_in_turn(late, head, band, texts.map(text => text.text()))
+        drafts.write_in_turn(late, head, band, bands.count(), [landforms.text(), numbers.text()])
       },
     )
+
+    drafts.trim(late, head)
   }
 
   results
@@ -227,10 +248,15 @@ fn save_grids(
 
 const patches_at_once = 4096
 
-fn save_table(top: Header, suitable: Patches, file: Draft) {
-  _ = with Turns = Order() {
-    turns.map_bands(
-      max(suitable.size().ceil_div(patches_at_once), 1),
+// The `finished` maps are published meanwhile.
+fn save_table(top: Header, suitable: Patches, file: Draft, finished: [Draft]) {
+  count = max(suitable.size().ceil_div(patches_at_once), 1)
+  slow = drafts.publish_quick_ones(finished)
+  with Turns = Order() {
+    turns.each_band(
+      count,
+      slow.size,
+      at => slow[at].publish(),
       () => List<u8>(),
       (edit text, band) => {
         text.clear()
@@ -242,17 +268,21 @@ fn save_table(top: Header, suitable: Patches, file: Draft) {
           first,
           min(first + patches_at_once, suitable.size()),
         )
-        drafts.write_in_turn([file], report.csv_header, band, [text[..]])
+        drafts.write_in_turn([file], report.csv_header, band, count, [text[..]])
       },
     )
+
+    drafts.trim([file], report.csv_header)
   }
+
+  file.publish()
 }
 
 // A band of a grid waits its turn as text, which has to stay in a core's cache. A picture's
 // doesn't.
 table band_cells_for(format: Format) -> Side {
   :png => 1 << 21
-  :asc => 80_000
+  :asc => 160_000
 }
 
 // The results and the maps' cells are the same for any `band_cells`.
@@ -266,15 +296,16 @@ pub fn save(
   band_cells: Side? = none,
 ) -> Results {
   io.make_folders(folder, durable: false)
-  cells = band_cells else band_cells_for(format)
+  bands = Bands(found, band_cells else band_cells_for(format))
   drafts.with_drafts(io.Folder.open_to_edit(folder), names(format), files => {
-    results = match format {
-      :png => save_pictures(found, files, limits, min_cells, cells)
-      :asc => save_grids(found, top, files, limits, min_cells, cells)
+    (all, table_file) = (files[..Kind.all.size], files[Kind.all.size])
+    (early, late) = (all[..Int(Kind.landform)], all[Int(Kind.landform)..])
+    (results, unpublished) = match format {
+      :png => (draw_pictures(found, all, limits, min_cells, bands), all)
+      :asc => (save_grids(found, top, early, late, limits, min_cells, bands), late)
     }
 
-    save_table(top, results.suitable, files[Kind.all.size])
-    drafts.publish(files)
+    save_table(top, results.suitable, table_file, unpublished)
     results
   })
 }

@@ -4,7 +4,7 @@ import tasks
 
 const turn_taken = tasks.Notify.new()
 
-pub locked port Turns = Order { next_band, try_turn }
+pub locked port Turns = Order { next_band, try_turn, totals }
 
 // `ends` is how much has been placed in each file by the bands before `turn`.
 pub type Order { started: Size = 0, turn: Size = 0, ends: List<Size> = [] }
@@ -26,6 +26,8 @@ fn Order.try_turn(edit self, band: Size, sizes: [Size]) -> List<Size>? {
   places
 }
 
+fn Order.totals(self) -> List<Size> { @ends }
+
 // Waits until every earlier band has called this, and returns the sums of the sizes that they gave.
 // Returns none if the work was canceled, as it is when another band fails.
 pub fn places(band: Size, sizes: [Size]) -> List<Size>? {
@@ -38,6 +40,15 @@ pub fn places(band: Size, sizes: [Size]) -> List<Size>? {
   found
 }
 
+// Calls `visit` for one band after another, until there are none left for any core.
+inline fn take_bands<E>(count: Size, visit: fn(Size) fails E) {
+  while not tasks.is_canceled() {
+    band = Turns.next_band()
+    if band >= count { return }
+    visit(band)
+  }
+}
+
 // Returns what `work` does for each band, in order. Each core has one scratch space for all of its
 // bands. Provide `Turns` with a new `Order` for each call.
 pub inline fn map_bands<S, R: Copy + Owned, E: Copy>(
@@ -47,12 +58,7 @@ pub inline fn map_bands<S, R: Copy + Owned, E: Copy>(
 ) -> List<R> {
   shares = cores.map(List.filled(min(cores.count(), count), 0), _ => {
     var scratch = new_scratch(), done = List<(Size, R)>()
-    while not tasks.is_canceled() {
-      band = Turns.next_band()
-      if band >= count { break }
-      done.push((band, work(edit scratch, band)))
-    }
-
+    take_bands(count, band => done.push((band, work(edit scratch, band))))
     done
   })
 
@@ -61,4 +67,21 @@ pub inline fn map_bands<S, R: Copy + Owned, E: Copy>(
   all.sort_by_int(((band, _)) => band)
   for (_, answer) in take all { results.push(answer) }
   results
+}
+
+// Like `map_bands`, but with no answers. Meanwhile each of some chores, which mostly wait, has a
+// thread of its own.
+pub inline fn each_band<S, E: Copy>(
+  count: Size,
+  chores: Size,
+  chore: concurrent fn(Size) fails E,
+  new_scratch: concurrent fn() -> S,
+  work: concurrent fn(edit S, Size) fails E,
+) {
+  workers = min(min(cores.count(), count), 256 - chores)
+  cores.each(workers + chores, thread => {
+    if thread >= workers { return chore(thread - workers) }
+    var scratch = new_scratch()
+    take_bands(count, band => work(edit scratch, band))
+  })
 }
