@@ -1,5 +1,6 @@
 // landform GRID --out FOLDER
 import cli
+import cores
 import io
 import system
 import ./grid { Grid }
@@ -90,6 +91,7 @@ fn run(asked: Options) {
 
 fn main() -> u8 {
   asked = cli.read<Options>("landform") catch e { return cli.report(e) }
+  cores.use_huge_pages()
   run(asked) catch e {
     return io.report(e.trouble.exit_code, "landform: {system.unquoted_line(e.message)}")
   }

@@ -166,10 +166,10 @@ fn read_part(
 }
 
 // A piece is small enough to stay in a core's cache, and a core takes this many at a time.
-const pieces_per_part = 16
+const pieces_per_part = 8
 
 // Returns the grid whose heights start at `from`. How they're spread over lines doesn't matter.
-pub fn read(top: Header, text: Source, from: Size, piece_size: Size = 1 << 17) -> Grid {
+pub fn read(top: Header, text: Source, from: Size, piece_size: Size = 1 << 18) -> Grid {
   require piece_size > 0
 
   no_data = Marker(top.no_data)
