@@ -72,6 +72,6 @@ pub fn Grid.prefetch(self, x: Size, y: Size, count: Size) {
 // Calls `visit` with the columns of some of a row's missing cells, without unpacking it.
 pub inline fn Grid.sample_gaps(self, y: Size, visit: fn(Int)) {
   @each_stretch(y * @width, @width, (stretch, from, done, size) => {
-    stretch.sample_gaps(from, from + size, cell => visit(cell - from + done))
+    for cell in stretch.some_gaps(from, from + size) { visit(cell - from + done) }
   })
 }

@@ -158,7 +158,10 @@ fn read_part(
       continue
     }
 
-    part.stretches.push(Packed(cells[..count]))
+    for stretch in cells[..count].chunks(packed.max_size) {
+      part.stretches.push(Packed(stretch, edit buffer))
+    }
+
     part.count += count
   }
 

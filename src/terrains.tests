@@ -7,7 +7,13 @@ import ./packed { Packed }
 pub data Terrain { width: grid.Side, rows: grid.Side, cell_size: grid.CellSize, heights: List<i32> }
 
 pub fn Terrain.packed(self) -> Grid {
-  Grid(@width, @rows, @cell_size, @heights.chunks(150).map(stretch => Packed(stretch)))
+  var scratch = List<u8>()
+  Grid(
+    @width,
+    @rows,
+    @cell_size,
+    @heights.chunks(150).map(stretch => Packed(stretch, edit scratch)),
+  )
 }
 
 pub fn of(
