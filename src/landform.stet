@@ -10,7 +10,7 @@ pub data Standing { above: u64, below: u64 }
 
 // What their surroundings say about 64 cells. A ridge is raised, a valley is sunken, and an unknown
 // cell is both.
-pub data Relief { raised: u64, sunken: u64 }
+pub data Relief { raised: u64 = 0, sunken: u64 = 0 }
 
 // `known` has the cells that aren't beside missing data.
 pub inline fn Relief.of(known: u64, small: Standing, large: Standing) -> Relief {

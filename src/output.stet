@@ -5,7 +5,7 @@ import ./clearance { group }
 import ./drafts { Draft }
 import ./grid { Side }
 import ./header { Header }
-import ./landform { Counts }
+import ./landform { Counts, Relief }
 import ./maps { Kind, Lines }
 import ./options { Format }
 import ./patches { Patches, Tracer }
@@ -13,6 +13,7 @@ import ./pictures { Shown }
 import ./png { Encoder, Layout }
 import ./report
 import ./runs { Limits }
+import ./sparse { MaskRows }
 import ./survey { Row, Survey }
 import ./turns { Order, Turns }
 
@@ -42,7 +43,7 @@ fn Walk.new(found: Survey, limits: Limits) -> Walk {
 fn Walk.move_to(edit self, found: Survey, y: Size) {
   @row.move_to(found, y)
   @tracer.add_row(u32(y), @row.surface.steepness)
-  @counts.add(landform.count_row(found.relief_of(y), @row.gentle, found.terrain.width))
+  @counts.add(landform.count_row(@row.reliefs, @row.gentle, found.terrain.width))
 }
 
 // What a walk found in one band.
@@ -96,14 +97,7 @@ fn draw(
         for y in bands.first(band)..bands.end(band) {
           painter.walk.move_to(found, y)
           for at, kind in kinds {
-            pictures.paint(
-              kind,
-              y,
-              painter.walk.row,
-              found.relief_of(y),
-              shown,
-              edit painter.line[1..],
-            )
+            pictures.paint(kind, y, painter.walk.row, shown, edit painter.line[1..])
             painter.encoders[at].add(
               painter.line[..1 + width],
               (place, bytes) => files[at].write_at(place, bytes),
@@ -164,7 +158,7 @@ fn write_surface(
   head: Str,
   files: [Draft],
   limits: Limits,
-) -> List<(Tally, List<u64>)> {
+) -> List<(Tally, MaskRows)> {
   width = found.terrain.width
   with Turns = Order() {
     written = turns.map_bands(
@@ -185,7 +179,11 @@ fn write_surface(
         }
 
         drafts.write_in_turn(files, head, band, bands.count(), texts.map(text => text.text()))
-        (walk.finish(for_map: true), gentle)
+        rows = bands.end(band) - bands.first(band)
+        (
+          walk.finish(for_map: true),
+          MaskRows(rows, found.groups(), (y, at) => gentle[y * found.groups() + at]),
+        )
       },
     )
 
@@ -207,7 +205,7 @@ fn save_grids(
   bands: Bands,
 ) -> Results {
   head = maps.head(top)
-  var tallies = List<Tally>(), gentle = List<List<u64>>()
+  var tallies = List<Tally>(), gentle = List<MaskRows>()
   for (tally, cells) in take write_surface(found, bands, head, early, limits) {
     tallies.push(tally)
     gentle.push(cells)
@@ -226,13 +224,12 @@ fn save_grids(
         edit numbers = scratch.1
         landforms.clear()
         numbers.clear()
+        var reliefs = List.filled(found.groups(), Relief {})
+        var row_gentle = List.filled(found.groups(), u64(0))
         for y in bands.first(band)..bands.end(band) {
-          reliefs = found.relief_of(y)
-          landforms.add_landforms(
-            reliefs,
-            gentle[band].chunk(y - bands.first(band), reliefs.size),
-            top.width,
-          )
+          found.reliefs.unpack(y, edit reliefs)
+          gentle[band].each_in(y - bands.first(band), (at, mask) => { row_gentle[at] = mask })
+          landforms.add_landforms(reliefs, row_gentle, top.width)
           numbers.add_patch_numbers(reliefs, results.suitable, y, top.width, edit scratch.2)
         }
 

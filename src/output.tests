@@ -19,8 +19,7 @@ fn plain_words(kind: Kind, found: Survey, suitable: Patches, y: Int) -> List<Tex
   row.move_to(found, y)
   suitable.each_run(y, (start, end, number) => numbers[start..end].fill(number))
   List.filled_by(found.terrain.width, x => {
-    name =
-      found.relief_of(y)[x / group].name(x % group, landform.has(row.gentle[x / group], x % group))
+    name = row.reliefs[x / group].name(x % group, landform.has(row.gentle[x / group], x % group))
     if name is :unknown { return "-9999" }
     match kind {
       :shade => "{row.surface.shade[x]}"

@@ -1,7 +1,7 @@
 // The five maps as pictures, with a pixel for each cell. An unknown cell is transparent.
 import masks
 import ./clearance { group }
-import ./landform { Relief }
+import ./landform
 import ./maps { Kind }
 import ./patches { Patches }
 import ./png { Color }
@@ -83,17 +83,10 @@ inline fn in_relief(color: u8, shade: u8) -> u8 { 1 + color * shade_levels + sha
 pub type Shown = within(Limits) | listed(read Patches)
 
 // Fills whole groups of `pixels` with positions in the palette, for row `y`.
-pub simd fn paint(
-  kind: Kind,
-  y: Int,
-  row: Row,
-  reliefs: [Relief],
-  shown: Shown,
-  edit pixels: [u8],
-) {
-  require pixels.size == group * reliefs.size
+pub simd fn paint(kind: Kind, y: Int, row: Row, shown: Shown, edit pixels: [u8]) {
+  require pixels.size == group * row.reliefs.size
 
-  for at, relief in reliefs {
+  for at, relief in row.reliefs {
     (shade, steepness) =
       (row.surface.shade.chunk(at, group), row.surface.steepness.chunk(at, group))
     edit out = pixels.chunk(at, group)

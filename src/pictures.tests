@@ -7,7 +7,7 @@ fn colors_of(kind: Kind, terrain: terrains.Terrain) -> List<Color> {
   var pixels = List<u8>(), row = Row(found), line = List.filled(group * found.groups(), u8(0))
   for y in 0..terrain.rows {
     row.move_to(found, y)
-    paint(kind, y, row, found.relief_of(y), :within(Limits { low: 0, high: 1000 }), edit line)
+    paint(kind, y, row, :within(Limits { low: 0, high: 1000 }), edit line)
     pixels.extend(line[..terrain.width])
   }
 

@@ -4,9 +4,11 @@ import masks
 import ./clearance { Clearances, group }
 import ./grid { Grid, Side }
 import ./landform { Relief }
+import ./sparse { MaskRows }
 import ./sums { Sums, Total }
 import ./surroundings { Squares }
 import ./tiles { Area, Tiling }
+import ./turns { Order, Turns }
 
 // A tile's rows are too far apart for the processor to see them coming.
 const rows_ahead = 3
@@ -98,28 +100,72 @@ simd fn Window.judge<T: Total>(
   }
 }
 
-// Returns a `Relief` for each group of cells in each row. The answer is the same for any
-// `min_side`.
-pub fn find(terrain: Grid, squares: Squares, min_side: Side = 256) -> List<Relief> {
-  tiling = Tiling(terrain, squares.large, min_side)
-  groups = terrain.width.ceil_div(group)
-  var found = List.filled(terrain.rows * groups, Relief { raised: 0, sunken: 0 })
-  found.parallel_chunks(tiling.rows * groups, (first, edit band) => {
-    var window = Window { heights: [], clearances: Clearances() }
-    var narrow = Sums<i32>(), wide = Sums<Int>()
-    (north, south) = (first / groups, (first + band.size) / groups)
-    for west in 0..terrain.width by tiling.width {
-      tile = Area { west, east: min(west + tiling.width, terrain.width), north, south }
-      reach = tiling.reach(tile)
-      frame = Frame(tile, reach)
-      fitted = window.load(terrain, reach, frame, squares)
-      if fitted.are_narrow() {
-        window.judge(frame, fitted, edit narrow, groups, edit band[west / group..])
-      } else {
-        window.judge(frame, fitted, edit wide, groups, edit band[west / group..])
-      }
-    }
-  })
+// A `Relief` for each group of cells in each row, kept in bands.
+pub type Reliefs { band_rows: Side, bands: List<Band> }
 
-  found
+data Band { raised: MaskRows, sunken: MaskRows }
+
+pub simd fn Reliefs.unpack(self, y: Size, edit out: [Relief]) {
+  band = @bands[y / @band_rows]
+  band.raised.each_in(y % @band_rows, (at, mask) => { out[at].raised = mask })
+  band.sunken.each_in(y % @band_rows, (at, mask) => { out[at].sunken = mask })
+}
+
+simd fn Band.new(found: [Relief], groups: Side) -> Band {
+  Band {
+    raised: MaskRows(found.size / groups, groups, (y, at) => found[y * groups + at].raised),
+    sunken: MaskRows(found.size / groups, groups, (y, at) => found[y * groups + at].sunken),
+  }
+}
+
+// A core's scratch space
+type Bench { window: Window, narrow: Sums<i32>, wide: Sums<Int>, found: List<Relief> }
+
+fn Bench.new() -> Bench {
+  Bench {
+    window: Window { heights: [], clearances: Clearances() },
+    narrow: Sums(),
+    wide: Sums(),
+    found: [],
+  }
+}
+
+fn Bench.judge_band(
+  edit self,
+  terrain: Grid,
+  squares: Squares,
+  tiling: Tiling,
+  north: Size,
+) -> Band {
+  (south, groups) = (min(north + tiling.rows, terrain.rows), terrain.width.ceil_div(group))
+  @found.grow_to((south - north) * groups, Relief {})
+  for west in 0..terrain.width by tiling.width {
+    tile = Area { west, east: min(west + tiling.width, terrain.width), north, south }
+    reach = tiling.reach(tile)
+    frame = Frame(tile, reach)
+    fitted = @window.load(terrain, reach, frame, squares)
+    if fitted.are_narrow() {
+      @window.judge(frame, fitted, edit @narrow, groups, edit @found[west / group..])
+    } else {
+      @window.judge(frame, fitted, edit @wide, groups, edit @found[west / group..])
+    }
+  }
+
+  Band(@found[..(south - north) * groups], groups)
+}
+
+// The answer is the same for any `min_side`.
+pub fn find(terrain: Grid, squares: Squares, min_side: Side = 256) -> Reliefs {
+  tiling = Tiling(terrain, squares.large, min_side)
+  bands = with Turns = Order() {
+    turns.map_bands(
+      terrain.rows.ceil_div(tiling.rows),
+      () => Bench(),
+      (edit bench, band) => {
+        bench.judge_band(terrain, squares, tiling, band * tiling.rows)
+      },
+    )
+  }
+
+  Reliefs { band_rows: tiling.rows, bands }
 }

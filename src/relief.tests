@@ -43,7 +43,9 @@ test "large squares over many tiles agree with plain sums" (
       radius = min(radius, max((x - gap_x).abs(), (y - gap_y).abs()) - 1)
     }
 
-    name = found.chunk(y, width.ceil_div(group))[x / group].name(x % group, false)
+    var row = List.filled(width.ceil_div(group), Relief {})
+    found.unpack(y, edit row)
+    name = row[x / group].name(x % group, false)
     expect name == plain_name(terrain, x, y, radius, rules)
   }
 }

@@ -3,11 +3,16 @@ import masks
 import ./clearance { group }
 import ./grid { Grid, Side }
 import ./landform { Relief }
-import ./relief
+import ./relief { Reliefs }
 import ./surface { Sun }
 import ./surroundings { Rules, Squares }
 
-pub type Survey { pub readonly terrain: Grid, reliefs: List<Relief>, sun: Sun, flat_below: u16 }
+pub type Survey {
+  pub readonly terrain: Grid,
+  pub readonly reliefs: Reliefs,
+  sun: Sun,
+  flat_below: u16,
+}
 
 // The answer is the same for any `tile_side`.
 pub fn Survey.new(take terrain: Grid, sun: Sun, rules: Rules, tile_side: Side = 256) -> Survey {
@@ -17,12 +22,12 @@ pub fn Survey.new(take terrain: Grid, sun: Sun, rules: Rules, tile_side: Side = 
 }
 
 pub fn Survey.groups(self) -> Size { @terrain.width.ceil_div(group) }
-pub fn Survey.relief_of(self, y: Int) -> [Relief] { @reliefs.chunk(y, @groups()) }
 
 // One row of the maps, in whole groups of cells. `gentle` has a bit for each cell that's level
 // enough to be flat. `heights` has the last three rows that were unpacked, each in its turn.
 pub type Row {
   pub readonly surface: surface.Row,
+  pub readonly reliefs: List<Relief>,
   pub readonly gentle: List<u64>,
   heights: List<i32>,
   y: Int?,
@@ -32,6 +37,7 @@ pub fn Row.new(found: Survey) -> Row {
   groups = found.groups()
   Row {
     surface: surface.Row(groups),
+    reliefs: List.filled(groups, Relief {}),
     gentle: List.filled(groups, u64(0)),
     heights: List.filled(3 * (groups * group + 2), i32(0)),
     y: none,
@@ -45,13 +51,15 @@ pub simd fn Row.move_to(edit self, found: Survey, y: Size) {
     terrain.unpack(0, n, edit @heights.chunk(n % 3, size)[1..][..terrain.width])
   }
 
-  // The first and last rows are unknown, so it doesn't matter what's beyond them.
   @y = y
+  found.reliefs.unpack(y, edit @reliefs)
+
+  // The first and last rows are unknown, so it doesn't matter what's beyond them.
   @surface.measure(
     @heights.chunk((y + 2) % 3, size),
     @heights.chunk(y % 3, size),
     @heights.chunk((y + 1) % 3, size),
-    found.relief_of(y),
+    @reliefs,
     terrain.cell_size,
     found.sun,
   )

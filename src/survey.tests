@@ -24,7 +24,7 @@ fn run(terrain: Grid, rules: Rules, tile_side: Side = 256, in_order: Bool = true
     maps.shade.extend(row.surface.shade[..width])
     for x in 0..width {
       is_gentle = landform.has(row.gentle[x / group], x % group)
-      maps.landforms.push(found.relief_of(y)[x / group].name(x % group, is_gentle))
+      maps.landforms.push(row.reliefs[x / group].name(x % group, is_gentle))
     }
   }
 
