@@ -51,6 +51,16 @@ fn CoarseMap.largest_radius(self, area: Area) -> Size {
   plot * most + plot - 2
 }
 
+// Returns about how large the squares are on average, where none is over `limit`.
+fn CoarseMap.mean_radius(self, limit: Size) -> Size {
+  var total = 0
+  for y in 0..@rows {
+    for steps in @plots.row(y)[..@columns] { total += min(plot * Int(steps), limit) }
+  }
+
+  total / (@rows * @columns)
+}
+
 // The tiles are `width` by `rows`, apart from the last. `whole` is the grid, and `radius` is the
 // most that any square reaches.
 pub type Tiling {
@@ -70,7 +80,8 @@ pub fn Tiling.new(terrain: Grid, asked: Size, min_side: Side) -> Tiling {
   whole = Area { west: 0, east: terrain.width, north: 0, south: terrain.rows }
   coarse = if asked > 2 * plot { CoarseMap(terrain) } else { none }
   radius = if coarse is some(map) { min(map.largest_radius(whole), asked) } else { asked }
-  side = max(min_side, 3 * radius)
+  usual = if coarse is some(map) { map.mean_radius(radius) } else { radius }
+  side = max(min_side, max(4 * usual, 3 * radius / 2))
   bands = terrain.rows.ceil_div(side)
   rows =
     terrain.rows.ceil_div(if bands > band_multiple { bands.round_up(band_multiple) } else { bands })
