@@ -91,6 +91,7 @@ pub fn Counts.total(self) -> Int { @unknown + @ridge + @valley + @slope + @flat 
 
 pub fn Counts.add(edit self, more: Counts) {
   claim every landform: Landform { @of(landform) == old @of(landform) + more.of(landform) }
+  claim @total() == old @total() + more.total()
 
   @unknown += more.unknown
   @ridge += more.ridge
@@ -99,11 +100,20 @@ pub fn Counts.add(edit self, more: Counts) {
   @flat += more.flat
 }
 
+// A mask's bits are those that another has too, and those that it doesn't.
+proof fn bits_split(cells: u64, other: u64) {
+  claim (cells & other).count_ones() + (cells & ~other).count_ones() == cells.count_ones() by bits
+}
+
 // Counts the names of the cells that have a bit in `cells`.
 pub inline fn Relief.count(self, gentle: u64, cells: u64) -> Counts {
   claim result.total() == cells.count_ones()
 
   even = cells & ~@raised & ~@sunken
+  proof bits_split(cells, @raised)
+  proof bits_split(cells & @raised, @sunken)
+  proof bits_split(cells & ~@raised, @sunken)
+  proof bits_split(even, gentle)
   Counts {
     unknown: (cells & @raised & @sunken).count_ones(),
     ridge: (cells & @raised & ~@sunken).count_ones(),
@@ -113,6 +123,13 @@ pub inline fn Relief.count(self, gentle: u64, cells: u64) -> Counts {
   }
 }
 
+inline fn first_cells(count: Int) -> u64 {
+  require 1 <= count <= 64
+  claim result.count_ones() == count
+
+  u64.max_value() >> (64 - count)
+}
+
 // Counts the names in a row of `width` cells.
 pub simd fn count_row(reliefs: [Relief], gentle: [u64], width: Size) -> Counts {
   require reliefs.size == width.ceil_div(64), gentle.size == reliefs.size
@@ -120,7 +137,9 @@ pub simd fn count_row(reliefs: [Relief], gentle: [u64], width: Size) -> Counts {
 
   var counts = Counts {}
   for at, relief in reliefs {
-    counts.add(relief.count(gentle[at], u64.max_value() >> max(64 * (at + 1) - width, 0)))
+    invariant counts.total() == min(64 * at, width)
+
+    counts.add(relief.count(gentle[at], first_cells(min(width - 64 * at, 64))))
   }
 
   counts

@@ -1,5 +1,4 @@
 // The five maps as pictures, with a pixel for each cell. An unknown cell is transparent.
-import masks
 import ./clearance { group }
 import ./landform
 import ./maps { Kind }
@@ -112,11 +111,7 @@ pub simd fn paint(kind: Kind, y: Int, row: Row, shown: Shown, edit pixels: [u8])
         }
       }
       :patches => {
-        suitable = if shown is :within(limits) {
-          masks.bitmask_x64(k => limits.allow(steepness[k]))
-        } else {
-          0
-        }
+        suitable = if shown is :within(limits) { limits.suitable(steepness) } else { 0 }
 
         for k in 0..group {
           pixel = if landform.has(suitable, k) {

@@ -13,6 +13,17 @@ pub inline fn Limits.allow(self, steepness: u16) -> Bool {
   (@low <= steepness) & (steepness <= @high)
 }
 
+// Returns a bit for each suitable cell of a group.
+pub inline fn Limits.suitable(self, cells: [u16]) -> u64 {
+  require cells.size == group
+  claim every k in 0..64 { ((result >> k) & 1 == 1) == (@low <= cells[k] <= @high) }
+  claim every k in 0..64 {
+    if cells[k] == surface.unknown_steepness { (result >> k) & 1 == 0 }
+  }
+
+  masks.bitmask_x64(k => @allow(cells[k]))
+}
+
 // Calls `visit` with the start and the end of each run. The last cell has to be unsuitable, as the
 // border and what's beyond it are.
 pub inline fn each_run(row: [u16], limits: Limits, edit edges: List<u32>, visit: fn(u32, u32)) {
@@ -21,8 +32,7 @@ pub inline fn each_run(row: [u16], limits: Limits, edit edges: List<u32>, visit:
   edges.grow_to(row.size + 4, 0)
   var count: Size = 0, carry: u64 = 0
   for x in 0..row.size by group {
-    cells = row[x..][..group]
-    suitable = masks.bitmask_x64(k => limits.allow(cells[k]))
+    suitable = limits.suitable(row[x..][..group])
     var changes = suitable ^ (suitable <<% 1 | carry)
     carry = suitable >> 63
 
