@@ -110,6 +110,8 @@ pub inline fn Relief.count(self, gentle: u64, cells: u64) -> Counts {
   claim result.total() == cells.count_ones()
 
   even = cells & ~@raised & ~@sunken
+
+  // Each mask in turn splits the cells in two, which ends in the five names.
   proof bits_split(cells, @raised)
   proof bits_split(cells & @raised, @sunken)
   proof bits_split(cells & ~@raised, @sunken)

@@ -3,6 +3,8 @@
 import math
 import os
 import random
+import resource
+import signal
 import struct
 import subprocess
 import zlib
@@ -11,9 +13,13 @@ KINDS = ["shade", "steepness", "facing", "landform", "patches"]
 UNKNOWN = -9999
 
 
-def run(grid, options):
-    command = [os.environ["PROGRAM"], grid, "-o", "maps", *options.split()]
-    return subprocess.run(command, check=True, capture_output=True, text=True).stdout
+def command(grid, options):
+    return [os.environ["PROGRAM"], grid, "-o", "maps", *options.split()]
+
+
+def run(grid, options, **variables):
+    environment = {**os.environ, **variables}
+    return subprocess.check_output(command(grid, options), env=environment, text=True)
 
 
 def counts_in(summary):
@@ -121,5 +127,40 @@ def check_large_hillside():
     assert sum(row.count(0) for row in read_picture("landform")) == side * side - known
 
 
+def checksums():
+    return {name: zlib.crc32(open(f"maps/{name}", "rb").read()) for name in os.listdir("maps")}
+
+
+def limit_file_size():
+    signal.signal(signal.SIGXFSZ, signal.SIG_IGN)
+    resource.setrlimit(resource.RLIMIT_FSIZE, (3_000_000, 3_000_000))
+
+
+def check_cores():
+    """Cores that write a rough survey's bands side by side give one core's bytes, or all stop."""
+    width, rows, rng = 2100, 2100, random.Random(2)
+    noise = [rng.uniform(-0.05, 0.05) if rng.randrange(1000) else None for _ in range(99_991)]
+    along = [30 * math.sin(x / 90) for x in range(width)]
+    with open("survey", "w") as file:
+        print(f"ncols {width}\nnrows {rows}\ncellsize 1", file=file)
+        for y in range(rows):
+            start, scale = rng.randrange(len(noise) - width), math.cos(y / 70)
+            cells = zip(along, noise[start:])
+            print(*(UNKNOWN if e is None else f"{100 + h * scale + e:.2f}" for h, e in cells), file=file)
+
+    for options in "", "--min-area 5", "--format asc --large-radius 300 --min-area 5":
+        expected = run("survey", options, STET_CORES="1"), checksums()
+        for cores in "2", "4", "7":
+            assert (run("survey", options, STET_CORES=cores), checksums()) == expected, (options, cores)
+
+        # A write fails partway, while other cores wait their turn. The old files are left whole.
+        failed = subprocess.run(
+            command("survey", options), capture_output=True, preexec_fn=limit_file_size, timeout=60
+        )
+        assert failed.returncode == 3 and b"too large" in failed.stderr, failed
+        assert checksums() == expected[1], options
+
+
 check_hills()
+check_cores()
 check_large_hillside()
