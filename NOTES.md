@@ -42,3 +42,6 @@ SPEC.md is a brief, so these were decided here.
   out of the maps too.
 - Nothing is written unless the whole grid is valid. Each file replaces its namesake whole, but a
   run that exits with 3 may have replaced only some. Other files in the folder are left alone.
+- The new files are written beside the old ones before they replace them, so the disk needs room
+  for both.
+- A grid's file that changes while it's read is read again, whole.

@@ -49,25 +49,36 @@ The exit code is 1 for a damaged grid, 2 for a wrong command line or a file that
 - **A patch** is made of cells that share edges, and whose steepness is from `--min-slope` (0°) to
   `--max-slope` (10°).
 
-It uses SIMD on all cores. On four, a grid of 10,000 by 10,000 cells (730 MB) takes about 2 seconds
-and 1.1 GB of memory.
+It uses SIMD on all cores. On four, a grid of 10,000 by 10,000 cells (690 MB) takes under half a
+second and 140 MB of memory for pictures, or about 0.7 seconds and 160 MB for grids of numbers with
+a large radius of 300. Heights are held packed: about a byte each for a usual survey in centimeters,
+and about four for the roughest ground. The text of a grid that comes down a pipe is held whole as
+well, so name the file where you can.
 
 ## What's proved, and what's tested
 Proved:
-- A height that's measured from the grid's datum is right to the nearest millimeter, and is the same
-  when both are raised by a constant. Reading the decimals and choosing the datum are only tested.
-- A cell is named unknown exactly when its distance from missing data was measured as under two
-  steps. Measuring that distance is only tested.
-- The stretches of a row that patches are built from hold every cell within your slope limits, no
-  other cell, and none whose steepness is marked unknown. Joining them into patches is only tested.
-- Each landform's count is the number of cells with that name, and the counts, including unknowns,
-  add up to the number of cells counted. Printing them is only tested.
+- The rule that measures a height from the grid's datum is right to the nearest millimeter, and
+  gives the same when both are raised by a constant. Reading the decimals, choosing the datum and
+  packing the heights are only tested. So is the shortcut for heights that are printed alike, which
+  most of a usual grid takes.
+- A cell is named unknown exactly when it was marked as missing or beside missing data. It's named a
+  ridge or a valley only if one of its two squares said so. Marking the cells and comparing them
+  with their squares are only tested.
+- A cell is marked as suitable for a patch exactly when its steepness is within your slope limits,
+  and never when its steepness is marked unknown. Cutting the marks into stretches, and joining
+  those into patches, are only tested.
+- A row's landform counts, including unknowns, add up to its width, and adding two sets of counts
+  loses nothing. That each row is counted once, that each cell is counted under its own name, and
+  the printing are only tested.
 
 Only tested:
 - Steepness, facing, shade, landforms and patches agree with slow, plain versions on generated
   terrain, and just the right cells are unknown on every map.
-- Raising a terrain changes no byte of the output.
+- The fast ways to read heights and to write numbers agree with plain ones, and packed heights come
+  back as they were.
+- Raising a terrain changes no byte of the output, and nor does the number of cores.
 - An even hillside has no ridge or valley.
 - Damaged grids are refused, the input is never overwritten, and the pictures decode.
+- A write that fails leaves the old maps whole.
 
 Indexes and arithmetic that the compiler couldn't prove safe are checked at run time.
