@@ -12,8 +12,32 @@ pub data Standing { above: u64, below: u64 }
 // cell is both.
 pub data Relief { raised: u64 = 0, sunken: u64 = 0 }
 
+// What one square says about a cell
+pub type Verdict = above | below | within
+
+pub spec fn Standing.verdict(self, cell: Int) -> Verdict {
+  if has_bit(@above, cell) { :above } else if has_bit(@below, cell) { :below } else { :within }
+}
+
+// The rule in README.md: the small square decides first, then the large one, and then steepness.
+pub spec fn rule(is_known: Bool, small: Verdict, large: Verdict, is_gentle: Bool) -> Landform {
+  if not is_known { return :unknown }
+  match if small is :within { large } else { small } {
+    :above => :ridge
+    :below => :valley
+    :within => if is_gentle { :flat } else { :slope }
+  }
+}
+
 // `known` has the cells that aren't beside missing data.
 pub inline fn Relief.of(known: u64, small: Standing, large: Standing) -> Relief {
+  claim every k in 0..64 {
+    every is_gentle: Bool {
+      result.name(k, is_gentle)
+        == rule(has_bit(known, k), small.verdict(k), large.verdict(k), is_gentle)
+    }
+  }
+
   claim result.known() == known
   claim result.raised & known & ~(small.above | large.above) == 0
   claim result.sunken & known & ~(small.below | large.below) == 0
@@ -29,9 +53,9 @@ pub inline fn has(cells: u64, cell: masks.Lane64) -> Bool { (cells >> cell) & 1 
 
 pub inline fn Relief.name(self, cell: masks.Lane64, is_gentle: Bool) -> Landform {
   claim (result == :unknown) == not has(@known(), cell)
-  claim if result == :ridge { has(@raised & @known(), cell) }
-  claim if result == :valley { has(@sunken & @known(), cell) }
-  claim if result == :flat { is_gentle }
+  claim (result == :ridge) == has(@raised & @known(), cell)
+  claim (result == :valley) == has(@sunken & @known(), cell)
+  claim (result == :flat) == (is_gentle and not has(@raised | @sunken, cell))
 
   (is_raised, is_sunken) = (has(@raised, cell), has(@sunken, cell))
   if is_raised {
