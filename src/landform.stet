@@ -1,6 +1,8 @@
 // The rule that names a cell, and the count of each name.
 import masks
 
+part proofs/landform
+
 // A case's position is its number in the maps.
 pub type Landform = unknown | ridge | valley | slope | flat
 
@@ -124,14 +126,15 @@ pub fn Counts.add(edit self, more: Counts) {
   @flat += more.flat
 }
 
-// A mask's bits are those that another has too, and those that it doesn't.
-proof fn bits_split(cells: u64, other: u64) {
-  claim (cells & other).count_ones() + (cells & ~other).count_ones() == cells.count_ones() by bits
+spec fn Relief.count_of(self, landform: Landform, gentle: u64, cells: u64) -> Int {
+  opaque
+  range_list(0, 64).count(k => has_bit(cells, k) and @name(k & 63, has_bit(gentle, k)) == landform)
 }
 
 // Counts the names of the cells that have a bit in `cells`.
 pub inline fn Relief.count(self, gentle: u64, cells: u64) -> Counts {
   claim result.total() == cells.count_ones()
+  claim every landform: Landform { result.of(landform) == @count_of(landform, gentle, cells) }
 
   even = cells & ~@raised & ~@sunken
 
@@ -140,6 +143,13 @@ pub inline fn Relief.count(self, gentle: u64, cells: u64) -> Counts {
   proof bits_split(cells & @raised, @sunken)
   proof bits_split(cells & ~@raised, @sunken)
   proof bits_split(even, gentle)
+
+  // Each of those masks has just the cells with its name.
+  proof counts_name(self, :unknown, gentle, cells, cells & @raised & @sunken)
+  proof counts_name(self, :ridge, gentle, cells, cells & @raised & ~@sunken)
+  proof counts_name(self, :valley, gentle, cells, cells & ~@raised & @sunken)
+  proof counts_name(self, :slope, gentle, cells, even & ~gentle)
+  proof counts_name(self, :flat, gentle, cells, even & gentle)
   Counts {
     unknown: (cells & @raised & @sunken).count_ones(),
     ridge: (cells & @raised & ~@sunken).count_ones(),
@@ -152,20 +162,48 @@ pub inline fn Relief.count(self, gentle: u64, cells: u64) -> Counts {
 inline fn first_cells(count: Int) -> u64 {
   require 1 <= count <= 64
   claim result.count_ones() == count
+  claim every k in 0..64 { has_bit(result, k) == (k < count) }
 
   u64.max_value() >> (64 - count)
+}
+
+// The name of a row's cell. Those beyond the row are unknown.
+pub spec fn name_at(reliefs: [Relief], gentle: [u64], x: Int) -> Landform {
+  if not (0 <= x / 64 < min(reliefs.size, gentle.size) and x >= 0) { return :unknown }
+  reliefs[x / 64].name(x % 64, has_bit(gentle[x / 64], x % 64))
+}
+
+// How many of a row's first `width` cells have this name
+pub spec fn count_in(reliefs: [Relief], gentle: [u64], width: Int, landform: Landform) -> Int {
+  range_list(0, width).count(x => name_at(reliefs, gentle, x) == landform)
 }
 
 // Counts the names in a row of `width` cells.
 pub simd fn count_row(reliefs: [Relief], gentle: [u64], width: Size) -> Counts {
   require reliefs.size == width.ceil_div(64), gentle.size == reliefs.size
   claim result.total() == width
+  claim every landform: Landform {
+    result.of(landform) == count_in(reliefs, gentle, width, landform)
+  }
 
   var counts = Counts {}
   for at, relief in reliefs {
     invariant counts.total() == min(64 * at, width)
+    invariant every landform: Landform {
+      counts.of(landform) == count_in(reliefs, gentle, min(64 * at, width), landform)
+    }
 
-    counts.add(relief.count(gentle[at], first_cells(min(width - 64 * at, 64))))
+    size = min(width - 64 * at, 64)
+    cells = first_cells(size)
+    prove every landform: Landform {
+      count_in(reliefs, gentle, 64 * at + size, landform)
+        == count_in(reliefs, gentle, 64 * at, landform)
+          + relief.count_of(landform, gentle[at], cells)
+    } by {
+      one_more_group(reliefs, gentle, at, size, cells, landform)
+    }
+
+    counts.add(relief.count(gentle[at], cells))
   }
 
   counts
