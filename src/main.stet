@@ -85,7 +85,7 @@ fn run(asked: Options) {
     fail Failure { trouble: :not_written, message: "the output is incomplete: {e}" }
   }
 
-  summary = report.summary(top, results.counts, limits, results.suitable)
+  summary = report.summary(top, results.census, limits, results.suitable)
   Console.print(summary.trim_end())
 }
 

@@ -1,11 +1,12 @@
 // Writes the maps and the table of patches. Each core works out a band of rows and writes it at
 // once, so no map is ever whole in memory.
 import io
+import ./census { Census }
 import ./clearance { group }
 import ./drafts { Draft }
 import ./grid { Side }
 import ./header { Header }
-import ./landform { Counts, Relief }
+import ./landform { Relief }
 import ./maps { Kind, Lines }
 import ./options { Format }
 import ./patches { Patches, Tracer }
@@ -34,35 +35,56 @@ fn Bands.first(self, band: Size) -> Size { band * @band_rows }
 fn Bands.end(self, band: Size) -> Size { min(@first(band + 1), @rows) }
 
 // A core's way down its bands, which counts landforms and traces patches as it goes.
-type Walk { row: Row, tracer: Tracer, counts: Counts = Counts {} }
+type Walk { row: Row, tracer: Tracer }
 
 fn Walk.new(found: Survey, limits: Limits) -> Walk {
   Walk { row: Row(found), tracer: Tracer(limits) }
 }
 
-fn Walk.move_to(edit self, found: Survey, y: Size) {
-  @row.move_to(found, y)
-  @tracer.add_row(u32(y), @row.surface.steepness)
-  @counts.add(landform.count_row(@row.reliefs, @row.gentle, found.terrain.width))
-}
-
 // What a walk found in one band.
-data Tally { counts: Counts, traced: patches.Band }
+data Tally { census: Census, traced: patches.Band }
 
-fn Walk.finish(edit self, for_map: Bool) -> Tally {
-  Tally { counts: replace(edit @counts, Counts {}), traced: @tracer.finish(for_map) }
-}
+// Calls `visit` with each row of a band, and its number.
+inline fn Walk.go_down<E>(
+  edit self,
+  found: Survey,
+  bands: Bands,
+  band: Size,
+  for_map: Bool,
+  visit: fn(Size, Row) fails E,
+) -> Tally {
+  require band < bands.count()
 
-pub data Results { counts: Counts, suitable: Patches }
-
-fn Results.new(take tallies: List<Tally>, min_cells: Size) -> Results {
-  var counts = Counts {}, bands = List<patches.Band>()
-  for tally in take tallies {
-    counts.add(tally.counts)
-    bands.push(take tally.traced)
+  // Each cell of the band is counted.
+  claim if succeeds {
+    result.census.width == found.terrain.width
+      and result.census.north == bands.first(band)
+      and result.census.south == bands.end(band)
   }
 
-  Results { counts, suitable: Patches(bands, min_cells) }
+  var counted = Census(found.terrain.width, bands.first(band))
+  for y in bands.first(band)..bands.end(band) {
+    @row.move_to(found, y)
+    @tracer.add_row(u32(y), @row.surface.steepness)
+    counted.add_row(@row.reliefs, @row.gentle)
+    visit(y, @row)
+  }
+
+  Tally { census: counted, traced: @tracer.finish(for_map) }
+}
+
+pub data Results { census: Census, suitable: Patches }
+
+fn Results.new(found: Survey, take tallies: List<Tally>, min_cells: Size) -> Results {
+  // The landform counts, including unknowns, add up to the number of cells in the grid.
+  claim result.census.counts.total() == found.terrain.width * found.terrain.rows
+
+  counted = tallies.map(tally => tally.census)
+  whole = census.of_grid(counted, found.terrain.width, found.terrain.rows)
+    else panic("each band is walked once")
+  var bands = List<patches.Band>()
+  for tally in take tallies { bands.push(take tally.traced) }
+  Results { census: whole, suitable: Patches(bands, min_cells) }
 }
 
 type Painter { walk: Walk, line: List<u8>, encoders: List<Encoder> }
@@ -94,18 +116,17 @@ fn draw(
       },
       (edit painter, band) => {
         for at, layout in layouts { painter.encoders[at].start(layout, bands.first(band)) }
-        for y in bands.first(band)..bands.end(band) {
-          painter.walk.move_to(found, y)
+        tally = painter.walk.go_down(found, bands, band, for_map, (y, row) => {
           for at, kind in kinds {
-            pictures.paint(kind, y, painter.walk.row, shown, edit painter.line[1..])
+            pictures.paint(kind, y, row, shown, edit painter.line[1..])
             painter.encoders[at].add(
               painter.line[..1 + width],
               (place, bytes) => files[at].write_at(place, bytes),
             )
           }
-        }
+        })
 
-        (painter.walk.finish(for_map), painter.encoders.map(encoder => encoder.adler))
+        (tally, painter.encoders.map(encoder => encoder.adler))
       },
     )
   }
@@ -128,6 +149,7 @@ fn draw_pictures(
 ) -> Results {
   if min_cells <= 1 {
     return Results(
+      found,
       draw(found, bands, Kind.all, files, limits, :within(limits), for_map: false),
       min_cells,
     )
@@ -136,6 +158,7 @@ fn draw_pictures(
   // Some patches may be too small, so their map has to wait until all of them are known.
   last = Int(Kind.patches)
   results = Results(
+    found,
     draw(found, bands, Kind.all[..last], files, limits, :within(limits), for_map: true),
     min_cells,
   )
@@ -170,20 +193,16 @@ fn write_surface(
         var gentle = List<u64>()
         gentle.reserve_exact(found.groups() * (bands.end(band) - bands.first(band)))
         for edit text in texts { text.clear() }
-        for y in bands.first(band)..bands.end(band) {
-          walk.move_to(found, y)
-          texts[Int(Kind.shade)].add_shade(walk.row.surface, width)
-          texts[Int(Kind.steepness)].add_steepness(walk.row.surface, width)
-          texts[Int(Kind.facing)].add_facing(walk.row.surface, width)
-          gentle.extend(walk.row.gentle)
-        }
+        tally = walk.go_down(found, bands, band, for_map: true, (_, row) => {
+          texts[Int(Kind.shade)].add_shade(row.surface, width)
+          texts[Int(Kind.steepness)].add_steepness(row.surface, width)
+          texts[Int(Kind.facing)].add_facing(row.surface, width)
+          gentle.extend(row.gentle)
+        })
 
         drafts.write_in_turn(files, head, band, bands.count(), texts.map(text => text.text()))
         rows = bands.end(band) - bands.first(band)
-        (
-          walk.finish(for_map: true),
-          MaskRows(rows, found.groups(), (y, at) => gentle[y * found.groups() + at]),
-        )
+        (tally, MaskRows(rows, found.groups(), (y, at) => gentle[y * found.groups() + at]))
       },
     )
 
@@ -211,7 +230,7 @@ fn save_grids(
     gentle.push(cells)
   }
 
-  results = Results(tallies, min_cells)
+  results = Results(found, tallies, min_cells)
   slow = drafts.publish_quick_ones(early)
   with Turns = Order() {
     turns.each_band(

@@ -43,7 +43,7 @@ test "the grids have each cell's word, however the rows are banded" (
   (top, found) = survey_of(recipe.grid())
   whole = save("whole", :asc, top, found, limits, min_cells % 4)
   banded = save("banded", :asc, top, found, limits, min_cells % 4, 1 + Int(band_cells))
-  expect banded.counts == whole.counts
+  expect banded.census == whole.census
   expect io.read("banded/patches.csv") == io.read("whole/patches.csv")
   for kind in Kind.all {
     var expected = maps.head(top)

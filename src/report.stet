@@ -1,4 +1,5 @@
 // The summary for the terminal, and the table of patches.
+import ./census { Census }
 import ./grid { CellSize }
 import ./header { Header }
 import ./landform { Counts, Landform }
@@ -35,6 +36,9 @@ fn columns(rows: [List<Text>]) -> Text {
 }
 
 fn count_table(counts: Counts, cells: Int) -> Text {
+  // The counts that are printed, including unknowns, add up to the total below them.
+  proved require counts.total() == cells
+
   var rows: List<List<Text>> = [["landform", "cells", "share"]]
   for name in [Landform.ridge, :valley, :slope, :flat, :unknown] {
     percent = 100.0 * F64(counts.of(name)) / F64(cells)
@@ -62,9 +66,9 @@ fn patch_table(list: [Patch], size: CellSize) -> Text {
   columns(rows)
 }
 
-pub fn summary(top: Header, counts: Counts, limits: Limits, suitable: Patches) -> Text {
-  var text = "{top.width} x {top.rows} cells of {top.cell_size} m\n\n"
-  text.add(count_table(counts, top.width * top.rows))
+pub fn summary(top: Header, whole: Census, limits: Limits, suitable: Patches) -> Text {
+  var text = "{whole.width} x {whole.rows()} cells of {top.cell_size} m\n\n"
+  text.add(count_table(whole.counts, whole.width * whole.rows()))
   text.add("\n{suitable.size().with_noun("patch", "patches")} ")
   text.add("from {degrees(limits.low)} to {degrees(limits.high)} degrees\n")
   if suitable.size() > 0 {
