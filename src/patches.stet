@@ -1,6 +1,7 @@
 // Finds the connected patches of suitable ground. Each band of rows is traced by itself, by joining
 // runs that share an edge. The bands' pieces of patches are then joined in the same way.
 import ./runs { Limits }
+import ./surface
 
 // The four sides are the outermost rows and columns that it has, counted from 0. Its first cell in
 // reading order is at `first_x` in the row `north`.
@@ -74,7 +75,10 @@ fn Band.rows(self) -> Size { @starts.size - 1 }
 fn Band.row(self, n: Int) -> [Run] { @runs[@starts[n]..@starts[n + 1]] }
 
 // Traces bands, one after another. `edges` is scratch space.
-pub type Tracer { limits: Limits, band: Band, joins: Joins, edges: List<u32> }
+pub type Tracer { pub readonly limits: Limits, band: Band, joins: Joins, edges: List<u32> }
+  // The next row's runs will start where the last one's ended.
+  claim @band.starts.size >= 1 and @band.starts[0] == 0
+  claim @band.starts[@band.starts.size - 1] == @band.runs.size
 
 pub fn Tracer.new(limits: Limits) -> Tracer {
   Tracer {
@@ -85,14 +89,38 @@ pub fn Tracer.new(limits: Limits) -> Tracer {
   }
 }
 
+// Whether a run of the row that was added last holds the cell `x`
+pub spec fn Tracer.holds(self, x: Int) -> Bool {
+  @band.starts.size >= 2
+    and any at in Int(@band.starts[@band.starts.size - 2])..Int(
+      @band.starts[@band.starts.size - 1]
+    ) {
+      at < @band.runs.size and @band.runs[at].start <= x < @band.runs[at].end
+    }
+}
+
 // `steepness` is whole groups of cells, and ends with a group that's unknown.
 pub simd fn Tracer.add_row(edit self, y: u32, steepness: [u16]) {
+  require steepness.last() == surface.unknown_steepness
+
+  // The row's runs, which patches are made of, hold every suitable cell and no other.
+  claim every x: Int { @holds(x) == runs.is_suitable(steepness, @limits, x) }
+  claim @limits == old @limits
+
   edit pieces = @band.pieces
   edit found = @band.runs
   edit joins = @joins
   above_end = found.size
   var above = Int(@band.starts[max(@band.starts.size - 2, 0)])
-  runs.each_run(steepness, @limits, edit @edges, (start, end) => {
+  count = runs.find(steepness, @limits, edit @edges)
+  for n in 0..count {
+    invariant found.size == above_end + n
+    invariant every at in 0..n {
+      found[above_end + at].start == @edges[2 * at]
+        and found[above_end + at].end == @edges[2 * at + 1]
+    }
+
+    (start, end) = (@edges[2 * n], @edges[2 * n + 1])
     (total_steepness, steepest) = runs.measure(steepness, start, end)
     part = Patch {
       cells: end - start,
@@ -121,7 +149,7 @@ pub simd fn Tracer.add_row(edit self, y: u32, steepness: [u16]) {
       joins.earlier.push(piece)
       found.push(Run { start, end, piece })
     }
-  })
+  }
 
   @band.starts.push(u32(found.size))
 }

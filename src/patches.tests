@@ -1,6 +1,5 @@
 import random
 import ./grid
-import ./surface
 import ./terrains
 
 fn find(steepness: [u16], width: grid.Side, min_cells: Size, band_rows: grid.Side = 2) -> Patches {

@@ -2,10 +2,11 @@ import random
 
 simd fn runs_in(row: [u16], limits: Limits) -> List<(Int, Int, Int, u16)> {
   var found = List<(Int, Int, Int, u16)>(), edges = List<u32>()
-  each_run(row, limits, edit edges, (start, end) => {
+  for n in 0..find(row, limits, edit edges) {
+    (start, end) = (edges[2 * n], edges[2 * n + 1])
     (total, steepest) = measure(row, start, end)
     found.push((Int(start), Int(end), total, steepest))
-  })
+  }
 
   found
 }
@@ -22,12 +23,12 @@ fn plain_runs_in(row: [u16], limits: Limits) -> List<(Int, Int, Int, u16)> {
 }
 
 test "the runs hold every suitable cell and no other, however long they are" (seed: u16) {
-  var rng = random.new(u64(seed)), is_suitable = rng.below(2) == 0
+  var rng = random.new(u64(seed)), is_inside = rng.below(2) == 0
   (limits, length) = (Limits { low: 100, high: 8999 }, [1, 2, 10, 100][rng.below(4)])
   var row = List.filled_by(4 * group, _ => {
-    if rng.below(length) == 0 { is_suitable = not is_suitable }
+    if rng.below(length) == 0 { is_inside = not is_inside }
     u16(
-      if is_suitable {
+      if is_inside {
         [100, 8999, 100 + rng.below(8900)][rng.below(3)]
       } else {
         [99, 9000, 9001][rng.below(3)]
