@@ -167,6 +167,11 @@ inline fn first_cells(count: Int) -> u64 {
   u64.max_value() >> (64 - count)
 }
 
+// Whether a row's cell is known. Those beyond the row aren't.
+pub spec fn is_known_at(reliefs: [Relief], x: Int) -> Bool {
+  0 <= x < 64 * reliefs.size and has_bit(reliefs[x / 64].known(), x % 64)
+}
+
 // The name of a row's cell. Those beyond the row are unknown.
 pub spec fn name_at(reliefs: [Relief], gentle: [u64], x: Int) -> Landform {
   if not (0 <= x / 64 < min(reliefs.size, gentle.size) and x >= 0) { return :unknown }

@@ -41,6 +41,16 @@ fn Walk.new(found: Survey, limits: Limits) -> Walk {
   Walk { row: Row(found), tracer: Tracer(limits) }
 }
 
+fn Walk.move_to(edit self, found: Survey, y: Size) {
+  // A cell that's named unknown never joins a run.
+  claim every x: Int {
+    if @tracer.holds(x) { landform.name_at(@row.reliefs, @row.gentle, x) != :unknown }
+  }
+
+  @row.move_to(found, y)
+  @tracer.add_row(u32(y), @row.surface.steepness)
+}
+
 // What a walk found in one band.
 data Tally { census: Census, traced: patches.Band }
 
@@ -64,8 +74,7 @@ inline fn Walk.go_down<E>(
 
   var counted = Census(found.terrain.width, bands.first(band))
   for y in bands.first(band)..bands.end(band) {
-    @row.move_to(found, y)
-    @tracer.add_row(u32(y), @row.surface.steepness)
+    @move_to(found, y)
     counted.add_row(@row.reliefs, @row.gentle)
     visit(y, @row)
   }

@@ -101,7 +101,7 @@ pub spec fn Tracer.holds(self, x: Int) -> Bool {
 
 // `steepness` is whole groups of cells, and ends with a group that's unknown.
 pub simd fn Tracer.add_row(edit self, y: u32, steepness: [u16]) {
-  require steepness.last() == surface.unknown_steepness
+  proved require steepness.last() == surface.unknown_steepness
 
   // The row's runs, which patches are made of, hold every suitable cell and no other.
   claim every x: Int { @holds(x) == runs.is_suitable(steepness, @limits, x) }

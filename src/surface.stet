@@ -62,7 +62,17 @@ inline fn downhill_bearing(east: F32, north: F32) -> u16 {
 // One row of the three maps, in whole groups of cells, and then one more group that's unknown.
 pub data Row { steepness: List<u16>, facing: List<u16>, shade: List<u8> }
 
+// Whether a cell is unknown on all three maps
+pub spec fn Row.is_blank(self, x: Int) -> Bool {
+  @steepness.get(x) == unknown_steepness
+    and @facing.get(x) == unknown_facing
+    and @shade.get(x) == unknown_shade
+}
+
 pub fn Row.new(groups: Size) -> Row {
+  claim result.steepness.size == (groups + 1) * group
+  claim every x in 0..result.steepness.size { result.is_blank(x) }
+
   cells = (groups + 1) * group
   Row {
     steepness: List.filled(cells, unknown_steepness),
@@ -85,6 +95,11 @@ inline fn Row.measure_lanes(
   sun: Sun,
 ) {
   require above.size == lanes + 2, row.size == lanes + 2, below.size == lanes + 2
+  claim @steepness.size == old @steepness.size
+  claim every k in 0..lanes { has_bit(known, k) or @is_blank(x + k) }
+  claim every other in 0..@steepness.size {
+    if not (x <= other < x + lanes) and (old self).is_blank(other) { @is_blank(other) }
+  }
 
   // How much higher one side of a cell is than the other, counting the middles twice. The answer
   // fits, so wrapping does no harm, except in a lane that holds `grid.missing`, which is dropped.
@@ -144,6 +159,11 @@ inline fn Row.measure_lanes(
   }
 }
 
+proof fn half_of_mask(mask: u64, first: Int, k: Int) {
+  require first is 0 | 32, 0 <= k < lanes
+  claim has_bit(u32.wrap(mask >> first), k) == has_bit(mask, first + k)
+}
+
 // Takes the heights of a row and of the ones above and below it, each with a spare cell at either
 // end. `reliefs` says which cells are known.
 pub simd fn Row.measure(
@@ -156,10 +176,27 @@ pub simd fn Row.measure(
   sun: Sun,
 ) {
   require row.size == group * reliefs.size + 2, above.size == row.size, below.size == row.size
+  claim @steepness.size == old @steepness.size
+
+  // A cell that isn't known is unknown on all three maps, and those after the row stay so.
+  claim every x in 0..group * reliefs.size { landform.is_known_at(reliefs, x) or @is_blank(x) }
+  claim every x in group * reliefs.size..@steepness.size {
+    if (old self).is_blank(x) { @is_blank(x) }
+  }
 
   per_run = F32(1.0 / (8.0 * 1000.0 * cell_size))  // The weights add up to 4, over 2 cells.
   for x in 0..group * reliefs.size by lanes {
+    invariant @steepness.size == old @steepness.size
+    invariant every done in 0..x { landform.is_known_at(reliefs, done) or @is_blank(done) }
+    invariant every later in group * reliefs.size..@steepness.size {
+      if (old self).is_blank(later) { @is_blank(later) }
+    }
+
     known = u32.wrap(reliefs[x / group].known() >> (x % group))
+    prove every k in 0..lanes { has_bit(known, k) == landform.is_known_at(reliefs, x + k) } by {
+      half_of_mask(reliefs[x / group].known(), x % group, k)
+    }
+
     if known == 0 {
       @steepness[x..x + lanes].fill(unknown_steepness)
       @facing[x..x + lanes].fill(unknown_facing)

@@ -32,6 +32,12 @@ pub type Row {
   heights: List<i32>,
   y: Int?,
 }
+  claim @gentle.size == @reliefs.size and @surface.steepness.size == (@reliefs.size + 1) * group
+
+  // A cell that isn't known is unknown on the maps of steepness, facing and shade.
+  claim every x in 0..@surface.steepness.size {
+    landform.is_known_at(@reliefs, x) or @surface.is_blank(x)
+  }
 
 pub fn Row.new(found: Survey) -> Row {
   groups = found.groups()
@@ -46,6 +52,13 @@ pub fn Row.new(found: Survey) -> Row {
 
 // Turns this into row `y`, which is quickest if that's the next one.
 pub simd fn Row.move_to(edit self, found: Survey, y: Size) {
+  // A cell is level enough to be flat exactly when it's under the limit.
+  claim every at, gentle in @gentle {
+    every k in 0..group {
+      has_bit(gentle, k) == (@surface.steepness[group * at + k] < found.flat_below)
+    }
+  }
+
   (terrain, size) = (found.terrain, @heights.size / 3)
   for n in (if @y == y - 1 { y + 1 } else { max(y - 1, 0) })..min(y + 2, terrain.rows) {
     terrain.unpack(0, n, edit @heights.chunk(n % 3, size)[1..][..terrain.width])
