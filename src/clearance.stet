@@ -8,21 +8,16 @@ const lanes = 32
 // Rows are handled in groups of this many cells. Those past the border have to be given as missing.
 pub const group = 64
 
-// The rows are `stride` apart, with zeros all around them. A grid's shorter side is under 50,000
-// cells, so no clearance comes near the end of a u16.
+// A rectangle's missing cells. Each row has a mask for each of its groups.
+pub data Gaps { groups: Size, rows: Size, masks: [u64] }
+
+// A grid's shorter side is under 50,000 cells, so no clearance comes near the end of a u16.
+const longest_short_side = 60_000
+
+// The rows are `stride` apart, with zeros all around them.
 pub type Clearances { width: Size, stride: Size, cells: List<u16> }
 
 pub fn Clearances.new() -> Clearances { Clearances { width: 0, stride: 0, cells: [] } }
-
-// Starts on a rectangle. Give it its rows by `add_row` from the top, and then call `finish`.
-pub fn Clearances.start(edit self, width: Size, rows: Size) {
-  require width % group == 0
-
-  (@width, @stride) = (width, width + lanes)
-  @cells.grow_to((rows + 2) * @stride + lanes, 0)
-  @cells[..@stride + lanes].fill(0)
-  @cells[(rows + 1) * @stride + lanes..][..@stride].fill(0)
-}
 
 inline fn Clearances.row_start(self, y: Int) -> Int { (y + 1) * @stride + lanes }
 
@@ -63,57 +58,82 @@ inline fn lower_before(edit cells: [u16], gap: Int) {
   }
 }
 
-// `gaps_in` returns a bit for each missing cell of the group that starts at a column.
-pub inline fn Clearances.add_row(edit self, y: Int, gaps_in: fn(Int) -> u64) {
-  (width, stride, start) = (@width, @stride, @row_start(y))
-  @cells.edit_split(start - 1, (edit earlier, edit later) => {
-    above = earlier[start - 1 - stride..][..width + 2]
-    edit row = later[1..][..stride]
-    for x in 0..width by lanes {
-      steps = steps_from(above[x..][..lanes + 2])
-      edit out = row[x..][..lanes]
-      for k in 0..lanes { out[k] = steps[k] }
-    }
+// Takes in the gaps of the group that starts at `first`.
+inline fn lower_around(edit padded: [u16], first: Size, gaps: u64) {
+  edit cells = padded[first..][..group]
+  for k in 0..group {
+    cells[k] = if (gaps >> k) & 1 == 1 { 0 } else { cells[k] }
+  }
 
-    for k in 0..lanes { row[width + k] = 0 }
-  })
-
-  edit padded = @cells[start - lanes..][..stride + lanes]
-  for x in 0..width by group {
-    gaps = gaps_in(x)
-    if gaps == 0 { continue }
-    edit cells = padded[lanes + x..][..group]
-    for k in 0..group {
-      cells[k] = if (gaps >> k) & 1 == 1 { 0 } else { cells[k] }
-    }
-
-    var firsts = gaps & ~(gaps <<% 1), lasts = gaps & ~(gaps >> 1)
-    while firsts != 0 {
-      lower_before(edit padded, lanes + x + masks.first_set_bit(firsts))
-      lower_after(edit padded, lanes + x + masks.first_set_bit(lasts))
-      (firsts, lasts) = (masks.clear_first_set_bit(firsts), masks.clear_first_set_bit(lasts))
-    }
+  var firsts = gaps & ~(gaps <<% 1), lasts = gaps & ~(gaps >> 1)
+  while firsts != 0 {
+    lower_before(edit padded, first + masks.first_set_bit(firsts))
+    lower_after(edit padded, first + masks.first_set_bit(lasts))
+    (firsts, lasts) = (masks.clear_first_set_bit(firsts), masks.clear_first_set_bit(lasts))
   }
 }
 
-// Takes in the gaps below each row, and returns the greatest clearance. The rows above `top` are
-// left unfinished.
-pub simd fn Clearances.finish(edit self, top: Int, rows: Size) -> u16 {
-  width = @width
-  var greatest = [u16(0); lanes]
-  for y in reverse top..rows {
-    start = @row_start(y)
-    @cells.edit_split(start + width, (edit earlier, edit later) => {
-      below = later[lanes - 1..][..width + 2]
-      edit row = earlier[start..][..width]
-      for x in 0..width by lanes {
-        steps = steps_from(below[x..][..lanes + 2])
-        edit out = row[x..][..lanes]
-        for k in 0..lanes { out[k] = min(out[k], steps[k]) }
-        for k in 0..lanes { greatest[k] = max(greatest[k], out[k]) }
-      }
-    })
+// Takes in a row's own gaps. It has a vector of zeros at each end.
+inline fn lower_along(edit padded: [u16], gaps: [u64]) {
+  for at, mask in gaps {
+    if mask != 0 { lower_around(edit padded, lanes + group * at, mask) }
+  }
+}
+
+// Fills a row and the zeros after it from the row above, which has a zero at each end.
+inline fn step_down(above: [u16], edit row: [u16]) {
+  width = above.size - 2
+  for x in 0..width by lanes {
+    steps = steps_from(above[x..][..lanes + 2])
+    edit out = row[x..][..lanes]
+    for k in 0..lanes { out[k] = steps[k] }
   }
 
+  for k in 0..lanes { row[width + k] = 0 }
+}
+
+// Takes in the gaps that the row below is near. That has a zero at each end.
+inline fn step_up(below: [u16], edit row: [u16], edit greatest: [u16; lanes]) {
+  for x in 0..row.size by lanes {
+    steps = steps_from(below[x..][..lanes + 2])
+    edit out = row[x..][..lanes]
+    for k in 0..lanes { out[k] = min(out[k], steps[k]) }
+    for k in 0..lanes { greatest[k] = max(greatest[k], out[k]) }
+  }
+}
+
+inline fn Clearances.start(edit self, width: Size, rows: Size) {
+  (@width, @stride) = (width, width + lanes)
+  @cells.grow_to((rows + 2) * @stride + lanes, 0)
+  @cells[..@stride + lanes].fill(0)
+  @cells[(rows + 1) * @stride + lanes..][..@stride].fill(0)
+}
+
+// Measures a row from its own gaps and those above it.
+inline fn Clearances.add_row(edit self, gaps: Gaps, y: Size) {
+  (width, stride, start) = (@width, @stride, @row_start(y))
+  @cells.edit_split(start, (edit earlier, edit later) => {
+    step_down(earlier[start - 1 - stride..][..width + 2], edit later[..stride])
+  })
+
+  lower_along(edit @cells[start - lanes..][..stride + lanes], gaps.masks.chunk(y, gaps.groups))
+}
+
+inline fn Clearances.finish_row(edit self, y: Size, edit greatest: [u16; lanes]) {
+  (width, start) = (@width, @row_start(y))
+  @cells.edit_split(start + width, (edit earlier, edit later) => {
+    step_up(later[lanes - 1..][..width + 2], edit earlier[start..], edit greatest)
+  })
+}
+
+// Measures the rows from `top` on, and returns their greatest clearance.
+pub simd fn Clearances.measure(edit self, gaps: Gaps, top: Size) -> u16 {
+  require min(group * gaps.groups, gaps.rows) <= longest_short_side
+
+  @start(group * gaps.groups, gaps.rows)
+  for y in 0..gaps.rows { @add_row(gaps, y) }
+
+  var greatest = [u16(0); lanes]
+  for y in reverse top..gaps.rows { @finish_row(y, edit greatest) }
   greatest.max() else 0
 }

@@ -4,12 +4,13 @@ fn measure(width: Size, rows: Size, is_missing: fn(Int, Int) -> Bool) -> Clearan
   var found = Clearances()
   found.start(3 * group, 40)
   found.cells.fill(77)  // What an earlier rectangle left mustn't matter.
-  found.start(width.round_up(group), rows)
-  for y in 0..rows {
-    found.add_row(y, x => masks.bitmask_x64(k => x + k >= width or is_missing(x + k, y)))
-  }
+  groups = width.ceil_div(group)
+  marks = List.filled_by(rows * groups, at => {
+    (x, y) = (at % groups * group, at / groups)
+    masks.bitmask_x64(k => x + k >= width or is_missing(x + k, y))
+  })
 
-  _ = found.finish(0, rows)
+  _ = found.measure(Gaps { groups, rows, masks: marks }, 0)
   found
 }
 

@@ -1,7 +1,7 @@
 // Finds the ridges, valleys and unknown cells of a whole grid. It works in tiles, so that the sums
 // which a tile's squares read stay in a core's cache.
 import masks
-import ./clearance { Clearances, group }
+import ./clearance { Clearances, Gaps, group }
 import ./grid { Grid, Side }
 import ./landform { Relief }
 import ./sparse { MaskRows }
@@ -29,7 +29,7 @@ fn Frame.new(tile: Area, reach: Area) -> Frame {
   }
 }
 
-type Window { heights: List<i32>, clearances: Clearances }
+type Window { heights: List<i32>, gaps: List<u64>, clearances: Clearances }
 
 // Unpacks the ground, and returns the squares fitted to it.
 simd fn Window.load(
@@ -39,9 +39,9 @@ simd fn Window.load(
   frame: Frame,
   squares: Squares,
 ) -> Squares {
-  inside = reach.east - reach.west
+  (inside, groups) = (reach.east - reach.west, frame.width / group)
   @heights.grow_to(frame.rows * frame.width, 0)
-  @clearances.start(frame.width, frame.rows)
+  @gaps.grow_to(frame.rows * groups, 0)
 
   // `missing` is the least i32, so taking 1 from every cell keeps it out of the lowest.
   var highest = [grid.missing; 16], lowest = [i32.max_value(); 16]
@@ -53,18 +53,18 @@ simd fn Window.load(
     edit row = @heights.chunk(y, frame.width)
     terrain.unpack(reach.west, reach.north + y, edit row[..inside])
     row[inside..].fill(grid.missing)
-    @clearances.add_row(y, x => {
-      cells = row[x..][..group]
+    for at, edit gaps in @gaps.chunk(y, groups) {
+      cells = row.chunk(at, group)
       for first in 0..group by 16 {
         for k in 0..16 { highest[k] = max(highest[k], cells[first + k]) }
         for k in 0..16 { lowest[k] = min(lowest[k], cells[first + k] -% 1) }
       }
 
-      masks.bitmask_x64(k => cells[k] == grid.missing)
-    })
+      gaps = masks.bitmask_x64(k => cells[k] == grid.missing)
+    }
   }
 
-  room = @clearances.finish(frame.top, frame.rows)
+  room = @clearances.measure(Gaps { groups, rows: frame.rows, masks: @gaps }, frame.top)
   spread = if room == 0 { 1 } else { (highest.max() else 0) - (lowest.min() else 0) }
   squares.within(room.saturating_sub(1), spread)
 }
@@ -123,7 +123,7 @@ type Bench { window: Window, narrow: Sums<i32>, wide: Sums<Int>, found: List<Rel
 
 fn Bench.new() -> Bench {
   Bench {
-    window: Window { heights: [], clearances: Clearances() },
+    window: Window { heights: [], gaps: [], clearances: Clearances() },
     narrow: Sums(),
     wide: Sums(),
     found: [],

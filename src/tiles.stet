@@ -1,7 +1,7 @@
 // Cuts a grid into tiles, and finds how much ground around each its squares can reach. Gaps keep
 // squares small, so that's often far less than the radius that was asked for.
 import masks
-import ./clearance { Clearances, group }
+import ./clearance { Clearances, Gaps, group }
 import ./grid { Grid, Side }
 
 // From `west` up to `east`, and from `north` up to `south`.
@@ -25,16 +25,13 @@ simd fn CoarseMap.new(terrain: Grid) -> CoarseMap {
     }
   })
 
-  var plots = Clearances()
-  plots.start(stride, rows)
-  for y in 0..rows {
-    plots.add_row(y, x => {
-      cells = has_gap[y * stride + x..][..group]
-      masks.bitmask_x64(k => cells[k])
-    })
-  }
+  marks = List.filled_by(has_gap.size / group, at => {
+    cells = has_gap.chunk(at, group)
+    masks.bitmask_x64(k => cells[k])
+  })
 
-  _ = plots.finish(0, rows)
+  var plots = Clearances()
+  _ = plots.measure(Gaps { groups: stride / group, rows, masks: marks }, 0)
   CoarseMap { columns, rows, plots }
 }
 
