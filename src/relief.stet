@@ -3,6 +3,7 @@
 import masks
 import ./clearance { Clearances, Gaps, group }
 import ./grid { Grid, Side }
+import ./ground { Ground }
 import ./landform { Relief }
 import ./sparse { MaskRows }
 import ./sums { Sums, Total }
@@ -79,11 +80,16 @@ simd fn Window.judge<T: Total>(
   stride: Size,
   edit out: [Relief],
 ) {
-  totals.start(frame.width, frame.rows)
+  ground = Ground { width: frame.width, rows: frame.rows, heights: @heights }
+  totals.start(ground)
   var summed = 0, scratch = List<surroundings.Large<T>>()
   for y in frame.top..frame.top + frame.tile_rows {
+    invariant totals.covers(ground, summed)
+
     while summed < min(y + squares.large + 1, frame.rows) {
-      totals.add_row(summed, @heights.chunk(summed, frame.width))
+      invariant totals.covers(ground, summed)
+
+      totals.add_row(ground, summed)
       summed += 1
     }
 

@@ -1,0 +1,140 @@
+part of sums
+
+spec fn Sums.entry(self, at: Int) -> Int {
+  if 0 <= at < @entries.size { @entries[at].value() } else { 0 }
+}
+
+spec fn Sums.fits(self, ground: Ground) -> Bool {
+  @rows == ground.rows
+    and @stride == lanes + ground.width
+    and ground.width % lanes == 0
+    and (@rows + 2) * @stride < 1 << 32
+    and @entries.size >= (@rows + 1) * @stride + lanes
+}
+
+// Whether it has the sums of the rectangles that end before the row `south`
+spec fn Sums.has_row(self, ground: Ground, south: Int) -> Bool {
+  every east in 0..ground.width + 1 {
+    (@entry(south * @stride + lanes - 1 + east) - ground.sum(0, east, 0, south)) % T.modulus() == 0
+  }
+}
+
+proof fn adds<T: Total>(a: T, exact_a: Int, b: T, exact_b: Int) {
+  require stands_for(a, exact_a), stands_for(b, exact_b)
+  claim stands_for(a.plus(b), exact_a + exact_b)
+}
+
+// Where a vector of heights starts
+spec data Place { ground: Ground, x: Int, y: Int }
+
+// Each lane has the sum of up to `count` heights of the vector, which end at its own.
+spec fn are_sums<T: Total>(sums: [T; lanes], place: Place, count: Int) -> Bool {
+  every k in 0..lanes {
+    stands_for(
+      sums[k],
+      place.ground.row_sum(place.y, place.x + max(k + 1 - count, 0), place.x + k + 1),
+    )
+  }
+}
+
+proof fn single_cells<T: Total>(cells: [T; lanes], place: Place) {
+  require every k in 0..lanes {
+    identical(cells[k], T.from(place.ground.height(place.x + k, place.y)))
+  }
+
+  claim are_sums(cells, place, 1)
+}
+
+proof fn doubles<T: Total>(row: [T; lanes], sums: [T; lanes], place: Place, count: Int) {
+  require count >= 1, are_sums(row, place, count)
+  require every k in 0..lanes {
+    identical(sums[k], row[k].plus(if k >= count { row[k - count] } else { T.from(0) }))
+  }
+
+  claim are_sums(sums, place, 2 * count)
+
+  prove every k in 0..lanes {
+    stands_for(
+      sums[k],
+      place.ground.row_sum(place.y, place.x + max(k + 1 - 2 * count, 0), place.x + k + 1),
+    )
+  } by {
+    spec west = place.x + max(k + 1 - 2 * count, 0)
+    spec middle = place.x + max(k + 1 - count, 0)
+    spec east = place.x + k + 1
+    spec earlier = if k >= count { row[k - count] } else { T.from(0) }
+    row_sum_splits(place.ground, place.y, west, middle, east)
+    adds(
+      row[k],
+      place.ground.row_sum(place.y, middle, east),
+      earlier,
+      place.ground.row_sum(place.y, west, middle),
+    )
+  }
+}
+
+proof fn next_entry<T: Total>(above: T, before: T, along: [T; lanes], place: Place, k: Int) {
+  spec ground = place.ground
+  spec x = place.x
+  spec y = place.y
+
+  require 0 <= k < lanes, x >= 0, y >= 0, are_sums(along, place, lanes)
+  require stands_for(above, ground.sum(0, x + k + 1, 0, y)),
+    stands_for(before, ground.row_sum(y, 0, x))
+
+  claim stands_for(above.plus(before).plus(along[k]), ground.sum(0, x + k + 1, 0, y + 1))
+  claim stands_for(before.plus(along[lanes - 1]), ground.row_sum(y, 0, x + lanes))
+
+  spec north = ground.sum(0, x + k + 1, 0, y)
+  spec west = ground.row_sum(y, 0, x)
+  row_sum_splits(ground, y, 0, x, x + k + 1)
+  row_sum_splits(ground, y, 0, x, x + lanes)
+  adds(above, north, before, west)
+  adds(above.plus(before), north + west, along[k], ground.row_sum(y, x, x + k + 1))
+  adds(before, west, along[lanes - 1], ground.row_sum(y, x, x + lanes))
+}
+
+proof fn one_more_row<T: Total>(was: Sums<T>, now: Sums<T>, ground: Ground, y: Int) {
+  spec first = (y + 1) * now.stride
+
+  require was.covers(ground, y), y < ground.rows, now.fits(ground)
+  require every at in 0..first { now.entry(at) == was.entry(at) }
+  require now.entry(first + lanes - 1) == 0
+  require every x in 0..ground.width {
+    (now.entry(first + lanes + x) - ground.sum(0, x + 1, 0, y + 1)) % T.modulus() == 0
+  }
+
+  claim now.covers(ground, y + 1)
+
+  no_columns(ground, y + 1)
+  prove now.has_row(ground, y + 1)
+  prove every south in 0..y + 1 { now.has_row(ground, south) } by {
+    mul_monotonic(south, y, now.stride)
+    prove was.has_row(ground, south)
+  }
+}
+
+proof fn square_from_corners<T: Total>(
+  totals: Sums<T>,
+  ground: Ground,
+  west: Int,
+  north: Int,
+  side: Int,
+) {
+  spec east = west + side
+  spec south = north + side
+
+  require 0 <= west <= east <= ground.width, 0 <= north
+  require totals.has_row(ground, north), totals.has_row(ground, south)
+
+  spec corner = north * totals.stride + lanes - 1 + west
+  claim (totals.between(corner, side) - ground.sum(west, east, north, south)) % T.modulus() == 0
+
+  spec below = south * totals.stride + lanes - 1 + west
+  four_corners(ground, west, east, north, south)
+  prove (totals.entry(below + side) - ground.sum(0, east, 0, south)) % T.modulus() == 0
+  prove (totals.entry(below) - ground.sum(0, west, 0, south)) % T.modulus() == 0
+  prove (totals.entry(corner + side) - ground.sum(0, east, 0, north)) % T.modulus() == 0
+  prove (totals.entry(corner) - ground.sum(0, west, 0, north)) % T.modulus() == 0
+  cases T.modulus() == 1 << 32
+}
