@@ -43,7 +43,11 @@ inline fn Clearances.row_start(self, y: Int) -> Int { (y + 1) * @stride + lanes 
 
 pub spec fn Clearances.at(self, x: Int, y: Int) -> Int { Int(@cells.get(@first(y) + x) else 0) }
 
-pub inline fn Clearances.row(self, y: Int) -> [u16] { @cells[@row_start(y)..][..@width] }
+pub inline fn Clearances.row(self, y: Int) -> [u16] {
+  claim result.size == @width and every x, clearance in result { clearance == @at(x, y) }
+
+  @cells[@row_start(y)..][..@width]
+}
 
 // No cell is more than one step farther than a cell that touches it. `next` is a neighboring row,
 // from one cell before the lanes.

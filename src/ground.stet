@@ -31,3 +31,36 @@ pub spec fn Ground.sum(self, west: Int, east: Int, north: Int, south: Int) -> In
 pub spec fn Ground.square_sum(self, x: Int, y: Int, radius: Int) -> Int {
   @sum(x - radius, x + radius + 1, y - radius, y + radius + 1)
 }
+
+// Whether no cell of the square is missing or beyond the border
+pub spec fn Ground.is_complete(self, x: Int, y: Int, radius: Int) -> Bool {
+  opaque
+  every row in y - radius..y + radius + 1 {
+    every column in x - radius..x + radius + 1 { @height(column, row) != missing }
+  }
+}
+
+// A square shrinks until it's complete.
+pub spec fn Ground.shrunk(self, x: Int, y: Int, radius: Int) -> Int {
+  claim min(radius, 0) <= result <= radius
+  claim result <= 0 or @is_complete(x, y, result)
+  decreases radius
+
+  if radius <= 0 or @is_complete(x, y, radius) { radius } else { @shrunk(x, y, radius - 1) }
+}
+
+// Whether the complete squares around a cell are just those with a radius under `clearance`
+pub spec fn Ground.has_clearance(self, x: Int, y: Int, clearance: Int) -> Bool {
+  every radius in 0..1 << 16 { @is_complete(x, y, radius) == (radius < clearance) }
+}
+
+// Whether no two known heights differ by as much as `spread`
+pub spec fn Ground.is_within(self, spread: Int) -> Bool {
+  opaque
+  every a in 0..@width * @rows {
+    every b in 0..@width * @rows {
+      (one, other) = (@heights.get(a) else missing, @heights.get(b) else missing)
+      one == missing or other == missing or Int(one) - Int(other) < spread
+    }
+  }
+}

@@ -51,25 +51,28 @@ const lanes = 16
 // The entry for a cell is the sum of the heights from the rectangle's north-west corner to that
 // cell. There are zeros above the first row and before each row. Missing cells are added like any
 // other. No square that's asked for holds one, so they cancel.
-pub type Sums<T: Total> { pub readonly rows: Size, stride: u32, entries: List<T> }
+pub type Sums<T: Total> {
+  pub readonly rows: Size,
+  pub readonly summed: Size,
+  stride: u32,
+  entries: List<T>,
+}
 
-pub fn Sums.new() -> Sums<T> { Sums { rows: 0, stride: 0, entries: [] } }
+pub fn Sums.new() -> Sums<T> { Sums { rows: 0, summed: 0, stride: 0, entries: [] } }
 
 // Whether it has the sums of the ground's first `summed` rows
-pub spec fn Sums.covers(self, ground: Ground, summed: Int) -> Bool {
+pub spec fn Sums.covers(self, ground: Ground) -> Bool {
   opaque
-  @fits(ground)
-    and 0 <= summed <= @rows
-    and every south in 0..summed + 1 { @has_row(ground, south) }
+  @fits(ground) and @summed <= @rows and every south in 0..@summed + 1 { @has_row(ground, south) }
 }
 
 // Starts on a rectangle. Give it its rows by `add_row`, from the top.
 pub fn Sums.start(edit self, ground: Ground) {
   require ground.width % lanes == 0, (ground.rows + 2) * (ground.width + lanes) < 1 << 32
-  claim @covers(ground, 0)
+  claim @covers(ground) and @summed == 0
 
   (width, rows) = (ground.width, ground.rows)
-  (@rows, @stride) = (rows, u32(lanes + width))
+  (@rows, @summed, @stride) = (rows, 0, u32(lanes + width))
   @entries.grow_to((rows + 1) * @stride + lanes, T.from(0))
   @entries[..@stride].fill(T.from(0))
 }
@@ -136,18 +139,19 @@ inline fn sum_row<T: Total>(ground: Ground, y: Size, above: [T], edit row: [T]) 
   }
 }
 
-pub inline fn Sums.add_row(edit self, ground: Ground, y: Size) {
-  require y < ground.rows
-  proved require @covers(ground, y)
-  claim @covers(ground, y + 1)
+pub inline fn Sums.add_row(edit self, ground: Ground) {
+  require @summed < ground.rows
+  proved require @covers(ground)
+  claim @covers(ground) and @summed == old @summed + 1
 
-  stride = Int(@stride)
+  (y, stride) = (@summed, Int(@stride))
   prove @fits(ground) and @has_row(ground, y)
   @entries[y * stride..].edit_split(stride, (edit earlier, edit later) => {
     later[..lanes].fill(T.from(0))
     sum_row(ground, y, earlier[lanes..][..ground.width], edit later[lanes..][..ground.width])
   })
 
+  @summed += 1
   proof one_more_row(old self, self, ground, y)
 }
 
@@ -164,6 +168,28 @@ pub spec fn Sums.corner_of(self, x: Int, y: Int, radius: Int) -> Int {
   (y - radius) * @stride + lanes - 1 + x - radius
 }
 
+// Nothing wraps in the corner of a square that's `k` cells along from the place `first`, if its top
+// row is in the ground and it doesn't pass the west border by more than the row before is long.
+pub proof fn corner_does_not_wrap<T: Total>(
+  totals: Sums<T>,
+  ground: Ground,
+  x: Int,
+  y: Int,
+  radius: u16,
+  center: u32,
+) {
+  require totals.covers(ground), 0 <= x < ground.width, 0 <= y < ground.rows
+  require center == totals.corner_of(x + 1, y + 1, 0)
+  require radius <= y, radius <= x or (radius < y and radius < ground.width)
+  claim totals.corner(center, radius) == totals.corner_of(x, y, radius)
+  claim totals.corner_of(x, y, radius) >= lanes - 1
+}
+
+pub proof fn place_does_not_wrap<T: Total>(totals: Sums<T>, ground: Ground, x: Int, y: Int) {
+  require totals.covers(ground), 0 <= x < ground.width, 0 <= y < ground.rows
+  claim 0 <= totals.corner_of(x + 1, y + 1, 0) < 1 << 32 and totals.rows == ground.rows
+}
+
 // The sum that the four entries around a square give
 pub spec fn Sums.between(self, corner: Int, side: Int) -> Int {
   south = corner + side * @stride
@@ -174,14 +200,13 @@ pub spec fn Sums.between(self, corner: Int, side: Int) -> Int {
 pub proof fn gives_the_square<T: Total>(
   totals: Sums<T>,
   ground: Ground,
-  summed: Int,
   x: Int,
   y: Int,
   radius: Int,
   sum: T,
 ) {
-  require totals.covers(ground, summed)
-  require 0 <= radius <= x, x + radius < ground.width, radius <= y, y + radius < summed
+  require totals.covers(ground)
+  require 0 <= radius <= x, x + radius < ground.width, radius <= y, y + radius < totals.summed
   require stands_for(sum, totals.between(totals.corner_of(x, y, radius), 2 * radius + 1))
   claim stands_for(sum, ground.square_sum(x, y, radius))
 

@@ -25,3 +25,100 @@ pub proof fn four_corners(ground: Ground, west: Int, east: Int, north: Int, sout
 }
 
 pub proof fn no_columns(ground: Ground, south: Int) { claim ground.sum(0, 0, 0, south) == 0 }
+
+pub proof fn shrinks_to_fit(ground: Ground, x: Int, y: Int, clearance: Int, radius: Int) {
+  require ground.has_clearance(x, y, clearance), 0 <= radius < 1 << 16
+  claim ground.shrunk(x, y, radius) == min(radius, max(clearance - 1, 0))
+  decreases radius
+
+  if radius > 0 { shrinks_to_fit(ground, x, y, clearance, radius - 1) }
+}
+
+pub proof fn is_inside(ground: Ground, x: Int, y: Int, radius: Int) {
+  require radius >= 0, ground.is_complete(x, y, radius)
+  claim radius <= x and x + radius < ground.width and radius <= y and y + radius < ground.rows
+
+  prove ground.height(x - radius, y - radius) != missing
+  prove ground.height(x + radius, y + radius) != missing
+}
+
+proof fn two_cells(ground: Ground, spread: Int, x: Int, y: Int, column: Int, row: Int) {
+  require ground.is_within(spread),
+    ground.height(x, y) != missing,
+    ground.height(column, row) != missing
+  claim -spread < Int(ground.height(x, y)) - Int(ground.height(column, row)) < spread
+
+  prove 0 <= y * ground.width + x < ground.width * ground.rows
+  prove 0 <= row * ground.width + column < ground.width * ground.rows
+}
+
+proof fn row_sum_is_between(ground: Ground, y: Int, west: Int, east: Int, low: Int, high: Int) {
+  require west <= east, every x in west..east { low <= ground.height(x, y) <= high }
+  claim low * (east - west) <= ground.row_sum(y, west, east) <= high * (east - west)
+  decreases east - west
+
+  if west < east { row_sum_is_between(ground, y, west, east - 1, low, high) }
+}
+
+proof fn sum_is_between(
+  ground: Ground,
+  west: Int,
+  east: Int,
+  north: Int,
+  south: Int,
+  low: Int,
+  high: Int,
+) {
+  require west <= east, north <= south
+  require every y in north..south {
+    every x in west..east { low <= ground.height(x, y) <= high }
+  }
+
+  spec cells = (east - west) * (south - north)
+  claim low * cells <= ground.sum(west, east, north, south) <= high * cells
+
+  decreases south - north
+
+  if north < south {
+    sum_is_between(ground, west, east, north, south - 1, low, high)
+    row_sum_is_between(ground, south - 1, west, east, low, high)
+  }
+}
+
+// A cell is nearer than `spread` to the average of a complete square around it.
+pub proof fn is_near_average(ground: Ground, spread: Int, x: Int, y: Int, radius: Int) {
+  require ground.is_within(spread), radius >= 0, ground.is_complete(x, y, radius)
+
+  spec cells = (2 * radius + 1) * (2 * radius + 1)
+  spec excess = Int(ground.height(x, y)) * cells - ground.square_sum(x, y, radius)
+  claim -spread * cells < excess < spread * cells
+
+  spec own = Int(ground.height(x, y))
+  prove own != missing
+  prove every row in y - radius..y + radius + 1 {
+    every column in x - radius..x + radius + 1 {
+      own - spread + 1 <= ground.height(column, row) <= own + spread - 1
+    }
+  } by {
+    two_cells(ground, spread, x, y, column, row)
+  }
+
+  sum_is_between(
+    ground,
+    x - radius,
+    x + radius + 1,
+    y - radius,
+    y + radius + 1,
+    own - spread + 1,
+    own + spread - 1,
+  )
+}
+
+pub proof fn shrinks_further(ground: Ground, x: Int, y: Int, small: Int, large: Int) {
+  require 0 <= small <= large
+  claim ground.shrunk(x, y, small) == min(small, ground.shrunk(x, y, large))
+  claim if ground.shrunk(x, y, large) > small { ground.is_complete(x, y, small) }
+  decreases large
+
+  if small < large { shrinks_further(ground, x, y, small, large - 1) }
+}

@@ -97,14 +97,18 @@ proof fn next_entry<T: Total>(above: T, before: T, along: [T; lanes], place: Pla
 proof fn one_more_row<T: Total>(was: Sums<T>, now: Sums<T>, ground: Ground, y: Int) {
   spec first = (y + 1) * now.stride
 
-  require was.covers(ground, y), y < ground.rows, now.fits(ground)
+  require was.covers(ground),
+    was.summed == y,
+    now.summed == y + 1,
+    y < ground.rows,
+    now.fits(ground)
   require every at in 0..first { now.entry(at) == was.entry(at) }
   require now.entry(first + lanes - 1) == 0
   require every x in 0..ground.width {
     (now.entry(first + lanes + x) - ground.sum(0, x + 1, 0, y + 1)) % T.modulus() == 0
   }
 
-  claim now.covers(ground, y + 1)
+  claim now.covers(ground)
 
   no_columns(ground, y + 1)
   prove now.has_row(ground, y + 1)

@@ -1,0 +1,151 @@
+part of relief
+
+// Whether the lane for column `x` takes in this cell
+spec fn Range.holds(self, cell: i32, x: Int) -> Bool {
+  x >= 0 and (cell == grid.missing or @lowest[x % 16] < cell <= @highest[x % 16])
+}
+
+spec fn Range.includes(self, other: Range) -> Bool {
+  every k in 0..16 {
+    @highest[k] >= other.highest[k] and @lowest[k] <= other.lowest[k]
+  }
+}
+
+// Whether a row's gaps are marked, and its heights are in the range
+spec fn Window.has_row(self, frame: Frame, y: Int, range: Range) -> Bool {
+  opaque
+  every x in 0..frame.width {
+    cell = @heights.get(y * frame.width + x) else grid.missing
+    marks = @gaps.get(y * (frame.width / group) + x / group) else 0
+    has_bit(marks, x % group) == (cell == grid.missing) and range.holds(cell, x)
+  }
+}
+
+proof fn keeps_row(
+  was: Window,
+  now: Window,
+  frame: Frame,
+  done: Int,
+  y: Int,
+  earlier: Range,
+  range: Range,
+) {
+  spec groups = frame.width / group
+
+  require 0 <= done < y,
+    frame.width % group == 0,
+    was.has_row(frame, done, earlier),
+    range.includes(earlier)
+  require every at in 0..y * frame.width { now.heights.get(at) == was.heights.get(at) }
+  require every at in 0..y * groups { now.gaps.get(at) == was.gaps.get(at) }
+
+  claim now.has_row(frame, done, range)
+
+  mul_monotonic(done + 1, y, frame.width)
+  mul_monotonic(done + 1, y, groups)
+}
+
+spec fn are_gaps_of(gaps: Gaps, ground: Ground) -> Bool {
+  opaque
+  group * gaps.groups == ground.width and gaps.rows == ground.rows and every y in 0..ground.rows {
+    every x in 0..ground.width { gaps.has(x, y) == (ground.height(x, y) == grid.missing) }
+  }
+}
+
+proof fn is_unpacked(
+  window: Window,
+  frame: Frame,
+  range: Range,
+  gaps: Gaps,
+  highest: i32,
+  lowest: i32,
+) {
+  require frame.width % group == 0, every y in 0..frame.rows { window.has_row(frame, y, range) }
+  require gaps == Gaps { groups: frame.width / group, rows: frame.rows, masks: window.gaps }
+  require every k in 0..16 { lowest <= range.lowest[k] and range.highest[k] <= highest }
+  claim are_gaps_of(gaps, window.ground(frame))
+  claim window.ground(frame).is_within(Int(highest) - Int(lowest))
+
+  prove every at in 0..frame.width * frame.rows {
+    cell = window.heights.get(at) else grid.missing
+    cell == grid.missing or lowest < cell <= highest
+  } by {
+    spec (x, y) = (at % frame.width, at / frame.width)
+    prove 0 <= y < frame.rows and at == y * frame.width + x
+    prove window.has_row(frame, y, range)
+    prove range.holds(window.heights.get(y * frame.width + x) else grid.missing, x)
+  }
+}
+
+// A square is complete if no gap is within its radius.
+proof fn is_clearance(gaps: Gaps, ground: Ground, x: Int, y: Int, clearance: Int) {
+  require are_gaps_of(gaps, ground), gaps.is_at(x, y, clearance)
+  claim ground.has_clearance(x, y, clearance)
+
+  prove every radius in 0..1 << 16 {
+    ground.is_complete(x, y, radius) != gaps.is_near(x, y, radius)
+  } by {
+    prove every row in y - radius..y + radius + 1 {
+      every column in x - radius..x + radius + 1 {
+        gaps.has(column, row) == (ground.height(column, row) == grid.missing)
+      }
+    }
+  }
+}
+
+spec fn are_alike(one: Squares, other: Squares, ground: Ground, x: Int, y: Int) -> Bool {
+  opaque
+  every is_gentle: Bool {
+    one.name(ground, x, y, is_gentle) == other.name(ground, x, y, is_gentle)
+  }
+}
+
+proof fn one_more_row(
+  frame: Frame,
+  squares: Squares,
+  ground: Ground,
+  y: Int,
+  stride: Int,
+  was: [Relief],
+  out: [Relief],
+) {
+  require 0 <= y, frame.groups <= stride, frame.is_named(squares, ground, y, stride, was)
+  require every at in 0..y * stride { out.get(at) == was.get(at) }
+  require every at in 0..frame.groups {
+    out.get(y * stride + at) is some(relief)
+      and squares.are_named(ground, frame.left + group * at, frame.top + y, relief)
+  }
+
+  claim frame.is_named(squares, ground, y + 1, stride, out)
+
+  prove every done in 0..y { 0 <= done * stride and done * stride + stride <= y * stride } by {
+    mul_monotonic(done + 1, y, stride)
+  }
+}
+
+proof fn named_alike(
+  frame: Frame,
+  fitted: Squares,
+  squares: Squares,
+  ground: Ground,
+  stride: Int,
+  out: [Relief],
+) {
+  require frame.is_named(fitted, ground, frame.tile_rows, stride, out)
+  require every y in frame.top..frame.rows {
+    every x in 0..frame.width { are_alike(fitted, squares, ground, x, y) }
+  }
+
+  claim frame.is_named(squares, ground, frame.tile_rows, stride, out)
+
+  prove every y in 0..frame.tile_rows {
+    every at in 0..frame.groups {
+      out.get(y * stride + at) is some(relief)
+        and squares.are_named(ground, frame.left + group * at, frame.top + y, relief)
+    }
+  } by {
+    prove every k in 0..group {
+      are_alike(fitted, squares, ground, frame.left + group * at + k, frame.top + y)
+    }
+  }
+}
