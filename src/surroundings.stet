@@ -2,7 +2,9 @@
 import masks
 import ./clearance { group }
 import ./grid { CellSize }
-import ./ground { Ground, is_inside, is_near_average, shrinks_further, shrinks_to_fit }
+import ./ground {
+  Ground, Plane, is_average, is_inside, is_near_average, shrinks_further, shrinks_to_fit,
+}
 import ./height
 import ./landform { Landform, Relief, Standing, Verdict }
 import ./sums { Sums, Total, stands_for }
@@ -29,6 +31,10 @@ pub data Squares { small: u16, large: u16, rise: F64, spread: i32 }
   where small <= large <= max_radius, spread >= 1
 
 pub fn Squares.new(rules: Rules, shorter_side: grid.Side, cell_size: CellSize) -> Squares {
+  // A radius is as it was asked for, unless its square is wider than the grid.
+  claim result.small == min(rules.small, (shorter_side - 1) / 2)
+  claim result.large == min(rules.large, (shorter_side - 1) / 2)
+
   large = min(rules.large, (shorter_side - 1) / 2)
   Squares {
     small: u16(min(rules.small, large)),
@@ -89,6 +95,35 @@ pub spec fn Squares.name(self, ground: Ground, x: Int, y: Int, is_gentle: Bool) 
     @verdict(ground, x, y, @large),
     is_gentle,
   )
+}
+
+// A cell is unknown exactly when it's under two steps from missing data. A grid that's too thin
+// for a radius of 1 has only unknown cells.
+pub proof fn is_unknown_by_gaps(squares: Squares, ground: Ground, x: Int, y: Int, is_gentle: Bool) {
+  spec is_by_a_gap = any row in y - 1..y + 2 {
+    any column in x - 1..x + 2 { ground.height(column, row) == grid.missing }
+  }
+
+  claim (squares.name(ground, x, y, is_gentle) == :unknown) == (is_by_a_gap or squares.large == 0)
+
+  if squares.large > 0 { shrinks_further(ground, x, y, 1, squares.large) }
+  prove ground.is_complete(x, y, 1) != is_by_a_gap
+}
+
+// An even hillside has no ridge or valley, whatever its gaps, and though its heights were rounded.
+pub proof fn hillside_is_even(
+  squares: Squares,
+  ground: Ground,
+  plane: Plane,
+  x: Int,
+  y: Int,
+  is_gentle: Bool,
+) {
+  require ground.follows(plane)
+  claim squares.name(ground, x, y, is_gentle) is not :ridge | :valley
+
+  is_within_margin(squares, ground, plane, x, y, squares.small)
+  is_within_margin(squares, ground, plane, x, y, squares.large)
 }
 
 // Whether `relief` has the right names for the group of cells from (`x`, `y`) on

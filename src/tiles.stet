@@ -74,6 +74,9 @@ const band_multiple = 4
 // A tile is at least `min_side` each way, and large enough that the ground around it isn't most of
 // the work. A radius that's within a plot or two isn't worth a coarse map.
 pub fn Tiling.new(terrain: Grid, asked: Size, min_side: Side) -> Tiling {
+  claim result.whole == Area { west: 0, east: terrain.width, north: 0, south: terrain.rows }
+  claim min(asked, 1) <= result.radius <= asked
+
   whole = Area { west: 0, east: terrain.width, north: 0, south: terrain.rows }
   coarse = if asked > 2 * plot { CoarseMap(terrain) } else { none }
   radius = if coarse is some(map) { min(map.largest_radius(whole), asked) } else { asked }
@@ -92,6 +95,14 @@ fn Tiling.largest_radius(self, area: Area) -> Size {
 // Returns an area that holds every square of a tile. A cell's square is at most one larger than its
 // neighbor's, so on each side it's a cell at the edge whose square reaches furthest.
 pub fn Tiling.reach(self, tile: Area) -> Area {
+  // It takes in the cells beside the tile, so its own edge makes none of the tile's unknown.
+  claim if @radius > 0 {
+    result.west <= max(tile.west - 1, 0)
+      and result.east >= min(tile.east + 1, @whole.east)
+      and result.north <= max(tile.north - 1, 0)
+      and result.south >= min(tile.south + 1, @whole.south)
+  }
+
   Area {
     west: max(tile.west - @largest_radius(Area { ..tile, east: tile.west + 1 }), 0),
     east: min(tile.east + @largest_radius(Area { ..tile, west: tile.east - 1 }), @whole.east),

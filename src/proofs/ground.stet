@@ -122,3 +122,86 @@ pub proof fn shrinks_further(ground: Ground, x: Int, y: Int, small: Int, large: 
 
   if small < large { shrinks_further(ground, x, y, small, large - 1) }
 }
+
+// How much a row of a square lost by rounding
+spec fn row_loss(ground: Ground, plane: Plane, x: Int, y: Int, radius: Int) -> Int {
+  (2 * radius + 1) * plane.height(x, y)
+    - plane.per_millimeter * ground.row_sum(y, x - radius, x + radius + 1)
+}
+
+proof fn row_on_plane(ground: Ground, plane: Plane, x: Int, y: Int, radius: Int) {
+  require ground.follows(plane), radius >= 0
+  require every column in x - radius..x + radius + 1 { ground.height(column, y) != missing }
+  claim 0 <= row_loss(ground, plane, x, y, radius) <= (2 * radius + 1) * (plane.per_millimeter - 1)
+  decreases radius
+
+  spec (west, east) = (x - radius, x + radius)
+  prove 0
+    <= plane.height(west, y) - plane.per_millimeter * Int(ground.height(west, y))
+    < plane.per_millimeter
+  prove 0
+    <= plane.height(east, y) - plane.per_millimeter * Int(ground.height(east, y))
+    < plane.per_millimeter
+  prove ground.row_sum(y, west, west + 1) == ground.height(west, y)
+  if radius > 0 {
+    row_on_plane(ground, plane, x, y, radius - 1)
+    row_sum_splits(ground, y, west, west + 1, east)
+    prove ground.row_sum(y, west, east + 1)
+      == ground.row_sum(y, west + 1, east) + ground.height(west, y) + ground.height(east, y)
+    prove plane.height(west, y) + plane.height(east, y) == 2 * plane.height(x, y)
+  }
+}
+
+proof fn first_row(ground: Ground, west: Int, east: Int, north: Int, south: Int) {
+  require north < south
+  claim ground.sum(west, east, north, south)
+    == ground.row_sum(north, west, east) + ground.sum(west, east, north + 1, south)
+  decreases south - north
+
+  if north + 1 < south { first_row(ground, west, east, north, south - 1) }
+}
+
+// The rows within `reach` of a square's middle one
+proof fn rows_on_plane(ground: Ground, plane: Plane, x: Int, y: Int, radius: Int, reach: Int) {
+  require ground.follows(plane), 0 <= reach <= radius, ground.is_complete(x, y, radius)
+
+  spec cells = (2 * radius + 1) * (2 * reach + 1)
+  spec sum = ground.sum(x - radius, x + radius + 1, y - reach, y + reach + 1)
+  claim 0
+    <= cells * plane.height(x, y) - plane.per_millimeter * sum
+    <= cells * (plane.per_millimeter - 1)
+
+  decreases reach
+
+  spec (west, east) = (x - radius, x + radius + 1)
+  row_on_plane(ground, plane, x, y - reach, radius)
+  row_on_plane(ground, plane, x, y + reach, radius)
+  if reach > 0 {
+    rows_on_plane(ground, plane, x, y, radius, reach - 1)
+    first_row(ground, west, east, y - reach, y + reach)
+    prove sum
+      == ground.sum(west, east, y - reach + 1, y + reach)
+        + ground.row_sum(y - reach, west, east)
+        + ground.row_sum(y + reach, west, east)
+    prove plane.height(x, y - reach) + plane.height(x, y + reach) == 2 * plane.height(x, y)
+  } else {
+    prove sum == ground.row_sum(y, west, east)
+  }
+}
+
+// On a plane, a cell is within a millimeter of the average of a complete square around it.
+pub proof fn is_average(ground: Ground, plane: Plane, x: Int, y: Int, radius: Int) {
+  require ground.follows(plane), radius >= 0, ground.is_complete(x, y, radius)
+
+  spec cells = (2 * radius + 1) * (2 * radius + 1)
+  spec excess = Int(ground.height(x, y)) * cells - ground.square_sum(x, y, radius)
+  claim -cells <= excess <= cells
+
+  spec unit = plane.per_millimeter
+  spec lost = plane.height(x, y) - unit * Int(ground.height(x, y))
+  prove ground.height(x, y) != missing
+  prove 0 <= lost < unit
+  rows_on_plane(ground, plane, x, y, radius, radius)
+  product_grows(lost, cells, unit, cells)
+  prove -cells * unit <= excess * unit <= cells * unit
+}

@@ -232,3 +232,28 @@ proof fn large_square<T: Total>(
   has_room(large, totals, ground, x, y, squares, k)
   one_square(totals, ground, x + k, y, squares, squares.large, large.sums[k], standing, k)
 }
+
+proof fn is_within_margin(
+  squares: Squares,
+  ground: Ground,
+  plane: Plane,
+  x: Int,
+  y: Int,
+  wanted: u16,
+) {
+  require ground.follows(plane)
+  claim squares.verdict(ground, x, y, wanted) == :within
+
+  spec radius = ground.shrunk(x, y, wanted)
+  spec needed =
+    (squares.rise * F64(u16.wrap(radius)) + 0.5).to_int_clamped(1, height.max_millimeters + 1)
+  if radius > 0 {
+    is_average(ground, plane, x, y, radius)
+    mul_monotonic(1, needed, (2 * radius + 1) * (2 * radius + 1))
+  } else {
+    prove ground.row_sum(y, x, x + 1) == ground.height(x, y)
+    prove ground.square_sum(x, y, 0) == ground.height(x, y)
+  }
+
+  unfold squares.verdict(ground, x, y, wanted)
+}
