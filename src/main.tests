@@ -151,20 +151,39 @@ fn grid_file(terrain: terrains.Terrain, rise: Int) -> Text {
   text
 }
 
+fn expect_same_output(low_grid: Str, high_grid: Str, format: Format) {
+  with_tool(() => {
+    low = run_command("- -o low --format {format.name}", input: low_grid)
+    expect low.exit_code == 0
+    expect run_command("- -o high --format {format.name}", input: high_grid) == low
+    for name in output.names(format) {
+      expect read_file_bytes("low/{name}") is not none
+      expect read_file_bytes("high/{name}") == read_file_bytes("low/{name}")
+    }
+  })
+}
+
 test "raising the terrain changes no byte of the output" (
   recipe: terrains.Recipe,
   microns: i32,
   format: Format,
 ) with scenarios {
   terrain = recipe.grid()
-  with_tool(() => {
-    low = run_command("- -o low --format {format.name}", input: grid_file(terrain, 0))
-    expect low.exit_code == 0
-    expect run_command("- -o high --format {format.name}", input: grid_file(terrain, microns))
-      == low
-    for name in output.names(format) {
-      expect read_file_bytes("low/{name}") is not none
-      expect read_file_bytes("high/{name}") == read_file_bytes("low/{name}")
-    }
-  })
+  expect_same_output(grid_file(terrain, 0), grid_file(terrain, microns), format)
+}
+
+// A usual survey, in centimeters. Most of its heights take the shortcut for those printed alike.
+fn survey_file(rise: Int) -> Text {
+  var text = "ncols 70\nnrows 9\ncellsize 1\n"
+  for cell in 0..70 * 9 {
+    centimeters = 12_000 + 3 * (cell % 70) + cell * cell % 31 + rise
+    text.add(if cell % 211 == 0 { "-9999 " } else { "{(F64(centimeters) / 100.0).to_fixed(2)} " })
+  }
+
+  text
+}
+
+test "nor does raising one that's printed to the centimeter" with scenarios {
+  rise = each(1, -12_100, -50_000, 87_900)
+  expect_same_output(survey_file(0), survey_file(rise), each(Format.all))
 }

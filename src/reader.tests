@@ -65,6 +65,49 @@ test "a raised terrain reads the same" (heights: [Picometers?; 4], rise: Picomet
   expect heights_of(after, marker: "nan") == heights_of(before, marker: "nan")
 }
 
+// Prints picometers as meters, with at least so many places.
+fn decimal(exact: Int, places: Int) -> Text {
+  digits = (exact.abs() % 10.pow(12)).zero_pad(12)
+  needed = (digits.bytes.find_last_where(digit => digit != '0') else -1) + 1
+  fraction = digits[..max(places, needed)]
+  sign = if exact < 0 { "-" } else { "" }
+  "{sign}{exact.abs() / 10.pow(12)}{if fraction.is_empty() { "" } else { "." }}{fraction}"
+}
+
+fn row_of(body: Str) -> List<i32> {
+  (top, _) = header.parse("ncols {body.words().count()}\nnrows 1\ncellsize 1\nNODATA_value nan\n")
+  cells_of(read(top, :in_memory(body), 0))
+}
+
+fn takes_the_shortcut(body: Str) -> Bool {
+  var cells = List.filled(100, i32(0))
+  Pattern.of(body) is some(alike) and alike.read(body, Scale(0, Marker("nan")), edit cells) >= 16
+}
+
+test "a terrain that's printed alike reads the same when it's raised" {
+  // The rises cross sea level, add a digit, go past the shortcut's five, and add places.
+  places = each(0..4)
+  meters = each(0, -130, -700, 870, 99_870, -100_120)
+  rise = meters * 10.pow(12) + each(0, 500_000_000, 10.pow(12) - 1)
+  heights = List.filled_by(200, k => 120 * 10.pow(12) + k * k % 23 * 10.pow(12 - places))
+  low = heights.map(exact => decimal(exact, places)).join(" ")
+  high = heights.map(exact => decimal(exact + rise, places)).join(" ")
+  expect takes_the_shortcut(low)
+  if meters == -700 and rise % 10.pow(12) == 0 { expect takes_the_shortcut(high) }
+
+  expected = heights.map(exact => i32((exact - heights[0]) / 10.pow(9)))
+  expect row_of(low) == expected and row_of(high) == expected
+}
+
+test "the shortcut rounds as the plain way does, from a datum between two millimeters" {
+  datum = each("100.0004", "100.0005", "100.0006", "-100.0004", "-100.0005", "-100.0006")
+  word = each("123.456", "-123.456", "0.000", "-0.001")
+  alike = "{word} ".repeat(100)
+  expect takes_the_shortcut(alike)
+  expect row_of("{datum} {alike}")[1..]
+    .all(cell => cell == height.above(height.parse(word), height.parse(datum)))
+}
+
 test "raising by less than a millimeter doesn't change how heights round" {
   expect heights_of("0.0001 0.0004 0.0006 -0.0005") == [0, 0, 1, -1]
   expect heights_of("0.0004 0.0007 0.0009 -0.0002") == [0, 0, 1, -1]
