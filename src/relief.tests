@@ -49,3 +49,49 @@ test "large squares over many tiles agree with plain sums" (
     expect name == plain_name(terrain, x, y, radius, rules)
   }
 }
+
+// One cell stands so far above level ground, or below it. Nothing is further from its average.
+fn spike(radius: Int, base: Int, height: Int, prominence: F64, cell_size: F64) -> Landform {
+  side = 2 * radius + 1
+  terrain = terrains.of(side, side, cell_size, (x, y) => {
+    if x == radius and y == radius { base + height } else { base }
+  })
+
+  rules = Rules { small: radius, large: radius, prominence, flat_below: 0 }
+  var row = List.filled(side.ceil_div(group), Relief {})
+  find(terrain.packed(), Squares(rules, side, cell_size)).unpack(radius, edit row)
+  name = row[radius / group].name(radius % group, false)
+  expect name == plain_name(terrain, radius, radius, radius, rules)
+  name
+}
+
+test "a spike is named the same on either side of where sums stop fitting 32 bits" {
+  radius = each(1, 2, 15)
+  cells = (2 * radius + 1).pow(2)
+
+  // The spread is one more than the spike. After the first of these the margin may not fit, and
+  // after the second nor does the spike's excess.
+  edge = each(Int(i32.max_value()) / cells - 1, Int(i32.max_value()) / (cells - 1))
+  (height, sign) = (edge + each(-1..3), each(1, -1))
+
+  // Far from the datum, the sums themselves have wrapped.
+  base = sign * each(0, 200_000_000, -500_000_000)
+  expect spike(radius, base, sign * height, 5.0, 10.0) == if sign > 0 { :ridge } else { :valley }
+
+  // This margin is more than the spike, so it's cut to the spread.
+  expect spike(radius, base, sign * height, 100.0, 1_000_000.0) == :slope
+}
+
+test "sums are kept in 32 bits just as far as they fit" {
+  squares = Squares { small: 3, large: 15, rise: 500.0, spread: 2_234_634 }
+  expect squares.are_narrow()
+  expect not Squares { ..squares, spread: 2_234_635 }.are_narrow()
+  expect not Squares { ..squares, large: 23_169, spread: 2 }.are_narrow()
+  expect Squares { ..squares, large: 23_169, spread: 1 }.are_narrow()
+}
+
+test "a cell has to be past its margin, and not just at it" {
+  // The margin is 800 mm, and a spike is 8/9 of its height above the average.
+  expect [900, 901, -900, -901].map(height => spike(1, 0, height, 8.0, 10.0))
+    == [:slope, :ridge, :slope, :valley]
+}
