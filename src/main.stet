@@ -41,12 +41,24 @@ fn refuse_to_overwrite(input: system.Stat, folder: Path, format: Format) {
   }
 }
 
-// A file that changes while its pieces are read is read again, in one go.
+type Parsed = valid(Header, Grid) | refused(Failure)
+
+// A file that changes while its pieces are read is read again, in one go. The change may be why it
+// looked damaged, so a refusal waits until that's been ruled out.
 fn parse_file(file: io.File) -> (Header, Grid) {
-  file.fail_if_changed(
-    () => parse(:on_disk(file, file.size()))
-  ) catch io.Error { reason: :changed, .. } {
-    parse(:in_memory(file.read_all()))
+  parsed = file.fail_if_changed(() => {
+    (top, terrain) = parse(:on_disk(file, file.size())) catch Failure(e) {
+      return Parsed.refused(e)
+    }
+
+    Parsed.valid(top, terrain)
+  }) catch io.Error { reason: :changed, .. } {
+    return parse(:in_memory(file.read_all()))
+  }
+
+  match take parsed {
+    :valid(top, terrain) => (top, terrain)
+    :refused(failure) => fail failure
   }
 }
 

@@ -1,4 +1,5 @@
 // These tests run the real main on a simulated machine.
+import sim
 import server/scenarios { CommandResult, read_file, read_file_bytes, run_command, write_file }
 import ./maps
 import ./terrains
@@ -81,6 +82,9 @@ test "each kind of trouble has its exit code" with scenarios {
   with_tool(() => {
     expect run_command("- -o maps", input: terrace + " 20")
       == refusal(1, "the header promises 50 heights, but the file has 51")
+    write_file("short", terrace.replace("-9999 0", "0"))
+    expect run_command("short -o maps")
+      == refusal(1, "the header promises 50 heights, but the file has 49")
     expect run_command("- -o maps", input: "") == refusal(1, "the header has no ncols")
     expect run_command("absent -o maps") == refusal(2, "\"absent\": no such file or folder")
     expect read_file("maps/patches.csv") is none
@@ -123,6 +127,24 @@ test "it writes each map as a grid in the same place" with scenarios {
     expect lines[6].words().all(word => word == "-9999")
     expect lines[7].starts_with("-9999 -9999 ")
     expect lines[8] == middle_row
+  })
+}
+
+test "a grid that's rewritten during a run is read as it was, or as it is" with scenarios {
+  rewritten = each("ncols 3\nnrows 3\ncellsize 1\n1 1 1 1 1 1 1 1 1", terrace.replace("20", "700"))
+  operation = each(1..=30)
+  with_tool(() => {
+    (before, after) = (run_command("in -o old"), run_command("- -o new", input: rewritten))
+    (found, _) = sim.pause_at_file_operation(
+      operation,
+      1m,
+      () => run_command("in -o maps"),
+      _ => write_file("in", rewritten),
+    )
+
+    expect found == before or found == after
+    if operation == 1 { expect found == after }
+    if operation == 30 { expect found == before }  // So every read was tried.
   })
 }
 
