@@ -74,6 +74,17 @@ test "both slope limits and the least area are allowed themselves" with scenario
   })
 }
 
+test "a patch's mean steepness is rounded to the nearest" with scenarios {
+  // Its cells are of 26.57, 45 and 26.57 degrees, or else 26.57 and 45.
+  with_tool(() => {
+    expect listed("in --min-slope 20 --max-slope 45")[0].starts_with("1,9,900,32.71,45.00,")
+    expect listed(
+      "- --max-slope 45",
+      "ncols 4\nnrows 3\ncellsize 10\n" + "0 0 10 20\n".repeat(3),
+    )[0].starts_with("1,2,200,35.79,45.00,")
+  })
+}
+
 fn refusal(exit_code: u8, message: Str) -> CommandResult {
   CommandResult { exit_code, stderr: "landform: {message}\n" }
 }

@@ -72,3 +72,37 @@ test "the picture of patches shows just those that are large enough" (
     }
   }
 }
+
+// A picture's bands keep only the runs at their edges, unless some patches may be too small.
+test "pictures list the patches that grids do, however the rows are banded" (
+  recipe: terrains.Recipe,
+  band_rows: terrains.Rows,
+  min_cells: u8,
+) {
+  (top, found) = survey_of(recipe.grid())
+  grids = save("grids", :asc, top, found, limits, min_cells % 4)
+  drawn = save("drawn", :png, top, found, limits, min_cells % 4, band_rows * top.width)
+  expect drawn.census == grids.census
+  expect io.read("drawn/patches.csv") == io.read("grids/patches.csv")
+}
+
+test "a patch is drawn the same, whether or not it had to wait for its size" {
+  (top, found) = survey_of(terrains.of(9, 9, 10.0, (x, y) => 20 * x * x + 100 * y))
+  expect save("at_once", :png, top, found, limits, 1).suitable.size() == 1
+  _ = save("later", :png, top, found, limits, 2)
+  expect io.read("later/patches.png") == io.read("at_once/patches.png")
+}
+
+test "the table has every patch once, though it's written in parts" {
+  // Gaps leave every fourth cell of the middle row as a patch by itself.
+  count = patches_at_once + each(0, 1)
+  (top, found) =
+    survey_of(terrains.of(4 * count - 1, 3, 10.0, (x, _) => if x % 4 == 3 { none } else { 0 }))
+  _ = save("maps", :png, top, found, limits, 0)
+  text = io.read_text("maps/patches.csv")
+  lines = text.lines()[1..]
+  expect lines.size == count
+  for at, line in lines {
+    expect line.starts_with("{at + 1},1,100,0.00,0.00,2,{4 * at + 2},")
+  }
+}

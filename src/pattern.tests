@@ -29,6 +29,12 @@ test "an unusual word has no pattern" {
   expect read_all(each("nan", "+1", ".5", "-", "1e3", "1.2345", "123456", "1.2.") + padding) is none
 }
 
+test "a millimeter from the marker is a height" {
+  expect read_all("-9999.001 -9999.000 -9998.999" + padding)
+    == [-9_999_001, grid.missing, -9_998_999]
+  expect read_all("1.001 1.002" + padding, "1.0015") == [1001, 1002]
+}
+
 test "only a marker of just zero hides sea level" {
   expect read_all("0 1" + padding, "0") == [grid.missing, 1000]
   expect read_all("0 1" + padding, each("1e-38", "-1e-38", "1e-12", "nan")) == [0, 1000]

@@ -40,6 +40,14 @@ test "a plane's steepness" {
   expect plane(250_000_000, 0).steepness == 9000
 }
 
+test "the steepest and the gentlest ground is never taken for unknown" {
+  (cell_size, rise) = (each(0.01, 1_000_000.0), each(1, -1, 500_000_000, -500_000_000))
+  (east, south) = each((1, 0), (0, 1), (1, 1))
+  terrain = terrains.of(3, 3, cell_size, (x, y) => if east * x + south * y >= 2 { rise } else { 0 })
+  cell = measure(terrain, 1, Sun(each(0.0, 135.0, 315.0), each(0.0, 90.0)))[1]
+  expect cell.steepness <= 9000 and cell.facing < 360 and cell.shade != unknown_shade
+}
+
 test "ground faces the way that water would run" {
   ways = [(0, -5), (-5, -5), (-5, 0), (-5, 5), (0, 5), (5, 5), (5, 0), (5, -5)]
   expect ways.map(((east, north)) => plane(east, north).facing)
