@@ -22,6 +22,7 @@ pub fn Census.rows(self) -> Int { @south - @north }
 
 // Counts the next row.
 pub fn Census.add_row(edit self, reliefs: [Relief], gentle: [u64]) {
+  require reliefs.size == @width.ceil_div(64), gentle.size == reliefs.size
   claim @width == old @width, @north == old @north, @south == old @south + 1
   claim every name: Landform {
     @counts.of(name) == old @counts.of(name) + landform.count_in(reliefs, gentle, @width, name)

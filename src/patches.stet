@@ -1,5 +1,6 @@
 // Finds the connected patches of suitable ground. Each band of rows is traced by itself, by joining
 // runs that share an edge. The bands' pieces of patches are then joined in the same way.
+import ./clearance { group }
 import ./runs { Limits }
 import ./surface
 
@@ -101,6 +102,7 @@ pub spec fn Tracer.holds(self, x: Int) -> Bool {
 
 // `steepness` is whole groups of cells, and ends with a group that's unknown.
 pub simd fn Tracer.add_row(edit self, y: u32, steepness: [u16]) {
+  require steepness.size % group == 0
   proved require steepness.last() == surface.unknown_steepness
 
   // The row's runs, which patches are made of, hold every suitable cell and no other.

@@ -31,6 +31,8 @@ pub data Squares { small: u16, large: u16, rise: F64, spread: i32 }
   where small <= large <= max_radius, spread >= 1
 
 pub fn Squares.new(rules: Rules, shorter_side: grid.Side, cell_size: CellSize) -> Squares {
+  require shorter_side * shorter_side <= grid.max_cells
+
   // A radius is as it was asked for, unless its square is wider than the grid.
   claim result.small == min(rules.small, (shorter_side - 1) / 2)
   claim result.large == min(rules.large, (shorter_side - 1) / 2)
@@ -46,6 +48,7 @@ pub fn Squares.new(rules: Rules, shorter_side: grid.Side, cell_size: CellSize) -
 
 // Fits them to a part of the ground, where no square is larger than `radius`.
 pub fn Squares.within(self, radius: u16, spread: i32) -> Squares {
+  require spread >= 1
   claim result.spread == spread and result.large <= radius
 
   Squares { ..self, small: min(@small, radius), large: min(@large, radius), spread }
