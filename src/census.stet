@@ -46,12 +46,7 @@ pub fn of_grid(bands: [Census], width: Side, rows: Side) -> Census? {
   }
 
   var counts = Counts {}, south: Size = 0
-  for at, band in bands {
-    invariant counts.total() == width * south
-    invariant every name: Landform {
-      counts.of(name) == bands[..at].sum(done => done.counts.of(name))
-    }
-
+  for band in bands {
     if band.north != south or band.width != width { return none }
     counts.add(band.counts)
     south = band.south

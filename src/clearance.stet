@@ -69,7 +69,6 @@ inline fn lower_after(edit cells: [u16], gap: Int) {
 
   var distance: u16 = 1
   loop {
-    invariant distance >= 1
     invariant every i in 0..cells.size {
       cells[i]
         == if gap < i < gap + distance {
@@ -93,7 +92,6 @@ inline fn lower_before(edit cells: [u16], gap: Int) {
 
   var distance: u16 = lanes
   loop {
-    invariant distance >= lanes
     invariant every i in 0..cells.size {
       cells[i]
         == if gap - distance + lanes <= i < gap {
@@ -124,7 +122,6 @@ inline fn lower_around(edit padded: [u16], first: Size, gaps: u64) {
   }
 
   var firsts = gaps & ~(gaps <<% 1), lasts = gaps & ~(gaps >> 1)
-  proof ends_of_gaps(gaps)
   while firsts != 0 {
     invariant firsts.count_ones() == lasts.count_ones()
     invariant every k in 0..64 {
@@ -151,8 +148,6 @@ inline fn lower_along(edit padded: [u16], gaps: [u64]) {
   claim is_lowered_by_row(old padded, padded, gaps, gaps.size)
 
   for at, mask in gaps {
-    invariant is_lowered_by_row(old padded, padded, gaps, at)
-
     if mask != 0 { lower_around(edit padded, lanes + group * at, mask) }
   }
 }

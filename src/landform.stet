@@ -141,8 +141,8 @@ pub inline fn Relief.count(self, gentle: u64, cells: u64) -> Counts {
   // Each mask in turn splits the cells in two, which ends in the five names.
   proof bits_split(cells, @raised)
   proof bits_split(cells & @raised, @sunken)
-  proof bits_split(cells & ~@raised, @sunken)
-  proof bits_split(even, gentle)
+  proof bits_split(cells & ~@raised, @sunken)  // Valleys, and even ground
+  proof bits_split(even, gentle)               // Flats, and slopes
 
   // Each of those masks has just the cells with its name.
   proof counts_name(self, :unknown, gentle, cells, cells & @raised & @sunken)

@@ -104,15 +104,9 @@ pub inline fn Pattern.of(text: [u8]) -> Pattern? {
   end = point + Int(first[point] == '.') + decimals
   if decimals > most_places or not first[end].is_space() { return none }
   var period = end + 1
-  while period < longest_period and first[period].is_space() {
-    invariant end < period <= longest_period and every k in end..period { first[k].is_space() }
-
-    period += 1
-  }
+  while period < longest_period and first[period].is_space() { period += 1 }
 
   spec shape = Shape { start, point, end }
-  proof digits_from(digits, start)
-  proof digits_from(digits, point + 1)
   prove shape.is_valid(period) and every k in 0..period { shape.allows(k, first[k]) }
 
   // A digit that the word lacks is taken from the space after it, which reads as 0.
@@ -146,7 +140,6 @@ pub inline fn Pattern.of(text: [u8]) -> Pattern? {
 
   for k in 0..window { bytes[k] = min(bytes[k], '0') }
   proof cycles_repeat(period)
-  prove every k in 0..window { shape.allows(k % period, sample[cycle[k] & 63]) }
   Pattern {
     period,
     count,
@@ -177,13 +170,6 @@ inline fn Pattern.read_window(self, text: [u8]) -> (u64, [i32; 16]) {
   for k in 0..32 { pairs[k] = i16(digits[2 * k]) * 10 + i16(digits[2 * k + 1]) }
   for k in 0..16 { fours[k] = i32(pairs[2 * k]) * 100 + i32(pairs[2 * k + 1]) }
   misfits = masks.bitmask_x64(k => values[k] > @leeway[k])
-  prove every k in 0..16 {
-    fours[k]
-      == 1000 * Int(digits[4 * k])
-        + 100 * Int(digits[4 * k + 1])
-        + 10 * Int(digits[4 * k + 2])
-        + digits[4 * k + 3]
-  }
 
   proof reads_window(self, text, digits, misfits, fours)
   (misfits, fours)

@@ -68,15 +68,7 @@ inline fn Range.take_in_row(edit self, row: [i32], edit gaps: [u64]) {
 
   claim @includes(old self) and every x, cell in row { @holds(cell, x) }
 
-  for at in 0..gaps.size {
-    invariant every x in 0..group * at {
-      has_bit(gaps[x / group], x % group) == (row[x] == grid.missing)
-    }
-
-    invariant @includes(old self) and every x in 0..group * at { @holds(row[x], x) }
-
-    gaps[at] = @take_in(row.chunk(at, group))
-  }
+  for at in 0..gaps.size { gaps[at] = @take_in(row.chunk(at, group)) }
 }
 
 // Unpacks the ground and marks its gaps, and returns the range of its heights.
@@ -103,8 +95,6 @@ inline fn Window.unpack(edit self, terrain: Grid, reach: Area, frame: Frame) -> 
     prove every done in 0..y { @has_row(frame, done, range) } by {
       keeps_row(was, self, frame, done, y, earlier, range)
     }
-
-    prove @has_row(frame, y, range)
   }
 
   range
@@ -195,15 +185,7 @@ simd fn Window.judge<T: Total>(
   totals.start(ground)
   var scratch = List<surroundings.Large<T>>()
   for y in frame.top..frame.top + frame.tile_rows {
-    invariant totals.covers(ground)
-    invariant frame.is_named(squares, ground, y - frame.top, stride, out)
-
-    spec was = out
-    while totals.summed < min(y + squares.large + 1, frame.rows) {
-      invariant totals.covers(ground)
-
-      totals.add_row(ground)
-    }
+    while totals.summed < min(y + squares.large + 1, frame.rows) { totals.add_row(ground) }
 
     surroundings.judge_row(
       totals,
@@ -215,7 +197,6 @@ simd fn Window.judge<T: Total>(
       edit scratch,
       edit out[(y - frame.top) * stride..][..frame.groups],
     )
-    proof one_more_row(frame, squares, ground, y - frame.top, stride, was, out)
   }
 }
 
@@ -268,7 +249,6 @@ fn Bench.judge_tile(
   if fitted.are_narrow() {
     @window.judge(frame, fitted, edit @narrow, stride, edit @found[first..])
   } else {
-    proof surroundings.are_never_too_wide(fitted)
     @window.judge(frame, fitted, edit @wide, stride, edit @found[first..])
   }
 

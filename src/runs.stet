@@ -51,6 +51,8 @@ pub inline fn find(row: [u16], limits: Limits, edit edges: List<u32>) -> Size {
   var count: Size = 0, carry: u64 = 0
   for x in 0..row.size by group {
     invariant lists_edges(row, limits, x, edges, count)
+
+    // The carry is the mark of the cell before this group.
     invariant carry == u64(Int(is_suitable(row, limits, x - 1)))
 
     suitable = limits.suitable(row[x..][..group])
@@ -67,14 +69,8 @@ pub inline fn find(row: [u16], limits: Limits, edit edges: List<u32>) -> Size {
       invariant are_left(row, limits, x, from, changes)
       invariant lists_edges(row, limits, x + from, edges, listed)
       invariant listed + changes.count_ones() == count
-      invariant listed <= at and (changes == 0 or listed == at)
 
       for k in 0..4 {
-        invariant are_left(row, limits, x, from, changes)
-        invariant lists_edges(row, limits, x + from, edges, listed)
-        invariant listed + changes.count_ones() == count
-        invariant listed <= at + k and (changes == 0 or listed == at + k)
-
         spec earlier = edges
         edges[at + k] = u32.wrap(x + changes.trailing_zeros())
         proof takes_edge(row, limits, x, from, changes, earlier, edges, listed, at + k)

@@ -97,9 +97,9 @@ inline fn running_sums<T: Total>(cells: [T; lanes], place: ProofOnly<Place>) -> 
   claim are_sums(result, place, lanes)
 
   twos = add_earlier(cells, 1)
-  proof doubles(cells, twos, place, 1)
+  proof doubles(cells, twos, place, 1)  // Each step doubles the heights that a lane covers.
   fours = add_earlier(twos, 2)
-  proof doubles(twos, fours, place, 2)
+  proof doubles(twos, fours, place, 2)  // And so on, up to the whole vector.
   eights = add_earlier(fours, 4)
   proof doubles(fours, eights, place, 4)
   all = add_earlier(eights, 8)
@@ -119,12 +119,10 @@ inline fn sum_row<T: Total>(ground: Ground, y: Size, above: [T], edit row: [T]) 
   while x + lanes <= heights.size {
     invariant x % lanes == 0
     invariant every k in 0..lanes { stands_for(before[k], ground.row_sum(y, 0, x)) }
-    invariant every done in 0..x { stands_for(row[done], ground.sum(0, done + 1, 0, y + 1)) }
 
     var cells = [T.from(0); lanes]
     for k in 0..lanes { cells[k] = T.from(heights[x + k]) }
     spec place = Place { ground, x, y }
-    prove are_sums(cells, place, 1) by { single_cells(cells, place) }
     along = running_sums(cells, proof_only(place))
     prove every k in 0..lanes {
       stands_for(above[x + k].plus(before[k]).plus(along[k]), ground.sum(0, x + k + 1, 0, y + 1))
@@ -145,7 +143,6 @@ pub inline fn Sums.add_row(edit self, ground: Ground) {
   claim @covers(ground) and @summed == old @summed + 1
 
   (y, stride) = (@summed, Int(@stride))
-  prove @fits(ground) and @has_row(ground, y)
   @entries[y * stride..].edit_split(stride, (edit earlier, edit later) => {
     later[..lanes].fill(T.from(0))
     sum_row(ground, y, earlier[lanes..][..ground.width], edit later[lanes..][..ground.width])

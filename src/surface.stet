@@ -159,11 +159,6 @@ inline fn Row.measure_lanes(
   }
 }
 
-proof fn half_of_mask(mask: u64, first: Int, k: Int) {
-  require first is 0 | 32, 0 <= k < lanes
-  claim has_bit(u32.wrap(mask >> first), k) == has_bit(mask, first + k)
-}
-
 // Takes the heights of a row and of the ones above and below it, each with a spare cell at either
 // end. `reliefs` says which cells are known.
 pub simd fn Row.measure(
@@ -186,16 +181,7 @@ pub simd fn Row.measure(
 
   per_run = F32(1.0 / (8.0 * 1000.0 * cell_size))  // The weights add up to 4, over 2 cells.
   for x in 0..group * reliefs.size by lanes {
-    invariant @steepness.size == old @steepness.size
-    invariant every done in 0..x { landform.is_known_at(reliefs, done) or @is_blank(done) }
-    invariant every later in group * reliefs.size..@steepness.size {
-      if (old self).is_blank(later) { @is_blank(later) }
-    }
-
     known = u32.wrap(reliefs[x / group].known() >> (x % group))
-    prove every k in 0..lanes { has_bit(known, k) == landform.is_known_at(reliefs, x + k) } by {
-      half_of_mask(reliefs[x / group].known(), x % group, k)
-    }
 
     if known == 0 {
       @steepness[x..x + lanes].fill(unknown_steepness)

@@ -72,14 +72,13 @@ pub proof fn fitting_changes_no_name(
 
   shrinks_to_fit(ground, x, y, clearance, squares.small)
   shrinks_to_fit(ground, x, y, clearance, squares.large)
-  shrinks_to_fit(ground, x, y, clearance, fitted.small)
   shrinks_to_fit(ground, x, y, clearance, fitted.large)
-  prove fitted.verdict(ground, x, y, fitted.small) == squares.verdict(ground, x, y, squares.small)
   prove fitted.verdict(ground, x, y, fitted.large) == squares.verdict(ground, x, y, squares.large)
 }
 
 // How a cell stands to the average of its square, once that has shrunk until it's complete. It has
 // to be more than a margin away, which is `rise` for each cell of the radius, in whole millimeters.
+// The margin stops at a size that no two heights differ by.
 pub spec fn Squares.verdict(self, ground: Ground, x: Int, y: Int, wanted: u16) -> Verdict {
   opaque
   radius = ground.shrunk(x, y, wanted)
@@ -110,7 +109,6 @@ pub proof fn is_unknown_by_gaps(squares: Squares, ground: Ground, x: Int, y: Int
   claim (squares.name(ground, x, y, is_gentle) == :unknown) == (is_by_a_gap or squares.large == 0)
 
   if squares.large > 0 { shrinks_further(ground, x, y, 1, squares.large) }
-  prove ground.is_complete(x, y, 1) != is_by_a_gap
 }
 
 // An even hillside has no ridge or valley, whatever its gaps, and though its heights were rounded.
@@ -126,7 +124,7 @@ pub proof fn hillside_is_even(
   claim squares.name(ground, x, y, is_gentle) is not :ridge | :valley
 
   is_within_margin(squares, ground, plane, x, y, squares.small)
-  is_within_margin(squares, ground, plane, x, y, squares.large)
+  is_within_margin(squares, ground, plane, x, y, squares.large)  // Neither square says so.
 }
 
 // Whether `relief` has the right names for the group of cells from (`x`, `y`) on
@@ -160,13 +158,7 @@ pub fn Squares.are_narrow(self) -> Bool {
 }
 
 // Otherwise 64 bits are.
-pub proof fn are_never_too_wide(squares: Squares) {
-  claim squares.fit(1 << 64)
-
-  spec side = 2 * Int(squares.large) + 1
-  product_grows(side, side, 2 * max_radius + 1, 2 * max_radius + 1)
-  product_grows(squares.spread, side * side, 1 << 31, 1 << 31)
-}
+pub proof fn are_never_too_wide(squares: Squares) { claim squares.fit(1 << 64) }
 
 // Neither of these wraps, up to `max_radius`.
 inline fn area(side: u16) -> i32 { i32(side) *% i32(side) }
@@ -298,11 +290,6 @@ inline fn Large.judge(
   small_side = side_of(squares.small)
   roomy = masks.bitmask_x64(k => @sides[k] > small_side)
   has_small = squares.small < y < totals.rows - 1 - squares.small
-  prove every k in 0..group {
-    if @sides[k] > small_side { has_small }
-  } by {
-    has_room(self, totals, ground, x, y, squares, k)
-  }
 
   if has_small and roomy != 0 {
     corner = totals.corner(first, squares.small)
@@ -319,15 +306,6 @@ inline fn Large.judge(
     }
 
     near = Standing { above: all.above & roomy, below: all.below & roomy }
-  }
-
-  prove every k in 0..group {
-    near.verdict(k)
-      == if @sides[k] > small_side {
-        squares.verdict(ground, x + k, y, squares.small)
-      } else {
-        :within
-      }
   }
 
   prove every k in 0..group {
@@ -371,8 +349,6 @@ pub simd fn judge_row<T: Total>(
   center = totals.place(x, y)
   prove every at in 0..out.size {
     is_place(totals, ground, x + group * at, y, center +% u32.wrap(group * at))
-  } by {
-    places_group(totals, ground, squares, x, y, at)
   }
 
   edit groups = scratch[..out.size]
@@ -387,20 +363,13 @@ pub simd fn judge_row<T: Total>(
   }
 
   for at, edit large in groups {
-    invariant every any_at in 0..groups.size {
-      groups[any_at].is_fitted(totals, ground, x + group * any_at, y, squares)
-    }
-
     invariant every done in 0..at { groups[done].is_summed(totals) }
 
-    prove large.is_fitted(totals, ground, x + group * at, y, squares)
     if masks.bitmask_x64(k => large.sides[k] > 1) != 0 { large.look_up(totals) }
     prove large.is_fitted(totals, ground, x + group * at, y, squares) and large.is_summed(totals)
   }
 
   for at, large in groups {
-    invariant every done in 0..at { squares.are_named(ground, x + group * done, y, out[done]) }
-
     first = center +% u32.wrap(group * at)
     out[at] =
       large.judge(totals, ground, x + group * at, y, first, heights.chunk(at, group), squares)

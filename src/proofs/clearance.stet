@@ -53,20 +53,6 @@ spec fn is_lowered_by_row(was: [u16], cells: [u16], gaps: [u64], groups: Int) ->
     }
 }
 
-// Each stretch of gaps has a first cell and a last.
-proof fn ends_of_gaps(gaps: u64) {
-  spec firsts = gaps & ~(gaps <<% 1)
-  spec lasts = gaps & ~(gaps >> 1)
-  claim firsts.count_ones() == lasts.count_ones() by bits
-  claim every k in 0..64 {
-    has_bit(firsts, k) == (has_bit(gaps, k) and not has_bit(gaps, k - 1))
-  }
-
-  claim every k in 0..64 {
-    has_bit(lasts, k) == (has_bit(gaps, k) and not has_bit(gaps, k + 1))
-  }
-}
-
 proof fn one_bit_fewer(mask: u64) {
   claim (mask == 0) == (mask.count_ones() == 0)
   claim masks.clear_first_set_bit(mask).count_ones() + Int(mask != 0) == mask.count_ones()
@@ -157,10 +143,6 @@ proof fn border_row(gaps: Gaps, y: Int, line: [u16]) {
   require y == -1 or y == gaps.rows
   require line.size == group * gaps.groups + 2, every i in 0..line.size { line[i] == 0 }
   claim is_row_from_above(gaps, y, line) and is_row(gaps, y, line)
-
-  prove every i in 0..line.size { gaps.is_at(i - 1, y, 0) and gaps.is_at_above(i - 1, y, 0) } by {
-    at_a_gap(gaps, i - 1, y)
-  }
 }
 
 // Where neighbors differ by at most one, no cell is more than its distance from a zero.
@@ -206,9 +188,6 @@ proof fn cell_from_above(gaps: Gaps, y: Int, above: [u16], line: [u16], x: Int) 
 
   claim own <= min(x + 1, y + 1) and gaps.is_at_above(x, y, own)
 
-  prove gaps.is_at_above(x - 1, y - 1, above[x])
-  prove gaps.is_at_above(x, y - 1, above[x + 1])
-  prove gaps.is_at_above(x + 1, y - 1, above[x + 2])
   prove every steps in 0..1 << 16 { gaps.is_near_above(x, y, steps) == (steps >= own) } by {
     near_above_splits(gaps, x, y, steps)
     near_in_row(gaps, y, line, x, steps)
@@ -239,10 +218,6 @@ proof fn row_from_above(
 
   prove every x in 0..width { is_marked(own, x) == gaps.has(x, y) }
   prove every i in 0..width + 1 { is_smooth(stepped, lanes - 1 + i) }
-  prove every i in 0..width + 1 { is_smooth(line, i) }
-  prove every i in 0..line.size {
-    if gaps.has(i - 1, y) { line[i] == 0 }
-  }
 
   prove every x in 0..width {
     line[x + 1] <= min(x + 1, y + 1) and gaps.is_at_above(x, y, line[x + 1])
@@ -251,7 +226,6 @@ proof fn row_from_above(
   }
 
   at_a_gap(gaps, -1, y)
-  at_a_gap(gaps, width, y)
 }
 
 proof fn row_from_below(gaps: Gaps, y: Int, was: [u16], below: [u16], line: [u16]) {
@@ -268,17 +242,10 @@ proof fn row_from_below(gaps: Gaps, y: Int, was: [u16], below: [u16], line: [u16
   claim is_row(gaps, y, line)
 
   prove every x in 0..width { gaps.is_at(x, y, line[x + 1]) } by {
-    prove gaps.is_at_above(x, y, was[x + 1])
-    prove gaps.is_at(x - 1, y + 1, below[x])
-      and gaps.is_at(x, y + 1, below[x + 1])
-      and gaps.is_at(x + 1, y + 1, below[x + 2])
     prove every steps in 0..1 << 16 { gaps.is_near(x, y, steps) == (steps >= line[x + 1]) } by {
       near_splits(gaps, x, y, steps)
     }
   }
-
-  at_a_gap(gaps, -1, y)
-  at_a_gap(gaps, width, y)
 }
 
 proof fn cells_of_row(found: Clearances, gaps: Gaps, y: Int, greatest: [u16; lanes]) {
@@ -286,6 +253,4 @@ proof fn cells_of_row(found: Clearances, gaps: Gaps, y: Int, greatest: [u16; lan
   claim every x in 0..found.width {
     gaps.is_at(x, y, found.at(x, y)) and found.at(x, y) <= greatest[x % lanes]
   }
-
-  prove every x in 0..found.width { found.at(x, y) == found.line(y)[x + 1] }
 }

@@ -37,19 +37,6 @@ pub proof fn shrinks_to_fit(ground: Ground, x: Int, y: Int, clearance: Int, radi
 pub proof fn is_inside(ground: Ground, x: Int, y: Int, radius: Int) {
   require radius >= 0, ground.is_complete(x, y, radius)
   claim radius <= x and x + radius < ground.width and radius <= y and y + radius < ground.rows
-
-  prove ground.height(x - radius, y - radius) != missing
-  prove ground.height(x + radius, y + radius) != missing
-}
-
-proof fn two_cells(ground: Ground, spread: Int, x: Int, y: Int, column: Int, row: Int) {
-  require ground.is_within(spread),
-    ground.height(x, y) != missing,
-    ground.height(column, row) != missing
-  claim -spread < Int(ground.height(x, y)) - Int(ground.height(column, row)) < spread
-
-  prove 0 <= y * ground.width + x < ground.width * ground.rows
-  prove 0 <= row * ground.width + column < ground.width * ground.rows
 }
 
 proof fn row_sum_is_between(ground: Ground, y: Int, west: Int, east: Int, low: Int, high: Int) {
@@ -94,14 +81,6 @@ pub proof fn is_near_average(ground: Ground, spread: Int, x: Int, y: Int, radius
   claim -spread * cells < excess < spread * cells
 
   spec own = Int(ground.height(x, y))
-  prove own != missing
-  prove every row in y - radius..y + radius + 1 {
-    every column in x - radius..x + radius + 1 {
-      own - spread + 1 <= ground.height(column, row) <= own + spread - 1
-    }
-  } by {
-    two_cells(ground, spread, x, y, column, row)
-  }
 
   sum_is_between(
     ground,
@@ -146,9 +125,6 @@ proof fn row_on_plane(ground: Ground, plane: Plane, x: Int, y: Int, radius: Int)
   if radius > 0 {
     row_on_plane(ground, plane, x, y, radius - 1)
     row_sum_splits(ground, y, west, west + 1, east)
-    prove ground.row_sum(y, west, east + 1)
-      == ground.row_sum(y, west + 1, east) + ground.height(west, y) + ground.height(east, y)
-    prove plane.height(west, y) + plane.height(east, y) == 2 * plane.height(x, y)
   }
 }
 
@@ -179,13 +155,6 @@ proof fn rows_on_plane(ground: Ground, plane: Plane, x: Int, y: Int, radius: Int
   if reach > 0 {
     rows_on_plane(ground, plane, x, y, radius, reach - 1)
     first_row(ground, west, east, y - reach, y + reach)
-    prove sum
-      == ground.sum(west, east, y - reach + 1, y + reach)
-        + ground.row_sum(y - reach, west, east)
-        + ground.row_sum(y + reach, west, east)
-    prove plane.height(x, y - reach) + plane.height(x, y + reach) == 2 * plane.height(x, y)
-  } else {
-    prove sum == ground.row_sum(y, west, east)
   }
 }
 
@@ -199,9 +168,6 @@ pub proof fn is_average(ground: Ground, plane: Plane, x: Int, y: Int, radius: In
 
   spec unit = plane.per_millimeter
   spec lost = plane.height(x, y) - unit * Int(ground.height(x, y))
-  prove ground.height(x, y) != missing
-  prove 0 <= lost < unit
   rows_on_plane(ground, plane, x, y, radius, radius)
   product_grows(lost, cells, unit, cells)
-  prove -cells * unit <= excess * unit <= cells * unit
 }

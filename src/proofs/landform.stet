@@ -5,17 +5,11 @@ proof fn bits_split(cells: u64, other: u64) {
   claim (cells & other).count_ones() + (cells & ~other).count_ones() == cells.count_ones() by bits
 }
 
-proof fn one_more_bit(mask: u64, n: Int) {
-  require 0 <= n < 64
-  claim (mask >> n).count_ones() == (mask >> n >> 1).count_ones() + Int(has_bit(mask, n))
-}
-
 proof fn ones_from(mask: u64, n: Int) {
   require 0 <= n < 64
   claim (mask >> n).count_ones() == range_list(n, 64).count(k => has_bit(mask, k))
   decreases 64 - n
 
-  one_more_bit(mask, n)
   if n < 63 { ones_from(mask, n + 1) }
 }
 

@@ -59,15 +59,6 @@ spec fn Shape.has_places(self, period: Int, places: [u8; window]) -> Bool {
   every k in 0..window { places[k] == @place(k % 8) + k / 8 * period }
 }
 
-proof fn digits_from(digits: u64, from: Int) {
-  require 0 <= from < 64
-
-  spec end = from + (~(digits >> from)).trailing_zeros()
-  claim every k in 0..64 {
-    if from <= k < end { has_bit(digits, k) }
-  }
-}
-
 spec fn byte_of(word: u64, at: Int) -> u8 { u8.wrap(word >> (8 * (at % 8).abs())) }
 
 proof fn sets_byte(word: u64, lane: Int, byte: u8) {
@@ -104,15 +95,8 @@ proof fn has_value(shape: Shape, slot: [u8]) {
 
   spec meters = 10 * shape.four_digits(slot, 0) + shape.digit(slot, 4)
   prove every lane in 0..8 { 0 <= shape.digit(slot, lane) <= 9 }
-  prove whole_from(slot, shape.start, 0) == whole_from(slot, shape.point, meters) by {
-    cases shape.point - shape.start
-    unfold whole_from(slot, shape.start, 0) 6
-  }
 
-  prove whole_from(slot, shape.point, meters) is some(written) and written == size by {
-    cases shape.end - shape.point
-    unfold fraction_from(slot, shape.point + Int(shape.end > shape.point), 1000 * meters, 100) 4
-  }
+  prove whole_from(slot, shape.point, meters) is some(written) and written == size
 }
 
 // Whether `fours` has this word's digits
@@ -146,7 +130,6 @@ proof fn byte_fits(pattern: Pattern, n: Int, at: Int, byte: u8) {
   claim (byte ^ pattern.bytes[k])
     == if pattern.shape.has_digit_at(at) { Int(byte) - '0' } else { 0 }
 
-  mul_monotonic(n + 1, pattern.count, pattern.period)
   prove k % pattern.period == at
 }
 
@@ -172,8 +155,6 @@ proof fn reads_word(pattern: Pattern, text: [u8], digits: [u8; window], n: Int) 
 
   prove every lane in 0..8 { digits[8 * n + lane] == pattern.shape.digit(slot, lane) } by {
     spec at = pattern.shape.place(lane)
-    prove pattern.places[8 * n + lane] == n * pattern.period + at
-    prove pattern.places[8 * n + lane] & 63 == n * pattern.period + at
     byte_fits(pattern, n, at, slot[at])
   }
 }
@@ -205,17 +186,10 @@ proof fn reads_window(
   claim pattern.is_read(text, misfits, fours)
 
   spec fitting = pattern.fitting(misfits)
-  prove misfits == 0 or has_bit(misfits, misfits.trailing_zeros())
-  prove every k in 0..64 {
-    if k < misfits.trailing_zeros() { not has_bit(misfits, k) }
-  }
 
-  prove misfits == 0 or misfits.trailing_zeros() < pattern.count * pattern.period
-  prove 0 <= fitting <= pattern.count and fitting * pattern.period <= misfits.trailing_zeros()
   prove every n in 0..fitting {
     pattern.has_word(pattern.slot(text, n), fours[2 * n], fours[2 * n + 1])
   } by {
-    mul_monotonic(n + 1, fitting, pattern.period)
     reads_word(pattern, text, digits, n)
     has_value(pattern.shape, pattern.slot(text, n))
     prove fours[2 * n] == pattern.shape.four_digits(pattern.slot(text, n), 0)
@@ -227,13 +201,6 @@ proof fn reads_window(
 spec fn Scale.cell(self, sign: i32, high: i32, low: i32) -> i32 {
   written = (i32(i16.wrap(high)) * 10_000 + i32(i16.wrap(low))) *% sign
   if @low <= written <= @high { grid.missing } else { written +% @offset }
-}
-
-proof fn scales_word(pattern: Pattern, scale: Scale, slot: [u8], high: i32, low: i32) {
-  require pattern.has_word(slot, high, low)
-  claim scale.reads(slot, scale.cell(pattern.sign, high, low))
-
-  cases pattern.sign == 1
 }
 
 // The window that starts at word `done` gives the cells from there on.
@@ -257,12 +224,4 @@ proof fn reads_words(
   spec end = done + pattern.fitting(misfits)
   claim done <= end <= done + pattern.count and end * pattern.period <= text.size
   claim every n in done..end { scale.reads(pattern.slot(text, n), cells[n]) }
-
-  mul_monotonic(pattern.fitting(misfits), pattern.count, pattern.period)
-  prove every n in done..end { scale.reads(pattern.slot(text, n), cells[n]) } by {
-    spec k = n - done
-    mul_monotonic(k + 1, pattern.count, pattern.period)
-    prove pattern.slot(text, n) == pattern.slot(text[at..at + window], k)
-    scales_word(pattern, scale, pattern.slot(text, n), fours[2 * k], fours[2 * k + 1])
-  }
 }

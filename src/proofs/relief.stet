@@ -40,9 +40,6 @@ proof fn keeps_row(
   require every at in 0..y * groups { now.gaps.get(at) == was.gaps.get(at) }
 
   claim now.has_row(frame, done, range)
-
-  mul_monotonic(done + 1, y, frame.width)
-  mul_monotonic(done + 1, y, groups)
 }
 
 spec fn are_gaps_of(gaps: Gaps, ground: Ground) -> Bool {
@@ -71,9 +68,7 @@ proof fn is_unpacked(
     cell == grid.missing or lowest < cell <= highest
   } by {
     spec (x, y) = (at % frame.width, at / frame.width)
-    prove 0 <= y < frame.rows and at == y * frame.width + x
     prove window.has_row(frame, y, range)
-    prove range.holds(window.heights.get(y * frame.width + x) else grid.missing, x)
   }
 }
 
@@ -81,45 +76,12 @@ proof fn is_unpacked(
 proof fn is_clearance(gaps: Gaps, ground: Ground, x: Int, y: Int, clearance: Int) {
   require are_gaps_of(gaps, ground), gaps.is_at(x, y, clearance)
   claim ground.has_clearance(x, y, clearance)
-
-  prove every radius in 0..1 << 16 {
-    ground.is_complete(x, y, radius) != gaps.is_near(x, y, radius)
-  } by {
-    prove every row in y - radius..y + radius + 1 {
-      every column in x - radius..x + radius + 1 {
-        gaps.has(column, row) == (ground.height(column, row) == grid.missing)
-      }
-    }
-  }
 }
 
 spec fn are_alike(one: Squares, other: Squares, ground: Ground, x: Int, y: Int) -> Bool {
   opaque
   every is_gentle: Bool {
     one.name(ground, x, y, is_gentle) == other.name(ground, x, y, is_gentle)
-  }
-}
-
-proof fn one_more_row(
-  frame: Frame,
-  squares: Squares,
-  ground: Ground,
-  y: Int,
-  stride: Int,
-  was: [Relief],
-  out: [Relief],
-) {
-  require 0 <= y, frame.groups <= stride, frame.is_named(squares, ground, y, stride, was)
-  require every at in 0..y * stride { out.get(at) == was.get(at) }
-  require every at in 0..frame.groups {
-    out.get(y * stride + at) is some(relief)
-      and squares.are_named(ground, frame.left + group * at, frame.top + y, relief)
-  }
-
-  claim frame.is_named(squares, ground, y + 1, stride, out)
-
-  prove every done in 0..y { 0 <= done * stride and done * stride + stride <= y * stride } by {
-    mul_monotonic(done + 1, y, stride)
   }
 }
 

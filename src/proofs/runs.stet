@@ -32,11 +32,6 @@ proof fn marks_edges(row: [u16], limits: Limits, x: Int, suitable: u64, carry: u
   require carry == u64(Int(is_suitable(row, limits, x - 1)))
   claim are_left(row, limits, x, 0, suitable ^ (suitable <<% 1 | carry))
   claim suitable >> 63 == u64(Int(is_suitable(row, limits, x + 63)))
-
-  prove every k in 0..64 {
-    has_bit(suitable ^ (suitable <<% 1 | carry), k)
-      == (has_bit(suitable, k) != if k == 0 { carry == 1 } else { has_bit(suitable, k - 1) })
-  }
 }
 
 proof fn passes_over(row: [u16], limits: Limits, from: Int, to: Int) {
@@ -141,7 +136,5 @@ proof fn edges_make_runs(row: [u16], limits: Limits, edges: [u32], count: Int) {
     }
   } by {
     is_in_a_run(row, limits, x, row.size)
-    spec n = edges_before(row, limits, x + 1).size / 2
-    prove 0 <= n < count / 2 and edges[2 * n] <= x < edges[2 * n + 1]
   }
 }

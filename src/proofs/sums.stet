@@ -19,11 +19,6 @@ spec fn Sums.has_row(self, ground: Ground, south: Int) -> Bool {
   }
 }
 
-proof fn adds<T: Total>(a: T, exact_a: Int, b: T, exact_b: Int) {
-  require stands_for(a, exact_a), stands_for(b, exact_b)
-  claim stands_for(a.plus(b), exact_a + exact_b)
-}
-
 // Where a vector of heights starts
 spec data Place { ground: Ground, x: Int, y: Int }
 
@@ -35,14 +30,6 @@ spec fn are_sums<T: Total>(sums: [T; lanes], place: Place, count: Int) -> Bool {
       place.ground.row_sum(place.y, place.x + max(k + 1 - count, 0), place.x + k + 1),
     )
   }
-}
-
-proof fn single_cells<T: Total>(cells: [T; lanes], place: Place) {
-  require every k in 0..lanes {
-    identical(cells[k], T.from(place.ground.height(place.x + k, place.y)))
-  }
-
-  claim are_sums(cells, place, 1)
 }
 
 proof fn doubles<T: Total>(row: [T; lanes], sums: [T; lanes], place: Place, count: Int) {
@@ -62,14 +49,7 @@ proof fn doubles<T: Total>(row: [T; lanes], sums: [T; lanes], place: Place, coun
     spec west = place.x + max(k + 1 - 2 * count, 0)
     spec middle = place.x + max(k + 1 - count, 0)
     spec east = place.x + k + 1
-    spec earlier = if k >= count { row[k - count] } else { T.from(0) }
     row_sum_splits(place.ground, place.y, west, middle, east)
-    adds(
-      row[k],
-      place.ground.row_sum(place.y, middle, east),
-      earlier,
-      place.ground.row_sum(place.y, west, middle),
-    )
   }
 }
 
@@ -85,13 +65,8 @@ proof fn next_entry<T: Total>(above: T, before: T, along: [T; lanes], place: Pla
   claim stands_for(above.plus(before).plus(along[k]), ground.sum(0, x + k + 1, 0, y + 1))
   claim stands_for(before.plus(along[lanes - 1]), ground.row_sum(y, 0, x + lanes))
 
-  spec north = ground.sum(0, x + k + 1, 0, y)
-  spec west = ground.row_sum(y, 0, x)
   row_sum_splits(ground, y, 0, x, x + k + 1)
   row_sum_splits(ground, y, 0, x, x + lanes)
-  adds(above, north, before, west)
-  adds(above.plus(before), north + west, along[k], ground.row_sum(y, x, x + k + 1))
-  adds(before, west, along[lanes - 1], ground.row_sum(y, x, x + lanes))
 }
 
 proof fn one_more_row<T: Total>(was: Sums<T>, now: Sums<T>, ground: Ground, y: Int) {
@@ -111,11 +86,6 @@ proof fn one_more_row<T: Total>(was: Sums<T>, now: Sums<T>, ground: Ground, y: I
   claim now.covers(ground)
 
   no_columns(ground, y + 1)
-  prove now.has_row(ground, y + 1)
-  prove every south in 0..y + 1 { now.has_row(ground, south) } by {
-    mul_monotonic(south, y, now.stride)
-    prove was.has_row(ground, south)
-  }
 }
 
 proof fn square_from_corners<T: Total>(
@@ -134,11 +104,5 @@ proof fn square_from_corners<T: Total>(
   spec corner = north * totals.stride + lanes - 1 + west
   claim (totals.between(corner, side) - ground.sum(west, east, north, south)) % T.modulus() == 0
 
-  spec below = south * totals.stride + lanes - 1 + west
   four_corners(ground, west, east, north, south)
-  prove (totals.entry(below + side) - ground.sum(0, east, 0, south)) % T.modulus() == 0
-  prove (totals.entry(below) - ground.sum(0, west, 0, south)) % T.modulus() == 0
-  prove (totals.entry(corner + side) - ground.sum(0, east, 0, north)) % T.modulus() == 0
-  prove (totals.entry(corner) - ground.sum(0, west, 0, north)) % T.modulus() == 0
-  cases T.modulus() == 1 << 32
 }

@@ -64,24 +64,6 @@ spec fn is_place<T: Total>(totals: Sums<T>, ground: Ground, x: Int, y: Int, firs
     and Int(first) + group <= 1 << 32
 }
 
-proof fn places_group<T: Total>(
-  totals: Sums<T>,
-  ground: Ground,
-  squares: Squares,
-  x: Size,
-  y: Size,
-  at: Int,
-) {
-  require squares.are_ready(totals, ground, y),
-    y < ground.rows,
-    at >= 0,
-    x + group * (at + 1) <= ground.width
-  claim is_place(totals, ground, x + group * at, y, totals.place(x, y) +% u32.wrap(group * at))
-
-  sums.place_does_not_wrap(totals, ground, x + group * (at + 1) - 1, y)
-  sums.place_does_not_wrap(totals, ground, x, y)
-}
-
 proof fn fits_group<T: Total>(
   large: Large<T>,
   totals: Sums<T>,
@@ -110,10 +92,7 @@ proof fn fits_group<T: Total>(
     spec radius = min(max(Int(room[k]) - 1, 0), Int(squares.large))
     shrinks_to_fit(ground, x + k, y, room[k], squares.large)
     if radius > 0 { is_inside(ground, x + k, y, radius) }
-    sums.corner_does_not_wrap(totals, ground, x + k, y, u16(radius), first +% u32(k))
   }
-
-  prove large.are_in_step()
 }
 
 // How the small square of a cell compares with its large one
@@ -167,16 +146,11 @@ proof fn compares_exactly<T: Total>(
   spec (side, widest) = (2 * Int(radius) + 1, 2 * Int(squares.large) + 1)
   spec margin = min(needed, Int(squares.spread))
   product_grows(side, side, widest, widest)
-  product_grows(widest, widest, 2 * max_radius + 1, 2 * max_radius + 1)
-  product_grows(margin, cells, squares.spread, widest * widest)
   product_grows(squares.spread, cells, squares.spread, widest * widest)
   prove side_of(radius) == side and side_of(radius) >> 1 == radius
   prove area(side_of(radius)) == cells
-  prove squares.margin(radius) == margin
-  prove stands_for(T.product(own, area(side_of(radius))), Int(own) * cells)
   prove T.product(own, area(side_of(radius))).minus(sum).value() == excess
   prove T.product(squares.margin(radius), area(side_of(radius))).value() == margin * cells
-  if needed >= squares.spread { mul_monotonic(squares.spread, needed, cells) }
 }
 
 proof fn one_square<T: Total>(
@@ -211,7 +185,6 @@ proof fn one_square<T: Total>(
     u16(radius),
     ground.square_sum(x, y, radius),
   )
-  unfold squares.verdict(ground, x, y, wanted)
 }
 
 proof fn large_square<T: Total>(
@@ -229,7 +202,6 @@ proof fn large_square<T: Total>(
   require squares.marks(standing, k, ground.height(x + k, y), large.sums[k], large.sides[k])
   claim standing.verdict(k) == squares.verdict(ground, x + k, y, squares.large)
 
-  has_room(large, totals, ground, x, y, squares, k)
   one_square(totals, ground, x + k, y, squares, squares.large, large.sums[k], standing, k)
 }
 
@@ -245,15 +217,5 @@ proof fn is_within_margin(
   claim squares.verdict(ground, x, y, wanted) == :within
 
   spec radius = ground.shrunk(x, y, wanted)
-  spec needed =
-    (squares.rise * F64(u16.wrap(radius)) + 0.5).to_int_clamped(1, height.max_millimeters + 1)
-  if radius > 0 {
-    is_average(ground, plane, x, y, radius)
-    mul_monotonic(1, needed, (2 * radius + 1) * (2 * radius + 1))
-  } else {
-    prove ground.row_sum(y, x, x + 1) == ground.height(x, y)
-    prove ground.square_sum(x, y, 0) == ground.height(x, y)
-  }
-
-  unfold squares.verdict(ground, x, y, wanted)
+  if radius > 0 { is_average(ground, plane, x, y, radius) }
 }
