@@ -44,4 +44,4 @@ SPEC.md is a brief, so these were decided here.
   run that exits with 3 may have replaced only some. Other files in the folder are left alone.
 - The new files are written beside the old ones before they replace them, so the disk needs room
   for both.
-- A grid's file that changes while it's read is read again, whole.
+- A grid's file that changes while it's read is read again, whole, even if it had looked damaged.

@@ -56,29 +56,52 @@ and about four for the roughest ground. The text of a grid that comes down a pip
 well, so name the file where you can.
 
 ## What's proved, and what's tested
-Proved:
-- The rule that measures a height from the grid's datum is right to the nearest millimeter, and
-  gives the same when both are raised by a constant. Reading the decimals, choosing the datum and
-  packing the heights are only tested. So is the shortcut for heights that are printed alike, which
-  most of a usual grid takes.
-- A cell is named unknown exactly when it was marked as missing or beside missing data. It's named a
-  ridge or a valley only if one of its two squares said so. Marking the cells and comparing them
-  with their squares are only tested.
-- A cell is marked as suitable for a patch exactly when its steepness is within your slope limits,
-  and never when its steepness is marked unknown. Cutting the marks into stretches, and joining
-  those into patches, are only tested.
-- A row's landform counts, including unknowns, add up to its width, and adding two sets of counts
-  loses nothing. That each row is counted once, that each cell is counted under its own name, and
-  the printing are only tested.
+Each proof is about runs that finish. The lemmas that they use are in src/proofs/.
 
-Only tested:
+**Raising**
+- Proved: the rule that measures a height from the grid's datum is right to the nearest millimeter,
+  and gives the same when both are raised by a constant. The shortcut for heights that are printed
+  alike, which most of a usual grid takes, gives just what that rule does for each word that it
+  reads, unless it takes the word for missing data.
+- Only tested: cutting up the text for the shortcut, reading the other words, telling which are
+  missing data, choosing the datum, and packing the heights. So is the whole rule, that raising a
+  terrain changes no byte of the output.
+
+**Names.** The grid is cut into tiles, and each is named from a window of the heights around it.
+- Proved, for the heights in that window:
+  - A cell is unknown exactly when it's under two steps from missing data or from beyond the
+    window, if the grid is at least three cells each way. In a thinner grid every cell is unknown.
+  - Any other cell is a ridge or a valley exactly when it's past the margin of its small square, or
+    else of its large one, each shrunk until it's complete. That covers the distances from missing
+    data and the squares' sums, and holds whether those are kept in 32 bits or 64.
+  - An even hillside has no ridge or valley, whatever its gaps, and though its heights were rounded.
+- Also proved: the area that's chosen for a window takes in the cells beside its tile. A known cell
+  that's neither ridge nor valley is flat exactly when its steepness is under the limit.
+- Only tested: that the window holds the grid's heights and reaches as far as its squares can, that
+  the tiles' names are put back in the right places, and turning `--prominence` into millimeters.
+
+**Unknown cells and patches**
+- Proved: a cell that's named unknown also has an unknown steepness, facing and shade. The runs that
+  a row adds to the patches hold every cell whose steepness is within your limits and no other, and
+  never an unknown cell.
+- Only tested: that no other cell has an unknown steepness, facing or shade, joining the runs into
+  patches, and leaving out the small ones.
+
+**Counts**
+- Proved: each landform's count for a row is the number of its cells with that name. A band counts
+  as many rows as it has, and the grid's counts are the sums of the bands'. The counts for a band
+  and for the grid, including unknowns, add up to their number of cells.
+- Checked on every run: that the cores lost no band and did none twice. The grid's total rests on
+  that check.
+- Only tested: printing the counts, and that they agree with the map that's written.
+
+**Also only tested**
 - Steepness, facing, shade, landforms and patches agree with slow, plain versions on generated
   terrain, and just the right cells are unknown on every map.
-- The fast ways to read heights and to write numbers agree with plain ones, and packed heights come
-  back as they were.
-- Raising a terrain changes no byte of the output, and nor does the number of cores.
-- An even hillside has no ridge or valley.
-- Damaged grids are refused, the input is never overwritten, and the pictures decode.
+- The fast ways to write numbers agree with plain ones, and the pictures decode.
+- The number of cores changes no byte of the output.
+- Damaged grids are refused, one that's rewritten during a run is read again, and the input is never
+  overwritten.
 - A write that fails leaves the old maps whole.
 
 Indexes and arithmetic that the compiler couldn't prove safe are checked at run time.
