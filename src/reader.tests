@@ -32,6 +32,18 @@ test "a marker is known after it's been through a 32-bit float" {
     == [gap, 0, gap, -10_000_901]
 }
 
+test "and when that float is rounded as it's printed, or is in the header" {
+  expect heights_of("-9999.900391 1 -9999.9004 2", marker: "-9999.9") == [gap, 0, gap, 1000]
+  expect heights_of("-9999.9 1 2 3", marker: "-9999.900390625") == [gap, 0, 1000, 2000]
+  expect heights_of("1.401298e-45 0 1 2", marker: "1e-45") == [gap, 0, 1000, 2000]
+}
+
+test "a huge marker is known to five digits, even if that rounds it past the largest float" {
+  expect heights_of("1.2345e30 1 2 3", marker: "1.23454e30") == [gap, 0, 1000, 2000]
+  lowest = each("-1.7976931348623157e308", "-1.79769313486232E+308")
+  expect heights_of("-1.79769313486232E+308 1 -1.7977e308 2", lowest) == [gap, 0, gap, 1000]
+}
+
 test "a marker that's nearly zero doesn't hide sea level" {
   spaces = " ".repeat(each(0, 100))
   expect heights_of("0 1.175494351e-38 0.0 1" + spaces, "1.17549e-38", 999) == [0, gap, 0, 1000]
