@@ -29,8 +29,8 @@ SPEC.md is a brief, so these were decided here.
 - Heights are read to 12 decimal places, rounding down, so rule 1 is exact for a constant of up to
   12 places. They're then rounded to millimeters above the first known height.
 - A height that's raised onto NODATA_value becomes missing data, so give such a grid another marker.
-- NODATA_value also matches as a 32-bit float would hold it. One that's huge or nearly zero matches
-  to five significant digits.
+- A NODATA_value with a fraction also matches any height that's the same as a 32-bit float. One
+  that's huge or nearly zero matches to one part in 10,000, so five significant digits are enough.
 - The header's lines may be in any order and case, and the origin is 0, 0 if it isn't given. An
   unknown or repeated line is refused, including `dx` and `dy`.
 - Line breaks among the heights don't matter, but their number has to be exactly the header's.

@@ -1,5 +1,6 @@
 // The lines at the top of an Esri ASCII grid.
 import ./grid { CellSize, Side }
+import ./marker
 
 // Where the grid is along one axis: the edge of its south-west cell, or else that cell's center.
 pub data Origin { position: F64 = 0.0, is_center: Bool = false }
@@ -88,7 +89,7 @@ fn origin(lines: Map<Field, Line>, field: Field) -> Origin {
 
 fn no_data(lines: Map<Field, Line>) -> Text {
   line = lines.get(:no_data) else return "-9999"  // This is the format's default.
-  _ = line.value.to_float() else line.value.to_inf_or_nan() else fail Problem.invalid(:no_data)
+  _ = marker.float_of(line.value) else fail Problem.invalid(:no_data)
   line.value
 }
 

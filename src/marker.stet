@@ -3,22 +3,43 @@
 import ./height { Exact }
 import ./words
 
-// `low` and `high` are the marker as it's written and as a 32-bit float holds it, in order. If it's
-// outside the range of heights, nothing is between them.
-pub type Marker { low: Int, high: Int, float: F64 }
+// The heights from `low` to `high` may be the marker. If it's outside the range of heights, there
+// are none.
+pub type Marker { low: Int, high: Int, float: F64, single: F32? }
 
-pub fn Marker.new(text: Str) -> Marker {
-  float = text.to_float() else text.to_inf_or_nan() else panic("the header has checked it")
-  written = height.parse(text) catch _ { return Marker { low: 1, high: 0, float } }
-  single = text.to_f32() else panic("a height is a float")
-  stored = height.parse(F64(single).to_fixed(30)) catch _ { panic("the range's ends are floats") }
-  Marker { low: min(written, stored), high: max(written, stored), float }
+// The largest float is a usual marker, and is often rounded past itself when it's printed.
+pub fn float_of(word: [u8]) -> F64? {
+  word.to_inf_or_nan() else ((try word.utf8()).parse_float() catch problem {
+    if problem is :malformed { return none }
+    if word.starts_with("-") { -F64.max_value() } else { F64.max_value() }
+  })
 }
 
-// This is for a marker that's too large or too small to compare in picometers.
+// Returns the height that's halfway to the next float on one side, or the last height there is.
+fn halfway(single: F32, toward: F32) -> Exact {
+  middle = (F64(single) + F64(single.nextafter(toward))) / 2.0
+  meters = middle.clamp(-F64(height.max_meters), F64(height.max_meters))
+  height.parse(meters.to_fixed(30)) catch _ { panic("it's in range") }
+}
+
+// A whole number prints the same to any precision. Any other marker also stands for the heights
+// that a 32-bit float can't tell from it.
+pub fn Marker.new(text: Str) -> Marker {
+  (float, single) = (float_of(text) else panic("the header has checked it"), text.to_f32())
+  written = height.parse(text) catch _ { return Marker { low: 1, high: 0, float, single } }
+  if float == float.floor() { return Marker { low: written, high: written, float, single } }
+  stored = single else panic("a height is a float")
+  (low, high) = (halfway(stored, -F32.infinity()), halfway(stored, F32.infinity()))
+  Marker { low: min(low, written), high: max(high, written), float, single }
+}
+
+// This is for a marker that's too large or too small to compare in picometers. The very smallest
+// 32-bit floats don't have five digits.
 fn Marker.is_near(self, word: [u8]) -> Bool {
-  number = word.to_float() else word.to_inf_or_nan() else return false
-  number == @float or (@float.is_finite() and (number - @float).abs() <= @float.abs() * 1e-5)
+  number = float_of(word) else return false
+  number == @float
+    or (@float.is_finite() and (number - @float).abs() <= @float.abs() * 1e-4)
+    or (@single is some(stored) and stored != 0.0 and word.to_f32() == stored)
 }
 
 // `exact` was read from the word at the start of `rest`. Returns none if that's the marker.
