@@ -159,12 +159,26 @@ test "a grid that's rewritten during a run is read as it was, or as it is" with 
   })
 }
 
-test "a map never replaces the grid" with scenarios {
+test "no output replaces the grid, whether that's named or piped" with scenarios {
+  format = each(Format.all)
+  name = each(output.names(format))
+
+  // A script may have read a title from the file before it hands over the rest.
+  (operand, title) = each((name[..], ""), ("-", ""), ("-", "My survey\n"))
   with_tool(() => {
-    write_file("shade.asc", terrace)
-    expect run_command("shade.asc -o . --format asc")
-      == refusal(2, "shade.asc would replace the grid")
-    expect saved("shade.asc") == terrace
+    write_file(name, title + terrace)
+    expect run_command("{operand} -o . --format {format.name}", input: terrace)
+      == refusal(2, "{name} would replace the grid")
+    expect saved(name) == title + terrace
+  })
+}
+
+test "a file that's only like the piped grid is replaced" with scenarios {
+  other = each(terrace.replace("1000", "1001"), terrace.replace("1000", "1"), "")
+  with_tool(() => {
+    write_file("patches.csv", other)
+    expect run_command("- -o .", input: terrace).exit_code == 0
+    expect saved("patches.csv").starts_with(report.csv_header)
   })
 }
 

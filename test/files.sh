@@ -27,6 +27,7 @@ expect_exit 2 "$PROGRAM" maps/facing.asc -o linked --format asc
 expect_exit 2 "$PROGRAM" - -o maps --format asc < maps/facing.asc
 expect_exit 2 "$PROGRAM" - -o maps --format asc <> maps/facing.asc
 cat maps/facing.asc | expect_exit 2 "$PROGRAM" - -o maps --format asc
+cat maps/facing.asc | expect_exit 2 "$PROGRAM" /dev/stdin -o maps --format asc
 cmp grid maps/facing.asc
 
 mkdir -p blocked/shade.png
