@@ -45,3 +45,5 @@ SPEC.md is a brief, so these were decided here.
 - The new files are written beside the old ones before they replace them, so the disk needs room
   for both.
 - A grid's file that changes while it's read is read again, whole, even if it had looked damaged.
+- A grid that comes down a pipe is known by its text: the run is refused if a file that it would
+  replace ends with that text. One that was edited on the way can't be recognized.

@@ -33,9 +33,33 @@ fn parse(text: Source) -> (Header, Grid) {
   (top, terrain)
 }
 
-fn refuse_to_overwrite(input: system.Stat, folder: Path, format: Format) {
+// What a grid's file is known by. A stream doesn't say where it comes from, so that's its text,
+// which may have started partway through the file.
+type Input = file(system.Stat) | stream(text: [u8])
+
+fn Input.is_at(self, path: Path) -> Bool {
+  found = io.stat(path) else return false
+  match self {
+    :file(input) => found.is_same_file(input)
+    :stream(text) => found.kind is :file
+      and found.size >= text.size
+      and has_text(io.open(path), found.size - text.size, text)
+  }
+}
+
+fn has_text(file: io.File, from: Size, text: [u8]) -> Bool {
+  var at = from
+  for piece in text.chunks(1 << 16) {
+    if file.read_exact(at, piece.size) is not some(found) or found != piece { return false }
+    at += piece.size
+  }
+
+  true
+}
+
+fn refuse_to_overwrite(input: Input, folder: Path, format: Format) {
   for name in output.names(format) {
-    if io.stat("{folder}/{name}") is some(namesake) and namesake.is_same_file(input) {
+    if input.is_at("{folder}/{name}") {
       fail Failure { trouble: :unusable, message: "{name} would replace the grid" }
     }
   }
@@ -62,19 +86,28 @@ fn parse_file(file: io.File) -> (Header, Grid) {
   }
 }
 
+// It's parsed first, since any file ends with an empty text.
+fn load_stream(text: [u8], folder: Path, format: Format) -> (Header, Grid) {
+  parsed = parse(:in_memory(text))
+  refuse_to_overwrite(:stream(text), folder, format)
+  parsed
+}
+
 // Reads the named file or else standard input, unless it's one of the files to be written.
 fn load(path: Path?, folder: Path, format: Format) -> (Header, Grid) {
+  claim if succeeds { refuse_to_overwrite returned _ }
+
   if path is some(named) {
     if io.stat(named) is some(input) {
-      refuse_to_overwrite(input, folder, format)
+      refuse_to_overwrite(:file(input), folder, format)
       if input.kind is :file and input.size > 0 { return parse_file(io.open(named)) }
     }
 
-    return parse(:in_memory(io.reader(named).read_all()))
+    return load_stream(io.reader(named).read_all(), folder, format)
   }
 
-  redirected = io.open_stdin() else return parse(:in_memory(io.read_stdin()))
-  refuse_to_overwrite(redirected.stat(), folder, format)
+  redirected = io.open_stdin() else return load_stream(io.read_stdin(), folder, format)
+  refuse_to_overwrite(:file(redirected.stat()), folder, format)
   parse_file(redirected)
 }
 
