@@ -106,3 +106,24 @@ test "the table has every patch once, though it's written in parts" {
     expect line.starts_with("{at + 1},1,100,0.00,0.00,2,{4 * at + 2},")
   }
 }
+
+fn save_hill(folder: Path, format: Format, side: Side, band_cells: Side? = none) {
+  (top, found) = survey_of(terrains.of(side, side, 10.0, (x, y) => 20 * x * x + 100 * y))
+  _ = save(folder, format, top, found, limits, 0, band_cells)
+}
+
+fn files_in(folder: Path) -> List<(Text, List<u8>)> {
+  io.list_names(folder).map(name => (copy name, io.read("{folder}/{name}")))
+}
+
+fn size_of(folder: Path) -> Int { files_in(folder).sum(((_, bytes)) => bytes.size) }
+
+test "a disk that fills near the end leaves all the old files" {
+  format = each(Format.all)
+  save_hill("maps", format, 3)
+  save_hill("new", format, 20)
+  before = files_in("maps")
+  Fs.free_bytes = size_of("new") - size_of("maps") - 1
+  expect save_hill("maps", format, 20) fails io.Error { reason: :full, .. }
+  expect files_in("maps") == before
+}
