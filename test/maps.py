@@ -154,9 +154,8 @@ def check_cores():
             assert (run("survey", options, STET_CORES=cores), checksums()) == expected, (options, cores)
 
         # A write fails partway, while other cores wait their turn. The old files are left whole.
-        failed = subprocess.run(
-            command("survey", options), capture_output=True, preexec_fn=limit_file_size, timeout=60
-        )
+        changed = command("survey", options + " --sun-azimuth 90 --max-slope 3")
+        failed = subprocess.run(changed, capture_output=True, preexec_fn=limit_file_size, timeout=60)
         assert failed.returncode == 3 and b"too large" in failed.stderr, failed
         assert checksums() == expected[1], options
 
