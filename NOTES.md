@@ -40,8 +40,10 @@ SPEC.md is a brief, so these were decided here.
 - Shade depends only on how a cell is tilted. Hills cast no shadows.
 - Patches of equal size are listed in the order of their first cells. One under `--min-area` is left
   out of the maps too.
-- Nothing is written unless the whole grid is valid. Each file replaces its namesake whole, but a
-  run that exits with 3 may have replaced only some. Other files in the folder are left alone.
+- Nothing is written unless the whole grid is valid. No file is replaced until all six have been
+  written, and each then replaces its namesake whole. A kill or a failed rename at that moment can
+  leave some old and some new, and a power cut soon after can leave them incomplete.
+- Other files in the folder are left alone.
 - The new files are written beside the old ones before they replace them, so the disk needs room
   for both.
 - A grid's file that changes while it's read is read again, whole, even if it had looked damaged.

@@ -1,4 +1,5 @@
 // Output files that any core can write to, and that replace their namesakes whole.
+import cores
 import file_changes { PendingFile, SaveOptions }
 import io
 import system { Disk }
@@ -6,14 +7,20 @@ import ./turns { Turns }
 
 pub type Draft { pending: read PendingFile, name: Text }
 
-// Calls `fill` with an empty draft for each name. Any that it doesn't publish are dropped.
+// Calls `fill` with an empty draft for each name. They replace their namesakes once it has
+// returned, and are dropped if it fails.
 pub fn with_drafts<T: Owned, E>(
   folder: io.Folder,
   names: [Text],
   made: [Draft] = [],
   fill: fn([Draft]) -> T fails E | io.Error,
 ) -> T {
-  name = names.get(made.size) else return fill(made)
+  name = names.get(made.size) else {
+    filled = fill(made)
+    publish(made)
+    return filled
+  }
+
   file_changes.with_uncommitted_file_in(folder, name, SaveOptions { mode: 0o666 }, pending => {
     var all = made.list()
     all.push(Draft { pending, name: folder.name_of(name) })
@@ -65,16 +72,8 @@ pub fn trim(drafts: [Draft], head: Str) {
   }
 }
 
-// Everything here can be made again, so it isn't worth waiting for the disk.
-pub fn Draft.publish(self) { @pending.commit_unsynced() }
-
-// Dropping a large old file takes a while. This publishes the drafts that don't have to, and
-// returns the others.
-pub fn publish_quick_ones(drafts: [Draft]) -> List<Draft> {
-  var slow = List<Draft>()
-  for draft in drafts {
-    if (draft.pending.replaces?.size else 0) < 1 << 20 { draft.publish() } else { slow.push(draft) }
-  }
-
-  slow
+// Dropping a large old file takes a while, so each draft has a thread. Everything here can be made
+// again, so it isn't worth waiting for the disk.
+fn publish(drafts: [Draft]) {
+  cores.each(drafts.size, at => drafts[at].pending.commit_unsynced())
 }

@@ -221,17 +221,16 @@ fn write_surface(
 }
 
 // Only one core at a time can write to a file, so the map of patches, which has to come last, would
-// leave the others idle. The landforms are held back to keep them company. The other grids are
-// published meanwhile, and these two are left to the caller.
+// leave the others idle. The landforms are held back to keep them company.
 fn save_grids(
   found: Survey,
   top: Header,
-  early: [Draft],
-  late: [Draft],
+  files: [Draft],
   limits: Limits,
   min_cells: Size,
   bands: Bands,
 ) -> Results {
+  (early, late) = (files[..Int(Kind.landform)], files[Int(Kind.landform)..])
   head = maps.head(top)
   var tallies = List<Tally>(), gentle = List<MaskRows>()
   for (tally, cells) in take write_surface(found, bands, head, early, limits) {
@@ -240,12 +239,9 @@ fn save_grids(
   }
 
   results = Results(found, tallies, min_cells)
-  slow = drafts.publish_quick_ones(early)
   with Turns = Order() {
     turns.each_band(
       bands.count(),
-      slow.size,
-      at => slow[at].publish(),
       () => (Lines(), Lines(), maps.PatchWords()),
       (edit scratch, band) => {
         edit landforms = scratch.0
@@ -273,15 +269,11 @@ fn save_grids(
 
 const patches_at_once = 4096
 
-// The `finished` maps are published meanwhile.
-fn save_table(top: Header, suitable: Patches, file: Draft, finished: [Draft]) {
+fn save_table(top: Header, suitable: Patches, file: Draft) {
   count = max(suitable.size().ceil_div(patches_at_once), 1)
-  slow = drafts.publish_quick_ones(finished)
   with Turns = Order() {
     turns.each_band(
       count,
-      slow.size,
-      at => slow[at].publish(),
       () => List<u8>(),
       (edit text, band) => {
         text.clear()
@@ -299,8 +291,6 @@ fn save_table(top: Header, suitable: Patches, file: Draft, finished: [Draft]) {
 
     drafts.trim([file], report.csv_header)
   }
-
-  file.publish()
 }
 
 // A band of a grid waits its turn as text, which has to stay in a core's cache. A picture's
@@ -324,13 +314,12 @@ pub fn save(
   bands = Bands(found, band_cells else band_cells_for(format))
   drafts.with_drafts(io.Folder.open_to_edit(folder), names(format), files => {
     (all, table_file) = (files[..Kind.all.size], files[Kind.all.size])
-    (early, late) = (all[..Int(Kind.landform)], all[Int(Kind.landform)..])
-    (results, unpublished) = match format {
-      :png => (draw_pictures(found, all, limits, min_cells, bands), all)
-      :asc => (save_grids(found, top, early, late, limits, min_cells, bands), late)
+    results = match format {
+      :png => draw_pictures(found, all, limits, min_cells, bands)
+      :asc => save_grids(found, top, all, limits, min_cells, bands)
     }
 
-    save_table(top, results.suitable, table_file, unpublished)
+    save_table(top, results.suitable, table_file)
     results
   })
 }

@@ -69,18 +69,13 @@ pub inline fn map_bands<S, R: Copy + Owned, E: Copy>(
   results
 }
 
-// Like `map_bands`, but with no answers. Meanwhile each of some chores, which mostly wait, has a
-// thread of its own.
+// Like `map_bands`, but with no answers.
 pub inline fn each_band<S, E: Copy>(
   count: Size,
-  chores: Size,
-  chore: concurrent fn(Size) fails E,
   new_scratch: concurrent fn() -> S,
   work: concurrent fn(edit S, Size) fails E,
 ) {
-  workers = min(min(cores.count(), count), 256 - chores)
-  cores.each(workers + chores, thread => {
-    if thread >= workers { return chore(thread - workers) }
+  cores.each(min(min(cores.count(), count), 256), _ => {
     var scratch = new_scratch()
     take_bands(count, band => work(edit scratch, band))
   })
