@@ -141,3 +141,9 @@ test "however much room there is, the files are all old or all new" {
 
   expect files_in("maps") == files_in("new")
 }
+
+test "a disk with room to spare isn't called full" {
+  save_hill("new", :asc, 20, 20)
+  Fs.free_bytes = size_of("new") * 12 / 10
+  save_hill("maps", :asc, 20, 20)
+}
