@@ -129,13 +129,13 @@ test "a disk that fills near the end leaves all the old files" {
 }
 
 test "however much room there is, the files are all old or all new" {
-  (format, band_rows, tenths) = (each(Format.all), each(3, 20), each(0..=12))
+  (format, band_rows, tenths) = (each(Format.all), each(3, 20), each(0..=40))
   save_hill("maps", format, 3)
   save_hill("new", format, 20, 20 * band_rows)
   before = files_in("maps")
   Fs.free_bytes = size_of("new") * tenths / 10
   save_hill("maps", format, 20, 20 * band_rows) catch io.Error { reason: :full, .. } {
-    expect files_in("maps") == before
+    expect files_in("maps") == before and tenths < 10
     return
   }
 
