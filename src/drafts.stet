@@ -43,6 +43,11 @@ pub fn Draft.make_room(self, at: Size, size: Size) {
 // The size of a text isn't known until it ends, so room is made for it in steps of this much.
 const step = 16 << 20
 
+// This room may go unused, so it's only taken while the other drafts can't miss it.
+fn Draft.make_room_ahead(self, at: Size, size: Size) {
+  if Disk.free_space(@pending.file) is :ok(free) and free >= 32 * step { @make_room(at, size) }
+}
+
 // Writes the text of one of `count` bands for each of the drafts, after `head` and the text of all
 // the earlier bands. Call `trim` after the last.
 pub fn write_in_turn(drafts: [Draft], head: Str, band: Size, count: Size, texts: [[u8]]) {
@@ -50,7 +55,7 @@ pub fn write_in_turn(drafts: [Draft], head: Str, band: Size, count: Size, texts:
   ahead = sizes.map(size => size + min(2 * step, 4 * size * (count - band - 1)))
   if band == 0 {
     for at, draft in drafts {
-      draft.make_room(0, head.size + ahead[at])
+      draft.make_room_ahead(0, head.size + ahead[at])
       draft.write_at(0, head)
     }
   }
@@ -58,7 +63,7 @@ pub fn write_in_turn(drafts: [Draft], head: Str, band: Size, count: Size, texts:
   places = turns.places(band, sizes) else fail io.Error { path: drafts[0].name, reason: :canceled }
   for at, draft in drafts {
     start = head.size + places[at]
-    if start / step != (start + sizes[at]) / step { draft.make_room(start, ahead[at]) }
+    if start / step != (start + sizes[at]) / step { draft.make_room_ahead(start, ahead[at]) }
     draft.write_at(start, texts[at])
   }
 }
