@@ -45,7 +45,7 @@ SPEC.md is a brief, so these were decided here.
   leave some old and some new, and a power cut soon after can leave them incomplete.
 - Other files in the folder are left alone.
 - The new files are written beside the old ones before they replace them, so the disk needs room
-  for both.
+  for both. After Ctrl-C or a kill they stay there, hidden, until the next run in the same format.
 - A grid's file that changes while it's read is read again, whole, even if it had looked damaged.
 - A grid that comes down a pipe is known by its text: the run is refused if a file that it would
   replace ends with that text. One that was edited on the way can't be recognized.

@@ -182,6 +182,38 @@ test "a file that's only like the piped grid is replaced" with scenarios {
   })
 }
 
+fn names_in(folder: Str) -> List<Text> {
+  paths = scenarios.main_host().edit_disk(disk => disk.files.keys())
+  paths.filter_map(path => path.strip_prefix("{folder}/").map(name => "{name}")).sorted()
+}
+
+// Kills a run just before one of its file operations, if it has so many, and returns whether it
+// did.
+fn kill_at(operation: Int, arguments: Str) -> Bool {
+  (_, killed) = sim.pause_at_file_operation(
+    operation,
+    1m,
+    () => run_command(arguments),
+    process => {
+      sim.kill(process)
+      true
+    },
+  )
+
+  killed is not none
+}
+
+test "wherever a run is killed, the next leaves just its own files and mine" with scenarios {
+  (operation, format) = (1 + 9 * each(0..=40), each(Format.all))
+  with_tool(() => {
+    write_file("maps/.notes~", "mine")
+    was_killed = kill_at(operation, "in -o maps --format {format.name}")
+    if operation == 361 { expect not was_killed }  // So the whole run was covered.
+    expect run_command("in -o maps --format {format.name}").exit_code == 0
+    expect names_in("maps") == (output.names(format) + [".notes~"]).sorted()
+  })
+}
+
 // Heights are in tenths of a millimeter here, so that they have to be rounded.
 fn grid_file(terrain: terrains.Terrain, rise: Int) -> Text {
   var text = "ncols {terrain.width}\nnrows {terrain.rows}\ncellsize 1\nNODATA_value nan\n"
