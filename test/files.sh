@@ -32,3 +32,8 @@ cmp grid maps/facing.asc
 
 mkdir -p blocked/shade.png
 expect_exit 3 "$PROGRAM" grid -o blocked
+
+mkdir looped
+ln -s shade.png looped/shade.png
+expect_exit 3 "$PROGRAM" grid -o looped
+expect_exit 3 sh -c '"$PROGRAM" grid -o named > /dev/full'
