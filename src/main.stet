@@ -112,6 +112,9 @@ fn load(path: Path?, folder: Path, format: Format) -> (Header, Grid) {
 }
 
 fn run(asked: Options) {
+  // A run only succeeds if the files were saved and the summary was delivered.
+  claim if succeeds { output.save returned _ and io.write_stdout returned _ }
+
   folder = asked.out.path()
   (top, terrain) = load(asked.grid.path(), folder, asked.format) catch io.Error(e) {
     fail Failure { trouble: :unusable, message: "{e}" }

@@ -103,6 +103,16 @@ test "each kind of trouble has its exit code" with scenarios {
   })
 }
 
+test "trouble with any output is never blamed on the grid" with scenarios {
+  (format, operand) = (each(Format.all), each("in", "-"))
+  name = each(output.names(format))
+  with_tool(() => {
+    write_file("maps/{name}", terrace.replace("1000", "1001"))
+    scenarios.main_host().edit_disk(disk => { disk.denied = ["maps/{name}"] })
+    expect run_command("{operand} -o maps --format {format.name}", input: terrace).exit_code == 3
+  })
+}
+
 test "an option that's out of range is refused" with scenarios {
   wrong = each(
     "--sun-azimuth 361",
