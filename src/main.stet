@@ -17,6 +17,7 @@ table Trouble | exit_code: u8 {
   damaged     | 1
   unusable    | 2
   not_written | 3
+  closed_pipe | 141
 }
 
 type Failure { trouble: Trouble, message: Text }
@@ -59,7 +60,11 @@ fn has_text(file: io.File, from: Size, text: [u8]) -> Bool {
 
 fn refuse_to_overwrite(input: Input, folder: Path, format: Format) {
   for name in output.names(format) {
-    if input.is_at("{folder}/{name}") {
+    is_grid = input.is_at("{folder}/{name}") catch e {
+      fail Failure { trouble: :not_written, message: "{e}" }
+    }
+
+    if is_grid {
       fail Failure { trouble: :unusable, message: "{name} would replace the grid" }
     }
   }
@@ -134,13 +139,17 @@ fn run(asked: Options) {
   }
 
   summary = report.summary(top, results.census, limits, results.suitable)
-  Console.print(summary.trim_end())
+  io.write_stdout(summary) catch e {
+    trouble: Trouble = if e.reason is :closed { :closed_pipe } else { :not_written }
+    fail Failure { trouble, message: "the maps were saved, but the summary was lost: {e}" }
+  }
 }
 
 fn main() -> u8 {
   asked = cli.read<Options>("landform") catch e { return cli.report(e) }
   cores.use_huge_pages()
   run(asked) catch e {
+    if e.trouble is :closed_pipe { return e.trouble.exit_code }  // Tools are quiet after `| head`.
     return io.report(e.trouble.exit_code, "landform: {system.unquoted_line(e.message)}")
   }
 
