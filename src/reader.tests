@@ -1,4 +1,6 @@
+import io
 import random
+import system { FakeDisk }
 
 const gap = grid.missing
 
@@ -170,6 +172,19 @@ test "a header reads the same, however little is read at first" {
   (found, start) = read_header(:in_memory("{top} nan 1"), first_size)
   expect found == header.parse(top).0 and start == top.size
   expect read_header(:in_memory("{top}nanx 1"), first_size) fails header.Problem.unknown_line(6)
+}
+
+with Fs, Disk, FileInfo, FileControl = FakeDisk.new()
+
+// Only the start of this huge grid is there, so reading far past its header fails in another way.
+fn expect_prompt_refusal(top: Str) {
+  Fs.files["grid"] = concat([top, "1 2 3\n".repeat(2000)])
+  file = io.open("grid")
+  expect read_header(:on_disk(file, 1 << 40)) fails header.Problem(_)
+}
+
+test "a grid in degrees is refused before its heights are read" {
+  expect_prompt_refusal("ncols 3\nnrows 2000\ncellsize 0.0003\n")
 }
 
 // Reads a word at a time, with nothing quick. Returns the first bad word's number, if there is one.
