@@ -177,14 +177,23 @@ test "a header reads the same, however little is read at first" {
 with Fs, Disk, FileInfo, FileControl = FakeDisk.new()
 
 // Only the start of this huge grid is there, so reading far past its header fails in another way.
-fn expect_prompt_refusal(top: Str) {
-  Fs.files["grid"] = concat([top, "1 2 3\n".repeat(2000)])
+fn expect_prompt_refusal(top: Str, ending: Str = "\n") {
+  Fs.files["grid"] = concat([top, "1 2 3{ending}".repeat(2000)])
   file = io.open("grid")
   expect read_header(:on_disk(file, 1 << 40)) fails header.Problem(_)
 }
 
 test "a grid in degrees is refused before its heights are read" {
   expect_prompt_refusal("ncols 3\nnrows 2000\ncellsize 0.0003\n")
+}
+
+test "so is one with any line damaged, whatever ends its lines" {
+  var lines: List<Text> = ["ncols 3", "nrows 2000", "cellsize 1"]
+  at = each(0..3)
+  name = copy lines[at].cut(' ').0
+  lines[at] = each("", "dx 1", "II*", name, "{name} x", "{name} 1 2", "{lines[(at + 1) % 3]}")
+  ending = each("\n", "\r\n", "\r")
+  expect_prompt_refusal(lines.join(ending) + ending, ending)
 }
 
 // Reads a word at a time, with nothing quick. Returns the first bad word's number, if there is one.
