@@ -47,9 +47,21 @@ table field_named(name: Str) -> Field? {
 
 data Line { name: Text, value: Text }
 
+fn without_bom(file: [u8]) -> [u8] { file.strip_prefix([0xef, 0xbb, 0xbf]) else file }
+
+// Whether the first words of a file settle its header, since they reach a line that can't be in
+// one.
+pub fn is_settled(start: [u8]) -> Bool {
+  without_bom(start).split('\n').any(line => match line.words_n(3) {
+    [] => false
+    [name] | [name, _] => field_named(name.utf8_lossy().lower_ascii()) is none
+    else => true
+  })
+}
+
 // The header ends at the first word that could be a height. Returns its lines, and what follows.
 fn split(file: [u8]) -> (Map<Field, Line>, [u8]) {
-  var lines = Map<Field, Line>(), rest = file.strip_prefix([0xef, 0xbb, 0xbf]) else file
+  var lines = Map<Field, Line>(), rest = without_bom(file)
   var number = 0
   while not rest.is_empty() {
     number += 1

@@ -27,22 +27,19 @@ fn bad_height(cell: Int, width: grid.Side, reason: height.Problem) -> Problem {
   :bad_height(cell / width + 1, cell % width + 1, reason)
 }
 
-// Returns the header, and where the heights start. It reads more until it has seen the first of
-// them, so a header is only refused on the whole text.
+// Returns the header, and where the heights start.
 pub fn read_header(text: Source, first_size: Size = 4096) -> (Header, Size) {
   require first_size > 0
 
   var size = first_size, buffer = List<u8>()
   loop {
     count = text.read_words(0, text.size(), size, edit buffer)
-    is_all = count == text.size()
-    size = 2 * max(size, count)
-    (top, body) = header.parse(buffer[..count]) catch problem {
-      if is_all { fail problem }
-      continue
+    if count == text.size() or header.is_settled(buffer[..count]) {
+      (top, body) = header.parse(buffer[..count])
+      return (top, count - body.size)
     }
 
-    if is_all or not body.is_empty() { return (top, count - body.size) }
+    size = 2 * max(size, count)
   }
 }
 
