@@ -60,6 +60,24 @@ test "it prints the counts and lists the patches" with scenarios {
   })
 }
 
+test "the same grid in GDAL's layout gives the same table" with scenarios {
+  top = """
+    ncols        10
+    nrows        5
+    xllcorner    1000.000000000000
+    yllcorner    2000.000000000000
+    cellsize     10.000000000000
+    NODATA_value  -3.4028234663852885981e+38
+
+    """
+  rest = " 0.10000000149011611938".repeat(4)
+    + " 10.100000381469726562"
+    + " 20.100000381469726562".repeat(4)
+    + "\r\n"
+  sample = top + " -3.4028234663852885981e+38{rest}" + " 0.10000000149011611938{rest}".repeat(4)
+  with_tool(() => { expect listed("-", sample) == listed("in") })
+}
+
 test "both slope limits and the least area are allowed themselves" with scenarios {
   with_tool(() => {
     expect listed("in --min-slope 45 --max-slope 45")
@@ -189,6 +207,22 @@ test "a file that's only like the piped grid is replaced" with scenarios {
     write_file("patches.csv", other)
     expect run_command("- -o .", input: terrace).exit_code == 0
     expect saved("patches.csv").starts_with(report.csv_header)
+  })
+}
+
+test "two runs may write to one folder at once" with scenarios {
+  operation = 1 + 9 * each(0..=30)
+  with_tool(() => {
+    alone = run_command("in -o alone --format asc")
+    (first, second) = sim.pause_at_file_operation(
+      operation,
+      1m,
+      () => run_command("in -o maps --format asc"),
+      _ => run_command("in -o maps --format asc"),
+    )
+
+    expect first == alone and (second else alone) == alone
+    for name in output.names(:asc) { expect saved("maps/{name}") == saved("alone/{name}") }
   })
 }
 
