@@ -14,6 +14,11 @@ SPEC.md is a brief, so these were decided here.
 - **Should a patch leave out ridges and valleys?** Taken as no: the brief only gives slope limits. A
   sharp crest has equal ground on both sides and so measures as level, which can make a patch one
   cell wide. That suits a trail, but for a plot, check the landform map too.
+- **Are millimeters fine enough for small cells?** Taken as yes. But with cells of 10 cm, rounding
+  moves a steepness by tenths of a degree, so an even hillside of 9.95° is cut into strips by a limit
+  of 10°. A finer unit would mean a narrower range of heights.
+- **May rule 1 have its two exceptions?** Taken as yes. They're the first two of the other rules. A
+  grid with no NODATA_value gets the format's -9999, so that depth is missing data too.
 
 ## Rules that must always hold
 1. Raising the whole terrain by a constant changes no result.

@@ -37,7 +37,7 @@ greatest steepness, the row and column of its first cell (from 1, at the north-w
 bounds in map coordinates.
 
 The exit code is 1 for a damaged grid, 2 for a wrong command line or a file that can't be read, and
-3 if the output couldn't be saved.
+3 if the output couldn't be saved or the summary couldn't be printed.
 
 ## How it decides
 - **Steepness, facing and shade** come from a cell's eight neighbors, by Horn's method.
@@ -51,9 +51,12 @@ The exit code is 1 for a damaged grid, 2 for a wrong command line or a file that
 
 It uses SIMD on all cores. On four, a grid of 10,000 by 10,000 cells (690 MB) takes under half a
 second and 140 MB of memory for pictures, or about 0.7 seconds and 160 MB for grids of numbers with
-a large radius of 300. Heights are held packed: about a byte each for a usual survey in centimeters,
-and about four for the roughest ground. The text of a grid that comes down a pipe is held whole as
-well, so name the file where you can.
+a large radius of 300. Grids that replace an earlier run's take two or three times as long. Where no
+gaps keep the squares small, a large radius costs memory: 1.3 GB at 1,000, and 2.9 GB at 5,000.
+
+Heights are held packed: about a byte each for a usual survey in centimeters, and about four for the
+roughest ground. The text of a grid that comes down a pipe is held whole as well, so name the file
+where you can.
 
 ## What's proved, and what's tested
 Each proof is about runs that finish. The lemmas that they use are in src/proofs/.
@@ -95,13 +98,18 @@ Each proof is about runs that finish. The lemmas that they use are in src/proofs
   that check.
 - Only tested: printing the counts, and that they agree with the map that's written.
 
+**Exit code**
+- Proved: a run only succeeds if the step that saves the files did, and the summary was printed.
+
 **Also only tested**
+- Your options reach the rules above unchanged, and each row that's counted, traced and written is
+  the right row of the grid.
 - Steepness, facing, shade, landforms and patches agree with slow, plain versions on generated
   terrain, and just the right cells are unknown on every map.
 - The fast ways to write numbers agree with plain ones, and the pictures decode.
 - The number of cores changes no byte of the output.
-- Damaged grids are refused, one that's rewritten during a run is read again, and the input is never
-  overwritten.
-- A write that fails leaves the old maps whole.
+- Damaged grids are refused, one that's rewritten during a run is read again, and the input isn't
+  overwritten, whether it's named, redirected or piped as it is.
+- A write that fails leaves all the old files as they were.
 
 Indexes and arithmetic that the compiler couldn't prove safe are checked at run time.
