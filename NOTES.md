@@ -54,3 +54,5 @@ SPEC.md is a brief, so these were decided here.
 - A grid's file that changes while it's read is read again, whole, even if it had looked damaged.
 - A grid that comes down a pipe is known by its text: the run is refused if a file that it would
   replace ends with that text. One that was edited on the way can't be recognized.
+- If a file that would be replaced can't be looked at, such as a link that leaves the folder, it may
+  be the grid, so the run is refused with exit code 2.

@@ -60,11 +60,7 @@ fn has_text(file: io.File, from: Size, text: [u8]) -> Bool {
 
 fn refuse_to_overwrite(input: Input, folder: Path, format: Format) {
   for name in output.names(format) {
-    is_grid = input.is_at("{folder}/{name}") catch e {
-      fail Failure { trouble: :not_written, message: "{e}" }
-    }
-
-    if is_grid {
+    if input.is_at("{folder}/{name}") {
       fail Failure { trouble: :unusable, message: "{name} would replace the grid" }
     }
   }

@@ -121,13 +121,13 @@ test "each kind of trouble has its exit code" with scenarios {
   })
 }
 
-test "trouble with any output is never blamed on the grid" with scenarios {
+test "a namesake that can't be looked at may be the grid, so the run is refused" with scenarios {
   (format, operand) = (each(Format.all), each("in", "-"))
   name = each(output.names(format))
   with_tool(() => {
     write_file("maps/{name}", terrace.replace("1000", "1001"))
     scenarios.main_host().edit_disk(disk => { disk.denied = ["maps/{name}"] })
-    expect run_command("{operand} -o maps --format {format.name}", input: terrace).exit_code == 3
+    expect run_command("{operand} -o maps --format {format.name}", input: terrace).exit_code == 2
   })
 }
 

@@ -35,5 +35,5 @@ expect_exit 3 "$PROGRAM" grid -o blocked
 
 mkdir looped
 ln -s shade.png looped/shade.png
-expect_exit 3 "$PROGRAM" grid -o looped
+expect_exit 2 "$PROGRAM" grid -o looped
 expect_exit 3 sh -c '"$PROGRAM" grid -o named > /dev/full'
