@@ -1,39 +1,38 @@
 # Notes
 
 ## Open questions
-SPEC.md is a brief, so these were decided here.
-- **Is a cell on the grid's border "beside missing data"?** Taken as yes: nothing is known beyond
-  the border, so the outermost cells are unknown. "Beside" includes the four corners.
-- **What is a surrounding average near a gap or the border?** Averaging whatever is left would be
-  lopsided, and would draw false ridges and valleys on an even hillside. So the square shrinks until
-  it holds no missing data.
-- **What if the small and the large average disagree?** The small one wins, so a gully on a
-  mountain top is a valley.
-- **Do cells that only touch at a corner make one patch?** No, since nobody can build or walk
-  through a point.
-- **Should a patch leave out ridges and valleys?** Taken as no: the brief only gives slope limits. A
-  sharp crest has equal ground on both sides and so measures as level, which can make a patch one
-  cell wide. That suits a trail, but for a plot, check the landform map too.
-- **Are millimeters fine enough for small cells?** Taken as yes. But with cells of 10 cm, rounding
-  moves a steepness by tenths of a degree, so an even hillside of 9.95° is cut into strips by a limit
-  of 10°. A finer unit would mean a narrower range of heights.
-- **May rule 1 have its two exceptions?** Taken as yes. They're the first two of the other rules. A
-  grid with no NODATA_value gets the format's -9999, so that depth is missing data too.
+The owner has settled the earlier ones, which are now among the other rules. These were decided here.
+- **Which way does a cut round when it's exactly halfway?** Taken as up, so 0.25 m3 is 0.3.
+- **What becomes of an earlier run's plots when a run has no `--plot`?** They're left alone, like any
+  other file, since such a run has to do just what it did before. So the patch numbers in an old
+  `plots.csv` may not be those of the `patches.csv` beside it.
 
 ## Rules that must always hold
-1. Raising the whole terrain by a constant changes no result.
+1. Raising the whole terrain by a constant changes no result, and so no plot. The first two of the
+   other rules are its only exceptions.
 2. A cell that's missing, or beside missing data, is unknown on every map. No other cell is.
-3. An unknown cell never joins a patch, and nor does one that's outside my slope limits.
+3. An unknown cell never joins a patch, and nor does one that's outside my slope limits or of a
+   landform that I avoid.
 4. A patch is all of one connected piece of suitable ground, and no piece that's large enough is
-   left out.
+   left out, unless I ask for a plot and it has no place for one.
 5. The landform counts, including unknowns, add up to the number of cells.
 6. An even hillside is never called a ridge or a valley, even next to a gap or the border.
 7. A damaged grid is refused, and my grid is never overwritten.
+8. Every cell of a plot is in that plot's patch, so is never unknown or outside my limits, and no
+   two plots share a cell.
+9. No place is passed over for a worse one, and I get fewer plots than I asked for only when no
+   place is left.
 
 ## Other rules
 - Heights are read to 12 decimal places, rounding down, so rule 1 is exact for a constant of up to
-  12 places. They're then rounded to millimeters above the first known height.
-- A height that's raised onto NODATA_value becomes missing data, so give such a grid another marker.
+  12 places. They're then rounded to millimeters above the first known height. With cells of
+  10 cm that moves a steepness by tenths of a degree, so a limit of 10° cuts a 9.95° slope in strips.
+- A height that's raised onto NODATA_value becomes missing data, even if that's the default of -9999,
+  so give such a grid another marker.
+- A cell that only touches missing data at a corner is beside it, but cells that only touch at a
+  corner don't make one patch.
+- Patches keep their ridges and valleys unless they're avoided. A sharp crest measures as level, so
+  it can make a patch one cell wide. `--avoid` changes no landform or count.
 - A NODATA_value with a fraction also matches any height that's the same as a 32-bit float. One
   that's huge or nearly zero matches to one part in 10,000, so five significant digits are enough.
 - The header's lines may be in any order and case, and the origin is 0, 0 if it isn't given. An
@@ -45,12 +44,19 @@ SPEC.md is a brief, so these were decided here.
 - Shade depends only on how a cell is tilted. Hills cast no shadows.
 - Patches of equal size are listed in the order of their first cells. One under `--min-area` is left
   out of the maps too.
-- Nothing is written unless the whole grid is valid. No file is replaced until all six have been
-  written, and each then replaces its namesake whole. A kill or a failed rename at that moment can
-  leave some old and some new, and a power cut soon after can leave them incomplete.
+- A plot's sides are written like slope limits, so `20.50` and `2.05e1` are both 20.5. They're
+  compared with the cell size as decimals, so 2.1 m is exactly 7 cells of 0.3 m. A plot that's larger
+  than the grid just has no place.
+- `--plot-facing` goes by the facing as it's written, in whole degrees, and `90-90` is just that
+  degree. A patch whose places all face another way is dropped. One whose places just weren't chosen
+  stays.
+- Nothing is written unless the whole grid is valid. No file is replaced until all six, or eight with
+  `--plot`, have been written, and each then replaces its namesake whole. A kill or a failed rename at
+  that moment can leave some old and some new, and a power cut soon after can leave them incomplete.
 - Other files in the folder are left alone.
 - The new files are written beside the old ones before they replace them, so the disk needs room
-  for both. After Ctrl-C or a kill they stay there, hidden, until the next run in the same format.
+  for both. After Ctrl-C or a kill they stay there, hidden, until the next run that writes the
+  same files.
 - A grid's file that changes while it's read is read again, whole, even if it had looked damaged.
 - A grid that comes down a pipe is known by its text: the run is refused if a file that it would
   replace ends with that text. One that was edited on the way can't be recognized.
