@@ -47,7 +47,8 @@ The exit code is 1 for a damaged grid, 2 for a wrong command line or a file that
   far below. With cells of 10 m, that's 1.5 m and 7.5 m. Near missing data or the border, a square
   shrinks until it's complete. Any other cell is flat if it's under `--flat-below` (5°), or else slope.
 - **A patch** is made of cells that share edges, and whose steepness is from `--min-slope` (0°) to
-  `--max-slope` (10°).
+  `--max-slope` (10°). `--avoid ridge`, `valley` or `ridge,valley` keeps those cells out, which may
+  split a patch. That comes before `--min-area`.
 
 It uses SIMD on all cores. On four, a grid of 10,000 by 10,000 cells (690 MB) takes under half a
 second and 140 MB of memory for pictures, or about 0.7 seconds and 160 MB for grids of numbers with

@@ -92,6 +92,22 @@ test "both slope limits and the least area are allowed themselves" with scenario
   })
 }
 
+test "an avoided landform splits a patch, before its area is judged" with scenarios {
+  // A plain with a ditch and a bank, which both run north.
+  grid = "ncols 10\nnrows 3\ncellsize 10\n" + "0 0 0 -1 0 0 0 1 0 0\n".repeat(3)
+  (options, cells) = each(
+    ("", "8"),
+    ("--avoid valley", "5 2"),
+    ("--avoid ridge", "6 1"),
+    ("--avoid ridge,valley", "3 2 1"),
+    ("--avoid valley,ridge --min-area 200", "3 2"),
+  )
+  with_tool(() => {
+    found = listed("- {options}", grid).map(line => "{line.split(',').list()[1]}")
+    expect found.join(" ") == cells
+  })
+}
+
 test "a patch's mean steepness is rounded to the nearest" with scenarios {
   // Its cells are of 26.57, 45 and 26.57 degrees, or else 26.57 and 45.
   with_tool(() => {
@@ -142,6 +158,9 @@ test "an option that's out of range is refused" with scenarios {
     "--min-slope 11",
     "--max-slope 5.001",
     "--min-area -1",
+    "--avoid flat",
+    "--avoid ridge,",
+    "--avoid ridge,ridge",
   )
   with_tool(() => {
     result = run_command("in -o maps {wrong}")

@@ -1,7 +1,7 @@
 // The command line.
 import cli
 import ./grid { CellSize }
-import ./runs { Limits }
+import ./runs { Avoid, Limits }
 import ./surface { Altitude, Azimuth }
 import ./surroundings { Prominence, Radius, Rules }
 
@@ -26,6 +26,7 @@ pub data Options {
   min_slope: Degrees = 0,         // the least steepness in a patch
   max_slope: Degrees = 10,        // the most steepness in a patch
   min_area: Area = 0.0,           // the smallest patch to list, in square meters
+  avoid: Avoid?,                  // keep ridge, valley or ridge,valley out of patches
 }
   where small_radius <= large_radius, "--small-radius is above --large-radius",
     min_slope <= max_slope, "--min-slope is above --max-slope"
@@ -42,7 +43,8 @@ pub Options is cli.Cli {
   flat_below as "--flat-below DEGREES",
   min_slope as "--min-slope DEGREES",
   max_slope as "--max-slope DEGREES",
-  min_area as "--min-area AREA"
+  min_area as "--min-area AREA",
+  avoid as "--avoid LANDFORMS"
 }
 
 pub fn Options.rules(self) -> Rules {
@@ -55,7 +57,7 @@ pub fn Options.rules(self) -> Rules {
 }
 
 pub fn Options.limits(self) -> Limits {
-  Limits { low: u16(@min_slope.units), high: u16(@max_slope.units) }
+  Limits { low: u16(@min_slope.units), high: u16(@max_slope.units), avoid: @avoid else Avoid {} }
 }
 
 // The allowance keeps a patch of exactly the area asked for, whichever way the floats rounded. No

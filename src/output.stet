@@ -42,13 +42,19 @@ fn Walk.new(found: Survey, limits: Limits) -> Walk {
 }
 
 fn Walk.move_to(edit self, found: Survey, y: Size) {
-  // A cell that's named unknown never joins a run.
+  // A cell that's named unknown never joins a run, and nor does one whose landform is avoided.
   claim every x: Int {
     if @tracer.holds(x) { landform.name_at(@row.reliefs, @row.gentle, x) != :unknown }
   }
 
+  claim every x: Int {
+    if @tracer.holds(x) {
+      not @tracer.limits.avoid.has(landform.name_at(@row.reliefs, @row.gentle, x))
+    }
+  }
+
   @row.move_to(found, y)
-  @tracer.add_row(u32(y), @row.surface.steepness)
+  @tracer.add_row(u32(y), @row.surface.steepness, @row.reliefs)
 }
 
 // What a walk found in one band.

@@ -56,6 +56,12 @@ test "the grids have each cell's word, however the rows are banded" (
   }
 }
 
+fn pixels_in(picture: Path, top: Header, y: Int) -> List<u8> {
+  file = io.read(picture)
+  first = (file.find_bytes("IDAT") else panic("it's a PNG")) + 23  // So few pixels are one block.
+  copy file[first + y * (top.width + 1) + 1..][..top.width]
+}
+
 test "the picture of patches shows just those that are large enough" (
   recipe: terrains.Recipe,
   min_cells: u8,
@@ -63,12 +69,31 @@ test "the picture of patches shows just those that are large enough" (
   (top, found) = survey_of(recipe.grid())
   _ = save("maps", :png, top, found, limits, min_cells % 4)
   suitable = save("maps", :asc, top, found, limits, min_cells % 4).suitable
-  file = io.read("maps/patches.png")
-  first = (file.find_bytes("IDAT") else panic("it's a PNG")) + 23  // So few pixels are one block.
   for y in 0..top.rows {
+    pixels = pixels_in("maps/patches.png", top, y)
     for x, word in plain_words(:patches, found, suitable, y) {
-      pixel = file[first + y * (top.width + 1) + 1 + x]
+      pixel = pixels[x]
       expect (pixel == 0) == (word == "-9999") and (pixel > 32) == (word != "-9999" and word != "0")
+    }
+  }
+}
+
+test "the maps of patches have just the cells within the limits that aren't avoided" (
+  recipe: terrains.Recipe,
+  avoid: runs.Avoid,
+) {
+  (top, found) = survey_of(recipe.grid())
+  narrowed = Limits { low: 0, high: 6000, avoid }
+  _ = save("maps", :png, top, found, narrowed, 0)
+  suitable = save("maps", :asc, top, found, narrowed, 0).suitable
+  for y in 0..top.rows {
+    (names, slopes) =
+      (plain_words(:landform, found, suitable, y), plain_words(:steepness, found, suitable, y))
+    pixels = pixels_in("maps/patches.png", top, y)
+    for x, word in plain_words(:patches, found, suitable, y) {
+      is_avoided = (avoid.ridges and names[x] == "1") or (avoid.valleys and names[x] == "2")
+      is_in = slopes[x].to_float() is some(slope) and 0.0 <= slope <= 60.0 and not is_avoided
+      expect (word != "-9999" and word != "0") == is_in and (pixels[x] > 32) == is_in
     }
   }
 }

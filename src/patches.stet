@@ -1,6 +1,7 @@
 // Finds the connected patches of suitable ground. Each band of rows is traced by itself, by joining
 // runs that share an edge. The bands' pieces of patches are then joined in the same way.
 import ./clearance { group }
+import ./landform { Relief }
 import ./runs { Limits }
 import ./surface
 
@@ -101,12 +102,15 @@ pub spec fn Tracer.holds(self, x: Int) -> Bool {
 }
 
 // `steepness` is whole groups of cells, and ends with a group that's unknown.
-pub simd fn Tracer.add_row(edit self, y: u32, steepness: [u16]) {
+pub simd fn Tracer.add_row(edit self, y: u32, steepness: [u16], reliefs: [Relief]) {
   require steepness.size % group == 0
   proved require steepness.last() == surface.unknown_steepness
 
   // The row's runs, which patches are made of, hold every suitable cell and no other.
-  claim every x: Int { @holds(x) == runs.is_suitable(steepness, @limits, x) }
+  claim every x: Int {
+    @holds(x) == runs.is_suitable(steepness, reliefs, @limits, x)
+  }
+
   claim @limits == old @limits
 
   edit pieces = @band.pieces
@@ -114,7 +118,7 @@ pub simd fn Tracer.add_row(edit self, y: u32, steepness: [u16]) {
   edit joins = @joins
   above_end = found.size
   var above = Int(@band.starts[max(@band.starts.size - 2, 0)])
-  count = runs.find(steepness, @limits, edit @edges)
+  count = runs.find(steepness, reliefs, @limits, edit @edges)
   for n in 0..count {
     invariant found.size == above_end + n
     invariant every at in 0..n {

@@ -7,7 +7,7 @@ fn find(steepness: [u16], width: grid.Side, min_cells: Size, band_rows: grid.Sid
   var bands = List<Band>()
   for y in 0..steepness.size / width {
     row[..width].copy_from(steepness.chunk(y, width))
-    tracer.add_row(u32(y), row)
+    tracer.add_row(u32(y), row, [])
     if (y + 1) % band_rows == 0 or y + 1 == steepness.size / width {
       bands.push(tracer.finish(for_map: true))
     }

@@ -111,7 +111,7 @@ pub simd fn paint(kind: Kind, y: Int, row: Row, shown: Shown, edit pixels: [u8])
         }
       }
       :patches => {
-        suitable = if shown is :within(limits) { limits.suitable(steepness) } else { 0 }
+        suitable = if shown is :within(limits) { limits.suitable(steepness, relief) } else { 0 }
 
         for k in 0..group {
           pixel = if landform.has(suitable, k) {

@@ -2,7 +2,7 @@ import random
 
 simd fn runs_in(row: [u16], limits: Limits) -> List<(Int, Int, Int, u16)> {
   var found = List<(Int, Int, Int, u16)>(), edges = List<u32>()
-  for n in 0..find(row, limits, edit edges) {
+  for n in 0..find(row, [], limits, edit edges) {
     (start, end) = (edges[2 * n], edges[2 * n + 1])
     (total, steepest) = measure(row, start, end)
     found.push((Int(start), Int(end), total, steepest))
