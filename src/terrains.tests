@@ -73,3 +73,13 @@ pub fn square_sum(terrain: Terrain, x: Int, y: Int, radius: Int) -> Int? {
 
   sum
 }
+
+// Returns the heights of a rectangle, or none if any of them is missing.
+pub fn heights_in(terrain: Terrain, west: Int, north: Int, columns: Int, rows: Int) -> List<Int>? {
+  var heights = List<Int>()
+  for y in north..north + rows {
+    for x in west..west + columns { heights.push(try height_at(terrain, x, y)) }
+  }
+
+  heights
+}
