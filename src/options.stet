@@ -1,11 +1,11 @@
 // The command line.
 import cli
 import ./grid { CellSize }
+import ./measures { Hundredths }
 import ./runs { Avoid, Limits }
 import ./surface { Altitude, Azimuth }
 import ./surroundings { Prominence, Radius, Rules }
 
-type Hundredths = Decimal(2)
 type Degrees = Hundredths where 0 <= it <= 90, "has to be from 0 to 90 degrees"
 type Area = F64 where it >= 0.0, "can't be negative"
 

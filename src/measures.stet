@@ -1,0 +1,50 @@
+// Lengths and volumes, worked out exactly from the decimal that a cell's size was written as. In
+// floats, 2.1 m would be just over 7 cells of 0.3 m.
+import big { Integer }
+import ./grid { CellSize, Grid }
+import ./places { Place }
+
+pub type Hundredths = Decimal(2)
+pub type Meters = Hundredths where it > 0
+
+// The shortest decimal of a `CellSize` has no more places than this.
+const size_places = 18
+const per_centimeter = 10.pow(size_places - 2)
+
+// A cell's size, in 10^-18 meters
+type Exact = i128 where it > 0
+
+fn exactly(size: CellSize) -> Exact {
+  text = size.without_exponent()
+  (whole, fraction) = text.cut('.')
+  digits = "{whole}{(fraction else "").pad_end(size_places, '0')}"
+  i128.parse(digits) catch _ { panic("a size is a decimal") }
+}
+
+// Returns the fewest whole cells that cover a length.
+pub fn cells_to_cover(length: Meters, size: CellSize) -> i128 {
+  (i128(length.units) * per_centimeter - 1) / exactly(size) + 1
+}
+
+// Returns the volume above a place's mean height, in cubic meters to one place. A half goes up.
+pub fn cut(terrain: Grid, place: Place) -> Text {
+  var heights = List.filled(place.columns, i32(0)), sum = 0, excess: i128 = 0
+  for y in place.north..place.south() {
+    terrain.unpack(place.west, y, edit heights)
+    sum += heights.sum(height => Int(height))
+  }
+
+  // The mean is a fraction, so the excess is multiplied by the number of cells.
+  cells = place.columns * place.rows
+  for y in place.north..place.south() {
+    terrain.unpack(place.west, y, edit heights)
+    for height in heights { excess += max(cells * Int(height) - sum, 0) }
+  }
+
+  area = Integer.from_i128(exactly(terrain.cell_size)).pow(2)
+  per_tenth = Integer.from_int(10).pow(2 * size_places + 2).mul_int(cells)
+  tenths =
+    Integer.from_i128(excess).mul(area).div_rounded(per_tenth, :half_up) else panic("it has cells")
+  digits = tenths.decimal().pad_start(2, '0')
+  "{digits[..digits.size - 1]}.{digits[digits.size - 1..]}"
+}

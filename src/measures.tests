@@ -1,0 +1,49 @@
+import ./terrains { Terrain }
+
+expect cells_to_cover(20, 10.0) == 2
+expect cells_to_cover(20.01, 10.0) == 3
+expect cells_to_cover(2.1, 0.3) == 7
+expect cells_to_cover(1, 0.333333333333) == 4
+expect cells_to_cover(0.01, 1_000_000.0) == 1
+expect cells_to_cover(0.01, 0.010000000000000002) == 1
+expect cells_to_cover(90_000_000_000_000_000, 0.01) == 9_000_000_000_000_000_000
+
+test "a whole number of cells needs no more, and a centimeter more needs another" (
+  size: u16,
+  count: u16,
+) {
+  (centimeters, cells) = (1 + Int(size), 1 + Int(count))
+  meters = F64(centimeters) / 100.0
+  expect cells_to_cover(Hundredths.units(centimeters * cells), meters) == cells
+  expect cells_to_cover(Hundredths.units(centimeters * cells + 1), meters) == cells + 1
+}
+
+fn cut_of_row(size: CellSize, heights: [Int]) -> Text {
+  terrain = terrains.of(heights.size, 1, size, (x, _) => heights[x])
+  cut(terrain.packed(), Place { west: 0, north: 0, columns: heights.size, rows: 1, fall: 0 })
+}
+
+expect cut_of_row(10.0, [-700, -700]) == "0.0"
+expect cut_of_row(10.0, [0, 0, 1000]) == "66.7"
+expect cut_of_row(1.0, [0, 499]) == "0.2"
+expect cut_of_row(1.0, [0, 500]) == "0.3"
+expect cut_of_row(0.7, [0, 10_000]) == "2.5"  // This is 2.45, which floats put just under.
+expect cut_of_row(1_000_000.0, [0, 500_000_000]) == "250000000000000000.0"
+
+test "the cut is what a plain sum gives" (recipe: terrains.Recipe, west: u8, north: u8) {
+  terrain = terrains.Recipe { ..recipe, gaps: :no_gaps }.grid()
+  (x, y) = (Int(west) % terrain.width, Int(north) % terrain.rows)
+  place = Place {
+    west: x,
+    north: y,
+    columns: min(terrain.width - x, 5),
+    rows: terrain.rows - y,
+    fall: 0,
+  }
+
+  heights =
+    terrains.heights_in(terrain, x, y, place.columns, place.rows) else panic("it has no gaps")
+  mean = F64(heights.sum()) / F64(heights.size)
+  volume = heights.sum(height => (F64(height) - mean).max_ignoring_nan(0.0)) / 1000.0 * 100.0
+  expect cut(terrain.packed(), place).to_float() is some(found) and (found - volume).abs() < 0.0501
+}
