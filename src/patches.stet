@@ -279,3 +279,14 @@ pub inline fn Patches.each_run(self, y: Int, visit: fn(Int, Int, u32)) {
     if number != 0 { visit(run.start, run.end, number) }
   }
 }
+
+// The same, for just the parts of the runs that are from `west` up to `east`
+pub inline fn Patches.each_run_in(self, y: Int, west: Int, east: Int, visit: fn(Int, Int, u32)) {
+  (at, n) = (y / @bands[0].rows(), y % @bands[0].rows())
+  row = @bands[at].row(n)
+  for run in row[row.partition_point(each => each.end <= west)..] {
+    if run.start >= east { return }
+    number = @numbers[@firsts[at] + run.piece]
+    if number != 0 { visit(max(run.start, west), min(run.end, east), number) }
+  }
+}

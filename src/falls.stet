@@ -1,0 +1,106 @@
+// The fall of every place in a tile of the grid.
+import ./grid { Grid, Side }
+import ./patches { Patches }
+import ./places { Place }
+import ./tiles { Area }
+
+// The rectangles of `columns` by `rows` whose north-west cells are in `corners`
+pub data Tile { columns: Side, rows: Side, corners: Area }
+
+// Returns the cells that its rectangles cover.
+pub fn Tile.reach(self) -> Area {
+  Area { ..@corners, east: @corners.east + @columns - 1, south: @corners.south + @rows - 1 }
+}
+
+const lanes = 16
+
+// Raises each value to the one that's `distance` after it, if there is one and it's greater.
+inline fn take_greater(edit values: [i32], distance: Size) {
+  require distance <= values.size
+
+  end = values.size - distance
+  whole = end.round_down(lanes)
+  for at in 0..whole by lanes {
+    var later = [i32(0); lanes]
+    for k in 0..lanes { later[k] = values[at + distance..][..lanes][k] }
+    edit own = values[at..][..lanes]
+    for k in 0..lanes { own[k] = max(own[k], later[k]) }
+  }
+
+  for at in whole..end { values[at] = max(values[at], values[at + distance]) }
+}
+
+// Makes each value the greatest of the `count` that start with it and are `stride` apart, where
+// there are so many. Each pass can double how many it stands for.
+simd fn keep_greatest(edit values: [i32], count: Side, stride: Side) {
+  var covered = 1
+  while covered < count {
+    step = min(covered, count - covered)
+    take_greater(edit values[..values.size - (covered - 1) * stride], step * stride)
+    covered += step
+  }
+}
+
+// This is above any height, so it spreads to each rectangle that holds the cell.
+const barred = i32.max_value()
+
+// For each of a tile's rectangles, `highs` has its highest height or `barred`, and `depths` has its
+// lowest, negated. The `line` of each is scratch space for one row of cells.
+pub type Falls {
+  corners: Area = Area { west: 0, east: 0, north: 0, south: 0 },
+  highs: List<i32> = [],
+  depths: List<i32> = [],
+  line_highs: List<i32> = [],
+  line_depths: List<i32> = [],
+}
+
+pub fn Falls.new() -> Falls { Falls {} }
+
+fn Falls.index(self, x: Int, y: Int) -> Int {
+  (y - @corners.north) * (@corners.east - @corners.west) + x - @corners.west
+}
+
+// Measures the rectangles of a tile. Those that share a cell with any of `taken` aren't places.
+pub simd fn Falls.measure(edit self, terrain: Grid, suitable: Patches, tile: Tile, taken: [Place]) {
+  (reach, width) = (tile.reach(), tile.corners.east - tile.corners.west)
+  (length, size) = (reach.east - reach.west, width * (reach.south - reach.north))
+  @corners = tile.corners
+  @highs.grow_to(size, 0)
+  @depths.grow_to(size, 0)
+  @line_highs.grow_to(length, 0)
+  @line_depths.grow_to(length, 0)
+  for y in reach.north..reach.south {
+    edit highs = @line_highs[..length]
+    edit depths = @line_depths[..length]
+    highs.fill(barred)
+    suitable.each_run_in(y, reach.west, reach.east, (start, end, _) => {
+      if end - start >= tile.columns {
+        terrain.unpack(start, y, edit highs[start - reach.west..end - reach.west])
+      }
+    })
+
+    for x in 0..length { depths[x] = -highs[x] }
+    keep_greatest(edit highs, tile.columns, 1)
+    keep_greatest(edit depths, tile.columns, 1)
+    @highs.chunk(y - reach.north, width).copy_from(highs[..width])
+    @depths.chunk(y - reach.north, width).copy_from(depths[..width])
+  }
+
+  keep_greatest(edit @highs[..size], tile.rows, width)
+  keep_greatest(edit @depths[..size], tile.rows, width)
+  for plot in taken {
+    (west, east) =
+      (max(plot.west - tile.columns + 1, @corners.west), min(plot.east(), @corners.east))
+    if west >= east { continue }
+    for y in max(plot.north - tile.rows + 1, @corners.north)..min(plot.south(), @corners.south) {
+      @highs[@index(west, y)..@index(east, y)].fill(barred)
+    }
+  }
+}
+
+// Returns the fall of the rectangle whose north-west cell this is, if it's a place. Cells that make
+// a rectangle are joined, so if each is in some patch then they're all in the same one.
+pub inline fn Falls.at(self, x: Int, y: Int) -> Size? {
+  at = @index(x, y)
+  if @highs[at] == barred { none } else { Int(@highs[at]) + Int(@depths[at]) }
+}
