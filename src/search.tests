@@ -1,0 +1,61 @@
+import random
+import ./terrains { Terrain }
+
+fn plain_allows(arc: Arc?, facing: Int) -> Bool {
+  some(wanted) = arc else return true
+  var bearing = wanted.from
+  while bearing != facing and bearing != wanted.to { bearing = (bearing + 1) % 360 }
+  facing == -1 or bearing == facing
+}
+
+// Lists every place on cells of 10 m. `numbers` has each cell's patch, or 0.
+fn plain_places(terrain: Terrain, numbers: [u32], asked: Request) -> List<Place> {
+  (width, depth) = (asked.sides.width.units.ceil_div(1000), asked.sides.depth.units.ceil_div(1000))
+  var all = List<Place>()
+  for (columns, rows) in [(width, depth), (depth, width)] {
+    for cell in 0..numbers.size {
+      place = falls.plain_place(
+        terrain,
+        numbers,
+        cell % terrain.width,
+        cell / terrain.width,
+        columns,
+        rows,
+      ) else continue
+      if asked.arc is none or plain_allows(asked.arc, planes.plain_facing(terrain, place)) {
+        all.push(place)
+      }
+    }
+  }
+
+  all
+}
+
+test "it finds what trying every place does, however the grid is tiled" (
+  recipe: terrains.Recipe,
+  arc: Arc?,
+) {
+  var rng = random.new(u64(recipe.seed))
+  terrain = terrains.Recipe { ..recipe, width: 1 + recipe.width % 40 }.grid()
+  (suitable, numbers) = falls.patches_on(terrain, edit rng)
+  sides = Sides {
+    width: measures.Hundredths.units(1 + rng.below(5000)),
+    depth: measures.Hundredths.units(1 + rng.below(3000)),
+  }
+
+  asked = Request { sides, arc, count: [1, 5, 1000][rng.below(3)] }
+  all = plain_places(terrain, numbers, asked)
+  (chosen, has_place) = find(terrain.packed(), suitable, asked, [1, 3, 7, 128][rng.below(4)])
+  expect chosen == places.plain_choice(all, asked.count)
+  expect has_place == List.filled_by(
+    suitable.size(),
+    rank => all.any(place => numbers[place.north * terrain.width + place.west] == rank + 1),
+  )
+}
+
+test "a plot that's larger than the grid has no place" {
+  terrain = terrains.of(5, 4, 10.0, (_, _) => 0).packed()
+  expect tilings(terrain, Sides { width: 40, depth: 50 }, 128).map(way => way.columns) == [5]
+  expect tilings(terrain, Sides { width: 10, depth: 50.01 }, 128).is_empty()
+  expect tilings(terrain, Sides { width: 90_000_000_000_000_000, depth: 10 }, 128).is_empty()
+}
