@@ -17,12 +17,19 @@ pub fn patches_on(terrain: Terrain, edit rng: random.Rng) -> (Patches, List<u32>
   }
 
   found = Patches([tracer.finish(for_map: true)], rng.below(8))
-  var numbers = List.filled(width * terrain.rows, u32(0))
+  (found, numbers_on(terrain, found))
+}
+
+pub fn numbers_on(terrain: Terrain, found: Patches) -> List<u32> {
+  var numbers = List.filled(terrain.width * terrain.rows, u32(0))
   for y in 0..terrain.rows {
-    found.each_run(y, (start, end, number) => numbers.chunk(y, width)[start..end].fill(number))
+    found.each_run(
+      y,
+      (start, end, number) => numbers.chunk(y, terrain.width)[start..end].fill(number),
+    )
   }
 
-  (found, numbers)
+  numbers
 }
 
 // Works from the words of README.md, a cell at a time. `numbers` has each cell's patch, or 0.

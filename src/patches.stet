@@ -186,7 +186,7 @@ data Place { band: u32, piece: u32 }
 // A patch is kept in its first piece, and its other pieces are left with no cells. `ranked` has the
 // largest first, and equal ones in reading order. A patch's number is its place there, from 1.
 // `numbers` has that for each band's pieces, which start at its entry in `firsts`, or 0 if the
-// patch was too small.
+// patch was too small or has been dropped.
 pub type Patches { bands: List<Band>, ranked: List<Place>, firsts: List<u32>, numbers: List<u32> }
 
 // Joins the pieces that touch across the edges between bands.
@@ -260,6 +260,22 @@ pub fn Patches.new(take bands: List<Band>, min_cells: Size) -> Patches {
   for at, place in ranked { numbers[firsts[place.band] + place.piece] = u32(at + 1) }
   for at, owner in owners { numbers[at] = numbers[owner] }
   Patches { bands: all, ranked, firsts, numbers }
+}
+
+// Drops each patch whose rank isn't marked, and numbers the rest from 1 again.
+pub fn Patches.retain(edit self, is_kept: [Bool]) {
+  require is_kept.size == @ranked.size
+
+  var renumbered = List.filled(@ranked.size + 1, u32(0)), count: u32 = 0
+  for rank in 0..is_kept.size {
+    if not is_kept[rank] { continue }
+    @ranked[count] = @ranked[rank]
+    count += 1
+    renumbered[rank + 1] = count
+  }
+
+  @ranked.truncate(count)
+  for edit number in @numbers { number = renumbered[number] }
 }
 
 pub fn Patches.size(self) -> Size { @ranked.size }

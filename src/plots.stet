@@ -1,0 +1,48 @@
+// The plots that were chosen, and their measurements.
+import parallel
+import ./grid { Grid, Side }
+import ./measures
+import ./patches { Patches }
+import ./places { Place }
+import ./planes { Facing, Planes }
+import ./request { Request, Sides }
+import ./search
+
+// `cut` is in cubic meters, as it's printed.
+pub data Plot { place: Place, patch: u32, facing: Facing, cut: Text }
+
+// A plot's number is its position in `ranked`, from 1.
+pub type Plots { pub readonly sides: Sides, pub readonly ranked: List<Plot> }
+
+// Returns the number of the patch that has every cell of a place, if one does.
+fn patch_of(suitable: Patches, place: Place) -> u32? {
+  var patch: u32? = none, cells = 0
+  for y in place.north..place.south() {
+    suitable.each_run_in(y, place.west, place.east(), (start, end, number) => {
+      if patch is none { patch = number }
+      if patch == number { cells += end - start }
+    })
+  }
+
+  if cells == place.columns * place.rows { patch } else { none }
+}
+
+fn Plot.new(terrain: Grid, suitable: Patches, place: Place) -> Plot {
+  var fits = Planes(place.west, place.east(), place.north)
+  Plot {
+    place,
+    patch: patch_of(suitable, place) else panic("a place is all in one patch"),
+    facing: fits.facing(terrain, place),
+    cut: measures.cut(terrain, place),
+  }
+}
+
+// Chooses the plots, and drops the patches that have no place for one.
+pub fn find(terrain: Grid, edit suitable: Patches, asked: Request, tile_side: Side = 128) -> Plots {
+  (chosen, has_place) = search.find(terrain, suitable, asked, tile_side)
+  suitable.retain(has_place)
+  Plots {
+    sides: asked.sides,
+    ranked: parallel.map(chosen, place => Plot(terrain, suitable, place)),
+  }
+}
