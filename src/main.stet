@@ -5,7 +5,7 @@ import io
 import system
 import ./grid { Grid }
 import ./header { Header }
-import ./options { Format, Options }
+import ./options { Options }
 import ./output
 import ./reader
 import ./report
@@ -58,8 +58,8 @@ fn has_text(file: io.File, from: Size, text: [u8]) -> Bool {
   true
 }
 
-fn refuse_to_overwrite(input: Input, folder: Path, format: Format) {
-  for name in output.names(format) {
+fn refuse_to_overwrite(input: Input, folder: Path, names: [Text]) {
+  for name in names {
     if input.is_at("{folder}/{name}") {
       fail Failure { trouble: :unusable, message: "{name} would replace the grid" }
     }
@@ -88,27 +88,27 @@ fn parse_file(file: io.File) -> (Header, Grid) {
 }
 
 // It's parsed first, since any file ends with an empty text.
-fn load_stream(text: [u8], folder: Path, format: Format) -> (Header, Grid) {
+fn load_stream(text: [u8], folder: Path, names: [Text]) -> (Header, Grid) {
   parsed = parse(:in_memory(text))
-  refuse_to_overwrite(:stream(text), folder, format)
+  refuse_to_overwrite(:stream(text), folder, names)
   parsed
 }
 
 // Reads the named file or else standard input, unless it's one of the files to be written.
-fn load(path: Path?, folder: Path, format: Format) -> (Header, Grid) {
+fn load(path: Path?, folder: Path, names: [Text]) -> (Header, Grid) {
   claim if succeeds { refuse_to_overwrite returned _ }
 
   if path is some(named) {
     if io.stat(named) is some(input) {
-      refuse_to_overwrite(:file(input), folder, format)
+      refuse_to_overwrite(:file(input), folder, names)
       if input.kind is :file and input.size > 0 { return parse_file(io.open(named)) }
     }
 
-    return load_stream(io.reader(named).read_all(), folder, format)
+    return load_stream(io.reader(named).read_all(), folder, names)
   }
 
-  redirected = io.open_stdin() else return load_stream(io.read_stdin(), folder, format)
-  refuse_to_overwrite(:file(redirected.stat()), folder, format)
+  redirected = io.open_stdin() else return load_stream(io.read_stdin(), folder, names)
+  refuse_to_overwrite(:file(redirected.stat()), folder, names)
   parse_file(redirected)
 }
 
@@ -116,8 +116,9 @@ fn run(asked: Options) {
   // A run only succeeds if the files were saved and the summary was delivered.
   claim if succeeds { output.save returned _ and io.write_stdout returned _ }
 
-  folder = asked.out.path()
-  (top, terrain) = load(asked.grid.path(), folder, asked.format) catch io.Error(e) {
+  (folder, request) = (asked.out.path(), asked.request())
+  names = output.names(asked.format, with_plots: request is not none)
+  (top, terrain) = load(asked.grid.path(), folder, names) catch io.Error(e) {
     fail Failure { trouble: :unusable, message: "{e}" }
   }
 
@@ -130,11 +131,12 @@ fn run(asked: Options) {
     found,
     limits,
     asked.min_cells(top.cell_size),
+    request: request,
   ) catch e {
     fail Failure { trouble: :not_written, message: "the output is incomplete: {e}" }
   }
 
-  summary = report.summary(top, results.census, limits, results.suitable)
+  summary = report.summary(top, results.census, limits, results.suitable, results.chosen)
   io.write_stdout(summary) catch e {
     trouble: Trouble = if e.reason is :closed { :closed_pipe } else { :not_written }
     fail Failure { trouble, message: "the maps were saved, but the summary was lost: {e}" }

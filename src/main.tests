@@ -2,6 +2,7 @@
 import sim
 import server/scenarios { CommandResult, read_file, read_file_bytes, run_command, write_file }
 import ./maps
+import ./options { Format }
 import ./terrains
 
 // A plain with a gap in it, a bank of 45 degrees, and a terrace.
@@ -161,11 +162,25 @@ test "an option that's out of range is refused" with scenarios {
     "--avoid flat",
     "--avoid ridge,",
     "--avoid ridge,ridge",
+    "--plot 20",
+    "--plot 20x",
+    "--plot 0x30",
+    "--plot 20x-30",
+    "--plot 20x30.001",
+    "--plot 20x30x40",
+    "--plots 5",
+    "--plot-facing 135-225",
+    "--plots 0 --plot 20x30",
+    "--plots 1001 --plot 20x30",
+    "--plot-facing 90 --plot 20x30",
+    "--plot-facing 0-360 --plot 20x30",
+    "--plot-facing 0.5-9 --plot 20x30",
   )
   with_tool(() => {
     result = run_command("in -o maps {wrong}")
     expect result.exit_code == 2
     expect result.stderr.contains(wrong.cut(' ').0)
+    expect names_in("maps").is_empty()
   })
 }
 
@@ -328,4 +343,279 @@ fn survey_file(rise: Int) -> Text {
 test "nor does raising one that's printed to the centimeter" with scenarios {
   rise = each(1, -12_100, -50_000, 87_900)
   expect_same_output(survey_file(0), survey_file(rise), each(Format.all))
+}
+
+fn placed(width: Int, size: F64, rows: [Text]) -> Text {
+  "ncols {width}\nnrows {rows.size}\nxllcorner 1000\nyllcorner 2000\ncellsize {size}\n"
+    + rows.join("\n")
+}
+
+fn expect_summary(heights: Str, arguments: Str, summary: Str) {
+  expect run_command("- -o maps {arguments}", input: heights) == CommandResult { stdout: summary }
+}
+
+test "the plots have the least falls, either way round" with scenarios {
+  heights = placed(
+    7,
+    10.0,
+    ["105", "103.5", "102.3", "101.4", "100.8", "100.4", "100.2"].map(
+      height => "{height} ".repeat(7)
+    ),
+  )
+  summary = """
+    7 x 7 cells of 10 m
+
+    landform  cells   share
+    ridge         0    0.0%
+    valley        0    0.0%
+    slope        10   20.4%
+    flat         15   30.6%
+    unknown      24   49.0%
+    total        49  100.0%
+
+    1 patch from 0.00 to 10.00 degrees
+    patch  cells  area m2  mean   max  row  column
+    1         25     2500  4.51  7.69    2       2
+
+    3 plots of 20 x 30 m
+    plot  patch  row  column  columns  rows   fall  facing  cut m3
+    1         1    5       2        3     2  0.400     180    60.0
+    2         1    3       2        3     2  0.900     180   135.0
+    3         1    4       5        2     3  1.000     180   106.7
+
+    """
+  with_tool(() => {
+    expect_summary(heights, "--format {each(Format.all).name} --plot 20x30", summary)
+    expect saved("maps/plots.csv") == """
+      plot,patch,row,column,columns,rows,fall,facing,cut,west,south,east,north
+      1,1,5,2,3,2,0.400,180,60.0,1010,2010,1040,2030
+      2,1,3,2,3,2,0.900,180,135.0,1010,2030,1040,2050
+      3,1,4,5,2,3,1.000,180,106.7,1040,2010,1060,2040
+
+      """
+  })
+}
+
+test "a plot's sides are rounded up to whole cells, and it keeps away from gaps" with scenarios {
+  heights = placed(
+    9,
+    5.0,
+    List.filled_by(7, y => "40 40 40 40 40 {if y == 1 { -9999 } else { 40 }} 40 40 40"),
+  )
+  summary = """
+    9 x 7 cells of 5 m
+
+    landform  cells   share
+    ridge         0    0.0%
+    valley        0    0.0%
+    slope         0    0.0%
+    flat         29   46.0%
+    unknown      34   54.0%
+    total        63  100.0%
+
+    1 patch from 0.00 to 10.00 degrees
+    patch  cells  area m2  mean   max  row  column
+    1         29      725  0.00  0.00    2       2
+
+    3 plots of 8 x 12.5 m
+    plot  patch  row  column  columns  rows   fall  facing  cut m3
+    1         1    2       2        3     2  0.000      -1     0.0
+    2         1    4       2        3     2  0.000      -1     0.0
+    3         1    4       5        3     2  0.000      -1     0.0
+
+    """
+  with_tool(
+    () => expect_summary(heights, "--format {each(Format.all).name} --plot 8x12.5", summary)
+  )
+}
+
+test "a patch with no place is dropped" with scenarios {
+  heights = placed(11, 10.0, [
+    "50 50 50 70 90 110 130 130.5 131 131.5 160",
+    "50 50 50 70 90 110 130 130.5 131 131.5 160",
+    "50 50 50 70 90 110 130 130.5 131 131.5 160",
+    "50 50 50 70 90 110 130 130.5 131 131.5 160",
+    "50 50 50 70 90 135 155 155.5 156 156.5 185",
+    "50 50 50 70 90 160 180 180.5 181 181.5 210",
+    "50 50 50 70 90 185 205 205.5 206 206.5 235",
+    "50 50 50 70 90 210 230 230.5 231 231.5 260",
+  ])
+  summary = """
+    11 x 8 cells of 10 m
+
+    landform  cells   share
+    ridge         9   10.2%
+    valley       28   31.8%
+    slope         9   10.2%
+    flat          8    9.1%
+    unknown      34   38.6%
+    total        88  100.0%
+
+    1 patch from 0.00 to 10.00 degrees
+    patch  cells  area m2  mean   max  row  column
+    1          4      400  2.86  2.86    2       8
+
+    1 plot of 20 x 20 m
+    plot  patch  row  column  columns  rows   fall  facing  cut m3
+    1         1    2       8        2     2  0.500     270    50.0
+
+    """
+  with_tool(() => {
+    expect_summary(heights, "--format {each(Format.all).name} --plot 20x20", summary)
+    expect saved("maps/patches.csv").lines().size == 2
+  })
+}
+
+test "--plot-facing may pass through north, and keeps a level place" with scenarios {
+  heights = placed(5, 10.0, [
+    "196 196.1 196.2 196.3 196.4",
+    "196.8 196.9 197 197.1 197.2",
+    "197.6 197.7 197.8 197.9 198",
+    "198.4 198.5 198.6 198.7 198.8",
+    "199.2 199.3 199.4 199.5 199.6",
+    "200 200.1 200.2 200.3 200.4",
+    "199.2 199.3 199.4 199.5 199.6",
+    "198.4 198.5 198.6 198.7 198.8",
+    "197.6 197.7 197.8 197.9 198",
+    "196.8 196.9 197 197.1 197.2",
+    "196 196.1 196.2 196.3 196.4",
+  ])
+  summary = """
+    5 x 11 cells of 10 m
+
+    landform  cells   share
+    ridge         2    3.6%
+    valley        0    0.0%
+    slope         0    0.0%
+    flat         25   45.5%
+    unknown      28   50.9%
+    total        55  100.0%
+
+    1 patch from 0.00 to 10.00 degrees
+    patch  cells  area m2  mean   max  row  column
+    1         27     2700  4.16  4.61    2       2
+
+    2 plots of 30 x 30 m
+    plot  patch  row  column  columns  rows   fall  facing  cut m3
+    1         1    5       2        3     3  1.000      -1   160.0
+    2         1    2       2        3     3  1.800     353   250.0
+
+    """
+  with_tool(
+    () => expect_summary(
+      heights,
+      "--format {each(Format.all).name} --plot 30x30 --plot-facing 315-45 --plots 3",
+      summary,
+    )
+  )
+}
+
+test "plots keep out of an avoided valley" with scenarios {
+  heights = placed(11, 10.0, [
+    "80 80 80 80 80 77.5 80 80 80 80 80",
+    "79.8 79.8 79.8 79.8 79.8 77.3 79.8 79.8 79.8 79.8 79.8",
+    "79.6 79.6 79.6 79.6 79.6 77.1 79.6 79.6 79.6 79.6 79.6",
+    "79.4 79.4 79.4 79.4 79.4 76.9 79.4 79.4 79.4 79.4 79.4",
+    "79.2 79.2 79.2 79.2 79.2 76.7 79.2 79.2 79.2 79.2 79.2",
+    "79 79 79 79 79 76.5 79 79 79 79 79",
+  ])
+  summary = """
+    11 x 6 cells of 10 m
+
+    landform  cells   share
+    ridge         4    6.1%
+    valley        4    6.1%
+    slope         4    6.1%
+    flat         24   36.4%
+    unknown      30   45.5%
+    total        66  100.0%
+
+    2 patches from 0.00 to 10.00 degrees
+    patch  cells  area m2  mean   max  row  column
+    1         16     1600  2.67  7.21    2       2
+    2         16     1600  2.67  7.21    2       7
+
+    4 plots of 20 x 40 m
+    plot  patch  row  column  columns  rows   fall  facing  cut m3
+    1         1    2       2        4     2  0.200     180    40.0
+    2         2    2       7        4     2  0.200     180    40.0
+    3         1    4       2        4     2  0.200     180    40.0
+    4         2    4       7        4     2  0.200     180    40.0
+
+    """
+  with_tool(
+    () => expect_summary(
+      heights,
+      "--format {each(Format.all).name} --plot 20x40 --avoid valley",
+      summary,
+    )
+  )
+}
+
+test "the summary shows the first ten plots" with scenarios {
+  heights = placed(9, 0.3, List.filled(15, "12 12.02 12.04 12.06 12.08 12.1 12.12 12.14 12.16"))
+  summary = """
+    9 x 15 cells of 0.3 m
+
+    landform  cells   share
+    ridge         0    0.0%
+    valley        0    0.0%
+    slope         0    0.0%
+    flat         91   67.4%
+    unknown      44   32.6%
+    total       135  100.0%
+
+    1 patch from 0.00 to 10.00 degrees
+    patch  cells  area m2  mean   max  row  column
+    1         91     8.19  3.81  3.81    2       2
+
+    12 plots of 2.1 x 0.3 m
+    plot  patch  row  column  columns  rows   fall  facing  cut m3
+    1         1    2       2        1     7  0.000      -1     0.0
+    2         1    2       3        1     7  0.000      -1     0.0
+    3         1    2       4        1     7  0.000      -1     0.0
+    4         1    2       5        1     7  0.000      -1     0.0
+    5         1    2       6        1     7  0.000      -1     0.0
+    6         1    2       7        1     7  0.000      -1     0.0
+    7         1    2       8        1     7  0.000      -1     0.0
+    8         1    9       2        7     1  0.120     270     0.0
+    9         1   10       2        7     1  0.120     270     0.0
+    10        1   11       2        7     1  0.120     270     0.0
+    and 2 more in plots.csv
+
+    """
+  with_tool(() => {
+    expect_summary(heights, "--format {each(Format.all).name} --plot 2.1x0.3 --plots 12", summary)
+    expect saved("maps/plots.csv").lines()[12]
+      == "12,1,13,2,7,1,0.120,270,0.0,1000.3,2000.6,1002.4,2000.9"
+    expect run_command("- -o maps --plot 2.1x0.3", input: heights).stdout.contains("\n10 plots of ")
+  })
+}
+
+test "finding no plot is a success" with scenarios {
+  heights = placed(7, 1.0, List.filled(7, "85 90 95 100 95 90 85"))
+  summary = """
+    7 x 7 cells of 1 m
+
+    landform  cells   share
+    ridge        11   22.4%
+    valley        0    0.0%
+    slope        14   28.6%
+    flat          0    0.0%
+    unknown      24   49.0%
+    total        49  100.0%
+
+    0 patches from 0.00 to 10.00 degrees
+
+    0 plots of 1 x 1 m
+
+    """
+  with_tool(() => {
+    expect_summary(
+      heights,
+      "--format {each(Format.all).name} --avoid ridge,valley --plot 1x1",
+      summary,
+    )
+    expect saved("maps/plots.csv").lines().size == 1
+  })
 }

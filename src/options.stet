@@ -2,6 +2,7 @@
 import cli
 import ./grid { CellSize }
 import ./measures { Hundredths }
+import ./request { Arc, Count, Request, Sides }
 import ./runs { Avoid, Limits }
 import ./surface { Altitude, Azimuth }
 import ./surroundings { Prominence, Radius, Rules }
@@ -12,7 +13,7 @@ type Area = F64 where it >= 0.0, "can't be negative"
 pub type Format = png | asc
 
 // Maps the shade, steepness, facing and landform of an Esri ASCII elevation grid, and lists the
-// patches of ground that are within your slope limits.
+// patches of ground that are within your slope limits, and the best places in them for a plot.
 pub data Options {
   grid: cli.FileOrDash,           // the heights, in meters, or - for standard input
   out: cli.File,                  // the folder to write to
@@ -27,9 +28,14 @@ pub data Options {
   max_slope: Degrees = 10,        // the most steepness in a patch
   min_area: Area = 0.0,           // the smallest patch to list, in square meters
   avoid: Avoid?,                  // keep ridge, valley or ridge,valley out of patches
+  plot: Sides?,                   // find places for a plot of these sides in meters, such as 20x30
+  plot_facing: Arc?,              // keep only places that face from A clockwise to B degrees
+  plots: Count?,                  // the most plots to choose, or else 10
 }
   where small_radius <= large_radius, "--small-radius is above --large-radius",
-    min_slope <= max_slope, "--min-slope is above --max-slope"
+    min_slope <= max_slope, "--min-slope is above --max-slope",
+    plot is not none or plot_facing is none, "--plot-facing needs --plot",
+    plot is not none or plots is none, "--plots needs --plot"
 
 pub Options is cli.Cli {
   grid as "GRID",
@@ -44,7 +50,10 @@ pub Options is cli.Cli {
   min_slope as "--min-slope DEGREES",
   max_slope as "--max-slope DEGREES",
   min_area as "--min-area AREA",
-  avoid as "--avoid LANDFORMS"
+  avoid as "--avoid LANDFORMS",
+  plot as "--plot WxD",
+  plot_facing as "--plot-facing A-B",
+  plots as "--plots N"
 }
 
 pub fn Options.rules(self) -> Rules {
@@ -58,6 +67,10 @@ pub fn Options.rules(self) -> Rules {
 
 pub fn Options.limits(self) -> Limits {
   Limits { low: u16(@min_slope.units), high: u16(@max_slope.units), avoid: @avoid else Avoid {} }
+}
+
+pub fn Options.request(self) -> Request? {
+  Request { sides: try @plot, arc: @plot_facing, count: @plots else 10 }
 }
 
 // The allowance keeps a patch of exactly the area asked for, whichever way the floats rounded. No

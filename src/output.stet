@@ -1,4 +1,4 @@
-// Writes the maps and the table of patches. Each core works out a band of rows and writes it at
+// Writes the maps and the tables. Each core works out a band of rows and writes it at
 // once, so no map is ever whole in memory.
 import io
 import ./census { Census }
@@ -11,16 +11,20 @@ import ./maps { Kind, Lines }
 import ./options { Format }
 import ./patches { Patches, Tracer }
 import ./pictures { Shown }
+import ./plots { Plots }
 import ./png { Encoder, Layout }
 import ./report
+import ./request { Request }
 import ./runs { Limits }
 import ./sparse { MaskRows }
 import ./survey { Row, Survey }
 import ./turns { Order, Turns }
 
-// A name for each kind of map, and then the table's.
-pub fn names(format: Format) -> List<Text> {
-  Kind.all.map(kind => "{kind.name}.{format.name}") + ["patches.csv"]
+// A name for each kind of map, and then the tables'.
+pub fn names(format: Format, with_plots: Bool = false) -> List<Text> {
+  var all = Kind.all.map(kind => "{kind.name}.{format.name}") + ["patches.csv"]
+  if with_plots { all.push("plots.csv") }
+  all
 }
 
 // The rows of a grid, in bands of about so many cells.
@@ -88,9 +92,14 @@ inline fn Walk.go_down<E>(
   Tally { census: counted, traced: @tracer.finish(for_map) }
 }
 
-pub data Results { census: Census, suitable: Patches }
+pub data Results { census: Census, suitable: Patches, chosen: Plots? }
 
-fn Results.new(found: Survey, take tallies: List<Tally>, min_cells: Size) -> Results {
+fn Results.new(
+  found: Survey,
+  take tallies: List<Tally>,
+  min_cells: Size,
+  request: Request?,
+) -> Results {
   // The landform counts, including unknowns, add up to the number of cells in the grid.
   claim result.census.counts.total() == found.terrain.width * found.terrain.rows
 
@@ -99,7 +108,14 @@ fn Results.new(found: Survey, take tallies: List<Tally>, min_cells: Size) -> Res
     else panic("each band is walked once")
   var bands = List<patches.Band>()
   for tally in take tallies { bands.push(take tally.traced) }
-  Results { census: whole, suitable: Patches(bands, min_cells) }
+  var suitable = Patches(bands, min_cells)
+  chosen = if request is some(asked) {
+    plots.find(found.terrain, edit suitable, asked)
+  } else {
+    none
+  }
+
+  Results { census: whole, suitable, chosen }
 }
 
 type Painter { walk: Walk, line: List<u8>, encoders: List<Encoder> }
@@ -160,22 +176,25 @@ fn draw_pictures(
   files: [Draft],
   limits: Limits,
   min_cells: Size,
+  request: Request?,
   bands: Bands,
 ) -> Results {
-  if min_cells <= 1 {
+  if min_cells <= 1 and request is none {
     return Results(
       found,
       draw(found, bands, Kind.all, files, limits, :within(limits), for_map: false),
       min_cells,
+      request,
     )
   }
 
-  // Some patches may be too small, so their map has to wait until all of them are known.
+  // Some patches may be dropped, so their map has to wait until all of them are known.
   last = Int(Kind.patches)
   results = Results(
     found,
     draw(found, bands, Kind.all[..last], files, limits, :within(limits), for_map: true),
     min_cells,
+    request,
   )
   _ = draw(
     found,
@@ -234,6 +253,7 @@ fn save_grids(
   files: [Draft],
   limits: Limits,
   min_cells: Size,
+  request: Request?,
   bands: Bands,
 ) -> Results {
   (early, late) = (files[..Int(Kind.landform)], files[Int(Kind.landform)..])
@@ -244,7 +264,7 @@ fn save_grids(
     gentle.push(cells)
   }
 
-  results = Results(found, tallies, min_cells)
+  results = Results(found, tallies, min_cells, request)
   with Turns = Order() {
     turns.each_band(
       bands.count(),
@@ -315,17 +335,23 @@ pub fn save(
   limits: Limits,
   min_cells: Size,
   band_cells: Side? = none,
+  request: Request? = none,
 ) -> Results {
   io.make_folders(folder, durable: false)
   bands = Bands(found, band_cells else band_cells_for(format))
-  drafts.with_drafts(io.Folder.open_to_edit(folder), names(format), files => {
-    (all, table_file) = (files[..Kind.all.size], files[Kind.all.size])
-    results = match format {
-      :png => draw_pictures(found, all, limits, min_cells, bands)
-      :asc => save_grids(found, top, all, limits, min_cells, bands)
-    }
+  drafts.with_drafts(
+    io.Folder.open_to_edit(folder),
+    names(format, with_plots: request is not none),
+    files => {
+      (all, tables) = (files[..Kind.all.size], files[Kind.all.size..])
+      results = match format {
+        :png => draw_pictures(found, all, limits, min_cells, request, bands)
+        :asc => save_grids(found, top, all, limits, min_cells, request, bands)
+      }
 
-    save_table(top, results.suitable, table_file)
-    results
-  })
+      save_table(top, results.suitable, tables[0])
+      if results.chosen is some(chosen) { tables[1].write_at(0, report.plots_csv(top, chosen)) }
+      results
+    },
+  )
 }

@@ -77,8 +77,8 @@ pub fn palette(kind: Kind) -> List<Color> {
 
 inline fn in_relief(color: u8, shade: u8) -> u8 { 1 + color * shade_levels + shade / per_level }
 
-// Which cells the map of patches shows. Until they've been joined, that's only known if no patch is
-// too small.
+// Which cells the map of patches shows. Until they've been joined, that's only known if no patch
+// can be dropped.
 pub type Shown = within(Limits) | listed(read Patches)
 
 // Fills whole groups of `pixels` with positions in the palette, for row `y`.

@@ -1,12 +1,14 @@
-// The summary for the terminal, and the table of patches.
+// The summary for the terminal, and the tables of patches and plots.
 import ./census { Census }
 import ./grid { CellSize }
 import ./header { Header }
 import ./landform { Counts, Landform }
 import ./patches { Patch, Patches }
+import ./plots { Plot, Plots }
 import ./runs { Limits }
 
 const patches_shown = 10
+const plots_shown = 10
 
 pub const csv_header =
   "patch,cells,area,mean_steepness,max_steepness,row,column,west,south,east,north\n"
@@ -66,7 +68,57 @@ fn patch_table(list: [Patch], size: CellSize) -> Text {
   columns(rows)
 }
 
-pub fn summary(top: Header, whole: Census, limits: Limits, suitable: Patches) -> Text {
+// Returns the values that the summary and the table both give for a plot.
+fn plot_values(rank: Int, plot: Plot) -> List<Text> {
+  place = plot.place
+  [
+    "{rank + 1}",
+    "{plot.patch}",
+    "{place.north + 1}",
+    "{place.west + 1}",
+    "{place.columns}",
+    "{place.rows}",
+    "{place.fall / 1000}.{(place.fall % 1000).zero_pad(3)}",
+    "{plot.facing}",
+    plot.cut,
+  ]
+}
+
+fn plot_summary(chosen: Plots) -> Text {
+  (count, sides) = (chosen.ranked.size, chosen.sides)
+  var text = "{count.with_noun("plot", "plots")} of {sides.width.text().without_trailing_zeros()} "
+  text.add("x {sides.depth.text().without_trailing_zeros()} m\n")
+  var rows: List<List<Text>> = [
+    ["plot", "patch", "row", "column", "columns", "rows", "fall", "facing", "cut m3"],
+  ]
+  for rank, plot in chosen.ranked.first_items(plots_shown) { rows.push(plot_values(rank, plot)) }
+  if count > 0 { text.add(columns(rows)) }
+  if count > plots_shown { text.add("and {count - plots_shown} more in plots.csv\n") }
+  text
+}
+
+pub fn plots_csv(top: Header, chosen: Plots) -> Text {
+  var text = "plot,patch,row,column,columns,rows,fall,facing,cut,west,south,east,north\n"
+  for rank, plot in chosen.ranked {
+    edges = [
+      top.west.after(plot.place.west, top.cell_size),
+      top.south.after(top.rows - plot.place.south(), top.cell_size),
+      top.west.after(plot.place.east(), top.cell_size),
+      top.south.after(top.rows - plot.place.north, top.cell_size),
+    ]
+    text.add("{(plot_values(rank, plot) + edges.map(number)).join(",")}\n")
+  }
+
+  text
+}
+
+pub fn summary(
+  top: Header,
+  whole: Census,
+  limits: Limits,
+  suitable: Patches,
+  chosen: Plots?,
+) -> Text {
   var text = "{whole.width} x {whole.rows()} cells of {top.cell_size} m\n\n"
   text.add(count_table(whole.counts, whole.width * whole.rows()))
   text.add("\n{suitable.size().with_noun("patch", "patches")} ")
@@ -80,6 +132,7 @@ pub fn summary(top: Header, whole: Census, limits: Limits, suitable: Patches) ->
     text.add("and {suitable.size() - patches_shown} more in patches.csv\n")
   }
 
+  if chosen is some(found) { text.add("\n{plot_summary(found)}") }
   text
 }
 

@@ -1,13 +1,43 @@
 // The plots that were asked for.
-import ./measures { Meters }
+import ./measures { Hundredths, Meters }
 import ./planes { Facing }
 
 pub data Sides { width: Meters, depth: Meters }
+
+pub Sides is Shown {
+  fn text(self) -> Text { "{@width}x{@depth}" }
+}
+
+pub Sides is FromText {
+  misfit = "has to be two lengths above zero with at most two decimal places, such as 20x30"
+
+  fn read(text: Str) -> Sides? {
+    (width, depth) = text.cut('x')
+    Sides { width: try meters_in(width), depth: try meters_in(try depth) }
+  }
+}
+
+fn meters_in(text: Str) -> Meters? { Meters.of(try Hundredths.read(text)) }
 
 type Bearing = Int where 0 <= it <= 359
 
 // The facings from `from` clockwise to `to`
 pub data Arc { from: Bearing, to: Bearing }
+
+pub Arc is Shown {
+  fn text(self) -> Text { "{@from}-{@to}" }
+}
+
+pub Arc is FromText {
+  misfit = "has to be two whole degrees from 0 to 359, such as 315-45"
+
+  fn read(text: Str) -> Arc? {
+    (from, to) = text.cut('-')
+    Arc { from: try bearing_in(from), to: try bearing_in(try to) }
+  }
+}
+
+fn bearing_in(text: Str) -> Bearing? { Bearing.of(try text.parse_digits(10)) }
 
 pub fn Arc.allows(self, facing: Facing) -> Bool {
   if facing == planes.level { return true }
