@@ -1,13 +1,18 @@
-// The five maps, and their form as Esri ASCII grids.
+// The maps, and their form as Esri ASCII grids.
 import masks
 import ./clearance { group }
 import ./header { Header }
 import ./landform { Relief }
 import ./patches { Patches }
+import ./plots { Plots }
 import ./spelling { Spelling }
 import ./surface
 
-pub type Kind = shade | steepness | facing | landform | patches
+pub type Kind = shade | steepness | facing | landform | patches | plots
+
+pub fn kinds(with_plots: Bool) -> List<Kind> {
+  Kind.all.filter(kind => with_plots or kind != :plots)
+}
 
 const no_data = "-9999"
 
@@ -180,7 +185,7 @@ inline fn next_where(reliefs: [Relief], x: Size, is_known: Bool, width: Size) ->
   width
 }
 
-// The words of the patches that a core has written lately, each at its number's remainder.
+// The words of the patches or plots that a core has written lately, each at its number's remainder.
 pub type PatchWords { numbers: List<u32>, words: List<Repeated> }
 
 const patch_words = 256
@@ -209,6 +214,25 @@ pub simd fn Lines.add_patch_numbers(
     @repeat(words.of(number), end - start)
     x = end
   })
+
+  @add_unsuitable(reliefs, x, width, width, edit next_unknown)
+  @bytes[@size - 1] = '\n'
+}
+
+pub simd fn Lines.add_plot_numbers(
+  edit self,
+  reliefs: [Relief],
+  chosen: Plots,
+  y: Int,
+  width: Size,
+  edit words: PatchWords,
+) {
+  var x: Size = 0, next_unknown: Size = 0
+  for (place, number) in chosen.in_row(y) {
+    @add_unsuitable(reliefs, x, place.west, width, edit next_unknown)
+    @repeat(words.of(number), place.columns)
+    x = place.east()
+  }
 
   @add_unsuitable(reliefs, x, width, width, edit next_unknown)
   @bytes[@size - 1] = '\n'

@@ -22,7 +22,7 @@ import ./turns { Order, Turns }
 
 // A name for each kind of map, and then the tables'.
 pub fn names(format: Format, with_plots: Bool = false) -> List<Text> {
-  var all = Kind.all.map(kind => "{kind.name}.{format.name}") + ["patches.csv"]
+  var all = maps.kinds(with_plots).map(kind => "{kind.name}.{format.name}") + ["patches.csv"]
   if with_plots { all.push("plots.csv") }
   all
 }
@@ -179,10 +179,11 @@ fn draw_pictures(
   request: Request?,
   bands: Bands,
 ) -> Results {
+  kinds = maps.kinds(with_plots: request is not none)
   if min_cells <= 1 and request is none {
     return Results(
       found,
-      draw(found, bands, Kind.all, files, limits, :within(limits), for_map: false),
+      draw(found, bands, kinds, files, limits, :within(limits), for_map: false),
       min_cells,
       request,
     )
@@ -192,17 +193,17 @@ fn draw_pictures(
   last = Int(Kind.patches)
   results = Results(
     found,
-    draw(found, bands, Kind.all[..last], files, limits, :within(limits), for_map: true),
+    draw(found, bands, kinds[..last], files, limits, :within(limits), for_map: true),
     min_cells,
     request,
   )
   _ = draw(
     found,
     bands,
-    [:patches],
+    kinds[last..],
     files[last..],
     limits,
-    :listed(results.suitable),
+    :listed(results.suitable, results.chosen),
     for_map: false,
   )
   results
@@ -268,22 +269,24 @@ fn save_grids(
   with Turns = Order() {
     turns.each_band(
       bands.count(),
-      () => (Lines(), Lines(), maps.PatchWords()),
+      () => (late.map(_ => Lines()), maps.PatchWords()),
       (edit scratch, band) => {
-        edit landforms = scratch.0
-        edit numbers = scratch.1
-        landforms.clear()
-        numbers.clear()
+        edit texts = scratch.0
+        edit words = scratch.1
+        for edit text in texts { text.clear() }
         var reliefs = List.filled(found.groups(), Relief {})
         var row_gentle = List.filled(found.groups(), u64(0))
         for y in bands.first(band)..bands.end(band) {
           found.reliefs.unpack(y, edit reliefs)
           gentle[band].each_in(y - bands.first(band), (at, mask) => { row_gentle[at] = mask })
-          landforms.add_landforms(reliefs, row_gentle, top.width)
-          numbers.add_patch_numbers(reliefs, results.suitable, y, top.width, edit scratch.2)
+          texts[0].add_landforms(reliefs, row_gentle, top.width)
+          texts[1].add_patch_numbers(reliefs, results.suitable, y, top.width, edit words)
+          if results.chosen is some(chosen) {
+            texts[2].add_plot_numbers(reliefs, chosen, y, top.width, edit words)
+          }
         }
 
-        drafts.write_in_turn(late, head, band, bands.count(), [landforms.text(), numbers.text()])
+        drafts.write_in_turn(late, head, band, bands.count(), texts.map(text => text.text()))
       },
     )
 
@@ -339,19 +342,17 @@ pub fn save(
 ) -> Results {
   io.make_folders(folder, durable: false)
   bands = Bands(found, band_cells else band_cells_for(format))
-  drafts.with_drafts(
-    io.Folder.open_to_edit(folder),
-    names(format, with_plots: request is not none),
-    files => {
-      (all, tables) = (files[..Kind.all.size], files[Kind.all.size..])
-      results = match format {
-        :png => draw_pictures(found, all, limits, min_cells, request, bands)
-        :asc => save_grids(found, top, all, limits, min_cells, request, bands)
-      }
+  with_plots = request is not none
+  drafts.with_drafts(io.Folder.open_to_edit(folder), names(format, with_plots), files => {
+    count = maps.kinds(with_plots).size
+    (all, tables) = (files[..count], files[count..])
+    results = match format {
+      :png => draw_pictures(found, all, limits, min_cells, request, bands)
+      :asc => save_grids(found, top, all, limits, min_cells, request, bands)
+    }
 
-      save_table(top, results.suitable, tables[0])
-      if results.chosen is some(chosen) { tables[1].write_at(0, report.plots_csv(top, chosen)) }
-      results
-    },
-  )
+    save_table(top, results.suitable, tables[0])
+    if results.chosen is some(chosen) { tables[1].write_at(0, report.plots_csv(top, chosen)) }
+    results
+  })
 }

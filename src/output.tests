@@ -31,6 +31,7 @@ fn plain_words(kind: Kind, found: Survey, suitable: Patches, y: Int) -> List<Tex
       }
       :landform => "{Int(name)}"
       :patches => "{numbers[x]}"
+      :plots => "0"
     }
   })
 }
@@ -45,7 +46,7 @@ test "the grids have each cell's word, however the rows are banded" (
   banded = save("banded", :asc, top, found, limits, min_cells % 4, 1 + Int(band_cells))
   expect banded.census == whole.census
   expect io.read("banded/patches.csv") == io.read("whole/patches.csv")
-  for kind in Kind.all {
+  for kind in maps.kinds(with_plots: false) {
     var expected = maps.head(top)
     for y in 0..top.rows {
       expected.add("{plain_words(kind, found, whole.suitable, y).join(" ")}\n")
@@ -109,6 +110,63 @@ test "pictures list the patches that grids do, however the rows are banded" (
   drawn = save("drawn", :png, top, found, limits, min_cells % 4, band_rows * top.width)
   expect drawn.census == grids.census
   expect io.read("drawn/patches.csv") == io.read("grids/patches.csv")
+}
+
+const small_plots = Request { sides: request.Sides { width: 10, depth: 20 }, arc: none, count: 300 }
+
+fn plot_numbers(top: Header, chosen: Plots?) -> List<Int> {
+  some(found) = chosen else panic("plots were asked for")
+  var numbers = List.filled(top.width * top.rows, 0)
+  for rank, plot in found.ranked {
+    for y in plot.place.north..plot.place.south() {
+      numbers.chunk(y, top.width)[plot.place.west..plot.place.east()].fill(rank + 1)
+    }
+  }
+
+  numbers
+}
+
+test "the grid of plots has each cell's plot, however the rows are banded" (
+  recipe: terrains.Recipe,
+  band_cells: u8,
+) {
+  (top, found) = survey_of(recipe.grid())
+  results = save("maps", :asc, top, found, limits, 0, 1 + Int(band_cells), small_plots)
+  numbers = plot_numbers(top, results.chosen)
+  var expected = maps.head(top), expected_patches = maps.head(top)
+  for y in 0..top.rows {
+    var words = plain_words(:plots, found, results.suitable, y)
+    for x, number in numbers.chunk(y, top.width) {
+      if number > 0 { words[x] = "{number}" }
+    }
+
+    expected.add("{words.join(" ")}\n")
+    expected_patches.add("{plain_words(:patches, found, results.suitable, y).join(" ")}\n")
+  }
+
+  expect io.read_text("maps/plots.asc") == expected
+  expect io.read_text("maps/patches.asc") == expected_patches
+}
+
+test "plots are drawn over the patches that are left, and two that touch differ" (
+  recipe: terrains.Recipe,
+) {
+  (top, found) = survey_of(recipe.grid())
+  results = save("maps", :png, top, found, limits, 0, request: small_plots)
+  numbers = plot_numbers(top, results.chosen)
+  pixels = List.filled_by(top.rows, y => pixels_in("maps/plots.png", top, y)).flat_map(row => row)
+  for y in 0..top.rows {
+    beneath = pixels_in("maps/patches.png", top, y)
+    for x, word in plain_words(:patches, found, results.suitable, y) {
+      cell = y * top.width + x
+      expect (beneath[x] > 32) == (word != "-9999" and word != "0")
+      expect if numbers[cell] == 0 { pixels[cell] == beneath[x] } else { pixels[cell] > 64 }
+      if numbers[cell] == 0 { continue }
+      for next in [cell + 1, cell + top.width - 1, cell + top.width, cell + top.width + 1] {
+        expect (pixels[next] == pixels[cell]) == (numbers[next] == numbers[cell])
+      }
+    }
+  }
 }
 
 test "a patch is drawn the same, whether or not it had to wait for its size" {

@@ -1,8 +1,10 @@
-// The five maps as pictures, with a pixel for each cell. An unknown cell is transparent.
+// The maps as pictures, with a pixel for each cell. An unknown cell is transparent.
 import ./clearance { group }
 import ./landform
 import ./maps { Kind }
 import ./patches { Patches }
+import ./places { Place }
+import ./plots { Plots }
 import ./png { Color }
 import ./runs { Limits }
 import ./surface
@@ -47,6 +49,22 @@ fn shaded(codes: [u32], levels: Int) -> List<Color> {
 const shade_levels = 32
 const per_level = 256 / shade_levels
 
+const patch_colors = shaded([0xffffff, 0x3cdc5a], shade_levels)
+
+// None of these is near the gray of the relief or the green of a patch.
+const plot_colors: [u32; 8] = [
+  0xe6001e, 0xffe100, 0x1446ff, 0xff8c00, 0x7a1fd1, 0xff6ec7, 0x8c0028, 0x14096e,
+]
+
+// Returns a position in `plot_colors`. A plot may be a single cell, which leaves no room for an
+// outline. So each way round has four colors, which repeat like a checkerboard of plots: two that
+// touch are a whole side apart, one way or the other.
+fn color_of(place: Place) -> Int {
+  place.west / place.columns % 2
+    + 2 * (place.north / place.rows % 2)
+    + 4 * Int(place.columns < place.rows)
+}
+
 pub fn palette(kind: Kind) -> List<Color> {
   known = match kind {
     :shade => ramp([(0, 0x010101), (254, 0xffffff)])
@@ -69,7 +87,8 @@ pub fn palette(kind: Kind) -> List<Color> {
     ])[..180] + [rgb(0xb0b0b0)]
     // Ridge, valley, slope and flat
     :landform => shaded([0xf0703c, 0x4696f0, 0xfaebbe, 0x96dc82], shade_levels)
-    :patches => shaded([0xffffff, 0x3cdc5a], shade_levels)
+    :patches => patch_colors
+    :plots => patch_colors + plot_colors.map(rgb)
   }
 
   [unknown_color] + known
@@ -79,7 +98,7 @@ inline fn in_relief(color: u8, shade: u8) -> u8 { 1 + color * shade_levels + sha
 
 // Which cells the map of patches shows. Until they've been joined, that's only known if no patch
 // can be dropped.
-pub type Shown = within(Limits) | listed(read Patches)
+pub type Shown = within(Limits) | listed(read Patches, read Plots?)
 
 // Fills whole groups of `pixels` with positions in the palette, for row `y`.
 pub simd fn paint(kind: Kind, y: Int, row: Row, shown: Shown, edit pixels: [u8]) {
@@ -110,7 +129,7 @@ pub simd fn paint(kind: Kind, y: Int, row: Row, shown: Shown, edit pixels: [u8])
           out[k] = if codes[k] == 0 { 0 } else { in_relief((codes[k] -% 1) & 3, shade[k]) }
         }
       }
-      :patches => {
+      :patches | :plots => {
         suitable = if shown is :within(limits) { limits.suitable(steepness, relief) } else { 0 }
 
         for k in 0..group {
@@ -126,9 +145,15 @@ pub simd fn paint(kind: Kind, y: Int, row: Row, shown: Shown, edit pixels: [u8])
     }
   }
 
-  if kind is :patches and shown is :listed(suitable) {
+  if kind is :patches | :plots and shown is :listed(suitable, _) {
     suitable.each_run(y, (start, end, _) => {
       for x in start..end { pixels[x] = in_relief(1, row.surface.shade[x]) }
     })
+  }
+
+  if kind is :plots and shown is :listed(_, some(chosen)) {
+    for (place, _) in chosen.in_row(y) {
+      pixels[place.west..place.east()].fill(u8(1 + patch_colors.size + color_of(place)))
+    }
   }
 }

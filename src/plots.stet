@@ -11,8 +11,14 @@ import ./search
 // `cut` is in cubic meters, as it's printed.
 pub data Plot { place: Place, patch: u32, facing: Facing, cut: Text }
 
-// A plot's number is its position in `ranked`, from 1.
-pub type Plots { pub readonly sides: Sides, pub readonly ranked: List<Plot> }
+// A plot's number is its position in `ranked`, from 1. `by_row` has their places and numbers from
+// north to south, and none has more rows than `tallest`.
+pub type Plots {
+  pub readonly sides: Sides,
+  pub readonly ranked: List<Plot>,
+  by_row: List<(Place, u32)>,
+  tallest: Size,
+}
 
 // Returns the number of the patch that has every cell of a place, if one does.
 fn patch_of(suitable: Patches, place: Place) -> u32? {
@@ -41,8 +47,20 @@ fn Plot.new(terrain: Grid, suitable: Patches, place: Place) -> Plot {
 pub fn find(terrain: Grid, edit suitable: Patches, asked: Request, tile_side: Side = 128) -> Plots {
   (chosen, has_place) = search.find(terrain, suitable, asked, tile_side)
   suitable.retain(has_place)
+  numbered = List.filled_by(chosen.size, rank => (chosen[rank], u32(rank + 1)))
   Plots {
     sides: asked.sides,
     ranked: parallel.map(chosen, place => Plot(terrain, suitable, place)),
+    by_row: numbered.sorted_by(((place, _)) => place.north),
+    tallest: chosen.map(place => place.rows).max() else 0,
   }
+}
+
+// Returns the place and the number of each plot that has cells in a row, from west to east.
+pub fn Plots.in_row(self, y: Int) -> List<(Place, u32)> {
+  first = @by_row.partition_point(((place, _)) => place.north + @tallest <= y)
+  end = @by_row.partition_point(((place, _)) => place.north <= y)
+  @by_row[first..end]
+    .filter(((place, _)) => y < place.south())
+    .sorted_by(((place, _)) => place.west)
 }
