@@ -235,6 +235,19 @@ test "no output replaces the grid, whether that's named or piped" with scenarios
   })
 }
 
+test "the files of plots don't replace the grid either, and are only written with --plot"
+    with scenarios {
+  (name, is_named) = (each("plots.asc", "plots.csv"), each(true, false))
+  with_tool(() => {
+    write_file(name, terrace)
+    arguments = "{if is_named { name } else { "-" }} -o . --format asc"
+    expect run_command("{arguments} --plot 20x20", input: terrace)
+      == refusal(2, "{name} would replace the grid")
+    expect run_command(arguments, input: terrace).exit_code == 0
+    expect saved(name) == terrace
+  })
+}
+
 test "a file that's only like the piped grid is replaced" with scenarios {
   other = each(terrace.replace("1000", "1001"), terrace.replace("1000", "1"), "")
   with_tool(() => {
@@ -292,6 +305,17 @@ test "wherever a run is killed, the next leaves just its own files and mine" wit
   })
 }
 
+test "the same goes for a run that finds plots" with scenarios {
+  (operation, format) = (1 + 23 * each(0..=21), each(Format.all))
+  with_tool(() => {
+    arguments = "in -o maps --format {format.name} --plot 20x20"
+    was_killed = kill_at(operation, arguments)
+    if operation == 484 { expect not was_killed }  // So the whole run was covered.
+    expect run_command(arguments).exit_code == 0
+    expect names_in("maps") == output.names(format, with_plots: true).sorted()
+  })
+}
+
 // Heights are in tenths of a millimeter here, so that they have to be rounded.
 fn grid_file(terrain: terrains.Terrain, rise: Int) -> Text {
   var text = "ncols {terrain.width}\nnrows {terrain.rows}\ncellsize 1\nNODATA_value nan\n"
@@ -308,12 +332,14 @@ fn grid_file(terrain: terrains.Terrain, rise: Int) -> Text {
   text
 }
 
-fn expect_same_output(low_grid: Str, high_grid: Str, format: Format) {
+fn expect_same_output(low_grid: Str, high_grid: Str, format: Format, with_plots: Bool = false) {
+  plot = " --plot 2x3 --plots 50 --plot-facing 90-0 --max-slope 60 --avoid ridge"
+  options = "--format {format.name}{if with_plots { plot } else { "" }}"
   with_tool(() => {
-    low = run_command("- -o low --format {format.name}", input: low_grid)
+    low = run_command("- -o low {options}", input: low_grid)
     expect low.exit_code == 0
-    expect run_command("- -o high --format {format.name}", input: high_grid) == low
-    for name in output.names(format) {
+    expect run_command("- -o high {options}", input: high_grid) == low
+    for name in output.names(format, with_plots) {
       expect read_file_bytes("low/{name}") is not none
       expect read_file_bytes("high/{name}") == read_file_bytes("low/{name}")
     }
@@ -329,6 +355,11 @@ test "raising the terrain changes no byte of the output" (
   expect_same_output(grid_file(terrain, 0), grid_file(terrain, microns), format)
 }
 
+test "raising the terrain changes no plot" (recipe: terrains.Recipe, microns: i32) with scenarios {
+  terrain = recipe.grid()
+  expect_same_output(grid_file(terrain, 0), grid_file(terrain, microns), :asc, with_plots: true)
+}
+
 // A usual survey, in centimeters. Most of its heights take the shortcut for those printed alike.
 fn survey_file(rise: Int) -> Text {
   var text = "ncols 70\nnrows 9\ncellsize 1\n"
@@ -342,7 +373,7 @@ fn survey_file(rise: Int) -> Text {
 
 test "nor does raising one that's printed to the centimeter" with scenarios {
   rise = each(1, -12_100, -50_000, 87_900)
-  expect_same_output(survey_file(0), survey_file(rise), each(Format.all))
+  expect_same_output(survey_file(0), survey_file(rise), each(Format.all), each(false, true))
 }
 
 fn placed(width: Int, size: F64, rows: [Text]) -> Text {

@@ -190,9 +190,15 @@ test "the table has every patch once, though it's written in parts" {
   }
 }
 
-fn save_hill(folder: Path, format: Format, side: Side, band_cells: Side? = none) {
+fn save_hill(
+  folder: Path,
+  format: Format,
+  side: Side,
+  band_cells: Side? = none,
+  asked: Request? = none,
+) {
   (top, found) = survey_of(terrains.of(side, side, 10.0, (x, y) => 20 * x * x + 100 * y))
-  _ = save(folder, format, top, found, limits, 0, band_cells)
+  _ = save(folder, format, top, found, limits, 0, band_cells, asked)
 }
 
 fn files_in(folder: Path) -> List<(Text, List<u8>)> {
@@ -223,6 +229,17 @@ test "however much room there is, the files are all old or all new" {
   }
 
   expect files_in("maps") == files_in("new")
+}
+
+test "a disk that fills at the last byte of plots.csv leaves all eight old files" {
+  format = each(Format.all)
+  save_hill("maps", format, 4, asked: small_plots)
+  save_hill("new", format, 20, asked: small_plots)
+  before = files_in("maps")
+  expect before.size == 8
+  Fs.free_bytes = size_of("new") - 1
+  expect save_hill("maps", format, 20, asked: small_plots) fails io.Error { reason: :full, .. }
+  expect files_in("maps") == before
 }
 
 test "a disk with room to spare isn't called full" {

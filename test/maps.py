@@ -8,6 +8,7 @@ import signal
 import struct
 import subprocess
 import zlib
+from fractions import Fraction
 
 KINDS = ["shade", "steepness", "facing", "landform", "patches"]
 UNKNOWN = -9999
@@ -108,6 +109,84 @@ def check_hills():
     assert counts == {**on_map, "total": width * rows} and min(on_map.values()) > 0
 
 
+def plain_places(heights, patches, size, shapes):
+    """Lists every place, best first, with its facing, cut and cells."""
+    places = []
+    for columns, rows in shapes:
+        for x, y in heights:
+            cells = [(x + dx, y + dy) for dy in range(rows) for dx in range(columns)]
+            if not patches.get((x, y)) or any(patches.get(cell) != patches[x, y] for cell in cells):
+                continue
+
+            own = [heights[cell] for cell in cells]
+            rises = []
+            for axis, middle in (0, x + (columns - 1) / 2), (1, y + (rows - 1) / 2):
+                offsets = [cell[axis] - middle for cell in cells]
+                weight = sum(offset * offset for offset in offsets) * 1000 * size
+                rises.append(weight and sum(o * h for o, h in zip(offsets, own)) / weight)
+
+            is_level = math.degrees(math.atan(math.hypot(*rises))) < 1
+            facing = -1 if is_level else round(math.degrees(math.atan2(-rises[0], rises[1]))) % 360
+            excess = sum(max(height * len(own) - sum(own), 0) for height in own)
+            tenths = math.floor(Fraction(excess * size * size, 100 * len(own)) + Fraction(1, 2))
+            places.append((max(own) - min(own), y, x, -columns, rows, facing, tenths, cells))
+    return sorted(places)
+
+
+def check_plots():
+    """Hills of several tiles, in centimeters so that falls tie."""
+    width, rows, rng = 270, 150, random.Random(3)
+    heights = {
+        (x, y): 10 * (round(300 * math.sin(x / 9) * math.cos(y / 13)) + rng.randrange(6))
+        for y in range(rows)
+        for x in range(width)
+    }
+    with open("fields", "w") as file:
+        print(f"ncols {width}\nnrows {rows}\ncellsize 2\nxllcenter 101\nyllcorner -50", file=file)
+        print(*(height / 1000 for height in heights.values()), file=file)
+
+    def cells_of(kind):
+        return {(x, y): int(n) for y, row in enumerate(read_grid(kind)) for x, n in enumerate(row)}
+
+    options = "--format asc --max-slope 6 --avoid valley --prominence 4 --min-area 100"
+    run("fields", options)
+    patches = {cell: number for cell, number in cells_of("patches").items() if number != UNKNOWN}
+    everywhere = plain_places(heights, patches, 2, [(3, 5), (5, 3)])
+    for first, last, count in (0, 359, 300), (300, 20, 1000):
+        places = [p for p in everywhere if p[5] < 0 or (p[5] - first) % 360 <= (last - first) % 360]
+        kept = sorted({patches[place[7][0]] for place in places})
+        numbers, used, lines = {old: at + 1 for at, old in enumerate(kept)}, {}, []
+        for fall, y, x, columns, tall, facing, tenths, cells in places:
+            if len(lines) < count and not any(cell in used for cell in cells):
+                used.update((cell, len(lines) + 1) for cell in cells)
+                west, north = 100 + 2 * x, 2 * (rows - y) - 50
+                lines.append(
+                    f"{len(lines) + 1},{numbers[patches[x, y]]},{y + 1},{x + 1},{-columns},{tall},"
+                    f"{fall / 1000:.3f},{facing},{tenths / 10:.1f},"
+                    f"{west},{north - 2 * tall},{west - 2 * columns},{north}"
+                )
+
+        run("fields", f"{options} --plot 5.5x10 --plot-facing {first}-{last} --plots {count}")
+        assert len(lines) > 100 and open("maps/plots.csv").read().splitlines()[1:] == lines
+        assert cells_of("plots") == {c: used.get(c, 0) if c in patches else UNKNOWN for c in heights}
+        assert cells_of("patches") == {
+            c: numbers.get(patches[c], 0) if c in patches else UNKNOWN for c in heights
+        }
+
+
+def check_large_plain():
+    """100 million level cells, where every place ties."""
+    side = 10_000
+    with open("plain", "w") as file:
+        file.write(f"ncols {side}\nnrows {side}\ncellsize 1\n" + ("7 " * side + "\n") * side)
+
+    subprocess.run(command("plain", "--plot 20x30 --plots 1000"), check=True, timeout=120,
+                   stdout=subprocess.DEVNULL)
+    lines = open("maps/plots.csv").read().splitlines()
+    assert len(lines) == 1001 and lines[1] == "1,1,2,2,30,20,0.000,-1,0.0,1,9979,31,9999"
+    assert lines[1000].startswith("1000,1,62,2,30,20,")  # Each row of plots has 333.
+
+
 def check_large_hillside():
     """25 million cells of one even slope, which a column of missing data cuts in two."""
     side = 5000
@@ -148,7 +227,8 @@ def check_cores():
             cells = zip(along, noise[start:])
             print(*(UNKNOWN if e is None else f"{100 + h * scale + e:.2f}" for h, e in cells), file=file)
 
-    for options in "", "--min-area 5", "--format asc --large-radius 300 --min-area 5":
+    plots = "--plot 20x30 --plots 200 --plot-facing 90-270 --avoid ridge"
+    for options in "", "--min-area 5", "--format asc --large-radius 300 --min-area 5", plots:
         expected = run("survey", options, STET_CORES="1"), checksums()
         for cores in "2", "4", "7":
             assert (run("survey", options, STET_CORES=cores), checksums()) == expected, (options, cores)
@@ -161,5 +241,7 @@ def check_cores():
 
 
 check_hills()
+check_plots()
 check_cores()
 check_large_hillside()
+check_large_plain()
