@@ -17,6 +17,9 @@ const lanes = 16
 // Raises each value to the one that's `distance` after it, if there is one and it's greater.
 inline fn take_greater(edit values: [i32], distance: Size) {
   require distance <= values.size
+  claim every at in 0..values.size - distance {
+    values[at] == max((old values)[at], (old values)[at + distance])
+  }
 
   end = values.size - distance
   whole = end.round_down(lanes)
@@ -30,11 +33,26 @@ inline fn take_greater(edit values: [i32], distance: Size) {
   for at in whole..end { values[at] = max(values[at], values[at + distance]) }
 }
 
+spec fn is_greatest(value: i32, values: [i32], first: Int, count: Int, stride: Int) -> Bool {
+  (every n in 0..count {
+    values.get(first + n * stride) is some(other) and other <= value
+  }) and any n in 0..count { values.get(first + n * stride) == value }
+}
+
 // Makes each value the greatest of the `count` that start with it and are `stride` apart, where
 // there are so many. Each pass can double how many it stands for.
 simd fn keep_greatest(edit values: [i32], count: Side, stride: Side) {
+  claim every at in 0..values.size - (count - 1) * stride {
+    is_greatest(values[at], old values, at, count, stride)
+  }
+
   var covered = 1
   while covered < count {
+    invariant 1 <= covered <= count
+    invariant every at in 0..values.size - (covered - 1) * stride {
+      is_greatest(values[at], old values, at, covered, stride)
+    }
+
     step = min(covered, count - covered)
     take_greater(edit values[..values.size - (covered - 1) * stride], step * stride)
     covered += step

@@ -23,6 +23,8 @@ fn exactly(size: CellSize) -> Exact {
 
 // Returns the fewest whole cells that cover a length.
 pub fn cells_to_cover(length: Meters, size: CellSize) -> i128 {
+  claim (result - 1) * exactly(size) < length.units * per_centimeter <= result * exactly(size)
+
   (i128(length.units) * per_centimeter - 1) / exactly(size) + 1
 }
 

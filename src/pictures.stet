@@ -65,6 +65,18 @@ fn color_of(place: Place) -> Int {
     + 4 * Int(place.columns < place.rows)
 }
 
+// Two plots that touch, even at a corner, have different colors.
+pub proof fn neighbors_differ(one: Place, other: Place) {
+  require (other.columns, other.rows) == (one.columns, one.rows)
+    or (other.columns, other.rows) == (one.rows, one.columns)
+  require not one.overlaps(other)
+  require one.west <= other.east(),
+    other.west <= one.east(),
+    one.north <= other.south(),
+    other.north <= one.south()
+  claim color_of(one) != color_of(other)
+}
+
 pub fn palette(kind: Kind) -> List<Color> {
   known = match kind {
     :shade => ramp([(0, 0x010101), (254, 0xffffff)])

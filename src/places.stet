@@ -9,7 +9,23 @@ pub data Place { west: Size, north: Size, columns: Side, rows: Side, fall: Size 
 pub fn Place.east(self) -> Int { @west + @columns }
 pub fn Place.south(self) -> Int { @north + @rows }
 
+pub spec fn Place.holds(self, x: Int, y: Int) -> Bool {
+  @west <= x < @west + @columns and @north <= y < @north + @rows
+}
+
 pub fn Place.overlaps(self, other: Place) -> Bool {
+  // It's true exactly when the two share a cell.
+  claim if result {
+    @holds(max(@west, other.west), max(@north, other.north))
+      and other.holds(max(@west, other.west), max(@north, other.north))
+  }
+
+  claim every x: Int {
+    every y: Int {
+      if @holds(x, y) and other.holds(x, y) { result }
+    }
+  }
+
   @west < other.east()
     and other.west < @east()
     and @north < other.south()
@@ -17,7 +33,23 @@ pub fn Place.overlaps(self, other: Place) -> Bool {
 }
 
 pub fn Place.is_better_than(self, other: Place) -> Bool {
+  // The least fall wins, then the first row, then the first column, and then more columns.
+  claim result
+    == if @fall != other.fall {
+      @fall < other.fall
+    } else if @north != other.north {
+      @north < other.north
+    } else if @west != other.west {
+      @west < other.west
+    } else {
+      @columns > other.columns
+    }
+
   (@fall, @north, @west, -@columns) < (other.fall, other.north, other.west, -other.columns)
+}
+
+spec fn Place.is_free(self, taken: [Place]) -> Bool {
+  every plot in taken { not plot.overlaps(self) }
 }
 
 // Returns up to `count` places, each the best that shares no cell with an earlier one.
@@ -30,6 +62,11 @@ pub fn choose(
   count: Size,
   successor: fn(Place, [Place]) -> Place?,
 ) -> List<Place> {
+  claim result.size <= count
+
+  // No two plots share a cell.
+  claim every n, plot in result { plot.is_free(result[..n]) }
+
   var waiting = Heap.of(leaders, Place.is_better_than), chosen = List<Place>()
   while chosen.size < count and waiting.peek() is some(first) {
     best = copy first

@@ -40,6 +40,9 @@ pub Arc is FromText {
 fn bearing_in(text: Str) -> Bearing? { Bearing.of(try text.parse_digits(10)) }
 
 pub fn Arc.allows(self, facing: Facing) -> Bool {
+  // Going clockwise from its start, a facing comes no later than its end.
+  claim result == (facing == -1 or (facing - @from).floor_mod(360) <= (@to - @from).floor_mod(360))
+
   if facing == planes.level { return true }
   if @from <= @to { @from <= facing <= @to } else { facing >= @from or facing <= @to }
 }
