@@ -52,29 +52,86 @@ spec fn Place.is_free(self, taken: [Place]) -> Bool {
   every plot in taken { not plot.overlaps(self) }
 }
 
+// The best place that was last found in a group
+data Leader { place: Place, group: Size }
+
+fn Leader.is_ahead_of(self, other: Leader) -> Bool { @place.is_better_than(other.place) }
+
+// Whether what a search found is at least as good as this place
+spec fn Place.is_matched_by(self, found: Place?) -> Bool {
+  found is some(other) and not @is_better_than(other)
+}
+
+// Claims can't name a callback's calls, so `choose` makes them all through this.
+fn search_again(group: Size, taken: [Place], best_in: fn(Size, [Place]) -> Place?) -> Place? {
+  best_in(group, taken)
+}
+
+// Whether no search of a group has overlooked this place while it was free
+spec fn Place.is_searched(self, group: Int, firsts: [Place?]) -> Bool {
+  0 <= group < firsts.size
+    and @is_matched_by(firsts[group])
+    and every search_again(searched, taken, _) returned found {
+      if searched == group and @is_free(taken) { @is_matched_by(found) }
+    }
+}
+
+// Whether a worse place was chosen while this one was free
+spec fn Place.is_passed_over(self, chosen: [Place]) -> Bool {
+  any n, plot in chosen { @is_free(chosen[..n]) and @is_better_than(plot) }
+}
+
 // Returns up to `count` places, each the best that shares no cell with an earlier one.
 //
-// There are too many places to list, so they're in groups, and `leaders` has the best of each. When
-// a leader is found to be built on, `successor` is given it and the plots so far, and returns the
-// best of its group that's still free. That's no better, so it can wait until it's needed.
-pub fn choose(
-  take leaders: List<Place>,
-  count: Size,
-  successor: fn(Place, [Place]) -> Place?,
-) -> List<Place> {
+// There are too many places to list, so they're in groups, and `firsts` has the best of each. When
+// a plot has taken a group's best, `best_in` is given the group and the plots so far, and returns
+// the best that's still free. That's no better, so it can wait until it's needed.
+pub fn choose(firsts: [Place?], count: Size, best_in: fn(Size, [Place]) -> Place?) -> List<Place> {
   claim result.size <= count
 
   // No two plots share a cell.
   claim every n, plot in result { plot.is_free(result[..n]) }
 
-  var waiting = Heap.of(leaders, Place.is_better_than), chosen = List<Place>()
-  while chosen.size < count and waiting.peek() is some(first) {
-    best = copy first
-    if chosen.any(plot => plot.overlaps(best)) {
-      waiting.pop(Place.is_better_than)
-      if successor(best, chosen) is some(next) { waiting.push(next, Place.is_better_than) }
+  // No place is passed over for a worse one, and there are only fewer plots if none is left.
+  claim every group in 0..firsts.size {
+    every place: Place {
+      if place.is_searched(group, firsts) {
+        not place.is_passed_over(result) and (result.size == count or not place.is_free(result))
+      }
+    }
+  }
+
+  var leaders = List<Leader>(), chosen = List<Place>()
+  for group, first in firsts {
+    invariant every done in 0..group {
+      if firsts[done] is some(place) { leaders.has(Leader { place, group: done }) }
+    }
+
+    if first is some(place) { leaders.push(Leader { place, group }) }
+  }
+
+  var waiting = Heap.of(leaders, Leader.is_ahead_of)
+  while chosen.size < count and waiting.peek() is some(top) {
+    invariant is_heap(waiting.items(), Leader.is_ahead_of)
+    invariant every group in 0..firsts.size {
+      every place: Place {
+        if place.is_searched(group, firsts) {
+          not place.is_passed_over(chosen)
+            and (not place.is_free(chosen) or any leader in waiting.items() {
+              leader.group == group and not place.is_better_than(leader.place)
+            })
+        }
+      }
+    }
+
+    best = copy top
+    if chosen.any(plot => plot.overlaps(best.place)) {
+      waiting.pop(Leader.is_ahead_of)
+      if search_again(best.group, chosen, best_in) is some(place) {
+        waiting.push(Leader { ..best, place }, Leader.is_ahead_of)
+      }
     } else {
-      chosen.push(best)
+      chosen.push(best.place)
     }
   }
 

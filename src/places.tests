@@ -50,7 +50,7 @@ test "it chooses as if all the places were listed, however they're grouped" (see
   })
 
   members = List.filled_by(groups, group => all.filter(place => place.west % groups == group))
-  leaders = members.filter_map(group => best_free(group, []))
-  expect choose(leaders, count, (leader, taken) => best_free(members[leader.west % groups], taken))
+  firsts = members.map(group => best_free(group, []))
+  expect choose(firsts, count, (group, taken) => best_free(members[group], taken))
     == plain_choice(all, count)
 }

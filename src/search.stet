@@ -10,53 +10,38 @@ import ./request { Arc, Request, Sides }
 import ./tiles { Area }
 import ./turns { Order, Turns }
 
-// The rectangles of `columns` by `rows` in a grid. Their north-west cells are in its first `across`
-// columns and `down` rows, which are cut into tiles.
-data Tiling {
-  columns: Side,
-  rows: Side,
-  across: Side,
-  down: Side,
-  tile_width: Side,
-  tile_rows: Side,
-}
-
-// Returns none if the rectangle doesn't fit. A tile has about as many cells as a square of `side`,
-// but is no smaller than the rectangle, so that the ground around it isn't most of the work.
-fn Tiling.of(terrain: Grid, columns: Side, rows: Side, side: Side) -> Tiling? {
-  (across, down) = (try Side.of(terrain.width - columns + 1), try Side.of(terrain.rows - rows + 1))
-  tile_width = min(max(columns, side * side / min(max(rows, side), down)), across)
-  tile_rows = min(max(rows, side * side / tile_width), down)
-  Tiling { columns, rows, across, down, tile_width, tile_rows }
-}
-
-// Returns the tile that has the rectangle whose north-west cell this is.
-fn Tiling.tile_at(self, x: Size, y: Size) -> Tile {
-  (west, north) = (x.round_down(@tile_width), y.round_down(@tile_rows))
-  (east, south) = (min(west + @tile_width, @across), min(north + @tile_rows, @down))
-  Tile { columns: @columns, rows: @rows, corners: Area { west, east, north, south } }
-}
-
-fn Tiling.tiles(self) -> List<Tile> {
+// Cuts the rectangles of `columns` by `rows` that fit in the grid into tiles. A tile has about as
+// many as a square of `side`, but is no smaller than one of them, so that the ground around it
+// isn't most of the work.
+fn tiles_for(terrain: Grid, columns: Side, rows: Side, side: Side) -> List<Tile> {
+  (across, down) = (terrain.width - columns + 1, terrain.rows - rows + 1)
+  if across < 1 or down < 1 { return [] }
+  width = min(max(columns, side * side / min(max(rows, side), down)), across)
+  height = max(rows, side * side / width)
   var all = List<Tile>()
-  for y in 0..@down by @tile_rows {
-    for x in 0..@across by @tile_width { all.push(@tile_at(x, y)) }
+  for north in 0..down by height {
+    for west in 0..across by width {
+      corners = Area {
+        west,
+        east: min(west + width, across),
+        north,
+        south: min(north + height, down),
+      }
+
+      all.push(Tile { columns, rows, corners })
+    }
   }
 
   all
 }
 
-// Returns a tiling for each way round that a plot fits in the grid.
-fn tilings(terrain: Grid, sides: Sides, tile_side: Side) -> List<Tiling> {
+// Returns the tiles for a plot, either way round.
+fn all_tiles(terrain: Grid, sides: Sides, tile_side: Side) -> List<Tile> {
   width = Side.of(measures.cells_to_cover(sides.width, terrain.cell_size)) else return []
   depth = Side.of(measures.cells_to_cover(sides.depth, terrain.cell_size)) else return []
-  ways: List<(Side, Side)> = if width == depth {
-    [(width, depth)]
-  } else {
-    [(width, depth), (depth, width)]
-  }
-
-  ways.filter_map(((columns, rows)) => Tiling.of(terrain, columns, rows, tile_side))
+  var all = tiles_for(terrain, width, depth, tile_side)
+  if width != depth { all.append(tiles_for(terrain, depth, width, tile_side)) }
+  all
 }
 
 // Returns the best of a tile's places that share no cell with any of `taken`, and the number of
@@ -107,8 +92,7 @@ pub fn find(
   asked: Request,
   tile_side: Side,
 ) -> (List<Place>, List<Bool>) {
-  ways = tilings(terrain, asked.sides, tile_side)
-  all = ways.flat_map(way => way.tiles())
+  all = all_tiles(terrain, asked.sides, tile_side)
   found = with Turns = Order() {
     turns.map_bands(
       all.size,
@@ -122,17 +106,9 @@ pub fn find(
     for patch in holders { has_place[patch - 1] = true }
   }
 
-  chosen = places.choose(found.filter_map(((best, _)) => best), asked.count, (leader, taken) => {
-    way = ways.first_where(each => each.columns == leader.columns) else panic("it came from one")
+  chosen = places.choose(found.map(((best, _)) => best), asked.count, (at, taken) => {
     var falls = Falls()
-    search_tile(
-      terrain,
-      suitable,
-      asked.arc,
-      way.tile_at(leader.west, leader.north),
-      taken,
-      edit falls,
-    ).0
+    search_tile(terrain, suitable, asked.arc, all[at], taken, edit falls).0
   })
 
   (chosen, has_place)

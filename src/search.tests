@@ -55,7 +55,7 @@ test "it finds what trying every place does, however the grid is tiled" (
 
 test "a plot that's larger than the grid has no place" {
   terrain = terrains.of(5, 4, 10.0, (_, _) => 0).packed()
-  expect tilings(terrain, Sides { width: 40, depth: 50 }, 128).map(way => way.columns) == [5]
-  expect tilings(terrain, Sides { width: 10, depth: 50.01 }, 128).is_empty()
-  expect tilings(terrain, Sides { width: 90_000_000_000_000_000, depth: 10 }, 128).is_empty()
+  expect all_tiles(terrain, Sides { width: 40, depth: 50 }, 128).map(tile => tile.columns) == [5]
+  expect all_tiles(terrain, Sides { width: 10, depth: 50.01 }, 128).is_empty()
+  expect all_tiles(terrain, Sides { width: 90_000_000_000_000_000, depth: 10 }, 128).is_empty()
 }
