@@ -1,9 +1,10 @@
 # landform
 
 Turns an elevation grid into maps of shaded relief, steepness and facing, names each cell as ridge,
-valley, slope or flat, and lists the connected patches that are within your slope limits.
+valley, slope or flat, and lists the connected patches that are within your slope limits. It can
+also find the best places in them for a building plot.
 
-Build it, make up some hills, and look for plots of half a hectare at 6 degrees or less:
+Build it, make up some hills, and look for patches of half a hectare at 6 degrees or less:
 
     stet build -o tmp/landform
     awk 'BEGIN { print "ncols 400\nnrows 300\ncellsize 10"
@@ -12,7 +13,7 @@ Build it, make up some hills, and look for plots of half a hectare at 6 degrees 
     tmp/landform tmp/hills.asc --out tmp/maps --max-slope 6 --min-area 5000
 
 It prints the landform counts and the ten largest patches. `--help` lists the options, which include
-the sun's position.
+the sun's position. Add `--plot 20x30` to get the ten best places for a plot of 20 by 30 meters.
 
 ## Input
 An Esri ASCII grid, or `-` for standard input. Cells are square, and their size and the heights are
@@ -21,7 +22,8 @@ mean missing data. Heights have to be within 250 km of zero, a cell from 1 cm to
 the grid under 2^31 cells.
 
 ## Output
-The folder gets five maps: pictures, or with `--format asc`, grids of numbers in the input's place.
+The folder gets five maps, and a sixth with `--plot`: pictures, or with `--format asc`, grids of
+numbers in the input's place.
 A cell that's missing, touches a missing one or is on the border is unknown: transparent, or -9999.
 
 | Map | `.png` | `.asc` |
@@ -31,10 +33,15 @@ A cell that's missing, touches a missing one or is on the border is unknown: tra
 | facing | north blue, east green, south yellow, west red, level gray | degrees clockwise from north, or -1 if level |
 | landform | ridge orange, valley blue, slope sand, flat green | 1 ridge, 2 valley, 3 slope, 4 flat |
 | patches | green on the relief | the patch's number, or 0 |
+| plots | solid colors on the patches, and two that touch always differ | the plot's number, or 0 |
 
 `patches.csv` lists every patch, largest first: its cells, its area in square meters, its mean and
 greatest steepness, the row and column of its first cell (from 1, at the north-west corner), and its
 bounds in map coordinates.
+
+With `--plot`, the summary ends with the first ten plots, and `plots.csv` lists them all, best first:
+each one's patch, the row and column of its north-west cell, its columns and rows, its fall, facing
+and cut, and its outer edges in map coordinates. Finding none is still a success.
 
 The exit code is 1 for a damaged grid, 2 for a wrong command line or a file that can't be read, and
 3 if the output couldn't be saved or the summary couldn't be printed.
@@ -49,11 +56,25 @@ The exit code is 1 for a damaged grid, 2 for a wrong command line or a file that
 - **A patch** is made of cells that share edges, and whose steepness is from `--min-slope` (0°) to
   `--max-slope` (10°). `--avoid ridge`, `valley` or `ridge,valley` keeps those cells out, which may
   split a patch. That comes before `--min-area`.
+- **A place** for `--plot WxD` is a rectangle whose cells are all in one patch. Each side, in meters
+  to two decimal places, takes the fewest whole cells that cover it, and it can lie either way round.
+  **Its sides run along the grid,** so a plot that would only fit at an angle isn't found. A patch
+  with no place is dropped, and the rest are numbered from 1.
+- **A place is measured** from its own heights. Its fall is the highest less the lowest, in meters.
+  Its cut is the earth above their mean, in cubic meters. Its facing is the way downhill of the plane
+  that fits them best, or -1 if that's under 1° steep. `--plot-facing 315-45` keeps only the places
+  that face from 315° clockwise to 45°, ends included, and those of -1.
+- **Plots** are chosen by least fall, each sharing no cell with an earlier one, until none is left or
+  there are `--plots` of them (10, and at most 1000). Ties go to the first row, then the first
+  column, and then to more columns.
 
 It uses SIMD on all cores. On four, a grid of 10,000 by 10,000 cells (690 MB) takes under half a
 second and 140 MB of memory for pictures, or about 0.7 seconds and 160 MB for grids of numbers with
 a large radius of 300. Grids that replace an earlier run's take two or three times as long. Where no
 gaps keep the squares small, a large radius costs memory: 1.3 GB at 1,000, and 2.9 GB at 5,000.
+
+On that grid, `--plot 20x30` takes about 2 seconds, or up to 8 with a `--plot-facing` that few places
+meet. Filling it with plots that are hundreds of cells each way takes 10 to 20 seconds.
 
 Heights are held packed: about a byte each for a usual survey in centimeters, and about four for the
 roughest ground. The text of a grid that comes down a pipe is held whole as well, so name the file
@@ -86,10 +107,22 @@ Each proof is about runs that finish. The lemmas that they use are in src/proofs
 
 **Unknown cells and patches**
 - Proved: a cell that's named unknown also has an unknown steepness, facing and shade. The runs that
-  a row adds to the patches hold every cell whose steepness is within your limits and no other, and
-  never an unknown cell.
+  a row adds to the patches hold every cell whose steepness is within your limits and whose landform
+  isn't avoided. They hold no other, and never an unknown cell.
 - Only tested: that no other cell has an unknown steepness, facing or shade, joining the runs into
   patches, and leaving out the small ones.
+
+**Plots.** The grid is cut into tiles, and each is searched for its best free place.
+- Proved: no two plots share a cell, and there are no more than you asked for. Places are ranked by
+  the order above. Provided that the tiles' searches overlook nothing, no place is passed over for a
+  worse one, and you get fewer plots only when no place is left.
+- Also proved: `--plot-facing` allows just the facings in its arc, and -1. A side takes the fewest
+  cells that cover it, once the cell size has been turned into a decimal. The running maximum that
+  falls are made from is right. The rule that colors plots tells apart any two that touch.
+- Checked on every run: every cell of a plot is in that plot's patch.
+- Only tested, against plain versions: that the tiles cover the grid and their searches find the best
+  place, each fall, facing and cut, dropping the patches with no place, and writing the plots' table
+  and maps. So is the rule that raising a terrain changes no plot.
 
 **Counts**
 - Proved: each landform's count for a row is the number of its cells with that name. A band counts
