@@ -2,10 +2,13 @@
 
 ## Open questions
 The owner has settled the earlier ones, which are now among the other rules. These were decided here.
-- **Which way does a cut round when it's exactly halfway?** Taken as up, so 0.25 m3 is 0.3.
-- **What becomes of an earlier run's plots when a run has no `--plot`?** They're left alone, like any
-  other file, since such a run has to do just what it did before. So the patch numbers in an old
-  `plots.csv` may not be those of the `patches.csv` beside it.
+- **What does `--merge` make of a block with some missing cells?** Taken as missing, even for one
+  cell in 10,000. A mean of the rest would let a patch or a plot lie over a gap, against rules 2, 3
+  and 8, and would be lopsided on a hillside, against rule 6. So scattered gaps cost more ground as
+  the blocks grow.
+- **Is a block's mean taken before or after its heights are rounded to millimeters?** Taken as after,
+  since those are the heights that everything else sees. If a grid has finer heights, a merged one
+  can be a millimeter from what averaging its text would give.
 
 ## Rules that must always hold
 1. Raising the whole terrain by a constant changes no result, and so no plot. The first two of the
@@ -22,6 +25,9 @@ The owner has settled the earlier ones, which are now among the other rules. The
    two plots share a cell.
 9. No place is passed over for a worse one, and I get fewer plots than I asked for only when no
    place is left.
+10. Merging moves nothing on the map: each merged cell, patch and plot lies exactly over the cells
+    that it came from. The rules above then hold for the merged cells.
+11. Without `--merge`, or with `--merge 1`, merging changes no byte and takes no time.
 
 ## Other rules
 - Heights are read to 12 decimal places, rounding down, so rule 1 is exact for a constant of up to
@@ -50,10 +56,17 @@ The owner has settled the earlier ones, which are now among the other rules. The
 - `--plot-facing` goes by the facing as it's written, in whole degrees, and `90-90` is just that
   degree. A patch whose places all face another way is dropped. One whose places just weren't chosen
   stays.
+- A cut that's exactly halfway rounds up, so 0.25 m3 is 0.3.
+- A block's mean that's exactly halfway goes to the higher millimeter, below sea level too.
+- A merged grid's cell size and origin are worked out as decimals, and then kept as a header's are,
+  to about 16 digits. Three cells of 0.1 m make 0.3 m, and an origin of 0.1 that moves by two is 0.3.
+- The whole grid is read before it's merged. So damage in the rows and columns that are dropped is
+  still refused, and a damaged grid exits with 1 even if `--merge` is too large for it.
 - Nothing is written unless the whole grid is valid. No file is replaced until all six, or eight with
   `--plot`, have been written, and each then replaces its namesake whole. A kill or a failed rename at
   that moment can leave some old and some new, and a power cut soon after can leave them incomplete.
-- Other files in the folder are left alone.
+- Other files in the folder are left alone. In a run without `--plot`, that includes an earlier run's
+  plots, so the patch numbers in an old `plots.csv` may not be those of the `patches.csv` beside it.
 - The new files are written beside the old ones before they replace them, so the disk needs room
   for both. After Ctrl-C or a kill they stay there, hidden, until the next run that writes the
   same files.
