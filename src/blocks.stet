@@ -1,0 +1,62 @@
+// Averages square blocks of cells, to make a grid of larger ones.
+import parallel
+import ./grid { CellSize, Grid, Side, missing }
+import ./packed { Packed }
+
+// The cells along each side of a block
+pub type Factor = Int where 1 <= it <= 100, "has to be from 1 to 100"
+
+// Returns the height of the block that starts at column `west` of its rows.
+inline fn block_height(rows: [List<i32>], west: Size, factor: Factor) -> i32 {
+  require rows.size == factor
+
+  var sum = 0
+  for row in rows {
+    for cell in row[west..west + factor] {
+      if cell == missing { return missing }
+      sum += Int(cell)
+    }
+  }
+
+  cells = factor * factor
+  i32((2 * sum + cells).floor_div(2 * cells))
+}
+
+// Returns the heights of the blocks from number `first` up to `end`, which may be in several rows.
+fn heights_of(fine: Grid, factor: Factor, first: Size, end: Size) -> List<i32> {
+  width = fine.width / factor
+  var heights = List<i32>(), rows = List.filled(factor, List<i32>())
+  while first + heights.size < end {
+    next = first + heights.size
+    (x, y) = (next % width, next / width)
+    count = min(width - x, end - next)
+    for at, edit row in rows {
+      row.grow_to(count * factor, 0)
+      fine.unpack(x * factor, y * factor + at, edit row[..count * factor])
+    }
+
+    for at in 0..count { heights.push(block_height(rows, at * factor, factor)) }
+  }
+
+  heights
+}
+
+// Returns a grid with a cell for each whole block, from the north-west corner on. A core takes
+// `cells_at_once` of the fine cells at a time, and the answer is the same for any number.
+pub fn average(
+  fine: Grid,
+  factor: Factor,
+  cell_size: CellSize,
+  cells_at_once: Side = packed.max_size,
+) -> Grid {
+  require factor <= min(fine.width, fine.rows), cells_at_once <= packed.max_size
+
+  (width, rows) = (fine.width / factor, fine.rows / factor)
+  (count, step) = (width * rows, cells_at_once.ceil_div(factor * factor))
+  stretches = parallel.filled_by(count.ceil_div(step), at => {
+    var scratch = List<u8>()
+    Packed(heights_of(fine, factor, at * step, min((at + 1) * step, count)), edit scratch)
+  })
+
+  Grid(width, rows, cell_size, stretches)
+}
