@@ -2,12 +2,13 @@
 import ./packed { Packed }
 
 pub const max_cells = (1 << 31) - 1  // A cell's number fits 32 bits, and a sum of all heights 64.
+pub const max_cell_size = 1_000_000.0
 pub const missing = i32.min_value()
 
 pub type Side = Int where 1 <= it <= max_cells
 
 // In meters. Heights are kept to the millimeter, which is too coarse for a smaller cell.
-pub type CellSize = F64 where 0.01 <= it <= 1_000_000.0
+pub type CellSize = F64 where 0.01 <= it <= max_cell_size
 
 const page_size = 1 << 13
 

@@ -1,6 +1,8 @@
 // The lines at the top of an Esri ASCII grid.
+import ./blocks { Factor }
 import ./grid { CellSize, Side }
 import ./marker
+import ./measures
 
 // Where the grid is along one axis: the edge of its south-west cell, or else that cell's center.
 pub data Origin { position: F64 = 0.0, is_center: Bool = false }
@@ -133,4 +135,33 @@ fn Origin.line(self, axis: Str) -> Text {
 // Returns the map coordinate that's so many cells in from the grid's west or south edge.
 pub fn Origin.after(self, cells: Int, size: CellSize) -> F64 {
   @position + (F64(cells) - if @is_center { 0.5 } else { 0.0 }) * size
+}
+
+// Why a grid's cells can't be merged
+pub table Misfit | message: Str {
+  too_few_cells  | "is more than the grid's rows or columns"
+  too_wide       | "would make a cell over 1,000 km wide"
+}
+
+// Returns how far east and north merging moves the origin, in halves of the fine cells. It passes
+// the rows that are dropped at the south, and a center goes on to the middle of its block.
+fn Header.origin_shift(self, factor: Factor) -> (Size, Size) {
+  (
+    if @west.is_center { factor - 1 } else { 0 },
+    2 * (@rows % factor) + if @south.is_center { factor - 1 } else { 0 },
+  )
+}
+
+// Returns the header of the grid that `blocks.average` makes.
+pub fn Header.merged(self, factor: Factor) -> Header {
+  if factor > min(@width, @rows) { fail Misfit.too_few_cells }
+  (east, north) = @origin_shift(factor)
+  Header {
+    width: @width / factor,
+    rows: @rows / factor,
+    cell_size: measures.size_of(factor, @cell_size) else fail Misfit.too_wide,
+    west: Origin { ..@west, position: measures.moved(@west.position, east, @cell_size) },
+    south: Origin { ..@south, position: measures.moved(@south.position, north, @cell_size) },
+    no_data: @no_data,
+  }
 }

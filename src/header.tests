@@ -31,3 +31,45 @@ test "a damaged header is refused" {
   expect parse(full.replace("-1", "none")) fails :invalid(:no_data)
   expect parse("ncols 65536\nnrows 32768\ncellsize 1\n") fails :too_large
 }
+
+test "a merged header keeps each axis's choice of corner or center" {
+  (west, merged_west) = each(("corner 1000", "corner 1000"), ("center 1001", "center 1003"))
+  (south, merged_south) = each(("corner 2000", "corner 2004"), ("center 2001", "center 2007"))
+  (fine, _) = parse("ncols 13\nnrows 14\nxll{west}\nyll{south}\ncellsize 2\n")
+  expect fine.merged(3).text()
+    == "ncols 4\nnrows 4\nxll{merged_west}\nyll{merged_south}\ncellsize 6\nNODATA_value -9999\n"
+}
+
+// Eighths of a meter are exact as floats.
+test "every merged cell has the edges of its block" (
+  factor: Factor,
+  spare: (u8, u8),
+  eighths: (i32, i32, u8),
+  centers: (Bool, Bool),
+) {
+  fine = Header {
+    width: factor + spare.0,
+    rows: factor + spare.1,
+    cell_size: F64(1 + Int(eighths.2)) / 8.0,
+    west: Origin { position: F64(eighths.0) / 8.0, is_center: centers.0 },
+    south: Origin { position: F64(eighths.1) / 8.0, is_center: centers.1 },
+    no_data: "-1",
+  }
+
+  merged = fine.merged(factor)
+  for x in 0..=merged.width {
+    expect merged.west.after(x, merged.cell_size) == fine.west.after(x * factor, fine.cell_size)
+  }
+
+  for y in 0..=merged.rows {
+    expect merged.south.after(merged.rows - y, merged.cell_size)
+      == fine.south.after(fine.rows - y * factor, fine.cell_size)
+  }
+}
+
+test "a block may be as large as the grid, and 1,000 km wide, but no more" {
+  sides = each("ncols 4\nnrows 9", "ncols 9\nnrows 4")
+  expect parse("{sides}\ncellsize 250000").0.merged(4).cell_size == 1_000_000.0
+  expect parse("{sides}\ncellsize 250000.001").0.merged(4) fails :too_wide
+  expect parse("{sides}\ncellsize 1").0.merged(5) fails :too_few_cells
+}

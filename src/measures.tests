@@ -18,6 +18,28 @@ test "a whole number of cells needs no more, and a centimeter more needs another
   expect cells_to_cover(Hundredths.units(centimeters * cells + 1), meters) == cells + 1
 }
 
+expect size_of(3, 0.1) == 0.3
+expect size_of(100, 10_000.0) == 1_000_000.0
+expect size_of(2, 500_000.01) is none
+expect size_of(11, 90_909.09090909091) is none  // It's over by less than a float can show.
+
+expect moved(0.1, 4, 0.1) == 0.3
+expect moved(-0.15, 3, 0.1) == 0.0
+expect moved(5e-324, 1, 0.010000000000000002) == 0.005000000000000001
+expect moved(F64.max_value(), 297, 10_000.0) == F64.max_value()
+
+test "a coordinate that isn't moved stays just as it is" (bits: u64) {
+  position = F64.from_bits(bits)
+  if position.is_finite() { expect moved(position, 0, 0.1) == position }
+}
+
+test "sizes and coordinates in whole millimeters stay so" (start: i32, size: u16, count: u8) {
+  (millimeters, cells) = (10 + Int(size), 1 + Int(count))
+  meters = F64(millimeters) / 1000.0
+  expect size_of(cells, meters) == F64(cells * millimeters) / 1000.0
+  expect moved(F64(start) / 1000.0, 2 * cells, meters) == F64(start + cells * millimeters) / 1000.0
+}
+
 fn cut_of_row(size: CellSize, heights: [Int]) -> Text {
   terrain = terrains.of(heights.size, 1, size, (x, _) => heights[x])
   cut(terrain.packed(), Place { west: 0, north: 0, columns: heights.size, rows: 1, fall: 0 })
