@@ -3,6 +3,7 @@ import cli
 import cores
 import io
 import system
+import ./blocks { Factor }
 import ./grid { Grid }
 import ./header { Header }
 import ./options { Options }
@@ -112,16 +113,26 @@ fn load(path: Path?, folder: Path, names: [Text]) -> (Header, Grid) {
   parse_file(redirected)
 }
 
+fn merge(take top: Header, take fine: Grid, factor: Factor) -> (Header, Grid) {
+  if factor == 1 { return (top, fine) }
+  merged = top.merged(factor) catch e {
+    fail Failure { trouble: :unusable, message: "--merge {factor} {e.message}" }
+  }
+
+  (merged, blocks.average(fine, factor, merged.cell_size))
+}
+
 fn run(asked: Options) {
   // A run only succeeds if the files were saved and the summary was delivered.
   claim if succeeds { output.save returned _ and io.write_stdout returned _ }
 
   (folder, request) = (asked.out.path(), asked.request())
   names = output.names(asked.format, with_plots: request is not none)
-  (top, terrain) = load(asked.grid.path(), folder, names) catch io.Error(e) {
+  (fine_top, fine) = load(asked.grid.path(), folder, names) catch io.Error(e) {
     fail Failure { trouble: :unusable, message: "{e}" }
   }
 
+  (top, terrain) = merge(fine_top, fine, asked.merge)
   found = Survey(terrain, Sun(asked.sun_azimuth, asked.sun_altitude), asked.rules())
   limits = asked.limits()
   results = output.save(

@@ -1,5 +1,6 @@
 // The command line.
 import cli
+import ./blocks { Factor }
 import ./grid { CellSize }
 import ./measures { Hundredths }
 import ./request { Arc, Count, Request, Sides }
@@ -18,6 +19,7 @@ pub data Options {
   grid: cli.FileOrDash,           // the heights, in meters, or - for standard input
   out: cli.File,                  // the folder to write to
   format: Format = :png,          // pictures, or grids of numbers
+  merge: Factor = 1,              // first average each block of N by N cells into one cell
   sun_azimuth: Azimuth = 315.0,   // the sun's bearing, clockwise from north
   sun_altitude: Altitude = 45.0,  // the sun's angle above the horizon
   small_radius: Radius = 3,       // how far the small average reaches
@@ -41,6 +43,7 @@ pub Options is cli.Cli {
   grid as "GRID",
   out as "-o --out FOLDER",
   format as "--format",
+  merge as "--merge N",
   sun_azimuth as "--sun-azimuth DEGREES",
   sun_altitude as "--sun-altitude DEGREES",
   small_radius as "--small-radius CELLS",
