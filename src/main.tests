@@ -337,9 +337,15 @@ fn grid_file(terrain: terrains.Terrain, rise: Int) -> Text {
   text
 }
 
-fn expect_same_output(low_grid: Str, high_grid: Str, format: Format, with_plots: Bool = false) {
+fn expect_same_output(
+  low_grid: Str,
+  high_grid: Str,
+  format: Format,
+  with_plots: Bool = false,
+  more_options: Str = "",
+) {
   plot = " --plot 2x3 --plots 50 --plot-facing 90-0 --max-slope 60 --avoid ridge"
-  options = "--format {format.name}{if with_plots { plot } else { "" }}"
+  options = "--format {format.name}{if with_plots { plot } else { "" }} {more_options}"
   with_tool(() => {
     low = run_command("- -o low {options}", input: low_grid)
     expect low.exit_code == 0
@@ -860,5 +866,34 @@ test "a merge that doesn't fit the grid is refused, and so is damage that it wou
     expect run_command("- -o maps --merge {each(2, 3)}", input: placed(3, 1.0, ["1 1 1", "1 1 x"]))
       == refusal(1, "row 2, column 3 isn't a number")
     expect names_in("maps").is_empty()
+  })
+}
+
+test "raising the terrain changes nothing once it's merged" (
+  recipe: terrains.Recipe,
+  microns: i32,
+  choice: u8,
+) with scenarios {
+  terrain = recipe.grid()
+  factor = min(2 + Int(choice) % 3, min(terrain.width, terrain.rows))
+  (low, high) = (grid_file(terrain, 0), grid_file(terrain, microns))
+  expect_same_output(low, high, :asc, with_plots: true, more_options: "--merge {factor}")
+}
+
+test "a merged hillside is still even, though it has gaps and is rounded twice" (
+  east: i8,
+  south: i8,
+  gap: u8,
+  choice: u8,
+) with scenarios {
+  hillside = terrains.of(31, 29, 1.0, (x, y) => {
+    if (31 * y + x) % 400 == gap { none } else { x * east + y * south }
+  })
+
+  with_tool(() => {
+    options = "--format asc --prominence 0 --small-radius 1 --merge {2 + choice % 3}"
+    expect run_command("- -o maps {options}", input: grid_file(hillside, 0)).exit_code == 0
+    codes = saved("maps/landform.asc").lines()[6..].join(" ")
+    expect codes.contains("4") and codes.words().all(code => code == "4" or code == "-9999")
   })
 }

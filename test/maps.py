@@ -4,10 +4,12 @@ import math
 import os
 import random
 import resource
+import shutil
 import signal
 import struct
 import subprocess
 import zlib
+from decimal import Decimal
 from fractions import Fraction
 
 KINDS = ["shade", "steepness", "facing", "landform", "patches"]
@@ -174,6 +176,44 @@ def check_plots():
         }
 
 
+def check_merging():
+    """A survey with gaps gives the same bytes as if it had been averaged by hand."""
+    width, rows, size, rng = 811, 709, Decimal("0.1"), random.Random(4)
+    fine = [
+        [
+            round(900 * math.sin(x / 90) * math.cos(y / 70)) + rng.randrange(9)
+            if rng.randrange(200_000) else None
+            for x in range(width)
+        ]
+        for y in range(rows)
+    ]
+
+    def write(name, factor, anchor):
+        inset = factor * size / 2 if anchor == "center" else 0
+        west, north = Decimal("-20.7"), Decimal("5400071.1")
+        with open(name, "w") as file:
+            print(f"ncols {width // factor}\nnrows {rows // factor}", file=file)
+            print(f"cellsize {factor * size}\nxll{anchor} {west + inset}", file=file)
+            print(f"yll{anchor} {north - rows // factor * factor * size + inset}", file=file)
+            for y in range(0, rows - factor + 1, factor):
+                for x in range(0, width - factor + 1, factor):
+                    block = [cell for row in fine[y : y + factor] for cell in row[x : x + factor]]
+                    mean = UNKNOWN * 1000 if None in block else sum(block) / len(block)
+                    print(math.floor(mean + 0.5) / 1000, file=file)
+
+    options = "--format asc --max-slope 6 --min-area 2 --large-radius 40 --plot 2.1x3 --plots 50"
+    for anchor, factors in ("corner", [1, 3, 100]), ("center", [2, 7]):
+        write("fine", 1, anchor)
+        for factor in factors:
+            write("coarse", factor, anchor)
+            shutil.rmtree("maps")
+            expected = run("coarse", options), checksums()
+            for cores in "1", "4":
+                shutil.rmtree("maps")
+                found = run("fine", f"{options} --merge {factor}", STET_CORES=cores), checksums()
+                assert found == expected, (anchor, factor, cores)
+
+
 def check_large_plain():
     """100 million level cells, where every place ties."""
     side = 10_000
@@ -185,6 +225,14 @@ def check_large_plain():
     lines = open("maps/plots.csv").read().splitlines()
     assert len(lines) == 1001 and lines[1] == "1,1,2,2,30,20,0.000,-1,0.0,1,9979,31,9999"
     assert lines[1000].startswith("1000,1,62,2,30,20,")  # Each row of plots has 333.
+
+    for factor, patch in [
+        (2, "1,24980004,99920016,0.00,0.00,2,2,2,2,9998,9998"),
+        (99, "1,9801,96059601,0.00,0.00,2,2,99,100,9900,9901"),
+    ]:
+        subprocess.run(command("plain", f"--merge {factor}"), check=True, timeout=30,
+                       stdout=subprocess.DEVNULL)
+        assert open("maps/patches.csv").read().splitlines()[1:] == [patch]
 
 
 def check_large_hillside():
@@ -242,6 +290,7 @@ def check_cores():
 
 check_hills()
 check_plots()
+check_merging()
 check_cores()
 check_large_hillside()
 check_large_plain()
