@@ -6,13 +6,39 @@ import ./packed { Packed }
 // The cells along each side of a block
 pub type Factor = Int where 1 <= it <= 100, "has to be from 1 to 100"
 
+// These are about the columns from `west` up to `end`.
+spec fn row_sum(row: [i32], west: Int, end: Int) -> Int {
+  range_list(west, end).sum(x => Int(row.get(x) else 0))
+}
+
+spec fn is_known(row: [i32], west: Int, end: Int) -> Bool {
+  every x in west..end { row.get(x) != missing }
+}
+
 // Returns the height of the block that starts at column `west` of its rows.
 inline fn block_height(rows: [List<i32>], west: Size, factor: Factor) -> i32 {
   require rows.size == factor
 
+  // No gap is covered up, and none is made.
+  claim (result != missing) == every row in rows { is_known(row, west, west + factor) }
+
+  // The mean is right to the nearest millimeter, and a half goes up.
+  spec total = rows.sum(row => row_sum(row, west, west + factor))
+  spec area = factor * factor
+  claim result == missing or -area < 2 * (result * area - total) <= area
+
+  end = west + factor
   var sum = 0
-  for row in rows {
-    for cell in row[west..west + factor] {
+  for y, row in rows {
+    invariant sum == rows[..y].sum(done => row_sum(done, west, end))
+    invariant sum >= y * factor * (missing + 1)  // So a mean can't be taken for a gap.
+    invariant every done in rows[..y] { is_known(done, west, end) }
+
+    for x, cell in row[west..end] {
+      invariant sum
+        == rows[..y].sum(done => row_sum(done, west, end)) + row_sum(row, west, west + x)
+      invariant sum >= (y * factor + x) * (missing + 1) and is_known(row, west, west + x)
+
       if cell == missing { return missing }
       sum += Int(cell)
     }

@@ -137,6 +137,9 @@ pub fn Origin.after(self, cells: Int, size: CellSize) -> F64 {
   @position + (F64(cells) - if @is_center { 0.5 } else { 0.0 }) * size
 }
 
+// How far that coordinate is from the origin
+spec fn Origin.half_cells_to(self, cells: Int) -> Int { 2 * cells - Int(@is_center) }
+
 // Why a grid's cells can't be merged
 pub table Misfit | message: Str {
   too_few_cells  | "is more than the grid's rows or columns"
@@ -146,6 +149,16 @@ pub table Misfit | message: Str {
 // Returns how far east and north merging moves the origin, in halves of the fine cells. It passes
 // the rows that are dropped at the south, and a center goes on to the middle of its block.
 fn Header.origin_shift(self, factor: Factor) -> (Size, Size) {
+  // Each edge of a merged cell is on its block's, counting from the west and from the north.
+  claim every x in 0..=@width / factor {
+    result.0 + factor * @west.half_cells_to(x) == @west.half_cells_to(factor * x)
+  }
+
+  claim every y in 0..=@rows / factor {
+    result.1 + factor * @south.half_cells_to(@rows / factor - y)
+      == @south.half_cells_to(@rows - factor * y)
+  }
+
   (
     if @west.is_center { factor - 1 } else { 0 },
     2 * (@rows % factor) + if @south.is_center { factor - 1 } else { 0 },

@@ -114,6 +114,8 @@ fn load(path: Path?, folder: Path, names: [Text]) -> (Header, Grid) {
 }
 
 fn merge(take top: Header, take fine: Grid, factor: Factor) -> (Header, Grid) {
+  claim if factor == 1 { succeeds and identical(result, (old top, old fine)) }
+
   if factor == 1 { return (top, fine) }
   merged = top.merged(factor) catch e {
     fail Failure { trouble: :unusable, message: "--merge {factor} {e.message}" }
@@ -125,6 +127,9 @@ fn merge(take top: Header, take fine: Grid, factor: Factor) -> (Header, Grid) {
 fn run(asked: Options) {
   // A run only succeeds if the files were saved and the summary was delivered.
   claim if succeeds { output.save returned _ and io.write_stdout returned _ }
+
+  // A merge that's refused writes nothing.
+  claim before output.save { merge returned _ }
 
   (folder, request) = (asked.out.path(), asked.request())
   names = output.names(asked.format, with_plots: request is not none)
