@@ -32,7 +32,6 @@ inline fn block_height(rows: [List<i32>], west: Size, factor: Factor) -> i32 {
   for y, row in rows {
     invariant sum == rows[..y].sum(done => row_sum(done, west, end))
     invariant sum >= y * factor * (missing + 1)  // So a mean can't be taken for a gap.
-    invariant every done in rows[..y] { is_known(done, west, end) }
 
     for x, cell in row[west..end] {
       invariant sum
