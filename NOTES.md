@@ -60,6 +60,7 @@ The owner has settled the earlier ones, which are now among the other rules. The
 - A block's mean that's exactly halfway goes to the higher millimeter, below sea level too.
 - A merged grid's cell size and origin are worked out as decimals, and then kept as a header's are,
   to about 16 digits. Three cells of 0.1 m make 0.3 m, and an origin of 0.1 that moves by two is 0.3.
+  The tables give edges to four places, so one that's just halfway may round the other way once merged.
 - The whole grid is read before it's merged. So damage in the rows and columns that are dropped is
   still refused, and a damaged grid exits with 1 even if `--merge` is too large for it.
 - Nothing is written unless the whole grid is valid. No file is replaced until all six, or eight with

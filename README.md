@@ -13,7 +13,8 @@ Build it, make up some hills, and look for patches of half a hectare at 6 degree
     tmp/landform tmp/hills.asc --out tmp/maps --max-slope 6 --min-area 5000
 
 It prints the landform counts and the ten largest patches. `--help` lists the options, which include
-the sun's position. Add `--plot 20x30` to get the ten best places for a plot of 20 by 30 meters.
+the sun's position. Add `--plot 20x30` to get the ten best places for a plot of 20 by 30 meters. If
+the roughness of a fine survey breaks good ground into crumbs, try `--merge 2`.
 
 ## Input
 An Esri ASCII grid, or `-` for standard input. Cells are square, and their size and the heights are
@@ -47,6 +48,12 @@ The exit code is 1 for a damaged grid, 2 for a wrong command line or a file that
 3 if the output couldn't be saved or the summary couldn't be printed.
 
 ## How it decides
+- **Merging** comes first. With `--merge N`, from 1 to 100, each block of N by N cells from the
+  north-west corner on becomes one cell, N times as wide. Its height is the block's mean, to the
+  millimeter. **A block with any missing cell is missing.** Rows left over at the south, and columns
+  at the east, are dropped. Counts, rows, columns and radii are then in merged cells, and the grids
+  that are written keep your header's corner or center. An N that's more than the grid's rows or
+  columns, or makes a cell over 1,000 km wide, is a wrong command line.
 - **Steepness, facing and shade** come from a cell's eight neighbors, by Horn's method.
 - **Landform.** A cell is compared with the average of the square around it, first at
   `--small-radius` (3 cells) and, if that shows nothing, at `--large-radius` (15). It's a ridge if
@@ -74,7 +81,8 @@ a large radius of 300. Grids that replace an earlier run's take two or three tim
 gaps keep the squares small, a large radius costs memory: 1.3 GB at 1,000, and 2.9 GB at 5,000.
 
 On that grid, `--plot 20x30` takes about 2 seconds, or up to 8 with a `--plot-facing` that few places
-meet. Filling it with plots that are hundreds of cells each way takes 10 to 20 seconds.
+meet. Filling it with plots that are hundreds of cells each way takes 10 to 20 seconds. A run with
+`--merge 2` takes about 0.3 seconds and 230 MB, and larger blocks take less.
 
 Heights are held packed: about a byte each for a usual survey in centimeters, and about four for the
 roughest ground. The text of a grid that comes down a pipe is held whole as well, so name the file
@@ -91,6 +99,17 @@ Each proof is about runs that finish. The lemmas that they use are in src/proofs
 - Only tested: cutting up the text for the shortcut, reading the other words, telling which are
   missing data, choosing the datum, and packing the heights. So is the whole rule, that raising a
   terrain changes no byte of the output.
+
+**Merging**
+- Proved, for the heights that are gathered for a block: it's missing exactly when one of them is,
+  and otherwise has their mean, to the nearest millimeter with a half going up.
+- Also proved: the number of half cells that the origin moves puts each merged cell's edges on its
+  block's. A merge of 1 leaves the header and the heights as they are, and nothing is saved after a
+  merge is refused.
+- Only tested: gathering each block's heights, the merged grid's rows, columns and cell size, turning
+  the origin's move into meters, and which merges are refused. So are the whole rules, that the output
+  is that of a grid averaged by hand, that raising changes nothing, and that an even hillside stays
+  even.
 
 **Names.** The grid is cut into tiles, and each is named from a window of the heights around it.
 - Proved, for the heights in that window:
