@@ -89,74 +89,76 @@ roughest ground. The text of a grid that comes down a pipe is held whole as well
 where you can.
 
 ## What's proved, and what's tested
-Each proof is about runs that finish. The lemmas that they use are in src/proofs/.
+Each proof is about one step of the work, in a run that finishes. That your options reach each step
+unchanged, and that its answers reach the files and the summary, is only tested. The lemmas are in
+src/proofs/.
 
-**Raising**
-- Proved: the rule that measures a height from the grid's datum is right to the nearest millimeter,
-  and gives the same when both are raised by a constant. The shortcut for heights that are printed
-  alike, which most of a usual grid takes, gives just what that rule does for each word that it
-  reads, unless it takes the word for missing data.
-- Only tested: cutting up the text for the shortcut, reading the other words, telling which are
-  missing data, choosing the datum, and packing the heights. So is the whole rule, that raising a
-  terrain changes no byte of the output.
+**Raising the terrain changes no result**
+- Proved: a height is measured from the datum, which is the grid's first known height, to the nearest
+  millimeter. Raising both by a constant gives the same answer. Most heights are read by a faster
+  method, which gives that answer too for each one that it doesn't take for missing data.
+- Only tested: splitting the text into heights, reading the rest of them, telling which are missing
+  data, finding the datum, and storing the heights. So the whole rule, that raising changes no byte of
+  the output, is only tested, with or without plots and merging.
 
 **Merging**
-- Proved, for the heights that are gathered for a block: it's missing exactly when one of them is,
-  and otherwise has their mean, to the nearest millimeter with a half going up.
-- Also proved: the number of half cells that the origin moves puts each merged cell's edges on its
-  block's. A merge of 1 leaves the header and the heights as they are, and nothing is saved after a
+- Proved: a block is missing exactly when one of its heights is. Otherwise it has their mean, to the
+  nearest millimeter with a half going up.
+- Proved: a merge of 1 leaves the header and the heights as they are, and nothing is saved after a
   merge is refused.
-- Only tested: gathering each block's heights, the merged grid's rows, columns and cell size, turning
-  the origin's move into meters, and which merges are refused. So are the whole rules, that the output
-  is that of a grid averaged by hand, that raising changes nothing, and that an even hillside stays
-  even.
+- That nothing moves on the map is proved only in part: the origin moves by the right number of half
+  cells. Turning that into meters, the merged rows, columns and cell size, and the coordinates in the
+  tables are only tested.
+- Also only tested: gathering each block's heights, which merges are refused, that the output is that
+  of a grid averaged by hand, and that an even hillside stays even once it's merged.
 
-**Names.** The grid is cut into tiles, and each is named from a window of the heights around it.
+**Landforms.** The grid is cut into tiles, and each is named from a window of the heights around it.
 - Proved, for the heights in that window:
-  - A cell is unknown exactly when it's under two steps from missing data or from beyond the
-    window, if the grid is at least three cells each way. In a thinner grid every cell is unknown.
-  - Any other cell is a ridge or a valley exactly when it's past the margin of its small square, or
-    else of its large one, each shrunk until it's complete. That covers the distances from missing
-    data and the squares' sums, and holds whether those are kept in 32 bits or 64.
+  - A cell is unknown exactly when it's missing, touches a missing cell or is on the window's edge.
+    In a grid that's under three cells either way, every cell is unknown.
+  - Any other cell is a ridge or a valley exactly when the rule under "How it decides" says so, with
+    each square shrunk until it's complete.
   - An even hillside has no ridge or valley, whatever its gaps, and though its heights were rounded.
 - Also proved: the area that's chosen for a window takes in the cells beside its tile. A known cell
   that's neither ridge nor valley is flat exactly when its steepness is under the limit.
 - Only tested: that the window holds the grid's heights and reaches as far as its squares can, that
-  the tiles' names are put back in the right places, and turning `--prominence` into millimeters.
+  the tiles are put back in the right places, and turning `--prominence` into millimeters.
 
 **Unknown cells and patches**
-- Proved: a cell that's named unknown also has an unknown steepness, facing and shade. The runs that
-  a row adds to the patches hold every cell whose steepness is within your limits and whose landform
-  isn't avoided. They hold no other, and never an unknown cell.
-- Only tested: that no other cell has an unknown steepness, facing or shade, joining the runs into
-  patches, and leaving out the small ones.
+- Proved: a cell whose landform is unknown also has an unknown steepness, facing and shade.
+- Proved: the cells that are picked for patches are exactly those that are within your slope limits
+  and whose landform isn't avoided. An unknown cell is never picked.
+- Only tested: that no other cell has an unknown steepness, facing or shade, joining the picked cells
+  into patches, and leaving out the small ones.
 
 **Plots.** The grid is cut into tiles, and each is searched for its best free place.
-- Proved: no two plots share a cell, and there are no more than you asked for. Places are ranked by
-  the order above. Provided that the tiles' searches overlook nothing, no place is passed over for a
-  worse one, and you get fewer plots only when no place is left.
-- Also proved: `--plot-facing` allows just the facings in its arc, and -1. A side takes the fewest
-  cells that cover it, once the cell size has been turned into a decimal. The running maximum that
-  falls are made from is right. The rule that colors plots tells apart any two that touch.
+- Proved: no two plots share a cell, and there are no more than you asked for.
+- Proved, provided that the searches overlook nothing: no place is passed over for a worse one, by the
+  order above, and you get fewer plots only when no place is left.
 - Checked on every run: every cell of a plot is in that plot's patch.
-- Only tested, against plain versions: that the tiles cover the grid and their searches find the best
-  place, each fall, facing and cut, dropping the patches with no place, and writing the plots' table
-  and maps. So is the rule that raising a terrain changes no plot.
+- That a plot has the size and the facing that you asked for is only tested. Two parts are proved:
+  counting the fewest cells that cover a side, once the cell size is a decimal, and telling whether
+  `--plot-facing` allows a given facing.
+- Each plot's fall, facing and cut are only tested, apart from the step that finds the highest or
+  lowest of a line of heights.
+- Proved: the rule that picks a plot's color never picks the same for two that touch.
+- Also only tested: that the tiles cover the grid, that their searches find the best place, and
+  dropping the patches with no place.
 
 **Counts**
-- Proved: each landform's count for a row is the number of its cells with that name. A band counts
-  as many rows as it has, and the grid's counts are the sums of the bands'. The counts for a band
-  and for the grid, including unknowns, add up to their number of cells.
+- Proved: each landform's count for a row is the number of its cells with that name. The rows are
+  counted in bands, and the grid's counts are the sums of the bands'. Including unknowns, they add up
+  to the number of cells.
 - Checked on every run: that the cores lost no band and did none twice. The grid's total rests on
   that check.
-- Only tested: printing the counts, and that they agree with the map that's written.
+- Only tested: that the printed counts agree with the map that's written.
 
-**Exit code**
-- Proved: a run only succeeds if the step that saves the files did, and the summary was printed.
+**Success**
+- Proved: a run only succeeds if saving the files reported no failure, and the summary was printed.
+- Only tested: that every failed write is reported, and which exit code each failure gets.
 
 **Also only tested**
-- Your options reach the rules above unchanged, and each row that's counted, traced and written is
-  the right row of the grid.
+- Each row that's counted, searched for patches and written is the right row of the grid.
 - Steepness, facing, shade, landforms and patches agree with slow, plain versions on generated
   terrain, and just the right cells are unknown on every map.
 - The fast ways to write numbers agree with plain ones, and the pictures decode.
