@@ -52,3 +52,44 @@ Each of these is documented or could be meant, but could hurt a user. I saw them
   the same grid twice, and a file that's replaced or cut short during a run.
 - Sizes: 46,340 by 46,340 cells (8 s, or 5 s with `--merge 2`), and 3 by 20 million either way round.
   Whole runs that merge 10,000 by 10,000 cells took at most half a second.
+
+## 2027-01-07, a second review, at 93657a2
+I found no new bug. The code hasn't changed since the review above, so its bug is still open.
+
+### For the owner to decide
+These follow the documented rules, but could hurt a user. I saw them all, each with exit code 0 and
+no warning. "The hills" are README.md's.
+1. **An even hillside gets ridges and valleys if its heights are coarser than millimeters.**
+
+       awk 'BEGIN { print "ncols 200\nnrows 200\ncellsize 0.05"
+         for (y = 0; y < 200; y++) for (x = 0; x < 200; x++)
+           printf "%.2f\n", 100 + 0.05 * (0.071 * x + 0.023 * y) }' | tmp/main - -o tmp/maps
+
+   That's a plane of 4.3°, to the centimeter. It gets 192 ridge and 187 valley cells, all next to the
+   unknown border. In whole meters and cells of 2 m, the same slope is 38% ridge or valley. The
+   landform rule does ask for that, given those heights. But NOTES.md's rule 6 says "never", and
+   README.md calls it proved "though its heights were rounded", which is only so for millimeters.
+2. **A void with an undeclared marker gets the best plots.** Set a block of 20 by 20 cells of the
+   hills to -32768, a common marker, with no `NODATA_value` line. None of them is unknown, and all
+   ten plots of `--plot 20x30` are in the void, 32 km below sea level, with a fall of 0.000.
+3. **So does flattened water.** Raise each height of the hills that's under 460 to 460, as a survey
+   shows a lake. All ten plots are on the water, and README.md doesn't say to mark it as missing.
+4. **A header with `ncols` and `nrows` swapped is accepted,** even if every line has 400 heights and
+   it says `ncols 300`. The hills then go from 36% ridge or valley to 93%, and from 92 patches to
+   2,808. NOTES.md says that line breaks don't matter, but here they're the only sign of the damage.
+
+### What I tried
+- 631 random grids of up to about 6 million cells against a separate model, to cross the edges of
+  tiles and bands: every cell of every grid and picture, both tables and the counts. They had radii
+  up to 5,200, plots up to 300 cells a side, merges, gaps, spikes of 240 km, long thin shapes, and 1
+  to 16 cores. All agreed.
+- Three grids under valgrind, which has no AVX-512, and the bytes were the same.
+- Output folders with `..`, links and odd names, and a namesake that's private, a link or a pipe.
+  `-o a/b/../c` is refused with "access is denied" if a/b doesn't exist yet.
+- Standard input as a socket, a non-blocking pipe and a partly read file, closed streams, and low
+  limits on open files, file size and stack.
+- Four kinds of signal during a run. The old files stayed whole, and the next run left no drafts.
+- Odd numbers, such as huge exponents and `1.#QNAN`, and grids in `%.18e` or mostly of long markers.
+- 700 million cells (4.9 GB), named and piped, with a map of 4 GB and radii up to 3,000 (7 GB of
+  memory). On 10,000 by 10,000 cells of noise, terraces, coast and hills, no search for plots took
+  over 10 s.
