@@ -897,3 +897,62 @@ test "a merged hillside is still even, though it has gaps and is rounded twice" 
     expect codes.contains("4") and codes.words().all(code => code == "4" or code == "-9999")
   })
 }
+
+test "a plot that's no larger than a cell still faces the way that its hillside does"
+    with scenarios {
+  heights = placed(7, 30.0, List.filled_by(7, y => "{100.0 + 4.5 * F64(y)} ".repeat(7)))
+  summary = """
+    7 x 7 cells of 30 m
+
+    landform  cells   share
+    ridge         0    0.0%
+    valley        0    0.0%
+    slope        25   51.0%
+    flat          0    0.0%
+    unknown      24   49.0%
+    total        49  100.0%
+
+    0 patches from 0.00 to 10.00 degrees
+
+    0 plots of 20 x 30 m
+
+    """
+  with_tool(
+    () => expect_summary(heights, "--format asc --plot 20x30 --plot-facing 135-225", summary)
+  )
+}
+
+test "a side takes at least two cells once they're merged" with scenarios {
+  rows = List.filled_by(10, y => {
+    List
+      .filled_by(18, x => {
+        centimeters = 10_000 + 10 * x + 5 * y * (30 - y)
+        if (x, y) == (11, 4) { "-9999" } else { "{F64(centimeters) / 100.0}" }
+      })
+      .join(" ")
+  })
+
+  summary = """
+    9 x 5 cells of 20 m
+
+    landform  cells   share
+    ridge         0    0.0%
+    valley        0    0.0%
+    slope         8   17.8%
+    flat          4    8.9%
+    unknown      33   73.3%
+    total        45  100.0%
+
+    1 patch from 0.00 to 10.00 degrees
+    patch  cells  area m2  mean   max  row  column
+    1          9     3600  6.02  7.15    2       2
+
+    1 plot of 20 x 50 m
+    plot  patch  row  column  columns  rows   fall  facing  cut m3
+    1         1    3       2        3     2  2.300     354  1140.0
+
+    """
+  with_tool(
+    () => expect_summary(placed(18, 10.0, rows), "--format asc --merge 2 --plot 20x50", summary)
+  )
+}
