@@ -1,11 +1,11 @@
 // The fall of every place in a tile of the grid.
 import ./grid { Grid, Side }
 import ./patches { Patches }
-import ./places { Place }
+import ./places { Place, Span }
 import ./tiles { Area }
 
 // The rectangles of `columns` by `rows` whose north-west cells are in `corners`
-pub data Tile { columns: Side, rows: Side, corners: Area }
+pub data Tile { columns: Span, rows: Span, corners: Area }
 
 // Returns the cells that its rectangles cover.
 pub fn Tile.reach(self) -> Area {

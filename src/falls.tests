@@ -66,10 +66,12 @@ test "each value becomes the greatest of those that start with it" (seed: u16) {
 
 test "each rectangle of a tile has its plain fall, if it's a free place" (recipe: terrains.Recipe) {
   var rng = random.new(u64(recipe.seed)), falls = Falls()
-  terrain = recipe.grid()
+  terrain =
+    terrains.Recipe { ..recipe, width: max(recipe.width, 2), rows: max(recipe.rows, 2) }.grid()
   (suitable, numbers) = patches_on(terrain, edit rng)
   for _ in 0..2 {
-    (columns, rows) = (1 + rng.below(min(terrain.width, 5)), 1 + rng.below(min(terrain.rows, 5)))
+    (columns, rows) =
+      (2 + rng.below(min(terrain.width - 1, 5)), 2 + rng.below(min(terrain.rows - 1, 5)))
     (east, south) =
       (1 + rng.below(terrain.width - columns + 1), 1 + rng.below(terrain.rows - rows + 1))
     corners = Area { west: rng.below(east), east, north: rng.below(south), south }

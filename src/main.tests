@@ -956,3 +956,32 @@ test "a side takes at least two cells once they're merged" with scenarios {
     () => expect_summary(placed(18, 10.0, rows), "--format asc --merge 2 --plot 20x50", summary)
   )
 }
+
+test "every plot on an even hillside has its fall and its facing, however small or merged" (
+  east: i8,
+  south: i8,
+  width: u8,
+  depth: u8,
+  choice: u8,
+) with scenarios {
+  // The rises are in centimeters for each meter.
+  rows = List.filled_by(18, y => List.filled_by(18, x => "{x * east + y * south}e-2").join(" "))
+  (factor, sides) = (1 + Int(choice) % 3, "{1 + Int(width)}e-2x{1 + Int(depth)}e-2")
+  bearing = (-F64(east)).atan2(F64(south)).to_degrees().round().to_int() else panic("it's an angle")
+  is_level = (F64(east).hypot(F64(south)) / 100.0).atan().to_degrees() < 1.0
+  with_tool(() => {
+    options = "--max-slope 90 --merge {factor} --plot {sides} --plots 1000"
+    expect run_command("- -o maps {options}", input: placed(18, 1.0, rows)).exit_code == 0
+    lines = saved("maps/plots.csv").lines()[1..].map(line => "{line}")
+    expect not lines.is_empty()
+    for line in lines {
+      // The fall is in millimeters without its point.
+      numbers =
+        line.replace(".", "").split(',').map(word => word.to_int() else panic("it's a number"))
+      [_, _, _, _, columns, tall, fall, facing, ..] = numbers else panic("it has all its fields")
+      expect facing == if is_level { -1 } else { bearing.floor_mod(360) }
+      expect columns >= 2 and tall >= 2
+      expect fall == 10 * factor * ((columns - 1) * Int(east).abs() + (tall - 1) * Int(south).abs())
+    }
+  })
+}

@@ -40,21 +40,24 @@ test "sizes and coordinates in whole millimeters stay so" (start: i32, size: u16
   expect moved(F64(start) / 1000.0, 2 * cells, meters) == F64(start + cells * millimeters) / 1000.0
 }
 
-fn cut_of_row(size: CellSize, heights: [Int]) -> Text {
-  terrain = terrains.of(heights.size, 1, size, (x, _) => heights[x])
-  cut(terrain.packed(), Place { west: 0, north: 0, columns: heights.size, rows: 1, fall: 0 })
+// `heights` has two rows.
+fn cut_of(size: CellSize, heights: [Int]) -> Text {
+  columns = heights.size / 2
+  terrain = terrains.of(columns, 2, size, (x, y) => heights[y * columns + x])
+  cut(terrain.packed(), Place { west: 0, north: 0, columns, rows: 2, fall: 0 })
 }
 
-expect cut_of_row(10.0, [-700, -700]) == "0.0"
-expect cut_of_row(10.0, [0, 0, 1000]) == "66.7"
-expect cut_of_row(1.0, [0, 499]) == "0.2"
-expect cut_of_row(1.0, [0, 500]) == "0.3"
-expect cut_of_row(0.7, [0, 10_000]) == "2.5"  // This is 2.45, which floats put just under.
-expect cut_of_row(1_000_000.0, [0, 500_000_000]) == "250000000000000000.0"
+expect cut_of(10.0, [-700, -700, -700, -700]) == "0.0"
+expect cut_of(10.0, [0, 0, 500, 0, 0, 500]) == "66.7"
+expect cut_of(1.0, [0, 249, 0, 250]) == "0.2"
+expect cut_of(1.0, [0, 250, 0, 250]) == "0.3"
+expect cut_of(0.7, [0, 5000, 0, 5000]) == "2.5"  // This is 2.45, which floats put just under.
+expect cut_of(1_000_000.0, [0, 500_000_000, 0, 500_000_000]) == "500000000000000000.0"
 
 test "the cut is what a plain sum gives" (recipe: terrains.Recipe, west: u8, north: u8) {
-  terrain = terrains.Recipe { ..recipe, gaps: :no_gaps }.grid()
-  (x, y) = (Int(west) % terrain.width, Int(north) % terrain.rows)
+  (width, rows) = (max(recipe.width, 2), max(recipe.rows, 2))
+  terrain = terrains.Recipe { ..recipe, width, rows, gaps: :no_gaps }.grid()
+  (x, y) = (Int(west) % (width - 1), Int(north) % (rows - 1))
   place = Place {
     west: x,
     north: y,

@@ -1,9 +1,13 @@
 // The places where a plot could go, and how plots are chosen from them.
-import ./grid { Side }
+import ./grid
+
+// The cells along a side of a place. One cell has one height, so it would make any slope look
+// level.
+pub type Span = Int where 2 <= it <= grid.max_cells
 
 // A rectangle of cells, whose north-west one is in column `west` and row `north`, counted from 0.
 // Its `fall` is in millimeters.
-pub data Place { west: Size, north: Size, columns: Side, rows: Side, fall: Size }
+pub data Place { west: Size, north: Size, columns: Span, rows: Span, fall: Size }
 
 // This and `south` are just past the place.
 pub fn Place.east(self) -> Int { @west + @columns }

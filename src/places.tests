@@ -25,12 +25,12 @@ fn best_free(all: [Place], taken: [Place]) -> Place? {
 }
 
 test "ties go to the first row, then the first column, and then to more columns" {
-  place = Place { west: 5, north: 5, columns: 2, rows: 3, fall: 10 }
+  place = Place { west: 5, north: 5, columns: 3, rows: 4, fall: 10 }
   better = each(
     Place { ..place, fall: 9, north: 6, west: 6 },
     Place { ..place, north: 4, west: 6 },
-    Place { ..place, west: 4, columns: 1 },
-    Place { ..place, columns: 3, rows: 2 },
+    Place { ..place, west: 4, columns: 2 },
+    Place { ..place, columns: 4, rows: 3 },
   )
   expect better.is_better_than(place) and not place.is_better_than(better)
 }

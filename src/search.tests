@@ -10,7 +10,8 @@ fn plain_allows(arc: Arc?, facing: Int) -> Bool {
 
 // Lists every place on cells of 10 m. `numbers` has each cell's patch, or 0.
 fn plain_places(terrain: Terrain, numbers: [u32], asked: Request) -> List<Place> {
-  (width, depth) = (asked.sides.width.units.ceil_div(1000), asked.sides.depth.units.ceil_div(1000))
+  width = max(asked.sides.width.units.ceil_div(1000), 2)
+  depth = max(asked.sides.depth.units.ceil_div(1000), 2)
   var all = List<Place>()
   for (columns, rows) in [(width, depth), (depth, width)] {
     for cell in 0..numbers.size {
