@@ -26,8 +26,9 @@ The owner has settled the earlier ones, which are now among the other rules. The
 9. No place is passed over for a worse one, and I get fewer plots than I asked for only when no
    place is left.
 10. Merging moves nothing on the map: each merged cell, patch and plot lies exactly over the cells
-    that it came from. The rules above then hold for the merged cells.
+    that it came from. The other rules then hold for the merged cells.
 11. Without `--merge`, or with `--merge 1`, merging changes no byte and takes no time.
+12. Every plot is at least two cells each way.
 
 ## Other rules
 - Heights are read to 12 decimal places, rounding down, so rule 1 is exact for a constant of up to

@@ -64,7 +64,9 @@ The exit code is 1 for a damaged grid, 2 for a wrong command line or a file that
   `--max-slope` (10°). `--avoid ridge`, `valley` or `ridge,valley` keeps those cells out, which may
   split a patch. That comes before `--min-area`.
 - **A place** for `--plot WxD` is a rectangle whose cells are all in one patch. Each side, in meters
-  to two decimal places, takes the fewest whole cells that cover it, and it can lie either way round.
+  to two decimal places, takes the fewest whole cells that cover it, and at least two, after any
+  merging. **So coarse cells make plots larger than you asked for:** 20 by 30 m takes 60 by 60 on
+  cells of 30 m, though the summary's heading still gives your meters. It can lie either way round.
   **Its sides run along the grid,** so a plot that would only fit at an angle isn't found. A patch
   with no place is dropped, and the rest are numbered from 1.
 - **A place is measured** from its own heights. Its fall is the highest less the lowest, in meters.
@@ -136,6 +138,7 @@ src/proofs/.
 - Proved, provided that the searches overlook nothing: no place is passed over for a worse one, by the
   order above, and you get fewer plots only when no place is left.
 - Checked on every run: every cell of a plot is in that plot's patch.
+- Ruled out by a type: a plot that's under two cells either way.
 - That a plot has the size and the facing that you asked for is only tested. Two parts are proved:
   counting the fewest cells that cover a side, once the cell size is a decimal, and telling whether
   `--plot-facing` allows a given facing.

@@ -594,7 +594,7 @@ test "plots keep out of an avoided valley" with scenarios {
   )
 }
 
-test "the summary shows the first ten plots" with scenarios {
+test "a side that one cell would cover takes two" with scenarios {
   heights = placed(9, 0.3, List.filled(15, "12 12.02 12.04 12.06 12.08 12.1 12.12 12.14 12.16"))
   summary = """
     9 x 15 cells of 0.3 m
@@ -611,25 +611,36 @@ test "the summary shows the first ten plots" with scenarios {
     patch  cells  area m2  mean   max  row  column
     1         91     8.19  3.81  3.81    2       2
 
-    12 plots of 2.1 x 0.3 m
+    6 plots of 2.1 x 0.3 m
     plot  patch  row  column  columns  rows   fall  facing  cut m3
-    1         1    2       2        1     7  0.000      -1     0.0
-    2         1    2       3        1     7  0.000      -1     0.0
-    3         1    2       4        1     7  0.000      -1     0.0
-    4         1    2       5        1     7  0.000      -1     0.0
-    5         1    2       6        1     7  0.000      -1     0.0
-    6         1    2       7        1     7  0.000      -1     0.0
-    7         1    2       8        1     7  0.000      -1     0.0
-    8         1    9       2        7     1  0.120     270     0.0
-    9         1   10       2        7     1  0.120     270     0.0
-    10        1   11       2        7     1  0.120     270     0.0
-    and 2 more in plots.csv
+    1         1    2       2        2     7  0.020     270     0.0
+    2         1    2       4        2     7  0.020     270     0.0
+    3         1    2       6        2     7  0.020     270     0.0
+    4         1    9       2        7     2  0.120     270     0.0
+    5         1   11       2        7     2  0.120     270     0.0
+    6         1   13       2        7     2  0.120     270     0.0
 
     """
   with_tool(() => {
     expect_summary(heights, "--format {each(Format.all).name} --plot 2.1x0.3 --plots 12", summary)
+    expect saved("maps/plots.csv").lines()[6]
+      == "6,1,13,2,7,2,0.120,270,0.0,1000.3,2000.3,1002.4,2000.9"
+  })
+}
+
+test "the summary shows the first ten plots" with scenarios {
+  heights = placed(9, 0.3, List.filled(30, "12 12.02 12.04 12.06 12.08 12.1 12.12 12.14 12.16"))
+  with_tool(() => {
+    summary = run_command("- -o maps --plot 2.1x0.3 --plots 12", input: heights).stdout
+    expect summary.contains("\n12 plots of ")
+    expect summary.ends_with("""
+      9         1   16       6        2     7  0.020     270     0.0
+      10        1   23       2        2     7  0.020     270     0.0
+      and 2 more in plots.csv
+
+      """)
     expect saved("maps/plots.csv").lines()[12]
-      == "12,1,13,2,7,1,0.120,270,0.0,1000.3,2000.6,1002.4,2000.9"
+      == "12,1,23,6,2,7,0.020,270,0.0,1001.5,2000.3,1002.1,2002.4"
     expect run_command("- -o maps --plot 2.1x0.3", input: heights).stdout.contains("\n10 plots of ")
   })
 }
@@ -758,15 +769,14 @@ test "the rows and columns that are left over are dropped, and nothing moves" wi
     patch  cells  area m2  mean   max  row  column
     1          4      144  6.93  8.46    2       2
 
-    2 plots of 6 x 12 m
+    1 plot of 6 x 12 m
     plot  patch  row  column  columns  rows   fall  facing  cut m3
-    1         1    2       2        2     1  0.300     270     5.4
-    2         1    3       2        2     1  0.300     270     5.4
+    1         1    2       2        2     2  0.960     336    23.8
 
     """
   with_tool(() => {
     expect_summary(heights, "--format asc --merge 3 --plot 6x12", summary)
-    expect saved("maps/plots.csv").lines()[1] == "1,1,2,2,2,1,0.300,270,5.4,1006,2016,1018,2022"
+    expect saved("maps/plots.csv").lines()[1] == "1,1,2,2,2,2,0.960,336,23.8,1006,2010,1018,2022"
     expect saved("maps/patches.csv").lines()[1] == "1,4,144,6.93,8.46,2,2,1006,2010,1018,2022"
     for name in output.names(:asc, with_plots: true).filter(file => file.ends_with(".asc")) {
       expect saved("maps/{name}").starts_with("ncols 4\nnrows 4\n{origin}\ncellsize 6\n")
@@ -776,25 +786,25 @@ test "the rows and columns that are left over are dropped, and nothing moves" wi
 
 test "three cells of 0.1 m make exactly 0.3 m" with scenarios {
   heights =
-    placed(15, 0.1, List.filled(9, List.filled_by(15, x => "12.{(4 * x).zero_pad(3)}").join(" ")))
+    placed(15, 0.1, List.filled(12, List.filled_by(15, x => "12.{(4 * x).zero_pad(3)}").join(" ")))
   summary = """
-    5 x 3 cells of 0.3 m
+    5 x 4 cells of 0.3 m
 
     landform  cells   share
     ridge         0    0.0%
     valley        0    0.0%
     slope         0    0.0%
-    flat          3   20.0%
-    unknown      12   80.0%
-    total        15  100.0%
+    flat          6   30.0%
+    unknown      14   70.0%
+    total        20  100.0%
 
     1 patch from 0.00 to 10.00 degrees
     patch  cells  area m2  mean   max  row  column
-    1          3     0.27  2.29  2.29    2       2
+    1          6     0.54  2.29  2.29    2       2
 
     1 plot of 0.9 x 0.3 m
     plot  patch  row  column  columns  rows   fall  facing  cut m3
-    1         1    2       2        3     1  0.024     270     0.0
+    1         1    2       2        3     2  0.024     270     0.0
 
     """
   with_tool(() => expect_summary(heights, "--format asc --merge 3 --plot 0.9x0.3", summary))
@@ -806,27 +816,29 @@ test "a block's mean is kept to the millimeter, and a half rounds up" with scena
     "20 20 20 20 20 20 20 20 20 20",
     "20 20 20.001 20 20.001 20.001 20.001 20.001 20 20",
     "20 20 20 20 20 20 20.001 20 20 20",
+    "20 20 20.001 20 20.001 20.001 20.001 20.001 20 20",
+    "20 20 20 20 20 20 20.001 20 20 20",
     "20 20 20 20 20 20 20 20 20 20",
     "20 20 20 20 20 20 20 20 20 20",
   ])
   summary = """
-    5 x 3 cells of 1 m
+    5 x 4 cells of 1 m
 
     landform  cells   share
     ridge         0    0.0%
     valley        0    0.0%
     slope         0    0.0%
-    flat          3   20.0%
-    unknown      12   80.0%
-    total        15  100.0%
+    flat          6   30.0%
+    unknown      14   70.0%
+    total        20  100.0%
 
     1 patch from 0.00 to 10.00 degrees
     patch  cells  area m2  mean   max  row  column
-    1          3        3  0.01  0.01    2       2
+    1          6        6  0.03  0.03    2       2
 
     1 plot of 1 x 2 m
     plot  patch  row  column  columns  rows   fall  facing  cut m3
-    1         1    2       3        2     1  0.000      -1     0.0
+    1         1    2       3        2     2  0.000      -1     0.0
 
     """
   with_tool(() => expect_summary(heights, "--format asc --merge 2 --plot 1x2 --plots 1", summary))

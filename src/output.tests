@@ -112,7 +112,7 @@ test "pictures list the patches that grids do, however the rows are banded" (
   expect io.read("drawn/patches.csv") == io.read("grids/patches.csv")
 }
 
-const small_plots = Request { sides: request.Sides { width: 10, depth: 20 }, arc: none, count: 300 }
+const small_plots = Request { sides: request.Sides { width: 20, depth: 30 }, arc: none, count: 300 }
 
 fn plot_numbers(top: Header, chosen: Plots?) -> List<Int> {
   some(found) = chosen else panic("plots were asked for")

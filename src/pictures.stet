@@ -56,7 +56,7 @@ const plot_colors: [u32; 8] = [
   0xe6001e, 0xffe100, 0x1446ff, 0xff8c00, 0x7a1fd1, 0xff6ec7, 0x8c0028, 0x14096e,
 ]
 
-// Returns a position in `plot_colors`. A plot may be a single cell, which leaves no room for an
+// Returns a position in `plot_colors`. A plot may be two cells wide, which leaves no room for an
 // outline. So each way round has four colors, which repeat like a checkerboard of plots: two that
 // touch are a whole side apart, one way or the other.
 fn color_of(place: Place) -> Int {

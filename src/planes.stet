@@ -1,6 +1,6 @@
 // The way that a place faces, from the plane that fits its heights best by least squares.
 import ./grid { CellSize, Grid }
-import ./places { Place }
+import ./places { Place, Span }
 import ./tiles { Area }
 
 // The way downhill, in whole degrees clockwise from north, or else `level`.
@@ -55,9 +55,8 @@ fn Planes.move_to(edit self, terrain: Grid, north: Size, south: Size) {
 }
 
 // Returns how many millimeters the plane rises from each cell to the next, along a side that's
-// `length` cells from `first` on. Along a side of one cell, it's level.
-fn rise(sum: Int, moment: i128, first: Size, length: Size, breadth: Size) -> F64 {
-  if length == 1 { return 0.0 }
+// `length` cells from `first` on.
+fn rise(sum: Int, moment: i128, first: Size, length: Span, breadth: Span) -> F64 {
   about_middle = 2 * moment - i128(2 * first + length - 1) * i128(sum)
   6.0 * F64(about_middle) / (F64(length * breadth) * F64(length * length - 1))
 }

@@ -1,10 +1,10 @@
 // Searches the patches for places, a tile at a time. Only each tile's best place is kept, and the
 // tile is searched again if a plot takes that.
 import ./falls { Falls, Tile }
-import ./grid { Grid, Side }
-import ./measures
+import ./grid { CellSize, Grid, Side }
+import ./measures { Meters }
 import ./patches { Patches }
-import ./places { Place }
+import ./places { Place, Span }
 import ./planes { Planes }
 import ./request { Arc, Request, Sides }
 import ./tiles { Area }
@@ -13,7 +13,7 @@ import ./turns { Order, Turns }
 // Cuts the rectangles of `columns` by `rows` that fit in the grid into tiles. A tile has about as
 // many as a square of `side`, but is no smaller than one of them, so that the ground around it
 // isn't most of the work.
-fn tiles_for(terrain: Grid, columns: Side, rows: Side, side: Side) -> List<Tile> {
+fn tiles_for(terrain: Grid, columns: Span, rows: Span, side: Side) -> List<Tile> {
   (across, down) = (terrain.width - columns + 1, terrain.rows - rows + 1)
   if across < 1 or down < 1 { return [] }
   width = min(max(columns, side * side / min(max(rows, side), down)), across)
@@ -35,10 +35,15 @@ fn tiles_for(terrain: Grid, columns: Side, rows: Side, side: Side) -> List<Tile>
   all
 }
 
+// Returns the cells that a plot's side takes, or none if no grid has so many.
+fn span_of(length: Meters, size: CellSize) -> Span? {
+  Span.of(max(measures.cells_to_cover(length, size), 2))
+}
+
 // Returns the tiles for a plot, either way round.
 fn all_tiles(terrain: Grid, sides: Sides, tile_side: Side) -> List<Tile> {
-  width = Side.of(measures.cells_to_cover(sides.width, terrain.cell_size)) else return []
-  depth = Side.of(measures.cells_to_cover(sides.depth, terrain.cell_size)) else return []
+  width = span_of(sides.width, terrain.cell_size) else return []
+  depth = span_of(sides.depth, terrain.cell_size) else return []
   var all = tiles_for(terrain, width, depth, tile_side)
   if width != depth { all.append(tiles_for(terrain, depth, width, tile_side)) }
   all

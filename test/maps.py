@@ -125,7 +125,7 @@ def plain_places(heights, patches, size, shapes):
             for axis, middle in (0, x + (columns - 1) / 2), (1, y + (rows - 1) / 2):
                 offsets = [cell[axis] - middle for cell in cells]
                 weight = sum(offset * offset for offset in offsets) * 1000 * size
-                rises.append(weight and sum(o * h for o, h in zip(offsets, own)) / weight)
+                rises.append(sum(o * h for o, h in zip(offsets, own)) / weight)
 
             is_level = math.degrees(math.atan(math.hypot(*rises))) < 1
             facing = -1 if is_level else round(math.degrees(math.atan2(-rises[0], rises[1]))) % 360
