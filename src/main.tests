@@ -997,3 +997,103 @@ test "every plot on an even hillside has its fall and its facing, however small 
     }
   })
 }
+
+test "a hillside in steps of whole meters has no ridge or valley" with scenarios {
+  heights = placed(12, 2.0, [
+    "100.25 100.25 100.25 100.25 101.25 101.25 101.25 101.25 101.25 101.25 101.25 102.25",
+    "100.25 100.25 100.25 100.25 101.25 101.25 101.25 101.25 101.25 101.25 101.25 102.25",
+    "100.25 100.25 100.25 101.25 101.25 101.25 101.25 101.25 101.25 101.25 102.25 102.25",
+    "100.25 100.25 100.25 101.25 101.25 101.25 101.25 101.25 101.25 101.25 102.25 102.25",
+    "100.25 100.25 100.25 101.25 101.25 101.25 101.25 101.25 101.25 101.25 102.25 102.25",
+    "100.25 100.25 101.25 101.25 101.25 101.25 101.25 101.25 101.25 102.25 102.25 102.25",
+    "100.25 100.25 101.25 101.25 101.25 101.25 101.25 101.25 101.25 102.25 102.25 102.25",
+    "100.25 100.25 101.25 101.25 101.25 101.25 101.25 101.25 101.25 102.25 102.25 102.25",
+    "100.25 101.25 101.25 101.25 101.25 101.25 101.25 101.25 102.25 102.25 102.25 102.25",
+    "100.25 101.25 101.25 101.25 101.25 101.25 101.25 101.25 102.25 102.25 102.25 102.25",
+  ])
+  summary = """
+    12 x 10 cells of 2 m
+
+    landform  cells   share
+    ridge         0    0.0%
+    valley        0    0.0%
+    slope        40   33.3%
+    flat         40   33.3%
+    unknown      40   33.3%
+    total       120  100.0%
+
+    3 patches from 0.00 to 10.00 degrees
+    patch  cells  area m2  mean   max  row  column
+    1         40      160  0.76  5.05    2       6
+    2          5       20  2.02  5.05    2       2
+    3          5       20  2.02  5.05    6      11
+
+    """
+  with_tool(() => expect_summary(heights, "--format asc", summary))
+}
+
+test "a merged grid keeps the step that it was read with" with scenarios {
+  heights = placed(20, 1.0, [
+    "100 100 100 100 100 100 100 100 101 101 101 101 101 101 101 101 101 101 101 101",
+    "100 100 100 100 100 100 100 101 101 101 101 101 101 101 101 101 101 101 101 101",
+    "100 100 100 100 100 100 100 101 101 101 101 101 101 101 101 101 101 101 101 101",
+    "100 100 100 100 100 100 100 101 101 101 101 101 101 101 101 101 101 101 101 101",
+    "100 100 100 100 100 100 101 101 101 101 101 101 101 101 101 101 101 101 101 101",
+    "100 100 100 100 100 100 101 101 101 101 101 101 101 101 101 101 101 101 101 101",
+    "100 100 100 100 100 100 101 101 101 101 101 101 101 101 101 101 101 101 101 101",
+    "100 100 100 100 100 101 101 101 101 101 101 101 101 101 101 101 101 101 101 102",
+    "100 100 100 100 100 101 101 101 101 101 101 101 101 101 101 101 101 101 101 102",
+    "100 100 100 100 100 101 101 101 101 101 101 101 101 101 101 101 101 101 101 102",
+    "100 100 100 100 101 101 101 101 101 101 101 101 101 101 101 101 101 101 102 102",
+    "100 100 100 100 101 101 101 101 101 101 101 101 101 101 101 101 101 101 102 102",
+    "100 100 100 100 101 101 101 101 101 101 101 101 101 101 101 101 101 101 102 102",
+    "100 100 100 101 101 101 101 101 101 101 101 101 101 101 101 101 101 102 102 102",
+  ])
+  summary = """
+    10 x 7 cells of 2 m
+
+    landform  cells   share
+    ridge         0    0.0%
+    valley        0    0.0%
+    slope        14   20.0%
+    flat         26   37.1%
+    unknown      30   42.9%
+    total        70  100.0%
+
+    2 patches from 0.00 to 10.00 degrees
+    patch  cells  area m2  mean   max  row  column
+    1         26      104  1.29  8.43    2       5
+    2          5       20  4.43  8.43    2       2
+
+    """
+  with_tool(() => expect_summary(heights, "--format asc --merge 2", summary))
+}
+
+test "a cell that's more than a step above its average is still a ridge" with scenarios {
+  heights = placed(9, 0.1, [
+    "20 20 20 20 20 20 20 20 20",
+    "20 20.7 20 20 20 20 20 20 20",
+    "20 20 20.2 20 20 20 20.2 20 20",
+    "20 20 20 20 20 20 20 20.6 20",
+    "20 20 20 20 20 20 20 20 20",
+  ])
+  summary = """
+    9 x 5 cells of 0.1 m
+
+    landform  cells   share
+    ridge         3    6.7%
+    valley        0    0.0%
+    slope        15   33.3%
+    flat          3    6.7%
+    unknown      24   53.3%
+    total        45  100.0%
+
+    1 patch from 0.00 to 10.00 degrees
+    patch  cells  area m2  mean   max  row  column
+    1          3     0.03  0.00  0.00    2       5
+
+    """
+  with_tool(
+    () => expect_summary(heights, "--format asc --small-radius 1 --large-radius 1", summary)
+  )
+}
