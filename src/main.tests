@@ -1,4 +1,5 @@
 // These tests run the real main on a simulated machine.
+import random
 import sim
 import server/scenarios { CommandResult, read_file, read_file_bytes, run_command, write_file }
 import ./maps
@@ -1096,4 +1097,45 @@ test "a cell that's more than a step above its average is still a ridge" with sc
   with_tool(
     () => expect_summary(heights, "--format asc --small-radius 1 --large-radius 1", summary)
   )
+}
+
+type Rounding = down | half_up | half_even
+
+// Returns the multiple of `unit` that a survey would give for a height.
+fn Rounding.of(self, exact: Int, unit: Int) -> Int {
+  unit * match self {
+    :down => exact.floor_div(unit)
+    :half_up => (exact + unit / 2).floor_div(unit)
+    :half_even => exact.mul_div(1, unit, :half_even) else panic("it fits")
+  }
+}
+
+test "an even hillside has no ridge or valley, however it's rounded, raised or merged" (
+  seed: u32,
+  rounding: Rounding,
+) with scenarios {
+  var rng = random.new(u64(seed))
+
+  // Heights are in tenths of a millimeter, and a slope in tenths of a unit often makes ties.
+  unit = 10.pow(1 + rng.below(4))
+  fineness = [1, unit / 10][rng.below(2)]
+  [base, east, south] = List.filled_by(
+    3,
+    _ => (rng.below(4 * unit) - 2 * unit) / fineness * fineness,
+  ) else panic("there are three")
+  gap = (rng.below(31), rng.below(29))
+  hillside = terrains.of(31, 29, 1.0, (x, y) => {
+    if (x, y) == gap { none } else { rounding.of(base + x * east + y * south, unit) }
+  })
+
+  small = 1 + rng.below(3)
+  options = "--format asc --prominence {[0, 5][rng.below(2)]} --merge {1 + rng.below(3)} "
+    + "--small-radius {small} --large-radius {small + rng.below(9)}"
+  heights = grid_file(hillside, rng.below(2_000_000) - 1_000_000)
+  with_tool(() => {
+    expect run_command("- -o maps {options}", input: heights).exit_code == 0
+    codes = saved("maps/landform.asc").lines()[6..].join(" ")
+    expect codes.words().any(code => code != "-9999")
+    expect codes.words().all(code => code != "1" and code != "2")
+  })
 }
