@@ -11,15 +11,16 @@ The owner has settled the earlier ones, which are now among the other rules. The
   can be a millimeter from what averaging its text would give.
 
 ## Rules that must always hold
-1. Raising the whole terrain by a constant changes no result, and so no plot. The first two of the
-   other rules are its only exceptions.
+1. Raising the whole terrain by a constant, even a fraction of a step, changes no result, and so no
+   plot. The first two of the other rules are its only exceptions.
 2. A cell that's missing, or beside missing data, is unknown on every map. No other cell is.
 3. An unknown cell never joins a patch, and nor does one that's outside my slope limits or of a
    landform that I avoid.
 4. A patch is all of one connected piece of suitable ground, and no piece that's large enough is
    left out, unless I ask for a plot and it has no place for one.
 5. The landform counts, including unknowns, add up to the number of cells.
-6. An even hillside is never called a ridge or a valley, even next to a gap or the border.
+6. An even hillside that's rounded to meters, decimeters, centimeters or millimeters has no ridge or
+   valley, even beside a gap or the border, or merged.
 7. A damaged grid is refused, and my grid is never overwritten.
 8. Every cell of a plot is in that plot's patch, so is never unknown or outside my limits, and no
    two plots share a cell.
@@ -47,7 +48,10 @@ The owner has settled the earlier ones, which are now among the other rules. The
 - Line breaks among the heights don't matter, but their number has to be exactly the header's.
 - Slope limits have at most two decimal places, and are compared with the steepness as it's written
   in the map, so the map and the patches always agree.
-- The height that makes a ridge or a valley is rounded to a millimeter, and is never less than one.
+- The height that makes a ridge or a valley is rounded to a millimeter, and is never less than the
+  grid's step. One finer height makes the whole grid's step finer, even in a cell that merging drops.
+- Heights that were rounded some other way, such as to feet or to half meters, get a finer step than
+  their own, and so can still show false ridges and valleys.
 - Shade depends only on how a cell is tilted. Hills cast no shadows.
 - Patches of equal size are listed in the order of their first cells. One under `--min-area` is left
   out of the maps too.

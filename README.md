@@ -60,6 +60,10 @@ The exit code is 1 for a damaged grid, 2 for a wrong command line or a file that
   it's above that average by more than `--prominence` (5%) of the radius, and a valley if it's as
   far below. With cells of 10 m, that's 1.5 m and 7.5 m. Near missing data or the border, a square
   shrinks until it's complete. Any other cell is flat if it's under `--flat-below` (5°), or else slope.
+- **The grid's step** is the largest of 1 m, 10 cm, 1 cm and 1 mm that all its known heights differ
+  by whole numbers of, as they're kept to the millimeter, and before any merging. A ridge or a valley
+  also has to be more than a step from the average, at either radius, so that rounding can't make
+  one. **Heights that were rounded some other way, such as to feet, can still show false ridges.**
 - **A patch** is made of cells that share edges, and whose steepness is from `--min-slope` (0°) to
   `--max-slope` (10°). `--avoid ridge`, `valley` or `ridge,valley` keeps those cells out, which may
   split a patch. That comes before `--min-area`.
@@ -112,7 +116,7 @@ src/proofs/.
   cells. Turning that into meters, the merged rows, columns and cell size, and the coordinates in the
   tables are only tested.
 - Also only tested: gathering each block's heights, which merges are refused, that the output is that
-  of a grid averaged by hand, and that an even hillside stays even once it's merged.
+  of a grid averaged by hand with the same step, and that an even hillside stays even once it's merged.
 
 **Landforms.** The grid is cut into tiles, and each is named from a window of the heights around it.
 - Proved, for the heights in that window:
@@ -120,9 +124,13 @@ src/proofs/.
     In a grid that's under three cells either way, every cell is unknown.
   - Any other cell is a ridge or a valley exactly when the rule under "How it decides" says so, with
     each square shrunk until it's complete.
-  - An even hillside has no ridge or valley, whatever its gaps, and though its heights were rounded.
+  - An even hillside has no ridge or valley, whatever its gaps, if its heights were rounded to the
+    grid's step or finer. That doesn't cover heights that were then merged.
 - Also proved: the area that's chosen for a window takes in the cells beside its tile. A known cell
   that's neither ridge nor valley is flat exactly when its steepness is under the limit.
+- Proved, for each piece of the grid as it's read: its step is the largest that suits its heights,
+  and is no larger than the one that it started from. Putting the pieces' steps together, and keeping
+  the step through a merge, are only tested.
 - Only tested: that the window holds the grid's heights and reaches as far as its squares can, that
   the tiles are put back in the right places, and turning `--prominence` into millimeters.
 

@@ -83,5 +83,5 @@ pub fn average(
     Packed(heights_of(fine, factor, at * step, min((at + 1) * step, count)), edit scratch)
   })
 
-  Grid(width, rows, cell_size, stretches)
+  Grid(width, rows, cell_size, fine.step, stretches)
 }

@@ -1,5 +1,6 @@
 // A rectangle of heights, some of which may be missing.
 import ./packed { Packed }
+import ./steps { Step }
 
 pub const max_cells = (1 << 31) - 1  // A cell's number fits 32 bits, and a sum of all heights 64.
 pub const max_cell_size = 1_000_000.0
@@ -14,11 +15,12 @@ const page_size = 1 << 13
 
 // The cells are numbered in rows from north to south, and are kept in stretches of any length.
 // `firsts` has the number of each stretch's first cell, and `pages` has the stretch that holds each
-// multiple of `page_size`.
+// multiple of `page_size`. `step` is that of the heights that were read, even once they're merged.
 pub type Grid {
   pub readonly width: Side,
   pub readonly rows: Side,
   pub readonly cell_size: CellSize,
+  pub readonly step: Step,
   stretches: List<Packed>,
   firsts: List<Size>,
   pages: List<u32>,
@@ -28,6 +30,7 @@ pub fn Grid.new(
   width: Side,
   rows: Side,
   cell_size: CellSize,
+  step: Step,
   take stretches: List<Packed>,
 ) -> Grid {
   require stretches.sum(stretch => stretch.size) == width * rows, width * rows <= max_cells
@@ -39,7 +42,7 @@ pub fn Grid.new(
     pages.grow_to(end.ceil_div(page_size), u32(at))
   }
 
-  Grid { width, rows, cell_size, stretches, firsts, pages }
+  Grid { width, rows, cell_size, step, stretches, firsts, pages }
 }
 
 // Calls `visit` for each stretch that holds some of the `count` cells from number `first` on. It's

@@ -70,15 +70,15 @@ pub spec data Plane { base: Int, east: Int, south: Int, per_millimeter: Int }
 
 pub spec fn Plane.height(self, x: Int, y: Int) -> Int { @base + @east * x + @south * y }
 
-// Whether each known height is the plane's, rounded down. A plane that's half a millimeter higher
-// gives the nearest.
-pub spec fn Ground.follows(self, plane: Plane) -> Bool {
-  every y in 0..@rows {
+// Whether each known height is the plane's, or at most `step` millimeters lower. That covers
+// rounding down, and any other way of rounding is the same on a higher plane.
+pub spec fn Ground.follows(self, plane: Plane, step: Int) -> Bool {
+  plane.per_millimeter > 0 and every y in 0..@rows {
     every x in 0..@width {
       @height(x, y) == missing
         or 0
           <= plane.height(x, y) - plane.per_millimeter * Int(@height(x, y))
-          < plane.per_millimeter
+          <= plane.per_millimeter * step
     }
   }
 }

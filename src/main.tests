@@ -96,7 +96,7 @@ test "both slope limits and the least area are allowed themselves" with scenario
 
 test "an avoided landform splits a patch, before its area is judged" with scenarios {
   // A plain with a ditch and a bank, which both run north.
-  grid = "ncols 10\nnrows 3\ncellsize 10\n" + "0 0 0 -1 0 0 0 1 0 0\n".repeat(3)
+  grid = "ncols 10\nnrows 3\ncellsize 10\n" + "0 0 0 -1.1 0 0 0 1.1 0 0\n".repeat(3)
   (options, cells) = each(
     ("", "8"),
     ("--avoid valley", "5 2"),
@@ -1137,5 +1137,15 @@ test "an even hillside has no ridge or valley, however it's rounded, raised or m
     codes = saved("maps/landform.asc").lines()[6..].join(" ")
     expect codes.words().any(code => code != "-9999")
     expect codes.words().all(code => code != "1" and code != "2")
+  })
+}
+
+test "the cells that merging drops count toward the step" with scenarios {
+  // The middle block is a meter high, and so is 8/9 of a meter above its average.
+  (last, ridges) = each(("0", 0), ("0.5", 1))
+  rows = List.filled_by(6, y => if y / 2 == 1 { "0 0 1 1 0 0 0" } else { "0 0 0 0 0 0 {last}" })
+  with_tool(() => {
+    summary = run_command("- -o maps --merge 2", input: placed(7, 1.0, rows)).stdout
+    expect summary.contains("\nridge         {ridges} ")
   })
 }

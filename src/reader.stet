@@ -7,6 +7,7 @@ import ./marker { Marker }
 import ./packed { Packed }
 import ./pattern { Pattern, Scale }
 import ./source { Source }
+import ./steps { Step }
 import ./words
 
 pub type Problem =
@@ -135,7 +136,12 @@ fn find_datum(text: Source, from: Size, no_data: Marker, piece_size: Size) -> he
 }
 
 // What a part of the text holds. After a bad word, the rest are only counted.
-data Part { stretches: List<Packed> = [], count: Size = 0, bad: BadWord? = none }
+data Part {
+  stretches: List<Packed> = [],
+  count: Size = 0,
+  step: Step = steps.coarsest,
+  bad: BadWord? = none,
+}
 
 fn read_part(
   text: Source,
@@ -160,6 +166,7 @@ fn read_part(
     }
 
     part.count += count
+    part.step = steps.refine(part.step, cells[..count])
   }
 
   part
@@ -181,12 +188,13 @@ pub fn read(top: Header, text: Source, from: Size, piece_size: Size = 1 << 18) -
   (expected, found) = (top.width * top.rows, parts.sum(part => part.count))
   if found != expected { fail Problem.wrong_count(expected, found) }
 
-  var stretches = List<Packed>(), before = 0
+  var stretches = List<Packed>(), before = 0, step = steps.coarsest
   for part in take parts {
     if part.bad is some(bad) { fail bad_height(before + bad.number, top.width, bad.reason) }
     before += part.count
+    step = min(step, part.step)
     stretches.append(take part.stretches)
   }
 
-  Grid(top.width, top.rows, top.cell_size, stretches)
+  Grid(top.width, top.rows, top.cell_size, step, stretches)
 }

@@ -253,3 +253,19 @@ test "it agrees with reading a word at a time" (seed: u32) {
     }
   }
 }
+
+test "the step is the largest that all the known heights differ by, wherever the odd one is" (
+  seed: u32,
+) {
+  var rng = random.new(u64(seed))
+  (base, unit) = (rng.below(10.pow(15)) - 10.pow(14), 10.pow(9 + rng.below(5)))
+  var heights = List.filled_by(1 + rng.below(300), _ => base + (rng.below(41) - 20) * unit)
+  heights[rng.below(heights.size)] += (rng.below(19) - 9) * 10.pow(8 + rng.below(5))
+  body = heights.map(exact => if rng.below(9) == 0 { "nan" } else { decimal(exact, 0) }).join(" ")
+  (top, _) = header.parse("ncols {heights.size}\nnrows 1\ncellsize 1\n")
+  found = read(top, :in_memory(body), 0, [20, 300, 10_000][rng.below(3)])
+
+  known = plain_cells(body, Marker("nan")).0.filter(cell => cell != gap)
+  expect found.step
+    == [1000, 100, 10, 1].first_where(step => known.all(cell => (cell - known[0]) % step == 0))
+}

@@ -1,5 +1,6 @@
 import random
 import ./landform { Landform }
+import ./steps
 import ./surroundings { Rules }
 import ./terrains
 
@@ -10,7 +11,8 @@ fn plain_name(terrain: terrains.Terrain, x: Int, y: Int, radius: Int, rules: Rul
   for size in [min(rules.small, radius), radius] {
     sum = terrains.square_sum(terrain, x, y, size) else panic("it's complete")
     cells = (2 * size + 1).pow(2)
-    margin = (rules.prominence * 10.0 * terrain.cell_size * F64(size)).round().to_int_clamped(1)
+    margin = (rules.prominence * 10.0 * terrain.cell_size * F64(size)).round()
+      .to_int_clamped(Int(terrain.step))
     if own * cells - sum > margin * cells { return :ridge }
     if own * cells - sum < -margin * cells { return :valley }
   }
@@ -21,12 +23,14 @@ fn plain_name(terrain: terrains.Terrain, x: Int, y: Int, radius: Int, rules: Rul
 test "large squares over many tiles agree with plain sums" (
   seed: u16,
   roughness: terrains.Roughness,
+  step: steps.Step,
 ) {
   var rng = random.new(u64(seed))
   (width, rows, large) = (70 + rng.below(150), 70 + rng.below(60), [2, 20, 60][rng.below(3)])
   gaps = List.filled_by([0, 3, 60][rng.below(3)], _ => (rng.below(width), rng.below(rows)))
   var terrain = terrains.of(width, rows, 0.7, (_, _) => rng.below(roughness.spread))
   for (x, y) in gaps { terrain.heights[y * width + x] = grid.missing }
+  terrain.step = step
 
   rules = Rules {
     small: 1 + rng.below(large),
@@ -35,7 +39,8 @@ test "large squares over many tiles agree with plain sums" (
     flat_below: 0,
   }
 
-  found = find(terrain.packed(), Squares(rules, min(width, rows), 0.7), 1 + rng.below(99))
+  found =
+    find(terrain.packed(), Squares(rules, min(width, rows), 0.7, terrain.step), 1 + rng.below(99))
   for _ in 0..60 {
     (x, y) = (rng.below(width), rng.below(rows))
     var radius = min(large, min(min(x, width - 1 - x), min(y, rows - 1 - y)))
@@ -59,7 +64,7 @@ fn spike(radius: Int, base: Int, height: Int, prominence: F64, cell_size: F64) -
 
   rules = Rules { small: radius, large: radius, prominence, flat_below: 0 }
   var row = List.filled(side.ceil_div(group), Relief {})
-  find(terrain.packed(), Squares(rules, side, cell_size)).unpack(radius, edit row)
+  find(terrain.packed(), Squares(rules, side, cell_size, terrain.step)).unpack(radius, edit row)
   name = row[radius / group].name(radius % group, false)
   expect name == plain_name(terrain, radius, radius, radius, rules)
   name
@@ -83,7 +88,7 @@ test "a spike is named the same on either side of where sums stop fitting 32 bit
 }
 
 test "sums are kept in 32 bits just as far as they fit" {
-  squares = Squares { small: 3, large: 15, rise: 500.0, spread: 2_234_634 }
+  squares = Squares { small: 3, large: 15, rise: 500.0, step: 1, spread: 2_234_634 }
   expect squares.are_narrow()
   expect not Squares { ..squares, spread: 2_234_635 }.are_narrow()
   expect not Squares { ..squares, large: 23_169, spread: 2 }.are_narrow()

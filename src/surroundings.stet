@@ -7,6 +7,7 @@ import ./ground {
 }
 import ./height
 import ./landform { Landform, Relief, Standing, Verdict }
+import ./steps { Step }
 import ./sums { Sums, Total, stands_for }
 
 part proofs/surroundings
@@ -25,23 +26,30 @@ pub data Rules { small: Radius, large: Radius, prominence: Prominence, flat_belo
 const max_radius = 23_169
 
 // The rules, fitted to some ground. `large` is the largest radius that's asked for and fits there,
-// `rise` is the millimeters that make a ridge or a valley for each cell of a radius, and no two of
-// its heights differ by as much as `spread`.
-pub data Squares { small: u16, large: u16, rise: F64, spread: i32 }
+// `rise` is the millimeters that make a ridge or a valley for each cell of a radius, `step` is the
+// grid's, and no two of its heights differ by as much as `spread`.
+pub data Squares { small: u16, large: u16, rise: F64, step: Step, spread: i32 }
   where small <= large <= max_radius, spread >= 1
 
-pub fn Squares.new(rules: Rules, shorter_side: grid.Side, cell_size: CellSize) -> Squares {
+pub fn Squares.new(
+  rules: Rules,
+  shorter_side: grid.Side,
+  cell_size: CellSize,
+  step: Step,
+) -> Squares {
   require shorter_side * shorter_side <= grid.max_cells
 
   // A radius is as it was asked for, unless its square is wider than the grid.
   claim result.small == min(rules.small, (shorter_side - 1) / 2)
   claim result.large == min(rules.large, (shorter_side - 1) / 2)
+  claim result.step == step
 
   large = min(rules.large, (shorter_side - 1) / 2)
   Squares {
     small: u16(min(rules.small, large)),
     large: u16(large),
     rise: rules.prominence * 10.0 * cell_size,
+    step,
     spread: height.max_millimeters * 2 + 1,
   }
 }
@@ -77,15 +85,15 @@ pub proof fn fitting_changes_no_name(
 }
 
 // How a cell stands to the average of its square, once that has shrunk until it's complete. It has
-// to be more than a margin away, which is `rise` for each cell of the radius, in whole millimeters.
-// The margin stops at a size that no two heights differ by.
+// to be more than a margin away, which is `rise` for each cell of the radius, in whole millimeters,
+// and at least a step. The margin stops at a size that no two heights differ by.
 pub spec fn Squares.verdict(self, ground: Ground, x: Int, y: Int, wanted: u16) -> Verdict {
   opaque
   radius = ground.shrunk(x, y, wanted)
   cells = (2 * radius + 1) * (2 * radius + 1)
   excess = Int(ground.height(x, y)) * cells - ground.square_sum(x, y, radius)
-  margin =
-    (@rise * F64(u16.wrap(radius)) + 0.5).to_int_clamped(1, height.max_millimeters + 1) * cells
+  asked = (@rise * F64(u16.wrap(radius)) + 0.5).to_int_clamped(0, height.max_millimeters + 1)
+  margin = max(asked, Int(@step)) * cells
   if excess > margin { :above } else if excess < -margin { :below } else { :within }
 }
 
@@ -111,7 +119,8 @@ pub proof fn is_unknown_by_gaps(squares: Squares, ground: Ground, x: Int, y: Int
   if squares.large > 0 { shrinks_further(ground, x, y, 1, squares.large) }
 }
 
-// An even hillside has no ridge or valley, whatever its gaps, and though its heights were rounded.
+// An even hillside has no ridge or valley, whatever its gaps, and though its heights were rounded
+// to the grid's step.
 pub proof fn hillside_is_even(
   squares: Squares,
   ground: Ground,
@@ -120,7 +129,7 @@ pub proof fn hillside_is_even(
   y: Int,
   is_gentle: Bool,
 ) {
-  require ground.follows(plane)
+  require ground.follows(plane, squares.step)
   claim squares.name(ground, x, y, is_gentle) is not :ridge | :valley
 
   is_within_margin(squares, ground, plane, x, y, squares.small)
@@ -164,10 +173,11 @@ pub proof fn are_never_too_wide(squares: Squares) { claim squares.fit(1 << 64) }
 inline fn area(side: u16) -> i32 { i32(side) *% i32(side) }
 inline fn side_of(radius: u16) -> u16 { radius +% radius +% 1 }
 
-// Returns how far from a square's average a cell has to be, to the nearest millimeter. Under one
-// may be only rounding, and past the spread it makes no difference.
+// Returns how far from a square's average a cell has to be, to the nearest millimeter. A step or
+// less may be only rounding, and past the spread it makes no difference.
 inline fn Squares.margin(self, radius: u16) -> i32 {
-  min(i32((@rise * F64(radius) + 0.5).to_int_clamped(1, height.max_millimeters + 1)), @spread)
+  asked = i32((@rise * F64(radius) + 0.5).to_int_clamped(0, height.max_millimeters + 1))
+  min(max(asked, @step), @spread)
 }
 
 const batch = 16

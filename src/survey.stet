@@ -16,7 +16,7 @@ pub type Survey {
 
 // The answer is the same for any `tile_side`.
 pub fn Survey.new(take terrain: Grid, sun: Sun, rules: Rules, tile_side: Side = 256) -> Survey {
-  squares = Squares(rules, min(terrain.width, terrain.rows), terrain.cell_size)
+  squares = Squares(rules, min(terrain.width, terrain.rows), terrain.cell_size, terrain.step)
   reliefs = relief.find(terrain, squares, tile_side)
   Survey { terrain, reliefs, sun, flat_below: rules.flat_below }
 }

@@ -1,4 +1,5 @@
 import ./landform { Landform }
+import ./steps { Step }
 import ./terrains
 
 const sun = Sun(315.0, 45.0)
@@ -70,8 +71,9 @@ fn plain_landform(
     while terrains.square_sum(terrain, x, y, radius) is none { radius -= 1 }
     sum = terrains.square_sum(terrain, x, y, radius) else panic("it's complete")
     above_average = F64(own * (2 * radius + 1).pow(2) - sum) / F64((2 * radius + 1).pow(2))
-    needed =
-      (F64(radius) * terrain.cell_size * 1000.0 * rules.prominence / 100.0).max_ignoring_nan(1.0)
+    needed = (F64(radius) * terrain.cell_size * 1000.0 * rules.prominence / 100.0).max_ignoring_nan(
+      F64(terrain.step)
+    )
     if above_average > needed { return :ridge }
     if above_average < -needed { return :valley }
   }
@@ -85,8 +87,9 @@ test "landforms agree with plain averages, however the rows are banded" (
   extra: Small,
   percent: Percent,
   flat_below: u8,
+  step: Step,
 ) {
-  terrain = recipe.grid()
+  terrain = terrains.Terrain { ..recipe.grid(), step }
   rules = Rules { small, large: small + extra - 1, prominence: F64(percent), flat_below }
   found = run(terrain.packed(), rules, tile_side: 1, in_order: false)
   expect found == run(terrain.packed(), rules)
@@ -117,4 +120,16 @@ test "an even hillside has no ridge or valley, even by gaps and with no prominen
 test "a radius may be far larger than the grid" {
   peak = terrains.of(3, 3, 10.0, (x, y) => if (x, y) == (1, 1) { 5000 } else { 0 })
   expect drawn(peak, Rules { ..usual, small: Int.max_value(), large: Int.max_value() })[1] == "?^?"
+}
+
+test "a cell has to be more than a step from its average, at either radius" (step: Step) {
+  // The middle cell's square has shrunk to nine cells, so a spike is 8/9 of its height above that.
+  rules = Rules { ..usual, small: each(1, 2), prominence: 0.0 }
+  edge = 9 * Int(step) / 8
+  names = [edge, edge + 1, -edge, -edge - 1].map(spike => {
+    terrain = terrains.of(3, 3, 10.0, (x, y) => if (x, y) == (1, 1) { spike } else { 0 })
+    drawn(terrains.Terrain { ..terrain, step }, rules)[1]
+  })
+
+  expect names == ["?.?", "?^?", "?.?", "?v?"]
 }

@@ -2,9 +2,16 @@
 import random
 import ./grid { Grid }
 import ./packed { Packed }
+import ./steps { Step }
 
 // A grid with its heights in a plain list.
-pub data Terrain { width: grid.Side, rows: grid.Side, cell_size: grid.CellSize, heights: List<i32> }
+pub data Terrain {
+  width: grid.Side,
+  rows: grid.Side,
+  cell_size: grid.CellSize,
+  heights: List<i32>,
+  step: Step = 1,
+}
 
 pub fn Terrain.packed(self) -> Grid {
   var scratch = List<u8>()
@@ -12,6 +19,7 @@ pub fn Terrain.packed(self) -> Grid {
     @width,
     @rows,
     @cell_size,
+    @step,
     @heights.chunks(150).map(stretch => Packed(stretch, edit scratch)),
   )
 }

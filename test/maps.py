@@ -111,6 +111,22 @@ def check_hills():
     assert counts == {**on_map, "total": width * rows} and min(on_map.values()) > 0
 
 
+def check_steps():
+    """A hillside in each step is even, until one far cell shows that the step is finer."""
+    side = 900
+    for step in 1000, 100, 10:
+        heights = [(71 * x - 23 * y) // 1000 * step for y in range(side) for x in range(side)]
+        for odd in 0, step // 2, step // 5:
+            with open("steps", "w") as file:
+                print(f"ncols {side}\nnrows {side}\ncellsize 2\n{UNKNOWN}", file=file)
+                print(*(h / 1000 for h in heights[1:-100] + [heights[-100] + odd]), file=file)
+                print(*(h / 1000 for h in heights[-99:]), file=file)
+
+            counts = counts_in(run("steps", "--prominence 0"))
+            uneven = counts["ridge"] + counts["valley"]
+            assert uneven > 10_000 if odd else uneven == 0, (step, odd, counts)
+
+
 def plain_places(heights, patches, size, shapes):
     """Lists every place, best first, with its facing, cut and cells."""
     places = []
@@ -289,6 +305,7 @@ def check_cores():
 
 
 check_hills()
+check_steps()
 check_plots()
 check_merging()
 check_cores()

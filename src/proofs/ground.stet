@@ -108,22 +108,24 @@ spec fn row_loss(ground: Ground, plane: Plane, x: Int, y: Int, radius: Int) -> I
     - plane.per_millimeter * ground.row_sum(y, x - radius, x + radius + 1)
 }
 
-proof fn row_on_plane(ground: Ground, plane: Plane, x: Int, y: Int, radius: Int) {
-  require ground.follows(plane), radius >= 0
+proof fn row_on_plane(ground: Ground, plane: Plane, step: Int, x: Int, y: Int, radius: Int) {
+  require ground.follows(plane, step), radius >= 0
   require every column in x - radius..x + radius + 1 { ground.height(column, y) != missing }
-  claim 0 <= row_loss(ground, plane, x, y, radius) <= (2 * radius + 1) * (plane.per_millimeter - 1)
+  claim 0
+    <= row_loss(ground, plane, x, y, radius)
+    <= (2 * radius + 1) * (plane.per_millimeter * step)
   decreases radius
 
   spec (west, east) = (x - radius, x + radius)
   prove 0
     <= plane.height(west, y) - plane.per_millimeter * Int(ground.height(west, y))
-    < plane.per_millimeter
+    <= plane.per_millimeter * step
   prove 0
     <= plane.height(east, y) - plane.per_millimeter * Int(ground.height(east, y))
-    < plane.per_millimeter
+    <= plane.per_millimeter * step
   prove ground.row_sum(y, west, west + 1) == ground.height(west, y)
   if radius > 0 {
-    row_on_plane(ground, plane, x, y, radius - 1)
+    row_on_plane(ground, plane, step, x, y, radius - 1)
     row_sum_splits(ground, y, west, west + 1, east)
   }
 }
@@ -138,36 +140,44 @@ proof fn first_row(ground: Ground, west: Int, east: Int, north: Int, south: Int)
 }
 
 // The rows within `reach` of a square's middle one
-proof fn rows_on_plane(ground: Ground, plane: Plane, x: Int, y: Int, radius: Int, reach: Int) {
-  require ground.follows(plane), 0 <= reach <= radius, ground.is_complete(x, y, radius)
+proof fn rows_on_plane(
+  ground: Ground,
+  plane: Plane,
+  step: Int,
+  x: Int,
+  y: Int,
+  radius: Int,
+  reach: Int,
+) {
+  require ground.follows(plane, step), 0 <= reach <= radius, ground.is_complete(x, y, radius)
 
   spec cells = (2 * radius + 1) * (2 * reach + 1)
   spec sum = ground.sum(x - radius, x + radius + 1, y - reach, y + reach + 1)
   claim 0
     <= cells * plane.height(x, y) - plane.per_millimeter * sum
-    <= cells * (plane.per_millimeter - 1)
+    <= cells * (plane.per_millimeter * step)
 
   decreases reach
 
   spec (west, east) = (x - radius, x + radius + 1)
-  row_on_plane(ground, plane, x, y - reach, radius)
-  row_on_plane(ground, plane, x, y + reach, radius)
+  row_on_plane(ground, plane, step, x, y - reach, radius)
+  row_on_plane(ground, plane, step, x, y + reach, radius)
   if reach > 0 {
-    rows_on_plane(ground, plane, x, y, radius, reach - 1)
+    rows_on_plane(ground, plane, step, x, y, radius, reach - 1)
     first_row(ground, west, east, y - reach, y + reach)
   }
 }
 
-// On a plane, a cell is within a millimeter of the average of a complete square around it.
-pub proof fn is_average(ground: Ground, plane: Plane, x: Int, y: Int, radius: Int) {
-  require ground.follows(plane), radius >= 0, ground.is_complete(x, y, radius)
+// On a plane, a cell is within a step of the average of a complete square around it.
+pub proof fn is_average(ground: Ground, plane: Plane, step: Int, x: Int, y: Int, radius: Int) {
+  require ground.follows(plane, step), radius >= 0, ground.is_complete(x, y, radius)
 
   spec cells = (2 * radius + 1) * (2 * radius + 1)
   spec excess = Int(ground.height(x, y)) * cells - ground.square_sum(x, y, radius)
-  claim -cells <= excess <= cells
+  claim -step * cells <= excess <= step * cells
 
   spec unit = plane.per_millimeter
   spec lost = plane.height(x, y) - unit * Int(ground.height(x, y))
-  rows_on_plane(ground, plane, x, y, radius, radius)
-  product_grows(lost, cells, unit, cells)
+  rows_on_plane(ground, plane, step, x, y, radius, radius)
+  product_grows(lost, cells, unit * step, cells)
 }

@@ -134,7 +134,8 @@ proof fn compares_exactly<T: Total>(
 ) {
   spec cells = (2 * Int(radius) + 1) * (2 * Int(radius) + 1)
   spec excess = Int(own) * cells - exact
-  spec needed = (squares.rise * F64(radius) + 0.5).to_int_clamped(1, height.max_millimeters + 1)
+  spec asked = (squares.rise * F64(radius) + 0.5).to_int_clamped(0, height.max_millimeters + 1)
+  spec needed = max(asked, Int(squares.step))
 
   require radius <= squares.large, squares.fit(T.modulus()), stands_for(sum, exact)
   require -Int(squares.spread) * cells < excess < Int(squares.spread) * cells
@@ -213,9 +214,9 @@ proof fn is_within_margin(
   y: Int,
   wanted: u16,
 ) {
-  require ground.follows(plane)
+  require ground.follows(plane, squares.step)
   claim squares.verdict(ground, x, y, wanted) == :within
 
   spec radius = ground.shrunk(x, y, wanted)
-  if radius > 0 { is_average(ground, plane, x, y, radius) }
+  if radius > 0 { is_average(ground, plane, squares.step, x, y, radius) }
 }
