@@ -1149,3 +1149,50 @@ test "the cells that merging drops count toward the step" with scenarios {
     expect summary.contains("\nridge         {ridges} ")
   })
 }
+
+test "a void whose marker the header doesn't give is refused" with scenarios {
+  heights = placed(10, 10.0, [
+    "400 401 402 403 404 405 406 407 408 409",
+    "400.5 401.5 402.5 403.5 404.5 405.5 406.5 407.5 408.5 409.5",
+    "401 402 -32768 -32768 -32768 -32768 -32768 408 409 410",
+    "401.5 402.5 -32768 -32768 -32768 -32768 -32768 408.5 409.5 410.5",
+    "402 403 -32768 -32768 -32768 -32768 -32768 409 410 411",
+    "402.5 403.5 -32768 -32768 -32768 -32768 -32768 409.5 410.5 411.5",
+    "403 404 -32768 -32768 -32768 -32768 -32768 410 411 412",
+    "403.5 404.5 405.5 406.5 407.5 408.5 409.5 410.5 411.5 412.5",
+    "404 405 406 407 408 409 410 411 412 413",
+  ])
+  message = "the heights run from -32768 m to 413 m, which is over 30 km, "
+    + "so NODATA_value may be missing or wrong"
+  with_tool(() => {
+    expect run_command("- -o maps --format asc --plot 20x30", input: heights) == refusal(1, message)
+    expect names_in("maps").is_empty()
+  })
+}
+
+test "heights may be exactly 30 km apart, and a declared marker isn't one of them" with scenarios {
+  heights = "NODATA_value -32768\n" + placed(8, 10.0, [
+    "-32768 401 402 403 404 405 406 22000",
+    "400 401 402 403 404 405 406 407",
+    "400 401 402 403 404 405 406 407",
+    "400 401 402 403 404 405 406 407",
+    "400 401 402 403 404 405 406 -8000",
+  ])
+  summary = """
+    8 x 5 cells of 10 m
+
+    landform  cells   share
+    ridge         1    2.5%
+    valley        2    5.0%
+    slope        14   35.0%
+    flat          0    0.0%
+    unknown      23   57.5%
+    total        40  100.0%
+
+    1 patch from 0.00 to 10.00 degrees
+    patch  cells  area m2  mean   max  row  column
+    1         15     1500  5.71  5.71    2       3
+
+    """
+  with_tool(() => expect_summary(heights, "--format asc", summary))
+}
