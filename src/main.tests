@@ -1196,3 +1196,27 @@ test "heights may be exactly 30 km apart, and a declared marker isn't one of the
     """
   with_tool(() => expect_summary(heights, "--format asc", summary))
 }
+
+test "a grid is refused just when its known heights are over 30 km apart, wherever those are" (
+  seed: u32,
+) with scenarios {
+  var rng = random.new(u64(seed))
+  lowest = rng.below(200_000_000) - 150_000_000
+  spread = [30_000_000, 30_000_001, 1 + rng.below(99_000_000)][rng.below(3)]
+
+  // Most merges drop the last row and column, and a gap hides the rest of its block.
+  var words = List.filled_by(7 * 5, _ => {
+    if rng.below(4) == 0 { "nan" } else { "{lowest + rng.below(spread)}e-3" }
+  })
+
+  (words[0], words[1]) = ("{lowest}e-3", "{lowest + spread}e-3")
+  rng.shuffle(edit words)
+  heights = "NODATA_value nan\n" + placed(7, 10.0, words.chunks(7).map(row => row.join(" ")))
+  with_tool(() => {
+    result = run_command("- -o maps --merge {1 + rng.below(5)}", input: heights)
+    is_refused = spread > 30_000_000
+    expect result.exit_code == Int(is_refused) and names_in("maps").is_empty() == is_refused
+    (low, high) = (F64(lowest) / 1000.0, F64(lowest + spread) / 1000.0)
+    expect result.stderr.contains("from {low} m to {high} m") == is_refused
+  })
+}
