@@ -43,6 +43,9 @@ The owner has settled the earlier ones, which are now among the other rules. The
   it can make a patch one cell wide. `--avoid` changes no landform or count.
 - A NODATA_value with a fraction also matches any height that's the same as a 32-bit float. One
   that's huge or nearly zero matches to one part in 10,000, so five significant digits are enough.
+- The limit of 30 km is on the heights as they're kept, counting cells that merging drops, and exactly
+  30 km is fine. The message gives the lowest and the highest to the millimeter. A wrong count, or a
+  word that isn't a number within 250 km of zero, is reported in its place.
 - The header's lines may be in any order and case, and the origin is 0, 0 if it isn't given. An
   unknown or repeated line is refused, including `dx` and `dy`.
 - Line breaks among the heights don't matter, but their number has to be exactly the header's.

@@ -22,6 +22,10 @@ in meters, so reproject a grid that's in degrees. `NODATA_value` (-9999 if it is
 mean missing data. Heights have to be within 250 km of zero, a cell from 1 cm to 1,000 km wide, and
 the grid under 2^31 cells.
 
+A grid whose known heights are more than 30 km apart is refused as damaged, since that usually means
+a marker such as -32768 that the header doesn't give. **An undeclared marker that's nearer than that
+is taken for ground,** and as it's level, it can get the best plots.
+
 ## Output
 The folder gets five maps, and a sixth with `--plot`: pictures, or with `--format asc`, grids of
 numbers in the input's place.
@@ -163,6 +167,11 @@ src/proofs/.
 - Checked on every run: that the cores lost no band and did none twice. The grid's total rests on
   that check.
 - Only tested: that the printed counts agree with the map that's written.
+
+**Heights that are too far apart**
+- Proved, for each piece of the grid as it's read: finding its lowest and highest known heights.
+- Only tested: putting the pieces together, refusing just the grids that span over 30 km, and the
+  heights in the message.
 
 **Success**
 - Proved: a run only succeeds if saving the files reported no failure, and the summary was printed.

@@ -338,6 +338,12 @@ fn grid_file(terrain: terrains.Terrain, rise: Int) -> Text {
   text
 }
 
+// The roughest terrains are cut down to the 30 km that a grid's file may span.
+fn terrain_of(recipe: terrains.Recipe) -> terrains.Terrain {
+  terrain = recipe.grid()
+  terrains.Terrain { ..terrain, heights: terrain.heights.map(cell => min(cell, 300_000_000)) }
+}
+
 fn expect_same_output(
   low_grid: Str,
   high_grid: Str,
@@ -363,12 +369,12 @@ test "raising the terrain changes no byte of the output" (
   microns: i32,
   format: Format,
 ) with scenarios {
-  terrain = recipe.grid()
+  terrain = terrain_of(recipe)
   expect_same_output(grid_file(terrain, 0), grid_file(terrain, microns), format)
 }
 
 test "raising the terrain changes no plot" (recipe: terrains.Recipe, microns: i32) with scenarios {
-  terrain = recipe.grid()
+  terrain = terrain_of(recipe)
   expect_same_output(grid_file(terrain, 0), grid_file(terrain, microns), :asc, with_plots: true)
 }
 
@@ -887,7 +893,7 @@ test "raising the terrain changes nothing once it's merged" (
   microns: i32,
   choice: u8,
 ) with scenarios {
-  terrain = recipe.grid()
+  terrain = terrain_of(recipe)
   factor = min(2 + Int(choice) % 3, min(terrain.width, terrain.rows))
   (low, high) = (grid_file(terrain, 0), grid_file(terrain, microns))
   expect_same_output(low, high, :asc, with_plots: true, more_options: "--merge {factor}")

@@ -1,5 +1,6 @@
 // Reads the heights of an Esri ASCII grid, on all cores.
 import cores
+import ./extremes { Extremes }
 import ./grid { Grid }
 import ./header { Header }
 import ./height
@@ -10,9 +11,15 @@ import ./source { Source }
 import ./steps { Step }
 import ./words
 
+// Known heights that are more than this many millimeters apart can't all be ground.
+const max_spread = 30_000_000
+
+type Meters = Decimal(3)
+
 pub type Problem =
   | wrong_count(expected: Int, found: Int)
   | bad_height(row: Int, column: Int, reason: height.Problem)
+  | too_far_apart(lowest: Meters, highest: Meters)
 
 pub fn Problem.message(self) -> Text {
   match self {
@@ -21,11 +28,21 @@ pub fn Problem.message(self) -> Text {
     :bad_height(row, column, :not_a_number) => "row {row}, column {column} isn't a number"
     :bad_height(row, column, :out_of_range) =>
       "row {row}, column {column} is over {height.max_meters} m from zero, and isn't NODATA_value"
+    :too_far_apart(lowest, highest) =>
+      "the heights run from {lowest.text().without_trailing_zeros()} m "
+        + "to {highest.text().without_trailing_zeros()} m, which is over {max_spread / 1_000_000} km, "
+        + "so NODATA_value may be missing or wrong"
   }
 }
 
 fn bad_height(cell: Int, width: grid.Side, reason: height.Problem) -> Problem {
   :bad_height(cell / width + 1, cell % width + 1, reason)
+}
+
+// Cells are measured from the datum, and the message gives them as the file does.
+fn too_far_apart(known: Extremes, datum: height.Exact) -> Problem {
+  zero = Int(height.above(0, datum))
+  :too_far_apart(Meters.units(known.lowest - zero), Meters.units(known.highest - zero))
 }
 
 // Returns the header, and where the heights start.
@@ -140,6 +157,7 @@ data Part {
   stretches: List<Packed> = [],
   count: Size = 0,
   step: Step = steps.coarsest,
+  known: Extremes = Extremes {},
   bad: BadWord? = none,
 }
 
@@ -167,6 +185,7 @@ fn read_part(
 
     part.count += count
     part.step = steps.refine(part.step, cells[..count])
+    part.known = part.known.join(Extremes.of(cells[..count]))
   }
 
   part
@@ -176,7 +195,13 @@ fn read_part(
 const pieces_per_part = 8
 
 // Returns the grid whose heights start at `from`. How they're spread over lines doesn't matter.
-pub fn read(top: Header, text: Source, from: Size, piece_size: Size = 1 << 18) -> Grid {
+pub fn read(
+  top: Header,
+  text: Source,
+  from: Size,
+  piece_size: Size = 1 << 18,
+  allowed_spread: Size = max_spread,
+) -> Grid {
   require piece_size > 0
 
   no_data = Marker(top.no_data)
@@ -188,13 +213,15 @@ pub fn read(top: Header, text: Source, from: Size, piece_size: Size = 1 << 18) -
   (expected, found) = (top.width * top.rows, parts.sum(part => part.count))
   if found != expected { fail Problem.wrong_count(expected, found) }
 
-  var stretches = List<Packed>(), before = 0, step = steps.coarsest
+  var stretches = List<Packed>(), before = 0, step = steps.coarsest, known = Extremes {}
   for part in take parts {
     if part.bad is some(bad) { fail bad_height(before + bad.number, top.width, bad.reason) }
     before += part.count
     step = min(step, part.step)
+    known = known.join(part.known)
     stretches.append(take part.stretches)
   }
 
+  if known.spread() > allowed_spread { fail too_far_apart(known, datum) }
   Grid(top.width, top.rows, top.cell_size, step, stretches)
 }

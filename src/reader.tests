@@ -4,6 +4,9 @@ import system { FakeDisk }
 
 const gap = grid.missing
 
+// This lets the tests of reading use heights from all over their range.
+const any_spread = height.max_millimeters
+
 fn cells_of(terrain: Grid) -> List<i32> {
   var cells = List.filled(terrain.width * terrain.rows, i32(0))
   terrain.unpack(0, 0, edit cells)
@@ -12,7 +15,7 @@ fn cells_of(terrain: Grid) -> List<i32> {
 
 fn heights_of(body: Str, marker: Str = "-9999", piece_size: Size = 5) -> List<i32> {
   (top, _) = header.parse("ncols 2\nnrows 2\ncellsize 1\nNODATA_value {marker}\n")
-  cells_of(read(top, :in_memory(body), 0, piece_size))
+  cells_of(read(top, :in_memory(body), 0, piece_size, any_spread))
 }
 
 test "heights are millimeters above the first known one, wherever the text is cut" {
@@ -242,7 +245,8 @@ test "it agrees with reading a word at a time" (seed: u32) {
   (top, _) = header.parse("ncols {count}\nnrows 1\ncellsize 1\nNODATA_value {marker}\n")
   piece_size = [20, 300, 10_000][rng.below(3)]
   match plain_cells(body, Marker(marker)) {
-    (cells, none) => expect cells_of(read(top, :in_memory(body), 0, piece_size)) == cells
+    (cells, none) =>
+      expect cells_of(read(top, :in_memory(body), 0, piece_size, any_spread)) == cells
     (_, some(bad)) => {
       _ = read(top, :in_memory(body), 0, piece_size) catch Problem(problem) {
         expect problem is :bad_height(1, column, _) and column == bad + 1
@@ -268,4 +272,13 @@ test "the step is the largest that all the known heights differ by, wherever the
   known = plain_cells(body, Marker("nan")).0.filter(cell => cell != gap)
   expect found.step
     == [1000, 100, 10, 1].first_where(step => known.all(cell => (cell - known[0]) % step == 0))
+}
+
+test "heights are over 30 km apart as they're kept, though they're in different parts of the text" {
+  (top, _) = header.parse("ncols 2\nnrows 2\ncellsize 1\n")
+  (spaces, piece_size) = (" ".repeat(100), each(1, 20, 999))
+  near = ["0.0005", "-9999", "-10000", "20000.0009"].join(spaces)
+  expect cells_of(read(top, :in_memory(near), 0, piece_size)) == [0, gap, -10_000_000, 20_000_000]
+  far = near.replace("20000.0009", "20000.001")
+  expect read(top, :in_memory(far), 0, piece_size) fails Problem.too_far_apart(-10_000, 20_000.001)
 }
