@@ -1226,3 +1226,32 @@ test "a grid is refused just when its known heights are over 30 km apart, wherev
     expect result.stderr.contains("from {low} m to {high} m") == is_refused
   })
 }
+
+test "a second --avoid adds to the first" with scenarios {
+  heights = placed(13, 10.0, [
+    "80.1 80.1 80.1 82.6 80.1 80.1 80.1 80.1 77.6 80.1 80.1 80.1 80.1",
+    "79.9 79.9 79.9 82.4 79.9 79.9 79.9 79.9 77.4 79.9 79.9 79.9 79.9",
+    "79.7 79.7 79.7 82.2 79.7 79.7 79.7 79.7 77.2 79.7 79.7 79.7 79.7",
+    "79.5 79.5 79.5 82 79.5 79.5 79.5 79.5 77 79.5 79.5 79.5 79.5",
+    "79.3 79.3 79.3 81.8 79.3 79.3 79.3 79.3 76.8 79.3 79.3 79.3 79.3",
+  ])
+  summary = """
+    13 x 5 cells of 10 m
+
+    landform  cells   share
+    ridge         7   10.8%
+    valley        7   10.8%
+    slope         4    6.2%
+    flat         15   23.1%
+    unknown      32   49.2%
+    total        65  100.0%
+
+    3 patches from 0.00 to 10.00 degrees
+    patch  cells  area m2  mean   max  row  column
+    1          8      800  2.67  7.21    2       6
+    2          7      700  2.02  7.21    2      11
+    3          4      400  2.67  7.21    2       2
+
+    """
+  with_tool(() => expect_summary(heights, "--format asc --avoid ridge --avoid valley", summary))
+}
