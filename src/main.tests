@@ -1255,3 +1255,27 @@ test "a second --avoid adds to the first" with scenarios {
     """
   with_tool(() => expect_summary(heights, "--format asc --avoid ridge --avoid valley", summary))
 }
+
+type Named = ridge | valley
+type Listed = List<Named> where 1 <= it.size <= 3
+type Repeats = List<Listed> where it.size <= 4
+
+test "patches leave out just the landforms that any --avoid names" (repeats: Repeats)
+    with scenarios {
+  heights = placed(10, 10.0, List.filled(3, "0 0 0 -1.1 0 0 0 1.1 0 0"))
+  options = repeats.map(names => " --avoid {names.map(each => each.name).join(",")}").join("")
+  (valley, ridge) =
+    (repeats.any(names => names.has(:valley)), repeats.any(names => names.has(:ridge)))
+  with_tool(() => {
+    expect run_command("- -o maps --format asc{options}", input: heights).exit_code == 0
+    expect saved("maps/landform.asc").lines()[7] == "-9999 4 4 2 4 4 4 1 4 -9999"
+    left_out = saved("maps/patches.asc").lines()[7].words().map(word => word == "0")
+    expect left_out == List.filled_by(10, x => (valley and x == 3) or (ridge and x == 7))
+  })
+}
+
+test "any other option that's repeated has its last value" with scenarios {
+  with_tool(() => {
+    expect listed("in --max-slope 90 --max-slope 10 --min-area 700 --min-area 0") == listed("in")
+  })
+}
