@@ -1,14 +1,9 @@
 # Notes
 
 ## Open questions
-The owner has settled the earlier ones, which are now among the other rules. These were decided here.
-- **What does `--merge` make of a block with some missing cells?** Taken as missing, even for one
-  cell in 10,000. A mean of the rest would let a patch or a plot lie over a gap, against rules 2, 3
-  and 8, and would be lopsided on a hillside, against rule 6. So scattered gaps cost more ground as
-  the blocks grow.
-- **Is a block's mean taken before or after its heights are rounded to millimeters?** Taken as after,
-  since those are the heights that everything else sees. If a grid has finer heights, a merged one
-  can be a millimeter from what averaging its text would give.
+The owner has settled the earlier ones, which are now among the other rules. This was decided here.
+- **Is `--avoid ridge,ridge` allowed?** Taken as yes, since naming a landform twice is harmless,
+  though the ticket only shows repeats of the whole option.
 
 ## Rules that must always hold
 1. Raising the whole terrain by a constant, even a fraction of a step, changes no result, and so no
@@ -41,6 +36,8 @@ The owner has settled the earlier ones, which are now among the other rules. The
   corner don't make one patch.
 - Patches keep their ridges and valleys unless they're avoided. A sharp crest measures as level, so
   it can make a patch one cell wide. `--avoid` changes no landform or count.
+- Repeats of `--avoid` add up in any order, and naming a landform twice is harmless. Any other option
+  that's repeated has its last value.
 - A NODATA_value with a fraction also matches any height that's the same as a 32-bit float. One
   that's huge or nearly zero matches to one part in 10,000, so five significant digits are enough.
 - The limit of 30 km is on the heights as they're kept, counting cells that merging drops, and exactly
@@ -65,6 +62,10 @@ The owner has settled the earlier ones, which are now among the other rules. The
   degree. A patch whose places all face another way is dropped. One whose places just weren't chosen
   stays.
 - A cut that's exactly halfway rounds up, so 0.25 m3 is 0.3.
+- A block with any missing cell is missing, even for one cell in 10,000, so scattered gaps cost more
+  ground as the blocks grow.
+- A block's mean is taken after its heights are rounded to millimeters. If a grid has finer heights,
+  a merged one can be a millimeter from what averaging its text would give.
 - A block's mean that's exactly halfway goes to the higher millimeter, below sea level too.
 - A merged grid's cell size and origin are worked out as decimals, and then kept as a header's are,
   to about 16 digits. Three cells of 0.1 m make 0.3 m, and an origin of 0.1 that moves by two is 0.3.

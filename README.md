@@ -70,7 +70,7 @@ The exit code is 1 for a damaged grid, 2 for a wrong command line or a file that
   one. **Heights that were rounded some other way, such as to feet, can still show false ridges.**
 - **A patch** is made of cells that share edges, and whose steepness is from `--min-slope` (0°) to
   `--max-slope` (10°). `--avoid ridge`, `valley` or `ridge,valley` keeps those cells out, which may
-  split a patch. That comes before `--min-area`.
+  split a patch. That comes before `--min-area`. Repeats of `--avoid` add up.
 - **A place** for `--plot WxD` is a rectangle whose cells are all in one patch. Each side, in meters
   to two decimal places, takes the fewest whole cells that cover it, and at least two, after any
   merging. **So coarse cells make plots larger than you asked for:** 20 by 30 m takes 60 by 60 on

@@ -162,7 +162,8 @@ test "an option that's out of range is refused" with scenarios {
     "--min-area -1",
     "--avoid flat",
     "--avoid ridge,",
-    "--avoid ridge,ridge",
+    "--avoid ridge,flat",
+    "--avoid flat --avoid ridge",
     "--plot 20",
     "--plot 20x",
     "--plot 0x30",

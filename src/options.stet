@@ -29,7 +29,7 @@ pub data Options {
   min_slope: Degrees = 0,         // the least steepness in a patch
   max_slope: Degrees = 10,        // the most steepness in a patch
   min_area: Area = 0.0,           // the smallest patch to list, in square meters
-  avoid: Avoid?,                  // keep ridge, valley or ridge,valley out of patches
+  avoid: List<Avoid>,             // keep ridge, valley or ridge,valley out of patches
   plot: Sides?,                   // find places for a plot of these sides in meters, such as 20x30
   plot_facing: Arc?,              // keep only places that face from A clockwise to B degrees
   plots: Count?,                  // the most plots to choose, or else 10
@@ -69,7 +69,7 @@ pub fn Options.rules(self) -> Rules {
 }
 
 pub fn Options.limits(self) -> Limits {
-  Limits { low: u16(@min_slope.units), high: u16(@max_slope.units), avoid: @avoid else Avoid {} }
+  Limits { low: u16(@min_slope.units), high: u16(@max_slope.units), avoid: Avoid.all_of(@avoid) }
 }
 
 pub fn Options.request(self) -> Request? {

@@ -19,17 +19,18 @@ pub Avoid is FromText {
   misfit = "has to be ridge, valley, or both with a comma"
 
   fn read(text: Str) -> Avoid? {
-    match text {
-      "ridge" => Avoid { ridges: true }
-      "valley" => Avoid { valleys: true }
-      "ridge,valley" | "valley,ridge" => Avoid { ridges: true, valleys: true }
-      else => none
-    }
+    names = text.split(',').list()
+    if not names.all(name => name == "ridge" or name == "valley") { return none }
+    Avoid { ridges: names.has("ridge"), valleys: names.has("valley") }
   }
 }
 
 pub spec fn Avoid.has(self, name: Landform) -> Bool {
   (@ridges and name == :ridge) or (@valleys and name == :valley)
+}
+
+pub fn Avoid.all_of(repeats: [Avoid]) -> Avoid {
+  Avoid { ridges: repeats.any(each => each.ridges), valleys: repeats.any(each => each.valleys) }
 }
 
 // Returns a bit for each cell of a group that's avoided.
