@@ -59,4 +59,27 @@ def check_largest():
     assert plots_within(3, 10, 2000) == level_plots(side, 8001, 10, 2000)
 
 
+def check_drawn():
+    """Ground of each kind where falls tie, with plots that are half as long as it, or nearly all."""
+    rng = random.Random(2)
+    for kind in "level", "shore", "noise", "diagonal":
+        for share in 0.5, 1:
+            width, rows = rng.randrange(2000, 3000), rng.randrange(2000, 3000)
+            short, long = rng.randrange(2, 5), int(share * min(width, rows)) - rng.randrange(3, 9)
+            rough = [f"7.0{rng.randrange(3)}" for _ in range(width + 999)]
+            slope = [f"{0.02137 * at:.2f}" for at in range(width + rows)]
+
+            def row(y):
+                if kind == "diagonal":
+                    return slope[y:][:width]
+                water = {"level": width, "shore": width - rng.randrange(9), "noise": 0}[kind]
+                return ["7"] * water + rough[rng.randrange(999) :][: width - water]
+
+            write_grid(width, [" ".join(row(y)) for y in range(rows)])
+            plots = plots_within(30, short, long)
+            assert len(plots) > 400, (kind, short, long)
+            assert kind != "level" or plots == level_plots(width, rows, short, long), (short, long)
+
+
+check_drawn()
 check_largest()
