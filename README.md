@@ -91,8 +91,9 @@ a large radius of 300. Grids that replace an earlier run's take two or three tim
 gaps keep the squares small, a large radius costs memory: 1.3 GB at 1,000, and 2.9 GB at 5,000.
 
 On that grid, `--plot 20x30` takes about 2 seconds, or up to 8 with a `--plot-facing` that few places
-meet. Filling it with plots that are hundreds of cells each way takes 10 to 20 seconds. A run with
-`--merge 2` takes about 0.3 seconds and 230 MB, and larger blocks take less.
+meet. A thousand large or narrow plots take under 20 seconds and 250 MB, even on level ground: about
+4 seconds for `--plot 300x300`, and 6 for `--plot 10x2000`. A run with `--merge 2` takes about 0.3
+seconds and 230 MB, and larger blocks take less.
 
 Heights are held packed: about a byte each for a usual survey in centimeters, and about four for the
 roughest ground. The text of a grid that comes down a pipe is held whole as well, so name the file
@@ -157,8 +158,9 @@ src/proofs/.
 - Each plot's fall, facing and cut are only tested, apart from the step that finds the highest or
   lowest of a line of heights.
 - Proved: the rule that picks a plot's color never picks the same for two that touch.
-- Also only tested: that the tiles cover the grid, that their searches find the best place, and
-  dropping the patches with no place.
+- Proved: when a plot cuts a side off a tile, none of the tile's free places is lost.
+- Also only tested: that the tiles cover the grid, that their searches find the best place, whether
+  it's measured or remembered, how long they take, and dropping the patches with no place.
 
 **Counts**
 - Proved: each landform's count for a row is the number of its cells with that name. The rows are

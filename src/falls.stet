@@ -12,6 +12,40 @@ pub fn Tile.reach(self) -> Area {
   Area { ..@corners, east: @corners.east + @columns - 1, south: @corners.south + @rows - 1 }
 }
 
+spec fn Tile.has(self, x: Int, y: Int) -> Bool {
+  @corners.west <= x < @corners.east and @corners.north <= y < @corners.south
+}
+
+// Returns the corners of its rectangles that share a cell with a plot, if there are any.
+fn Tile.blocked_by(self, plot: Place) -> Area? {
+  (west, east) = (max(plot.west - @columns + 1, @corners.west), min(plot.east(), @corners.east))
+  (north, south) = (max(plot.north - @rows + 1, @corners.north), min(plot.south(), @corners.south))
+  if west < east and north < south { Area { west, east, north, south } } else { none }
+}
+
+// Cuts off the rectangles that a plot blocks, if they take up a whole side of the tile. Returns
+// none if it blocks them all.
+pub fn Tile.without(self, plot: Place) -> Tile? {
+  // No rectangle is added, and none that's free is lost.
+  claim every x: Size {
+    every y: Size {
+      is_kept = result is some(left) and left.has(x, y)
+      is_blocked =
+        plot.overlaps(Place { west: x, north: y, columns: @columns, rows: @rows, fall: 0 })
+      if is_kept { @has(x, y) } else { is_blocked or not @has(x, y) }
+    }
+  }
+
+  blocked = @blocked_by(plot) else return self
+  if blocked == @corners { return none }
+  var left = @corners
+  if blocked == Area { ..@corners, east: blocked.east } { left.west = blocked.east }
+  if blocked == Area { ..@corners, west: blocked.west } { left.east = blocked.west }
+  if blocked == Area { ..@corners, south: blocked.south } { left.north = blocked.south }
+  if blocked == Area { ..@corners, north: blocked.north } { left.south = blocked.north }
+  Tile { ..self, corners: left }
+}
+
 const lanes = 16
 
 // Raises each value to the one that's `distance` after it, if there is one and it's greater.
@@ -110,11 +144,9 @@ pub simd fn Falls.measure(edit self, terrain: Grid, suitable: Patches, tile: Til
   keep_greatest(edit @highs[..size], tile.rows, width)
   keep_greatest(edit @depths[..size], tile.rows, width)
   for plot in taken {
-    (west, east) =
-      (max(plot.west - tile.columns + 1, @corners.west), min(plot.east(), @corners.east))
-    if west >= east { continue }
-    for y in max(plot.north - tile.rows + 1, @corners.north)..min(plot.south(), @corners.south) {
-      @highs[@index(west, y)..@index(east, y)].fill(barred)
+    blocked = tile.blocked_by(plot) else continue
+    for y in blocked.north..blocked.south {
+      @highs[@index(blocked.west, y)..@index(blocked.east, y)].fill(barred)
     }
   }
 }

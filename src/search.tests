@@ -54,6 +54,21 @@ test "it finds what trying every place does, however the grid is tiled" (
   )
 }
 
+test "so it does for narrow plots, which cut across many tiles" (seed: u16, arc: Arc?) {
+  var rng = random.new(u64(seed))
+  (width, rows, spread) = (8 + rng.below(25), 8 + rng.below(25), [1, 2, 9000][rng.below(3)])
+  (shore, rise) = (rng.below(2 * rows), rng.below(2) * 200)
+  terrain = terrains.of(width, rows, 10.0, (x, y) => {
+    rise * (x + y) + if y < shore { rng.below(spread) } else { rng.below(50) }
+  })
+
+  (suitable, numbers) = falls.patches_on(terrain, edit rng)
+  sides = Sides { width: 20, depth: measures.Hundredths.units(1000 * (8 + rng.below(7))) }
+  asked = Request { sides, arc: if rng.below(3) == 0 { arc } else { none }, count: 1000 }
+  expect find(terrain.packed(), suitable, asked, [1, 7, 128][rng.below(3)]).0
+    == places.plain_choice(plain_places(terrain, numbers, asked), asked.count)
+}
+
 test "a plot that's larger than the grid has no place" {
   terrain = terrains.of(5, 4, 10.0, (_, _) => 0).packed()
   expect all_tiles(terrain, Sides { width: 40, depth: 50 }, 128).map(tile => tile.columns) == [5]
