@@ -82,8 +82,6 @@ simd fn keep_greatest(edit values: [i32], count: Side, stride: Side) {
 
   var covered = 1
   while covered < count {
-    invariant 1 <= covered <= count
-
     // Each value stands for `covered` of them, and a pass joins two such spans that meet or
     // overlap.
     invariant every at in 0..values.size - (covered - 1) * stride {

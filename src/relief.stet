@@ -81,20 +81,17 @@ inline fn Window.unpack(edit self, terrain: Grid, reach: Area, frame: Frame) -> 
   @gaps.grow_to(frame.rows * groups, 0)
   var range = Range {}
   for y in 0..frame.rows {
+    // A later row only widens the range, and leaves the earlier ones' marks alone.
     invariant every done in 0..y { @has_row(frame, done, range) }
 
     if y + rows_ahead < frame.rows {
       terrain.prefetch(reach.west, reach.north + y + rows_ahead, inside)
     }
 
-    spec (was, earlier) = (self, range)
     edit row = @heights.chunk(y, frame.width)
     terrain.unpack(reach.west, reach.north + y, edit row[..inside])
     row[inside..].fill(grid.missing)
     range.take_in_row(row, edit @gaps.chunk(y, groups))
-    prove every done in 0..y { @has_row(frame, done, range) } by {
-      keeps_row(was, self, frame, done, y, earlier, range)
-    }
   }
 
   range

@@ -113,6 +113,7 @@ pub inline fn find(row: [u16], reliefs: [Relief], limits: Limits, edit edges: Li
     spec var from = 0
     count += changes.count_ones()
     while changes != 0 {
+      // `changes` marks the edges that are left, and those before them are listed.
       invariant are_left(row, reliefs, limits, x, from, changes)
       invariant lists_edges(row, reliefs, limits, x + from, edges, listed)
       invariant listed + changes.count_ones() == count

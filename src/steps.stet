@@ -29,8 +29,8 @@ proof fn finds_multiples(divisor: Divisor, n: i32) {
   claim (n % divisor.step == 0)
     == (n & (divisor.twos - 1) == 0 and divisor.quotient(n) <= 2 * divisor.most())
 
-  prove (n % divisor.fives == 0) == (divisor.quotient(n) <= 2 * divisor.most()) by { cases divisor }
-  prove (n % divisor.twos == 0) == (n & (divisor.twos - 1) == 0) by { cases divisor }
+  prove (n % divisor.fives == 0) == (divisor.quotient(n) <= 2 * divisor.most())
+  prove (n % divisor.twos == 0) == (n & (divisor.twos - 1) == 0)
 }
 
 // With `%`, this would make a whole run 4% slower.

@@ -81,7 +81,6 @@ pub proof fn fitting_changes_no_name(
   shrinks_to_fit(ground, x, y, clearance, squares.small)
   shrinks_to_fit(ground, x, y, clearance, squares.large)
   shrinks_to_fit(ground, x, y, clearance, fitted.large)
-  prove fitted.verdict(ground, x, y, fitted.large) == squares.verdict(ground, x, y, squares.large)
 }
 
 // How a cell stands to the average of its square, once that has shrunk until it's complete. It has
@@ -376,7 +375,6 @@ pub simd fn judge_row<T: Total>(
     invariant every done in 0..at { groups[done].is_summed(totals) }
 
     if masks.bitmask_x64(k => large.sides[k] > 1) != 0 { large.look_up(totals) }
-    prove large.is_fitted(totals, ground, x + group * at, y, squares) and large.is_summed(totals)
   }
 
   for at, large in groups {

@@ -176,8 +176,5 @@ pub proof fn is_average(ground: Ground, plane: Plane, step: Int, x: Int, y: Int,
   spec excess = Int(ground.height(x, y)) * cells - ground.square_sum(x, y, radius)
   claim -step * cells <= excess <= step * cells
 
-  spec unit = plane.per_millimeter
-  spec lost = plane.height(x, y) - unit * Int(ground.height(x, y))
   rows_on_plane(ground, plane, step, x, y, radius, radius)
-  product_grows(lost, cells, unit * step, cells)
 }

@@ -129,8 +129,6 @@ proof fn byte_fits(pattern: Pattern, n: Int, at: Int, byte: u8) {
   claim pattern.shape.allows(at, byte)
   claim (byte ^ pattern.bytes[k])
     == if pattern.shape.has_digit_at(at) { Int(byte) - '0' } else { 0 }
-
-  prove k % pattern.period == at
 }
 
 proof fn reads_word(pattern: Pattern, text: [u8], digits: [u8; window], n: Int) {

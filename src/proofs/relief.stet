@@ -21,27 +21,6 @@ spec fn Window.has_row(self, frame: Frame, y: Int, range: Range) -> Bool {
   }
 }
 
-proof fn keeps_row(
-  was: Window,
-  now: Window,
-  frame: Frame,
-  done: Int,
-  y: Int,
-  earlier: Range,
-  range: Range,
-) {
-  spec groups = frame.width / group
-
-  require 0 <= done < y,
-    frame.width % group == 0,
-    was.has_row(frame, done, earlier),
-    range.includes(earlier)
-  require every at in 0..y * frame.width { now.heights.get(at) == was.heights.get(at) }
-  require every at in 0..y * groups { now.gaps.get(at) == was.gaps.get(at) }
-
-  claim now.has_row(frame, done, range)
-}
-
 spec fn are_gaps_of(gaps: Gaps, ground: Ground) -> Bool {
   opaque
   group * gaps.groups == ground.width and gaps.rows == ground.rows and every y in 0..ground.rows {

@@ -149,7 +149,6 @@ proof fn compares_exactly<T: Total>(
   product_grows(side, side, widest, widest)
   product_grows(squares.spread, cells, squares.spread, widest * widest)
   prove side_of(radius) == side and side_of(radius) >> 1 == radius
-  prove area(side_of(radius)) == cells
   prove T.product(own, area(side_of(radius))).minus(sum).value() == excess
   prove T.product(squares.margin(radius), area(side_of(radius))).value() == margin * cells
 }
