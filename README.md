@@ -64,8 +64,8 @@ The exit code is 1 for a damaged grid, 2 for a wrong command line or a file that
   it's above that average by more than `--prominence` (5%) of the radius, and a valley if it's as
   far below. With cells of 10 m, that's 1.5 m and 7.5 m. Near missing data or the border, a square
   shrinks until it's complete. Any other cell is flat if it's under `--flat-below` (5°), or else slope.
-- **The grid's step** is the largest of 1 m, 10 cm, 1 cm and 1 mm that all its known heights differ
-  by whole numbers of, as they're kept to the millimeter, and before any merging. A ridge or a valley
+- **The grid's step** is the largest of 1 m, 10 cm, 1 cm and 1 mm such that all its known heights,
+  as they're kept to the millimeter and before any merging, differ by whole steps. A ridge or a valley
   also has to be more than a step from the average, at either radius, so that rounding can't make
   one. **Heights that were rounded some other way, such as to feet, can still show false ridges.**
 - **A patch** is made of cells that share edges, and whose steepness is from `--min-slope` (0°) to
@@ -91,7 +91,7 @@ a large radius of 300. Grids that replace an earlier run's take two or three tim
 gaps keep the squares small, a large radius costs memory: 1.3 GB at 1,000, and 2.9 GB at 5,000.
 
 On that grid, `--plot 20x30` takes about 2 seconds, or up to 8 with a `--plot-facing` that few places
-meet. A thousand large or narrow plots take under 20 seconds and 250 MB, even on level ground: about
+meet. A thousand large or narrow plots take up to 20 seconds and about 250 MB, even on level ground:
 4 seconds for `--plot 300x300`, and 6 for `--plot 10x2000`. A run with `--merge 2` takes about 0.3
 seconds and 230 MB, and larger blocks take less.
 
@@ -101,7 +101,7 @@ where you can.
 
 ## What's proved, and what's tested
 Each proof is about one step of the work, in a run that finishes. That your options reach each step
-unchanged, and that its answers reach the files and the summary, is only tested. The lemmas are in
+unchanged, and that its answers reach the files and the summary, is only tested. Most lemmas are in
 src/proofs/.
 
 **Raising the terrain changes no result**
@@ -130,7 +130,7 @@ src/proofs/.
   - Any other cell is a ridge or a valley exactly when the rule under "How it decides" says so, with
     each square shrunk until it's complete.
   - An even hillside has no ridge or valley, whatever its gaps, if its heights were rounded to the
-    grid's step or finer. That doesn't cover heights that were then merged.
+    grid's step, of 1 m, 10 cm, 1 cm or 1 mm. That doesn't cover any other rounding, or merging.
 - Also proved: the area that's chosen for a window takes in the cells beside its tile. A known cell
   that's neither ridge nor valley is flat exactly when its steepness is under the limit.
 - Proved, for each piece of the grid as it's read: its step is the largest that suits its heights,
