@@ -1280,3 +1280,204 @@ test "any other option that's repeated has its last value" with scenarios {
     expect listed("in --max-slope 90 --max-slope 10 --min-area 700 --min-area 0") == listed("in")
   })
 }
+
+test "a header needs just three lines, in any order, and nan is missing without one"
+    with scenarios {
+  heights = """
+    CELLSIZE 10
+    NROWS 6
+    NCOLS 8
+    250 250.6 251.2 251.8 252.4 253 253.6 254.2
+    250.1 250.7 251.3 251.9 252.5 nan 253.7 254.3
+    250.4 251 251.6 252.2 252.8 253.4 254 254.6
+    250.9 251.5 252.1 252.7 253.3 253.9 254.5 255.1
+    251.6 252.2 252.8 253.4 254 254.6 255.2 255.8
+    252.5 253.1 253.7 254.3 254.9 255.5 256.1 256.7
+
+    """
+  summary = """
+    8 x 6 cells of 10 m
+
+    landform  cells   share
+    ridge         0    0.0%
+    valley        0    0.0%
+    slope         6   12.5%
+    flat         12   25.0%
+    unknown      30   62.5%
+    total        48  100.0%
+
+    1 patch from 0.00 to 10.00 degrees
+    patch  cells  area m2  mean   max  row  column
+    1         18     1800  4.81  5.71    2       2
+
+    """
+  with_tool(() => expect_summary(heights, "", summary))
+}
+
+test "the summary shows the first ten patches" with scenarios {
+  row = "60 61 62 61 60 61.1 62.2 61.1 60 61.2 62.4 61.2 60 61.3 62.6 61.3 "
+    + "60 61.4 62.8 61.4 60 61.5 63 61.5 60 61.6"
+  summary = """
+    26 x 4 cells of 10 m
+
+    landform  cells   share
+    ridge        12   11.5%
+    valley       12   11.5%
+    slope        24   23.1%
+    flat          0    0.0%
+    unknown      56   53.8%
+    total       104  100.0%
+
+    12 patches from 3.00 to 12.50 degrees
+    patch  cells  area m2  mean   max  row  column
+    1          2      200  5.71  5.71    2       2
+    2          2      200  5.71  5.71    2       4
+    3          2      200  6.28  6.28    2       6
+    4          2      200  6.28  6.28    2       8
+    5          2      200  6.84  6.84    2      10
+    6          2      200  6.84  6.84    2      12
+    7          2      200  7.41  7.41    2      14
+    8          2      200  7.41  7.41    2      16
+    9          2      200  7.97  7.97    2      18
+    10         2      200  7.97  7.97    2      20
+    and 2 more in patches.csv
+
+    """
+  heights = placed(26, 10.0, List.filled(4, row))
+  with_tool(() => expect_summary(heights, "--min-slope 3 --max-slope 12.5", summary))
+}
+
+test "plots fill a patch if there's room for fewer than were asked for" with scenarios {
+  heights = placed(10, 5.0, [
+    "30 30.01 30.04 30.09 30.16 30.25 30.36 30.49 30.64 30.81",
+    "30.1 30.11 30.14 30.19 30.26 30.35 30.46 30.59 30.74 30.91",
+    "30.2 30.21 30.24 30.29 30.36 30.45 30.56 30.69 30.84 31.01",
+    "30.3 30.31 30.34 30.39 30.46 30.55 30.66 30.79 30.94 31.11",
+    "30.4 30.41 30.44 30.49 30.56 30.65 30.76 30.89 31.04 31.21",
+    "30.5 30.51 30.54 30.59 30.66 30.75 30.86 30.99 31.14 31.31",
+    "30.6 30.61 30.64 30.69 30.76 30.85 30.96 31.09 31.24 31.41",
+    "30.7 30.71 30.74 30.79 30.86 30.95 31.06 31.19 31.34 31.51",
+  ])
+  summary = """
+    10 x 8 cells of 5 m
+
+    landform  cells   share
+    ridge         0    0.0%
+    valley        0    0.0%
+    slope         0    0.0%
+    flat         48   60.0%
+    unknown      32   40.0%
+    total        80  100.0%
+
+    1 patch from 0.00 to 10.00 degrees
+    patch  cells  area m2  mean   max  row  column
+    1         48     1200  1.59  2.16    2       2
+
+    12 plots of 10 x 10 m
+    plot  patch  row  column  columns  rows   fall  facing  cut m3
+    1         1    2       2        2     2  0.130     343     2.5
+    2         1    4       2        2     2  0.130     343     2.5
+    3         1    6       2        2     2  0.130     343     2.5
+    4         1    2       4        2     2  0.170     325     2.5
+    5         1    4       4        2     2  0.170     325     2.5
+    6         1    6       4        2     2  0.170     325     2.5
+    7         1    2       6        2     2  0.210     312     2.8
+    8         1    4       6        2     2  0.210     312     2.8
+    9         1    6       6        2     2  0.210     312     2.8
+    10        1    2       8        2     2  0.250     304     3.8
+    and 2 more in plots.csv
+
+    """
+  with_tool(() => expect_summary(heights, "--plot 10x10 --plots 20", summary))
+}
+
+test "--avoid may name a landform twice, and goes by the prominence that was asked for"
+    with scenarios {
+  heights = placed(11, 10.0, [
+    "80.1 80.1 80.1 80.1 80.7 80.1 80.1 80.1 80.1 80.1 80.1",
+    "79.8 79.8 79.8 79.8 80.4 79.8 79.8 79.8 79.8 79.8 79.8",
+    "79.5 79.5 79.5 79.5 80.1 79.5 79.5 79.5 79.5 79.5 79.5",
+    "79.2 79.2 79.2 79.2 79.8 79.2 79.2 79.2 79.2 79.2 79.2",
+    "78.9 78.9 78.9 78.9 79.5 78.9 78.9 78.9 78.9 78.9 78.9",
+  ])
+  summary = """
+    11 x 5 cells of 10 m
+
+    landform  cells   share
+    ridge         3    5.5%
+    valley        4    7.3%
+    slope         2    3.6%
+    flat         18   32.7%
+    unknown      28   50.9%
+    total        55  100.0%
+
+    2 patches from 0.00 to 8.00 degrees
+    patch  cells  area m2  mean   max  row  column
+    1         15     1500  1.86  2.43    2       6
+    2          9      900  1.96  2.43    2       2
+
+    """
+  options = "--prominence 1.5 --flat-below 2 --max-slope 1 --max-slope 8 --avoid ridge,ridge"
+  with_tool(() => expect_summary(heights, options, summary))
+}
+
+test "a finer height in a column that merging drops makes a low knoll a ridge" with scenarios {
+  heights = placed(7, 1.0, [
+    "10 10 10 10 10 10 10",
+    "10 10 10 10 10 10 10",
+    "10 10 11 11 10 10 10",
+    "10 10 11 11 10 10 10",
+    "10 10 10 10 10 10 10",
+    "10 10 10 10 10 10 10.5",
+  ])
+  summary = """
+    3 x 3 cells of 2 m
+
+    landform  cells   share
+    ridge         1   11.1%
+    valley        0    0.0%
+    slope         0    0.0%
+    flat          0    0.0%
+    unknown       8   88.9%
+    total         9  100.0%
+
+    1 patch from 0.00 to 10.00 degrees
+    patch  cells  area m2  mean   max  row  column
+    1          1        4  0.00  0.00    2       2
+
+    """
+  with_tool(() => expect_summary(heights, "--merge 2", summary))
+}
+
+// An even slope of 5 by 5 cells, but for its last height
+fn slope_ending_in(last: Str) -> Text {
+  placed(5, 10.0, List.filled(4, "400 401 402 403 404") + ["400 401 402 403 {last}"])
+}
+
+test "a cell that merging drops counts toward the 30 km" with scenarios {
+  message = "the heights run from 400 m to 30400.001 m, which is over 30 km, "
+    + "so NODATA_value may be missing or wrong"
+  with_tool(() => {
+    expect run_command("- -o maps --merge 2", input: slope_ending_in("30400.001"))
+      == refusal(1, message)
+    expect names_in("maps").is_empty()
+  })
+}
+
+test "damage is reported ahead of a merge that's too large" with scenarios {
+  with_tool(() => {
+    expect run_command("- -o maps --merge 9", input: slope_ending_in(""))
+      == refusal(1, "the header promises 25 heights, but the file has 24")
+    expect names_in("maps").is_empty()
+  })
+}
+
+test "a run that would replace its grid writes nothing else either" with scenarios {
+  with_tool(() => {
+    write_file("maps/facing.asc", slope_ending_in("404"))
+    expect run_command("maps/facing.asc -o maps --format asc")
+      == refusal(2, "facing.asc would replace the grid")
+    expect names_in("maps") == ["facing.asc"]
+    expect saved("maps/facing.asc") == slope_ending_in("404")
+  })
+}
