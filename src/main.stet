@@ -131,28 +131,19 @@ fn run(asked: Options) {
   // A merge that's refused writes nothing.
   claim before output.save { merge returned _ }
 
-  (folder, request) = (asked.out.path(), asked.request())
-  names = output.names(asked.format, with_plots: request is not none)
+  (folder, criteria) = (asked.out.path(), asked.criteria())
+  names = output.names(asked.format, with_plots: criteria.request is not none)
   (fine_top, fine) = load(asked.grid.path(), folder, names) catch io.Error(e) {
     fail Failure { trouble: :unusable, message: "{e}" }
   }
 
   (top, terrain) = merge(fine_top, fine, asked.merge)
   found = Survey(terrain, Sun(asked.sun_azimuth, asked.sun_altitude), asked.rules())
-  limits = asked.limits()
-  results = output.save(
-    folder,
-    asked.format,
-    top,
-    found,
-    limits,
-    asked.min_cells(top.cell_size),
-    request: request,
-  ) catch e {
+  results = output.save(folder, asked.format, top, found, criteria) catch e {
     fail Failure { trouble: :not_written, message: "the output is incomplete: {e}" }
   }
 
-  summary = report.summary(top, results.census, limits, results.suitable, results.chosen)
+  summary = report.summary(top, results.census, criteria.limits, results.suitable, results.chosen)
   io.write_stdout(summary) catch e {
     trouble: Trouble = if e.reason is :closed { :closed_pipe } else { :not_written }
     fail Failure { trouble, message: "the maps were saved, but the summary was lost: {e}" }

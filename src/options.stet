@@ -1,7 +1,7 @@
 // The command line.
 import cli
 import ./blocks { Factor }
-import ./grid { CellSize }
+import ./criteria { Criteria }
 import ./measures { Hundredths }
 import ./request { Arc, Count, Request, Sides }
 import ./runs { Avoid, Limits }
@@ -68,16 +68,14 @@ pub fn Options.rules(self) -> Rules {
   }
 }
 
-pub fn Options.limits(self) -> Limits {
+pub fn Options.criteria(self) -> Criteria {
+  Criteria { limits: @limits(), min_area: @min_area, request: @request() }
+}
+
+fn Options.limits(self) -> Limits {
   Limits { low: u16(@min_slope.units), high: u16(@max_slope.units), avoid: Avoid.all_of(@avoid) }
 }
 
-pub fn Options.request(self) -> Request? {
+fn Options.request(self) -> Request? {
   Request { sides: try @plot, arc: @plot_facing, count: @plots else 10 }
-}
-
-// The allowance keeps a patch of exactly the area asked for, whichever way the floats rounded. No
-// patch has more cells than the upper limit.
-pub fn Options.min_cells(self, size: CellSize) -> Size {
-  (@min_area / (size * size) * (1.0 - 1e-14)).ceil().to_int_clamped(0, grid.max_cells + 1)
 }

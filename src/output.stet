@@ -3,6 +3,7 @@
 import io
 import ./census { Census }
 import ./clearance { group }
+import ./criteria { Criteria }
 import ./drafts { Draft }
 import ./grid { Side }
 import ./header { Header }
@@ -14,7 +15,6 @@ import ./pictures { Shown }
 import ./plots { Plots }
 import ./png { Encoder, Layout }
 import ./report
-import ./request { Request }
 import ./runs { Limits }
 import ./sparse { MaskRows }
 import ./survey { Row, Survey }
@@ -94,12 +94,7 @@ inline fn Walk.go_down<E>(
 
 pub data Results { census: Census, suitable: Patches, chosen: Plots? }
 
-fn Results.new(
-  found: Survey,
-  take tallies: List<Tally>,
-  min_cells: Size,
-  request: Request?,
-) -> Results {
+fn Results.new(found: Survey, take tallies: List<Tally>, criteria: Criteria) -> Results {
   // The landform counts, including unknowns, add up to the number of cells in the grid.
   claim result.census.counts.total() == found.terrain.width * found.terrain.rows
 
@@ -108,8 +103,8 @@ fn Results.new(
     else panic("each band is walked once")
   var bands = List<patches.Band>()
   for tally in take tallies { bands.push(take tally.traced) }
-  var suitable = Patches(bands, min_cells)
-  chosen = if request is some(asked) {
+  var suitable = Patches(bands, criteria.min_cells(found.terrain.cell_size))
+  chosen = if criteria.request is some(asked) {
     plots.find(found.terrain, edit suitable, asked)
   } else {
     none
@@ -171,21 +166,13 @@ fn draw(
   tallies
 }
 
-fn draw_pictures(
-  found: Survey,
-  files: [Draft],
-  limits: Limits,
-  min_cells: Size,
-  request: Request?,
-  bands: Bands,
-) -> Results {
-  kinds = maps.kinds(with_plots: request is not none)
-  if min_cells <= 1 and request is none {
+fn draw_pictures(found: Survey, files: [Draft], criteria: Criteria, bands: Bands) -> Results {
+  (kinds, limits) = (maps.kinds(with_plots: criteria.request is not none), criteria.limits)
+  if not criteria.may_drop_patches(found.terrain.cell_size) {
     return Results(
       found,
       draw(found, bands, kinds, files, limits, :within(limits), for_map: false),
-      min_cells,
-      request,
+      criteria,
     )
   }
 
@@ -194,8 +181,7 @@ fn draw_pictures(
   results = Results(
     found,
     draw(found, bands, kinds[..last], files, limits, :within(limits), for_map: true),
-    min_cells,
-    request,
+    criteria,
   )
   _ = draw(
     found,
@@ -252,20 +238,18 @@ fn save_grids(
   found: Survey,
   top: Header,
   files: [Draft],
-  limits: Limits,
-  min_cells: Size,
-  request: Request?,
+  criteria: Criteria,
   bands: Bands,
 ) -> Results {
   (early, late) = (files[..Int(Kind.landform)], files[Int(Kind.landform)..])
   head = maps.head(top)
   var tallies = List<Tally>(), gentle = List<MaskRows>()
-  for (tally, cells) in take write_surface(found, bands, head, early, limits) {
+  for (tally, cells) in take write_surface(found, bands, head, early, criteria.limits) {
     tallies.push(tally)
     gentle.push(cells)
   }
 
-  results = Results(found, tallies, min_cells, request)
+  results = Results(found, tallies, criteria)
   with Turns = Order() {
     turns.each_band(
       bands.count(),
@@ -335,20 +319,18 @@ pub fn save(
   format: Format,
   top: Header,
   found: Survey,
-  limits: Limits,
-  min_cells: Size,
+  criteria: Criteria,
   band_cells: Side? = none,
-  request: Request? = none,
 ) -> Results {
   io.make_folders(folder, durable: false)
   bands = Bands(found, band_cells else band_cells_for(format))
-  with_plots = request is not none
+  with_plots = criteria.request is not none
   drafts.with_drafts(io.Folder.open_to_edit(folder), names(format, with_plots), files => {
     count = maps.kinds(with_plots).size
     (all, tables) = (files[..count], files[count..])
     results = match format {
-      :png => draw_pictures(found, all, limits, min_cells, request, bands)
-      :asc => save_grids(found, top, all, limits, min_cells, request, bands)
+      :png => draw_pictures(found, all, criteria, bands)
+      :asc => save_grids(found, top, all, criteria, bands)
     }
 
     save_table(top, results.suitable, tables[0])

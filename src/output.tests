@@ -1,11 +1,15 @@
 import system { FakeDisk }
+import ./request { Request, Sides }
 import ./surface { Sun }
 import ./surroundings { Rules }
 import ./terrains
 
 with Fs, Disk, FileInfo, FileControl = FakeDisk.new()
 
-const limits = Limits { low: 0, high: 250 }
+const gentle = Criteria { limits: Limits { low: 0, high: 250 } }
+
+// The cells of these tests are 10 m wide.
+fn at_least(min_cells: Int) -> Criteria { Criteria { ..gentle, min_area: 100.0 * F64(min_cells) } }
 
 fn survey_of(terrain: terrains.Terrain) -> (Header, Survey) {
   (top, _) = header.parse("ncols {terrain.width}\nnrows {terrain.rows}\ncellsize 10\n")
@@ -42,8 +46,8 @@ test "the grids have each cell's word, however the rows are banded" (
   min_cells: u8,
 ) {
   (top, found) = survey_of(recipe.grid())
-  whole = save("whole", :asc, top, found, limits, min_cells % 4)
-  banded = save("banded", :asc, top, found, limits, min_cells % 4, 1 + Int(band_cells))
+  whole = save("whole", :asc, top, found, at_least(min_cells % 4))
+  banded = save("banded", :asc, top, found, at_least(min_cells % 4), 1 + Int(band_cells))
   expect banded.census == whole.census
   expect io.read("banded/patches.csv") == io.read("whole/patches.csv")
   for kind in maps.kinds(with_plots: false) {
@@ -68,8 +72,8 @@ test "the picture of patches shows just those that are large enough" (
   min_cells: u8,
 ) {
   (top, found) = survey_of(recipe.grid())
-  _ = save("maps", :png, top, found, limits, min_cells % 4)
-  suitable = save("maps", :asc, top, found, limits, min_cells % 4).suitable
+  _ = save("maps", :png, top, found, at_least(min_cells % 4))
+  suitable = save("maps", :asc, top, found, at_least(min_cells % 4)).suitable
   for y in 0..top.rows {
     pixels = pixels_in("maps/patches.png", top, y)
     for x, word in plain_words(:patches, found, suitable, y) {
@@ -84,9 +88,9 @@ test "the maps of patches have just the cells within the limits that aren't avoi
   avoid: runs.Avoid,
 ) {
   (top, found) = survey_of(recipe.grid())
-  narrowed = Limits { low: 0, high: 6000, avoid }
-  _ = save("maps", :png, top, found, narrowed, 0)
-  suitable = save("maps", :asc, top, found, narrowed, 0).suitable
+  narrowed = Criteria { limits: Limits { low: 0, high: 6000, avoid } }
+  _ = save("maps", :png, top, found, narrowed)
+  suitable = save("maps", :asc, top, found, narrowed).suitable
   for y in 0..top.rows {
     (names, slopes) =
       (plain_words(:landform, found, suitable, y), plain_words(:steepness, found, suitable, y))
@@ -106,13 +110,16 @@ test "pictures list the patches that grids do, however the rows are banded" (
   min_cells: u8,
 ) {
   (top, found) = survey_of(recipe.grid())
-  grids = save("grids", :asc, top, found, limits, min_cells % 4)
-  drawn = save("drawn", :png, top, found, limits, min_cells % 4, band_rows * top.width)
+  grids = save("grids", :asc, top, found, at_least(min_cells % 4))
+  drawn = save("drawn", :png, top, found, at_least(min_cells % 4), band_rows * top.width)
   expect drawn.census == grids.census
   expect io.read("drawn/patches.csv") == io.read("grids/patches.csv")
 }
 
-const small_plots = Request { sides: request.Sides { width: 20, depth: 30 }, arc: none, count: 300 }
+const small_plots = Criteria {
+  ..gentle,
+  request: Request { sides: Sides { width: 20, depth: 30 }, arc: none, count: 300 },
+}
 
 fn plot_numbers(top: Header, chosen: Plots?) -> List<Int> {
   some(found) = chosen else panic("plots were asked for")
@@ -131,7 +138,7 @@ test "the grid of plots has each cell's plot, however the rows are banded" (
   band_cells: u8,
 ) {
   (top, found) = survey_of(recipe.grid())
-  results = save("maps", :asc, top, found, limits, 0, 1 + Int(band_cells), small_plots)
+  results = save("maps", :asc, top, found, small_plots, 1 + Int(band_cells))
   numbers = plot_numbers(top, results.chosen)
   var expected = maps.head(top), expected_patches = maps.head(top)
   for y in 0..top.rows {
@@ -152,7 +159,7 @@ test "plots are drawn over the patches that are left, and two that touch differ"
   recipe: terrains.Recipe,
 ) {
   (top, found) = survey_of(recipe.grid())
-  results = save("maps", :png, top, found, limits, 0, request: small_plots)
+  results = save("maps", :png, top, found, small_plots)
   numbers = plot_numbers(top, results.chosen)
   pixels = List.filled_by(top.rows, y => pixels_in("maps/plots.png", top, y)).flat_map(row => row)
   for y in 0..top.rows {
@@ -171,8 +178,8 @@ test "plots are drawn over the patches that are left, and two that touch differ"
 
 test "a patch is drawn the same, whether or not it had to wait for its size" {
   (top, found) = survey_of(terrains.of(9, 9, 10.0, (x, y) => 20 * x * x + 100 * y))
-  expect save("at_once", :png, top, found, limits, 1).suitable.size() == 1
-  _ = save("later", :png, top, found, limits, 2)
+  expect save("at_once", :png, top, found, at_least(1)).suitable.size() == 1
+  _ = save("later", :png, top, found, at_least(2))
   expect io.read("later/patches.png") == io.read("at_once/patches.png")
 }
 
@@ -181,7 +188,7 @@ test "the table has every patch once, though it's written in parts" {
   count = patches_at_once + each(0, 1)
   (top, found) =
     survey_of(terrains.of(4 * count - 1, 3, 10.0, (x, _) => if x % 4 == 3 { none } else { 0 }))
-  _ = save("maps", :png, top, found, limits, 0)
+  _ = save("maps", :png, top, found, gentle)
   text = io.read_text("maps/patches.csv")
   lines = text.lines()[1..]
   expect lines.size == count
@@ -195,10 +202,10 @@ fn save_hill(
   format: Format,
   side: Side,
   band_cells: Side? = none,
-  asked: Request? = none,
+  criteria: Criteria = gentle,
 ) {
   (top, found) = survey_of(terrains.of(side, side, 10.0, (x, y) => 20 * x * x + 100 * y))
-  _ = save(folder, format, top, found, limits, 0, band_cells, asked)
+  _ = save(folder, format, top, found, criteria, band_cells)
 }
 
 fn files_in(folder: Path) -> List<(Text, List<u8>)> {
@@ -233,12 +240,12 @@ test "however much room there is, the files are all old or all new" {
 
 test "a disk that fills at the last byte of plots.csv leaves all eight old files" {
   format = each(Format.all)
-  save_hill("maps", format, 4, asked: small_plots)
-  save_hill("new", format, 20, asked: small_plots)
+  save_hill("maps", format, 4, criteria: small_plots)
+  save_hill("new", format, 20, criteria: small_plots)
   before = files_in("maps")
   expect before.size == 8
   Fs.free_bytes = size_of("new") - 1
-  expect save_hill("maps", format, 20, asked: small_plots) fails io.Error { reason: :full, .. }
+  expect save_hill("maps", format, 20, criteria: small_plots) fails io.Error { reason: :full, .. }
   expect files_in("maps") == before
 }
 
