@@ -143,7 +143,7 @@ fn run(asked: Options) {
     fail Failure { trouble: :not_written, message: "the output is incomplete: {e}" }
   }
 
-  summary = report.summary(top, results.census, criteria.limits, results.suitable, results.chosen)
+  summary = report.summary(top, criteria.limits, results)
   io.write_stdout(summary) catch e {
     trouble: Trouble = if e.reason is :closed { :closed_pipe } else { :not_written }
     fail Failure { trouble, message: "the maps were saved, but the summary was lost: {e}" }

@@ -1,116 +1,30 @@
 // Writes the maps and the tables. Each core works out a band of rows and writes it at
 // once, so no map is ever whole in memory.
 import io
-import ./census { Census }
 import ./clearance { group }
 import ./criteria { Criteria }
 import ./drafts { Draft }
+import ./findings { Findings }
 import ./grid { Side }
 import ./header { Header }
 import ./landform { Relief }
 import ./maps { Kind, Lines }
 import ./options { Format }
-import ./patches { Patches, Tracer }
+import ./patches { Patches }
 import ./pictures { Shown }
-import ./plots { Plots }
 import ./png { Encoder, Layout }
 import ./report
 import ./runs { Limits }
 import ./sparse { MaskRows }
-import ./survey { Row, Survey }
+import ./survey { Survey }
 import ./turns { Order, Turns }
+import ./walks { Bands, Tally, Walk }
 
 // A name for each kind of map, and then the tables'.
 pub fn names(format: Format, with_plots: Bool = false) -> List<Text> {
   var all = maps.kinds(with_plots).map(kind => "{kind.name}.{format.name}") + ["patches.csv"]
   if with_plots { all.push("plots.csv") }
   all
-}
-
-// The rows of a grid, in bands of about so many cells.
-data Bands { rows: Side, band_rows: Side }
-
-fn Bands.new(found: Survey, cells: Side) -> Bands {
-  Bands { rows: found.terrain.rows, band_rows: cells.ceil_div(found.terrain.width) }
-}
-
-fn Bands.count(self) -> Size { @rows.ceil_div(@band_rows) }
-fn Bands.first(self, band: Size) -> Size { band * @band_rows }
-fn Bands.end(self, band: Size) -> Size { min(@first(band + 1), @rows) }
-
-// A core's way down its bands, which counts landforms and traces patches as it goes.
-type Walk { row: Row, tracer: Tracer }
-
-fn Walk.new(found: Survey, limits: Limits) -> Walk {
-  Walk { row: Row(found), tracer: Tracer(limits) }
-}
-
-fn Walk.move_to(edit self, found: Survey, y: Size) {
-  // A cell that's named unknown never joins a run, and nor does one whose landform is avoided.
-  claim every x: Int {
-    if @tracer.holds(x) { landform.name_at(@row.reliefs, @row.gentle, x) != :unknown }
-  }
-
-  claim every x: Int {
-    if @tracer.holds(x) {
-      not @tracer.limits.avoid.has(landform.name_at(@row.reliefs, @row.gentle, x))
-    }
-  }
-
-  @row.move_to(found, y)
-  @tracer.add_row(u32(y), @row.surface.steepness, @row.reliefs)
-}
-
-// What a walk found in one band.
-data Tally { census: Census, traced: patches.Band }
-
-// Calls `visit` with each row of a band, and its number.
-inline fn Walk.go_down<E>(
-  edit self,
-  found: Survey,
-  bands: Bands,
-  band: Size,
-  for_map: Bool,
-  visit: fn(Size, Row) fails E,
-) -> Tally {
-  require band < bands.count()
-
-  // Each cell of the band is counted.
-  claim if succeeds {
-    result.census.width == found.terrain.width
-      and result.census.north == bands.first(band)
-      and result.census.south == bands.end(band)
-  }
-
-  var counted = Census(found.terrain.width, bands.first(band))
-  for y in bands.first(band)..bands.end(band) {
-    @move_to(found, y)
-    counted.add_row(@row.reliefs, @row.gentle)
-    visit(y, @row)
-  }
-
-  Tally { census: counted, traced: @tracer.finish(for_map) }
-}
-
-pub data Results { census: Census, suitable: Patches, chosen: Plots? }
-
-fn Results.new(found: Survey, take tallies: List<Tally>, criteria: Criteria) -> Results {
-  // The landform counts, including unknowns, add up to the number of cells in the grid.
-  claim result.census.counts.total() == found.terrain.width * found.terrain.rows
-
-  counted = tallies.map(tally => tally.census)
-  whole = census.of_grid(counted, found.terrain.width, found.terrain.rows)
-    else panic("each band is walked once")
-  var bands = List<patches.Band>()
-  for tally in take tallies { bands.push(take tally.traced) }
-  var suitable = Patches(bands, criteria.min_cells(found.terrain.cell_size))
-  chosen = if criteria.request is some(asked) {
-    plots.find(found.terrain, edit suitable, asked)
-  } else {
-    none
-  }
-
-  Results { census: whole, suitable, chosen }
 }
 
 type Painter { walk: Walk, line: List<u8>, encoders: List<Encoder> }
@@ -166,11 +80,11 @@ fn draw(
   tallies
 }
 
-fn draw_pictures(found: Survey, files: [Draft], criteria: Criteria, bands: Bands) -> Results {
+fn draw_pictures(found: Survey, files: [Draft], criteria: Criteria, bands: Bands) -> Findings {
   (kinds, limits) = (maps.kinds(with_plots: criteria.request is not none), criteria.limits)
   if not criteria.may_drop_patches(found.terrain.cell_size) {
-    return Results(
-      found,
+    return findings.gather(
+      found.terrain,
       draw(found, bands, kinds, files, limits, :within(limits), for_map: false),
       criteria,
     )
@@ -178,8 +92,8 @@ fn draw_pictures(found: Survey, files: [Draft], criteria: Criteria, bands: Bands
 
   // Some patches may be dropped, so their map has to wait until all of them are known.
   last = Int(Kind.patches)
-  results = Results(
-    found,
+  results = findings.gather(
+    found.terrain,
     draw(found, bands, kinds[..last], files, limits, :within(limits), for_map: true),
     criteria,
   )
@@ -240,7 +154,7 @@ fn save_grids(
   files: [Draft],
   criteria: Criteria,
   bands: Bands,
-) -> Results {
+) -> Findings {
   (early, late) = (files[..Int(Kind.landform)], files[Int(Kind.landform)..])
   head = maps.head(top)
   var tallies = List<Tally>(), gentle = List<MaskRows>()
@@ -249,7 +163,7 @@ fn save_grids(
     gentle.push(cells)
   }
 
-  results = Results(found, tallies, criteria)
+  results = findings.gather(found.terrain, tallies, criteria)
   with Turns = Order() {
     turns.each_band(
       bands.count(),
@@ -321,7 +235,7 @@ pub fn save(
   found: Survey,
   criteria: Criteria,
   band_cells: Side? = none,
-) -> Results {
+) -> Findings {
   io.make_folders(folder, durable: false)
   bands = Bands(found, band_cells else band_cells_for(format))
   with_plots = criteria.request is not none

@@ -1,6 +1,8 @@
 import system { FakeDisk }
 import ./request { Request, Sides }
 import ./surface { Sun }
+import ./plots { Plots }
+import ./survey { Row }
 import ./surroundings { Rules }
 import ./terrains
 

@@ -1,5 +1,5 @@
 // The summary for the terminal, and the tables of patches and plots.
-import ./census { Census }
+import ./findings { Findings }
 import ./grid { CellSize }
 import ./header { Header }
 import ./landform { Counts, Landform }
@@ -112,13 +112,8 @@ pub fn plots_csv(top: Header, chosen: Plots) -> Text {
   text
 }
 
-pub fn summary(
-  top: Header,
-  whole: Census,
-  limits: Limits,
-  suitable: Patches,
-  chosen: Plots?,
-) -> Text {
+pub fn summary(top: Header, limits: Limits, results: Findings) -> Text {
+  (whole, suitable) = (results.census, results.suitable)
   var text = "{whole.width} x {whole.rows()} cells of {top.cell_size} m\n\n"
   text.add(count_table(whole.counts, whole.width * whole.rows()))
   text.add("\n{suitable.size().with_noun("patch", "patches")} ")
@@ -132,7 +127,7 @@ pub fn summary(
     text.add("and {suitable.size() - patches_shown} more in patches.csv\n")
   }
 
-  if chosen is some(found) { text.add("\n{plot_summary(found)}") }
+  if results.chosen is some(chosen) { text.add("\n{plot_summary(chosen)}") }
   text
 }
 
