@@ -5,7 +5,8 @@ import io
 import system { Disk }
 import ./turns { Turns }
 
-pub type Draft { pending: read PendingFile, name: Text }
+// `name` is in the folder, and `path` is for messages.
+pub type Draft { pending: read PendingFile, name: Text, path: Text }
 
 // Calls `fill` with an empty draft for each name. They replace their namesakes once it has
 // returned, and are dropped if it fails.
@@ -23,14 +24,18 @@ pub fn with_drafts<T: Owned, E>(
 
   file_changes.with_uncommitted_file_in(folder, name, SaveOptions { mode: 0o666 }, pending => {
     var all = made.list()
-    all.push(Draft { pending, name: folder.name_of(name) })
+    all.push(Draft { pending, name, path: folder.name_of(name) })
     with_drafts(folder, names, all, fill)
   })
 }
 
+pub fn named(drafts: [Draft], name: Str) -> Draft {
+  drafts.first_where(draft => draft.name == name) else panic("each file has a draft")
+}
+
 pub fn Draft.write_at(self, at: Size, bytes: [u8]) {
   if Disk.write_at(@pending.file, at, bytes) is :failed(reason) {
-    fail io.Error { path: @name, reason }
+    fail io.Error { path: @path, reason }
   }
 }
 
@@ -60,7 +65,7 @@ pub fn write_in_turn(drafts: [Draft], head: Str, band: Size, count: Size, texts:
     }
   }
 
-  places = turns.places(band, sizes) else fail io.Error { path: drafts[0].name, reason: :canceled }
+  places = turns.places(band, sizes) else fail io.Error { path: drafts[0].path, reason: :canceled }
   for at, draft in drafts {
     start = head.size + places[at]
     if start / step != (start + sizes[at]) / step { draft.make_room_ahead(start, ahead[at]) }
@@ -72,7 +77,7 @@ pub fn write_in_turn(drafts: [Draft], head: Str, band: Size, count: Size, texts:
 pub fn trim(drafts: [Draft], head: Str) {
   for at, size in Turns.totals() {
     if Disk.resize(drafts[at].pending.file, head.size + size) is :failed(reason) {
-      fail io.Error { path: drafts[at].name, reason }
+      fail io.Error { path: drafts[at].path, reason }
     }
   }
 }

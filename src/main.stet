@@ -132,7 +132,7 @@ fn run(asked: Options) {
   claim before output.save { merge returned _ }
 
   (folder, criteria) = (asked.out.path(), asked.criteria())
-  names = output.names(asked.format, with_plots: criteria.request is not none)
+  names = output.names(asked.format, criteria)
   (fine_top, fine) = load(asked.grid.path(), folder, names) catch io.Error(e) {
     fail Failure { trouble: :unusable, message: "{e}" }
   }

@@ -27,6 +27,14 @@ fn with_tool(scene: fn()) {
 
 fn saved(name: Str) -> Text { read_file(name) else panic("{name} wasn't written") }
 
+// Returns the names of the files that a run should write.
+fn file_names(format: Format, with_plots: Bool = false) -> List<Text> {
+  kinds = ["shade", "steepness", "facing", "landform", "patches"]
+  var names = kinds.map(kind => "{kind}.{format.name}") + ["patches.csv"]
+  if with_plots { names.extend(["plots.{format.name}", "plots.csv"]) }
+  names
+}
+
 // Returns the patches that a run lists, without the table's header.
 fn listed(arguments: Str, input: Str = "") -> List<Text> {
   expect run_command("{arguments} -o maps", input: input).exit_code == 0
@@ -141,7 +149,7 @@ test "each kind of trouble has its exit code" with scenarios {
 
 test "a namesake that can't be looked at may be the grid, so the run is refused" with scenarios {
   (format, operand) = (each(Format.all), each("in", "-"))
-  name = each(output.names(format))
+  name = each(file_names(format))
   with_tool(() => {
     write_file("maps/{name}", terrace.replace("1000", "1001"))
     scenarios.main_host().edit_disk(disk => { disk.denied = ["maps/{name}"] })
@@ -230,7 +238,7 @@ test "a grid that's rewritten during a run is read as it was, or as it is" with 
 
 test "no output replaces the grid, whether that's named or piped" with scenarios {
   format = each(Format.all)
-  name = each(output.names(format))
+  name = each(file_names(format))
 
   // A script may have read a title from the file before it hands over the rest.
   (operand, title) = each((name[..], ""), ("-", ""), ("-", "My survey\n"))
@@ -276,7 +284,7 @@ test "two runs may write to one folder at once" with scenarios {
     )
 
     expect first == alone and (second else alone) == alone
-    for name in output.names(:asc) { expect saved("maps/{name}") == saved("alone/{name}") }
+    for name in file_names(:asc) { expect saved("maps/{name}") == saved("alone/{name}") }
   })
 }
 
@@ -308,7 +316,7 @@ test "wherever a run is killed, the next leaves just its own files and mine" wit
     was_killed = kill_at(operation, "in -o maps --format {format.name}")
     if operation == 361 { expect not was_killed }  // So the whole run was covered.
     expect run_command("in -o maps --format {format.name}").exit_code == 0
-    expect names_in("maps") == (output.names(format) + [".notes~"]).sorted()
+    expect names_in("maps") == (file_names(format) + [".notes~"]).sorted()
   })
 }
 
@@ -319,7 +327,7 @@ test "the same goes for a run that finds plots" with scenarios {
     was_killed = kill_at(operation, arguments)
     if operation == 484 { expect not was_killed }  // So the whole run was covered.
     expect run_command(arguments).exit_code == 0
-    expect names_in("maps") == output.names(format, with_plots: true).sorted()
+    expect names_in("maps") == file_names(format, with_plots: true).sorted()
   })
 }
 
@@ -358,7 +366,7 @@ fn expect_same_output(
     low = run_command("- -o low {options}", input: low_grid)
     expect low.exit_code == 0
     expect run_command("- -o high {options}", input: high_grid) == low
-    for name in output.names(format, with_plots) {
+    for name in file_names(format, with_plots) {
       expect read_file_bytes("low/{name}") is not none
       expect read_file_bytes("high/{name}") == read_file_bytes("low/{name}")
     }
@@ -786,7 +794,7 @@ test "the rows and columns that are left over are dropped, and nothing moves" wi
     expect_summary(heights, "--format asc --merge 3 --plot 6x12", summary)
     expect saved("maps/plots.csv").lines()[1] == "1,1,2,2,2,2,0.960,336,23.8,1006,2010,1018,2022"
     expect saved("maps/patches.csv").lines()[1] == "1,4,144,6.93,8.46,2,2,1006,2010,1018,2022"
-    for name in output.names(:asc, with_plots: true).filter(file => file.ends_with(".asc")) {
+    for name in file_names(:asc, with_plots: true).filter(file => file.ends_with(".asc")) {
       expect saved("maps/{name}").starts_with("ncols 4\nnrows 4\n{origin}\ncellsize 6\n")
     }
   })

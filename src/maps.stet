@@ -1,6 +1,7 @@
 // The maps, and their form as Esri ASCII grids.
 import masks
 import ./clearance { group }
+import ./drafts { Draft }
 import ./header { Header }
 import ./landform { Relief }
 import ./patches { Patches }
@@ -10,9 +11,8 @@ import ./surface
 
 pub type Kind = shade | steepness | facing | landform | patches | plots
 
-pub fn kinds(with_plots: Bool) -> List<Kind> {
-  Kind.all.filter(kind => with_plots or kind != :plots)
-}
+// A map, and the draft that it's written to
+pub data MapFile { kind: Kind, draft: Draft }
 
 const no_data = "-9999"
 

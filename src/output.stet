@@ -8,7 +8,7 @@ import ./findings { Findings }
 import ./grid { Side }
 import ./header { Header }
 import ./landform { Relief }
-import ./maps { Kind, Lines }
+import ./maps { Kind, Lines, MapFile }
 import ./options { Format }
 import ./patches { Patches }
 import ./pictures { Shown }
@@ -20,30 +20,46 @@ import ./survey { Survey }
 import ./turns { Order, Turns }
 import ./walks { Bands, Tally, Walk }
 
-// A name for each kind of map, and then the tables'.
-pub fn names(format: Format, with_plots: Bool = false) -> List<Text> {
-  var all = maps.kinds(with_plots).map(kind => "{kind.name}.{format.name}") + ["patches.csv"]
-  if with_plots { all.push("plots.csv") }
-  all
+type File = map(Kind) | patch_table | plot_table
+
+fn File.name(self, format: Format) -> Text {
+  match self {
+    :map(kind) => "{kind.name}.{format.name}"
+    :patch_table => "patches.csv"
+    :plot_table => "plots.csv"
+  }
+}
+
+fn File.draft_in(self, all: [Draft], format: Format) -> Draft { drafts.named(all, @name(format)) }
+
+// The map and the table of plots are only written if plots were asked for.
+fn files_for(criteria: Criteria) -> List<File> {
+  var files = Kind.all.map(kind => File.map(kind)) + [File.patch_table, :plot_table]
+  if criteria.request is none { files.retain(file => file is not :map(:plots) | :plot_table) }
+  files
+}
+
+// Returns the names of the files that `save` writes.
+pub fn names(format: Format, criteria: Criteria) -> List<Text> {
+  files_for(criteria).map(file => file.name(format))
 }
 
 type Painter { walk: Walk, line: List<u8>, encoders: List<Encoder> }
 
-// Draws a picture of each kind, in the draft at the same place.
+// Draws some pictures in one walk down the grid.
 fn draw(
   found: Survey,
   bands: Bands,
-  kinds: [Kind],
-  files: [Draft],
+  files: [MapFile],
   limits: Limits,
   shown: Shown,
   for_map: Bool,
 ) -> List<Tally> {
   (width, rows) = (found.terrain.width, found.terrain.rows)
-  layouts = kinds.map(kind => Layout(width, rows, bands.band_rows, pictures.palette(kind)))
+  layouts = files.map(file => Layout(width, rows, bands.band_rows, pictures.palette(file.kind)))
   for at, layout in layouts {
-    files[at].make_room(0, layout.tail_place() + png.tail([]).size)
-    files[at].write_at(0, layout.head)
+    files[at].draft.make_room(0, layout.tail_place() + png.tail([]).size)
+    files[at].draft.write_at(0, layout.head)
   }
 
   drawn = with Turns = Order() {
@@ -52,16 +68,16 @@ fn draw(
       () => Painter {
         walk: Walk(found, limits),
         line: List.filled(1 + group * found.groups(), 0),
-        encoders: kinds.map(_ => Encoder()),
+        encoders: files.map(_ => Encoder()),
       },
       (edit painter, band) => {
         for at, layout in layouts { painter.encoders[at].start(layout, bands.first(band)) }
         tally = painter.walk.go_down(found, bands, band, for_map, (y, row) => {
-          for at, kind in kinds {
-            pictures.paint(kind, y, row, shown, edit painter.line[1..])
+          for at, file in files {
+            pictures.paint(file.kind, y, row, shown, edit painter.line[1..])
             painter.encoders[at].add(
               painter.line[..1 + width],
-              (place, bytes) => files[at].write_at(place, bytes),
+              (place, bytes) => file.draft.write_at(place, bytes),
             )
           }
         })
@@ -72,7 +88,10 @@ fn draw(
   }
 
   for at, layout in layouts {
-    files[at].write_at(layout.tail_place(), png.tail(drawn.map(((_, checksums)) => checksums[at])))
+    files[at].draft.write_at(
+      layout.tail_place(),
+      png.tail(drawn.map(((_, checksums)) => checksums[at])),
+    )
   }
 
   var tallies = List<Tally>()
@@ -80,68 +99,70 @@ fn draw(
   tallies
 }
 
-fn draw_pictures(found: Survey, files: [Draft], criteria: Criteria, bands: Bands) -> Findings {
-  (kinds, limits) = (maps.kinds(with_plots: criteria.request is not none), criteria.limits)
+fn shows_patches(file: MapFile) -> Bool { file.kind is :patches | :plots }
+
+fn draw_pictures(found: Survey, files: [MapFile], criteria: Criteria, bands: Bands) -> Findings {
+  limits = criteria.limits
   if not criteria.may_drop_patches(found.terrain.cell_size) {
-    return findings.gather(
-      found.terrain,
-      draw(found, bands, kinds, files, limits, :within(limits), for_map: false),
-      criteria,
-    )
+    tallies = draw(found, bands, files, limits, :within(limits), for_map: false)
+    return findings.gather(found.terrain, tallies, criteria)
   }
 
-  // Some patches may be dropped, so their map has to wait until all of them are known.
-  last = Int(Kind.patches)
-  results = findings.gather(
-    found.terrain,
-    draw(found, bands, kinds[..last], files, limits, :within(limits), for_map: true),
-    criteria,
-  )
-  _ = draw(
-    found,
-    bands,
-    kinds[last..],
-    files[last..],
-    limits,
-    :listed(results.suitable, results.chosen),
-    for_map: false,
-  )
+  // Some patches may be dropped, so the maps that show them have to wait until all are known.
+  (early, late) = (files.filter(file => not shows_patches(file)), files.filter(shows_patches))
+  tallies = draw(found, bands, early, limits, :within(limits), for_map: true)
+  results = findings.gather(found.terrain, tallies, criteria)
+  _ = draw(found, bands, late, limits, :listed(results.suitable, results.chosen), for_map: false)
   results
 }
+
+// A core's text of one band, for each kind of map
+type Texts { by_kind: List<Lines> }
+
+fn Texts.new() -> Texts { Texts { by_kind: Kind.all.map(_ => Lines()) } }
+fn Texts.of(self, kind: Kind) -> edit Lines { @by_kind[Int(kind)] }
+
+// Writes a band of some maps once the earlier bands have been placed, and makes way for the next.
+fn Texts.flush(edit self, files: [MapFile], head: Str, band: Size, count: Size) {
+  texts = files.map(file => @of(file.kind).text())
+  drafts.write_in_turn(files.map(file => file.draft), head, band, count, texts)
+  for edit lines in @by_kind { lines.clear() }
+}
+
+fn is_surface(file: MapFile) -> Bool { file.kind is :shade | :steepness | :facing }
 
 // Writes the grids of shade, steepness and facing, and returns each band's tally and gentle cells.
 fn write_surface(
   found: Survey,
   bands: Bands,
   head: Str,
-  files: [Draft],
+  files: [MapFile],
   limits: Limits,
 ) -> List<(Tally, MaskRows)> {
   width = found.terrain.width
   with Turns = Order() {
     written = turns.map_bands(
       bands.count(),
-      () => (Walk(found, limits), files.map(_ => Lines())),
+      () => (Walk(found, limits), Texts()),
       (edit scratch, band) => {
         edit walk = scratch.0
         edit texts = scratch.1
         var gentle = List<u64>()
         gentle.reserve_exact(found.groups() * (bands.end(band) - bands.first(band)))
-        for edit text in texts { text.clear() }
         tally = walk.go_down(found, bands, band, for_map: true, (_, row) => {
-          texts[Int(Kind.shade)].add_shade(row.surface, width)
-          texts[Int(Kind.steepness)].add_steepness(row.surface, width)
-          texts[Int(Kind.facing)].add_facing(row.surface, width)
+          texts.of(:shade).add_shade(row.surface, width)
+          texts.of(:steepness).add_steepness(row.surface, width)
+          texts.of(:facing).add_facing(row.surface, width)
           gentle.extend(row.gentle)
         })
 
-        drafts.write_in_turn(files, head, band, bands.count(), texts.map(text => text.text()))
+        texts.flush(files, head, band, bands.count())
         rows = bands.end(band) - bands.first(band)
         (tally, MaskRows(rows, found.groups(), (y, at) => gentle[y * found.groups() + at]))
       },
     )
 
-    drafts.trim(files, head)
+    drafts.trim(files.map(file => file.draft), head)
     written
   }
 }
@@ -151,11 +172,11 @@ fn write_surface(
 fn save_grids(
   found: Survey,
   top: Header,
-  files: [Draft],
+  files: [MapFile],
   criteria: Criteria,
   bands: Bands,
 ) -> Findings {
-  (early, late) = (files[..Int(Kind.landform)], files[Int(Kind.landform)..])
+  (early, late) = (files.filter(is_surface), files.filter(file => not is_surface(file)))
   head = maps.head(top)
   var tallies = List<Tally>(), gentle = List<MaskRows>()
   for (tally, cells) in take write_surface(found, bands, head, early, criteria.limits) {
@@ -167,28 +188,27 @@ fn save_grids(
   with Turns = Order() {
     turns.each_band(
       bands.count(),
-      () => (late.map(_ => Lines()), maps.PatchWords()),
+      () => (Texts(), maps.PatchWords()),
       (edit scratch, band) => {
         edit texts = scratch.0
         edit words = scratch.1
-        for edit text in texts { text.clear() }
         var reliefs = List.filled(found.groups(), Relief {})
         var row_gentle = List.filled(found.groups(), u64(0))
         for y in bands.first(band)..bands.end(band) {
           found.reliefs.unpack(y, edit reliefs)
           gentle[band].each_in(y - bands.first(band), (at, mask) => { row_gentle[at] = mask })
-          texts[0].add_landforms(reliefs, row_gentle, top.width)
-          texts[1].add_patch_numbers(reliefs, results.suitable, y, top.width, edit words)
+          texts.of(:landform).add_landforms(reliefs, row_gentle, top.width)
+          texts.of(:patches).add_patch_numbers(reliefs, results.suitable, y, top.width, edit words)
           if results.chosen is some(chosen) {
-            texts[2].add_plot_numbers(reliefs, chosen, y, top.width, edit words)
+            texts.of(:plots).add_plot_numbers(reliefs, chosen, y, top.width, edit words)
           }
         }
 
-        drafts.write_in_turn(late, head, band, bands.count(), texts.map(text => text.text()))
+        texts.flush(late, head, band, bands.count())
       },
     )
 
-    drafts.trim(late, head)
+    drafts.trim(late.map(file => file.draft), head)
   }
 
   results
@@ -238,17 +258,22 @@ pub fn save(
 ) -> Findings {
   io.make_folders(folder, durable: false)
   bands = Bands(found, band_cells else band_cells_for(format))
-  with_plots = criteria.request is not none
-  drafts.with_drafts(io.Folder.open_to_edit(folder), names(format, with_plots), files => {
-    count = maps.kinds(with_plots).size
-    (all, tables) = (files[..count], files[count..])
+  drafts.with_drafts(io.Folder.open_to_edit(folder), names(format, criteria), all => {
+    map_files = files_for(criteria).filter_map(file => {
+      :map(kind) = file else return none
+      MapFile { kind, draft: file.draft_in(all, format) }
+    })
+
     results = match format {
-      :png => draw_pictures(found, all, criteria, bands)
-      :asc => save_grids(found, top, all, criteria, bands)
+      :png => draw_pictures(found, map_files, criteria, bands)
+      :asc => save_grids(found, top, map_files, criteria, bands)
     }
 
-    save_table(top, results.suitable, tables[0])
-    if results.chosen is some(chosen) { tables[1].write_at(0, report.plots_csv(top, chosen)) }
+    save_table(top, results.suitable, File.patch_table.draft_in(all, format))
+    if results.chosen is some(chosen) {
+      File.plot_table.draft_in(all, format).write_at(0, report.plots_csv(top, chosen))
+    }
+
     results
   })
 }

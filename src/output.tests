@@ -52,7 +52,7 @@ test "the grids have each cell's word, however the rows are banded" (
   banded = save("banded", :asc, top, found, at_least(min_cells % 4), 1 + Int(band_cells))
   expect banded.census == whole.census
   expect io.read("banded/patches.csv") == io.read("whole/patches.csv")
-  for kind in maps.kinds(with_plots: false) {
+  for kind in Kind.all.filter(kind => kind != :plots) {
     var expected = maps.head(top)
     for y in 0..top.rows {
       expected.add("{plain_words(kind, found, whole.suitable, y).join(" ")}\n")

@@ -1,4 +1,3 @@
-import ./maps
 import ./surroundings { Rules }
 import ./terrains
 
@@ -25,11 +24,12 @@ test "just the unknown cells are transparent" (recipe: terrains.Recipe, kind: Ki
 }
 
 test "the colors of a sunlit bank that faces west, and of a plain" {
+  kinds = Kind.all.filter(kind => kind != :plots)
   bank = terrains.of(3, 3, 1.0, (x, _) => 1000 * x)
-  expect maps.kinds(with_plots: false).map(kind => colors_of(kind, bank)[4])
+  expect kinds.map(kind => colors_of(kind, bank)[4])
     == [rgb(0xffffff), rgb(0x67005f), rgb(0xd9577a), rgb(0xfaebbe), rgb(0xffffff)]
   plain = terrains.of(3, 3, 1.0, (_, _) => 0)
-  expect maps.kinds(with_plots: false).map(kind => colors_of(kind, plain)[4])
+  expect kinds.map(kind => colors_of(kind, plain)[4])
     == [rgb(0xb5b5b5), rgb(0xffffe5), rgb(0xb0b0b0), rgb(0x7bb56b), rgb(0x31b54a)]
 }
 
