@@ -1,9 +1,12 @@
 import system { FakeDisk }
-import ./request { Request, Sides }
-import ./surface { Sun }
+import ./clearance { group }
+import ./landform
 import ./plots { Plots }
-import ./survey { Row }
+import ./request { Request, Sides }
+import ./runs { Limits }
+import ./surface { Sun }
 import ./surroundings { Rules }
+import ./survey { Row }
 import ./terrains
 
 with Fs, Disk, FileInfo, FileControl = FakeDisk.new()
