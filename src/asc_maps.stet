@@ -74,7 +74,7 @@ fn write_findings(
   with Turns = Order() {
     turns.each_band(
       bands.count(),
-      () => (Texts(), maps.PatchWords()),
+      () => (Texts(), maps.RecentWords()),
       (edit scratch, band) => {
         edit texts = scratch.0
         edit words = scratch.1

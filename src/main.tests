@@ -268,7 +268,7 @@ test "a file that's only like the piped grid is replaced" with scenarios {
   with_tool(() => {
     write_file("patches.csv", other)
     expect run_command("- -o .", input: terrace).exit_code == 0
-    expect saved("patches.csv").starts_with(report.csv_header)
+    expect saved("patches.csv").starts_with(report.patches_header)
   })
 }
 

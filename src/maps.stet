@@ -186,16 +186,16 @@ inline fn next_where(reliefs: [Relief], x: Size, is_known: Bool, width: Size) ->
 }
 
 // The words of the patches or plots that a core has written lately, each at its number's remainder.
-pub type PatchWords { numbers: List<u32>, words: List<Repeated> }
+pub type RecentWords { numbers: List<u32>, words: List<Repeated> }
 
-const patch_words = 256
+const recent_words = 256
 
-pub fn PatchWords.new() -> PatchWords {
-  PatchWords { numbers: List.filled(patch_words, 0), words: List.filled(patch_words, zeros) }
+pub fn RecentWords.new() -> RecentWords {
+  RecentWords { numbers: List.filled(recent_words, 0), words: List.filled(recent_words, zeros) }
 }
 
-inline fn PatchWords.of(edit self, number: u32) -> Repeated {
-  at = number % patch_words
+inline fn RecentWords.of(edit self, number: u32) -> Repeated {
+  at = number % recent_words
   if @numbers[at] != number { (@numbers[at], @words[at]) = (number, Repeated("{number} ")) }
   @words[at]
 }
@@ -206,16 +206,16 @@ pub simd fn Lines.add_patch_numbers(
   suitable: Patches,
   y: Int,
   width: Size,
-  edit words: PatchWords,
+  edit words: RecentWords,
 ) {
   var x: Size = 0, next_unknown: Size = 0
   suitable.each_run(y, (start, end, number) => {
-    @add_unsuitable(reliefs, x, start, width, edit next_unknown)
+    @add_unnumbered(reliefs, x, start, width, edit next_unknown)
     @repeat(words.of(number), end - start)
     x = end
   })
 
-  @add_unsuitable(reliefs, x, width, width, edit next_unknown)
+  @add_unnumbered(reliefs, x, width, width, edit next_unknown)
   @bytes[@size - 1] = '\n'
 }
 
@@ -225,22 +225,22 @@ pub simd fn Lines.add_plot_numbers(
   chosen: Plots,
   y: Int,
   width: Size,
-  edit words: PatchWords,
+  edit words: RecentWords,
 ) {
   var x: Size = 0, next_unknown: Size = 0
   for (place, number) in chosen.in_row(y) {
-    @add_unsuitable(reliefs, x, place.west, width, edit next_unknown)
+    @add_unnumbered(reliefs, x, place.west, width, edit next_unknown)
     @repeat(words.of(number), place.columns)
     x = place.east()
   }
 
-  @add_unsuitable(reliefs, x, width, width, edit next_unknown)
+  @add_unnumbered(reliefs, x, width, width, edit next_unknown)
   @bytes[@size - 1] = '\n'
 }
 
-// Adds the cells from `from` up to `to`, which is a known cell or the row's end. `next_unknown` is
-// the first unknown cell that hasn't been added.
-inline fn Lines.add_unsuitable(
+// Adds cells that are in no patch or plot, from `from` up to `to`, which is a known cell or the
+// row's end. `next_unknown` is the first unknown cell that hasn't been added.
+inline fn Lines.add_unnumbered(
   edit self,
   reliefs: [Relief],
   from: Size,

@@ -38,9 +38,9 @@ test "every value is spelled as it would be singly" (seed: u16, from_100: Bool) 
   expect lines.text() == concat([shade, facing, steepness])[..]
 }
 
-test "a patch's number is repeated, whatever its length" {
+test "a patch's or a plot's number is repeated, whatever its length" {
   (number, count) = (u32(each(1, 257, 99_999, 1_234_567, 2_000_000_000)), each(0, 1, 9, 100))
-  var lines = Lines(), words = PatchWords()
+  var lines = Lines(), words = RecentWords()
   _ = words.of(number + 256)
   lines.repeat(words.of(number), count)
   expect lines.text() == "{number} ".repeat(count).bytes

@@ -5,7 +5,9 @@ import ./grid { CellSize, Grid }
 import ./places { Place }
 
 pub type Hundredths = Decimal(2)
-pub type Meters = Hundredths where it > 0
+
+// In meters
+pub type Length = Hundredths where it > 0
 
 // The shortest decimal of a `CellSize` has no more places than this.
 const size_places = 18
@@ -26,7 +28,7 @@ fn exactly(size: CellSize) -> Exact {
 }
 
 // Returns the fewest whole cells that cover a length.
-pub fn cells_to_cover(length: Meters, size: CellSize) -> i128 {
+pub fn cells_to_cover(length: Length, size: CellSize) -> i128 {
   claim (result - 1) * exactly(size) < length.units * per_centimeter <= result * exactly(size)
 
   (i128(length.units) * per_centimeter - 1) / exactly(size) + 1

@@ -9,7 +9,7 @@ import ./surface { Altitude, Azimuth }
 import ./surroundings { Prominence, Radius, Rules }
 
 type Degrees = Hundredths where 0 <= it <= 90, "has to be from 0 to 90 degrees"
-type Area = F64 where it >= 0.0, "can't be negative"
+type SquareMeters = F64 where it >= 0.0, "can't be negative"
 
 pub type Format = png | asc
 
@@ -28,7 +28,7 @@ pub data Options {
   flat_below: Degrees = 5,        // the steepness at which flat becomes slope
   min_slope: Degrees = 0,         // the least steepness in a patch
   max_slope: Degrees = 10,        // the most steepness in a patch
-  min_area: Area = 0.0,           // the smallest patch to list, in square meters
+  min_area: SquareMeters = 0.0,   // the smallest patch to list, in square meters
   avoid: List<Avoid>,             // keep ridge, valley or ridge,valley out of patches
   plot: Sides?,                   // find places for a plot of these sides in meters, such as 20x30
   plot_facing: Arc?,              // keep only places that face from A clockwise to B degrees

@@ -42,7 +42,7 @@ pub fn names(format: Format, criteria: Criteria) -> List<Text> {
 
 const patches_at_once = 4096
 
-fn save_table(top: Header, suitable: Patches, file: Draft) {
+fn save_patch_table(top: Header, suitable: Patches, file: Draft) {
   count = max(suitable.size().ceil_div(patches_at_once), 1)
   with Turns = Order() {
     turns.each_band(
@@ -51,18 +51,18 @@ fn save_table(top: Header, suitable: Patches, file: Draft) {
       (edit text, band) => {
         text.clear()
         first = band * patches_at_once
-        report.add_csv(
+        report.add_patch_lines(
           edit text,
           top,
           suitable,
           first,
           min(first + patches_at_once, suitable.size()),
         )
-        drafts.write_in_turn([file], report.csv_header, band, count, [text[..]])
+        drafts.write_in_turn([file], report.patches_header, band, count, [text[..]])
       },
     )
 
-    drafts.trim([file], report.csv_header)
+    drafts.trim([file], report.patches_header)
   }
 }
 
@@ -95,7 +95,7 @@ pub fn save(
       :asc => asc_maps.save(found, top, map_files, criteria, bands)
     }
 
-    save_table(top, results.suitable, File.patch_table.draft_in(all, format))
+    save_patch_table(top, results.suitable, File.patch_table.draft_in(all, format))
     if results.chosen is some(chosen) {
       File.plot_table.draft_in(all, format).write_at(0, report.plots_csv(top, chosen))
     }

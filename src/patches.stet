@@ -181,13 +181,13 @@ pub fn Tracer.finish(edit self, for_map: Bool) -> Band {
 }
 
 // One of a band's pieces
-data Place { band: u32, piece: u32 }
+data PieceId { band: u32, piece: u32 }
 
 // A patch is kept in its first piece, and its other pieces are left with no cells. `ranked` has the
-// largest first, and equal ones in reading order. A patch's number is its place there, from 1.
+// largest first, and equal ones in reading order. A patch's number is its position there, from 1.
 // `numbers` has that for each band's pieces, which start at its entry in `firsts`, or 0 if the
 // patch was too small or has been dropped.
-pub type Patches { bands: List<Band>, ranked: List<Place>, firsts: List<u32>, numbers: List<u32> }
+pub type Patches { bands: List<Band>, ranked: List<PieceId>, firsts: List<u32>, numbers: List<u32> }
 
 // Joins the pieces that touch across the edges between bands.
 fn join_bands(bands: [Band], firsts: [u32]) -> Joins {
@@ -212,28 +212,30 @@ fn join_bands(bands: [Band], firsts: [u32]) -> Joins {
 // Nearly all patches are smaller than this, and are ranked by counting those of each size.
 const counted_sizes = 4096
 
-fn largest_first(bands: [Band], min_cells: Size) -> List<Place> {
+fn largest_first(bands: [Band], min_cells: Size) -> List<PieceId> {
   least = max(min_cells, 1)
-  var places = List.filled(counted_sizes + 1, 0), count = 0
+
+  // This counts the patches of each size, and then has the rank of the next one of that size.
+  var by_size = List.filled(counted_sizes + 1, 0), count = 0
   for band in bands {
     for patch in band.pieces {
-      places[min(patch.cells, counted_sizes)] += Int(patch.cells >= least)
+      by_size[min(patch.cells, counted_sizes)] += Int(patch.cells >= least)
     }
   }
 
-  large = places[counted_sizes]
-  for size in reverse 0..places.size { (places[size], count) = (count, count + places[size]) }
-  var ranked = List.filled(count, Place { band: 0, piece: 0 })
+  large = by_size[counted_sizes]
+  for size in reverse 0..by_size.size { (by_size[size], count) = (count, count + by_size[size]) }
+  var ranked = List.filled(count, PieceId { band: 0, piece: 0 })
   for at, band in bands {
     for piece, patch in band.pieces {
       if patch.cells < least { continue }
-      edit place = places[min(patch.cells, counted_sizes)]
-      ranked[place] = Place { band: u32(at), piece: u32(piece) }
-      place += 1
+      edit rank = by_size[min(patch.cells, counted_sizes)]
+      ranked[rank] = PieceId { band: u32(at), piece: u32(piece) }
+      rank += 1
     }
   }
 
-  ranked[..large].sort_by_int(place => -Int(bands[place.band].pieces[place.piece].cells))
+  ranked[..large].sort_by_int(id => -Int(bands[id.band].pieces[id.piece].cells))
   ranked
 }
 
@@ -257,7 +259,7 @@ pub fn Patches.new(take bands: List<Band>, min_cells: Size) -> Patches {
   ranked = largest_first(all, min_cells)
   var numbers = take band_of
   numbers.fill(0)
-  for at, place in ranked { numbers[firsts[place.band] + place.piece] = u32(at + 1) }
+  for at, id in ranked { numbers[firsts[id.band] + id.piece] = u32(at + 1) }
   for at, owner in owners { numbers[at] = numbers[owner] }
   Patches { bands: all, ranked, firsts, numbers }
 }
@@ -282,8 +284,8 @@ pub fn Patches.size(self) -> Size { @ranked.size }
 
 // The largest patch has rank 0.
 pub fn Patches.at(self, rank: Int) -> Patch {
-  place = @ranked[rank]
-  @bands[place.band].pieces[place.piece]
+  id = @ranked[rank]
+  @bands[id.band].pieces[id.piece]
 }
 
 // Calls `visit` with the start, the end and the patch's number, for each run of a row that's in

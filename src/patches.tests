@@ -94,10 +94,10 @@ test "it agrees with a flood fill" (width: terrains.Width, rows: terrains.Rows, 
   expect found.size() == expected.size
 
   var numbers = List.filled(steepness.size, u32(0))
-  for place, members in expected {
-    for cell in members { numbers[cell] = u32(place + 1) }
+  for rank, members in expected {
+    for cell in members { numbers[cell] = u32(rank + 1) }
     columns = members.map(cell => u32(cell % width)).sorted()
-    expect found.at(place) == Patch {
+    expect found.at(rank) == Patch {
       cells: u32(members.size),
       total_steepness: members.sum(cell => Int(steepness[cell])),
       steepest: members.map(cell => steepness[cell]).sorted()[members.size - 1],

@@ -14,12 +14,13 @@ import ./words
 // Known heights that are more than this many millimeters apart can't all be ground.
 const max_spread = 30_000_000
 
-type Meters = Decimal(3)
+// A height as a message gives it, in meters
+type Elevation = Decimal(3)
 
 pub type Problem =
   | wrong_count(expected: Int, found: Int)
   | bad_height(row: Int, column: Int, reason: height.Problem)
-  | too_far_apart(lowest: Meters, highest: Meters)
+  | too_far_apart(lowest: Elevation, highest: Elevation)
 
 pub fn Problem.message(self) -> Text {
   match self {
@@ -42,7 +43,7 @@ fn bad_height(cell: Int, width: grid.Side, reason: height.Problem) -> Problem {
 // Cells are measured from the datum, and the message gives them as the file does.
 fn too_far_apart(known: Extremes, datum: height.Exact) -> Problem {
   zero = Int(height.above(0, datum))
-  :too_far_apart(Meters.units(known.lowest - zero), Meters.units(known.highest - zero))
+  :too_far_apart(Elevation.units(known.lowest - zero), Elevation.units(known.highest - zero))
 }
 
 // Returns the header, and where the heights start.

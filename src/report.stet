@@ -10,7 +10,7 @@ import ./runs { Limits }
 const patches_shown = 10
 const plots_shown = 10
 
-pub const csv_header =
+pub const patches_header =
   "patch,cells,area,mean_steepness,max_steepness,row,column,west,south,east,north\n"
 
 pub fn degrees(hundredths: Int) -> Text { "{hundredths / 100}.{(hundredths % 100).zero_pad(2)}" }
@@ -203,8 +203,14 @@ inline fn Line.add_number(edit self, value: F64) {
   @add_byte(',')
 }
 
-// Adds the table's lines for the ranks from `first` up to `end`.
-pub simd fn add_csv(edit out: List<u8>, top: Header, suitable: Patches, first: Size, end: Size) {
+// Adds the lines of patches.csv for the ranks from `first` up to `end`.
+pub simd fn add_patch_lines(
+  edit out: List<u8>,
+  top: Header,
+  suitable: Patches,
+  first: Size,
+  end: Size,
+) {
   size = top.cell_size
   var line = Line {}
   for at, patch in List.filled_by(end - first, at => suitable.at(first + at)) {

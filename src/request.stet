@@ -1,8 +1,8 @@
 // The plots that were asked for.
-import ./measures { Hundredths, Meters }
+import ./measures { Hundredths, Length }
 import ./planes { Facing }
 
-pub data Sides { width: Meters, depth: Meters }
+pub data Sides { width: Length, depth: Length }
 
 pub Sides is Shown {
   fn text(self) -> Text { "{@width}x{@depth}" }
@@ -13,11 +13,11 @@ pub Sides is FromText {
 
   fn read(text: Str) -> Sides? {
     (width, depth) = text.cut('x')
-    Sides { width: try meters_in(width), depth: try meters_in(try depth) }
+    Sides { width: try length_in(width), depth: try length_in(try depth) }
   }
 }
 
-fn meters_in(text: Str) -> Meters? { Meters.of(try Hundredths.read(text)) }
+fn length_in(text: Str) -> Length? { Length.of(try Hundredths.read(text)) }
 
 type Bearing = Int where 0 <= it <= 359
 

@@ -2,7 +2,7 @@
 // and the tile's shortlist is asked for another if a plot takes that.
 import ./falls { Falls, Tile }
 import ./grid { CellSize, Grid, Side }
-import ./measures { Meters }
+import ./measures { Length }
 import ./patches { Patches }
 import ./places { Place, Span }
 import ./planes { Planes }
@@ -38,7 +38,7 @@ fn tiles_for(terrain: Grid, columns: Span, rows: Span, side: Side) -> List<Tile>
 }
 
 // Returns the cells that a plot's side takes, or none if no grid has so many.
-fn span_of(length: Meters, size: CellSize) -> Span? {
+fn span_of(length: Length, size: CellSize) -> Span? {
   Span.of(max(measures.cells_to_cover(length, size), 2))
 }
 

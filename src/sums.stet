@@ -92,18 +92,18 @@ inline fn add_earlier<T: Total>(row: [T; lanes], distance: Int) -> [T; lanes] {
 }
 
 // Returns the running sums of a vector of heights, which is at (`x`, `y`) in the ground.
-inline fn running_sums<T: Total>(cells: [T; lanes], place: ProofOnly<Place>) -> [T; lanes] {
-  proved require are_sums(cells, place, 1)
-  claim are_sums(result, place, lanes)
+inline fn running_sums<T: Total>(cells: [T; lanes], anchor: ProofOnly<Anchor>) -> [T; lanes] {
+  proved require are_sums(cells, anchor, 1)
+  claim are_sums(result, anchor, lanes)
 
   twos = add_earlier(cells, 1)
-  proof doubles(cells, twos, place, 1)  // Each step doubles the heights that a lane covers.
+  proof doubles(cells, twos, anchor, 1)  // Each step doubles the heights that a lane covers.
   fours = add_earlier(twos, 2)
-  proof doubles(twos, fours, place, 2)  // And so on, up to the whole vector.
+  proof doubles(twos, fours, anchor, 2)  // And so on, up to the whole vector.
   eights = add_earlier(fours, 4)
-  proof doubles(fours, eights, place, 4)
+  proof doubles(fours, eights, anchor, 4)
   all = add_earlier(eights, 8)
-  proof doubles(eights, all, place, 8)
+  proof doubles(eights, all, anchor, 8)
   all
 }
 
@@ -122,13 +122,13 @@ inline fn sum_row<T: Total>(ground: Ground, y: Size, above: [T], edit row: [T]) 
 
     var cells = [T.from(0); lanes]
     for k in 0..lanes { cells[k] = T.from(heights[x + k]) }
-    spec place = Place { ground, x, y }
-    along = running_sums(cells, proof_only(place))
+    spec anchor = Anchor { ground, x, y }
+    along = running_sums(cells, proof_only(anchor))
     prove every k in 0..lanes {
       stands_for(above[x + k].plus(before[k]).plus(along[k]), ground.sum(0, x + k + 1, 0, y + 1))
         and stands_for(before[k].plus(along[lanes - 1]), ground.row_sum(y, 0, x + lanes))
     } by {
-      next_entry(above[x + k], before[k], along, place, k)
+      next_entry(above[x + k], before[k], along, anchor, k)
     }
 
     for k in 0..lanes { row[x + k] = above[x + k].plus(before[k]).plus(along[k]) }

@@ -7,21 +7,21 @@ import ./grid { Grid, Side }
 // From `west` up to `east`, and from `north` up to `south`.
 pub data Area { west: Size, east: Size, north: Size, south: Size }
 
-// A coarse map has a cell for each plot of this many cells each way.
-const plot = 16
+// A cell of a coarse map stands for this many of the grid's each way.
+const scale = 16
 
-// `plots` has each plot's clearance from those that are known to hold a gap.
-type CoarseMap { columns: Size, rows: Size, plots: Clearances }
+// `clearances` has each coarse cell's distance from those that are known to hold a gap.
+type CoarseMap { columns: Size, rows: Size, clearances: Clearances }
 
 simd fn CoarseMap.new(terrain: Grid) -> CoarseMap {
-  (columns, rows) = (terrain.width.ceil_div(plot), terrain.rows.ceil_div(plot))
+  (columns, rows) = (terrain.width.ceil_div(scale), terrain.rows.ceil_div(scale))
   stride = columns.round_up(group)
   var has_gap = List.filled(stride * rows, true)
   has_gap.parallel_chunks(stride, (first, edit row) => {
     row[..columns].fill(false)
-    north = first / stride * plot
-    for y in north..min(north + plot, terrain.rows) {
-      terrain.sample_gaps(y, x => { row[x / plot] = true })
+    north = first / stride * scale
+    for y in north..min(north + scale, terrain.rows) {
+      terrain.sample_gaps(y, x => { row[x / scale] = true })
     }
   })
 
@@ -30,29 +30,29 @@ simd fn CoarseMap.new(terrain: Grid) -> CoarseMap {
     masks.bitmask_x64(k => cells[k])
   })
 
-  var plots = Clearances()
-  _ = plots.measure(Gaps { groups: stride / group, rows, masks: marks }, 0)
-  CoarseMap { columns, rows, plots }
+  var clearances = Clearances()
+  _ = clearances.measure(Gaps { groups: stride / group, rows, masks: marks }, 0)
+  CoarseMap { columns, rows, clearances }
 }
 
-// Returns a radius that no complete square around a cell of `area` exceeds. A gap that's n plots
-// away is at most `plot * n + plot - 1` steps away, and a square stops one short of it.
+// Returns a radius that no complete square around a cell of `area` exceeds. A gap that's n coarse
+// cells away is at most `scale * n + scale - 1` steps away, and a square stops one short of it.
 fn CoarseMap.largest_radius(self, area: Area) -> Size {
   var most: u16 = 0
-  for y in area.north / plot..area.south.ceil_div(plot) {
-    for steps in @plots.row(y)[area.west / plot..area.east.ceil_div(plot)] {
+  for y in area.north / scale..area.south.ceil_div(scale) {
+    for steps in @clearances.row(y)[area.west / scale..area.east.ceil_div(scale)] {
       most = max(most, steps)
     }
   }
 
-  plot * most + plot - 2
+  scale * most + scale - 2
 }
 
 // Returns about how large the squares are on average, where none is over `limit`.
 fn CoarseMap.mean_radius(self, limit: Size) -> Size {
   var total = 0
   for y in 0..@rows {
-    for steps in @plots.row(y)[..@columns] { total += min(plot * Int(steps), limit) }
+    for steps in @clearances.row(y)[..@columns] { total += min(scale * Int(steps), limit) }
   }
 
   total / (@rows * @columns)
@@ -72,13 +72,13 @@ pub type Tiling {
 const band_multiple = 4
 
 // A tile is at least `min_side` each way, and large enough that the ground around it isn't most of
-// the work. A radius that's within a plot or two isn't worth a coarse map.
+// the work. A radius that's within a coarse cell or two isn't worth a coarse map.
 pub fn Tiling.new(terrain: Grid, asked: Size, min_side: Side) -> Tiling {
   claim result.whole == Area { west: 0, east: terrain.width, north: 0, south: terrain.rows }
   claim min(asked, 1) <= result.radius <= asked
 
   whole = Area { west: 0, east: terrain.width, north: 0, south: terrain.rows }
-  coarse = if asked > 2 * plot { CoarseMap(terrain) } else { none }
+  coarse = if asked > 2 * scale { CoarseMap(terrain) } else { none }
   radius = if coarse is some(map) { min(map.largest_radius(whole), asked) } else { asked }
   usual = if coarse is some(map) { map.mean_radius(radius) } else { radius }
   side = max(min_side, max(4 * usual, 3 * radius / 2))

@@ -20,45 +20,45 @@ spec fn Sums.has_row(self, ground: Ground, south: Int) -> Bool {
 }
 
 // Where a vector of heights starts
-spec data Place { ground: Ground, x: Int, y: Int }
+spec data Anchor { ground: Ground, x: Int, y: Int }
 
 // Each lane has the sum of up to `count` heights of the vector, which end at its own.
-spec fn are_sums<T: Total>(sums: [T; lanes], place: Place, count: Int) -> Bool {
+spec fn are_sums<T: Total>(sums: [T; lanes], anchor: Anchor, count: Int) -> Bool {
   every k in 0..lanes {
     stands_for(
       sums[k],
-      place.ground.row_sum(place.y, place.x + max(k + 1 - count, 0), place.x + k + 1),
+      anchor.ground.row_sum(anchor.y, anchor.x + max(k + 1 - count, 0), anchor.x + k + 1),
     )
   }
 }
 
-proof fn doubles<T: Total>(row: [T; lanes], sums: [T; lanes], place: Place, count: Int) {
-  require count >= 1, are_sums(row, place, count)
+proof fn doubles<T: Total>(row: [T; lanes], sums: [T; lanes], anchor: Anchor, count: Int) {
+  require count >= 1, are_sums(row, anchor, count)
   require every k in 0..lanes {
     identical(sums[k], row[k].plus(if k >= count { row[k - count] } else { T.from(0) }))
   }
 
-  claim are_sums(sums, place, 2 * count)
+  claim are_sums(sums, anchor, 2 * count)
 
   prove every k in 0..lanes {
     stands_for(
       sums[k],
-      place.ground.row_sum(place.y, place.x + max(k + 1 - 2 * count, 0), place.x + k + 1),
+      anchor.ground.row_sum(anchor.y, anchor.x + max(k + 1 - 2 * count, 0), anchor.x + k + 1),
     )
   } by {
-    spec west = place.x + max(k + 1 - 2 * count, 0)
-    spec middle = place.x + max(k + 1 - count, 0)
-    spec east = place.x + k + 1
-    row_sum_splits(place.ground, place.y, west, middle, east)
+    spec west = anchor.x + max(k + 1 - 2 * count, 0)
+    spec middle = anchor.x + max(k + 1 - count, 0)
+    spec east = anchor.x + k + 1
+    row_sum_splits(anchor.ground, anchor.y, west, middle, east)
   }
 }
 
-proof fn next_entry<T: Total>(above: T, before: T, along: [T; lanes], place: Place, k: Int) {
-  spec ground = place.ground
-  spec x = place.x
-  spec y = place.y
+proof fn next_entry<T: Total>(above: T, before: T, along: [T; lanes], anchor: Anchor, k: Int) {
+  spec ground = anchor.ground
+  spec x = anchor.x
+  spec y = anchor.y
 
-  require 0 <= k < lanes, x >= 0, y >= 0, are_sums(along, place, lanes)
+  require 0 <= k < lanes, x >= 0, y >= 0, are_sums(along, anchor, lanes)
   require stands_for(above, ground.sum(0, x + k + 1, 0, y)),
     stands_for(before, ground.row_sum(y, 0, x))
 
