@@ -64,7 +64,7 @@ test "each value becomes the greatest of those that start with it" (seed: u16) {
   }
 }
 
-test "each rectangle of a tile has its plain fall, if it's a free place" (recipe: terrains.Recipe) {
+test "each rectangle of a zone has its plain fall, if it's a free place" (recipe: terrains.Recipe) {
   var rng = random.new(u64(recipe.seed)), falls = Falls()
   terrain =
     terrains.Recipe { ..recipe, width: max(recipe.width, 2), rows: max(recipe.rows, 2) }.grid()
@@ -83,7 +83,7 @@ test "each rectangle of a tile has its plain fall, if it's a free place" (recipe
       fall: 0,
     }
 
-    falls.measure(terrain.packed(), suitable, Tile { columns, rows, corners }, [plot])
+    falls.measure(terrain.packed(), suitable, Zone { columns, rows, corners }, [plot])
     for y in corners.north..south {
       for x in corners.west..east {
         place = plain_place(terrain, numbers, x, y, columns, rows)

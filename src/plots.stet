@@ -44,8 +44,8 @@ fn Plot.new(terrain: Grid, suitable: Patches, place: Place) -> Plot {
 }
 
 // Chooses the plots, and drops the patches that have no place for one.
-pub fn find(terrain: Grid, edit suitable: Patches, asked: Request, tile_side: Side = 128) -> Plots {
-  (chosen, has_place) = search.find(terrain, suitable, asked, tile_side)
+pub fn find(terrain: Grid, edit suitable: Patches, asked: Request, zone_side: Side = 128) -> Plots {
+  (chosen, has_place) = search.find(terrain, suitable, asked, zone_side)
   suitable.retain(has_place)
   numbered = List.filled_by(chosen.size, rank => (chosen[rank], u32(rank + 1)))
   Plots {

@@ -1,70 +1,29 @@
-// Searches the patches for places, a tile at a time. At first only each tile's best place is kept,
-// and the tile's shortlist is asked for another if a plot takes that.
-import ./falls { Falls, Tile }
-import ./grid { CellSize, Grid, Side }
-import ./measures { Length }
+// Searches the patches for places, a zone at a time. At first only each zone's best place is kept,
+// and the zone's shortlist is asked for another if a plot takes that.
+import ./falls { Falls }
+import ./grid { Grid, Side }
 import ./patches { Patches }
-import ./places { Place, Span }
+import ./places { Place }
 import ./planes { Planes }
-import ./request { Arc, Request, Sides }
+import ./request { Arc, Request }
 import ./shortlists { Shortlist }
-import ./tiles { Area }
 import ./turns { Order, Turns }
+import ./zones { Zone }
 
-// Cuts the rectangles of `columns` by `rows` that fit in the grid into tiles. A tile has about as
-// many as a square of `side`, but is no smaller than one of them, so that the ground around it
-// isn't most of the work. A thin grid makes it longer, but few rectangles across the grid don't,
-// since each brings all of its ground.
-fn tiles_for(terrain: Grid, columns: Span, rows: Span, side: Side) -> List<Tile> {
-  (across, down) = (terrain.width - columns + 1, terrain.rows - rows + 1)
-  if across < 1 or down < 1 { return [] }
-  width = max(columns, side * side / min(max(rows, side), terrain.rows))
-  height = max(rows, side * side / min(width, terrain.width))
-  var all = List<Tile>()
-  for north in 0..down by height {
-    for west in 0..across by width {
-      corners = Area {
-        west,
-        east: min(west + width, across),
-        north,
-        south: min(north + height, down),
-      }
-
-      all.push(Tile { columns, rows, corners })
-    }
-  }
-
-  all
-}
-
-// Returns the cells that a plot's side takes, or none if no grid has so many.
-fn span_of(length: Length, size: CellSize) -> Span? {
-  Span.of(max(measures.cells_to_cover(length, size), 2))
-}
-
-// Returns the tiles for a plot, either way round.
-fn all_tiles(terrain: Grid, sides: Sides, tile_side: Side) -> List<Tile> {
-  width = span_of(sides.width, terrain.cell_size) else return []
-  depth = span_of(sides.depth, terrain.cell_size) else return []
-  var all = tiles_for(terrain, width, depth, tile_side)
-  if width != depth { all.append(tiles_for(terrain, depth, width, tile_side)) }
-  all
-}
-
-// Finds the places of a tile that share no cell with any of `taken`. Each competes for the item of
+// Finds the places of a zone that share no cell with any of `taken`. Each competes for the item of
 // `bests` that `slot_of` names. Returns the number of each patch that holds one of them.
-inline fn search_tile(
+inline fn search_zone(
   terrain: Grid,
   suitable: Patches,
   arc: Arc?,
-  tile: Tile,
+  zone: Zone,
   taken: [Place],
   edit falls: Falls,
   edit bests: [Place?],
   slot_of: fn(Place) -> Int,
 ) -> List<u32> {
-  falls.measure(terrain, suitable, tile, taken)
-  (reach, corners) = (tile.reach(), tile.corners)
+  falls.measure(terrain, suitable, zone, taken)
+  (reach, corners) = (zone.reach(), zone.corners)
   var fits = arc.map(_ => Planes(reach.west, reach.east, reach.north))
   var holders = Set<u32>()
   for north in corners.north..corners.south {
@@ -72,7 +31,7 @@ inline fn search_tile(
       var is_holder = holders.has(patch)
       for west in start..end {
         fall = falls.at(west, north) else continue
-        place = Place { west, north, columns: tile.columns, rows: tile.rows, fall }
+        place = Place { west, north, columns: zone.columns, rows: zone.rows, fall }
         edit best = bests[slot_of(place)]
         is_best = best is not some(other) or place.is_better_than(other)
 
@@ -94,32 +53,32 @@ inline fn search_tile(
   holders.keys()
 }
 
-// Returns the best free place of each of a tile's lines that has any.
+// Returns the best free place of each of a zone's lines that has any.
 fn search_lines(
   terrain: Grid,
   suitable: Patches,
   arc: Arc?,
-  tile: Tile,
+  zone: Zone,
   taken: [Place],
 ) -> List<Place> {
-  (first, last) = shortlists.lines_of(tile)
+  (first, last) = shortlists.lines_of(zone)
   var falls = Falls(), bests: List<Place?> = List.filled(last - first + 1, none)
-  _ = search_tile(terrain, suitable, arc, tile, taken, edit falls, edit bests, place => {
-    shortlists.line_of(tile, place.west, place.north) - first
+  _ = search_zone(terrain, suitable, arc, zone, taken, edit falls, edit bests, place => {
+    shortlists.line_of(zone, place.west, place.north) - first
   })
 
   bests.filter_map(best => best)
 }
 
 // Returns the chosen places in order, and whether the patch of each rank has any place. The answer
-// is the same for any `tile_side`.
+// is the same for any `zone_side`.
 pub fn find(
   terrain: Grid,
   suitable: Patches,
   asked: Request,
-  tile_side: Side,
+  zone_side: Side,
 ) -> (List<Place>, List<Bool>) {
-  all = all_tiles(terrain, asked.sides, tile_side)
+  all = zones.for_plot(terrain, asked.sides, zone_side)
   found = with Turns = Order() {
     turns.map_bands(
       all.size,
@@ -127,7 +86,7 @@ pub fn find(
       (edit falls, at) => {
         var best: [Place?; 1] = [none]
         holders =
-          search_tile(terrain, suitable, asked.arc, all[at], [], edit falls, edit best, _ => 0)
+          search_zone(terrain, suitable, asked.arc, all[at], [], edit falls, edit best, _ => 0)
         (best[0], holders)
       },
     )

@@ -1,4 +1,6 @@
 import random
+import ./measures
+import ./request { Sides }
 import ./terrains { Terrain }
 
 fn plain_allows(arc: Arc?, facing: Int) -> Bool {
@@ -32,7 +34,7 @@ fn plain_places(terrain: Terrain, numbers: [u32], asked: Request) -> List<Place>
   all
 }
 
-test "it finds what trying every place does, however the grid is tiled" (
+test "it finds what trying every place does, however the grid is cut into zones" (
   recipe: terrains.Recipe,
   arc: Arc?,
 ) {
@@ -54,7 +56,7 @@ test "it finds what trying every place does, however the grid is tiled" (
   )
 }
 
-test "so it does for narrow plots, which cut across many tiles" (seed: u16, arc: Arc?) {
+test "so it does for narrow plots, which cut across many zones" (seed: u16, arc: Arc?) {
   var rng = random.new(u64(seed))
   (width, rows, spread) = (8 + rng.below(25), 8 + rng.below(25), [1, 2, 9000][rng.below(3)])
   (shore, rise) = (rng.below(2 * rows), rng.below(2) * 200)
@@ -67,29 +69,4 @@ test "so it does for narrow plots, which cut across many tiles" (seed: u16, arc:
   asked = Request { sides, arc: if rng.below(3) == 0 { arc } else { none }, count: 1000 }
   expect find(terrain.packed(), suitable, asked, [1, 7, 128][rng.below(3)]).0
     == places.plain_choice(plain_places(terrain, numbers, asked), asked.count)
-}
-
-test "a plot that's larger than the grid has no place" {
-  terrain = terrains.of(5, 4, 10.0, (_, _) => 0).packed()
-  expect all_tiles(terrain, Sides { width: 40, depth: 50 }, 128).map(tile => tile.columns) == [5]
-  expect all_tiles(terrain, Sides { width: 10, depth: 50.01 }, 128).is_empty()
-  expect all_tiles(terrain, Sides { width: 90_000_000_000_000_000, depth: 10 }, 128).is_empty()
-}
-
-test "the ground that's measured for a tile is in proportion to the plot, whatever the grid's shape" (
-  seed: u16,
-) {
-  var rng = random.new(u64(seed))
-  (width, rows, side) = (2 + rng.below(150), 2 + rng.below(150), 1 + rng.below(16))
-  terrain = terrains.of(width, rows, 1.0, (_, _) => 0).packed()
-  (across, down) = each(
-    (2 + rng.below(150), 2 + rng.below(150)),
-    (max(width - rng.below(3), 2), 2),
-    (2, max(rows - rng.below(3), 2)),
-  )
-  for tile in tiles_for(terrain, across, down, side) {
-    reach = tile.reach()
-    expect (reach.east - reach.west) * (reach.south - reach.north)
-      <= 4 * (across * down + side * side)
-  }
 }
