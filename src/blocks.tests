@@ -1,11 +1,5 @@
-import ./terrains { Terrain }
 import ./height
-
-fn cells_of(terrain: Grid) -> List<i32> {
-  var cells = List.filled(terrain.width * terrain.rows, i32(0))
-  for y in 0..terrain.rows { terrain.unpack(0, y, edit cells.chunk(y, terrain.width)) }
-  cells
-}
+import ./terrains { Terrain, cells_of }
 
 fn mean_of(heights: [Int]) -> i32 {
   cells_of(average(terrains.of(2, 2, 1.0, (x, y) => heights[2 * y + x]).packed(), 2, 2.0))[0]

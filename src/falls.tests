@@ -17,19 +17,7 @@ pub fn patches_on(terrain: Terrain, edit rng: random.Rng) -> (Patches, List<u32>
   }
 
   found = Patches([tracer.finish(for_map: true)], rng.below(8))
-  (found, numbers_on(terrain, found))
-}
-
-pub fn numbers_on(terrain: Terrain, found: Patches) -> List<u32> {
-  var numbers = List.filled(terrain.width * terrain.rows, u32(0))
-  for y in 0..terrain.rows {
-    found.each_run(
-      y,
-      (start, end, number) => numbers.chunk(y, terrain.width)[start..end].fill(number),
-    )
-  }
-
-  numbers
+  (found, patches.numbers_of(found, width))
 }
 
 // Works from the words of README.md, a cell at a time. `numbers` has each cell's patch, or 0.

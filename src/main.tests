@@ -102,9 +102,10 @@ test "both slope limits and the least area are allowed themselves" with scenario
   })
 }
 
+// A plain with a ditch and a bank, which both run north.
+fn ditch_and_bank() -> Text { grid_text(10.0, List.filled(3, "0 0 0 -1.1 0 0 0 1.1 0 0")) }
+
 test "an avoided landform splits a patch, before its area is judged" with scenarios {
-  // A plain with a ditch and a bank, which both run north.
-  grid = "ncols 10\nnrows 3\ncellsize 10\n" + "0 0 0 -1.1 0 0 0 1.1 0 0\n".repeat(3)
   (options, cells) = each(
     ("", "8"),
     ("--avoid valley", "5 2"),
@@ -113,7 +114,7 @@ test "an avoided landform splits a patch, before its area is judged" with scenar
     ("--avoid valley,ridge --min-area 200", "3 2"),
   )
   with_tool(() => {
-    found = listed("- {options}", grid).map(line => "{line.split(',').list()[1]}")
+    found = listed("- {options}", ditch_and_bank()).map(line => "{line.split(',').list()[1]}")
     expect found.join(" ") == cells
   })
 }
@@ -310,42 +311,41 @@ fn kill_at(operation: Int, arguments: Str) -> Bool {
 }
 
 test "wherever a run is killed, the next leaves just its own files and mine" with scenarios {
-  (operation, format) = (1 + 9 * each(0..=40), each(Format.all))
+  (with_plots, stride, last) = each((false, 9, 40), (true, 23, 21))
+  (step, format) = (each(0..=last), each(Format.all))
+  arguments = "in -o maps --format {format.name}{if with_plots { " --plot 20x20" } else { "" }}"
   with_tool(() => {
     write_file("maps/.notes~", "mine")
-    was_killed = kill_at(operation, "in -o maps --format {format.name}")
-    if operation == 361 { expect not was_killed }  // So the whole run was covered.
-    expect run_command("in -o maps --format {format.name}").exit_code == 0
-    expect names_in("maps") == (file_names(format) + [".notes~"]).sorted()
-  })
-}
-
-test "the same goes for a run that finds plots" with scenarios {
-  (operation, format) = (1 + 23 * each(0..=21), each(Format.all))
-  with_tool(() => {
-    arguments = "in -o maps --format {format.name} --plot 20x20"
-    was_killed = kill_at(operation, arguments)
-    if operation == 484 { expect not was_killed }  // So the whole run was covered.
+    was_killed = kill_at(1 + stride * step, arguments)
+    if step == last { expect not was_killed }  // So the whole run was covered.
     expect run_command(arguments).exit_code == 0
-    expect names_in("maps") == file_names(format, with_plots: true).sorted()
+    expect names_in("maps") == (file_names(format, with_plots) + [".notes~"]).sorted()
   })
 }
 
-// Heights are in tenths of a millimeter here, so that they have to be rounded.
-fn grid_file(terrain: terrains.Terrain, rise: Int) -> Text {
-  var text = "ncols {terrain.width}\nnrows {terrain.rows}\ncellsize 1\nNODATA_value nan\n"
-  for cell in terrain.heights {
-    if cell == grid.missing {
-      text.add("nan ")
-    } else {
-      microns = 100 * Int(cell) + rise
-      sign = if microns < 0 { "-" } else { "" }
-      text.add("{sign}{microns.abs() / 1_000_000}.{(microns.abs() % 1_000_000).zero_pad(6)} ")
-    }
-  }
-
-  text
+// Writes a grid's text. Its south-west corner is at 1000, 2000.
+fn grid_text(cell_size: F64, rows: [Text]) -> Text {
+  "ncols {rows[0].words().count()}\nnrows {rows.size}\n"
+    + "xllcorner 1000\nyllcorner 2000\ncellsize {cell_size}\n"
+    + rows.join("\n")
 }
+
+fn rows_of(width: Size, rows: Size, word_at: fn(Int, Int) -> Text) -> List<Text> {
+  List.filled_by(rows, y => List.filled_by(width, x => word_at(x, y)).join(" "))
+}
+
+// The heights are taken as tenths of a millimeter, so that they have to be rounded, and `rise` is
+// in microns.
+fn raised_text(terrain: terrains.Terrain, rise: Int) -> Text {
+  rows = rows_of(terrain.width, terrain.rows, (x, y) => {
+    height = terrains.height_at(terrain, x, y) else return "nan"
+    Microns.units(100 * height + rise).text()
+  })
+
+  "NODATA_value nan\n" + grid_text(1.0, rows)
+}
+
+type Microns = Decimal(6)
 
 // The roughest terrains are cut down to the 30 km that a grid's file may span.
 fn terrain_of(recipe: terrains.Recipe) -> terrains.Terrain {
@@ -379,33 +379,28 @@ test "raising the terrain changes no byte of the output" (
   format: Format,
 ) with scenarios {
   terrain = terrain_of(recipe)
-  expect_same_output(grid_file(terrain, 0), grid_file(terrain, microns), format)
+  expect_same_output(raised_text(terrain, 0), raised_text(terrain, microns), format)
 }
 
 test "raising the terrain changes no plot" (recipe: terrains.Recipe, microns: i32) with scenarios {
   terrain = terrain_of(recipe)
-  expect_same_output(grid_file(terrain, 0), grid_file(terrain, microns), :asc, with_plots: true)
+  expect_same_output(raised_text(terrain, 0), raised_text(terrain, microns), :asc, with_plots: true)
 }
 
 // A usual survey, in centimeters. Most of its heights take the shortcut for those printed alike.
-fn survey_file(rise: Int) -> Text {
-  var text = "ncols 70\nnrows 9\ncellsize 1\n"
-  for cell in 0..70 * 9 {
-    centimeters = 12_000 + 3 * (cell % 70) + cell * cell % 31 + rise
-    text.add(if cell % 211 == 0 { "-9999 " } else { "{(F64(centimeters) / 100.0).to_fixed(2)} " })
-  }
+fn survey_text(rise: Int) -> Text {
+  rows = rows_of(70, 9, (x, y) => {
+    cell = 70 * y + x
+    centimeters = 12_000 + 3 * x + cell * cell % 31 + rise
+    if cell % 211 == 0 { "-9999" } else { (F64(centimeters) / 100.0).to_fixed(2) }
+  })
 
-  text
+  grid_text(1.0, rows)
 }
 
 test "nor does raising one that's printed to the centimeter" with scenarios {
   rise = each(1, -12_100, -50_000, 87_900)
-  expect_same_output(survey_file(0), survey_file(rise), each(Format.all), each(false, true))
-}
-
-fn placed(width: Int, size: F64, rows: [Text]) -> Text {
-  "ncols {width}\nnrows {rows.size}\nxllcorner 1000\nyllcorner 2000\ncellsize {size}\n"
-    + rows.join("\n")
+  expect_same_output(survey_text(0), survey_text(rise), each(Format.all), each(false, true))
 }
 
 fn expect_summary(heights: Str, arguments: Str, summary: Str) {
@@ -413,8 +408,7 @@ fn expect_summary(heights: Str, arguments: Str, summary: Str) {
 }
 
 test "the plots have the least falls, either way round" with scenarios {
-  heights = placed(
-    7,
+  heights = grid_text(
     10.0,
     ["105", "103.5", "102.3", "101.4", "100.8", "100.4", "100.2"].map(
       height => "{height} ".repeat(7)
@@ -455,8 +449,7 @@ test "the plots have the least falls, either way round" with scenarios {
 }
 
 test "a plot's sides are rounded up to whole cells, and it keeps away from gaps" with scenarios {
-  heights = placed(
-    9,
+  heights = grid_text(
     5.0,
     List.filled_by(7, y => "40 40 40 40 40 {if y == 1 { -9999 } else { 40 }} 40 40 40"),
   )
@@ -488,7 +481,7 @@ test "a plot's sides are rounded up to whole cells, and it keeps away from gaps"
 }
 
 test "a patch with no place is dropped" with scenarios {
-  heights = placed(11, 10.0, [
+  heights = grid_text(10.0, [
     "50 50 50 70 90 110 130 130.5 131 131.5 160",
     "50 50 50 70 90 110 130 130.5 131 131.5 160",
     "50 50 50 70 90 110 130 130.5 131 131.5 160",
@@ -525,7 +518,7 @@ test "a patch with no place is dropped" with scenarios {
 }
 
 test "--plot-facing may pass through north, and keeps a level place" with scenarios {
-  heights = placed(5, 10.0, [
+  heights = grid_text(10.0, [
     "196 196.1 196.2 196.3 196.4",
     "196.8 196.9 197 197.1 197.2",
     "197.6 197.7 197.8 197.9 198",
@@ -569,7 +562,7 @@ test "--plot-facing may pass through north, and keeps a level place" with scenar
 }
 
 test "plots keep out of an avoided valley" with scenarios {
-  heights = placed(11, 10.0, [
+  heights = grid_text(10.0, [
     "80 80 80 80 80 77.5 80 80 80 80 80",
     "79.8 79.8 79.8 79.8 79.8 77.3 79.8 79.8 79.8 79.8 79.8",
     "79.6 79.6 79.6 79.6 79.6 77.1 79.6 79.6 79.6 79.6 79.6",
@@ -611,7 +604,7 @@ test "plots keep out of an avoided valley" with scenarios {
 }
 
 test "a side that one cell would cover takes two" with scenarios {
-  heights = placed(9, 0.3, List.filled(15, "12 12.02 12.04 12.06 12.08 12.1 12.12 12.14 12.16"))
+  heights = grid_text(0.3, List.filled(15, "12 12.02 12.04 12.06 12.08 12.1 12.12 12.14 12.16"))
   summary = """
     9 x 15 cells of 0.3 m
 
@@ -645,7 +638,7 @@ test "a side that one cell would cover takes two" with scenarios {
 }
 
 test "the summary shows the first ten plots" with scenarios {
-  heights = placed(9, 0.3, List.filled(30, "12 12.02 12.04 12.06 12.08 12.1 12.12 12.14 12.16"))
+  heights = grid_text(0.3, List.filled(30, "12 12.02 12.04 12.06 12.08 12.1 12.12 12.14 12.16"))
   with_tool(() => {
     summary = run_command("- -o maps --plot 2.1x0.3 --plots 12", input: heights).stdout
     expect summary.contains("\n12 plots of ")
@@ -662,7 +655,7 @@ test "the summary shows the first ten plots" with scenarios {
 }
 
 test "finding no plot is a success" with scenarios {
-  heights = placed(7, 1.0, List.filled(7, "85 90 95 100 95 90 85"))
+  heights = grid_text(1.0, List.filled(7, "85 90 95 100 95 90 85"))
   summary = """
     7 x 7 cells of 1 m
 
@@ -691,7 +684,7 @@ test "finding no plot is a success" with scenarios {
 
 // An even slope, under roughness that cancels out in each block of 2 by 2.
 fn rough_slope() -> Text {
-  placed(12, 1.0, [
+  grid_text(1.0, [
     "50.3 49.7 50 50 50 50 49.7 50.3 50.3 49.7 50 50",
     "49.95 49.95 49.65 50.25 50.25 49.65 49.95 49.95 49.95 49.95 49.65 50.25",
     "50.2 49.6 49.9 49.9 49.9 49.9 49.6 50.2 50.2 49.6 49.9 49.9",
@@ -749,7 +742,7 @@ test "merging finds the ground that roughness hides" with scenarios {
 }
 
 test "the rows and columns that are left over are dropped, and nothing moves" with scenarios {
-  by_corner = placed(13, 2.0, [
+  by_corner = grid_text(2.0, [
     "100 100.1 100.2 100.3 100.4 100.5 100.6 100.7 100.8 100.9 101 101.1 300",
     "100.02 100.12 100.22 100.32 100.42 100.52 100.62 100.72 100.82 100.92 101.02 101.12 300",
     "100.08 100.18 100.28 100.38 100.48 100.58 100.68 100.78 100.88 100.98 101.08 101.18 300",
@@ -801,8 +794,7 @@ test "the rows and columns that are left over are dropped, and nothing moves" wi
 }
 
 test "three cells of 0.1 m make exactly 0.3 m" with scenarios {
-  heights =
-    placed(15, 0.1, List.filled(12, List.filled_by(15, x => "12.{(4 * x).zero_pad(3)}").join(" ")))
+  heights = grid_text(0.1, rows_of(15, 12, (x, _) => "12.{(4 * x).zero_pad(3)}"))
   summary = """
     5 x 4 cells of 0.3 m
 
@@ -827,7 +819,7 @@ test "three cells of 0.1 m make exactly 0.3 m" with scenarios {
 }
 
 test "a block's mean is kept to the millimeter, and a half rounds up" with scenarios {
-  heights = placed(10, 0.5, [
+  heights = grid_text(0.5, [
     "20 20 20 20 20 20 20 20 20 20",
     "20 20 20 20 20 20 20 20 20 20",
     "20 20 20.001 20 20.001 20.001 20.001 20.001 20 20",
@@ -881,7 +873,7 @@ test "radii are in merged cells, and areas still in square meters" with scenario
 
     """
   options = "--format asc --merge 2 --small-radius 1 --large-radius 2 --avoid ridge --min-area 900"
-  with_tool(() => expect_summary(placed(18, 5.0, List.filled(10, row)), options, summary))
+  with_tool(() => expect_summary(grid_text(5.0, List.filled(10, row)), options, summary))
 }
 
 test "a merge that doesn't fit the grid is refused, and so is damage that it would drop"
@@ -889,9 +881,9 @@ test "a merge that doesn't fit the grid is refused, and so is damage that it wou
   with_tool(() => {
     expect run_command("- -o maps --merge 11", input: rough_slope())
       == refusal(2, "--merge 11 is more than the grid's rows or columns")
-    expect run_command("- -o maps --merge 2", input: placed(2, 500_000.5, ["1 1", "1 1"]))
+    expect run_command("- -o maps --merge 2", input: grid_text(500_000.5, ["1 1", "1 1"]))
       == refusal(2, "--merge 2 would make a cell over 1,000 km wide")
-    expect run_command("- -o maps --merge {each(2, 3)}", input: placed(3, 1.0, ["1 1 1", "1 1 x"]))
+    expect run_command("- -o maps --merge {each(2, 3)}", input: grid_text(1.0, ["1 1 1", "1 1 x"]))
       == refusal(1, "row 2, column 3 isn't a number")
     expect names_in("maps").is_empty()
   })
@@ -904,7 +896,7 @@ test "raising the terrain changes nothing once it's merged" (
 ) with scenarios {
   terrain = terrain_of(recipe)
   factor = min(2 + Int(choice) % 3, min(terrain.width, terrain.rows))
-  (low, high) = (grid_file(terrain, 0), grid_file(terrain, microns))
+  (low, high) = (raised_text(terrain, 0), raised_text(terrain, microns))
   expect_same_output(low, high, :asc, with_plots: true, more_options: "--merge {factor}")
 }
 
@@ -920,7 +912,7 @@ test "a merged hillside is still even, though it has gaps and is rounded twice" 
 
   with_tool(() => {
     options = "--format asc --prominence 0 --small-radius 1 --merge {2 + choice % 3}"
-    expect run_command("- -o maps {options}", input: grid_file(hillside, 0)).exit_code == 0
+    expect run_command("- -o maps {options}", input: raised_text(hillside, 0)).exit_code == 0
     codes = saved("maps/landform.asc").lines()[6..].join(" ")
     expect codes.contains("4") and codes.words().all(code => code == "4" or code == "-9999")
   })
@@ -928,7 +920,7 @@ test "a merged hillside is still even, though it has gaps and is rounded twice" 
 
 test "a plot that's no larger than a cell still faces the way that its hillside does"
     with scenarios {
-  heights = placed(7, 30.0, List.filled_by(7, y => "{100.0 + 4.5 * F64(y)} ".repeat(7)))
+  heights = grid_text(30.0, List.filled_by(7, y => "{100.0 + 4.5 * F64(y)} ".repeat(7)))
   summary = """
     7 x 7 cells of 30 m
 
@@ -951,13 +943,9 @@ test "a plot that's no larger than a cell still faces the way that its hillside 
 }
 
 test "a side takes at least two cells once they're merged" with scenarios {
-  rows = List.filled_by(10, y => {
-    List
-      .filled_by(18, x => {
-        centimeters = 10_000 + 10 * x + 5 * y * (30 - y)
-        if (x, y) == (11, 4) { "-9999" } else { "{F64(centimeters) / 100.0}" }
-      })
-      .join(" ")
+  rows = rows_of(18, 10, (x, y) => {
+    centimeters = 10_000 + 10 * x + 5 * y * (30 - y)
+    if (x, y) == (11, 4) { "-9999" } else { "{F64(centimeters) / 100.0}" }
   })
 
   summary = """
@@ -981,7 +969,7 @@ test "a side takes at least two cells once they're merged" with scenarios {
 
     """
   with_tool(
-    () => expect_summary(placed(18, 10.0, rows), "--format asc --merge 2 --plot 20x50", summary)
+    () => expect_summary(grid_text(10.0, rows), "--format asc --merge 2 --plot 20x50", summary)
   )
 }
 
@@ -993,13 +981,13 @@ test "every plot on an even hillside has its fall and its facing, however small 
   choice: u8,
 ) with scenarios {
   // The rises are in centimeters for each meter.
-  rows = List.filled_by(18, y => List.filled_by(18, x => "{x * east + y * south}e-2").join(" "))
+  rows = rows_of(18, 18, (x, y) => "{x * east + y * south}e-2")
   (factor, sides) = (1 + Int(choice) % 3, "{1 + Int(width)}e-2x{1 + Int(depth)}e-2")
   bearing = (-F64(east)).atan2(F64(south)).to_degrees().round().to_int() else panic("it's an angle")
   is_level = (F64(east).hypot(F64(south)) / 100.0).atan().to_degrees() < 1.0
   with_tool(() => {
     options = "--max-slope 90 --merge {factor} --plot {sides} --plots 1000"
-    expect run_command("- -o maps {options}", input: placed(18, 1.0, rows)).exit_code == 0
+    expect run_command("- -o maps {options}", input: grid_text(1.0, rows)).exit_code == 0
     lines = saved("maps/plots.csv").lines()[1..].map(line => "{line}")
     expect not lines.is_empty()
     for line in lines {
@@ -1015,7 +1003,7 @@ test "every plot on an even hillside has its fall and its facing, however small 
 }
 
 test "a hillside in steps of whole meters has no ridge or valley" with scenarios {
-  heights = placed(12, 2.0, [
+  heights = grid_text(2.0, [
     "100.25 100.25 100.25 100.25 101.25 101.25 101.25 101.25 101.25 101.25 101.25 102.25",
     "100.25 100.25 100.25 100.25 101.25 101.25 101.25 101.25 101.25 101.25 101.25 102.25",
     "100.25 100.25 100.25 101.25 101.25 101.25 101.25 101.25 101.25 101.25 102.25 102.25",
@@ -1049,7 +1037,7 @@ test "a hillside in steps of whole meters has no ridge or valley" with scenarios
 }
 
 test "a merged grid keeps the step that it was read with" with scenarios {
-  heights = placed(20, 1.0, [
+  heights = grid_text(1.0, [
     "100 100 100 100 100 100 100 100 101 101 101 101 101 101 101 101 101 101 101 101",
     "100 100 100 100 100 100 100 101 101 101 101 101 101 101 101 101 101 101 101 101",
     "100 100 100 100 100 100 100 101 101 101 101 101 101 101 101 101 101 101 101 101",
@@ -1086,7 +1074,7 @@ test "a merged grid keeps the step that it was read with" with scenarios {
 }
 
 test "a cell that's more than a step above its average is still a ridge" with scenarios {
-  heights = placed(9, 0.1, [
+  heights = grid_text(0.1, [
     "20 20 20 20 20 20 20 20 20",
     "20 20.7 20 20 20 20 20 20 20",
     "20 20 20.2 20 20 20 20.2 20 20",
@@ -1146,7 +1134,7 @@ test "an even hillside has no ridge or valley, however it's rounded, raised or m
   small = 1 + rng.below(3)
   options = "--format asc --prominence {[0, 5][rng.below(2)]} --merge {1 + rng.below(3)} "
     + "--small-radius {small} --large-radius {small + rng.below(9)}"
-  heights = grid_file(hillside, rng.below(2_000_000) - 1_000_000)
+  heights = raised_text(hillside, rng.below(2_000_000) - 1_000_000)
   with_tool(() => {
     expect run_command("- -o maps {options}", input: heights).exit_code == 0
     codes = saved("maps/landform.asc").lines()[6..].join(" ")
@@ -1160,13 +1148,13 @@ test "the cells that merging drops count toward the step" with scenarios {
   (last, ridges) = each(("0", 0), ("0.5", 1))
   rows = List.filled_by(6, y => if y / 2 == 1 { "0 0 1 1 0 0 0" } else { "0 0 0 0 0 0 {last}" })
   with_tool(() => {
-    summary = run_command("- -o maps --merge 2", input: placed(7, 1.0, rows)).stdout
+    summary = run_command("- -o maps --merge 2", input: grid_text(1.0, rows)).stdout
     expect summary.contains("\nridge         {ridges} ")
   })
 }
 
 test "a void whose marker the header doesn't give is refused" with scenarios {
-  heights = placed(10, 10.0, [
+  heights = grid_text(10.0, [
     "400 401 402 403 404 405 406 407 408 409",
     "400.5 401.5 402.5 403.5 404.5 405.5 406.5 407.5 408.5 409.5",
     "401 402 -32768 -32768 -32768 -32768 -32768 408 409 410",
@@ -1186,7 +1174,7 @@ test "a void whose marker the header doesn't give is refused" with scenarios {
 }
 
 test "heights may be exactly 30 km apart, and a declared marker isn't one of them" with scenarios {
-  heights = "NODATA_value -32768\n" + placed(8, 10.0, [
+  heights = "NODATA_value -32768\n" + grid_text(10.0, [
     "-32768 401 402 403 404 405 406 22000",
     "400 401 402 403 404 405 406 407",
     "400 401 402 403 404 405 406 407",
@@ -1226,7 +1214,7 @@ test "a grid is refused just when its known heights are over 30 km apart, wherev
 
   (words[0], words[1]) = ("{lowest}e-3", "{lowest + spread}e-3")
   rng.shuffle(edit words)
-  heights = "NODATA_value nan\n" + placed(7, 10.0, words.chunks(7).map(row => row.join(" ")))
+  heights = "NODATA_value nan\n" + grid_text(10.0, words.chunks(7).map(row => row.join(" ")))
   with_tool(() => {
     result = run_command("- -o maps --merge {1 + rng.below(5)}", input: heights)
     is_refused = spread > 30_000_000
@@ -1237,7 +1225,7 @@ test "a grid is refused just when its known heights are over 30 km apart, wherev
 }
 
 test "a second --avoid adds to the first" with scenarios {
-  heights = placed(13, 10.0, [
+  heights = grid_text(10.0, [
     "80.1 80.1 80.1 82.6 80.1 80.1 80.1 80.1 77.6 80.1 80.1 80.1 80.1",
     "79.9 79.9 79.9 82.4 79.9 79.9 79.9 79.9 77.4 79.9 79.9 79.9 79.9",
     "79.7 79.7 79.7 82.2 79.7 79.7 79.7 79.7 77.2 79.7 79.7 79.7 79.7",
@@ -1271,7 +1259,7 @@ type Repeats = List<Listed> where it.size <= 4
 
 test "patches leave out just the landforms that any --avoid names" (repeats: Repeats)
     with scenarios {
-  heights = placed(10, 10.0, List.filled(3, "0 0 0 -1.1 0 0 0 1.1 0 0"))
+  heights = ditch_and_bank()
   options = repeats.map(names => " --avoid {names.map(each => each.name).join(",")}").join("")
   (valley, ridge) =
     (repeats.any(names => names.has(:valley)), repeats.any(names => names.has(:ridge)))
@@ -1351,12 +1339,12 @@ test "the summary shows the first ten patches" with scenarios {
     and 2 more in patches.csv
 
     """
-  heights = placed(26, 10.0, List.filled(4, row))
+  heights = grid_text(10.0, List.filled(4, row))
   with_tool(() => expect_summary(heights, "--min-slope 3 --max-slope 12.5", summary))
 }
 
 test "plots fill a patch if there's room for fewer than were asked for" with scenarios {
-  heights = placed(10, 5.0, [
+  heights = grid_text(5.0, [
     "30 30.01 30.04 30.09 30.16 30.25 30.36 30.49 30.64 30.81",
     "30.1 30.11 30.14 30.19 30.26 30.35 30.46 30.59 30.74 30.91",
     "30.2 30.21 30.24 30.29 30.36 30.45 30.56 30.69 30.84 31.01",
@@ -1401,7 +1389,7 @@ test "plots fill a patch if there's room for fewer than were asked for" with sce
 
 test "--avoid may name a landform twice, and goes by the prominence that was asked for"
     with scenarios {
-  heights = placed(11, 10.0, [
+  heights = grid_text(10.0, [
     "80.1 80.1 80.1 80.1 80.7 80.1 80.1 80.1 80.1 80.1 80.1",
     "79.8 79.8 79.8 79.8 80.4 79.8 79.8 79.8 79.8 79.8 79.8",
     "79.5 79.5 79.5 79.5 80.1 79.5 79.5 79.5 79.5 79.5 79.5",
@@ -1430,7 +1418,7 @@ test "--avoid may name a landform twice, and goes by the prominence that was ask
 }
 
 test "a finer height in a column that merging drops makes a low knoll a ridge" with scenarios {
-  heights = placed(7, 1.0, [
+  heights = grid_text(1.0, [
     "10 10 10 10 10 10 10",
     "10 10 10 10 10 10 10",
     "10 10 11 11 10 10 10",
@@ -1459,7 +1447,7 @@ test "a finer height in a column that merging drops makes a low knoll a ridge" w
 
 // An even slope of 5 by 5 cells, but for its last height
 fn slope_ending_in(last: Str) -> Text {
-  placed(5, 10.0, List.filled(4, "400 401 402 403 404") + ["400 401 402 403 {last}"])
+  grid_text(10.0, List.filled(4, "400 401 402 403 404") + ["400 401 402 403 {last}"])
 }
 
 test "a cell that merging drops counts toward the 30 km" with scenarios {

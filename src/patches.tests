@@ -18,7 +18,8 @@ fn find(steepness: [u16], width: grid.Side, min_cells: Size, band_rows: grid.Sid
 
 const limits = Limits { low: 100, high: 500 }
 
-fn numbers_of(found: Patches, width: grid.Side) -> List<u32> {
+// Returns the number of each cell's patch, or 0.
+pub fn numbers_of(found: Patches, width: grid.Side) -> List<u32> {
   rows = found.bands.sum(band => band.rows())
   var cells = List.filled(rows * width, u32(0))
   for y in 0..rows {

@@ -24,7 +24,7 @@ test "patches with no place are dropped, and each plot has its patch's new numbe
   expect List.filled_by(suitable.size(), rank => suitable.at(rank))
     == kept.map(number => before.at(number - 1))
 
-  numbers = falls.numbers_on(terrain, suitable)
+  numbers = patches.numbers_of(suitable, terrain.width)
   expect numbers
     == old_numbers.map(number => if kept.find(number) is some(rank) { u32(rank + 1) } else { 0 })
   for plot in found.ranked {

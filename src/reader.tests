@@ -1,17 +1,12 @@
 import io
 import random
 import system { FakeDisk }
+import ./terrains { cells_of }
 
 const gap = grid.missing
 
 // This lets the tests of reading use heights from all over their range.
 const any_spread = height.max_millimeters
-
-fn cells_of(terrain: Grid) -> List<i32> {
-  var cells = List.filled(terrain.width * terrain.rows, i32(0))
-  terrain.unpack(0, 0, edit cells)
-  cells
-}
 
 fn heights_of(body: Str, marker: Str = "-9999", piece_size: Size = 5) -> List<i32> {
   (top, _) = header.parse("ncols 2\nnrows 2\ncellsize 1\nNODATA_value {marker}\n")

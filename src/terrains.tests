@@ -24,6 +24,12 @@ pub fn Terrain.packed(self) -> Grid {
   )
 }
 
+pub fn cells_of(terrain: Grid) -> List<i32> {
+  var cells = List.filled(terrain.width * terrain.rows, i32(0))
+  for y in 0..terrain.rows { terrain.unpack(0, y, edit cells.chunk(y, terrain.width)) }
+  cells
+}
+
 pub fn of(
   width: grid.Side,
   rows: grid.Side,
