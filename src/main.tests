@@ -70,7 +70,7 @@ test "it prints the counts and lists the patches" with scenarios {
   })
 }
 
-test "the same grid in GDAL's layout gives the same table" with scenarios {
+test "a grid gives the same table in GDAL's layout" with scenarios {
   top = """
     ncols        10
     nrows        5
@@ -251,8 +251,7 @@ test "no output replaces the grid, whether that's named or piped" with scenarios
   })
 }
 
-test "the files of plots don't replace the grid either, and are only written with --plot"
-    with scenarios {
+test "the files of plots don't replace the grid, and are only written with --plot" with scenarios {
   (name, is_named) = (each("plots.asc", "plots.csv"), each(true, false))
   with_tool(() => {
     write_file(name, terrace)
@@ -398,7 +397,8 @@ fn survey_text(rise: Int) -> Text {
   grid_text(1.0, rows)
 }
 
-test "nor does raising one that's printed to the centimeter" with scenarios {
+test "raising a survey that's printed to the centimeter changes no byte of the output"
+    with scenarios {
   rise = each(1, -12_100, -50_000, 87_900)
   expect_same_output(survey_text(0), survey_text(rise), each(Format.all), each(false, true))
 }
@@ -1271,7 +1271,7 @@ test "patches leave out just the landforms that any --avoid names" (repeats: Rep
   })
 }
 
-test "any other option that's repeated has its last value" with scenarios {
+test "a repeated option other than --avoid has its last value" with scenarios {
   with_tool(() => {
     expect listed("in --max-slope 90 --max-slope 10 --min-area 700 --min-area 0") == listed("in")
   })
@@ -1468,7 +1468,7 @@ test "damage is reported ahead of a merge that's too large" with scenarios {
   })
 }
 
-test "a run that would replace its grid writes nothing else either" with scenarios {
+test "a run that would replace its grid writes nothing" with scenarios {
   with_tool(() => {
     write_file("maps/facing.asc", slope_ending_in("404"))
     expect run_command("maps/facing.asc -o maps --format asc")

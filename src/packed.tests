@@ -32,7 +32,7 @@ test "any part of the heights comes back exactly" (size: u8, power: Unit, seed: 
   expect unpacked(heights, from, to) == heights[from..to].list()
 }
 
-test "so does a cliff of any height" {
+test "a cliff of any height comes back exactly" {
   rise = each(
     62,
     63,

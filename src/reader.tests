@@ -32,7 +32,7 @@ test "a marker is known after it's been through a 32-bit float" {
     == [gap, 0, gap, -10_000_901]
 }
 
-test "and when that float is rounded as it's printed, or is in the header" {
+test "a marker is known if its 32-bit float is rounded as it's printed, or is in the header" {
   expect heights_of("-9999.900391 1 -9999.9004 2", marker: "-9999.9") == [gap, 0, gap, 1000]
   expect heights_of("-9999.9 1 2 3", marker: "-9999.900390625") == [gap, 0, 1000, 2000]
   expect heights_of("1.401298e-45 0 1 2", marker: "1e-45") == [gap, 0, 1000, 2000]
@@ -185,7 +185,7 @@ test "a grid in degrees is refused before its heights are read" {
   expect_prompt_refusal("ncols 3\nnrows 2000\ncellsize 0.0003\n")
 }
 
-test "so is one with any line damaged, whatever ends its lines" {
+test "a damaged header is refused before the heights are read, whatever ends its lines" {
   var lines: List<Text> = ["ncols 3", "nrows 2000", "cellsize 1"]
   at = each(0..3)
   name = copy lines[at].cut(' ').0

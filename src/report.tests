@@ -9,7 +9,7 @@ test "a number is added as the library prints it" (digits: Int, power: u8, short
   expect added(value) == "{number(value)},"
 }
 
-test "so is one that's nearly zero, at a half, or huge" {
+test "a number that's nearly zero, at a half, or huge is added as the library prints it" {
   value =
     each(0.0, 0.00004, 0.00005, 0.1, 2.00005, 99_999_999_999.9999, 1e11, 1e300) * each(1.0, -1.0)
   expect added(value) == "{number(value)},"

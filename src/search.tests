@@ -34,7 +34,7 @@ fn plain_places(terrain: Terrain, numbers: [u32], asked: Request) -> List<Place>
   all
 }
 
-test "it finds what trying every place does, however the grid is cut into zones" (
+test "the search finds what trying every place does, however the grid is cut into zones" (
   recipe: terrains.Recipe,
   arc: Arc?,
 ) {
@@ -56,7 +56,10 @@ test "it finds what trying every place does, however the grid is cut into zones"
   )
 }
 
-test "so it does for narrow plots, which cut across many zones" (seed: u16, arc: Arc?) {
+test "narrow plots, which cut across many zones, are those that trying every place finds" (
+  seed: u16,
+  arc: Arc?,
+) {
   var rng = random.new(u64(seed))
   (width, rows, spread) = (8 + rng.below(25), 8 + rng.below(25), [1, 2, 9000][rng.below(3)])
   (shore, rise) = (rng.below(2 * rows), rng.below(2) * 200)
