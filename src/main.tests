@@ -21,14 +21,14 @@ const terrace = """
   0 0 0 0 0 10 20 20 20 20
   """
 
-fn with_tool(scene: fn()) {
+pub fn with_tool(scene: fn()) {
   scenarios.run(main, autostart: false, files: [("in", terrace)], scene)
 }
 
-fn saved(name: Str) -> Text { read_file(name) else panic("{name} wasn't written") }
+pub fn saved(name: Str) -> Text { read_file(name) else panic("{name} wasn't written") }
 
 // Returns the names of the files that a run should write.
-fn file_names(format: Format, with_plots: Bool = false) -> List<Text> {
+pub fn file_names(format: Format, with_plots: Bool = false) -> List<Text> {
   kinds = ["shade", "steepness", "facing", "landform", "patches"]
   var names = kinds.map(kind => "{kind}.{format.name}") + ["patches.csv"]
   if with_plots { names.extend(["plots.{format.name}", "plots.csv"]) }
@@ -36,7 +36,7 @@ fn file_names(format: Format, with_plots: Bool = false) -> List<Text> {
 }
 
 // Returns the patches that a run lists, without the table's header.
-fn listed(arguments: Str, input: Str = "") -> List<Text> {
+pub fn listed(arguments: Str, input: Str = "") -> List<Text> {
   expect run_command("{arguments} -o maps", input: input).exit_code == 0
   saved("maps/patches.csv").lines()[1..].map(line => "{line}")
 }
@@ -99,23 +99,6 @@ test "both slope limits and the least area are allowed themselves" with scenario
     expect listed("in --min-area 1e300").is_empty()
     expect listed("- --min-area 0.49", "ncols 3\nnrows 3\ncellsize 0.7\n1 1 1 1 1 1 1 1 1")
       == ["1,1,0.49,0.00,0.00,2,2,0.7,0.7,1.4,1.4"]
-  })
-}
-
-// A plain with a ditch and a bank, which both run north.
-fn ditch_and_bank() -> Text { grid_text(10.0, List.filled(3, "0 0 0 -1.1 0 0 0 1.1 0 0")) }
-
-test "an avoided landform splits a patch, before its area is judged" with scenarios {
-  (options, cells) = each(
-    ("", "8"),
-    ("--avoid valley", "5 2"),
-    ("--avoid ridge", "6 1"),
-    ("--avoid ridge,valley", "3 2 1"),
-    ("--avoid valley,ridge --min-area 200", "3 2"),
-  )
-  with_tool(() => {
-    found = listed("- {options}", ditch_and_bank()).map(line => "{line.split(',').list()[1]}")
-    expect found.join(" ") == cells
   })
 }
 
@@ -323,19 +306,19 @@ test "wherever a run is killed, the next leaves just its own files and mine" wit
 }
 
 // Writes a grid's text. Its south-west corner is at 1000, 2000.
-fn grid_text(cell_size: F64, rows: [Text]) -> Text {
+pub fn grid_text(cell_size: F64, rows: [Text]) -> Text {
   "ncols {rows[0].words().count()}\nnrows {rows.size}\n"
     + "xllcorner 1000\nyllcorner 2000\ncellsize {cell_size}\n"
     + rows.join("\n")
 }
 
-fn rows_of(width: Size, rows: Size, word_at: fn(Int, Int) -> Text) -> List<Text> {
+pub fn rows_of(width: Size, rows: Size, word_at: fn(Int, Int) -> Text) -> List<Text> {
   List.filled_by(rows, y => List.filled_by(width, x => word_at(x, y)).join(" "))
 }
 
 // The heights are taken as tenths of a millimeter, so that they have to be rounded, and `rise` is
 // in microns.
-fn raised_text(terrain: terrains.Terrain, rise: Int) -> Text {
+pub fn raised_text(terrain: terrains.Terrain, rise: Int) -> Text {
   rows = rows_of(terrain.width, terrain.rows, (x, y) => {
     height = terrains.height_at(terrain, x, y) else return "nan"
     Microns.units(100 * height + rise).text()
@@ -346,64 +329,7 @@ fn raised_text(terrain: terrains.Terrain, rise: Int) -> Text {
 
 type Microns = Decimal(6)
 
-// The roughest terrains are cut down to the 30 km that a grid's file may span.
-fn terrain_of(recipe: terrains.Recipe) -> terrains.Terrain {
-  terrain = recipe.grid()
-  terrains.Terrain { ..terrain, heights: terrain.heights.map(cell => min(cell, 300_000_000)) }
-}
-
-fn expect_same_output(
-  low_grid: Str,
-  high_grid: Str,
-  format: Format,
-  with_plots: Bool = false,
-  more_options: Str = "",
-) {
-  plot = " --plot 2x3 --plots 50 --plot-facing 90-0 --max-slope 60 --avoid ridge"
-  options = "--format {format.name}{if with_plots { plot } else { "" }} {more_options}"
-  with_tool(() => {
-    low = run_command("- -o low {options}", input: low_grid)
-    expect low.exit_code == 0
-    expect run_command("- -o high {options}", input: high_grid) == low
-    for name in file_names(format, with_plots) {
-      expect read_file_bytes("low/{name}") is not none
-      expect read_file_bytes("high/{name}") == read_file_bytes("low/{name}")
-    }
-  })
-}
-
-test "raising the terrain changes no byte of the output" (
-  recipe: terrains.Recipe,
-  microns: i32,
-  format: Format,
-) with scenarios {
-  terrain = terrain_of(recipe)
-  expect_same_output(raised_text(terrain, 0), raised_text(terrain, microns), format)
-}
-
-test "raising the terrain changes no plot" (recipe: terrains.Recipe, microns: i32) with scenarios {
-  terrain = terrain_of(recipe)
-  expect_same_output(raised_text(terrain, 0), raised_text(terrain, microns), :asc, with_plots: true)
-}
-
-// A usual survey, in centimeters. Most of its heights take the shortcut for those printed alike.
-fn survey_text(rise: Int) -> Text {
-  rows = rows_of(70, 9, (x, y) => {
-    cell = 70 * y + x
-    centimeters = 12_000 + 3 * x + cell * cell % 31 + rise
-    if cell % 211 == 0 { "-9999" } else { (F64(centimeters) / 100.0).to_fixed(2) }
-  })
-
-  grid_text(1.0, rows)
-}
-
-test "raising a survey that's printed to the centimeter changes no byte of the output"
-    with scenarios {
-  rise = each(1, -12_100, -50_000, 87_900)
-  expect_same_output(survey_text(0), survey_text(rise), each(Format.all), each(false, true))
-}
-
-fn expect_summary(heights: Str, arguments: Str, summary: Str) {
+pub fn expect_summary(heights: Str, arguments: Str, summary: Str) {
   expect run_command("- -o maps {arguments}", input: heights) == CommandResult { stdout: summary }
 }
 
@@ -556,48 +482,6 @@ test "--plot-facing may pass through north, and keeps a level place" with scenar
     () => expect_summary(
       heights,
       "--format {each(Format.all).name} --plot 30x30 --plot-facing 315-45 --plots 3",
-      summary,
-    )
-  )
-}
-
-test "plots keep out of an avoided valley" with scenarios {
-  heights = grid_text(10.0, [
-    "80 80 80 80 80 77.5 80 80 80 80 80",
-    "79.8 79.8 79.8 79.8 79.8 77.3 79.8 79.8 79.8 79.8 79.8",
-    "79.6 79.6 79.6 79.6 79.6 77.1 79.6 79.6 79.6 79.6 79.6",
-    "79.4 79.4 79.4 79.4 79.4 76.9 79.4 79.4 79.4 79.4 79.4",
-    "79.2 79.2 79.2 79.2 79.2 76.7 79.2 79.2 79.2 79.2 79.2",
-    "79 79 79 79 79 76.5 79 79 79 79 79",
-  ])
-  summary = """
-    11 x 6 cells of 10 m
-
-    landform  cells   share
-    ridge         4    6.1%
-    valley        4    6.1%
-    slope         4    6.1%
-    flat         24   36.4%
-    unknown      30   45.5%
-    total        66  100.0%
-
-    2 patches from 0.00 to 10.00 degrees
-    patch  cells  area m2  mean   max  row  column
-    1         16     1600  2.67  7.21    2       2
-    2         16     1600  2.67  7.21    2       7
-
-    4 plots of 20 x 40 m
-    plot  patch  row  column  columns  rows   fall  facing  cut m3
-    1         1    2       2        4     2  0.200     180    40.0
-    2         2    2       7        4     2  0.200     180    40.0
-    3         1    4       2        4     2  0.200     180    40.0
-    4         2    4       7        4     2  0.200     180    40.0
-
-    """
-  with_tool(
-    () => expect_summary(
-      heights,
-      "--format {each(Format.all).name} --plot 20x40 --avoid valley",
       summary,
     )
   )
@@ -887,17 +771,6 @@ test "a merge that doesn't fit the grid is refused, and so is damage that it wou
       == refusal(1, "row 2, column 3 isn't a number")
     expect names_in("maps").is_empty()
   })
-}
-
-test "raising the terrain changes nothing once it's merged" (
-  recipe: terrains.Recipe,
-  microns: i32,
-  choice: u8,
-) with scenarios {
-  terrain = terrain_of(recipe)
-  factor = min(2 + Int(choice) % 3, min(terrain.width, terrain.rows))
-  (low, high) = (raised_text(terrain, 0), raised_text(terrain, microns))
-  expect_same_output(low, high, :asc, with_plots: true, more_options: "--merge {factor}")
 }
 
 test "a merged hillside is still even, though it has gaps and is rounded twice" (
@@ -1224,53 +1097,6 @@ test "a grid is refused just when its known heights are over 30 km apart, wherev
   })
 }
 
-test "a second --avoid adds to the first" with scenarios {
-  heights = grid_text(10.0, [
-    "80.1 80.1 80.1 82.6 80.1 80.1 80.1 80.1 77.6 80.1 80.1 80.1 80.1",
-    "79.9 79.9 79.9 82.4 79.9 79.9 79.9 79.9 77.4 79.9 79.9 79.9 79.9",
-    "79.7 79.7 79.7 82.2 79.7 79.7 79.7 79.7 77.2 79.7 79.7 79.7 79.7",
-    "79.5 79.5 79.5 82 79.5 79.5 79.5 79.5 77 79.5 79.5 79.5 79.5",
-    "79.3 79.3 79.3 81.8 79.3 79.3 79.3 79.3 76.8 79.3 79.3 79.3 79.3",
-  ])
-  summary = """
-    13 x 5 cells of 10 m
-
-    landform  cells   share
-    ridge         7   10.8%
-    valley        7   10.8%
-    slope         4    6.2%
-    flat         15   23.1%
-    unknown      32   49.2%
-    total        65  100.0%
-
-    3 patches from 0.00 to 10.00 degrees
-    patch  cells  area m2  mean   max  row  column
-    1          8      800  2.67  7.21    2       6
-    2          7      700  2.02  7.21    2      11
-    3          4      400  2.67  7.21    2       2
-
-    """
-  with_tool(() => expect_summary(heights, "--format asc --avoid ridge --avoid valley", summary))
-}
-
-type Named = ridge | valley
-type Listed = List<Named> where 1 <= it.size <= 3
-type Repeats = List<Listed> where it.size <= 4
-
-test "patches leave out just the landforms that any --avoid names" (repeats: Repeats)
-    with scenarios {
-  heights = ditch_and_bank()
-  options = repeats.map(names => " --avoid {names.map(each => each.name).join(",")}").join("")
-  (valley, ridge) =
-    (repeats.any(names => names.has(:valley)), repeats.any(names => names.has(:ridge)))
-  with_tool(() => {
-    expect run_command("- -o maps --format asc{options}", input: heights).exit_code == 0
-    expect saved("maps/landform.asc").lines()[7] == "-9999 4 4 2 4 4 4 1 4 -9999"
-    left_out = saved("maps/patches.asc").lines()[7].words().map(word => word == "0")
-    expect left_out == List.filled_by(10, x => (valley and x == 3) or (ridge and x == 7))
-  })
-}
-
 test "a repeated option other than --avoid has its last value" with scenarios {
   with_tool(() => {
     expect listed("in --max-slope 90 --max-slope 10 --min-area 700 --min-area 0") == listed("in")
@@ -1385,36 +1211,6 @@ test "plots fill a patch if there's room for fewer than were asked for" with sce
 
     """
   with_tool(() => expect_summary(heights, "--plot 10x10 --plots 20", summary))
-}
-
-test "--avoid may name a landform twice, and goes by the prominence that was asked for"
-    with scenarios {
-  heights = grid_text(10.0, [
-    "80.1 80.1 80.1 80.1 80.7 80.1 80.1 80.1 80.1 80.1 80.1",
-    "79.8 79.8 79.8 79.8 80.4 79.8 79.8 79.8 79.8 79.8 79.8",
-    "79.5 79.5 79.5 79.5 80.1 79.5 79.5 79.5 79.5 79.5 79.5",
-    "79.2 79.2 79.2 79.2 79.8 79.2 79.2 79.2 79.2 79.2 79.2",
-    "78.9 78.9 78.9 78.9 79.5 78.9 78.9 78.9 78.9 78.9 78.9",
-  ])
-  summary = """
-    11 x 5 cells of 10 m
-
-    landform  cells   share
-    ridge         3    5.5%
-    valley        4    7.3%
-    slope         2    3.6%
-    flat         18   32.7%
-    unknown      28   50.9%
-    total        55  100.0%
-
-    2 patches from 0.00 to 8.00 degrees
-    patch  cells  area m2  mean   max  row  column
-    1         15     1500  1.86  2.43    2       6
-    2          9      900  1.96  2.43    2       2
-
-    """
-  options = "--prominence 1.5 --flat-below 2 --max-slope 1 --max-slope 8 --avoid ridge,ridge"
-  with_tool(() => expect_summary(heights, options, summary))
 }
 
 test "a finer height in a column that merging drops makes a low knoll a ridge" with scenarios {
