@@ -57,13 +57,13 @@ simd fn keep_greatest(edit values: [i32], count: Side, stride: Side) {
 const barred = i32.max_value()
 
 // For each of a zone's rectangles, `highs` has its highest height or `barred`, and `depths` has its
-// lowest, negated. The `line` of each is scratch space for one row of cells.
+// lowest, negated. `row_highs` and `row_depths` are scratch space for one row of cells.
 pub type Falls {
   corners: Area = Area { west: 0, east: 0, north: 0, south: 0 },
   highs: List<i32> = [],
   depths: List<i32> = [],
-  line_highs: List<i32> = [],
-  line_depths: List<i32> = [],
+  row_highs: List<i32> = [],
+  row_depths: List<i32> = [],
 }
 
 pub fn Falls.new() -> Falls { Falls {} }
@@ -79,11 +79,11 @@ pub simd fn Falls.measure(edit self, terrain: Grid, suitable: Patches, zone: Zon
   @corners = zone.corners
   @highs.grow_to(size, 0)
   @depths.grow_to(size, 0)
-  @line_highs.grow_to(length, 0)
-  @line_depths.grow_to(length, 0)
+  @row_highs.grow_to(length, 0)
+  @row_depths.grow_to(length, 0)
   for y in reach.north..reach.south {
-    edit highs = @line_highs[..length]
-    edit depths = @line_depths[..length]
+    edit highs = @row_highs[..length]
+    edit depths = @row_depths[..length]
     highs.fill(barred)
     suitable.each_run_in(y, reach.west, reach.east, (start, end, _) => {
       if end - start >= zone.columns {

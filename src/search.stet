@@ -53,18 +53,17 @@ inline fn search_zone(
   holders.keys()
 }
 
-// Returns the best free place of each of a zone's lines that has any.
-fn search_lines(
+// Returns the best free place of each of a zone's slices that has any.
+fn search_slices(
   terrain: Grid,
   suitable: Patches,
   arc: Arc?,
   zone: Zone,
   taken: [Place],
 ) -> List<Place> {
-  (first, last) = shortlists.lines_of(zone)
-  var falls = Falls(), bests: List<Place?> = List.filled(last - first + 1, none)
+  var falls = Falls(), bests: List<Place?> = List.filled(shortlists.slice_count(zone), none)
   _ = search_zone(terrain, suitable, arc, zone, taken, edit falls, edit bests, place => {
-    shortlists.line_of(zone, place.west, place.north) - first
+    shortlists.slice_of(zone, place)
   })
 
   bests.filter_map(best => best)
@@ -100,7 +99,7 @@ pub fn find(
   var remembered = Map<Size, Shortlist>()
   chosen = places.choose(found.map(((best, _)) => best), asked.count, (at, taken) => {
     edit shortlist = remembered.get_or_insert(at, Shortlist(all[at]))
-    shortlist.best(taken, left => search_lines(terrain, suitable, asked.arc, left, taken))
+    shortlist.best(taken, left => search_slices(terrain, suitable, asked.arc, left, taken))
   })
 
   (chosen, has_place)

@@ -1,28 +1,38 @@
 // What's remembered of a zone from one search to the next.
 //
 // A long, narrow plot cuts across hundreds of the zones that lie the other way round. It can take
-// the best place of each, as on level ground, but it takes only whole lines of their places. So the
-// best of each other line is still good, and those zones needn't be measured again.
+// the best place of each, as on level ground, but it takes only whole slices of their places. So
+// the best of each other slice is still good, and those zones needn't be measured again.
 import ./places { Place }
 import ./zones { Zone }
 
-// A zone's places are in lines across its length, unless a plot crosses too few zones to matter.
+// A slice is the places that start in one row, or in one column, or else all of the zone's.
+type Slicing = by_row | by_column | whole
+
+// A plot that's less than this many times as long as it's wide crosses too few zones to matter.
 const narrow = 4
 
-pub fn line_of(zone: Zone, west: Int, north: Int) -> Int {
-  if zone.rows >= narrow * zone.columns {
-    north
-  } else if zone.columns >= narrow * zone.rows {
-    west
-  } else {
-    0
+// A zone is sliced across the length of its places.
+fn slicing_of(zone: Zone) -> Slicing {
+  if zone.rows >= narrow * zone.columns { return :by_row }
+  if zone.columns >= narrow * zone.rows { :by_column } else { :whole }
+}
+
+pub fn slice_count(zone: Zone) -> Size {
+  match slicing_of(zone) {
+    :by_row => zone.corners.south - zone.corners.north
+    :by_column => zone.corners.east - zone.corners.west
+    :whole => 1
   }
 }
 
-// Returns a zone's first line and its last.
-pub fn lines_of(zone: Zone) -> (Int, Int) {
-  area = zone.corners
-  (line_of(zone, area.west, area.north), line_of(zone, area.east - 1, area.south - 1))
+// Returns the number of the slice that a place is in, where the zone's first is 0.
+pub fn slice_of(zone: Zone, place: Place) -> Int {
+  match slicing_of(zone) {
+    :by_row => place.north - zone.corners.north
+    :by_column => place.west - zone.corners.west
+    :whole => 0
+  }
 }
 
 // A place, in under a third of the room
@@ -36,19 +46,18 @@ fn Entry.place(self, zone: Zone) -> Place {
   Place { west: @west, north: @north, columns: zone.columns, rows: zone.rows, fall: @fall }
 }
 
-fn Entry.has_line_in(self, zone: Zone) -> Bool {
-  (first, last) = lines_of(zone)
-  first <= line_of(zone, @west, @north) <= last
+fn Entry.has_slice_in(self, zone: Zone) -> Bool {
+  0 <= slice_of(zone, @place(zone)) < slice_count(zone)
 }
 
 // `left` is what the first `seen` plots have left of the zone. Once that's been searched, `entries`
-// has the best place of each line, from worst to best.
+// has the best place of each slice, from worst to best.
 pub type Shortlist { left: Zone?, seen: Size = 0, entries: List<Entry>? = none }
 
 pub fn Shortlist.new(zone: Zone) -> Shortlist { Shortlist { left: zone } }
 
 // Returns the zone's best place that shares no cell with any of `taken`, which only ever grows.
-// `search` returns the best such place of each line, for some part of the zone.
+// `search` returns the best such place of each slice, for some part of the zone.
 pub fn Shortlist.best(edit self, taken: [Place], search: fn(Zone) -> List<Place>) -> Place? {
   for plot in taken[@seen..] { @left = @left?.without(plot) }
   @seen = taken.size
@@ -57,9 +66,9 @@ pub fn Shortlist.best(edit self, taken: [Place], search: fn(Zone) -> List<Place>
     return none
   }
 
-  // A line's best can only have got worse, so one that's ahead of the rest and still free wins.
+  // A slice's best can only have got worse, so one that's ahead of the rest and still free wins.
   if edit @entries is some(entries) {
-    while entries.last() is some(entry) and not entry.has_line_in(zone) { entries.pop() }
+    while entries.last() is some(entry) and not entry.has_slice_in(zone) { entries.pop() }
     place = (try entries.last()).place(zone)
     if not taken.any(plot => plot.overlaps(place)) { return place }
   }

@@ -5,12 +5,12 @@ fn best_of(all: [Place], taken: [Place]) -> Place? {
   places.plain_choice(all.filter(place => not taken.any(plot => plot.overlaps(place))), 1).first()
 }
 
-fn best_of_lines(all: [Place], left: Zone, taken: [Place]) -> List<Place> {
-  (first, last) = lines_of(left)
+fn best_of_slices(all: [Place], left: Zone, taken: [Place]) -> List<Place> {
   List
-    .filled_by(last - first + 1, at => {
-      best_of(all.filter(place => line_of(left, place.west, place.north) == first + at), taken)
-    })
+    .filled_by(
+      slice_count(left),
+      at => best_of(all.filter(place => slice_of(left, place) == at), taken),
+    )
     .filter_map(best => best)
 }
 
@@ -33,7 +33,7 @@ test "it gives the best free place, wherever the plots fall" (seed: u16, is_tall
     (columns, rows) = [(2, 24), (24, 2)][rng.below(2)]
     taken.push(Place { west: rng.below(80), north: rng.below(80), columns, rows, fall: 0 })
     if rng.below(3) == 0 { continue }
-    expect shortlist.best(taken, left => best_of_lines(all, left, taken)) == best_of(all, taken)
+    expect shortlist.best(taken, left => best_of_slices(all, left, taken)) == best_of(all, taken)
   }
 }
 
@@ -46,7 +46,7 @@ test "plots that cut right across a zone don't make it search again" {
     taken.push(Place { west, north, columns: zone.rows, rows: zone.columns, fall: 0 })
     best = shortlist.best(taken, left => {
       searches += 1
-      best_of_lines(all, left, taken)
+      best_of_slices(all, left, taken)
     })
 
     expect best == best_of(all, taken)
