@@ -4,6 +4,7 @@ import ./clearance { group }
 import ./landform { Relief }
 import ./runs { Limits }
 import ./surface
+import ./tiles { Area }
 
 // The four sides are the outermost rows and columns that it has, counted from 0. Its first cell in
 // reading order is at `first_x` in the row `north`.
@@ -306,5 +307,12 @@ pub inline fn Patches.each_run_in(self, y: Int, west: Int, east: Int, visit: fn(
     if run.start >= east { return }
     number = @numbers[@firsts[at] + run.piece]
     if number != 0 { visit(max(run.start, west), min(run.end, east), number) }
+  }
+}
+
+// The same for each row of an area, from north to south. `visit` is given the row first.
+pub inline fn Patches.each_run_within(self, area: Area, visit: fn(Int, Int, Int, u32)) {
+  for y in area.north..area.south {
+    @each_run_in(y, area.west, area.east, (start, end, number) => visit(y, start, end, number))
   }
 }

@@ -10,60 +10,62 @@ import ./shortlists { Shortlist }
 import ./turns { Order, Turns }
 import ./zones { Zone }
 
-// Finds the places of a zone that share no cell with any of `taken`. Each competes for the item of
-// `bests` that `slot_of` names. Returns the number of each patch that holds one of them.
-inline fn search_zone(
-  terrain: Grid,
-  suitable: Patches,
-  arc: Arc?,
-  zone: Zone,
-  taken: [Place],
-  edit falls: Falls,
-  edit bests: [Place?],
-  slot_of: fn(Place) -> Int,
-) -> List<u32> {
-  falls.measure(terrain, suitable, zone, taken)
-  (reach, corners) = (zone.reach(), zone.corners)
-  var fits = arc.map(_ => Planes(reach.west, reach.east, reach.north))
-  var holders = Set<u32>()
-  for north in corners.north..corners.south {
-    suitable.each_run_in(north, corners.west, corners.east, (start, end, patch) => {
-      var is_holder = holders.has(patch)
-      for west in start..end {
-        fall = falls.at(west, north) else continue
-        place = Place { west, north, columns: zone.columns, rows: zone.rows, fall }
-        edit best = bests[slot_of(place)]
-        is_best = best is not some(other) or place.is_better_than(other)
+// Tests the facing of a zone's places, from north to south. It's the slow part of a search, so it's
+// left out wherever it could change nothing.
+type FacingFilter = any_way | within(Arc, Planes)
 
-        // Facing is the slow test, so it's left out where it could change nothing.
-        if is_holder and not is_best { continue }
-        if arc is some(wanted)
-            and edit fits is some(planes)
-            and not wanted.allows(planes.facing(terrain, place)) {
-          continue
-        }
+fn FacingFilter.new(arc: Arc?, zone: Zone) -> FacingFilter {
+  wanted = arc else return :any_way
+  reach = zone.reach()
+  :within(wanted, Planes(reach.west, reach.east, reach.north))
+}
 
+inline fn FacingFilter.allows(edit self, terrain: Grid, place: Place) -> Bool {
+  :within(wanted, planes) = edit self else return true
+  wanted.allows(planes.facing(terrain, place))
+}
+
+inline fn improves_on(place: Place, best: Place?) -> Bool {
+  best is not some(other) or place.is_better_than(other)
+}
+
+// What's the same for every zone
+data Search { terrain: read Grid, suitable: read Patches, arc: Arc? }
+
+// A zone's best place, and the number of each patch that holds any of its places
+data Overview { best: Place?, holders: List<u32> }
+
+// Searches a zone before any plot has been chosen. `falls` is scratch space.
+fn Search.overview(self, zone: Zone, edit falls: Falls) -> Overview {
+  falls.measure(@terrain, @suitable, zone, [])
+  var facings = FacingFilter(@arc, zone), best: Place? = none, holders = Set<u32>()
+  @suitable.each_run_within(zone.corners, (north, start, end, patch) => {
+    var is_holder = holders.has(patch)
+    for west in start..end {
+      place = zone.place_at(west, north, falls.at(west, north) else continue)
+      is_best = improves_on(place, best)
+      if (is_best or not is_holder) and facings.allows(@terrain, place) {
         if is_best { best = place }
         holders.add(patch)
         is_holder = true
       }
-    })
-  }
+    }
+  })
 
-  holders.keys()
+  Overview { best, holders: holders.keys() }
 }
 
-// Returns the best free place of each of a zone's slices that has any.
-fn search_slices(
-  terrain: Grid,
-  suitable: Patches,
-  arc: Arc?,
-  zone: Zone,
-  taken: [Place],
-) -> List<Place> {
-  var falls = Falls(), bests: List<Place?> = List.filled(shortlists.slice_count(zone), none)
-  _ = search_zone(terrain, suitable, arc, zone, taken, edit falls, edit bests, place => {
-    shortlists.slice_of(zone, place)
+// Returns the best place that shares no cell with any of `taken`, for each slice that has one.
+fn Search.best_of_slices(self, zone: Zone, taken: [Place]) -> List<Place> {
+  var falls = Falls(), facings = FacingFilter(@arc, zone)
+  var bests: List<Place?> = List.filled(shortlists.slice_count(zone), none)
+  falls.measure(@terrain, @suitable, zone, taken)
+  @suitable.each_run_within(zone.corners, (north, start, end, _) => {
+    for west in start..end {
+      place = zone.place_at(west, north, falls.at(west, north) else continue)
+      edit best = bests[shortlists.slice_of(zone, place)]
+      if improves_on(place, best) and facings.allows(@terrain, place) { best = place }
+    }
   })
 
   bests.filter_map(best => best)
@@ -78,28 +80,24 @@ pub fn find(
   zone_side: Side,
 ) -> (List<Place>, List<Bool>) {
   all = zones.for_plot(terrain, asked.sides, zone_side)
-  found = with Turns = Order() {
+  search = Search { terrain, suitable, arc: asked.arc }
+  overviews = with Turns = Order() {
     turns.map_bands(
       all.size,
       () => Falls(),
-      (edit falls, at) => {
-        var best: [Place?; 1] = [none]
-        holders =
-          search_zone(terrain, suitable, asked.arc, all[at], [], edit falls, edit best, _ => 0)
-        (best[0], holders)
-      },
+      (edit falls, at) => search.overview(all[at], edit falls),
     )
   }
 
   var has_place = List.filled(suitable.size(), false)
-  for (_, holders) in found {
-    for patch in holders { has_place[patch - 1] = true }
+  for overview in overviews {
+    for patch in overview.holders { has_place[patch - 1] = true }
   }
 
   var remembered = Map<Size, Shortlist>()
-  chosen = places.choose(found.map(((best, _)) => best), asked.count, (at, taken) => {
+  chosen = places.choose(overviews.map(overview => overview.best), asked.count, (at, taken) => {
     edit shortlist = remembered.get_or_insert(at, Shortlist(all[at]))
-    shortlist.best(taken, left => search_slices(terrain, suitable, asked.arc, left, taken))
+    shortlist.best(taken, left => search.best_of_slices(left, taken))
   })
 
   (chosen, has_place)

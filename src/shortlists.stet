@@ -42,9 +42,7 @@ fn Entry.of(place: Place) -> Entry {
   Entry { west: u32(place.west), north: u32(place.north), fall: u32(place.fall) }
 }
 
-fn Entry.place(self, zone: Zone) -> Place {
-  Place { west: @west, north: @north, columns: zone.columns, rows: zone.rows, fall: @fall }
-}
+fn Entry.place(self, zone: Zone) -> Place { zone.place_at(@west, @north, @fall) }
 
 fn Entry.has_slice_in(self, zone: Zone) -> Bool {
   0 <= slice_of(zone, @place(zone)) < slice_count(zone)

@@ -13,6 +13,10 @@ pub fn Zone.reach(self) -> Area {
   Area { ..@corners, east: @corners.east + @columns - 1, south: @corners.south + @rows - 1 }
 }
 
+pub inline fn Zone.place_at(self, west: Size, north: Size, fall: Size) -> Place {
+  Place { west, north, columns: @columns, rows: @rows, fall }
+}
+
 spec fn Zone.has(self, x: Int, y: Int) -> Bool {
   @corners.west <= x < @corners.east and @corners.north <= y < @corners.south
 }
