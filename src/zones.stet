@@ -51,15 +51,29 @@ pub fn Zone.without(self, plot: Place) -> Zone? {
   Zone { ..self, corners: left }
 }
 
-// Cuts the rectangles of `columns` by `rows` that fit in the grid into zones. A zone has about as
-// many as a square of `side`, but is no smaller than one of them, so that the ground around it
-// isn't most of the work. A thin grid makes it longer, but few rectangles across the grid don't,
-// since each brings all of its ground.
+// Returns how many corners a zone has from west to east, and from north to south.
+//
+// It aims for a square of `side` by `side`. But a zone's rectangles reach a whole plot beyond its
+// corners, and that ground is measured too. So that this isn't most of the work, each side is at
+// least the plot's. Where the plot or the grid changes one side, the other makes up for it.
+fn zone_size(terrain: Grid, columns: Span, rows: Span, side: Side) -> (Size, Size) {
+  wanted_corners = side * side
+
+  // A tall plot makes the zone narrower, and a grid of few rows makes it wider.
+  likely_height = min(max(side, rows), terrain.rows)
+  width = max(wanted_corners / likely_height, columns)
+
+  // A wide plot makes it shorter, and a grid of few columns makes it taller.
+  usable_width = min(width, terrain.width)
+  height = max(wanted_corners / usable_width, rows)
+  (width, height)
+}
+
+// Cuts the rectangles of `columns` by `rows` that fit in the grid into zones.
 fn zones_for(terrain: Grid, columns: Span, rows: Span, side: Side) -> List<Zone> {
   (across, down) = (terrain.width - columns + 1, terrain.rows - rows + 1)
   if across < 1 or down < 1 { return [] }
-  width = max(columns, side * side / min(max(rows, side), terrain.rows))
-  height = max(rows, side * side / min(width, terrain.width))
+  (width, height) = zone_size(terrain, columns, rows, side)
   var all = List<Zone>()
   for north in 0..down by height {
     for west in 0..across by width {

@@ -1,6 +1,20 @@
 import random
 import ./terrains
 
+// Returns a zone's size on level ground, where it aims for 12 by 12 corners.
+fn size_on(width: Side, rows: Side, plot: (Span, Span)) -> (Size, Size) {
+  zone_size(terrains.of(width, rows, 1.0, (_, _) => 0).packed(), plot.0, plot.1, 12)
+}
+
+test "a zone is square unless the plot or the grid stretches it, and is no smaller than the plot" {
+  expect size_on(100, 100, plot: (2, 3)) == (12, 12)
+  expect size_on(100, 100, plot: (2, 36)) == (4, 36)
+  expect size_on(100, 100, plot: (36, 2)) == (36, 4)
+  expect size_on(100, 100, plot: (20, 30)) == (20, 30)
+  expect size_on(100, 4, plot: (2, 3)) == (36, 4)
+  expect size_on(4, 100, plot: (2, 3)) == (12, 36)
+}
+
 test "a plot that's larger than the grid has no place" {
   terrain = terrains.of(5, 4, 10.0, (_, _) => 0).packed()
   expect for_plot(terrain, Sides { width: 40, depth: 50 }, 128).map(zone => zone.columns) == [5]
