@@ -1,8 +1,7 @@
 // The fall of every place in a zone of the grid.
-import ./grid { Grid, Side }
+import ./grid { Area, Grid, Side }
 import ./patches { Patches }
 import ./places { Place }
-import ./tiles { Area }
 import ./zones { Zone }
 
 const lanes = 16

@@ -11,6 +11,9 @@ pub type Side = Int where 1 <= it <= max_cells
 // In meters. Heights are kept to the millimeter, which is too coarse for a smaller cell.
 pub type CellSize = F64 where 0.01 <= it <= max_cell_size
 
+// A rectangle of cells, counted from 0. `east` and `south` are just past it.
+pub data Area { west: Size, east: Size, north: Size, south: Size }
+
 const page_size = 1 << 13
 
 // The cells are numbered in rows from north to south, and are kept in stretches of any length.

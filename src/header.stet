@@ -1,6 +1,6 @@
 // The lines at the top of an Esri ASCII grid.
 import ./blocks { Factor }
-import ./grid { CellSize, Side }
+import ./grid { Area, CellSize, Side }
 import ./marker
 import ./measures
 
@@ -133,12 +133,22 @@ fn Origin.line(self, axis: Str) -> Text {
 }
 
 // Returns the map coordinate that's so many cells in from the grid's west or south edge.
-pub fn Origin.after(self, cells: Int, size: CellSize) -> F64 {
+fn Origin.after(self, cells: Int, size: CellSize) -> F64 {
   @position + (F64(cells) - if @is_center { 0.5 } else { 0.0 }) * size
 }
 
 // How far that coordinate is from the origin
 spec fn Origin.half_cells_to(self, cells: Int) -> Int { 2 * cells - Int(@is_center) }
+
+// Returns the map coordinates of an area's west, south, east and north edges.
+pub inline fn Header.edges_of(self, area: Area) -> [F64; 4] {
+  [
+    @west.after(area.west, @cell_size),
+    @south.after(@rows - area.south, @cell_size),
+    @west.after(area.east, @cell_size),
+    @south.after(@rows - area.north, @cell_size),
+  ]
+}
 
 // Why a grid's cells can't be merged
 pub table Misfit | message: Str {

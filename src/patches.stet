@@ -1,13 +1,13 @@
 // Finds the connected patches of suitable ground. Each band of rows is traced by itself, by joining
 // runs that share an edge. The bands' pieces of patches are then joined in the same way.
 import ./clearance { group }
+import ./grid { Area }
 import ./landform { Relief }
 import ./runs { Limits }
 import ./surface
-import ./tiles { Area }
 
-// The four sides are the outermost rows and columns that it has, counted from 0. Its first cell in
-// reading order is at `first_x` in the row `north`.
+// The four sides are as in an `Area`, but take half the room. Its first cell in reading order is at
+// `first_x` in the row `north`.
 pub data Patch {
   total_steepness: Int,
   cells: u32,
@@ -17,6 +17,10 @@ pub data Patch {
   east: u32,
   north: u32,
   south: u32,
+}
+
+pub inline fn Patch.bounds(self) -> Area {
+  Area { west: @west, east: @east, north: @north, south: @south }
 }
 
 // Takes in a part that starts later in reading order.
@@ -135,9 +139,9 @@ pub simd fn Tracer.add_row(edit self, y: u32, steepness: [u16], reliefs: [Relief
       steepest,
       first_x: start,
       west: start,
-      east: end - 1,
+      east: end,
       north: y,
-      south: y,
+      south: y + 1,
     }
 
     while above < above_end and found[above].end <= start { above += 1 }

@@ -1,5 +1,4 @@
 import random
-import ./grid
 import ./terrains
 
 fn find(steepness: [u16], width: grid.Side, min_cells: Size, band_rows: grid.Side = 2) -> Patches {
@@ -104,9 +103,9 @@ test "it agrees with a flood fill" (width: terrains.Width, rows: terrains.Rows, 
       steepest: members.map(cell => steepness[cell]).sorted()[members.size - 1],
       first_x: u32(members[0] % width),
       west: columns[0],
-      east: columns[members.size - 1],
+      east: columns[members.size - 1] + 1,
       north: u32(members[0] / width),
-      south: u32(members[members.size - 1] / width),
+      south: u32(members[members.size - 1] / width + 1),
     }
   }
 

@@ -1,5 +1,5 @@
 // The places where a plot could go, and how plots are chosen from them.
-import ./grid
+import ./grid { Area }
 
 // The cells along a side of a place. One cell has one height, so it would make any slope look
 // level.
@@ -12,6 +12,10 @@ pub data Place { west: Size, north: Size, columns: Span, rows: Span, fall: Size 
 // This and `south` are just past the place.
 pub fn Place.east(self) -> Int { @west + @columns }
 pub fn Place.south(self) -> Int { @north + @rows }
+
+pub fn Place.bounds(self) -> Area {
+  Area { west: @west, east: @east(), north: @north, south: @south() }
+}
 
 pub spec fn Place.holds(self, x: Int, y: Int) -> Bool {
   @west <= x < @west + @columns and @north <= y < @north + @rows

@@ -1,7 +1,6 @@
 // The way that a place faces, from the plane that fits its heights best by least squares.
-import ./grid { CellSize, Grid }
+import ./grid { Area, CellSize, Grid }
 import ./places { Place, Span }
-import ./tiles { Area }
 
 // The way downhill, in whole degrees clockwise from north, or else `level`.
 pub type Facing = Int where -1 <= it <= 359

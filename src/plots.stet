@@ -23,12 +23,10 @@ pub type Plots {
 // Returns the number of the patch that has every cell of a place, if one does.
 fn patch_of(suitable: Patches, place: Place) -> u32? {
   var patch: u32? = none, cells = 0
-  for y in place.north..place.south() {
-    suitable.each_run_in(y, place.west, place.east(), (start, end, number) => {
-      if patch is none { patch = number }
-      if patch == number { cells += end - start }
-    })
-  }
+  suitable.each_run_within(place.bounds(), (_, start, end, number) => {
+    if patch is none { patch = number }
+    if patch == number { cells += end - start }
+  })
 
   if cells == place.columns * place.rows { patch } else { none }
 }

@@ -2,13 +2,13 @@
 // which a tile's squares read stay in a core's cache.
 import masks
 import ./clearance { Clearances, Gaps, group }
-import ./grid { Grid, Side }
+import ./grid { Area, Grid, Side }
 import ./ground { Ground }
 import ./landform { Relief }
 import ./sparse { MaskRows }
 import ./sums { Sums, Total }
 import ./surroundings { Squares }
-import ./tiles { Area, Tiling }
+import ./tiles { Tiling }
 import ./turns { Order, Turns }
 
 part proofs/relief

@@ -100,12 +100,7 @@ fn plot_summary(chosen: Plots) -> Text {
 pub fn plots_csv(top: Header, chosen: Plots) -> Text {
   var text = "plot,patch,row,column,columns,rows,fall,facing,cut,west,south,east,north\n"
   for rank, plot in chosen.ranked {
-    edges = [
-      top.west.after(plot.place.west, top.cell_size),
-      top.south.after(top.rows - plot.place.south(), top.cell_size),
-      top.west.after(plot.place.east(), top.cell_size),
-      top.south.after(top.rows - plot.place.north, top.cell_size),
-    ]
+    edges = top.edges_of(plot.place.bounds())
     text.add("{(plot_values(rank, plot) + edges.map(number)).join(",")}\n")
   }
 
@@ -222,10 +217,7 @@ pub simd fn add_patch_lines(
     line.add_degrees(patch.steepest)
     line.add_count(patch.north + 1)
     line.add_count(patch.first_x + 1)
-    line.add_number(top.west.after(patch.west, size))
-    line.add_number(top.south.after(top.rows - patch.south - 1, size))
-    line.add_number(top.west.after(patch.east + 1, size))
-    line.add_number(top.south.after(top.rows - patch.north, size))
+    for edge in top.edges_of(patch.bounds()) { line.add_number(edge) }
     line.bytes[line.size - 1] = '\n'
     out.extend(line.bytes[..line.size])
   }

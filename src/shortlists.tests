@@ -1,5 +1,5 @@
 import random
-import ./tiles { Area }
+import ./grid { Area }
 
 fn best_of(all: [Place], taken: [Place]) -> Place? {
   places.plain_choice(all.filter(place => not taken.any(plot => plot.overlaps(place))), 1).first()

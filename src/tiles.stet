@@ -2,10 +2,7 @@
 // squares small, so that's often far less than the radius that was asked for.
 import masks
 import ./clearance { Clearances, Gaps, group }
-import ./grid { Grid, Side }
-
-// From `west` up to `east`, and from `north` up to `south`.
-pub data Area { west: Size, east: Size, north: Size, south: Size }
+import ./grid { Area, Grid, Side }
 
 // A cell of a coarse map stands for this many of the grid's each way.
 const scale = 16

@@ -1,9 +1,8 @@
 // The parts of the grid that are searched for places, one at a time.
-import ./grid { CellSize, Grid, Side }
+import ./grid { Area, CellSize, Grid, Side }
 import ./measures { Length }
 import ./places { Place, Span }
 import ./request { Sides }
-import ./tiles { Area }
 
 // The rectangles of `columns` by `rows` whose north-west cells are in `corners`
 pub data Zone { columns: Span, rows: Span, corners: Area }
