@@ -84,9 +84,9 @@ fn write_findings(
           found.reliefs.unpack(y, edit reliefs)
           gentle[band].each_in(y - bands.first(band), (at, mask) => { row_gentle[at] = mask })
           texts.of(:landform).add_landforms(reliefs, row_gentle, width)
-          texts.of(:patches).add_patch_numbers(reliefs, results.suitable, y, width, edit words)
+          texts.of(:patches).add_numbers(reliefs, results.suitable, y, width, edit words)
           if results.chosen is some(chosen) {
-            texts.of(:plots).add_plot_numbers(reliefs, chosen, y, width, edit words)
+            texts.of(:plots).add_numbers(reliefs, chosen, y, width, edit words)
           }
         }
 

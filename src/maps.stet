@@ -200,39 +200,36 @@ inline fn RecentWords.of(edit self, number: u32) -> Repeated {
   @words[at]
 }
 
-pub simd fn Lines.add_patch_numbers(
+// Patches or plots, whose map has the number of the one that each cell is in
+pub trait Numbered {
+  // Calls `visit` with the start, the end and the number of each run of a row, from west to east.
+  each_numbered(self, y: Int, visit: fn(Int, Int, u32))
+}
+
+pub Patches is Numbered {
+  inline fn each_numbered(self, y: Int, visit: fn(Int, Int, u32)) { @each_run(y, visit) }
+}
+
+pub Plots is Numbered {
+  inline fn each_numbered(self, y: Int, visit: fn(Int, Int, u32)) {
+    for (place, number) in @in_row(y) { visit(place.west, place.east(), number) }
+  }
+}
+
+pub simd fn Lines.add_numbers<T: Numbered>(
   edit self,
   reliefs: [Relief],
-  suitable: Patches,
+  numbered: T,
   y: Int,
   width: Size,
   edit words: RecentWords,
 ) {
   var x: Size = 0, next_unknown: Size = 0
-  suitable.each_run(y, (start, end, number) => {
+  numbered.each_numbered(y, (start, end, number) => {
     @add_unnumbered(reliefs, x, start, width, edit next_unknown)
     @repeat(words.of(number), end - start)
     x = end
   })
-
-  @add_unnumbered(reliefs, x, width, width, edit next_unknown)
-  @bytes[@size - 1] = '\n'
-}
-
-pub simd fn Lines.add_plot_numbers(
-  edit self,
-  reliefs: [Relief],
-  chosen: Plots,
-  y: Int,
-  width: Size,
-  edit words: RecentWords,
-) {
-  var x: Size = 0, next_unknown: Size = 0
-  for (place, number) in chosen.in_row(y) {
-    @add_unnumbered(reliefs, x, place.west, width, edit next_unknown)
-    @repeat(words.of(number), place.columns)
-    x = place.east()
-  }
 
   @add_unnumbered(reliefs, x, width, width, edit next_unknown)
   @bytes[@size - 1] = '\n'
