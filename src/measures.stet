@@ -56,8 +56,8 @@ pub fn moved(position: F64, half_cells: Size, size: CellSize) -> F64 {
   nearest_float(start.add(half_cell.mul_int(half_cells)), decimal_places)
 }
 
-// Returns the volume above a place's mean height, in cubic meters to one place. A half goes up.
-pub fn cut(terrain: Grid, place: Place) -> Text {
+// Returns the volume above a place's mean height, in tenths of a cubic meter. A half goes up.
+pub fn cut(terrain: Grid, place: Place) -> i128 {
   var heights = List.filled(place.columns, i32(0)), sum = 0, excess: i128 = 0
   for y in place.north..place.south() {
     terrain.unpack(place.west, y, edit heights)
@@ -75,6 +75,5 @@ pub fn cut(terrain: Grid, place: Place) -> Text {
   per_tenth = Integer.from_int(10).pow(2 * size_places + 2).mul_int(cells)
   tenths =
     Integer.from_i128(excess).mul(area).div_rounded(per_tenth, :half_up) else panic("it has cells")
-  digits = tenths.decimal().pad_start(2, '0')
-  "{digits[..digits.size - 1]}.{digits[digits.size - 1..]}"
+  tenths.to_i128() else panic("the largest grid's volume fits")
 }

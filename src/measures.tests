@@ -40,19 +40,19 @@ test "sizes and coordinates in whole millimeters stay so" (start: i32, size: u16
   expect moved(F64(start) / 1000.0, 2 * cells, meters) == F64(start + cells * millimeters) / 1000.0
 }
 
-// `heights` has two rows.
-fn cut_of(size: CellSize, heights: [Int]) -> Text {
+// Returns tenths of a cubic meter. `heights` has two rows.
+fn cut_of(size: CellSize, heights: [Int]) -> i128 {
   columns = heights.size / 2
   terrain = terrains.of(columns, 2, size, (x, y) => heights[y * columns + x])
   cut(terrain.packed(), Place { west: 0, north: 0, columns, rows: 2, fall: 0 })
 }
 
-expect cut_of(10.0, [-700, -700, -700, -700]) == "0.0"
-expect cut_of(10.0, [0, 0, 500, 0, 0, 500]) == "66.7"
-expect cut_of(1.0, [0, 249, 0, 250]) == "0.2"
-expect cut_of(1.0, [0, 250, 0, 250]) == "0.3"
-expect cut_of(0.7, [0, 5000, 0, 5000]) == "2.5"  // This is 2.45, which floats put just under.
-expect cut_of(1_000_000.0, [0, 500_000_000, 0, 500_000_000]) == "500000000000000000.0"
+expect cut_of(10.0, [-700, -700, -700, -700]) == 0
+expect cut_of(10.0, [0, 0, 500, 0, 0, 500]) == 667
+expect cut_of(1.0, [0, 249, 0, 250]) == 2
+expect cut_of(1.0, [0, 250, 0, 250]) == 3
+expect cut_of(0.7, [0, 5000, 0, 5000]) == 25  // This is 24.5, which floats put just under.
+expect cut_of(1_000_000.0, [0, 500_000_000, 0, 500_000_000]) == 5_000_000_000_000_000_000
 
 test "the cut is what a plain sum gives" (recipe: terrains.Recipe, west: u8, north: u8) {
   (width, rows) = (max(recipe.width, 2), max(recipe.rows, 2))
@@ -70,5 +70,5 @@ test "the cut is what a plain sum gives" (recipe: terrains.Recipe, west: u8, nor
     terrains.heights_in(terrain, x, y, place.columns, place.rows) else panic("it has no gaps")
   mean = F64(heights.sum()) / F64(heights.size)
   volume = heights.sum(height => (F64(height) - mean).max_ignoring_nan(0.0)) / 1000.0 * 100.0
-  expect cut(terrain.packed(), place).to_float() is some(found) and (found - volume).abs() < 0.0501
+  expect (F64(cut(terrain.packed(), place)) / 10.0 - volume).abs() < 0.0501
 }

@@ -8,8 +8,8 @@ import ./planes { Facing, Planes }
 import ./request { Request, Sides }
 import ./search
 
-// `cut` is in cubic meters, as it's printed.
-pub data Plot { place: Place, patch: u32, facing: Facing, cut: Text }
+// `cut` is in tenths of a cubic meter.
+pub data Plot { place: Place, patch: u32, facing: Facing, cut: i128 }
 
 // A plot's number is its position in `ranked`, from 1. `by_row` has their places and numbers from
 // north to south, and none has more rows than `tallest`.

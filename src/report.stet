@@ -80,7 +80,7 @@ fn plot_values(rank: Int, plot: Plot) -> List<Text> {
     "{place.rows}",
     "{place.fall / 1000}.{(place.fall % 1000).zero_pad(3)}",
     "{plot.facing}",
-    plot.cut,
+    "{plot.cut / 10}.{plot.cut % 10}",
   ]
 }
 

@@ -1,3 +1,5 @@
+import ./places
+
 fn added(value: F64) -> Text {
   var line = Line {}
   line.add_number(value)
@@ -20,4 +22,11 @@ test "counts and degrees are added as they're printed" (count: u32, hundredths: 
   line.add_count(count)
   line.add_degrees(hundredths % 9001)
   expect line.bytes[..line.size] == "{count},{degrees(hundredths % 9001)},".bytes
+}
+
+test "a plot's cut is printed to one place, however large it is" {
+  (cut, printed) =
+    each((i128(3), "0.3"), (667, "66.7"), (50_000_000_000_000_000_000, "5000000000000000000.0"))
+  place = places.Place { west: 0, north: 0, columns: 2, rows: 2, fall: 0 }
+  expect plot_values(0, Plot { place, patch: 1, facing: -1, cut }).last() == printed
 }
