@@ -1,4 +1,5 @@
 // The summary for the terminal, and the tables of patches and plots.
+import ./digits { Line }
 import ./findings { Findings }
 import ./grid { CellSize }
 import ./header { Header }
@@ -18,7 +19,7 @@ pub fn degrees(hundredths: Int) -> Text { "{hundredths / 100}.{(hundredths % 100
 fn mean_steepness(patch: Patch) -> Int { (patch.total_steepness + patch.cells / 2) / patch.cells }
 
 // Four places are enough for the area of the smallest cell.
-fn number(value: F64) -> Text { value.round_to(4).without_exponent() }
+pub fn number(value: F64) -> Text { value.round_to(4).without_exponent() }
 
 fn area(patch: Patch, size: CellSize) -> Text { number(F64(patch.cells) * size * size) }
 
@@ -126,78 +127,6 @@ pub fn summary(top: Header, limits: Limits, results: Findings) -> Text {
   text
 }
 
-// Returns the eight digits of a number under 10^8, with the first in the low byte. It's split in
-// halves three times, and each multiplication divides all the parts at once.
-inline fn eight_digits(whole: u64) -> u64 {
-  fours = (whole / 10_000) | ((whole % 10_000) << 32)
-  hundreds = ((fours *% 10_486) >> 20) & 0x7f_0000_007f
-  pairs = hundreds | (fours -% 100 *% hundreds) <<% 16
-  tens = ((pairs *% 103) >> 10) & 0x000f_000f_000f_000f
-  tens | (pairs -% 10 *% tens) <<% 8
-}
-
-const zeros: u64 = 0x3030_3030_3030_3030
-
-// A line of the table. Only the first `size` bytes count, so that digits can be stored past the
-// end. The longest float takes 310 bytes.
-type Line { bytes: [u8; 2048] = [0; 2048], size: Size = 0 }
-
-inline fn Line.add_digits(edit self, digits: u64, count: Size) {
-  @bytes.store_le64(@size, digits | zeros)
-  @size += count
-}
-
-inline fn Line.add_byte(edit self, byte: u8) {
-  @bytes[@size] = byte
-  @size += 1
-}
-
-inline fn Line.add_short(edit self, whole: u64) {
-  digits = eight_digits(whole)
-  skipped = min(digits.trailing_zeros() / 8, 7)
-  @add_digits(digits >> (8 * skipped), 8 - skipped)
-}
-
-// The number is under 10^16.
-inline fn Line.add_whole(edit self, whole: u64) {
-  if whole < 100_000_000 { return @add_short(whole) }
-  @add_short(whole / 100_000_000)
-  @add_digits(eight_digits(whole % 100_000_000), 8)
-}
-
-// This and the next two end with a comma.
-inline fn Line.add_count(edit self, count: Size) {
-  @add_whole(u64(count))
-  @add_byte(',')
-}
-
-inline fn Line.add_degrees(edit self, hundredths: u16) {
-  digits = eight_digits(hundredths)
-  skipped = Int(hundredths < 1000)
-  @add_digits(digits >> (32 + 8 * skipped), 2 - skipped)
-  @add_byte('.')
-  @add_digits(digits >> 48, 2)
-  @add_byte(',')
-}
-
-// Adds what `number` would give. A float prints as the decimal that it was rounded to, if that has
-// at most 15 digits.
-inline fn Line.add_number(edit self, value: F64) {
-  if (value.abs() * 10_000.0).round().to_int(1, 999_999_999_999_999) is some(units) {
-    if value < 0.0 { @add_byte('-') }
-    @add_whole(u64(units) / 10_000)
-    if u64(units) % 10_000 != 0 {
-      places = eight_digits(u64(units) % 10_000)
-      @add_byte('.')
-      @add_digits(places >> 32, 4 - places.leading_zeros() / 8)
-    }
-  } else {
-    for byte in number(value).bytes { @add_byte(byte) }
-  }
-
-  @add_byte(',')
-}
-
 // Adds the lines of patches.csv for the ranks from `first` up to `end`.
 pub simd fn add_patch_lines(
   edit out: List<u8>,
@@ -207,9 +136,8 @@ pub simd fn add_patch_lines(
   end: Size,
 ) {
   size = top.cell_size
-  var line = Line {}
+  var line = Line()
   for at, patch in List.filled_by(end - first, at => suitable.at(first + at)) {
-    line.size = 0
     line.add_count(first + at + 1)
     line.add_count(patch.cells)
     line.add_number(F64(patch.cells) * size * size)
@@ -218,7 +146,6 @@ pub simd fn add_patch_lines(
     line.add_count(patch.north + 1)
     line.add_count(patch.first_x + 1)
     for edge in top.edges_of(patch.bounds()) { line.add_number(edge) }
-    line.bytes[line.size - 1] = '\n'
-    out.extend(line.bytes[..line.size])
+    line.finish(edit out)
   }
 }
