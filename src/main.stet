@@ -9,8 +9,8 @@ import ./header { Header }
 import ./options { Options }
 import ./output
 import ./reader
-import ./report
 import ./source { Source }
+import ./summary
 import ./surface { Sun }
 import ./survey { Survey }
 
@@ -143,8 +143,7 @@ fn run(asked: Options) {
     fail Failure { trouble: :not_written, message: "the output is incomplete: {e}" }
   }
 
-  summary = report.summary(top, criteria.limits, results)
-  io.write_stdout(summary) catch e {
+  io.write_stdout(summary.of(top, criteria.limits, results)) catch e {
     trouble: Trouble = if e.reason is :closed { :closed_pipe } else { :not_written }
     fail Failure { trouble, message: "the maps were saved, but the summary was lost: {e}" }
   }

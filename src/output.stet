@@ -9,11 +9,9 @@ import ./grid { Side }
 import ./header { Header }
 import ./maps { Kind, MapFile }
 import ./options { Format }
-import ./patches { Patches }
 import ./png_maps
-import ./report
 import ./survey { Survey }
-import ./turns { Order, Turns }
+import ./tables
 import ./walks { Bands }
 
 type File = map(Kind) | patch_table | plot_table
@@ -38,32 +36,6 @@ fn files_for(criteria: Criteria) -> List<File> {
 // Returns the names of the files that `save` writes.
 pub fn names(format: Format, criteria: Criteria) -> List<Text> {
   files_for(criteria).map(file => file.name(format))
-}
-
-const patches_at_once = 4096
-
-fn save_patch_table(top: Header, suitable: Patches, file: Draft) {
-  count = max(suitable.size().ceil_div(patches_at_once), 1)
-  with Turns = Order() {
-    turns.each_band(
-      count,
-      () => List<u8>(),
-      (edit text, band) => {
-        text.clear()
-        first = band * patches_at_once
-        report.add_patch_lines(
-          edit text,
-          top,
-          suitable,
-          first,
-          min(first + patches_at_once, suitable.size()),
-        )
-        drafts.write_in_turn([file], report.patches_header, band, count, [text[..]])
-      },
-    )
-
-    drafts.trim([file], report.patches_header)
-  }
 }
 
 // A band of a grid waits its turn as text, which has to stay in a core's cache. A picture's
@@ -95,9 +67,9 @@ pub fn save(
       :asc => asc_maps.save(found, top, map_files, criteria, bands)
     }
 
-    save_patch_table(top, results.suitable, File.patch_table.draft_in(all, format))
+    tables.save_patches(top, results.suitable, File.patch_table.draft_in(all, format))
     if results.chosen is some(chosen) {
-      File.plot_table.draft_in(all, format).write_at(0, report.plots_csv(top, chosen))
+      tables.save_plots(top, chosen, File.plot_table.draft_in(all, format))
     }
 
     results

@@ -1,6 +1,7 @@
 import system { FakeDisk }
 import ./clearance { group }
 import ./landform
+import ./patches { Patches }
 import ./plots { Plots }
 import ./request { Request, Sides }
 import ./runs { Limits }
@@ -190,7 +191,7 @@ test "a patch is drawn the same, whether or not it had to wait for its size" {
 
 test "the table has every patch once, though it's written in parts" {
   // Gaps leave every fourth cell of the middle row as a patch by itself.
-  count = patches_at_once + each(0, 1)
+  count = tables.patches_at_once + each(0, 1)
   (top, found) =
     survey_of(terrains.of(4 * count - 1, 3, 10.0, (x, _) => if x % 4 == 3 { none } else { 0 }))
   _ = save("maps", :png, top, found, gentle)

@@ -1,7 +1,7 @@
 // Finds the connected patches of suitable ground. Each band of rows is traced by itself, by joining
 // runs that share an edge. The bands' pieces of patches are then joined in the same way.
 import ./clearance { group }
-import ./grid { Area }
+import ./grid { Area, CellSize }
 import ./landform { Relief }
 import ./runs { Limits }
 import ./surface
@@ -22,6 +22,11 @@ pub data Patch {
 pub inline fn Patch.bounds(self) -> Area {
   Area { west: @west, east: @east, north: @north, south: @south }
 }
+
+// To the nearest hundredth of a degree
+pub inline fn Patch.mean_steepness(self) -> Int { (@total_steepness + @cells / 2) / @cells }
+
+pub inline fn Patch.square_meters(self, size: CellSize) -> F64 { F64(@cells) * size * size }
 
 // Takes in a part that starts later in reading order.
 inline fn Patch.add(edit self, later: Patch) {

@@ -3,7 +3,7 @@ import sim
 import server/scenarios { run_command, write_file }
 import ../main { file_names, names_in, refusal, saved, slope_ending_in, terrace, with_tool }
 import ../options { Format }
-import ../report
+import ../tables
 
 test "no output replaces the grid, whether that's named or piped" with scenarios {
   format = each(Format.all)
@@ -56,7 +56,7 @@ test "a file that's only like the piped grid is replaced" with scenarios {
   with_tool(() => {
     write_file("patches.csv", other)
     expect run_command("- -o .", input: terrace).exit_code == 0
-    expect saved("patches.csv").starts_with(report.patches_header)
+    expect saved("patches.csv").starts_with(tables.patches_header)
   })
 }
 
