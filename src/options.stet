@@ -3,8 +3,8 @@ import cli
 import ./blocks { Factor }
 import ./criteria { Criteria }
 import ./measures { Hundredths }
-import ./request { Arc, Count, Request, Sides }
-import ./runs { Avoid, Limits }
+import ./request { Arc, Avoid, Count, Request, Sides }
+import ./runs { Limits }
 import ./surface { Altitude, Azimuth }
 import ./surroundings { Prominence, Radius, Rules }
 

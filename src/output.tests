@@ -3,7 +3,7 @@ import ./clearance { group }
 import ./landform
 import ./patches { Patches }
 import ./plots { Plots }
-import ./request { Request, Sides }
+import ./request { Avoid, Request, Sides }
 import ./runs { Limits }
 import ./surface { Sun }
 import ./surroundings { Rules }
@@ -91,7 +91,7 @@ test "the picture of patches shows just those that are large enough" (
 
 test "the maps of patches have just the cells within the limits that aren't avoided" (
   recipe: terrains.Recipe,
-  avoid: runs.Avoid,
+  avoid: Avoid,
 ) {
   (top, found) = survey_of(recipe.grid())
   narrowed = Criteria { limits: Limits { low: 0, high: 6000, avoid } }

@@ -1,6 +1,34 @@
-// The plots that were asked for.
+// The landforms to avoid and the plots to find, as the command line gives them.
+import ./landform { Landform }
 import ./measures { Hundredths, Length }
 import ./planes { Facing }
+
+// The landforms to keep out of patches
+pub data Avoid { ridges: Bool = false, valleys: Bool = false }
+
+pub Avoid is Shown {
+  fn text(self) -> Text {
+    [(@ridges, "ridge"), (@valleys, "valley")].filter(each => each.0).map(each => each.1).join(",")
+  }
+}
+
+pub Avoid is FromText {
+  misfit = "has to be ridge, valley, or both with a comma"
+
+  fn read(text: Str) -> Avoid? {
+    names = text.split(',').list()
+    if not names.all(name => name == "ridge" or name == "valley") { return none }
+    Avoid { ridges: names.has("ridge"), valleys: names.has("valley") }
+  }
+}
+
+pub spec fn Avoid.has(self, name: Landform) -> Bool {
+  (@ridges and name == :ridge) or (@valleys and name == :valley)
+}
+
+pub fn Avoid.all_of(repeats: [Avoid]) -> Avoid {
+  Avoid { ridges: repeats.any(each => each.ridges), valleys: repeats.any(each => each.valleys) }
+}
 
 pub data Sides { width: Length, depth: Length }
 
@@ -49,4 +77,5 @@ pub fn Arc.allows(self, facing: Facing) -> Bool {
 
 pub type Count = Int where 1 <= it <= 1000, "has to be from 1 to 1000"
 
+// The plots that were asked for
 pub data Request { sides: Sides, arc: Arc?, count: Count }

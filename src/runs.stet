@@ -1,44 +1,18 @@
 // Finds the runs of suitable cells along a row, 64 cells at a time.
 import masks
 import ./clearance { group }
-import ./landform { Landform, Relief }
+import ./landform { Relief }
+import ./request { Avoid }
 import ./surface
 
 part proofs/runs
 
-// The landforms to keep out of patches
-pub data Avoid { ridges: Bool = false, valleys: Bool = false }
-
-pub Avoid is Shown {
-  fn text(self) -> Text {
-    [(@ridges, "ridge"), (@valleys, "valley")].filter(each => each.0).map(each => each.1).join(",")
-  }
-}
-
-pub Avoid is FromText {
-  misfit = "has to be ridge, valley, or both with a comma"
-
-  fn read(text: Str) -> Avoid? {
-    names = text.split(',').list()
-    if not names.all(name => name == "ridge" or name == "valley") { return none }
-    Avoid { ridges: names.has("ridge"), valleys: names.has("valley") }
-  }
-}
-
-pub spec fn Avoid.has(self, name: Landform) -> Bool {
-  (@ridges and name == :ridge) or (@valleys and name == :valley)
-}
-
-pub fn Avoid.all_of(repeats: [Avoid]) -> Avoid {
-  Avoid { ridges: repeats.any(each => each.ridges), valleys: repeats.any(each => each.valleys) }
-}
-
 // Returns a bit for each cell of a group that's avoided.
-inline fn Avoid.cells(self, relief: Relief) -> u64 {
-  claim every k in 0..64 { has_bit(result, k) == @has(relief.name(k, false)) }
+inline fn avoided_cells(avoid: Avoid, relief: Relief) -> u64 {
+  claim every k in 0..64 { has_bit(result, k) == avoid.has(relief.name(k, false)) }
 
   (raised, sunken) =
-    (if @ridges { relief.raised } else { 0 }, if @valleys { relief.sunken } else { 0 })
+    (if avoid.ridges { relief.raised } else { 0 }, if avoid.valleys { relief.sunken } else { 0 })
   (raised | sunken) & relief.known()
 }
 
@@ -64,7 +38,7 @@ pub inline fn Limits.suitable(self, cells: [u16], relief: Relief) -> u64 {
     if cells[k] == surface.unknown_steepness { (result >> k) & 1 == 0 }
   }
 
-  masks.bitmask_x64(k => @allow(cells[k])) & ~@avoid.cells(relief)
+  masks.bitmask_x64(k => @allow(cells[k])) & ~avoided_cells(@avoid, relief)
 }
 
 pub spec fn is_suitable(row: [u16], reliefs: [Relief], limits: Limits, x: Int) -> Bool {
