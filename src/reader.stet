@@ -195,14 +195,11 @@ fn read_part(
 // A piece is small enough to stay in a core's cache, and a core takes this many at a time.
 const pieces_per_part = 8
 
-// Returns the grid whose heights start at `from`. How they're spread over lines doesn't matter.
-pub fn read(
-  top: Header,
-  text: Source,
-  from: Size,
-  piece_size: Size = 1 << 18,
-  allowed_spread: Size = max_spread,
-) -> Grid {
+// A grid as it was read, whose `known` heights are measured from `datum`
+data Reading { terrain: Grid, known: Extremes, datum: height.Exact }
+
+// Reads the heights, however far apart they are. How they're spread over lines doesn't matter.
+fn read_heights(top: Header, text: Source, from: Size, piece_size: Size) -> Reading {
   require piece_size > 0
 
   no_data = Marker(top.no_data)
@@ -223,6 +220,12 @@ pub fn read(
     stretches.append(take part.stretches)
   }
 
-  if known.spread() > allowed_spread { fail too_far_apart(known, datum) }
-  Grid(top.width, top.rows, top.cell_size, step, stretches)
+  Reading { terrain: Grid(top.width, top.rows, top.cell_size, step, stretches), known, datum }
+}
+
+// Returns the grid whose heights start at `from`, unless they can't all be ground.
+pub fn read(top: Header, text: Source, from: Size, piece_size: Size = 1 << 18) -> Grid {
+  Reading { terrain, known, datum } = read_heights(top, text, from, piece_size)
+  if known.spread() > max_spread { fail too_far_apart(known, datum) }
+  terrain
 }

@@ -5,12 +5,14 @@ import ./terrains { cells_of }
 
 const gap = grid.missing
 
-// This lets the tests of reading use heights from all over their range.
-const any_spread = height.max_millimeters
+// This leaves out the limit of 30 km, so that tests can use heights from all over their range.
+fn cells_read(top: Header, body: [u8], piece_size: Size) -> List<i32> {
+  cells_of(read_heights(top, :in_memory(body), 0, piece_size).terrain)
+}
 
 fn heights_of(body: Str, marker: Str = "-9999", piece_size: Size = 5) -> List<i32> {
   (top, _) = header.parse("ncols 2\nnrows 2\ncellsize 1\nNODATA_value {marker}\n")
-  cells_of(read(top, :in_memory(body), 0, piece_size, any_spread))
+  cells_read(top, body, piece_size)
 }
 
 test "heights are millimeters above the first known one, wherever the text is cut" {
@@ -240,8 +242,7 @@ test "it agrees with reading a word at a time" (seed: u32) {
   (top, _) = header.parse("ncols {count}\nnrows 1\ncellsize 1\nNODATA_value {marker}\n")
   piece_size = [20, 300, 10_000][rng.below(3)]
   match plain_cells(body, Marker(marker)) {
-    (cells, none) =>
-      expect cells_of(read(top, :in_memory(body), 0, piece_size, any_spread)) == cells
+    (cells, none) => expect cells_read(top, body, piece_size) == cells
     (_, some(bad)) => {
       _ = read(top, :in_memory(body), 0, piece_size) catch Problem(problem) {
         expect problem is :bad_height(1, column, _) and column == bad + 1
