@@ -126,7 +126,7 @@ pub simd fn Tracer.add_row(edit self, y: u32, steepness: [u16], reliefs: [Relief
   edit pieces = @band.pieces
   edit found = @band.runs
   edit joins = @joins
-  above_end = found.size
+  (above_end, south) = (found.size, y + 1)
   var above = Int(@band.starts[max(@band.starts.size - 2, 0)])
   count = runs.find(steepness, reliefs, @limits, edit @edges)
   for n in 0..count {
@@ -146,7 +146,7 @@ pub simd fn Tracer.add_row(edit self, y: u32, steepness: [u16], reliefs: [Relief
       west: start,
       east: end,
       north: y,
-      south: y + 1,
+      south,
     }
 
     while above < above_end and found[above].end <= start { above += 1 }

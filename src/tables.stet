@@ -29,7 +29,13 @@ simd fn add_patch_lines(
     line.add_degrees(patch.steepest)
     line.add_count(patch.north + 1)
     line.add_count(patch.first_x + 1)
-    for edge in top.edges_of(patch.bounds()) { line.add_number(edge) }
+
+    // A loop over the edges would be slower.
+    [west, south, east, north] = top.edges_of(patch.bounds())
+    line.add_number(west)
+    line.add_number(south)
+    line.add_number(east)
+    line.add_number(north)
     line.finish(edit out)
   }
 }
