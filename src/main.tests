@@ -1,5 +1,5 @@
-// These tests, and those in command/, run the real main on a simulated machine. Each file there is
-// about one rule or one feature, and uses the helpers from here.
+// These tests, and those in main_*.tests, run the real main on a simulated machine. Each of those
+// files is about one rule or one feature, and uses the helpers from here.
 import server/scenarios { CommandResult, read_file, run_command, write_file }
 import ./maps
 import ./options { Format }

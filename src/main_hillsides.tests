@@ -1,8 +1,8 @@
 // An even hillside has no ridge or valley, and its plots aren't taken for level.
 import random
 import server/scenarios { run_command }
-import ../main { expect_summary, grid_text, raised_text, rows_of, saved, with_tool }
-import ../terrains
+import ./main { expect_summary, grid_text, raised_text, rows_of, saved, with_tool }
+import ./terrains
 
 type Rounding = down | half_up | half_even
 

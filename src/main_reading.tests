@@ -2,7 +2,7 @@
 import random
 import sim
 import server/scenarios { run_command, write_file }
-import ../main {
+import ./main {
   expect_summary, grid_text, listed, names_in, refusal, slope_ending_in, terrace, with_tool,
 }
 

@@ -1,6 +1,6 @@
 // Which patches are listed, and their measures.
 import server/scenarios
-import ../main { expect_summary, grid_text, listed, with_tool }
+import ./main { expect_summary, grid_text, listed, with_tool }
 
 test "both slope limits and the least area are allowed themselves" with scenarios {
   with_tool(() => {

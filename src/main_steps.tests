@@ -1,7 +1,7 @@
 // A ridge or a valley has to be more than the grid's step from its average, and any height that was
 // read counts toward that step.
 import server/scenarios { run_command }
-import ../main { expect_summary, grid_text, with_tool }
+import ./main { expect_summary, grid_text, with_tool }
 
 test "a cell that's more than a step above its average is still a ridge" with scenarios {
   heights = grid_text(0.1, [

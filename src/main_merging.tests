@@ -1,6 +1,6 @@
 // --merge averages blocks of cells, and moves nothing on the map.
 import server/scenarios { run_command }
-import ../main {
+import ./main {
   expect_summary, file_names, grid_text, names_in, refusal, rows_of, saved, with_tool,
 }
 

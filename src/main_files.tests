@@ -1,9 +1,9 @@
 // The grid is never overwritten, and the folder is left tidy.
 import sim
 import server/scenarios { run_command, write_file }
-import ../main { file_names, names_in, refusal, saved, slope_ending_in, terrace, with_tool }
-import ../options { Format }
-import ../tables
+import ./main { file_names, names_in, refusal, saved, slope_ending_in, terrace, with_tool }
+import ./options { Format }
+import ./tables
 
 test "no output replaces the grid, whether that's named or piped" with scenarios {
   format = each(Format.all)

@@ -1,7 +1,7 @@
 // Which plots are chosen, and how they're listed.
 import server/scenarios { run_command }
-import ../main { expect_summary, grid_text, rows_of, saved, with_tool }
-import ../options { Format }
+import ./main { expect_summary, grid_text, rows_of, saved, with_tool }
+import ./options { Format }
 
 test "the plots have the least falls, either way round" with scenarios {
   heights = grid_text(

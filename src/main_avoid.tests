@@ -1,7 +1,7 @@
 // --avoid keeps the landforms that it names out of patches and plots, and its repeats add up.
 import server/scenarios { run_command }
-import ../main { expect_summary, grid_text, listed, saved, with_tool }
-import ../options { Format }
+import ./main { expect_summary, grid_text, listed, saved, with_tool }
+import ./options { Format }
 
 // A plain with a ditch and a bank, which both run north.
 fn ditch_and_bank() -> Text { grid_text(10.0, List.filled(3, "0 0 0 -1.1 0 0 0 1.1 0 0")) }

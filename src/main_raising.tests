@@ -1,8 +1,8 @@
 // Raising the whole terrain changes no result.
 import server/scenarios { read_file_bytes, run_command }
-import ../main { file_names, grid_text, raised_text, rows_of, with_tool }
-import ../options { Format }
-import ../terrains
+import ./main { file_names, grid_text, raised_text, rows_of, with_tool }
+import ./options { Format }
+import ./terrains
 
 // The roughest terrains are cut down to the 30 km that a grid's file may span.
 fn terrain_of(recipe: terrains.Recipe) -> terrains.Terrain {
