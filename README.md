@@ -1,35 +1,77 @@
 # landform
 
-Turns an elevation grid into maps of shaded relief, steepness and facing, names each cell as ridge,
-valley, slope or flat, and lists the connected patches that are within your slope limits. It can
-also find the best places in them for a building plot.
+This command helps you find ground for a trail or a building plot. You give it a grid of heights, and
+it draws maps of shaded relief, steepness and facing, and names each cell as ridge, valley, slope or
+flat. It lists the connected patches of ground that are within your slope limits, and can choose the
+most level places in them for a plot of your size.
 
-Build it, make up some hills, and look for patches of half a hectare at 6 degrees or less:
+## From a grid to its plots
+Run these commands in the project's folder. They build the program, make up a grid of hills, and look
+for three plots of 30 by 50 meters, in patches of at least two hectares that slope by 6° or less.
 
     stet build -o tmp/landform
-    awk 'BEGIN { print "ncols 400\nnrows 300\ncellsize 10"
-      for (y = 0; y < 300; y++) for (x = 0; x < 400; x++)
-        print 500 + 60 * sin(x / 17 + sin(y / 31)) * cos(y / 23) + 9 * sin(x / 6 - y / 9) }' > tmp/hills.asc
-    tmp/landform tmp/hills.asc --out tmp/maps --max-slope 6 --min-area 5000
+    awk 'BEGIN { print "ncols 120\nnrows 80\ncellsize 10"
+      for (y = 0; y < 80; y++) for (x = 0; x < 120; x++)
+        printf "%.2f\n", 500 + 40 * sin(x / 15) * cos(y / 20) + x / 3 + y / 4 }' > tmp/hills.asc
+    tmp/landform tmp/hills.asc --out tmp/maps --max-slope 6 --min-area 20000 --plot 30x50 --plots 3
 
-It prints the landform counts and the ten largest patches. `--help` lists the options, which include
-the sun's position. Add `--plot 20x30` to get the ten best places for a plot of 20 by 30 meters. If
-the roughness of a fine survey breaks good ground into crumbs, try `--merge 2`.
+The last command prints this:
+
+    120 x 80 cells of 10 m
+
+    landform  cells   share
+    ridge       340    3.5%
+    valley      330    3.4%
+    slope      7760   80.8%
+    flat        774    8.1%
+    unknown     396    4.1%
+    total      9600  100.0%
+
+    4 patches from 0.00 to 6.00 degrees
+    patch  cells  area m2  mean   max  row  column
+    1        240    24000  4.17  6.00   56      72
+    2        237    23700  4.14  6.00   27      97
+    3        234    23400  4.12  5.99   22      40
+    4        234    23400  4.12  5.99   50      19
+
+    3 plots of 30 x 50 m
+    plot  patch  row  column  columns  rows   fall  facing  cut m3
+    1         4   59      22        3     5  0.410      -1    69.8
+    2         1   64      73        3     5  0.440      -1    73.5
+    3         2   34      95        5     3  0.560      -1    83.1
+
+- **The first table** counts the cells of each landform. The unknown ones here are the grid's border.
+- **The second** lists the patches, largest first, with their mean and greatest steepness in degrees.
+  Rows and columns count from 1 at the north-west corner, and give each patch's first cell.
+- **The third** lists the plots, best first. Plot 1 is in patch 4. Its north-west cell is in row 59
+  and column 22, and it's 3 cells from west to east by 5 from north to south. Its *fall*, from its
+  highest cell to its lowest, is 0.41 m. Its *facing* would be the compass bearing downhill, but -1
+  means that it's nearly level. Its *cut*, the earth that you'd dig to level it, is 69.8 cubic meters.
+
+Open `tmp/maps/plots.png` to see the plots on the green patches. `tmp/maps/plots.csv` gives their
+edges in map coordinates.
+
+**Mark water as missing data before you look for plots.** Surveys often flatten a lake or the sea to
+one height. The program can't tell that from level ground, so it puts the best plots on the water.
+Set those cells to the grid's `NODATA_value`, and be wary of any plot whose fall is 0.000.
+
+Leave out `--plot` and `--plots` if you only want the maps and the patches. If the roughness of a fine
+survey breaks good ground into crumbs, try `--merge 2`. `--help` lists all the options.
 
 ## Input
-An Esri ASCII grid, or `-` for standard input. Cells are square, and their size and the heights are
-in meters, so reproject a grid that's in degrees. `NODATA_value` (-9999 if it isn't given) and `nan`
-mean missing data. Heights have to be within 250 km of zero, a cell from 1 cm to 1,000 km wide, and
-the grid under 2^31 cells.
+The program reads an Esri ASCII grid from a file, or from standard input if you name it as `-`. Cells
+are square, and their size and the heights are taken as meters, so reproject a grid that's in degrees.
+`NODATA_value` (-9999 if it isn't given) and `nan` mean missing data. Heights have to be within 250 km
+of zero, a cell from 1 cm to 1,000 km wide, and the grid under 2^31 cells.
 
 A grid whose known heights are more than 30 km apart is refused as damaged, since that usually means
 a marker such as -32768 that the header doesn't give. **An undeclared marker that's nearer than that
 is taken for ground,** and as it's level, it can get the best plots.
 
 ## Output
-The folder gets five maps, and a sixth with `--plot`: pictures, or with `--format asc`, grids of
-numbers in the input's place.
-A cell that's missing, touches a missing one or is on the border is unknown: transparent, or -9999.
+The folder gets five maps, and a sixth with `--plot`. They're pictures, or with `--format asc`,
+grids of numbers with the input's coordinates. A cell that's missing, touches a missing one or is on
+the border is unknown. It's transparent in a picture, and -9999 in a grid.
 
 | Map | `.png` | `.asc` |
 |-|-|-|
@@ -44,9 +86,8 @@ A cell that's missing, touches a missing one or is on the border is unknown: tra
 greatest steepness, the row and column of its first cell (from 1, at the north-west corner), and its
 bounds in map coordinates.
 
-With `--plot`, the summary ends with the first ten plots, and `plots.csv` lists them all, best first:
-each one's patch, the row and column of its north-west cell, its columns and rows, its fall, facing
-and cut, and its outer edges in map coordinates. Finding none is still a success.
+With `--plot`, `plots.csv` lists every plot as the summary does, and adds its outer edges in map
+coordinates. Finding none is still a success. The summary only shows the first ten patches and plots.
 
 The exit code is 1 for a damaged grid, 2 for a wrong command line or a file that can't be read, and
 3 if the output couldn't be saved or the summary couldn't be printed.
@@ -54,12 +95,13 @@ The exit code is 1 for a damaged grid, 2 for a wrong command line or a file that
 ## How it decides
 - **Merging** comes first. With `--merge N`, from 1 to 100, each block of N by N cells from the
   north-west corner on becomes one cell, N times as wide. Its height is the block's mean, to the
-  millimeter. **A block with any missing cell is missing.** Rows left over at the south, and columns
-  at the east, are dropped. Counts, rows, columns and radii are then in merged cells, and the grids
-  that are written keep your header's corner or center. An N that's more than the grid's rows or
-  columns, or makes a cell over 1,000 km wide, is a wrong command line.
+  millimeter. **A block with any missing cell is missing,** so scattered gaps cost more ground as the
+  blocks grow. Rows left over at the south, and columns at the east, are dropped. Counts, rows, columns
+  and radii are then in merged cells, and the grids that are written keep your header's corner or
+  center. An N that's more than the grid's rows or columns, or makes a cell over 1,000 km wide, is a
+  wrong command line.
 - **Steepness, facing and shade** come from a cell's eight neighbors, by Horn's method.
-- **Landform.** A cell is compared with the average of the square around it, first at
+- **A landform** comes from comparing a cell with the average of the square around it, first at
   `--small-radius` (3 cells) and, if that shows nothing, at `--large-radius` (15). It's a ridge if
   it's above that average by more than `--prominence` (5%) of the radius, and a valley if it's as
   far below. With cells of 10 m, that's 1.5 m and 7.5 m. Near missing data or the border, a square
@@ -67,10 +109,11 @@ The exit code is 1 for a damaged grid, 2 for a wrong command line or a file that
 - **The grid's step** is the largest of 1 m, 10 cm, 1 cm and 1 mm such that all its known heights,
   as they're kept to the millimeter and before any merging, differ by whole steps. A ridge or a valley
   also has to be more than a step from the average, at either radius, so that rounding can't make
-  one. **Heights that were rounded some other way, such as to feet, can still show false ridges.**
+  one. **You can still get false ridges and valleys** if the heights were rounded some other way, such
+  as to feet or half meters, or if even one of them is finer than the rest.
 - **A patch** is made of cells that share edges, and whose steepness is from `--min-slope` (0°) to
-  `--max-slope` (10°). `--avoid ridge`, `valley` or `ridge,valley` keeps those cells out, which may
-  split a patch. That comes before `--min-area`. Repeats of `--avoid` add up.
+  `--max-slope` (10°). `--avoid ridge`, `valley` or `ridge,valley` keeps those cells out of patches,
+  which may split one. That comes before `--min-area`. Repeats of `--avoid` add up.
 - **A place** for `--plot WxD` is a rectangle whose cells are all in one patch. Each side, in meters
   to two decimal places, takes the fewest whole cells that cover it, and at least two, after any
   merging. **So coarse cells make plots larger than you asked for:** 20 by 30 m takes 60 by 60 on
@@ -85,6 +128,7 @@ The exit code is 1 for a damaged grid, 2 for a wrong command line or a file that
   there are `--plots` of them (10, and at most 1000). Ties go to the first row, then the first
   column, and then to more columns.
 
+## Speed and memory
 It uses SIMD on all cores. On four, a grid of 10,000 by 10,000 cells (690 MB) takes under half a
 second and 140 MB of memory for pictures, or about 0.7 seconds and 160 MB for grids of numbers with
 a large radius of 300. Grids that replace an earlier run's take two or three times as long. Where no
@@ -95,98 +139,39 @@ meet. A thousand large or narrow plots take up to 20 seconds and about 250 MB, e
 4 seconds for `--plot 300x300`, and 6 for `--plot 10x2000`. A run with `--merge 2` takes about 0.3
 seconds and 230 MB, and larger blocks take less.
 
-Heights are held packed: about a byte each for a usual survey in centimeters, and about four for the
+A height takes about a byte of memory in a usual survey in centimeters, and about four in the
 roughest ground. The text of a grid that comes down a pipe is held whole as well, so name the file
 where you can.
 
 ## What's proved, and what's tested
-Each proof is about one step of the work, in a run that finishes. That your options reach each step
-unchanged, and that its answers reach the files and the summary, is only tested. Most lemmas are in
-src/proofs/.
+A proof holds for any input, while a test only tries examples and generated ground. Each proof here is
+about one step of the work, in a run that finishes. That your options and heights reach that step, and
+that its answer reaches the files and the summary, is only tested.
 
-**Raising the terrain changes no result**
-- Proved: a height is measured from the datum, which is the grid's first known height, to the nearest
-  millimeter. Raising both by a constant gives the same answer. Most heights are read by a faster
-  method, which gives that answer too for each one that it doesn't take for missing data.
-- Only tested: splitting the text into heights, reading the rest of them, telling which are missing
-  data, finding the datum, and storing the heights. So the whole rule, that raising changes no byte of
-  the output, is only tested, with or without plots and merging.
+- **Raising the terrain changes no result.** It's proved that a height is measured the same when it
+  and the grid's first known height are raised together. The whole rule is only tested.
+- **Each cell gets the right landform.** Given the heights around a cell, it's proved to be named as
+  described above, and to be unknown just when it's missing, beside missing data or on the border. An
+  unknown cell is proved to have no steepness, facing or shade either. Those three values for the other
+  cells, the whole grid's step, and turning `--prominence` into a height are only tested.
+- **An even hillside has no ridge or valley.** This is proved for heights that were rounded to the
+  grid's step. For a merged grid it's only tested.
+- **The landform counts add up to the number of cells.** This is proved, with the help of a check on
+  every run that each row was counted once.
+- **Patches hold only suitable ground.** It's proved that the cells picked for patches are just those
+  that are within your slope limits and aren't avoided, and that none is unknown. Joining them into
+  patches, measuring those and dropping some are only tested.
+- **Plots don't overlap.** This is proved, and so is that you get no more than you asked for. The
+  compiler rules out a plot that's under two cells either way, and every run checks that each plot
+  lies in its patch. A plot's size, fall, facing and cut are only tested.
+- **You get the best plots.** It's proved that no place is passed over for a worse one, and that you
+  get fewer plots only when no place is left, provided that the search overlooks none. That search is
+  only tested, against trying every place.
+- **Merging averages each block.** It's proved that a block is missing just when one of its heights
+  is, and otherwise has their mean. That nothing moves on the map is only tested.
+- **Your files are safe.** It's proved that a run only succeeds if saving reported no failure and the
+  summary was printed. It's only tested that every failed write is reported and leaves the old files
+  as they were, that a damaged grid is refused, and that your grid is never overwritten.
 
-**Merging**
-- Proved: a block is missing exactly when one of its heights is. Otherwise it has their mean, to the
-  nearest millimeter with a half going up.
-- Proved: a merge of 1 leaves the header and the heights as they are, and nothing is saved after a
-  merge is refused.
-- That nothing moves on the map is proved only in part: the origin moves by the right number of half
-  cells. Turning that into meters, the merged rows, columns and cell size, and the coordinates in the
-  tables are only tested.
-- Also only tested: gathering each block's heights, which merges are refused, that the output is that
-  of a grid averaged by hand with the same step, and that an even hillside stays even once it's merged.
-
-**Landforms.** The grid is cut into tiles, and each is named from a window of the heights around it.
-- Proved, for the heights in that window:
-  - A cell is unknown exactly when it's missing, touches a missing cell or is on the window's edge.
-    In a grid that's under three cells either way, every cell is unknown.
-  - Any other cell is a ridge or a valley exactly when the rule under "How it decides" says so, with
-    each square shrunk until it's complete.
-  - An even hillside has no ridge or valley, whatever its gaps, if its heights were rounded to the
-    grid's step, of 1 m, 10 cm, 1 cm or 1 mm. That doesn't cover any other rounding, or merging.
-- Also proved: the area that's chosen for a window takes in the cells beside its tile. A known cell
-  that's neither ridge nor valley is flat exactly when its steepness is under the limit.
-- Proved, for each piece of the grid as it's read: its step is the largest that suits its heights,
-  and is no larger than the one that it started from. Putting the pieces' steps together, and keeping
-  the step through a merge, are only tested.
-- Only tested: that the window holds the grid's heights and reaches as far as its squares can, that
-  the tiles are put back in the right places, and turning `--prominence` into millimeters.
-
-**Unknown cells and patches**
-- Proved: a cell whose landform is unknown also has an unknown steepness, facing and shade.
-- Proved: the cells that are picked for patches are exactly those that are within your slope limits
-  and whose landform isn't avoided. An unknown cell is never picked.
-- Only tested: that no other cell has an unknown steepness, facing or shade, joining the picked cells
-  into patches, and leaving out the small ones.
-
-**Plots.** The grid is cut into tiles, and each is searched for its best free place.
-- Proved: no two plots share a cell, and there are no more than you asked for.
-- Proved, provided that the searches overlook nothing: no place is passed over for a worse one, by the
-  order above, and you get fewer plots only when no place is left.
-- Checked on every run: every cell of a plot is in that plot's patch.
-- Ruled out by a type: a plot that's under two cells either way.
-- That a plot has the size and the facing that you asked for is only tested. Two parts are proved:
-  counting the fewest cells that cover a side, once the cell size is a decimal, and telling whether
-  `--plot-facing` allows a given facing.
-- Each plot's fall, facing and cut are only tested, apart from the step that finds the highest or
-  lowest of a line of heights.
-- Proved: the rule that picks a plot's color never picks the same for two that touch.
-- Proved: when a plot cuts a side off a tile, none of the tile's free places is lost.
-- Also only tested: that the tiles cover the grid, that their searches find the best place, whether
-  it's measured or remembered, how long they take, and dropping the patches with no place.
-
-**Counts**
-- Proved: each landform's count for a row is the number of its cells with that name. The rows are
-  counted in bands, and the grid's counts are the sums of the bands'. Including unknowns, they add up
-  to the number of cells.
-- Checked on every run: that the cores lost no band and did none twice. The grid's total rests on
-  that check.
-- Only tested: that the printed counts agree with the map that's written.
-
-**Heights that are too far apart**
-- Proved, for each piece of the grid as it's read: finding its lowest and highest known heights.
-- Only tested: putting the pieces together, refusing just the grids that span over 30 km, and the
-  heights in the message.
-
-**Success**
-- Proved: a run only succeeds if saving the files reported no failure, and the summary was printed.
-- Only tested: that every failed write is reported, and which exit code each failure gets.
-
-**Also only tested**
-- Each row that's counted, searched for patches and written is the right row of the grid.
-- Steepness, facing, shade, landforms and patches agree with slow, plain versions on generated
-  terrain, and just the right cells are unknown on every map.
-- The fast ways to write numbers agree with plain ones, and the pictures decode.
-- The number of cores changes no byte of the output.
-- Damaged grids are refused, one that's rewritten during a run is read again, and the input isn't
-  overwritten, whether it's named, redirected or piped as it is.
-- A write that fails leaves all the old files as they were.
-
-Indexes and arithmetic that the compiler couldn't prove safe are checked at run time.
+It's also only tested that the number of cores changes no byte of the output. To run all the checks,
+use `stet prove --thorough` and then `stet test --thorough --scripts`.
